@@ -1,0 +1,34 @@
+// A matter is one dispute, with a mediator and a seat for each side's lawyer.
+import ../share/sides { Both, Capacity, Side }
+
+// A form shows the message that follows each `where`.
+pub type Title = Text
+  where not it.is_blank() and it.char_count() <= 120, "Enter a title of up to 120 characters."
+
+pub type Background = Text where it.char_count() <= 1_000, "Keep this to 1,000 characters."
+
+pub type PartyName = Text
+  where not it.is_blank() and it.char_count() <= 60, "Enter a name of up to 60 characters."
+
+pub data Heading { title: Title, background: Background = "" }
+
+pub type Holder = invited | declined | lawyer(id: Text)
+
+// `email` is where the invitation went, in lower case.
+pub data Seat { party: PartyName, email: Text, holder: Holder = :invited }
+
+pub fn Seat.is_held_by(self, user_id: Str) -> Bool { @holder is :lawyer(id) and id == user_id }
+
+pub data Matter { heading: Heading, mediator_id: Text, seats: Both<Seat>, opened_at: Moment }
+
+// Returns none for anyone who isn't at the table, including a lawyer who has only been invited.
+pub fn Matter.capacity_of(self, user_id: Str) -> Capacity? {
+  // The rules and the code both call this, so only these claims would notice a mistake in it.
+  claim (result == some(:mediator)) == (user_id == @mediator_id)
+  claim if result is some(:lawyer(side)) { @seats.of(side).holder is :lawyer(id) and id == user_id }
+
+  if user_id == @mediator_id { return :mediator }
+  if @seats.first.is_held_by(user_id) { return :lawyer(:first) }
+  if @seats.second.is_held_by(user_id) { return :lawyer(:second) }
+  none
+}

@@ -1,0 +1,44 @@
+// Opening a matter.
+import calls
+import email { Email }
+import server/backend { Tx, User }
+import ../share/sides { Both, Side }
+import ./account
+import ./matter { Heading, Matter, PartyName, Seat }
+import ./state { State }
+
+// A party, and the address of the lawyer who is asked to act for it.
+pub data Invitee { party: PartyName, email: Email }
+
+// Whoever opens a matter is its mediator. This returns its id.
+export mutation open(
+  user: User,
+  edit db: State,
+  edit tx: Tx,
+  heading: Heading,
+  first: Invitee,
+  second: Invitee,
+) -> Text {
+  seats = Both { first: seat_for(first), second: seat_for(second) }
+  opened = Matter { heading, mediator_id: user.id, seats, opened_at: tx.now }
+  for side in reverse Side.all { check_address(db, opened, side, field: "{side.name}.email") }
+  id = tx.new_id()
+  db.matters.insert(id, opened)
+  id
+}
+
+pub fn seat_for(invitee: Invitee) -> Seat {
+  Seat { party: invitee.party, email: "{invitee.email}" }
+}
+
+// Refuses an invitation to someone who has another place at the table.
+pub fn check_address(db: State, matter: Matter, side: Side, field: Str = "email") {
+  address = matter.seats.of(side).email
+  if address == account.profile(db, matter.mediator_id).email {
+    fail calls.invalid("You're the mediator, so you can't also act for a side.", field: field)
+  }
+
+  if address == matter.seats.of(side.other()).email {
+    fail calls.invalid("Each side needs a lawyer of its own.", field: field)
+  }
+}

@@ -1,0 +1,41 @@
+// What packages are worth to one side.
+import ./clauses { Clause }
+
+pub const max_points = 100
+
+pub type Points = Int where 0 <= it <= max_points, "Give from 0 to 100 points."
+
+pub type Minimum = Int
+  where 0 <= it <= clauses.max_clauses * max_points, "Enter a total from 0 to 500."
+
+// A lawyer's secret. It has a row of points for each clause, with a number for each option.
+pub data Sheet { points: List<List<Points>>, minimum: Minimum }
+
+// Whether it has a number for each option of these clauses, and no others.
+pub fn Sheet.fits(self, scored: [Clause]) -> Bool {
+  @points.map(row => row.size) == scored.map(clause => clause.options.size)
+}
+
+// The sum of the points for the options that a package picks.
+pub fn Sheet.total(self, package: [Int]) -> Int {
+  claim result == range_list(0, package.size).sum(i => @points_for(i, package[i]))
+
+  var total = 0
+  for clause, option in package { total += @points_for(clause, option) }
+  total
+}
+
+// An option that the sheet doesn't have is worth nothing.
+pub fn Sheet.points_for(self, clause: Int, option: Int) -> Points {
+  claim if 0 <= clause < @points.size and 0 <= option < @points[clause].size {
+    result == @points[clause][option]
+  }
+
+  row = @points.get(clause) else return 0
+  row.get(option) else 0
+}
+
+// The total of this side's favorite package.
+pub fn Sheet.best_total(self) -> Int { @points.sum(row => row.max() else 0) }
+
+pub fn Sheet.accepts(self, package: [Int]) -> Bool { @total(package) >= @minimum }

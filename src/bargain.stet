@@ -1,0 +1,82 @@
+// Chooses the package to propose. This is Nash's bargaining solution.
+import ../share/clauses { Clause, Package, all_packages, is_package }
+import ../share/scoring { Sheet }
+
+// Returns none if there's no deal.
+pub fn best_package(clauses: [Clause], a: Sheet, b: Sheet) -> Package? {
+  // A proposal picks an option for each clause, and meets both minimums.
+  claim if result is some(best) {
+    is_package(clauses, best) and a.total(best) >= a.minimum and b.total(best) >= b.minimum
+  }
+
+  // If any package meets both minimums there's a proposal, and none has a greater product of gains.
+  claim every other: Package {
+    if is_package(clauses, other) and a.total(other) >= a.minimum and b.total(other) >= b.minimum {
+      result is some(best) and gains(a, b, other).product() <= gains(a, b, best).product()
+    }
+  }
+
+  // Nothing is wasted: no package at all is better for one side and as good for the other.
+  claim every other: Package {
+    if is_package(clauses, other) and result is some(best) {
+      not (a.total(other) > a.total(best) and b.total(other) >= b.total(best))
+        and not (b.total(other) > b.total(best) and a.total(other) >= a.total(best))
+    }
+  }
+
+  packages = all_packages(clauses)
+  packages[try position_of_best(packages.map(package => gains(a, b, package)))]
+}
+
+// How far a package is above each side's minimum.
+data Gains { a: i32, b: i32 }
+
+fn gains(a: Sheet, b: Sheet, package: [Int]) -> Gains {
+  claim a.minimum + result.a == a.total(package) and b.minimum + result.b == b.total(package)
+
+  Gains { a: i32(a.total(package) - a.minimum), b: i32(b.total(package) - b.minimum) }
+}
+
+fn Gains.suit_both(self) -> Bool { @a >= 0 and @b >= 0 }
+
+fn Gains.product(self) -> Int {
+  claim result == @a * @b
+
+  Int(@a) * @b
+}
+
+// The sum settles ties. It matters most when one side can only just reach its minimum, since every
+// product is then 0, however well the other side does.
+fn Gains.beat(self, other: Gains) -> Bool {
+  (@product(), Int(@a) + @b) > (other.product(), Int(other.a) + other.b)
+}
+
+spec fn Gains.dominate(self, other: Gains) -> Bool {
+  @a >= other.a and @b >= other.b and (@a > other.a or @b > other.b)
+}
+
+// Of those that suit both sides, this finds the first that no other beats.
+fn position_of_best(choices: [Gains]) -> Int? {
+  claim if result is some(found) { 0 <= found < choices.size and choices[found].suit_both() }
+  claim every other in choices {
+    if other.suit_both() { result is some(found) and not other.beat(choices[found]) }
+  }
+
+  claim every other in choices {
+    if result is some(found) { not other.dominate(choices[found]) }
+  }
+
+  var best: Int? = none
+  for i, choice in choices {
+    invariant if best is some(found) { 0 <= found < i and choices[found].suit_both() }
+    invariant every j in 0..i {
+      if choices[j].suit_both() { best is some(found) and not choices[j].beat(choices[found]) }
+    }
+
+    if not choice.suit_both() { continue }
+    if best is some(leader) and not choice.beat(choices[leader]) { continue }
+    best = i
+  }
+
+  best
+}

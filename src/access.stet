@@ -1,7 +1,9 @@
 // Who may see and do what. Queries and mutations get their rows from these functions, and don't
 // test the user themselves.
+import calls
 import server/backend { User }
-import ../share/sides { Capacity }
+import ../share/sides { Capacity, Side }
+import ./account
 import ./matter { Matter }
 import ./state { State }
 
@@ -18,8 +20,40 @@ fn find_visit(db: State, user: User, id: Str) -> Visit? {
   Visit { id, matter: saved, capacity }
 }
 
+// A stranger gets the same answer as for a matter that doesn't exist.
+pub fn visit(db: State, user: User, id: Str) -> Visit {
+  find_visit(db, user, id) else fail calls.not_found("There's no such matter among yours.")
+}
+
+pub fn as_mediator(db: State, user: User, id: Str) -> Matter {
+  found = visit(db, user, id)
+  if found.capacity is not :mediator { fail calls.forbidden("Only the mediator can do that.") }
+  found.matter
+}
+
 // All of the user's matters, newest first.
 pub fn visits(db: State, user: User) -> List<Visit> {
   ids = db.matters.all_with_key(it => it.member, user.id).reversed().keys()
   ids.filter_map(id => find_visit(db, user, id))
+}
+
+// ## Invitations
+
+// A matter in which a seat is waiting for the user.
+pub check Invited { pub readonly id: Text, pub readonly matter: Matter, pub readonly side: Side }
+
+fn find_invitation(db: State, user: User, id: Str) -> Invited? {
+  saved = try db.matters.get(id)
+  if saved.capacity_of(user.id) is not none { return none }
+  side = try saved.side_offered_to(account.profile(db, user.id).email)
+  Invited { id, matter: saved, side }
+}
+
+pub fn invitation(db: State, user: User, id: Str) -> Invited {
+  find_invitation(db, user, id) else fail calls.not_found("That invitation is no longer open.")
+}
+
+pub fn invitations(db: State, user: User) -> List<Invited> {
+  ids = db.matters.all_with_key(it => it.invited, account.profile(db, user.id).email).keys()
+  ids.filter_map(id => find_invitation(db, user, id))
 }

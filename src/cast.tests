@@ -1,7 +1,9 @@
 // The people and the matter that most scenes use. Mia mediates, Ann acts for Acme, and Bo for Bolt.
-import calls { ExportCall }
+import calls { ExportCall, Seen }
 import email { Email }
 import server/scenarios { TestClient }
+import ./account { joined }
+import ./invitations
 import ./matter { Heading }
 import ./matters { Invitee }
 
@@ -21,4 +23,20 @@ pub fn opening(
 pub fn refusal<T: Owned>(client: TestClient, call: ExportCall<T>) -> Text? {
   _ = client.send(call) catch error { return copy error.message }
   none
+}
+
+// `id` is their matter's.
+pub data Cast { mia: TestClient, ann: TestClient, bo: TestClient, id: Text }
+
+// Both lawyers have accepted.
+pub fn seated() -> Cast {
+  (mia, ann, bo) = (joined("mia"), joined("ann"), joined("bo"))
+  id = mia.send(opening())
+  accept_invitation(ann)
+  accept_invitation(bo)
+  Cast { mia, ann, bo, id }
+}
+
+pub fn accept_invitation(lawyer: TestClient) {
+  lawyer.send(Server.invitations.answer(Seen.of(lawyer.send(Server.invitations.list())[0]), true))
 }

@@ -15,11 +15,19 @@ pub data Heading { title: Title, background: Background = "" }
 pub type Holder = invited | declined | lawyer(id: Text)
 
 // `email` is where the invitation went, in lower case.
-pub data Seat { party: PartyName, email: Text, holder: Holder = :invited }
+pub data Seat { party: PartyName, email: Text, holder: Holder = :invited, times_invited: Int = 1 }
 
 pub fn Seat.is_held_by(self, user_id: Str) -> Bool { @holder is :lawyer(id) and id == user_id }
 
+fn Seat.is_offered_to(self, address: Str) -> Bool { @holder is :invited and @email == address }
+
 pub data Matter { heading: Heading, mediator_id: Text, seats: Both<Seat>, opened_at: Moment }
+  where are_different_people(mediator_id, seats.first, seats.second)
+
+fn are_different_people(mediator_id: Str, first: Seat, second: Seat) -> Bool {
+  if first.is_held_by(mediator_id) or second.is_held_by(mediator_id) { return false }
+  not (first.holder is :lawyer(id) and second.is_held_by(id))
+}
 
 // Returns none for anyone who isn't at the table, including a lawyer who has only been invited.
 pub fn Matter.capacity_of(self, user_id: Str) -> Capacity? {
@@ -30,5 +38,11 @@ pub fn Matter.capacity_of(self, user_id: Str) -> Capacity? {
   if user_id == @mediator_id { return :mediator }
   if @seats.first.is_held_by(user_id) { return :lawyer(:first) }
   if @seats.second.is_held_by(user_id) { return :lawyer(:second) }
+  none
+}
+
+pub fn Matter.side_offered_to(self, email: Str) -> Side? {
+  if @seats.first.is_offered_to(email) { return :first }
+  if @seats.second.is_offered_to(email) { return :second }
   none
 }

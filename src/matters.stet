@@ -27,8 +27,8 @@ export mutation open(
   id
 }
 
-pub fn seat_for(invitee: Invitee) -> Seat {
-  Seat { party: invitee.party, email: "{invitee.email}" }
+pub fn seat_for(invitee: Invitee, times_invited: Int = 1) -> Seat {
+  Seat { party: invitee.party, email: "{invitee.email}", times_invited }
 }
 
 // Refuses an invitation to someone who has another place at the table.

@@ -3,8 +3,10 @@
 import server/members
 import server/saved_state
 import server/store
+import ../share/sides { Side }
 import ./matter { Matter }
 import ./roles { Role }
+import ./rules
 
 // A form shows the message that follows each `where`.
 pub type UserName = Text
@@ -13,10 +15,21 @@ pub type UserName = Text
 // `email` is the address that they sign in with, in lower case. Invitations go by it.
 pub data Profile { name: UserName, email: Text }
 
-pub data MatterIndexes { member: store.Index<Text> }
+// A matter is found by the id of anyone at its table, and by any address that's still invited.
+pub data MatterIndexes { member: store.Index<Text>, invited: store.Index<Text> }
 
 pub MatterIndexes is store.Indexes<Text, Matter> {
-  fn add_keys(edit self, _id: Text, matter: Matter) { @member.add(matter.mediator_id) }
+  fn add_keys(edit self, _id: Text, matter: Matter) {
+    @member.add(matter.mediator_id)
+    for side in Side.all {
+      seat = matter.seats.of(side)
+      match seat.holder {
+        :lawyer(id) => @member.add(id)
+        :invited => @invited.add(seat.email)
+        :declined => {}
+      }
+    }
+  }
 }
 
 pub type State {
@@ -55,8 +68,20 @@ pub State is saved_state.Stored {
       only_own_profile or tx.role >= Role.staff.rank(),
     )
 
-    is_opener = matters.all_new_values(before.matters, it => it.mediator_id, id => id == tx.user_id)
+    is_opener = matters.all_changes(before.matters, (_, was, now) => {
+      now?.mediator_id == (was?.mediator_id else tx.user_id)
+    })
+
     kept_mediator = tx.keeps_rule("a matter's mediator is whoever opened it", is_opener)
     proved require kept_mediator
+
+    kept_seats = tx.keeps_rule(
+      "a lawyer takes their own seat, and is never replaced",
+      matters.all_changes(
+        before.matters,
+        (_, was, now) => rules.seats_are_kept(was, now, tx.user_id),
+      ),
+    )
+    proved require kept_seats
   }
 }

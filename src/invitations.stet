@@ -1,0 +1,64 @@
+// How a lawyer comes to sit at the table. An invitation is addressed to an email address, so it
+// also waits for someone who has no account yet.
+import calls { Seen }
+import server/backend { User }
+import ../share/sides { Side }
+import ./access { Invited }
+import ./account
+import ./matters { Invitee }
+import ./state { State }
+
+// All that someone is told of a matter before they accept.
+pub data Invitation {
+  key id: Text,
+  title: Text,
+  client: Text,
+  opponent: Text,
+  mediator: Text,
+  mediator_email: Text,
+}
+
+// So that a matter can't be used to pester people.
+const max_invitations_per_seat = 10
+
+fn shown(db: State, invited: Invited) -> Invitation {
+  matter = invited.matter
+  mediator = account.profile(db, matter.mediator_id)
+  Invitation {
+    id: invited.id,
+    title: matter.heading.title,
+    client: matter.seats.of(invited.side).party,
+    opponent: matter.seats.of(invited.side.other()).party,
+    mediator: mediator.name,
+    mediator_email: mediator.email,
+  }
+}
+
+export query list(user: User, db: State) -> List<Invitation> {
+  access.invitations(db, user).map(invited => shown(db, invited))
+}
+
+export mutation answer(user: User, edit db: State, seen: Seen<Invitation>, accepts: Bool) {
+  invited = access.invitation(db, user, seen.value.id)
+  seen.check_unchanged(shown(db, invited))
+  var matter = copy invited.matter
+  matter.seats.of(invited.side).holder = if accepts { :lawyer(user.id) } else { :declined }
+  db.matters.put(invited.id, matter)
+}
+
+// Corrects an invitation that hasn't been accepted, or sends it to someone else.
+export mutation send_again(user: User, edit db: State, id: Text, side: Side, invitee: Invitee) {
+  var matter = access.as_mediator(db, user, id)
+  edit seat = matter.seats.of(side)
+  if seat.holder is :lawyer(_) {
+    fail calls.invalid("That side's lawyer has accepted, and can't be replaced.")
+  }
+
+  if seat.times_invited >= max_invitations_per_seat {
+    fail calls.invalid("You've sent as many invitations for that side as one matter allows.")
+  }
+
+  seat = matters.seat_for(invitee, times_invited: seat.times_invited + 1)
+  matters.check_address(db, matter, side)
+  db.matters.put(id, matter)
+}

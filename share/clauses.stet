@@ -38,6 +38,7 @@ pub fn is_package(clauses: [Clause], package: [Int]) -> Bool {
 
 // There are at most 3,125. They come in the mediator's order, as words do in a dictionary.
 pub fn all_packages(clauses: [Clause]) -> List<Package> {
+  claim terminates
   claim every package in result { is_package(clauses, package) }
   claim every package: Package {
     if is_package(clauses, package) { result.has(package) }

@@ -2,9 +2,11 @@
 // test the user themselves.
 import calls
 import server/backend { User }
+import ../share/clauses { Clauses }
 import ../share/sides { Capacity, Side }
 import ./account
 import ./matter { Matter }
+import ./round { Round, RoundKey }
 import ./state { State }
 
 // A matter, and what the user is in it. Only this module can make one.
@@ -37,6 +39,11 @@ pub fn visits(db: State, user: User) -> List<Visit> {
   ids.filter_map(id => find_visit(db, user, id))
 }
 
+// The lawyers see clauses only in a round, and not while the mediator is drafting them.
+pub fn Visit.agenda(self) -> Clauses {
+  if @capacity is :mediator { @matter.agenda } else { [] }
+}
+
 // ## Invitations
 
 // A matter in which a seat is waiting for the user.
@@ -56,4 +63,19 @@ pub fn invitation(db: State, user: User, id: Str) -> Invited {
 pub fn invitations(db: State, user: User) -> List<Invited> {
   ids = db.matters.all_with_key(it => it.invited, account.profile(db, user.id).email).keys()
   ids.filter_map(id => find_invitation(db, user, id))
+}
+
+// ## Rounds
+
+pub fn rounds(db: State, at: Visit) -> List<(RoundKey, Round)> {
+  db.rounds.all().under(at.id).to_list()
+}
+
+fn saved_round(db: State, id: Str, number: Int) -> Round {
+  db.rounds.get((id, number)) else fail calls.not_found("This matter has no such round.")
+}
+
+pub fn round_to_run(db: State, user: User, id: Str, number: Int) -> Round {
+  _ = as_mediator(db, user, id)
+  saved_round(db, id, number)
 }

@@ -1,11 +1,15 @@
 // The people and the matter that most scenes use. Mia mediates, Ann acts for Acme, and Bo for Bolt.
-import calls { ExportCall, Seen }
+import calls { Edit, ExportCall, Seen }
 import email { Email }
 import server/scenarios { TestClient }
+import ../share/clauses { Clause, Clauses, Option }
 import ./account { joined }
+import ./agenda
 import ./invitations
 import ./matter { Heading }
 import ./matters { Invitee }
+import ./overview { RoundView }
+import ./rounds
 
 pub fn invitee(party: Str, name: Str) -> Invitee {
   Invitee { party, email: Email.read("{name}@example.com") else panic("not an address") }
@@ -39,4 +43,37 @@ pub fn seated() -> Cast {
 
 pub fn accept_invitation(lawyer: TestClient) {
   lawyer.send(Server.invitations.answer(Seen.of(lawyer.send(Server.invitations.list())[0]), true))
+}
+
+// Round 1 has been opened, on `sample_clauses`.
+pub fn in_round() -> Cast {
+  cast = seated()
+  cast.set_agenda(sample_clauses())
+  cast.mia.send(cast.opening_round())
+  cast
+}
+
+pub fn clause(id: Int, title: Str, wordings: [Str]) -> Clause {
+  options = List.filled_by(wordings.size, i => Option { id: 10 * id + i, wording: wordings[i] })
+  Clause { id, title, options }
+}
+
+pub fn sample_clauses() -> Clauses {
+  [
+    clause(1, "Payment", ["30 days", "45 days", "60 days"]),
+    clause(2, "Liability", ["Capped", "Uncapped"]),
+  ]
+}
+
+pub fn Cast.set_agenda(self, listed: Clauses) {
+  saved = @mia.send(Server.overview.get(@id)).agenda
+  _ = @mia.send(Server.agenda.save(@id, Edit.of(saved, listed)))
+}
+
+pub fn Cast.opening_round(self, note: Str = "", deadline: Moment? = none) -> ExportCall<()> {
+  Server.rounds.open(@id, Seen.of(@mia.send(Server.overview.get(@id)).agenda), note, deadline)
+}
+
+pub fn Cast.round(self, number: Int) -> RoundView {
+  copy @mia.send(Server.overview.get(@id)).rounds[number - 1]
 }

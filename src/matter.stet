@@ -1,4 +1,5 @@
 // A matter is one dispute, with a mediator and a seat for each side's lawyer.
+import ../share/clauses { Clauses }
 import ../share/sides { Both, Capacity, Side }
 
 // A form shows the message that follows each `where`.
@@ -21,8 +22,14 @@ pub fn Seat.is_held_by(self, user_id: Str) -> Bool { @holder is :lawyer(id) and 
 
 fn Seat.is_offered_to(self, address: Str) -> Bool { @holder is :invited and @email == address }
 
-pub data Matter { heading: Heading, mediator_id: Text, seats: Both<Seat>, opened_at: Moment }
-  where are_different_people(mediator_id, seats.first, seats.second)
+pub data Matter {
+  heading: Heading,
+  mediator_id: Text,
+  seats: Both<Seat>,
+  opened_at: Moment,
+  agenda: Clauses = [],  // The clauses for the next round, which takes a copy of them.
+  is_closed: Bool = false,
+} where are_different_people(mediator_id, seats.first, seats.second)
 
 fn are_different_people(mediator_id: Str, first: Seat, second: Seat) -> Bool {
   if first.is_held_by(mediator_id) or second.is_held_by(mediator_id) { return false }
@@ -45,4 +52,8 @@ pub fn Matter.side_offered_to(self, email: Str) -> Side? {
   if @seats.first.is_offered_to(email) { return :first }
   if @seats.second.is_offered_to(email) { return :second }
   none
+}
+
+pub fn Matter.is_seated(self) -> Bool {
+  @seats.first.holder is :lawyer(_) and @seats.second.holder is :lawyer(_)
 }

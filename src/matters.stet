@@ -42,3 +42,12 @@ pub fn check_address(db: State, matter: Matter, side: Side, field: Str = "email"
     fail calls.invalid("Each side needs a lawyer of its own.", field: field)
   }
 }
+
+pub fn check_between_rounds(db: State, id: Str, matter: Matter) {
+  if matter.is_closed { fail calls.invalid("This matter is closed.") }
+  stage = db.latest_round(id)?.stage() else return
+  if stage is :agreed { fail calls.invalid("This matter is settled.") }
+  if stage.is_under_way() {
+    fail calls.invalid("A round is under way. Wait for it to end, or call it off.")
+  }
+}

@@ -1,6 +1,12 @@
 // How saved rows may change. `State.rules` applies each of these to every row that a change adds,
 // edits or removes. `was` is none for a new row, and `now` for one that's being removed.
 import ./matter { Matter, Seat }
+import ./round { Progress, Round, RoundKey }
+import ./state { State }
+
+pub fn is_mediator(db: State, matter_id: Str, user_id: Str) -> Bool {
+  db.matters.get(matter_id)?.mediator_id == user_id
+}
 
 pub fn seats_are_kept(was: Matter?, now: Matter?, user_id: Str) -> Bool {
   new = now else return false
@@ -11,4 +17,27 @@ pub fn seats_are_kept(was: Matter?, now: Matter?, user_id: Str) -> Bool {
 fn seat_is_kept(was: Seat?, now: Seat, user_id: Str) -> Bool {
   if was?.holder is some(:lawyer(_)) { return was == now }
   now.holder is not :lawyer(_) or now.is_held_by(user_id)
+}
+
+pub fn may_open(before: State, key: RoundKey, now: Round?, user_id: Str) -> Bool {
+  (id, number) = key
+  opened = now else return true
+  saved = before.matters.get(id) else return false
+  is_next = number == 1
+    or (number > 1 and before.rounds.get((id, number - 1))?.stage().has_failed() == true)
+  is_blank = opened.stage() is :scoring
+    and opened.sides.first == Progress {}
+    and opened.sides.second == Progress {}
+  saved.mediator_id == user_id
+    and saved.is_seated()
+    and not saved.is_closed
+    and is_next
+    and is_blank
+}
+
+pub fn record_is_kept(was: Round?, now: Round?) -> Bool {
+  earlier = was else return true
+  later = now else return false
+  if not earlier.stage().is_under_way() { return later == earlier }
+  later.clauses == earlier.clauses and (earlier.outcome is none or later.outcome == earlier.outcome)
 }

@@ -6,6 +6,7 @@ import server/store
 import ../share/sides { Side }
 import ./matter { Matter }
 import ./roles { Role }
+import ./round { Round, RoundKey }
 import ./rules
 
 // A form shows the message that follows each `where`.
@@ -35,9 +36,18 @@ pub MatterIndexes is store.Indexes<Text, Matter> {
 pub type State {
   pub profiles: store.Table<Text, Profile> = store.Table(),  // by user id
   pub matters: store.Table<Text, Matter, store.InMemory, MatterIndexes> = store.Table(),
+  pub rounds: store.Table<RoundKey, Round> = store.Table(),
 }
 
 pub State is store.Tables
+
+pub fn State.round_count(self, matter_id: Str) -> Int { @rounds.count_under(matter_id) }
+
+pub fn State.latest_round(self, matter_id: Str) -> Round? {
+  count = @round_count(matter_id)
+  if count == 0 { return none }
+  @rounds.get((matter_id, count)) else panic("rounds are numbered from 1, with no gaps")
+}
 
 pub const database = saved_state.Database<State>.new()
 
@@ -60,7 +70,7 @@ pub State is saved_state.Stored {
   // This runs after every change, whichever mutation, job or sign-up made it. If a rule is broken,
   // nothing is saved. Each `proved require` has `stet prove` show that no mutation breaks its rule.
   fn rules(before: State, after: State, edit tx: saved_state.Tx) {
-    State { profiles, matters } = after
+    State { profiles, matters, rounds } = after
 
     only_own_profile = profiles.all_changes(before.profiles, (id, _, _) => id == tx.user_id)
     tx.guard_rule(
@@ -83,5 +93,28 @@ pub State is saved_state.Stored {
       ),
     )
     proved require kept_seats
+
+    kept_opening = tx.keeps_rule(
+      "the mediator opens a blank round, once both lawyers are seated and the last one has failed",
+      rounds.all_changes(before.rounds, (key, was, now) => {
+        was is not none or rules.may_open(before, key, now, tx.user_id)
+      }),
+    )
+    proved require kept_opening
+
+    kept_record = tx.keeps_rule(
+      "a round's clauses and result never change, and nothing in it does once it has ended",
+      rounds.all_changes(before.rounds, (_, was, now) => rules.record_is_kept(was, now)),
+    )
+    proved require kept_record
+
+    kept_running = tx.keeps_rule(
+      "only the mediator moves a deadline or calls a round off",
+      rounds.all_changes(before.rounds, (key, was, now) => {
+        rules.is_mediator(before, key.0, tx.user_id)
+          or (was?.deadline == now?.deadline and was?.is_called_off == now?.is_called_off)
+      }),
+    )
+    proved require kept_running
   }
 }

@@ -1,6 +1,8 @@
 // These tests break each rule in `State.rules` on purpose. The mutations never do, so nothing else
 // would notice if a rule were weakened or removed.
+import ../share/clauses { Clauses }
 import ../share/sides { Both }
+import ./cast { clause, sample_clauses }
 import ./matter { Heading, Holder, Seat }
 
 // Returns the rule that stops `user_id` from making this edit, or none if they may.
@@ -59,4 +61,54 @@ test "a lawyer takes their own seat, and is never replaced" {
     == rule
   expect broken_rule(full, "mia", db => db.matters.put("m", sample_matter(second: :invited)))
     == rule
+}
+
+// ## Rounds
+
+fn blank_round() -> Round {
+  Round { clauses: sample_clauses(), note: "", opened_at: Moment.epoch() }
+}
+
+fn state_in(first_round: Round) -> State {
+  var db = state_with(sample_matter())
+  db.rounds.insert(("m", 1), first_round)
+  db
+}
+
+// Returns the rule that stops `user_id` from editing this round, or "" if they may.
+fn rule_against(saved: Round, user_id: Str, make_edit: fn(edit Round)) -> Text {
+  var edited = copy saved
+  make_edit(edit edited)
+  broken_rule(state_in(saved), user_id, db => db.rounds.put(("m", 1), edited)) else ""
+}
+
+test "the mediator opens a blank round, once both lawyers are seated and the last one has failed" {
+  ready = state_with(sample_matter())
+  expect broken_rule(ready, "mia", db => db.rounds.put(("m", 1), blank_round())) is none
+
+  attempts = [
+    (copy ready, "ann", 1),
+    (state_with(sample_matter(second: :invited)), "mia", 1),
+    (state_with(Matter { ..sample_matter(), is_closed: true }), "mia", 1),
+    (state_in(blank_round()), "mia", 2),
+  ]
+  for (before, user_id, number) in attempts {
+    rule = broken_rule(before, user_id, db => db.rounds.put(("m", number), blank_round())) else ""
+    expect rule.starts_with("the mediator opens a blank round")
+  }
+}
+
+test "a round's clauses and result never change" {
+  rule = "a round's clauses and result never change"
+  other: Clauses = [clause(1, "Term", ["a", "b"])]
+  expect rule_against(blank_round(), "mia", it => { it.clauses = other }).starts_with(rule)
+  ended = Round { ..blank_round(), outcome: each(some(:no_deal), some(:proposal([0, 0]))) }
+  expect rule_against(ended, "mia", it => { it.outcome = :proposal([1, 1]) }).starts_with(rule)
+}
+
+test "only the mediator moves a deadline or calls a round off" {
+  rule = "only the mediator moves a deadline or calls a round off"
+  expect rule_against(blank_round(), "mia", it => { it.is_called_off = true }) == ""
+  expect rule_against(blank_round(), "ann", it => { it.is_called_off = true }) == rule
+  expect rule_against(blank_round(), "ann", it => { it.deadline = Moment.epoch() }) == rule
 }

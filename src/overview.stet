@@ -1,0 +1,85 @@
+// A matter as the people at its table see it. Nothing here reads a lawyer's points.
+import server/backend { Now, User }
+import ../share/clauses { Clauses }
+import ../share/sides { Both, Capacity }
+import ./access
+import ./account
+import ./matter { Heading, Seat }
+import ./round { Outcome, Progress, Round, Stage }
+import ./state { State }
+
+pub type Attendance = invited | declined | present(name: Text)
+
+pub data SeatView { party: Text, email: Text, lawyer: Attendance }
+
+pub data RoundView {
+  key number: Int,
+  clauses: Clauses,
+  note: Text,
+  opened_at: Moment,
+  deadline: Moment?,
+  is_overdue: Bool,
+  stage: Stage,
+  sides: Both<Progress>,
+  outcome: Outcome?,
+}
+
+pub data Overview {
+  id: Text,
+  heading: Heading,
+  capacity: Capacity,
+  mediator: Text,
+  mediator_email: Text,
+  seats: Both<SeatView>,
+  is_seated: Bool,
+  is_closed: Bool,
+  agenda: Clauses,
+  rounds: List<RoundView>,
+}
+
+export query get(user: User, db: State, now: Now, id: Text) -> Overview {
+  visit = access.visit(db, user, id)
+  saved = visit.matter
+  mediator = account.profile(db, saved.mediator_id)
+  Overview {
+    id,
+    heading: saved.heading,
+    capacity: visit.capacity,
+    mediator: mediator.name,
+    mediator_email: mediator.email,
+    seats: Both {
+      first: seat_view(db, saved.seats.first),
+      second: seat_view(db, saved.seats.second),
+    },
+    is_seated: saved.is_seated(),
+    is_closed: saved.is_closed,
+    agenda: visit.agenda(),
+    rounds: access.rounds(db, visit).map(((key, row)) => round_view(key.1, row, now)),
+  }
+}
+
+fn seat_view(db: State, seat: Seat) -> SeatView {
+  lawyer: Attendance = match seat.holder {
+    :invited => :invited
+    :declined => :declined
+    :lawyer(id) => :present(account.profile(db, id).name)
+  }
+
+  SeatView { party: seat.party, email: seat.email, lawyer }
+}
+
+fn round_view(number: Int, saved: Round, now: Moment) -> RoundView {
+  Round { clauses, note, opened_at, deadline, sides, outcome, .. } = saved
+  is_overdue = saved.is_overdue(now)
+  RoundView {
+    number,
+    clauses,
+    note,
+    opened_at,
+    deadline,
+    is_overdue,
+    stage: saved.stage(),
+    sides,
+    outcome,
+  }
+}

@@ -1,0 +1,58 @@
+// A round is one try at a settlement. Everyone at the table may see all of it, since the lawyers'
+// points are kept elsewhere.
+import ../share/clauses { Clauses, Package, is_package }
+import ../share/sides { Both }
+
+// A matter's id, and the round's number in it, counting from 1.
+pub type RoundKey = (Text, Int)
+
+pub type Note = Text where it.char_count() <= 1_000, "Keep the note to 1,000 characters."
+
+// `no_deal` holds nothing, so there's nothing to tell about how close it was.
+pub type Outcome = no_deal | proposal(package: Package)
+
+pub data Answer { accepts: Bool, at: Moment }
+
+// What one side has done in a round.
+pub data Progress { sealed_at: Moment? = none, answer: Answer? = none }
+
+pub data Round {
+  clauses: Clauses,
+  note: Note,
+  opened_at: Moment,
+  deadline: Moment? = none,
+  sides: Both<Progress> = Both { first: Progress {}, second: Progress {} },
+  outcome: Outcome? = none,
+  is_called_off: Bool = false,
+} where not clauses.is_empty()
+
+pub type Stage = scoring | no_deal | proposed | declined | agreed | called_off
+
+pub fn Round.stage(self) -> Stage {
+  // Nobody is held to a package that they haven't accepted.
+  claim if result is :agreed {
+    @outcome is some(:proposal(_))
+      and @sides.first.answer?.accepts == true
+      and @sides.second.answer?.accepts == true
+  }
+
+  claim (result is :scoring) == (@outcome is none and not @is_called_off)
+
+  if @is_called_off { return :called_off }
+  outcome = @outcome else return :scoring
+  if outcome is :no_deal { return :no_deal }
+  match (@sides.first.answer?.accepts, @sides.second.answer?.accepts) {
+    (some(true), some(true)) => :agreed
+    (some(false), _) | (_, some(false)) => :declined
+    else => :proposed
+  }
+}
+
+pub fn Stage.is_under_way(self) -> Bool { self is :scoring | :proposed }
+
+// Whether it ended without a settlement, so that another round may follow.
+pub fn Stage.has_failed(self) -> Bool { self is :no_deal | :declined | :called_off }
+
+pub fn Round.is_overdue(self, now: Moment) -> Bool {
+  @stage() is :scoring and @deadline is some(deadline) and now >= deadline
+}

@@ -1,0 +1,74 @@
+// What the mediator does with rounds.
+import calls { Seen }
+import server/backend { Now, Tx, User }
+import ../share/clauses { Clauses }
+import ./access
+import ./matters
+import ./round { Note, Round }
+import ./state { State }
+
+export mutation open(
+  user: User,
+  edit db: State,
+  edit tx: Tx,
+  id: Text,
+  seen: Seen<Clauses>,
+  note: Note,
+  deadline: Moment?,
+) {
+  matter = access.as_mediator(db, user, id)
+  matters.check_between_rounds(db, id, matter)
+  if not matter.is_seated() { fail calls.invalid("Both lawyers have to accept first.") }
+  seen.check_unchanged(matter.agenda)
+  if matter.agenda.is_empty() { fail calls.invalid("List at least one clause first.") }
+  check_deadline(deadline, tx.now)
+
+  opened = Round { clauses: matter.agenda, note, opened_at: tx.now, deadline }
+  db.rounds.insert((id, db.round_count(id) + 1), opened)
+}
+
+// With no deadline, the round stays open until both sides have sealed.
+export mutation set_deadline(
+  user: User,
+  edit db: State,
+  now: Now,
+  id: Text,
+  number: Int,
+  deadline: Moment?,
+) {
+  var current = access.round_to_run(db, user, id, number)
+  check_scoring(current)
+  check_deadline(deadline, now)
+  current.deadline = deadline
+  db.rounds.put((id, number), current)
+}
+
+// Ends a round that's stuck or was opened by mistake. `seen` keeps a mediator who is still looking
+// at an unfinished round from throwing away the proposal that it has just led to.
+export mutation call_off(
+  user: User,
+  edit db: State,
+  id: Text,
+  number: Int,
+  seen: Seen<round.Stage>,
+) {
+  var current = access.round_to_run(db, user, id, number)
+  if not current.stage().is_under_way() { fail calls.invalid("That round has already ended.") }
+  seen.check_unchanged(current.stage())
+  current.is_called_off = true
+  db.rounds.put((id, number), current)
+}
+
+pub fn check_scoring(current: Round) {
+  match current.stage() {
+    :scoring => {}
+    :called_off => fail calls.invalid("The mediator has called this round off.")
+    else => fail calls.invalid("Both sides have sealed, and this round has its result.")
+  }
+}
+
+fn check_deadline(deadline: Moment?, now: Moment) {
+  if deadline is some(time) and time <= now {
+    fail calls.invalid("That time has already passed.", field: "deadline")
+  }
+}

@@ -1,0 +1,102 @@
+import calls { Edit }
+import server/scenarios { wait }
+import ./account { joined }
+import ./agenda
+import ./cast { accept_invitation, clause, in_round, opening, refusal, sample_clauses, seated }
+import ./main { play }
+import ./overview
+
+with scenarios
+
+test "a round needs both lawyers and a clause" {
+  play(() => {
+    cast = seated()
+    expect refusal(cast.mia, Server.rounds.open(cast.id, Seen.of([]), "", none))
+      == "List at least one clause first."
+
+    other_id = cast.mia.send(opening())
+    accept_invitation(cast.ann)
+    _ = cast.mia.send(Server.agenda.save(other_id, Edit.of([], sample_clauses())))
+    expect refusal(cast.mia, Server.rounds.open(other_id, Seen.of(sample_clauses()), "", none))
+      == "Both lawyers have to accept first."
+  })
+}
+
+test "the lawyers see the clauses only once a round has opened" {
+  play(() => {
+    cast = seated()
+    cast.set_agenda(sample_clauses())
+    expect cast.ann.send(Server.overview.get(cast.id)).agenda.is_empty()
+    cast.mia.send(cast.opening_round())
+    expect cast.ann.send(Server.overview.get(cast.id)).rounds[0].clauses == sample_clauses()
+  })
+}
+
+test "a clause or an option can't be listed twice" {
+  play(() => {
+    cast = seated()
+    twins: Clauses = [clause(1, "Term", ["a", "b"]), clause(2, "term", ["a", "b"])]
+    expect refusal(cast.mia, Server.agenda.save(cast.id, Edit.of([], twins)))
+      == "Two clauses are called “term”."
+    echo: Clauses = [clause(1, "Term", ["a", "b", "A"])]
+    expect refusal(cast.mia, Server.agenda.save(cast.id, Edit.of([], echo)))
+      == "“Term” lists “A” twice."
+  })
+}
+
+test "a round isn't opened on clauses that the mediator hasn't seen" {
+  play(() => {
+    cast = seated()
+    cast.set_agenda(sample_clauses())
+    from_old_screen = cast.opening_round()
+    cast.set_agenda([clause(1, "Term", ["a", "b"])])
+    expect cast.mia.send(from_old_screen) fails e and e.code == "changed_elsewhere"
+  })
+}
+
+test "one round runs at a time, until it's called off" {
+  play(() => {
+    cast = in_round()
+    busy = "A round is under way. Wait for it to end, or call it off."
+    expect refusal(cast.mia, cast.opening_round()) == busy
+    expect refusal(cast.mia, Server.agenda.save(cast.id, Edit.of(sample_clauses(), []))) == busy
+
+    calling_off = Server.rounds.call_off(cast.id, 1, Seen.of(:scoring))
+    cast.mia.send(calling_off)
+    cast.mia.send(cast.opening_round())
+    expect refusal(cast.mia, calling_off) == "That round has already ended."
+    expect cast.round(1).stage is :called_off and cast.round(2).stage is :scoring
+  })
+}
+
+test "a deadline is in the future, and the mediator can move or remove it" {
+  play(() => {
+    cast = in_round()
+    start = cast.round(1).opened_at
+    expect refusal(cast.mia, Server.rounds.set_deadline(cast.id, 1, start))
+      == "That time has already passed."
+    cast.mia.send(Server.rounds.set_deadline(cast.id, 1, start + 2h))
+    wait(119m)
+    expect not cast.round(1).is_overdue
+    wait(1m)
+    expect cast.round(1).is_overdue
+    cast.mia.send(Server.rounds.set_deadline(cast.id, 1, none))
+    expect not cast.round(1).is_overdue
+  })
+}
+
+test "only the mediator runs the rounds" {
+  play(() => {
+    cast = in_round()
+    callers = [
+      (copy cast.ann, "Only the mediator can do that."),
+      (joined("cy"), "There's no such matter among yours."),
+    ]
+    for (caller, words) in callers {
+      expect refusal(caller, cast.opening_round()) == words
+      expect refusal(caller, Server.agenda.save(cast.id, Edit.of(sample_clauses(), []))) == words
+      expect refusal(caller, Server.rounds.set_deadline(cast.id, 1, none)) == words
+      expect refusal(caller, Server.rounds.call_off(cast.id, 1, Seen.of(:scoring))) == words
+    }
+  })
+}

@@ -45,6 +45,8 @@ pub fn all_packages(clauses: [Clause]) -> List<Package> {
   }
 
   last = clauses.last() else return [[]]
+
+  // allow(deep-input): It goes one call deeper for each clause, and a round has at most five.
   extended(all_packages(clauses[..clauses.size - 1]), last.options.size)
 }
 

@@ -11,6 +11,10 @@ pub type Minimum = Int
 // A lawyer's secret. It has a row of points for each clause, with a number for each option.
 pub data Sheet { points: List<List<Points>>, minimum: Minimum }
 
+pub fn Sheet.blank(scored: [Clause]) -> Sheet {
+  Sheet { points: scored.map(clause => List.filled(clause.options.size, Points(0))), minimum: 0 }
+}
+
 // Whether it has a number for each option of these clauses, and no others.
 pub fn Sheet.fits(self, scored: [Clause]) -> Bool {
   @points.map(row => row.size) == scored.map(clause => clause.options.size)

@@ -79,3 +79,17 @@ pub fn round_to_run(db: State, user: User, id: Str, number: Int) -> Round {
   _ = as_mediator(db, user, id)
   saved_round(db, id, number)
 }
+
+// A round, and the side that the user acts for in it.
+pub check Turn {
+  pub readonly id: Text,
+  pub readonly number: Int,
+  pub readonly round: Round,
+  pub readonly side: Side,
+}
+
+pub fn turn(db: State, user: User, id: Str, number: Int) -> Turn {
+  :lawyer(side) =
+    visit(db, user, id).capacity else fail calls.forbidden("Only a side's lawyer can do that.")
+  Turn { id, number, round: saved_round(db, id, number), side }
+}

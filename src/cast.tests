@@ -3,6 +3,7 @@ import calls { Edit, ExportCall, Seen }
 import email { Email }
 import server/scenarios { TestClient }
 import ../share/clauses { Clause, Clauses, Option }
+import ../share/scoring { Sheet }
 import ./account { joined }
 import ./agenda
 import ./invitations
@@ -10,6 +11,7 @@ import ./matter { Heading }
 import ./matters { Invitee }
 import ./overview { RoundView }
 import ./rounds
+import ./sheets
 
 pub fn invitee(party: Str, name: Str) -> Invitee {
   Invitee { party, email: Email.read("{name}@example.com") else panic("not an address") }
@@ -76,4 +78,30 @@ pub fn Cast.opening_round(self, note: Str = "", deadline: Moment? = none) -> Exp
 
 pub fn Cast.round(self, number: Int) -> RoundView {
   copy @mia.send(Server.overview.get(@id)).rounds[number - 1]
+}
+
+// With these two sheets, the packages are worth this much. The minimums are 45 and 30, so the
+// proposal is 45 days and capped, although 60 days and capped has the greater sum.
+//
+//   Package             Ann   Bo   Product of gains
+//   30 days, capped     100    5
+//   30 days, uncapped    40   30
+//   45 days, capped      85   55   40 × 25 = 1,000
+//   45 days, uncapped    25   80
+//   60 days, capped      60   85   15 × 55 = 825
+//   60 days, uncapped     0  110
+pub fn anns_sheet(minimum: Int = 45) -> Sheet { Sheet { points: [[40, 25, 0], [60, 0]], minimum } }
+
+pub fn bos_sheet(minimum: Int = 30) -> Sheet { Sheet { points: [[0, 50, 80], [5, 30]], minimum } }
+
+pub fn Cast.change(self, lawyer: TestClient, sheet: Sheet, number: Int = 1) -> Edit<Sheet> {
+  Edit.of(lawyer.send(Server.sheets.mine(@id, number)).sheet, sheet)
+}
+
+pub fn Cast.sealing(self, lawyer: TestClient, sheet: Sheet, number: Int = 1) -> ExportCall<Sheet> {
+  Server.sheets.seal(@id, number, @change(lawyer, sheet, number))
+}
+
+pub fn Cast.seal(self, lawyer: TestClient, sheet: Sheet, number: Int = 1) {
+  _ = lawyer.send(@sealing(lawyer, sheet, number))
 }

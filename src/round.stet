@@ -1,7 +1,7 @@
 // A round is one try at a settlement. Everyone at the table may see all of it, since the lawyers'
 // points are kept elsewhere.
-import ../share/clauses { Clauses, Package, is_package }
-import ../share/sides { Both }
+import ../share/clauses { Clauses, Package }
+import ../share/sides { Both, Side }
 
 // A matter's id, and the round's number in it, counting from 1.
 pub type RoundKey = (Text, Int)
@@ -56,3 +56,7 @@ pub fn Stage.has_failed(self) -> Bool { self is :no_deal | :declined | :called_o
 pub fn Round.is_overdue(self, now: Moment) -> Bool {
   @stage() is :scoring and @deadline is some(deadline) and now >= deadline
 }
+
+pub fn Round.is_sealed_by(self, side: Side) -> Bool { @sides.of(side).sealed_at is not none }
+
+pub fn Round.is_fully_sealed(self) -> Bool { @is_sealed_by(:first) and @is_sealed_by(:second) }

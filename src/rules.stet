@@ -2,7 +2,7 @@
 // edits or removes. `was` is none for a new row, and `now` for one that's being removed.
 import ./matter { Matter, Seat }
 import ./round { Progress, Round, RoundKey }
-import ./state { State }
+import ./state { SheetKey, State }
 
 pub fn is_mediator(db: State, matter_id: Str, user_id: Str) -> Bool {
   db.matters.get(matter_id)?.mediator_id == user_id
@@ -40,4 +40,18 @@ pub fn record_is_kept(was: Round?, now: Round?) -> Bool {
   later = now else return false
   if not earlier.stage().is_under_way() { return later == earlier }
   later.clauses == earlier.clauses and (earlier.outcome is none or later.outcome == earlier.outcome)
+}
+
+pub fn may_score(before: State, key: SheetKey, user_id: Str) -> Bool {
+  (id, number, lawyer_id) = key
+  current = before.rounds.get((id, number)) else return false
+  some(:lawyer(side)) = before.matters.get(id)?.capacity_of(user_id) else return false
+  lawyer_id == user_id and current.stage() is :scoring and not current.is_sealed_by(side)
+}
+
+pub fn acts_for_own_side(saved: Matter?, was: Round?, now: Round?, user_id: Str) -> Bool {
+  (some(earlier), some(later)) = (was, now) else return true
+  capacity = saved?.capacity_of(user_id)
+  (later.sides.first == earlier.sides.first or capacity is some(:lawyer(:first)))
+    and (later.sides.second == earlier.sides.second or capacity is some(:lawyer(:second)))
 }

@@ -1,9 +1,12 @@
 // What the server saves, and the rules that it follows. Rows are held in memory, and each change is
 // synced to a log on disk before the reply is sent.
 import server/members
+import server/private_rows { Private }
 import server/saved_state
 import server/store
+import ../share/scoring { Sheet }
 import ../share/sides { Side }
+import ./envelopes
 import ./matter { Matter }
 import ./roles { Role }
 import ./round { Round, RoundKey }
@@ -33,10 +36,16 @@ pub MatterIndexes is store.Indexes<Text, Matter> {
   }
 }
 
+// A matter's id, a round's number and a lawyer's id.
+pub type SheetKey = (Text, Int, Text)
+
+pub data Envelope { sheet: Sheet }
+
 pub type State {
   pub profiles: store.Table<Text, Profile> = store.Table(),  // by user id
   pub matters: store.Table<Text, Matter, store.InMemory, MatterIndexes> = store.Table(),
   pub rounds: store.Table<RoundKey, Round> = store.Table(),
+  pub sheets: store.Table<SheetKey, Private<Envelope>> = store.Table(),
 }
 
 pub State is store.Tables
@@ -70,7 +79,7 @@ pub State is saved_state.Stored {
   // This runs after every change, whichever mutation, job or sign-up made it. If a rule is broken,
   // nothing is saved. Each `proved require` has `stet prove` show that no mutation breaks its rule.
   fn rules(before: State, after: State, edit tx: saved_state.Tx) {
-    State { profiles, matters, rounds } = after
+    State { profiles, matters, rounds, sheets } = after
 
     only_own_profile = profiles.all_changes(before.profiles, (id, _, _) => id == tx.user_id)
     tx.guard_rule(
@@ -116,5 +125,29 @@ pub State is saved_state.Stored {
       }),
     )
     proved require kept_running
+
+    kept_sheets = tx.keeps_rule(
+      "only its lawyer changes a sheet, and only while it isn't sealed",
+      sheets.all_changes(before.sheets, (key, _, now) => {
+        now?.owner == tx.user_id and rules.may_score(before, key, tx.user_id)
+      }),
+    )
+    proved require kept_sheets
+
+    kept_sides = tx.keeps_rule(
+      "only a side's lawyer seals or answers for it",
+      rounds.all_changes(before.rounds, (key, was, now) => {
+        rules.acts_for_own_side(before.matters.get(key.0), was, now, tx.user_id)
+      }),
+    )
+    proved require kept_sides
+
+    kept_outcome = tx.keeps_rule(
+      "a round's result comes from its two sealed sheets",
+      rounds.all_changes(before.rounds, (key, was, now) => {
+        was?.outcome == now?.outcome or now?.outcome == envelopes.outcome(after, key.0, key.1)
+      }),
+    )
+    proved require kept_outcome
   }
 }

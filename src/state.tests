@@ -2,7 +2,7 @@
 // would notice if a rule were weakened or removed.
 import ../share/clauses { Clauses }
 import ../share/sides { Both }
-import ./cast { clause, sample_clauses }
+import ./cast { anns_sheet, bos_sheet, clause, sample_clauses }
 import ./matter { Heading, Holder, Seat }
 
 // Returns the rule that stops `user_id` from making this edit, or none if they may.
@@ -111,4 +111,51 @@ test "only the mediator moves a deadline or calls a round off" {
   expect rule_against(blank_round(), "mia", it => { it.is_called_off = true }) == ""
   expect rule_against(blank_round(), "ann", it => { it.is_called_off = true }) == rule
   expect rule_against(blank_round(), "ann", it => { it.deadline = Moment.epoch() }) == rule
+}
+
+// ## Sheets and results
+
+// Returns whether `user_id` may save a sheet in Ann's place.
+fn may_write(current: Round, user_id: Str, owner: Str) -> Bool {
+  broken_rule(
+    state_in(current),
+    user_id,
+    db => db.sheets.put(("m", 1, "ann"), Private(owner, Envelope { sheet: anns_sheet() })),
+  ) is none
+}
+
+test "only its lawyer changes a sheet, and only while it isn't sealed" {
+  var current = blank_round()
+  expect may_write(current, "ann", "ann")
+  expect not may_write(current, "ann", "bo")
+  expect not may_write(current, each("bo", "mia"), each("ann", "bo", "mia"))
+  current.sides.first.sealed_at = Moment.epoch()
+  expect not may_write(current, "ann", "ann")
+}
+
+test "only a side's lawyer seals or answers for it" {
+  rule = "only a side's lawyer seals or answers for it"
+  expect rule_against(blank_round(), "ann", it => { it.sides.first.sealed_at = Moment.epoch() })
+    == ""
+  expect rule_against(blank_round(), each("bo", "mia"), it => {
+    it.sides.first.sealed_at = Moment.epoch()
+  }) == rule
+
+  yes = round.Answer { accepts: true, at: Moment.epoch() }
+  expect rule_against(blank_round(), "ann", it => { it.sides.second.answer = yes }) == rule
+}
+
+test "a round's result comes from its two sealed sheets" {
+  rule = "a round's result comes from its two sealed sheets"
+  expect rule_against(blank_round(), "mia", it => { it.outcome = :no_deal }) == rule
+
+  var current = blank_round()
+  for side in Side.all { current.sides.of(side).sealed_at = Moment.epoch() }
+  var before = state_in(current)
+  before.sheets.put(("m", 1, "ann"), Private("ann", Envelope { sheet: anns_sheet() }))
+  before.sheets.put(("m", 1, "bo"), Private("bo", Envelope { sheet: bos_sheet() }))
+  current.outcome = :proposal([1, 0])
+  expect broken_rule(before, "bo", db => db.rounds.put(("m", 1), current)) is none
+  current.outcome = each(some(:no_deal), some(:proposal([2, 0])))
+  expect broken_rule(before, "bo", db => db.rounds.put(("m", 1), current)) == rule
 }

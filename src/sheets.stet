@@ -1,0 +1,84 @@
+// A lawyer's own points: drafting them, sealing them and taking the seal back.
+import calls { Edit }
+import server/backend { Now, User }
+import server/private_rows { Private }
+import ../share/scoring { Sheet }
+import ./access { Turn }
+import ./envelopes
+import ./rounds
+import ./state { Envelope, State }
+
+pub data Worksheet { sheet: Sheet }
+
+export query mine(user: User, db: State, id: Text, number: Int) -> Worksheet {
+  worksheet(db, user, access.turn(db, user, id, number))
+}
+
+fn worksheet(db: State, user: User, turn: Turn) -> Worksheet {
+  saved = envelopes.own_sheet(db, user, turn.id, turn.number)
+  Worksheet { sheet: saved else Sheet.blank(turn.round.clauses) }
+}
+
+// Nobody else can tell that a draft has been saved.
+export mutation save(
+  user: User,
+  edit db: State,
+  id: Text,
+  number: Int,
+  change: Edit<Sheet>,
+) -> Sheet {
+  write_sheet(edit db, user, access.turn(db, user, id, number), change)
+}
+
+// The second seal of a round also settles it, in the same change.
+export mutation seal(
+  user: User,
+  edit db: State,
+  now: Now,
+  id: Text,
+  number: Int,
+  change: Edit<Sheet>,
+) -> Sheet {
+  turn = access.turn(db, user, id, number)
+  sheet = write_sheet(edit db, user, turn, change)
+  if turn.round.is_overdue(now) {
+    fail calls.invalid("The deadline has passed. Ask the mediator to extend it.")
+  }
+
+  if sheet.minimum > sheet.best_total() {
+    fail calls.invalid(
+      "Your best package is worth {sheet.best_total()}, so none can meet this minimum."
+    )
+  }
+
+  var current = copy turn.round
+  current.sides.of(turn.side).sealed_at = now
+  db.rounds.put((id, number), current)
+  current.outcome = envelopes.outcome(db, id, number)
+  db.rounds.put((id, number), current)
+  sheet
+}
+
+// A lawyer may think again for as long as the other side hasn't sealed.
+export mutation unseal(user: User, edit db: State, id: Text, number: Int) {
+  turn = access.turn(db, user, id, number)
+  rounds.check_scoring(turn.round)
+  var current = copy turn.round
+  current.sides.of(turn.side).sealed_at = none
+  db.rounds.put((id, number), current)
+}
+
+fn write_sheet(edit db: State, user: User, turn: Turn, change: Edit<Sheet>) -> Sheet {
+  rounds.check_scoring(turn.round)
+  if turn.round.is_sealed_by(turn.side) {
+    fail calls.invalid("Your points are sealed. Unseal them to make a change.")
+  }
+
+  sheet = change.over(worksheet(db, user, turn).sheet)
+  if not sheet.fits(turn.round.clauses) {
+    fail calls.invalid("Those points don't match this round's options.")
+  }
+
+  db.sheets.put((turn.id, turn.number, user.id), Private(user.id, Envelope { sheet }))
+  sheet
+}

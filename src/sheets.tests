@@ -1,0 +1,125 @@
+import tasks
+import server/scenarios { kill, start, wait }
+import ./account { joined }
+import ./cast { anns_sheet, bos_sheet, in_round, refusal }
+import ./main { play }
+
+with scenarios
+
+test "a round has its result at the second seal, even with a restart in between" {
+  play(() => {
+    cast = in_round()
+    cast.seal(cast.ann, anns_sheet())
+    _ = cast.bo.send(Server.sheets.save(cast.id, 1, cast.change(cast.bo, bos_sheet())))
+    expect cast.round(1).outcome is none
+    kill()
+    start([])
+    expect cast.bo.send(Server.sheets.mine(cast.id, 1)).sheet == bos_sheet()
+    cast.seal(cast.bo, bos_sheet())
+    expect cast.round(1).outcome == some(:proposal([1, 0]))
+  })
+}
+
+test "there's no deal if no package meets both minimums" {
+  play(() => {
+    cast = in_round()
+    cast.seal(cast.ann, anns_sheet(minimum: 86))
+    cast.seal(cast.bo, bos_sheet())
+    expect cast.round(1).outcome == some(:no_deal)
+  })
+}
+
+test "two seals at the same moment both count" {
+  play(() => {
+    cast = in_round()
+    lawyers = [copy cast.ann, copy cast.bo]
+    seals = [cast.sealing(cast.ann, anns_sheet()), cast.sealing(cast.bo, bos_sheet())]
+    simulate(only: [], () => { _ = tasks.map_index(2, i => lawyers[i].send(seals[i])) })
+    expect cast.round(1).outcome == some(:proposal([1, 0]))
+  })
+}
+
+test "if an unseal races the other side's seal, there's a result only if the unseal is refused" {
+  play(() => {
+    cast = in_round()
+    cast.seal(cast.ann, anns_sheet())
+    sealing = cast.sealing(cast.bo, bos_sheet())
+    replies = simulate(only: [], () => tasks.map_index(2, i => {
+      if i == 0 {
+        cast.ann.post_call(Server.sheets.unseal(cast.id, 1))
+      } else {
+        cast.bo.post_call(sealing)
+      }
+    }))
+
+    expect (cast.round(1).outcome is not none) == replies[0].contains("this round has its result")
+  })
+}
+
+test "a seal and its result are saved together, whatever fails" {
+  play(() => {
+    cast = in_round()
+    cast.seal(cast.ann, anns_sheet())
+    (bo, sealing) =
+      (cast.bo.with_header("idempotency-key", "k1"), cast.sealing(cast.bo, bos_sheet()))
+    _ = simulate(() => bo.post_call(sealing))
+    _ = bo.send(sealing)
+    expect cast.round(1).outcome == some(:proposal([1, 0]))
+  })
+}
+
+test "sealed points change only after an unseal, and never once there's a result" {
+  play(() => {
+    cast = in_round()
+    cast.seal(cast.ann, anns_sheet(minimum: 100))
+    expect refusal(cast.ann, cast.sealing(cast.ann, anns_sheet()))
+      == "Your points are sealed. Unseal them to make a change."
+    cast.ann.send(Server.sheets.unseal(cast.id, 1))
+    cast.seal(cast.bo, bos_sheet())
+    expect cast.round(1).outcome is none
+
+    cast.seal(cast.ann, anns_sheet())
+    too_late = "Both sides have sealed, and this round has its result."
+    expect refusal(cast.ann, Server.sheets.unseal(cast.id, 1)) == too_late
+    expect refusal(cast.ann, cast.sealing(cast.ann, anns_sheet(minimum: 0))) == too_late
+  })
+}
+
+test "a sheet has to fit the round, and its minimum has to be within reach" {
+  play(() => {
+    cast = in_round()
+    short = Sheet { points: [[1, 2], [3, 4]], minimum: 0 }
+    expect refusal(cast.ann, cast.sealing(cast.ann, short))
+      == "Those points don't match this round's options."
+    expect refusal(cast.ann, cast.sealing(cast.ann, anns_sheet(minimum: 101)))
+      == "Your best package is worth 100, so none can meet this minimum."
+  })
+}
+
+test "nobody seals after the deadline, until it's extended" {
+  play(() => {
+    cast = in_round()
+    opened_at = cast.round(1).opened_at
+    cast.mia.send(Server.rounds.set_deadline(cast.id, 1, opened_at + 1h))
+    wait(1h)
+    sealing = cast.sealing(cast.ann, anns_sheet())
+    expect refusal(cast.ann, sealing) == "The deadline has passed. Ask the mediator to extend it."
+    cast.mia.send(Server.rounds.set_deadline(cast.id, 1, opened_at + 2h))
+    expect refusal(cast.ann, sealing) is none
+  })
+}
+
+test "only the lawyers have sheets" {
+  play(() => {
+    cast = in_round()
+    callers = [
+      (copy cast.mia, "Only a side's lawyer can do that."),
+      (joined("cy"), "There's no such matter among yours."),
+    ]
+    for (caller, words) in callers {
+      expect refusal(caller, Server.sheets.mine(cast.id, 1)) == words
+      expect refusal(caller, cast.sealing(cast.ann, anns_sheet())) == words
+      expect refusal(caller, Server.sheets.unseal(cast.id, 1)) == words
+    }
+  })
+}

@@ -10,6 +10,7 @@ import ./invitations
 import ./matter { Heading }
 import ./matters { Invitee }
 import ./overview { RoundView }
+import ./proposals
 import ./rounds
 import ./sheets
 
@@ -104,4 +105,16 @@ pub fn Cast.sealing(self, lawyer: TestClient, sheet: Sheet, number: Int = 1) -> 
 
 pub fn Cast.seal(self, lawyer: TestClient, sheet: Sheet, number: Int = 1) {
   _ = lawyer.send(@sealing(lawyer, sheet, number))
+}
+
+// Round 1 has proposed 45 days and capped.
+pub fn with_proposal() -> Cast {
+  cast = in_round()
+  cast.seal(cast.ann, anns_sheet())
+  cast.seal(cast.bo, bos_sheet())
+  cast
+}
+
+pub fn Cast.answering(self, accepts: Bool, number: Int = 1) -> ExportCall<()> {
+  Server.proposals.answer(@id, number, accepts)
 }

@@ -49,6 +49,7 @@ export mutation answer(user: User, edit db: State, seen: Seen<Invitation>, accep
 // Corrects an invitation that hasn't been accepted, or sends it to someone else.
 export mutation send_again(user: User, edit db: State, id: Text, side: Side, invitee: Invitee) {
   var matter = access.as_mediator(db, user, id)
+  matters.check_open(matter)
   edit seat = matter.seats.of(side)
   if seat.holder is :lawyer(_) {
     fail calls.invalid("That side's lawyer has accepted, and can't be replaced.")

@@ -49,6 +49,7 @@ pub fn Matter.capacity_of(self, user_id: Str) -> Capacity? {
 }
 
 pub fn Matter.side_offered_to(self, email: Str) -> Side? {
+  if @is_closed { return none }
   if @seats.first.is_offered_to(email) { return :first }
   if @seats.second.is_offered_to(email) { return :second }
   none

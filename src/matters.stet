@@ -1,8 +1,9 @@
-// Opening a matter.
-import calls
+// Opening, describing and closing a matter.
+import calls { Edit }
 import email { Email }
 import server/backend { Tx, User }
 import ../share/sides { Both, Side }
+import ./access
 import ./account
 import ./matter { Heading, Matter, PartyName, Seat }
 import ./state { State }
@@ -27,6 +28,27 @@ export mutation open(
   id
 }
 
+// The heading is part of what the lawyers score and accept, so it's fixed from the first round on.
+export mutation describe(user: User, edit db: State, id: Text, change: Edit<Heading>) -> Heading {
+  var saved = access.as_mediator(db, user, id)
+  check_open(saved)
+  if db.round_count(id) > 0 {
+    fail calls.invalid("This can't change once a round has been opened.")
+  }
+
+  saved.heading = change.over(saved.heading)
+  db.matters.put(id, saved)
+  saved.heading
+}
+
+// Ends a matter for good, with no settlement.
+export mutation close(user: User, edit db: State, id: Text) {
+  var saved = access.as_mediator(db, user, id)
+  check_between_rounds(db, id, saved)
+  saved.is_closed = true
+  db.matters.put(id, saved)
+}
+
 pub fn seat_for(invitee: Invitee, times_invited: Int = 1) -> Seat {
   Seat { party: invitee.party, email: "{invitee.email}", times_invited }
 }
@@ -43,8 +65,12 @@ pub fn check_address(db: State, matter: Matter, side: Side, field: Str = "email"
   }
 }
 
-pub fn check_between_rounds(db: State, id: Str, matter: Matter) {
+pub fn check_open(matter: Matter) {
   if matter.is_closed { fail calls.invalid("This matter is closed.") }
+}
+
+pub fn check_between_rounds(db: State, id: Str, matter: Matter) {
+  check_open(matter)
   stage = db.latest_round(id)?.stage() else return
   if stage is :agreed { fail calls.invalid("This matter is settled.") }
   if stage.is_under_way() {

@@ -9,6 +9,7 @@ import ./invitations
 import ./matters
 import ./overview
 import ./people
+import ./proposals
 import ./reset
 import ./rounds
 import ./sheets
@@ -30,6 +31,7 @@ pub fn add(edit router: backend.Router) {
   matters.add_routes(edit router)
   overview.add_routes(edit router)
   people.add_routes(edit router)
+  proposals.add_routes(edit router)
   reset.add_routes(edit router)
   rounds.add_routes(edit router)
   sheets.add_routes(edit router)

@@ -1,0 +1,29 @@
+// Answering a proposal.
+import calls
+import server/backend { Now, User }
+import ./access
+import ./round { Answer, Round }
+import ./state { State }
+
+// A round's proposal never changes, so its number says exactly what's being answered.
+export mutation answer(user: User, edit db: State, now: Now, id: Text, number: Int, accepts: Bool) {
+  turn = access.turn(db, user, id, number)
+  check_proposed(turn.round)
+  if turn.round.sides.of(turn.side).answer is not none {
+    fail calls.invalid("You've already answered this proposal.")
+  }
+
+  var current = copy turn.round
+  current.sides.of(turn.side).answer = Answer { accepts, at: now }
+  db.rounds.put((id, number), current)
+}
+
+fn check_proposed(current: Round) {
+  match current.stage() {
+    :proposed => {}
+    :scoring | :no_deal => fail calls.invalid("This round has no proposal.")
+    :declined => fail calls.invalid("This proposal has been declined.")
+    :agreed => fail calls.invalid("This matter is settled.")
+    :called_off => fail calls.invalid("The mediator has called this round off.")
+  }
+}

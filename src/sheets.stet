@@ -4,19 +4,37 @@ import server/backend { Now, User }
 import server/private_rows { Private }
 import ../share/scoring { Sheet }
 import ./access { Turn }
+import ./carry_over { Carried, Scored }
 import ./envelopes
 import ./rounds
 import ./state { Envelope, State }
 
-pub data Worksheet { sheet: Sheet }
+// Until a lawyer saves a sheet for a round, they're offered the points from an earlier one, whose
+// number is `carried_from`. `unscored` lists the options that weren't in it, by their positions.
+pub data Worksheet { sheet: Sheet, carried_from: Int? = none, unscored: List<(Int, Int)> = [] }
 
 export query mine(user: User, db: State, id: Text, number: Int) -> Worksheet {
   worksheet(db, user, access.turn(db, user, id, number))
 }
 
 fn worksheet(db: State, user: User, turn: Turn) -> Worksheet {
-  saved = envelopes.own_sheet(db, user, turn.id, turn.number)
-  Worksheet { sheet: saved else Sheet.blank(turn.round.clauses) }
+  if envelopes.own_sheet(db, user, turn.id, turn.number) is some(sheet) {
+    return Worksheet { sheet }
+  }
+
+  earlier = last_scored(db, user, turn)
+    else return Worksheet { sheet: Sheet.blank(turn.round.clauses) }
+  Carried { sheet, unscored } = earlier.carry_to(turn.round.clauses)
+  Worksheet { sheet, carried_from: earlier.number, unscored }
+}
+
+fn last_scored(db: State, user: User, turn: Turn) -> Scored? {
+  for number in reverse 1..turn.number {
+    sheet = envelopes.own_sheet(db, user, turn.id, number) else continue
+    return Scored { number, clauses: access.turn(db, user, turn.id, number).round.clauses, sheet }
+  }
+
+  none
 }
 
 // Nobody else can tell that a draft has been saved.

@@ -1,7 +1,8 @@
+import calls { Seen }
 import tasks
 import server/scenarios { kill, start, wait }
 import ./account { joined }
-import ./cast { anns_sheet, bos_sheet, in_round, refusal }
+import ./cast { anns_sheet, bos_sheet, clause, in_round, refusal }
 import ./main { play }
 
 with scenarios
@@ -121,5 +122,30 @@ test "only the lawyers have sheets" {
       expect refusal(caller, cast.sealing(cast.ann, anns_sheet())) == words
       expect refusal(caller, Server.sheets.unseal(cast.id, 1)) == words
     }
+  })
+}
+
+test "a new round starts from a lawyer's own last points, for the options that read the same" {
+  play(() => {
+    cast = in_round()
+    cast.seal(cast.ann, anns_sheet())
+    for number in 1..=2 {
+      cast.mia.send(Server.rounds.call_off(cast.id, number, Seen.of(:scoring)))
+      cast.set_agenda([
+        clause(2, "Liability", ["Uncapped", "Capped"]),
+        clause(1, "Payment", ["90 days", "45 days"]),
+        clause(3, "Notice", ["30 days", "45 days"]),
+      ])
+      cast.mia.send(cast.opening_round())
+    }
+
+    expect cast.ann.send(Server.sheets.mine(cast.id, 3)) == Worksheet {
+      sheet: Sheet { points: [[0, 60], [0, 25], [0, 0]], minimum: 45 },
+      carried_from: 1,
+      unscored: [(1, 0), (2, 0), (2, 1)],
+    }
+
+    expect cast.bo.send(Server.sheets.mine(cast.id, 3))
+      == Worksheet { sheet: Sheet { points: [[0, 0], [0, 0], [0, 0]], minimum: 0 } }
   })
 }

@@ -1,9 +1,17 @@
+import calls { Edit, Seen }
 import server/access_test { Customer }
 import server/scenarios { anonymous }
 import server/two_worlds
 import ./account { joined, signed_in }
+import ./agenda
+import ./cast {
+  Cast, accept_invitation, anns_sheet, bos_sheet, invitee, opening, refusal, sample_clauses,
+}
+import ./invitations
 import ./main { play }
 import ./people { invited }
+import ./rounds
+import ./sheets
 
 // This fails if a user can see or change what's another's, or use what's only for staff. It finds
 // each export by itself.
@@ -16,8 +24,8 @@ test "each route keeps users apart" with scenarios {
 }
 
 // The test above lets a `:shared` route send anything. This one plays a scene twice, changing only
-// a secret, and fails if any route then sends an outsider something different. Copy it for each
-// thing that your app hides, such as a private title or a bid.
+// a secret, and fails if any route then sends an outsider something different. secrecy.tests does
+// the same for a lawyer's points.
 test "only staff can tell what a member's email address is" with scenarios {
   set_time_limit(5m)
   two_worlds.run(play, worlds => {
@@ -28,6 +36,10 @@ test "only staff can tell what a member's email address is" with scenarios {
       () => admin.post_call(Server.people.invite("Ann", "ann@example.com", :member)),
       () => admin.post_call(Server.people.invite("Ann", "amy@example.com", :member)),
     )
+
+    // The test can't make up a list of clauses for these.
+    _ = refusal(bo, Server.agenda.save("none", Edit.of([], [])))
+    _ = refusal(bo, Server.rounds.open("none", Seen.of([]), "", none))
   })
 }
 
@@ -44,11 +56,39 @@ fn set_up_users(name: Str) -> Customer {
   expect signed_out.post("/_calls/sign_out", "").status() == 204
   ((clerk, _), (leaver, leaver_id)) =
     (invited("clerk-{name}", :staff), invited("left-{name}", :staff))
+  cast = Cast {
+    mia: user,
+    ann: joined("ann-{name}"),
+    bo: joined("bo-{name}"),
+    id: user.send(opening("ann-{name}", "bo-{name}", title: "{name}'s deal")),
+  }
+
+  negotiate(cast, name)
+  _ = user.send(opening("left-{name}", "bo-{name}", title: "{name}'s lease"))
+  accept_invitation(leaver)
   Customer {
-    people: [user],
-    staff: [copy admin, copy clerk],  // They may see every user's data.
+    people: [user, cast.ann, cast.bo],
+    staff: [copy admin, copy clerk],
     staff_only: ["/_calls/people/*"],
     refused: [(signed_out, "/_calls/account/my_name"), (clerk, only_for_admins)],
     leavers: [(leaver, admin.new_call(Server.people.set_disabled(leaver_id, true)))],
   }
+}
+
+// Makes each call that only works at some stage of a matter, and leaves a round open.
+fn negotiate(cast: Cast, name: Str) {
+  cast.mia.send(Server.invitations.send_again(cast.id, :first, invitee("Acme", "ann-{name}")))
+  accept_invitation(cast.ann)
+  accept_invitation(cast.bo)
+  cast.set_agenda(sample_clauses())
+  cast.mia.send(cast.opening_round("A note for {name}"))
+  cast.mia.send(Server.rounds.set_deadline(cast.id, 1, none))
+  _ = cast.ann.send(Server.sheets.save(cast.id, 1, cast.change(cast.ann, anns_sheet())))
+  cast.seal(cast.ann, anns_sheet())
+  cast.ann.send(Server.sheets.unseal(cast.id, 1))
+  cast.seal(cast.ann, anns_sheet())
+  cast.seal(cast.bo, bos_sheet())
+  cast.ann.send(cast.answering(true))
+  cast.mia.send(Server.rounds.call_off(cast.id, 1, Seen.of(:proposed)))
+  cast.mia.send(cast.opening_round())
 }

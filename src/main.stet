@@ -15,6 +15,7 @@ import server/saved_state
 import ./envelopes
 import ./people
 import ./routes
+import ./secrecy  // so that a release proves it
 import ./state { database }
 
 // A saved sheet is opened only for its own lawyer, or to work out a round's result.

@@ -29,12 +29,11 @@ fn worksheet(db: State, user: User, turn: Turn) -> Worksheet {
 }
 
 fn last_scored(db: State, user: User, turn: Turn) -> Scored? {
-  for number in reverse 1..turn.number {
-    sheet = envelopes.own_sheet(db, user, turn.id, number) else continue
-    return Scored { number, clauses: access.turn(db, user, turn.id, number).round.clauses, sheet }
-  }
-
-  none
+  numbers = List.filled_by(turn.number - 1, i => i + 1)
+  saved = numbers.map(number => envelopes.own_sheet(db, user, turn.id, number))
+  last = try saved.find_last_where(sheet => sheet is not none)
+  clauses = access.turn(db, user, turn.id, numbers[last]).round.clauses
+  Scored { number: numbers[last], clauses, sheet: try saved[last] }
 }
 
 // Nobody else can tell that a draft has been saved.

@@ -1,11 +1,10 @@
 // The first screen, with the person's matters.
 import ../../src/docket
-import ./layout { Layout }
+import ./layout { Shell }
 
-view HomeScreen() at "/" in Layout {
+view HomeScreen() at "/" in Shell {
   live entries = await Server.docket.list()
 
-  <button on.click={Server.sign_out("/")}>"Sign out"</button>
   <ul class="list">
     for entry in @entries { <li>{entry.title}</li> }
   </ul>

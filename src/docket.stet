@@ -1,10 +1,86 @@
-// The list of someone's matters.
-import server/backend { User }
-import ./access
+// The list of someone's matters, and what each is waiting for.
+import server/backend { Now, User }
+import ./access { Visit }
+import ./matter { Matter }
+import ./round { Progress, Round }
 import ./state { State }
 
-pub data Entry { key id: Text, title: Text }
+pub type Status =
+  | inviting
+  | preparing
+  | scoring
+  | overdue
+  | proposed
+  | between_rounds
+  | settled
+  | closed
 
-export query list(user: User, db: State) -> List<Entry> {
-  access.visits(db, user).map(visit => Entry { id: visit.id, title: visit.matter.heading.title })
+// Something that only this user can do to move a matter on.
+pub type Move = invite_again | list_clauses | open_round | extend_deadline | score | answer
+
+// `client` is none for the mediator.
+pub data Entry {
+  key id: Text,
+  title: Text,
+  parties: Text,
+  client: Text?,
+  round_count: Int,
+  status: Status,
+  your_move: Move?,
+  opened_at: Moment,
+}
+
+// Those that are waiting for the user come first, and then the newest.
+export query list(user: User, db: State, now: Now) -> List<Entry> {
+  entries = access.visits(db, user).map(visit => entry(db, visit, now))
+  entries.sorted_by(it => it.your_move is none)
+}
+
+fn entry(db: State, visit: Visit, now: Moment) -> Entry {
+  (saved, latest) = (visit.matter, db.latest_round(visit.id))
+  status = status_of(saved, latest, now)
+  Entry {
+    id: visit.id,
+    title: saved.heading.title,
+    parties: "{saved.seats.first.party} and {saved.seats.second.party}",
+    client: if visit.capacity is :lawyer(side) { saved.seats.of(side).party } else { none },
+    round_count: db.round_count(visit.id),
+    status,
+    your_move: match visit.capacity {
+      :mediator => mediators_move(saved, status)
+      :lawyer(side) => lawyers_move(latest?.sides.of(side) else Progress {}, status)
+    },
+    opened_at: saved.opened_at,
+  }
+}
+
+pub fn status_of(saved: Matter, latest: Round?, now: Moment) -> Status {
+  if saved.is_closed { return :closed }
+  if not saved.is_seated() { return :inviting }
+  current = latest else return :preparing
+  match current.stage() {
+    :scoring => if current.is_overdue(now) { :overdue } else { :scoring }
+    :proposed => :proposed
+    :agreed => :settled
+    :no_deal | :declined | :called_off => :between_rounds
+  }
+}
+
+fn mediators_move(saved: Matter, status: Status) -> Move? {
+  is_declined = saved.seats.first.holder is :declined or saved.seats.second.holder is :declined
+  match status {
+    :inviting if is_declined => :invite_again
+    :inviting | :preparing | :between_rounds if saved.agenda.is_empty() => :list_clauses
+    :preparing | :between_rounds => :open_round
+    :overdue => :extend_deadline
+    else => none
+  }
+}
+
+fn lawyers_move(progress: Progress, status: Status) -> Move? {
+  match status {
+    :scoring if progress.sealed_at is none => :score
+    :proposed if progress.answer is none => :answer
+    else => none
+  }
 }

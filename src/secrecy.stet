@@ -38,14 +38,15 @@ pub fn overview_hides_sheets(
 pub fn lists_hide_sheets(
   edit db: State,
   user: User,
+  now: Now,
   key: SheetKey,
   other: Private<Envelope>,
 ) -> ProofOnly<Bool> fails nothing {
   claim result
 
-  before = (reply(() => docket.list(user, db)), reply(() => invitations.list(user, db)))
+  before = (reply(() => docket.list(user, db, now)), reply(() => invitations.list(user, db)))
   db.sheets.put(key, other)
-  after = (reply(() => docket.list(user, db)), reply(() => invitations.list(user, db)))
+  after = (reply(() => docket.list(user, db, now)), reply(() => invitations.list(user, db)))
   proof_only(identical(before, after))
 }
 

@@ -1,0 +1,2 @@
+.matter { display: grid; padding-block: 0.25rem; white-space: normal }
+.matter a { font: 600 1.1rem var(--font-heading) }

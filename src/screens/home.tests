@@ -1,0 +1,65 @@
+import test_tabs { css }
+import server/scenarios { TestClient, wait }
+import ../account { joined }
+import ../cast { anns_sheet, bos_sheet, opening, sample_clauses, seated }
+import ../main { play }
+import ../matters
+
+with scenarios, test_tabs
+
+// Returns the status and the next move that their first matter is listed with.
+fn standing(person: TestClient) -> List<Text> {
+  tab = person.open_tab("/")
+  cells = tab.texts(css("tbody td"))
+  tab.close()
+  cells[2..4]
+}
+
+test "each person is told when it's their move" {
+  play(() => {
+    cast = seated()
+    expect standing(cast.mia) == ["Preparing", "List the clauses"]
+    cast.set_agenda(sample_clauses())
+    expect standing(cast.mia) == ["Preparing", "Open a round"]
+    cast.mia.send(cast.opening_round())
+    cast.seal(cast.ann, anns_sheet())
+    expect standing(cast.ann) == ["Scoring", ""]
+    expect standing(cast.bo) == ["Scoring", "Score and seal"]
+    cast.seal(cast.bo, bos_sheet())
+    cast.bo.send(cast.answering(true))
+    expect standing(cast.ann) == ["Proposal made", "Answer the proposal"]
+    expect standing(cast.bo) == ["Proposal made", ""]
+    cast.ann.send(cast.answering(true))
+    expect cast.bo.open_tab("/").texts(css("tbody td"))
+      == ["Supply deal Acme and Bolt", "Lawyer for Bolt", "Settled", "", "1", "Mar 1, 2027"]
+  })
+}
+
+test "a matter whose deadline has passed goes to the top of the mediator's list" {
+  play(() => {
+    cast = seated()
+    cast.set_agenda(sample_clauses())
+    cast.mia.send(cast.opening_round(deadline: Clock.now() + 1h))
+    cast.mia.send(Server.matters.close(cast.mia.send(opening(title: "Lease"))))
+    expect standing(cast.mia) == ["Closed", ""]
+    wait(2h)
+    expect standing(cast.mia) == ["Deadline passed", "Extend the deadline"]
+    expect standing(cast.ann) == ["Deadline passed", ""]
+  })
+}
+
+test "one lawyer accepts an invitation, and the other declines" {
+  play(() => {
+    mia = joined("mia")
+    id = mia.send(opening())
+    (ann, bo) = (joined("ann").open_tab("/"), joined("bo").open_tab("/"))
+    expect ann.is_visible("mia (mia@example.com) invites you to act for Acme, opposite Bolt.")
+    ann.click("Accept Supply deal")
+    expect ann.address() == "/matters/{id}"
+
+    bo.click("Decline Supply deal")
+    bo.click(css("dialog button", text: "Decline"))
+    expect not bo.is_visible("Supply deal") and bo.is_visible("How it works")
+    expect standing(mia) == ["Waiting for lawyers", "Invite another lawyer"]
+  })
+}

@@ -33,3 +33,6 @@ main { overflow-wrap: anywhere }
 .wax svg { width: 0.9em; height: 0.9em; color: inherit }
 
 .signed-out { visibility: hidden }
+
+/* Text that someone typed, with their line breaks. */
+.prose { max-width: 48rem; white-space: pre-line }

@@ -1,6 +1,7 @@
 // The people and the matter that most scenes use. Mia mediates, Ann acts for Acme, and Bo for Bolt.
 import calls { Edit, ExportCall, Seen }
 import email { Email }
+import test_tabs { BrowserTab }
 import server/scenarios { TestClient }
 import ../share/clauses { Clause, Clauses, Option }
 import ../share/scoring { Sheet }
@@ -118,3 +119,5 @@ pub fn with_proposal() -> Cast {
 pub fn Cast.answering(self, accepts: Bool, number: Int = 1) -> ExportCall<()> {
   Server.proposals.answer(@id, number, accepts)
 }
+
+pub fn Cast.open_tab(self, person: TestClient) -> BrowserTab { person.open_tab("/matters/{@id}") }

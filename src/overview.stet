@@ -4,6 +4,7 @@ import ../share/clauses { Clauses }
 import ../share/sides { Both, Capacity }
 import ./access
 import ./account
+import ./docket { Status }
 import ./matter { Heading, Seat }
 import ./round { Outcome, Progress, Round, Stage }
 import ./state { State }
@@ -31,8 +32,8 @@ pub data Overview {
   mediator: Text,
   mediator_email: Text,
   seats: Both<SeatView>,
-  is_seated: Bool,
-  is_closed: Bool,
+  status: Status,
+  may_prepare: Bool,  // Whether the user may get another round ready, or close the matter.
   agenda: Clauses,
   rounds: List<RoundView>,
 }
@@ -41,6 +42,7 @@ export query get(user: User, db: State, now: Now, id: Text) -> Overview {
   visit = access.visit(db, user, id)
   saved = visit.matter
   mediator = account.profile(db, saved.mediator_id)
+  status = docket.status_of(saved, db.latest_round(id), now)
   Overview {
     id,
     heading: saved.heading,
@@ -51,8 +53,8 @@ export query get(user: User, db: State, now: Now, id: Text) -> Overview {
       first: seat_view(db, saved.seats.first),
       second: seat_view(db, saved.seats.second),
     },
-    is_seated: saved.is_seated(),
-    is_closed: saved.is_closed,
+    status,
+    may_prepare: visit.capacity is :mediator and status is :inviting | :preparing | :between_rounds,
     agenda: visit.agenda(),
     rounds: access.rounds(db, visit).map(((key, row)) => round_view(key.1, row, now)),
   }

@@ -1,0 +1,86 @@
+// One matter, for its mediator or either of its lawyers.
+import editing { Draft }
+import icons { Icon }
+import widgets/dialog
+import widgets/menus
+import ../../src/matters
+import ../../src/overview { Overview }
+import ./attendance { Attendance }
+import ./layout { Field, Shell }
+import ./status_badge { StatusBadge }
+
+view MatterScreen(id: Text) at "/matters/{id}" in Shell {
+  live matter = await Server.overview.get(id)
+
+  <title>{@matter.heading.title}</title>
+  <main class="flow">
+    <header>
+      <hgroup>
+        <h1>{@matter.heading.title}</h1>
+        if not @matter.heading.background.is_blank() {
+          <p class="prose">{@matter.heading.background}</p>
+        }
+      </hgroup>
+      <div class="row">
+        <StatusBadge status={@matter.status}/>
+        if @matter.may_prepare { <MatterMenu matter={@matter}/> }
+      </div>
+    </header>
+    <Attendance matter={@matter}/>
+    if @matter.status is :closed {
+      <p class="alert">"The mediator has closed this matter without a settlement."</p>
+    }
+  </main>
+}
+
+view MatterMenu(matter: Overview) {
+  var is_editing = false
+
+  action close() {
+    skip if running
+
+    detail = "It ends with no settlement, and can't be opened again."
+    if await dialog.confirm(
+      "Close this matter?",
+      detail: detail,
+      accept: "Close it",
+      is_destructive: true,
+    ) {
+      await Server.matters.close(matter.id)
+    }
+  }
+
+  <menus.Menu aria-label="More" class="ghost icon">
+    view label() { <Icon name={icons.ellipsis}/> }
+    if matter.rounds.is_empty() {
+      <menus.MenuItem on.click={@is_editing = true}>"Edit title and background"</menus.MenuItem>
+    }
+    <menus.MenuItem on.click={close()}>"Close the matter"</menus.MenuItem>
+  </menus.Menu>
+  if @is_editing {
+    <HeadingDialog matter={matter} on.close={@is_editing = false}/>
+  }
+}
+
+view HeadingDialog(matter: Overview, on.close) {
+  var draft = Draft.of(matter.heading)
+
+  <dialog.Dialog aria-label="Title and background" on.close={on.close()}>
+    <form
+      edits={edit @draft}
+      key={matter.id}
+      on.submit={
+        await Server.matters.describe(matter.id, form)
+        on.close()
+      }
+    >
+      <h2>"Title and background"</h2>
+      <Field label="Title" value={edit @draft.title} required/>
+      <label>"Background" <textarea value={edit @draft.background}></textarea></label>
+      <footer>
+        <button type="button" on.click={on.close()}>"Cancel"</button>
+        <button class="primary">"Save"</button>
+      </footer>
+    </form>
+  </dialog.Dialog>
+}

@@ -36,3 +36,21 @@ main { overflow-wrap: anywhere }
 
 /* Text that someone typed, with their line breaks. */
 .prose { max-width: 48rem; white-space: pre-line }
+
+.with-aside { display: grid; gap: 1.5rem 2.5rem; align-items: start }
+
+/* Clauses, set out as in a term sheet. */
+.terms { display: block }
+.terms > div { display: grid; gap: 0.25rem 1.5rem; padding-block: 0.85rem; border-top: 1px solid var(--border); align-items: baseline }
+.terms dt { color: var(--foreground); font: 600 1.1rem var(--font-heading) }
+.terms dd { margin: 0 }
+.terms ol { margin: 0; padding-inline-start: 1.4em; list-style: lower-alpha }
+.terms ::marker { color: var(--muted-foreground) }
+
+@media (min-width: 36rem), print {
+  .terms > div { grid-template-columns: 2fr 3fr }
+}
+
+@media screen and (min-width: 56rem) {
+  .with-aside { grid-template-columns: minmax(0, 1fr) 22rem }
+}

@@ -67,6 +67,7 @@ view InviteDialog(matter: Overview, side: Side, on.close) {
   <dialog.Dialog aria-label="Change the invitation" on.close={on.close()}>
     <form
       on.submit={
+        // allow(unchecked-edit): This sends a new invitation, which is meant to replace any other.
         await Server.invitations.send_again(matter.id, side, form)
         on.close()
       }

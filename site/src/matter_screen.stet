@@ -7,6 +7,7 @@ import ../../src/matters
 import ../../src/overview { Overview }
 import ./attendance { Attendance }
 import ./layout { Field, Shell }
+import ./preparation { Preparation }
 import ./status_badge { StatusBadge }
 
 view MatterScreen(id: Text) at "/matters/{id}" in Shell {
@@ -30,6 +31,7 @@ view MatterScreen(id: Text) at "/matters/{id}" in Shell {
     if @matter.status is :closed {
       <p class="alert">"The mediator has closed this matter without a settlement."</p>
     }
+    if @matter.may_prepare { <Preparation matter={@matter}/> }
   </main>
 }
 

@@ -1,0 +1,120 @@
+// The form in which the mediator lists the clauses and their options.
+import editing { Draft }
+import icons { Icon }
+import extra/sortable { Sortable }
+import ../../share/clauses { Clause, Clauses, max_clauses, max_options, min_options }
+import ../../src/agenda
+import ./precedents { new_row_id, precedents }
+
+pub view AgendaEditor(id: Text, saved: Clauses, on.close) {
+  var draft = Draft.of(saved)
+  live clause_ids = @draft.map(clause => clause.id.value() else 0)
+
+  fn title_of(clause_id: Int) -> Text {
+    @draft.first_where(clause => clause.id.value() == clause_id)?.title.text() else ""
+  }
+
+  fn add_blank_clause() {
+    edit clause = @draft.add()
+    clause.id.set(new_row_id())
+    for _ in 0..min_options { clause.options.add().id.set(new_row_id()) }
+  }
+
+  <form
+    edits={edit @draft}
+    key={id}
+    on.submit={
+      await Server.agenda.save(id, form)
+      on.close()
+    }
+  >
+    if @draft.is_empty() {
+      <p class="empty">
+        "List up to five clauses that the sides are stuck on, with two to five options each."
+      </p>
+    } else {
+      <Sortable
+        items={@clause_ids}
+        id={clause_id => clause_id}
+        name={clause_id => title_of(clause_id)}
+        label="Clauses"
+        class="clause-list"
+        by_handle_only={true}
+        on.move={@draft.insert(value.to.index, @draft.remove(value.from.index))}
+      >
+        view row(clause_id) {
+          if @clause_ids.find(clause_id) is some(i) {
+            <ClauseFields number={i + 1} clause={edit @draft[i]} on.remove={_ = @draft.remove(i)}/>
+          }
+        }
+      </Sortable>
+    }
+    if @draft.size < max_clauses {
+      <div class="row" style.--gap="0.5rem">
+        <button type="button" on.click={add_blank_clause()}>
+          <Icon name={icons.plus}/>"Add a clause"
+        </button>
+        <span class="muted">"or start from"</span>
+        for precedent in precedents if not @draft.any(it => it.title.text() == precedent.title) {
+          <button type="button" class="small" on.click={@draft.push(Draft.of(precedent.clause()))}>
+            {precedent.title}
+          </button>
+        }
+      </div>
+    }
+    <footer>
+      <button class="primary">"Save clauses"</button>
+      if not saved.is_empty() {
+        <button type="button" on.click={on.close()}>"Cancel"</button>
+      }
+    </footer>
+  </form>
+}
+
+view ClauseFields(number: Int, edit clause: Draft<Clause>, on.remove) {
+  <div class="clause-fields">
+    <div class="stack">
+      <div><label>"Clause {number}" <input value={edit @clause.title}/></label></div>
+      <button
+        type="button"
+        class="ghost small"
+        aria-label="Remove clause {number}"
+        on.click={on.remove()}
+      >
+        <Icon name={icons.trash_2}/>"Remove clause"
+      </button>
+    </div>
+    <div class="stack">
+      for j, option in @clause.options {
+        <div class="option">
+          <div>
+            <input
+              aria-label="Clause {number}, option {j + 1}"
+              placeholder="Option {j + 1}"
+              value={edit @clause.options[j].wording}
+            />
+          </div>
+          <button
+            type="button"
+            class="ghost icon"
+            aria-label="Remove option {j + 1} of clause {number}"
+            disabled={@clause.options.size <= min_options}
+            on.click={_ = @clause.options.remove(j)}
+          >
+            <Icon name={icons.x}/>
+          </button>
+        </div>
+      }
+      if @clause.options.size < max_options {
+        <button
+          type="button"
+          class="ghost small"
+          aria-label="Add an option to clause {number}"
+          on.click={@clause.options.add().id.set(new_row_id())}
+        >
+          <Icon name={icons.plus}/>"Add an option"
+        </button>
+      }
+    </div>
+  </div>
+}

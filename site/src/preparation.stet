@@ -1,0 +1,49 @@
+// Where the mediator gets the next round ready, and opens it.
+import calls
+import icons { Icon }
+import ../../src/overview { Overview }
+import ../../src/rounds
+import ./agenda_editor { AgendaEditor }
+import ./clause_list { ClauseList }
+import ./layout { Field }
+
+pub view Preparation(matter: Overview) {
+  var is_editing = false
+
+  if @is_editing or matter.agenda.is_empty() {
+    <h2>"Clauses in dispute"</h2>
+    <AgendaEditor id={matter.id} saved={matter.agenda} on.close={@is_editing = false}/>
+  } else {
+    <div class="with-aside">
+      <div class="stack">
+        <div class="row">
+          <h2>"Clauses in dispute"</h2>
+          <button class="end" on.click={@is_editing = true}>
+            <Icon name={icons.pencil}/>"Edit clauses"
+          </button>
+        </div>
+        <ClauseList listed={matter.agenda}/>
+      </div>
+      <OpenRoundForm matter={matter}/>
+    </div>
+  }
+}
+
+view OpenRoundForm(matter: Overview) {
+  live decision = calls.deciding_on(matter.agenda)
+
+  <form class="card" on.submit={await Server.rounds.open(matter.id, @decision.seen, form)}>
+    <hgroup>
+      <h3>"Send them to the lawyers"</h3>
+      <p>"A round's clauses can't change once it's open."</p>
+    </hgroup>
+    <label>"Note to both sides (optional)" <textarea name="note"></textarea></label>
+    <Field label="Deadline (optional)" name="deadline" type="datetime-local"/>
+    if matter.status is :inviting {
+      <p class="alert warning">"Both lawyers have to accept first."</p>
+    }
+    <button class="primary" disabled={matter.status is :inviting}>
+      "Open round {matter.rounds.size + 1}"
+    </button>
+  </form>
+}

@@ -1,0 +1,53 @@
+import test_tabs { css }
+import server/scenarios
+import ../cast { sample_clauses, seated }
+import ../main { play }
+
+with scenarios, test_tabs
+
+test "a mediator writes one clause, adapts another, and opens a round" {
+  play(() => {
+    cast = seated()
+    tab = cast.open_tab(cast.mia)
+    tab.click("Add a clause")
+    tab.type("Clause 1", "Term")
+    tab.type("Clause 1, option 1", "One year")
+    tab.click("Save clauses")
+    expect tab.is_visible("Word the option, in up to 240 characters.")
+    tab.type("Clause 1, option 2", "Two years")
+    tab.click("Add an option to clause 1")
+    tab.type("Clause 1, option 3", "Five years")
+    tab.click("Warranty period")
+    tab.click("Remove option 2 of clause 2")
+    expect tab.is_disabled("Remove option 1 of clause 2")
+    tab.click("Save clauses")
+    expect tab.texts(css(".terms dt")) == ["1. Term", "2. Warranty period"]
+    expect tab.texts(css(".terms li"))
+      == ["One year", "Two years", "Five years", "90 days", "24 months"]
+
+    tab.type("Deadline (optional)", "2027-02-01T12:00")
+    tab.click("Open round 1")
+    expect tab.is_visible("That time has already passed.")
+    tab.type("Deadline (optional)", "2027-03-05T17:00")
+    tab.click("Open round 1")
+    expect cast.round(1).clauses.size == 2 and cast.round(1).deadline is not none
+  })
+}
+
+test "clauses can be reordered and removed, and a sixth isn't offered" {
+  play(() => {
+    cast = seated()
+    cast.set_agenda(sample_clauses())
+    tab = cast.open_tab(cast.mia)
+    tab.click("Edit clauses")
+    for title in ["Disputes", "Warranty period", "Termination notice"] { tab.click(title) }
+    expect not tab.is_visible("Add a clause")
+    tab.click("Remove clause 4")
+    tab.press_in("Move Liability", "space")
+    tab.press("arrowup")
+    tab.press("space")
+    tab.click("Save clauses")
+    expect tab.texts(css(".terms dt"))
+      == ["1. Liability", "2. Payment", "3. Disputes", "4. Termination notice"]
+  })
+}

@@ -36,6 +36,18 @@ pub fn is_package(clauses: [Clause], package: [Int]) -> Bool {
   true
 }
 
+pub data Term { title: Text, wording: Text }
+
+// Puts a package into words.
+pub fn terms_of(clauses: [Clause], package: [Int]) -> List<Term> {
+  require is_package(clauses, package)
+
+  List.filled_by(clauses.size, i => Term {
+    title: clauses[i].title,
+    wording: clauses[i].options[package[i]].wording,
+  })
+}
+
 // There are at most 3,125. They come in the mediator's order, as words do in a dictionary.
 pub fn all_packages(clauses: [Clause]) -> List<Package> {
   claim terminates

@@ -54,3 +54,12 @@ main { overflow-wrap: anywhere }
 @media screen and (min-width: 56rem) {
   .with-aside { grid-template-columns: minmax(0, 1fr) 22rem }
 }
+
+.package { padding: 0.75rem 1.5rem; border-top: 3px solid var(--primary) }
+.package > div:first-child { border-top: 0 }
+.package dd { font-size: 1.05rem }
+.package.lapsed { border-top-color: var(--border); color: var(--muted-foreground) }
+
+@media print {
+  .screen-only { display: none }
+}

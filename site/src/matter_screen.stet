@@ -8,7 +8,9 @@ import ../../src/overview { Overview }
 import ./attendance { Attendance }
 import ./layout { Field, Shell }
 import ./preparation { Preparation }
+import ./round_tabs { RoundTabs }
 import ./status_badge { StatusBadge }
+import ./welcome { HowItWorks }
 
 view MatterScreen(id: Text) at "/matters/{id}" in Shell {
   live matter = await Server.overview.get(id)
@@ -31,7 +33,20 @@ view MatterScreen(id: Text) at "/matters/{id}" in Shell {
     if @matter.status is :closed {
       <p class="alert">"The mediator has closed this matter without a settlement."</p>
     }
-    if @matter.may_prepare { <Preparation matter={@matter}/> }
+    if not @matter.rounds.is_empty() {
+      // The key moves everyone on to a round when it opens.
+      <RoundTabs matter={@matter} key={@matter.rounds.size}/>
+    } else if @matter.may_prepare {
+      <section class="stack"><Preparation matter={@matter}/></section>
+    } else if @matter.status is not :closed {
+      <section class="stack">
+        <hgroup>
+          <h2>"Waiting for the first round"</h2>
+          <p>"The clauses will appear here when the mediator opens it."</p>
+        </hgroup>
+        <HowItWorks/>
+      </section>
+    }
   </main>
 }
 

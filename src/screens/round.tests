@@ -1,0 +1,78 @@
+import test_tabs { css }
+import server/scenarios { becomes_true, wait }
+import ../cast { anns_sheet, bos_sheet, in_round, with_proposal }
+import ../main { play }
+
+with scenarios, test_tabs
+
+test "the mediator watches a round fail, opens another, and can look back" {
+  play(() => {
+    cast = in_round()
+    cast.seal(cast.bo, bos_sheet())
+    tab = cast.open_tab(cast.mia)
+    expect tab.texts(css(".progress .badge")) == ["Not sealed", "Sealed"]
+    cast.seal(cast.ann, anns_sheet(minimum: 86))
+    expect becomes_true(5s, () => tab.is_visible("No deal in this round"))
+
+    wait(1s)
+    tab.click("Prepare another round")
+    tab.type("Note to both sides (optional)", "Please think again.")
+    tab.click("Open round 2")
+    expect tab.is_visible("Waiting for both seals") and tab.is_visible("Please think again.")
+    tab.click("Round 1")
+    expect tab.is_visible("No deal in this round") and not tab.is_visible("Prepare another round")
+  })
+}
+
+test "everyone sees the same package, and the lawyers accept it" {
+  play(() => {
+    cast = with_proposal()
+    (mia, ann, bo) = (cast.open_tab(cast.mia), cast.open_tab(cast.ann), cast.open_tab(cast.bo))
+    for tab in [mia, ann, bo] {
+      expect tab.texts(css(".package > div")) == ["1. Payment 45 days", "2. Liability Capped"]
+    }
+
+    expect not mia.is_visible("Accept this package")
+
+    ann.click("Accept this package")
+    ann.click("Accept")
+    expect ann.texts(css(".progress .badge")) == ["Accepted", "Deciding"]
+    expect not ann.is_visible("Decline it")
+    bo.click("Accept this package")
+    bo.click("Accept")
+    expect becomes_true(5s, () => mia.is_visible("Agreed terms"))
+    bo.click("Copy")
+    expect bo.copied() == "Payment: 45 days\nLiability: Capped"
+  })
+}
+
+test "a lawyer who accepts just after the other has declined is told so" {
+  play(() => {
+    cast = with_proposal()
+    (ann, bo) = (cast.open_tab(cast.ann), cast.open_tab(cast.bo))
+    ann.click("Accept this package")
+    ann.set_network(:late_request(2s))
+    ann.click("Accept")
+    bo.click("Decline it")
+    bo.click("Decline")
+    expect becomes_true(10s, () => ann.is_visible("This proposal has been declined."))
+    expect bo.texts(css(".progress .badge")) == ["Sealed", "Declined"]
+  })
+}
+
+test "the mediator sets a deadline, sees it pass, and calls the round off" {
+  play(() => {
+    cast = in_round()
+    tab = cast.open_tab(cast.mia)
+    tab.click("Change deadline")
+    tab.type("New deadline", "2027-03-02T17:00")
+    tab.click("Save")
+    expect tab.has_text(css("aside"), "Seals are due by Mar 2, 2027")
+    wait(48h)
+    expect becomes_true(1m, () => tab.has_text(css("aside"), "The deadline was Mar 2, 2027"))
+    wait(1s)
+    tab.click("Call off")
+    tab.click("Call it off")
+    expect tab.is_visible("This round was called off")
+  })
+}

@@ -60,6 +60,25 @@ main { overflow-wrap: anywhere }
 .package dd { font-size: 1.05rem }
 .package.lapsed { border-top-color: var(--border); color: var(--muted-foreground) }
 
+.private { padding: clamp(0.75rem, 3vw, 1.5rem); border: 1px solid var(--parchment-edge); border-radius: 10px; background: var(--parchment) }
+.private-label {
+  display: flex;
+  gap: 0.4rem;
+  align-items: center;
+  color: var(--parchment-ink);
+  font-size: 0.75rem;
+  font-weight: 600;
+  letter-spacing: 0.06em;
+  text-transform: uppercase;
+}
+
+/* Names on one side, and their values on the other. */
+.figures { display: block }
+.figures > div { display: flex; gap: 1rem; justify-content: space-between; padding-block: 0.15rem }
+.figures dd { margin: 0; overflow-wrap: normal; text-align: end; font-variant-numeric: tabular-nums }
+.figures + h4 { margin-top: 0.75rem }
+.totals dd { font-weight: 600 }
+
 @media print {
   .screen-only { display: none }
 }

@@ -57,6 +57,10 @@ pub view Shell(children: view()) in Layout {
 
 pub view Wax() { <span class="wax"><Icon name={icons.lock}/></span> }
 
+pub view PrivateLabel() {
+  <p class="private-label"><Icon name={icons.eye_off}/>"Only you can see this"</p>
+}
+
 // An input and its label. If what's typed is refused, Stet puts the reason after the label, inside
 // the div.
 pub view Field(label: Str, ...input) {<div><label>{label} <input .../></label></div>}

@@ -47,7 +47,7 @@ view SideRow(party: Str, round: RoundView, side: Side) {
   </li>
 }
 
-view Deadline(round: RoundView) {
+pub view Deadline(round: RoundView) {
   if round.stage is :scoring and round.deadline is some(deadline) {
     if round.is_overdue {
       <p class="alert warning">

@@ -1,13 +1,60 @@
 // One round, at whatever stage it has reached.
+import ../../share/sides { Side }
 import ../../src/overview { Overview, RoundView }
+import ../../src/sheets
 import ./clause_list { ClauseList }
-import ./progress_card { ProgressCard }
+import ./progress_card { Deadline, ProgressCard }
+import ./scoring_form { ScoringForm }
+import ./sealed_sheet { SealedSheet }
 import ./term_sheet { TermSheet }
 
 pub view RoundPanel(matter: Overview, round: RoundView, on.prepare) {
+  if matter.capacity is :lawyer(side)
+      and round.stage is :scoring
+      and round.sides.of(side).sealed_at is none {
+    <Scoring matter={matter} round={round} opponent={side.other()}/>
+  } else {
+    <Report matter={matter} round={round} on.prepare={on.prepare()}/>
+  }
+}
+
+view Scoring(matter: Overview, round: RoundView, opponent: Side) {
+  live worksheet = Server.sheets.mine(matter.id, round.number)
+  live party = matter.seats.of(opponent).party
+
+  <div class="stack">
+    <div class="with-aside">
+      <hgroup>
+        <h2>"Score the options"</h2>
+        <p>
+          "Give each one 0 to 100 points for what it's worth to your client. Spread them widest in the clauses that matter most."
+        </p>
+      </hgroup>
+      <div>
+        if not round.is_overdue {
+          <p class="muted">
+            if round.sides.of(opponent).sealed_at is none {
+              "{@party} hasn't sealed yet."
+            } else {
+              "{@party} has sealed, so the result comes as soon as you do."
+            }
+          </p>
+        }
+        <Deadline round={round}/>
+      </div>
+    </div>
+    <MediatorsNote matter={matter} round={round}/>
+    if @worksheet is some(worksheet) {
+      <ScoringForm id={matter.id} round={round} worksheet={worksheet}/>
+    }
+  </div>
+}
+
+view Report(matter: Overview, round: RoundView, on.prepare) {
   <div class="with-aside">
     <div class="stack">
       <Headline matter={matter} round={round}/>
+      <MediatorsNote matter={matter} round={round}/>
       if matter.may_prepare and round.number == matter.rounds.size {
         <div><button class="primary" on.click={on.prepare()}>"Prepare another round"</button></div>
       }
@@ -19,6 +66,9 @@ pub view RoundPanel(matter: Overview, round: RoundView, on.prepare) {
     </div>
     <aside class="stack">
       <ProgressCard matter={matter} round={round}/>
+      if matter.capacity is :lawyer(side) and round.sides.of(side).sealed_at is not none {
+        <SealedSheet id={matter.id} round={round}/>
+      }
     </aside>
   </div>
 }
@@ -58,6 +108,9 @@ view Headline(matter: Overview, round: RoundView) {
       }
     }
   </hgroup>
+}
+
+view MediatorsNote(matter: Overview, round: RoundView) {
   if not round.note.is_blank() {
     <blockquote class="screen-only">
       <p class="prose">{round.note}</p>

@@ -1,0 +1,144 @@
+// Where a lawyer gives the options points, chooses a minimum and seals them.
+import calls { Edit }
+import editing { Draft }
+import form_state
+import icons { Icon }
+import router
+import widgets/dialog
+import widgets/toasts
+import ../../share/clauses { Clause, all_packages }
+import ../../share/scoring { Points, Sheet, max_points }
+import ../../src/overview { RoundView }
+import ../../src/sheets { Worksheet }
+import ./layout { PrivateLabel }
+
+type Intent = save | seal
+
+pub view ScoringForm(id: Text, round: RoundView, worksheet: Worksheet) {
+  var draft = Draft.of(worksheet.sheet)
+
+  // The figures beside the form count a half-typed number as 0. It still stops a save.
+  live typed = Sheet {
+    points: @draft.points.map(row => row.map(points => points.value() else 0)),
+    minimum: @draft.minimum.value() else 0,
+  }
+
+  live packages = all_packages(round.clauses)
+  live reach =
+    "{@packages.count(it => @typed.accepts(it)).with_commas()} of {@packages.size.with_commas()}"
+
+  task warn_of_unsaved_points {
+    run while form_state.is_dirty("scoring")
+
+    await router.ask_before_leaving("Leave without saving your points?")
+  }
+
+  fn is_sure() -> Bool {
+    detail = "With a minimum of {@typed.minimum}, you'd accept {@reach} packages. You can unseal only until the other side has sealed."
+    await dialog.confirm("Seal your points?", detail: detail, accept: "Seal")
+  }
+
+  // `intent` comes from the button that was pressed.
+  fn submit(change: Edit<Sheet>, intent: Intent) {
+    if intent is :save {
+      await Server.sheets.save(id, round.number, change)
+      toasts.show("Your draft is saved.", kind: :success)
+    } else if await is_sure() {
+      await Server.sheets.seal(id, round.number, change)
+    }
+  }
+
+  <form
+    id="scoring"
+    class="private with-aside"
+    data-never-store=""
+    edits={edit @draft}
+    key={round.number}
+    on.submit={await submit(form)}
+  >
+    <div class="stack">
+      <PrivateLabel/>
+      if worksheet.carried_from is some(earlier) {
+        <p>"These start from your points in round {earlier}."</p>
+      }
+      for i, clause in round.clauses key i {
+        <ClauseScores
+          position={i}
+          clause={clause}
+          unscored={worksheet.unscored}
+          points={edit @draft.points[i]}
+        />
+      }
+    </div>
+    <div class="card stack minimum">
+      <hgroup>
+        <h3>"Your minimum"</h3>
+        <p>
+          "A package is one option from each clause. What's the lowest total that your client would accept?"
+        </p>
+      </hgroup>
+      <div class="dial">
+        <input
+          type="range"
+          aria-label="Slider for your minimum"
+          tabindex="-1"
+          min="0"
+          max={max(@typed.best_total(), @typed.minimum)}
+          value={edit @draft.minimum}
+        />
+        <input
+          inputmode="numeric"
+          autocomplete="off"
+          aria-label="Minimum total"
+          value={edit @draft.minimum}
+        />
+      </div>
+      <p class="reach">
+        "You'd accept "
+        <strong>{@reach}</strong>
+        " packages. Your best is worth {@typed.best_total()}."
+      </p>
+      <div class="row">
+        <button name="intent" value="save">"Save draft"</button>
+        <button class="primary end" name="intent" value="seal">
+          <Icon name={icons.lock}/>"Seal my points"
+        </button>
+      </div>
+    </div>
+  </form>
+}
+
+view ClauseScores(
+  position: Int,
+  clause: Clause,
+  unscored: List<(Int, Int)>,
+  edit points: Draft<List<Points>>,
+) {
+  <div role="group" aria-label={clause.title}>
+    <h3>"{position + 1}. {clause.title}"</h3>
+    for j, option in clause.options key j {
+      <div class="score">
+        <span>
+          "{option.wording} "
+          if unscored.has((position, j)) { <span class="badge warning">"New"</span> }
+        </span>
+        <div class="dial">
+          <input
+            type="range"
+            aria-label="Slider for {clause.title}: {option.wording}"
+            tabindex="-1"
+            min="0"
+            max={max_points}
+            value={edit @points[j]}
+          />
+          <input
+            inputmode="numeric"
+            autocomplete="off"
+            aria-label="{clause.title}: {option.wording}"
+            value={edit @points[j]}
+          />
+        </div>
+      </div>
+    }
+  </div>
+}

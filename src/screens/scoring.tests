@@ -1,0 +1,114 @@
+import test_tabs { BrowserTab, css }
+import server/scenarios { becomes_true, wait }
+import ../cast { anns_sheet, bos_sheet, clause, in_round, with_proposal }
+import ../main { play }
+
+with scenarios, test_tabs
+
+// Types in `anns_sheet`.
+fn score_for_acme(tab: BrowserTab) {
+  tab.type("Payment: 30 days", "40")
+  tab.type("Slider for Payment: 45 days", "25")
+  tab.type("Liability: Capped", "60")
+  tab.type("Minimum total", "45")
+}
+
+test "a lawyer scores and seals, whatever the network does, and sees their own gain" {
+  play(() => {
+    cast = in_round()
+    cast.seal(cast.bo, bos_sheet())
+    tab = cast.open_tab(cast.ann)
+    expect tab.is_visible("Bolt has sealed, so the result comes as soon as you do.")
+    score_for_acme(tab)
+    expect tab.texts(css(".reach")) == ["You'd accept 3 of 6 packages. Your best is worth 100."]
+
+    tab.click("Seal my points")
+    expect tab.has_text(css("dialog"), "With a minimum of 45, you'd accept 3 of 6 packages.")
+    tab.set_network(each(:ok, :lost_request(1), :lost_reply(1)))
+    tab.click("Seal")
+    wait(45s)
+    expect tab.texts(css(".totals div"))
+      == ["Your minimum 45", "This package 85", "Your gain +40", "Your best package 100"]
+    expect cast.open_tab(cast.bo).texts(css(".totals dd")) == ["30", "55", "+25", "110"]
+    expect cast.open_tab(cast.mia).count(css(".private")) == 0
+  })
+}
+
+test "a draft is kept on the server, and not on the device" {
+  play(() => {
+    cast = in_round()
+    tab = cast.open_tab(cast.ann)
+    score_for_acme(tab)
+    tab.set_allowed(:dialogs, true)
+    tab.reload()
+    expect tab.value("Liability: Capped") == "0"
+
+    score_for_acme(tab)
+    tab.press_in("Minimum total", "enter")
+    tab.reload()
+    expect tab.value("Liability: Capped") == "60" and tab.value("Slider for your minimum") == "45"
+    expect cast.round(1).sides.first.sealed_at is none
+  })
+}
+
+test "mistakes are explained, and what was typed stays" {
+  play(() => {
+    cast = in_round()
+    tab = cast.open_tab(cast.ann)
+    tab.type("Payment: 30 days", "101")
+    tab.click("Seal my points")
+    expect tab.is_visible("Give from 0 to 100 points.")
+    score_for_acme(tab)
+    tab.type("Minimum total", "120")
+    tab.click("Seal my points")
+    tab.click("Seal")
+    expect tab.is_visible("Your best package is worth 100, so none can meet this minimum.")
+    expect tab.value("Payment: 45 days") == "25"
+  })
+}
+
+test "a lawyer reads their sealed points, and unseals them" {
+  play(() => {
+    cast = in_round()
+    cast.seal(cast.bo, bos_sheet())
+    tab = cast.open_tab(cast.bo)
+    tab.click("Your points")
+    expect tab.texts(css("details dd")) == ["0", "50", "80", "5", "30"]
+    tab.click("Unseal and revise")
+    expect tab.value("Payment: 60 days") == "80"
+  })
+}
+
+test "a second round marks new options, and typing outlasts a look back and the other side's seal" {
+  play(() => {
+    cast = with_proposal()
+    cast.bo.send(cast.answering(false))
+    tab = cast.open_tab(cast.ann)
+    cast.set_agenda([
+      clause(1, "Payment", ["30 days", "50 days", "45 days"]),
+      clause(2, "Liability", ["Capped", "Uncapped"]),
+    ])
+    cast.mia.send(cast.opening_round())
+    expect becomes_true(5s, () => tab.is_visible("These start from your points in round 1."))
+    expect tab.is_visible("50 days New") and tab.count(css(".score .badge")) == 1
+    expect tab.value("Payment: 45 days") == "25"
+
+    wait(1s)
+    tab.type("Payment: 50 days", "17")
+    tab.click("Round 1")
+    cast.seal(cast.bo, bos_sheet(), number: 2)
+    wait(5s)
+    tab.click("Round 2")
+    expect tab.value("Payment: 50 days") == "17"
+  })
+}
+
+test "a printout has the package, and not the lawyer's points" {
+  play(() => {
+    cast = with_proposal()
+    tab = cast.open_tab(cast.ann)
+    expect tab.is_visible("Your minimum")
+    tab.set_printing(true)
+    expect tab.is_visible(css(".package")) and not tab.is_visible("Your minimum")
+  })
+}

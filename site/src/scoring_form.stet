@@ -11,6 +11,7 @@ import ../../share/scoring { Points, Sheet, max_points }
 import ../../src/overview { RoundView }
 import ../../src/sheets { Worksheet }
 import ./layout { PrivateLabel }
+import ./outlook { Spread, WorstAcceptable }
 
 type Intent = save | seal
 
@@ -23,6 +24,7 @@ pub view ScoringForm(id: Text, round: RoundView, worksheet: Worksheet) {
     minimum: @draft.minimum.value() else 0,
   }
 
+  live has_points = @typed.best_total() > 0
   live packages = all_packages(round.clauses)
   live reach =
     "{@packages.count(it => @typed.accepts(it)).with_commas()} of {@packages.size.with_commas()}"
@@ -77,6 +79,7 @@ pub view ScoringForm(id: Text, round: RoundView, worksheet: Worksheet) {
           "A package is one option from each clause. What's the lowest total that your client would accept?"
         </p>
       </hgroup>
+      if @has_points { <Spread sheet={@typed} packages={@packages}/> }
       <div class="dial">
         <input
           type="range"
@@ -98,6 +101,9 @@ pub view ScoringForm(id: Text, round: RoundView, worksheet: Worksheet) {
         <strong>{@reach}</strong>
         " packages. Your best is worth {@typed.best_total()}."
       </p>
+      if @has_points {
+        <WorstAcceptable listed={round.clauses} sheet={@typed} packages={@packages}/>
+      }
       <div class="row">
         <button name="intent" value="save">"Save draft"</button>
         <button class="primary end" name="intent" value="seal">

@@ -34,6 +34,31 @@ test "a lawyer scores and seals, whatever the network does, and sees their own g
   })
 }
 
+// The totals are 0, 25, 40, 60, 85 and 100, and 24 bars cover 0 to 100.
+test "the chart and the worst acceptable package follow the minimum" {
+  play(() => {
+    cast = in_round()
+    tab = cast.open_tab(cast.ann)
+    score_for_acme(tab)
+    expect bars(tab, "short") == [0, 5, 9] and bars(tab, "enough") == [14, 20, 23]
+    expect tab.is_visible("The worst you'd accept is worth 60")
+    expect tab.texts(css(".worst dd")) == ["60 days", "Capped"]
+
+    tab.type("Minimum total", "40")
+    expect bars(tab, "enough") == [9, 14, 20, 23]
+    expect tab.texts(css(".worst dd")) == ["30 days", "Uncapped"]
+    tab.type("Minimum total", "101")
+    expect tab.is_visible("No package can meet this minimum.")
+  })
+}
+
+// Returns the positions of the bars of this kind that stand for exactly one package.
+fn bars(tab: BrowserTab, kind: Str) -> List<Int> {
+  List
+    .filled_by(24, i => Int(i))
+    .filter(i => tab.count(css("rect.{kind}[x='{i}'][height='1']")) == 1)
+}
+
 test "a draft is kept on the server, and not on the device" {
   play(() => {
     cast = in_round()

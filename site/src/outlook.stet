@@ -1,0 +1,71 @@
+// Shows a lawyer what their minimum means. It's all worked out in the page, from their own points.
+import ../../share/clauses { Clause, Package, terms_of }
+import ../../share/scoring { Sheet }
+
+const max_bars = 24
+
+// How many packages in one range of totals fall short of the minimum, and how many meet it.
+data Bar { short: Int = 0, enough: Int = 0 }
+
+fn bars_for(sheet: Sheet, packages: [Package]) -> List<Bar> {
+  total_count = sheet.best_total() + 1
+  var bars = List.filled(min(total_count, max_bars), Bar {})
+  for package in packages {
+    edit bar = bars[sheet.total(package) * bars.size / total_count]
+    if sheet.accepts(package) { bar.enough += 1 } else { bar.short += 1 }
+  }
+
+  bars
+}
+
+// Every package, by what it's worth, from 0 up to the best.
+pub view Spread(sheet: Sheet, packages: List<Package>) {
+  live bars = bars_for(sheet, packages)
+  live height = @bars.map(bar => bar.short + bar.enough).max() else 1
+
+  <figure>
+    <svg
+      class="spread"
+      viewBox="0 0 {@bars.size} {@height}"
+      preserveAspectRatio="none"
+      role="img"
+      aria-label="How many packages have each total"
+    >
+      for i, bar in @bars key i {
+        if bar.short > 0 {
+          <rect class="short" x={i} y={@height - bar.short} width="0.85" height={bar.short}/>
+        }
+        if bar.enough > 0 {
+          <rect
+            class="enough"
+            x={i}
+            y={@height - bar.short - bar.enough}
+            width="0.85"
+            height={bar.enough}
+          />
+        }
+      }
+    </svg>
+    <figcaption>
+      <span>"0"</span><span>"Packages, by their total"</span><span>"{sheet.best_total()}"</span>
+    </figcaption>
+  </figure>
+}
+
+// The least that a lawyer would be agreeing to, which is easier to judge than a number.
+pub view WorstAcceptable(listed: List<Clause>, sheet: Sheet, packages: List<Package>) {
+  live acceptable = packages.filter(package => sheet.accepts(package))
+
+  if @acceptable.min_by(package => sheet.total(package)) is some(worst) {
+    <div class="worst">
+      <strong>"The worst you'd accept is worth {sheet.total(worst)}"</strong>
+      <dl class="figures">
+        for i, term in terms_of(listed, worst) key i {
+          <div><dt>{term.title}</dt><dd>{term.wording}</dd></div>
+        }
+      </dl>
+    </div>
+  } else {
+    <p class="alert warning">"No package can meet this minimum."</p>
+  }
+}

@@ -13,10 +13,12 @@
   --parchment-ink: light-dark(#6f5513, #dcc384);
 }
 
+h1, h2, h3 { font-family: var(--font-heading); letter-spacing: -0.01em }
 h1 { font-size: 2rem }
-h2 { font-size: 1.4rem }
-h3 { font-size: 1.15rem }
+h2 { font-size: 1.5rem }
+h3 { font-size: 1.2rem }
 main { overflow-wrap: anywhere }
+main.narrow > form { max-width: none }
 
 .wax {
   display: inline-grid;
@@ -74,7 +76,7 @@ main { overflow-wrap: anywhere }
 
 /* Names on one side, and their values on the other. */
 .figures { display: block }
-.figures > div { display: flex; gap: 1rem; justify-content: space-between; padding-block: 0.15rem }
+.figures > div { display: flex; gap: 1rem; align-items: baseline; justify-content: space-between; padding-block: 0.15rem }
 .figures dd { margin: 0; overflow-wrap: normal; text-align: end; font-variant-numeric: tabular-nums }
 .figures + h4 { margin-top: 0.75rem }
 .totals dd { font-weight: 600 }

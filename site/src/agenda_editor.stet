@@ -38,7 +38,6 @@ pub view AgendaEditor(id: Text, saved: Clauses, on.close) {
         id={clause_id => clause_id}
         name={clause_id => title_of(clause_id)}
         label="Clauses"
-        class="clause-list"
         by_handle_only={true}
         on.move={@draft.insert(value.to.index, @draft.remove(value.from.index))}
       >
@@ -63,10 +62,10 @@ pub view AgendaEditor(id: Text, saved: Clauses, on.close) {
       </div>
     }
     <footer>
-      <button class="primary">"Save clauses"</button>
       if not saved.is_empty() {
         <button type="button" on.click={on.close()}>"Cancel"</button>
       }
+      <button class="primary">"Save clauses"</button>
     </footer>
   </form>
 }
@@ -88,11 +87,12 @@ view ClauseFields(number: Int, edit clause: Draft<Clause>, on.remove) {
       for j, option in @clause.options {
         <div class="option">
           <div>
-            <input
+            <textarea
+              rows="1"
               aria-label="Clause {number}, option {j + 1}"
               placeholder="Option {j + 1}"
               value={edit @clause.options[j].wording}
-            />
+            ></textarea>
           </div>
           <button
             type="button"

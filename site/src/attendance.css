@@ -1,7 +1,7 @@
 .attendance { display: grid; gap: 0.75rem 2rem; padding: 0; list-style: none }
 li { display: flex; gap: 0.75rem; align-items: center }
 li > div { display: grid; justify-items: start; line-height: 1.35 }
-li > button { flex: none }
+li > button { flex: none; margin-inline-start: auto }
 
 .vacant {
   display: grid;

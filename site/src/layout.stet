@@ -43,7 +43,7 @@ pub view Shell(children: view()) in Layout {
           <Icon name={icons.key_round}/>"Account"
         </a>
       </nav>
-      <div class="row">
+      <div class="row screen-only">
         <Avatar name={@name}/>
         <span class="wide-only">{@name}</span>
         <button class="ghost" on.click={Server.sign_out("/")}>"Sign out"</button>

@@ -45,8 +45,8 @@ view NewMatterScreen() at "/new-matter" in Shell {
         </div>
       </div>
       <footer>
-        <button class="primary">"Open and invite"</button>
         <button type="button" on.click={router.push("/")}>"Cancel"</button>
+        <button class="primary">"Open and invite"</button>
       </footer>
     </form>
   </main>

@@ -1,6 +1,8 @@
 // One round, at whatever stage it has reached.
+import icons { Icon }
 import ../../share/sides { Side }
 import ../../src/overview { Overview, RoundView }
+import ../../src/round { Stage }
 import ../../src/sheets
 import ./clause_list { ClauseList }
 import ./progress_card { Deadline, ProgressCard }
@@ -53,10 +55,19 @@ view Scoring(matter: Overview, round: RoundView, opponent: Side) {
 view Report(matter: Overview, round: RoundView, on.prepare) {
   <div class="with-aside">
     <div class="stack">
-      <Headline matter={matter} round={round}/>
+      <div class="verdict" aria-live="polite">
+        <span class="emblem {round.stage.name}"><Icon name={emblem(round.stage)}/></span>
+        <Headline matter={matter} round={round}/>
+      </div>
       <MediatorsNote matter={matter} round={round}/>
-      if matter.may_prepare and round.number == matter.rounds.size {
-        <div><button class="primary" on.click={on.prepare()}>"Prepare another round"</button></div>
+      if matter.status is :between_rounds and round.number == matter.rounds.size {
+        if matter.may_prepare {
+          <div>
+            <button class="primary" on.click={on.prepare()}>"Prepare another round"</button>
+          </div>
+        } else {
+          <p>"The mediator may open another round, in which you can revise your points."</p>
+        }
       }
       if round.outcome is some(:proposal(package)) {
         <TermSheet matter={matter} round={round} package={package}/>
@@ -71,6 +82,16 @@ view Report(matter: Overview, round: RoundView, on.prepare) {
       }
     </aside>
   </div>
+}
+
+fn emblem(stage: Stage) -> icons.Drawing {
+  match stage {
+    :scoring => icons.hourglass
+    :no_deal => icons.unlink
+    :proposed => icons.scale
+    :agreed => icons.handshake
+    :declined | :called_off => icons.ban
+  }
 }
 
 view Headline(matter: Overview, round: RoundView) {

@@ -3,7 +3,8 @@
 
 .dial { display: grid; grid-template-columns: minmax(0, 1fr) 4rem; gap: 0.25rem 0.75rem; align-items: center }
 .dial input { width: 100%; min-width: 0; text-align: end; font-variant-numeric: tabular-nums }
-.dial > :global(:not(input)) { grid-column: 1 / -1; order: 1 }
+.dial > :global(:not(input, label)) { grid-column: 1 / -1; order: 1 }
+.minimum [type=range] { grid-column: 1 / -1 }
 
 @media (min-width: 36rem) {
   .score { grid-template-columns: 1fr 1fr }

@@ -6,8 +6,8 @@ import icons { Icon }
 import router
 import widgets/dialog
 import widgets/toasts
-import ../../share/clauses { Clause, all_packages }
-import ../../share/scoring { Points, Sheet, max_points }
+import ../../share/clauses { Clause, Package, all_packages }
+import ../../share/scoring { Minimum, Points, Sheet, max_points }
 import ../../src/overview { RoundView }
 import ../../src/sheets { Worksheet }
 import ./layout { PrivateLabel }
@@ -24,7 +24,6 @@ pub view ScoringForm(id: Text, round: RoundView, worksheet: Worksheet) {
     minimum: @draft.minimum.value() else 0,
   }
 
-  live has_points = @typed.best_total() > 0
   live packages = all_packages(round.clauses)
   live reach =
     "{@packages.count(it => @typed.accepts(it)).with_commas()} of {@packages.size.with_commas()}"
@@ -73,35 +72,13 @@ pub view ScoringForm(id: Text, round: RoundView, worksheet: Worksheet) {
       }
     </div>
     <div class="card stack minimum">
-      <hgroup>
-        <h3>"Your minimum"</h3>
-        <p>
-          "A package is one option from each clause. What's the lowest total that your client would accept?"
-        </p>
-      </hgroup>
-      if @has_points { <Spread sheet={@typed} packages={@packages}/> }
-      <div class="dial">
-        <input
-          type="range"
-          aria-label="Slider for your minimum"
-          tabindex="-1"
-          min="0"
-          max={max(@typed.best_total(), @typed.minimum)}
-          value={edit @draft.minimum}
-        />
-        <input
-          inputmode="numeric"
-          autocomplete="off"
-          aria-label="Minimum total"
-          value={edit @draft.minimum}
-        />
-      </div>
+      <MinimumFields sheet={@typed} packages={@packages} minimum={edit @draft.minimum}/>
       <p class="reach">
         "You'd accept "
         <strong>{@reach}</strong>
         " packages. Your best is worth {@typed.best_total()}."
       </p>
-      if @has_points {
+      if @typed.best_total() > 0 {
         <WorstAcceptable listed={round.clauses} sheet={@typed} packages={@packages}/>
       }
       <div class="row">
@@ -146,5 +123,27 @@ view ClauseScores(
         </div>
       </div>
     }
+  </div>
+}
+
+view MinimumFields(sheet: Sheet, packages: List<Package>, edit minimum: Draft<Minimum>) {
+  <hgroup>
+    <h3>"Your minimum"</h3>
+    <p>
+      "A package is one option from each clause. What's the lowest total that your client would accept?"
+    </p>
+  </hgroup>
+  if sheet.best_total() > 0 { <Spread sheet={sheet} packages={packages}/> }
+  <div class="dial">
+    <input
+      type="range"
+      aria-label="Slider for your minimum"
+      tabindex="-1"
+      min="0"
+      max={max(sheet.best_total(), sheet.minimum)}
+      value={edit @minimum}
+    />
+    <label for="minimum">"Minimum total"</label>
+    <input id="minimum" inputmode="numeric" autocomplete="off" value={edit @minimum}/>
   </div>
 }

@@ -24,4 +24,4 @@ h1 { font-size: clamp(1.9rem, 4vw, 2.9rem); line-height: 1.1 }
   color: var(--primary-text);
   font: 600 1.15rem var(--font-heading);
 }
-.steps p { color: var(--muted-foreground) }
+.steps p { margin: 0; color: var(--muted-foreground) }

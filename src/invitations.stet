@@ -1,11 +1,12 @@
 // How a lawyer comes to sit at the table. An invitation is addressed to an email address, so it
 // also waits for someone who has no account yet.
 import calls { Seen }
-import server/backend { User }
+import server/backend { Tx, User }
 import ../share/sides { Side }
 import ./access { Invited }
 import ./account
 import ./matters { Invitee }
+import ./news
 import ./state { State }
 
 // All that someone is told of a matter before they accept.
@@ -38,16 +39,30 @@ export query list(user: User, db: State) -> List<Invitation> {
   access.invitations(db, user).map(invited => shown(db, invited))
 }
 
-export mutation answer(user: User, edit db: State, seen: Seen<Invitation>, accepts: Bool) {
+export mutation answer(
+  user: User,
+  edit db: State,
+  edit tx: Tx,
+  seen: Seen<Invitation>,
+  accepts: Bool,
+) {
   invited = access.invitation(db, user, seen.value.id)
   seen.check_unchanged(shown(db, invited))
   var matter = copy invited.matter
   matter.seats.of(invited.side).holder = if accepts { :lawyer(user.id) } else { :declined }
   db.matters.put(invited.id, matter)
+  news.announce(db, edit tx, invited.id, :seat_answered)
 }
 
 // Corrects an invitation that hasn't been accepted, or sends it to someone else.
-export mutation send_again(user: User, edit db: State, id: Text, side: Side, invitee: Invitee) {
+export mutation send_again(
+  user: User,
+  edit db: State,
+  edit tx: Tx,
+  id: Text,
+  side: Side,
+  invitee: Invitee,
+) {
   var matter = access.as_mediator(db, user, id)
   matters.check_open(matter)
   edit seat = matter.seats.of(side)
@@ -62,4 +77,5 @@ export mutation send_again(user: User, edit db: State, id: Text, side: Side, inv
   seat = matters.seat_for(invitee, times_invited: seat.times_invited + 1)
   matters.check_address(db, matter, side)
   db.matters.put(id, matter)
+  news.invite(db, edit tx, matter.seats.of(side).email)
 }

@@ -6,6 +6,7 @@ import ../share/sides { Both, Side }
 import ./access
 import ./account
 import ./matter { Heading, Matter, PartyName, Seat }
+import ./news
 import ./state { State }
 
 // A party, and the address of the lawyer who is asked to act for it.
@@ -20,12 +21,28 @@ export mutation open(
   first: Invitee,
   second: Invitee,
 ) -> Text {
+  check_daily_limit(db, user, tx.now)
   seats = Both { first: seat_for(first), second: seat_for(second) }
   opened = Matter { heading, mediator_id: user.id, seats, opened_at: tx.now }
+
+  // The second side comes first, so that a repeated address is marked where it was repeated.
   for side in reverse Side.all { check_address(db, opened, side, field: "{side.name}.email") }
   id = tx.new_id()
   db.matters.insert(id, opened)
+  for side in Side.all { news.invite(db, edit tx, opened.seats.of(side).email) }
   id
+}
+
+// Each matter mails two addresses that anyone may have typed, so this keeps it from being used for
+// spam.
+const max_matters_a_day = 20
+
+fn check_daily_limit(db: State, user: User, now: Moment) {
+  recent = access.visits(db, user)
+    .count(it => it.capacity is :mediator and now - it.matter.opened_at < 24h)
+  if recent >= max_matters_a_day {
+    fail calls.invalid("You can open {max_matters_a_day} matters a day. Try again tomorrow.")
+  }
 }
 
 // The heading is part of what the lawyers score and accept, so it's fixed from the first round on.

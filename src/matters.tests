@@ -1,4 +1,4 @@
-import server/scenarios { kill, start }
+import server/scenarios { kill, start, wait }
 import ./account { joined, signed_in }
 import ./cast { in_round, invitee, opening, refusal, seated }
 import ./docket
@@ -54,5 +54,15 @@ test "a closed matter has no more rounds or invitations" {
     expect cast.ann.send(Server.invitations.list()).is_empty()
     expect refusal(cast.mia, Server.invitations.send_again(id, :first, invitee("Acme", "cy")))
       == "This matter is closed."
+  })
+}
+
+test "a mediator opens at most 20 matters a day" {
+  play(() => {
+    mia = joined("mia")
+    for _ in 0..20 { _ = mia.send(opening()) }
+    expect refusal(mia, opening()) == "You can open 20 matters a day. Try again tomorrow."
+    wait(24h)
+    expect refusal(mia, opening()) is none
   })
 }

@@ -1,12 +1,21 @@
 // Answering a proposal.
 import calls
-import server/backend { Now, User }
+import server/backend { Now, Tx, User }
 import ./access
+import ./news
 import ./round { Answer, Round }
 import ./state { State }
 
 // A round's proposal never changes, so its number says exactly what's being answered.
-export mutation answer(user: User, edit db: State, now: Now, id: Text, number: Int, accepts: Bool) {
+export mutation answer(
+  user: User,
+  edit db: State,
+  edit tx: Tx,
+  now: Now,
+  id: Text,
+  number: Int,
+  accepts: Bool,
+) {
   turn = access.turn(db, user, id, number)
   check_proposed(turn.round)
   if turn.round.sides.of(turn.side).answer is not none {
@@ -16,6 +25,7 @@ export mutation answer(user: User, edit db: State, now: Now, id: Text, number: I
   var current = copy turn.round
   current.sides.of(turn.side).answer = Answer { accepts, at: now }
   db.rounds.put((id, number), current)
+  news.announce(db, edit tx, id, :proposal_answered)
 }
 
 fn check_proposed(current: Round) {

@@ -1,9 +1,10 @@
 // What the mediator does with rounds.
 import calls { Seen }
-import server/backend { Now, Tx, User }
+import server/backend { Tx, User }
 import ../share/clauses { Clauses }
 import ./access
 import ./matters
+import ./news
 import ./round { Note, Round }
 import ./state { State }
 
@@ -25,22 +26,25 @@ export mutation open(
 
   opened = Round { clauses: matter.agenda, note, opened_at: tx.now, deadline }
   db.rounds.insert((id, db.round_count(id) + 1), opened)
+  news.announce(db, edit tx, id, :round_opened)
 }
 
 // With no deadline, the round stays open until both sides have sealed.
 export mutation set_deadline(
   user: User,
   edit db: State,
-  now: Now,
+  edit tx: Tx,
   id: Text,
   number: Int,
   deadline: Moment?,
 ) {
   var current = access.round_to_run(db, user, id, number)
   check_scoring(current)
-  check_deadline(deadline, now)
+  check_deadline(deadline, tx.now)
+  if deadline == current.deadline { return }
   current.deadline = deadline
   db.rounds.put((id, number), current)
+  news.announce(db, edit tx, id, :deadline_changed)
 }
 
 // Ends a round that's stuck or was opened by mistake. `seen` keeps a mediator who is still looking
@@ -48,6 +52,7 @@ export mutation set_deadline(
 export mutation call_off(
   user: User,
   edit db: State,
+  edit tx: Tx,
   id: Text,
   number: Int,
   seen: Seen<round.Stage>,
@@ -57,6 +62,7 @@ export mutation call_off(
   seen.check_unchanged(current.stage())
   current.is_called_off = true
   db.rounds.put((id, number), current)
+  news.announce(db, edit tx, id, :called_off)
 }
 
 pub fn check_scoring(current: Round) {

@@ -1,7 +1,7 @@
 // Proofs that a lawyer's points stay secret. Nothing calls these functions. Each makes the same
 // call in two worlds that differ in a sheet, and `stet prove` shows that the worlds look alike.
 import calls { Edit }
-import server/backend { Now, User }
+import server/backend { Now, Tx, User }
 import server/private_rows { Private }
 import ../share/scoring { Sheet }
 import ./docket
@@ -72,6 +72,7 @@ pub fn worksheet_hides_other_sheets(
 // rounds that have the same result differ only in their sheets.
 pub fn sealing_records_only_the_result(
   edit db: State,
+  edit tx: Tx,
   user: User,
   now: Now,
   id: Text,
@@ -86,8 +87,14 @@ pub fn sealing_records_only_the_result(
 
   // allow(lost-edit): The twin is only there to be compared.
   twin.sheets.put(key, other)
-  _ = sheets.seal(user, edit db, now, id, number, mine.0) catch _ { return proof_only(true) }
-  _ = sheets.seal(user, edit twin, now, id, number, mine.1) catch _ { return proof_only(true) }
+  _ = sheets.seal(user, edit db, edit tx, now, id, number, mine.0) catch _ {
+    return proof_only(true)
+  }
+
+  _ = sheets.seal(user, edit twin, edit tx, now, id, number, mine.1) catch _ {
+    return proof_only(true)
+  }
+
   if db.rounds.get((id, number))?.outcome != twin.rounds.get((id, number))?.outcome {
     return proof_only(true)
   }

@@ -1,11 +1,12 @@
 // A lawyer's own points: drafting them, sealing them and taking the seal back.
 import calls { Edit }
-import server/backend { Now, User }
+import server/backend { Now, Tx, User }
 import server/private_rows { Private }
 import ../share/scoring { Sheet }
 import ./access { Turn }
 import ./carry_over { Carried, Scored }
 import ./envelopes
+import ./news
 import ./rounds
 import ./state { Envelope, State }
 
@@ -51,6 +52,7 @@ export mutation save(
 export mutation seal(
   user: User,
   edit db: State,
+  edit tx: Tx,
   now: Now,
   id: Text,
   number: Int,
@@ -73,6 +75,7 @@ export mutation seal(
   db.rounds.put((id, number), current)
   current.outcome = envelopes.outcome(db, id, number)
   db.rounds.put((id, number), current)
+  if current.outcome is not none { news.announce(db, edit tx, id, :result_ready) }
   sheet
 }
 

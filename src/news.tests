@@ -1,0 +1,51 @@
+import server/scenarios { Checkpoint, checkpoint, last_as_reply, wait }
+import ./account { joined }
+import ./cast { anns_sheet, bos_sheet, opening, sample_clauses, seated }
+import ./main { play }
+
+with scenarios
+
+// Returns the lines of the one mail that they've been sent since then, or no lines if there's none.
+fn mail_to(name: Str, since: Checkpoint) -> List<Text> {
+  wait(10s)
+  sent = since.outgoing_calls("MAIL {name}@example.com")
+  if sent.is_empty() { return [] }
+  expect sent.size == 1
+  last_as_reply(sent).body.lines().map(line => Text(line))
+}
+
+test "an invitation names the mediator, and nothing of the matter" {
+  play(() => {
+    (mia, since) = (joined("mia"), checkpoint())
+    _ = mia.send(opening())
+    expect mail_to(each("ann", "bo"), since) == [
+      "mia (mia@example.com) invites you to act for one side in a mediation. To read the invitation, sign in or join with this address.",
+      "",
+      "https://app.example/",
+    ]
+  })
+}
+
+test "the lawyers hear of a round, and the mail about its result is the same, deal or no deal" {
+  play(() => {
+    cast = seated()
+    link: Text = "https://app.example/matters/{cast.id}"
+    cast.set_agenda(sample_clauses())
+    wait(10s)
+    before_round = checkpoint()
+    cast.mia.send(cast.opening_round())
+    cast.seal(cast.ann, anns_sheet(minimum: each(45, 100)))
+    expect mail_to("bo", before_round)
+      == ["A round is open for you to score, in “Supply deal”.", "", link]
+    expect mail_to("mia", before_round).is_empty()
+
+    before_result = checkpoint()
+    cast.seal(cast.bo, bos_sheet())
+    for name in ["mia", "ann"] {
+      expect mail_to(name, before_result)
+        == ["Both sides have sealed, and the result is ready, in “Supply deal”.", "", link]
+    }
+
+    expect mail_to("bo", before_result).is_empty()
+  })
+}

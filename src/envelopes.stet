@@ -20,6 +20,16 @@ pub fn own_sheet(db: State, user: User, id: Str, number: Int) -> Sheet? {
 pub fn outcome(db: State, id: Str, number: Int) -> Outcome? {
   claim if result is not none { db.rounds.row((id, number))?.is_fully_sealed() == true }
 
+  // Nobody is offered less than the minimum on their own sheet.
+  claim every side: Side {
+    if result is some(:proposal(offered)) {
+      db.matters.row(id)?.seats.of(side).holder is some(:lawyer(lawyer_id))
+        and db.sheets.row((id, number, lawyer_id)) is some(stored)
+        and stored.read(private_rows.read_as(stored.owner)) is some(opened)
+        and opened.sheet.total(offered) >= opened.sheet.minimum
+    }
+  }
+
   current = try db.rounds.get((id, number))
   if not current.is_fully_sealed() { return none }
   (first, second) = (try envelope(db, id, number, :first), try envelope(db, id, number, :second))

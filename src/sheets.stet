@@ -45,6 +45,8 @@ export mutation save(
   number: Int,
   change: Edit<Sheet>,
 ) -> Sheet {
+  claim identical(db, State { ..old db, sheets: db.sheets })
+
   write_sheet(edit db, user, access.turn(db, user, id, number), change)
 }
 

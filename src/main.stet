@@ -6,7 +6,6 @@ import settings
 import system
 import server/backend
 import server/built_page
-import server/compression
 import server/config
 import server/earlier_pages
 import server/http
@@ -35,6 +34,8 @@ fn main() {
     // Up to four cores serve requests. They share what's provided above, and each has its own
     // copy of anything that's created inside this call (stet doc SERVICE.cores).
     cores.each(config.core_count(port), _ => {
+      // Replies aren't compressed. One may hold a lawyer's points beside text that someone else
+      // wrote, and its compressed size could then give the points away.
       http.serve(
         host,
         port,
@@ -48,7 +49,6 @@ fn main() {
           router.public_page("GET /*", page)
           router.health("/healthz", () => true)
         },
-        order: compression.Gzipped(),
       )
     })
   }

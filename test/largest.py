@@ -1,0 +1,99 @@
+#!/usr/bin/env python3
+"""Settles the largest dispute that's allowed, on the built server."""
+import http.cookiejar
+import itertools
+import json
+import os
+import random
+import re
+import subprocess
+import time
+import urllib.request
+import uuid
+
+URL = os.environ["URL"]
+
+
+def eventually(attempt):
+    for _ in range(600):
+        try:
+            if result := attempt():
+                return result
+        except OSError:
+            pass
+        time.sleep(0.1)
+    raise TimeoutError(open("log").read())
+
+
+def printed_codes():
+    return re.findall(r"mail: +(\w{4}-\w{4}-\w{4})\n", open("log").read())
+
+
+class Person:
+    def __init__(self, name):
+        cookies = urllib.request.HTTPCookieProcessor(http.cookiejar.CookieJar())
+        self.browser = urllib.request.build_opener(cookies)
+        self.email = f"{name}@example.com"
+        details = {"name": name, "email": self.email, "password": "a-long-password"}
+        earlier = len(printed_codes())
+        self.call("account/join", **details)
+        [code] = eventually(lambda: printed_codes()[earlier:])
+        self.call("account/join", **details, code=code)
+
+    def call(self, export, **arguments):
+        headers = {"content-type": "application/json", "idempotency-key": str(uuid.uuid4())}
+        request = urllib.request.Request(f"{URL}/_calls/{export}", json.dumps(arguments).encode(), headers)
+        with self.browser.open(request, timeout=30) as reply:
+            return json.loads(reply.read() or "null")
+
+
+def best_package(sheets):
+    def merit(package):
+        a, b = (sum(row[i] for row, i in zip(s["points"], package)) - s["minimum"] for s in sheets)
+        return (a >= 0 and b >= 0, a * b, a + b)
+
+    return list(max(itertools.product(range(5), repeat=5), key=merit))
+
+
+def settle_largest():
+    mia, ann, bo = Person("mia"), Person("ann"), Person("bo")
+    matter = mia.call(
+        "matters/open",
+        heading={"title": "📜" * 120, "background": "📜" * 1000},
+        first={"party": "Acme", "email": ann.email},
+        second={"party": "Bolt", "email": bo.email},
+    )
+    for lawyer in (ann, bo):
+        lawyer.call("invitations/answer", seen=lawyer.call("invitations/list")[0], accepts=True)
+
+    clauses = [
+        {
+            "id": i,
+            "title": f"{i}" + "📜" * 79,
+            "options": [{"id": 10 * i + j, "wording": f"{j}" + "📜" * 239} for j in range(5)],
+        }
+        for i in range(5)
+    ]
+    mia.call("agenda/save", id=matter, change={"was": [], "now": clauses})
+    mia.call("agenda/save", id=matter, change={"was": clauses, "now": clauses})
+    mia.call("rounds/open", id=matter, seen=clauses, note="📜" * 1000)
+
+    dice = random.Random(1)
+    sheets = [{"points": [dice.sample(range(101), 5) for _ in clauses], "minimum": 250} for _ in range(2)]
+    for lawyer, sheet in zip((ann, bo), sheets):
+        blank = lawyer.call("sheets/mine", id=matter, number=1)["sheet"]
+        lawyer.call("sheets/seal", id=matter, number=1, change={"was": blank, "now": sheet})
+
+    outcome = mia.call("overview/get", id=matter)["rounds"][0]["outcome"]
+    assert outcome == {"proposal": best_package(sheets)}, outcome
+
+
+with open("log", "w") as log:
+    settings = os.environ | {"SMTP": "log"}
+    server = subprocess.Popen([os.environ["PROGRAM"]], env=settings, stdout=log, stderr=log)
+    try:
+        eventually(lambda: urllib.request.urlopen(f"{URL}/healthz", timeout=5))
+        settle_largest()
+    finally:
+        server.terminate()
+        server.wait()

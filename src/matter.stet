@@ -58,3 +58,11 @@ pub fn Matter.side_offered_to(self, email: Str) -> Side? {
 pub fn Matter.is_seated(self) -> Bool {
   @seats.first.holder is :lawyer(_) and @seats.second.holder is :lawyer(_)
 }
+
+test "nobody has two places at the table" {
+  ann = Seat { party: "Acme", email: "ann@example.com", holder: :lawyer("ann") }
+  bo = Seat { party: "Bolt", email: "bo@example.com", holder: :lawyer("bo") }
+  expect are_different_people("mia", ann, bo)
+  expect not are_different_people(each("ann", "bo"), ann, bo)
+  expect not are_different_people("mia", ann, Seat { ..bo, holder: :lawyer("ann") })
+}

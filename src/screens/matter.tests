@@ -38,7 +38,7 @@ test "the mediator renames a matter and closes it, and a lawyer has no menu for 
   play(() => {
     cast = seated()
     (mia, ann) = (cast.open_tab(cast.mia), cast.open_tab(cast.ann))
-    expect not ann.is_visible("More")
+    expect ann.is_visible("ann (you)") and not ann.is_visible("More")
     mia.click("More")
     mia.click("Edit title and background")
     mia.type("Title", "Lease")

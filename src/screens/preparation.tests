@@ -1,6 +1,7 @@
 import test_tabs { css }
 import server/scenarios
-import ../cast { sample_clauses, seated }
+import ../account { joined }
+import ../cast { opening, sample_clauses, seated }
 import ../main { play }
 
 with scenarios, test_tabs
@@ -49,5 +50,15 @@ test "clauses can be reordered and removed, and a sixth isn't offered" {
     tab.click("Save clauses")
     expect tab.texts(css(".terms dt"))
       == ["1. Liability", "2. Payment", "3. Disputes", "4. Termination notice"]
+  })
+}
+
+test "clauses can be listed before the lawyers accept, but a round waits for them" {
+  play(() => {
+    mia = joined("mia")
+    tab = mia.open_tab("/matters/{mia.send(opening())}")
+    tab.click("Payment time")
+    tab.click("Save clauses")
+    expect tab.is_disabled("Open round 1") and tab.is_visible("Both lawyers have to accept first.")
   })
 }

@@ -39,6 +39,7 @@ test "everyone sees the same package, and the lawyers accept it" {
     expect ann.texts(css(".progress .badge")) == ["Accepted", "Deciding"]
     expect not ann.is_visible("Decline it")
     bo.click("Accept this package")
+    expect bo.is_visible("Accept this package for Bolt?")
     bo.click("Accept")
     expect becomes_true(5s, () => mia.is_visible("Agreed terms"))
     bo.click("Copy")

@@ -49,14 +49,19 @@ test "the chart and the worst acceptable package follow the minimum" {
     expect tab.texts(css(".worst dd")) == ["30 days", "Uncapped"]
     tab.type("Minimum total", "101")
     expect tab.is_visible("No package can meet this minimum.")
+
+    // The totals are now 0, 0, 40, 60, 60 and 100.
+    tab.type("Payment: 45 days", "0")
+    tab.type("Minimum total", "45")
+    expect bars(tab, "short", height: 2) == [0] and bars(tab, "enough", height: 2) == [14]
   })
 }
 
-// Returns the positions of the bars of this kind that stand for exactly one package.
-fn bars(tab: BrowserTab, kind: Str) -> List<Int> {
+// Returns the positions of the bars of this kind that stand for `height` packages.
+fn bars(tab: BrowserTab, kind: Str, height: Int = 1) -> List<Int> {
   List
     .filled_by(24, i => Int(i))
-    .filter(i => tab.count(css("rect.{kind}[x='{i}'][height='1']")) == 1)
+    .filter(i => tab.count(css("rect.{kind}[x='{i}'][height='{height}']")) == 1)
 }
 
 test "a draft is kept on the server, and not on the device" {

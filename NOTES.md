@@ -28,3 +28,18 @@ Proposals:
 - No other package is better for one side and as good for the other.
 - We're told "no deal" only if no package meets both minimums.
 - A matter is settled only when both lawyers have accepted the same proposal.
+
+## Other rules
+- A clause has two to five options. Neither a clause's title nor an option within a clause may be repeated.
+- An option gets a whole number of points from 0 to 100, and a total that equals the minimum meets it.
+- A minimum that none of your own packages can reach may be saved in a draft, but not sealed.
+- The first round opens only once both lawyers have accepted. The matter's title and background are fixed from then on.
+- One round runs at a time. The mediator can call it off until it has failed or both sides have accepted.
+- The lawyers don't see clauses that the mediator is still drafting.
+- A lawyer may unseal until the other side has sealed. An answer to a proposal can't be taken back, and the others see it at once.
+- A round may have a deadline. After it, nobody can seal until the mediator moves or removes it.
+- A new round starts from the points and the minimum that you last saved. An option that's new or reworded, or whose clause was renamed, starts at 0 and is marked until you save.
+- Points that haven't been saved aren't kept on the device. A printout of a result leaves out your points.
+- The mediator can close a matter whenever no round is under way, unless it's settled. That can't be undone, and nothing is ever deleted.
+- Mail says only that there's news. It never has a clause, a result or points, and an invitation doesn't name the matter.
+- A mediator can open 20 matters a day, and send 10 invitations for each seat.

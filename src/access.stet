@@ -1,5 +1,5 @@
 // Who may see and do what. Queries and mutations get their rows from these functions, and don't
-// test the user themselves.
+// test the user themselves. Sheets are private rows, which only envelopes.stet can open.
 import calls
 import server/backend { User }
 import ../share/clauses { Clauses }

@@ -47,7 +47,7 @@ pub fn announce(db: State, edit tx: Tx, id: Str, event: Event) {
   saved = db.matters.get(id) else panic("only a saved matter has news")
   text: Text = "{event.headline}, in “{saved.heading.title}”."
   for reader_id in readers(saved, event) {
-    if reader_id == tx.user_id { continue }
+    if reader_id == tx.user_id or tx.members.get(reader_id)?.disabled == true { continue }
     to = account.profile(db, reader_id).email
     Outbox {}.add(edit tx, id, Letter { to, subject: event.headline, text, matter_id: id })
   }

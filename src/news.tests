@@ -1,7 +1,8 @@
 import server/scenarios { Checkpoint, checkpoint, last_as_reply, wait }
-import ./account { joined }
-import ./cast { anns_sheet, bos_sheet, opening, sample_clauses, seated }
+import ./account { joined, signed_in }
+import ./cast { accept_invitation, anns_sheet, bos_sheet, opening, sample_clauses, seated }
 import ./main { play }
+import ./people { invited }
 
 with scenarios
 
@@ -47,5 +48,19 @@ test "the lawyers hear of a round, and the mail about its result is the same, de
     }
 
     expect mail_to("bo", before_result).is_empty()
+  })
+}
+
+test "the mediator hears that a lawyer has answered, unless their account is disabled" {
+  play(() => {
+    ((mia, mia_id), is_disabled) = (invited("mia"), each(false, true))
+    _ = mia.send(opening())
+    if is_disabled {
+      signed_in("admin").send(Server.people.set_disabled(mia_id, true))
+    }
+
+    since = checkpoint()
+    accept_invitation(joined("ann"))
+    expect mail_to("mia", since).is_empty() == is_disabled
   })
 }

@@ -19,7 +19,7 @@ To try it, create three accounts in three browser profiles, with the codes that 
 - **Secrecy** (src/secrecy.stet). What the server sends you of a matter, your lists and your own sheet doesn't depend on anyone else's sheet, except through a round's saved result. Saving a draft changes nothing but the sheets. A near miss and a hopeless round leave the same record. The compiler also checks that only the two functions in src/envelopes.stet can open a sheet.
 
 ## What's only tested
-- That the second seal always brings the result, and that allowed calls go through at all.
+- That the second seal always runs the search on that round's clauses and saves its answer, and that allowed calls go through at all.
 - That a mutation's reply or refusal, and the mail, tell nothing of the other side's points.
 - That strangers can't see a matter, and that only the invited address can take a seat.
 - Exact ties, deadlines, closing a matter, carrying points to the next round, races, lost replies and restarts.

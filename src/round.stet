@@ -57,6 +57,16 @@ pub fn Round.is_overdue(self, now: Moment) -> Bool {
   @stage() is :scoring and @deadline is some(deadline) and now >= deadline
 }
 
-pub fn Round.is_sealed_by(self, side: Side) -> Bool { @sides.of(side).sealed_at is not none }
+// The rules and the code both call these two, so only their claims would notice a mistake in them.
+pub fn Round.is_sealed_by(self, side: Side) -> Bool {
+  claim if side is :first { result == (@sides.first.sealed_at is not none) }
+  claim if side is :second { result == (@sides.second.sealed_at is not none) }
 
-pub fn Round.is_fully_sealed(self) -> Bool { @is_sealed_by(:first) and @is_sealed_by(:second) }
+  @sides.of(side).sealed_at is not none
+}
+
+pub fn Round.is_fully_sealed(self) -> Bool {
+  claim result == every side: Side { @is_sealed_by(side) }
+
+  @is_sealed_by(:first) and @is_sealed_by(:second)
+}

@@ -12,7 +12,7 @@ pub fn best_package(clauses: [Clause], a: Sheet, b: Sheet) -> Package? {
   // If any package meets both minimums there's a proposal, and none has a greater product of gains.
   claim every other: Package {
     if is_package(clauses, other) and a.total(other) >= a.minimum and b.total(other) >= b.minimum {
-      result is some(best) and gains(a, b, other).product() <= gains(a, b, best).product()
+      result is some(best) and product_of_gains(a, b, other) <= product_of_gains(a, b, best)
     }
   }
 
@@ -28,11 +28,16 @@ pub fn best_package(clauses: [Clause], a: Sheet, b: Sheet) -> Package? {
   packages[try position_of_best(packages.map(package => gains(a, b, package)))]
 }
 
+pub spec fn product_of_gains(a: Sheet, b: Sheet, package: [Int]) -> Int {
+  (a.total(package) - a.minimum) * (b.total(package) - b.minimum)
+}
+
 // How far a package is above each side's minimum.
 data Gains { a: i32, b: i32 }
 
 fn gains(a: Sheet, b: Sheet, package: [Int]) -> Gains {
   claim a.minimum + result.a == a.total(package) and b.minimum + result.b == b.total(package)
+  claim result.product() == product_of_gains(a, b, package)
 
   Gains { a: i32(a.total(package) - a.minimum), b: i32(b.total(package) - b.minimum) }
 }

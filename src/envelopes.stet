@@ -2,6 +2,7 @@
 // that.
 import server/backend { User }
 import server/private_rows { Private }
+import ../share/clauses { Clause, Package, is_package }
 import ../share/scoring { Sheet }
 import ../share/sides { Side }
 import ./bargain
@@ -30,6 +31,18 @@ pub fn outcome(db: State, id: Str, number: Int) -> Outcome? {
     }
   }
 
+  // Two sealed sheets always have a result, and it's the right one for that round's clauses.
+  claim if db.rounds.row((id, number)) is some(sealed)
+      and sealed.is_fully_sealed()
+      and sheet_of_side(db, id, number, :first) is some(a)
+      and sheet_of_side(db, id, number, :second) is some(b) {
+    result is some(found) and is_fair(found, sealed.clauses, a, b)
+  }
+
+  claim every side: Side {
+    if result is not none { sheet_of_side(db, id, number, side) is not none }
+  }
+
   current = try db.rounds.get((id, number))
   if not current.is_fully_sealed() { return none }
   (first, second) = (try envelope(db, id, number, :first), try envelope(db, id, number, :second))
@@ -46,4 +59,49 @@ fn envelope(db: State, id: Str, number: Int, side: Side) -> Private<Envelope>? {
   matter = try db.matters.get(id)
   :lawyer(lawyer_id) = matter.seats.of(side).holder else return none
   db.sheets.get((id, number, lawyer_id))
+}
+
+// ## For claims
+
+// What a lawyer has saved for a round.
+pub spec fn saved_sheet(db: State, id: Str, number: Int, lawyer_id: Str) -> Sheet? {
+  stored = try db.sheets.row((id, number, lawyer_id))
+  stored.read(private_rows.read_as(stored.owner))?.sheet
+}
+
+pub spec fn sheet_of_side(db: State, id: Str, number: Int, side: Side) -> Sheet? {
+  some(:lawyer(lawyer_id)) = db.matters.row(id)?.seats.of(side).holder else return none
+  saved_sheet(db, id, number, lawyer_id)
+}
+
+// All that SPEC.md promises of a result. It doesn't mention the search, which it judges.
+pub spec fn is_fair(found: Outcome, clauses: [Clause], a: Sheet, b: Sheet) -> Bool {
+  match found {
+    :no_deal => every other: Package { not suits_both(other, clauses, a, b) }
+    :proposal(offered) => suits_both(offered, clauses, a, b)
+      and has_greatest_product(offered, clauses, a, b)
+      and wastes_nothing(offered, clauses, a, b)
+  }
+}
+
+spec fn suits_both(package: [Int], clauses: [Clause], a: Sheet, b: Sheet) -> Bool {
+  is_package(clauses, package) and a.total(package) >= a.minimum and b.total(package) >= b.minimum
+}
+
+spec fn has_greatest_product(offered: [Int], clauses: [Clause], a: Sheet, b: Sheet) -> Bool {
+  every other: Package {
+    if suits_both(other, clauses, a, b) {
+      bargain.product_of_gains(a, b, other) <= bargain.product_of_gains(a, b, offered)
+    }
+  }
+}
+
+// Any package that's better for one side is worse for the other.
+spec fn wastes_nothing(offered: [Int], clauses: [Clause], a: Sheet, b: Sheet) -> Bool {
+  every other: Package {
+    if is_package(clauses, other) {
+      (a.total(other) <= a.total(offered) or b.total(other) < b.total(offered))
+        and (b.total(other) <= b.total(offered) or a.total(other) < a.total(offered))
+    }
+  }
 }

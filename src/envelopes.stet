@@ -55,6 +55,10 @@ pub fn outcome(db: State, id: Str, number: Int) -> Outcome? {
   if best is some(package) { :proposal(package) } else { :no_deal }
 }
 
+pub fn has_sheet(db: State, id: Str, number: Int, side: Side) -> Bool {
+  envelope(db, id, number, side) is not none
+}
+
 fn envelope(db: State, id: Str, number: Int, side: Side) -> Private<Envelope>? {
   matter = try db.matters.get(id)
   :lawyer(lawyer_id) = matter.seats.of(side).holder else return none

@@ -8,6 +8,7 @@ import ../share/scoring { Sheet }
 import ../share/sides { Side }
 import ./envelopes
 import ./matter { Matter }
+import ./records
 import ./roles { Role }
 import ./round { Round, RoundKey }
 import ./rules
@@ -149,5 +150,32 @@ pub State is saved_state.Stored {
       }),
     )
     proved require kept_outcome
+
+    has_sheets = rounds.all_changes(before.rounds, (key, _, now) => {
+      now is some(saved) and records.seals_have_sheets(after, key, saved)
+    })
+
+    tx.guard_rule("a side that has sealed has a sheet", has_sheets)
+
+    has_result = rounds.all_changes(before.rounds, (_, _, now) => {
+      now is some(saved) and records.result_follows_seals(saved)
+    })
+
+    tx.guard_rule("a round has a result exactly when both sides have sealed", has_result)
+
+    // The proof of those two rests on the invariant below.
+    if not tx.skips_proof {
+      proved require if records.are_sound(before) { has_sheets and has_result }
+    }
+  }
+
+  // This also runs at a start, if another release may have saved the rows. `before` is empty then,
+  // so each round is audited, and from there on the proof covers every change.
+  fn invariants(before: State, after: State, edit checks: saved_state.Checks) {
+    is_audited = before.rounds.size() > 0 or records.all_pass_audit(after)
+    checks.guard_rule("a round agrees with its sheets", is_audited)
+    proved require if records.are_sound(before) and is_audited and checks.have_passed() {
+      records.are_sound(after)
+    }
   }
 }

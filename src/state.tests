@@ -75,11 +75,25 @@ fn state_in(first_round: Round) -> State {
   db
 }
 
+// Both lawyers have saved their sheets, which would lead to the package [1, 0].
+fn scored_state(first_round: Round) -> State {
+  var db = state_in(first_round)
+  db.sheets.put(("m", 1, "ann"), Private("ann", Envelope { sheet: anns_sheet() }))
+  db.sheets.put(("m", 1, "bo"), Private("bo", Envelope { sheet: bos_sheet() }))
+  db
+}
+
+fn sealed_by(sides: [Side], outcome: round.Outcome? = none) -> Round {
+  var sealed = Round { ..blank_round(), outcome }
+  for side in sides { sealed.sides.of(side).sealed_at = Moment.epoch() }
+  sealed
+}
+
 // Returns the rule that stops `user_id` from editing this round, or "" if they may.
 fn rule_against(saved: Round, user_id: Str, make_edit: fn(edit Round)) -> Text {
   var edited = copy saved
   make_edit(edit edited)
-  broken_rule(state_in(saved), user_id, db => db.rounds.put(("m", 1), edited)) else ""
+  broken_rule(scored_state(saved), user_id, db => db.rounds.put(("m", 1), edited)) else ""
 }
 
 test "the mediator opens a blank round, once both lawyers are seated and the last one has failed" {
@@ -149,13 +163,37 @@ test "a round's result comes from its two sealed sheets" {
   rule = "a round's result comes from its two sealed sheets"
   expect rule_against(blank_round(), "mia", it => { it.outcome = :no_deal }) == rule
 
-  var current = blank_round()
-  for side in Side.all { current.sides.of(side).sealed_at = Moment.epoch() }
-  var before = state_in(current)
-  before.sheets.put(("m", 1, "ann"), Private("ann", Envelope { sheet: anns_sheet() }))
-  before.sheets.put(("m", 1, "bo"), Private("bo", Envelope { sheet: bos_sheet() }))
+  var current = sealed_by(Side.all)
+  before = scored_state(current)
   current.outcome = :proposal([1, 0])
   expect broken_rule(before, "bo", db => db.rounds.put(("m", 1), current)) is none
   current.outcome = each(some(:no_deal), some(:proposal([2, 0])))
   expect broken_rule(before, "bo", db => db.rounds.put(("m", 1), current)) == rule
+}
+
+test "a side that has sealed has a sheet" {
+  (side, lawyer) = each((Side.first, "ann"), (Side.second, "bo"))
+  var before = scored_state(blank_round())
+  before.sheets.remove(("m", 1, lawyer))
+  expect broken_rule(before, lawyer, db => db.rounds.put(("m", 1), sealed_by([side])))
+    == "a side that has sealed has a sheet"
+}
+
+test "the second seal isn't saved without a result" {
+  expect rule_against(sealed_by([:first]), "bo", it => { it = sealed_by(Side.all) })
+    == "a round has a result exactly when both sides have sealed"
+}
+
+test "the audit at a start passes a round only if it agrees with its sheets" {
+  sound = [blank_round(), sealed_by([:second]), sealed_by(Side.all, :proposal([1, 0]))]
+  for saved in sound { expect records.all_pass_audit(scored_state(saved)) }
+
+  unsound = [
+    sealed_by(Side.all),
+    sealed_by(Side.all, :no_deal),
+    sealed_by(Side.all, :proposal([2, 0])),
+    sealed_by([:first], :proposal([1, 0])),
+  ]
+  for saved in unsound { expect not records.all_pass_audit(scored_state(saved)) }
+  expect not records.all_pass_audit(state_in(sealed_by([:first])))
 }

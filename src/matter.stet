@@ -40,7 +40,9 @@ fn are_different_people(mediator_id: Str, first: Seat, second: Seat) -> Bool {
 pub fn Matter.capacity_of(self, user_id: Str) -> Capacity? {
   // The rules and the code both call this, so only these claims would notice a mistake in it.
   claim (result == some(:mediator)) == (user_id == @mediator_id)
-  claim if result is some(:lawyer(side)) { @seats.of(side).holder is :lawyer(id) and id == user_id }
+  claim every side: Side {
+    (result == some(:lawyer(side))) == (@seats.of(side).holder is :lawyer(id) and id == user_id)
+  }
 
   if user_id == @mediator_id { return :mediator }
   if @seats.first.is_held_by(user_id) { return :lawyer(:first) }

@@ -16,6 +16,14 @@ export mutation answer(
   number: Int,
   accepts: Bool,
 ) {
+  // A lawyer who hasn't answered an open proposal can, and it's saved as they gave it.
+  claim if (old db).matters.row(id)?.capacity_of(user.id) is some(:lawyer(side))
+      and (old db).rounds.row((id, number)) is some(open)
+      and open.stage() is :proposed
+      and open.sides.of(side).answer is none {
+    succeeds and db.rounds.row((id, number))?.sides.of(side).answer?.accepts == accepts
+  }
+
   turn = access.turn(db, user, id, number)
   check_proposed(turn.round)
   if turn.round.sides.of(turn.side).answer is not none {

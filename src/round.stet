@@ -37,6 +37,14 @@ pub fn Round.stage(self) -> Stage {
   }
 
   claim (result is :scoring) == (@outcome is none and not @is_called_off)
+  claim (result is :called_off) == @is_called_off
+  claim (result is :no_deal) == (@outcome is some(:no_deal) and not @is_called_off)
+
+  // Two acceptances settle a proposal, and one decline ends it.
+  claim if @outcome is some(:proposal(_)) and not @is_called_off {
+    (result is :agreed) == (every side: Side { @sides.of(side).answer?.accepts == true })
+      and (result is :declined) == (any side: Side { @sides.of(side).answer?.accepts == false })
+  }
 
   if @is_called_off { return :called_off }
   outcome = @outcome else return :scoring

@@ -1,5 +1,6 @@
 // How saved rows may change. `State.rules` applies each of these to every row that a change adds,
 // edits or removes. `was` is none for a new row, and `now` for one that's being removed.
+import ../share/sides { Side }
 import ./matter { Matter, Seat }
 import ./round { Progress, Round, RoundKey }
 import ./state { SheetKey, State }
@@ -54,4 +55,17 @@ pub fn acts_for_own_side(saved: Matter?, was: Round?, now: Round?, user_id: Str)
   capacity = saved?.capacity_of(user_id)
   (later.sides.first == earlier.sides.first or capacity is some(:lawyer(:first)))
     and (later.sides.second == earlier.sides.second or capacity is some(:lawyer(:second)))
+}
+
+pub fn seals_are_kept(was: Round?, now: Round?) -> Bool {
+  (some(earlier), some(later)) = (was, now) else return true
+  earlier.outcome is none
+    or (later.sides.first.sealed_at == earlier.sides.first.sealed_at
+      and later.sides.second.sealed_at == earlier.sides.second.sealed_at)
+}
+
+pub fn answer_is_kept(was: Round?, now: Round?, side: Side) -> Bool {
+  (some(earlier), some(later)) = (was, now) else return true
+  given = earlier.sides.of(side).answer
+  later.sides.of(side).answer == given or (given is none and earlier.outcome is some(:proposal(_)))
 }

@@ -143,6 +143,20 @@ pub State is saved_state.Stored {
     )
     proved require kept_sides
 
+    kept_seals = tx.keeps_rule(
+      "a seal stays on once there's a result",
+      rounds.all_changes(before.rounds, (_, was, now) => rules.seals_are_kept(was, now)),
+    )
+    proved require kept_seals
+
+    kept_answers = tx.keeps_rule(
+      "an answer follows a proposal, and never changes",
+      rounds.all_changes(before.rounds, (_, was, now) => {
+        rules.answer_is_kept(was, now, :first) and rules.answer_is_kept(was, now, :second)
+      }),
+    )
+    proved require kept_answers
+
     kept_outcome = tx.keeps_rule(
       "a round's result comes from its two sealed sheets",
       rounds.all_changes(before.rounds, (key, was, now) => {

@@ -197,3 +197,53 @@ test "the audit at a start passes a round only if it agrees with its sheets" {
   for saved in unsound { expect not records.all_pass_audit(scored_state(saved)) }
   expect not records.all_pass_audit(state_in(sealed_by([:first])))
 }
+
+// ## Proposals
+
+fn proposed() -> Round { sealed_by(Side.all, :proposal([1, 0])) }
+
+fn answer(accepts: Bool) -> round.Answer { round.Answer { accepts, at: Moment.epoch() } }
+
+test "a seal stays on once there's a result" {
+  (side, lawyer) = each((Side.first, "ann"), (Side.second, "bo"))
+  expect rule_against(sealed_by([side]), lawyer, it => { it.sides.of(side).sealed_at = none }) == ""
+  expect rule_against(proposed(), lawyer, it => { it.sides.of(side).sealed_at = none })
+    == "a seal stays on once there's a result"
+}
+
+test "an answer follows a proposal, and never changes" {
+  rule = "an answer follows a proposal, and never changes"
+  (side, lawyer) = each((Side.first, "ann"), (Side.second, "bo"))
+  expect rule_against(blank_round(), lawyer, it => { it.sides.of(side).answer = answer(true) })
+    == rule
+
+  var accepted = proposed()
+  accepted.sides.of(side).answer = answer(true)
+  expect rule_against(proposed(), lawyer, it => { it = copy accepted }) == ""
+
+  // Nobody has seen the proposal in the change that makes it.
+  expect rule_against(sealed_by([side.other()]), lawyer, it => { it = copy accepted }) == rule
+  expect rule_against(accepted, lawyer, it => { it.sides.of(side).answer = answer(false) }) == rule
+  expect rule_against(accepted, lawyer, it => { it.sides.of(side).answer = none }) == rule
+}
+
+// Ann has accepted, and Bo has given this answer.
+fn answered(accepts: Bool) -> Round {
+  var ended = proposed()
+  ended.sides.first.answer = answer(true)
+  ended.sides.second.answer = answer(accepts)
+  ended
+}
+
+fn failed_rounds() -> List<Round> {
+  [sealed_by(Side.all, :no_deal), answered(false), Round { ..proposed(), is_called_off: true }]
+}
+
+test "a round that has ended stays as it is, and only a failed one is followed by another" {
+  for ended in failed_rounds() + [answered(true)] {
+    expect rule_against(ended, "mia", it => { it.is_called_off = not it.is_called_off })
+      .ends_with("nothing in it does once it has ended")
+    rule = broken_rule(scored_state(ended), "mia", db => db.rounds.put(("m", 2), blank_round()))
+    expect (rule is none) == (ended != answered(true))
+  }
+}

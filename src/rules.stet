@@ -1,6 +1,6 @@
 // How saved rows may change. `State.rules` applies each of these to every row that a change adds,
 // edits or removes. `was` is none for a new row, and `now` for one that's being removed.
-import ../share/sides { Side }
+import ../share/sides { Both, Side }
 import ./matter { Matter, Seat }
 import ./round { Progress, Round, RoundKey }
 import ./state { SheetKey, State }
@@ -18,6 +18,25 @@ pub fn seats_are_kept(was: Matter?, now: Matter?, user_id: Str) -> Bool {
 fn seat_is_kept(was: Seat?, now: Seat, user_id: Str) -> Bool {
   if was?.holder is some(:lawyer(_)) { return was == now }
   now.holder is not :lawyer(_) or now.is_held_by(user_id)
+}
+
+// A field that's added to a matter or a seat is the mediator's too, unless it's let off here.
+pub fn changes_only_holders(was: Matter?, now: Matter?) -> Bool {
+  (some(earlier), some(later)) = (was, now) else return true
+  seats = Both {
+    first: Seat { ..earlier.seats.first, holder: later.seats.first.holder },
+    second: Seat { ..earlier.seats.second, holder: later.seats.second.holder },
+  }
+
+  later == Matter { ..earlier, seats }
+}
+
+pub fn closing_is_kept(after: State, id: Str, was: Matter?, now: Matter?) -> Bool {
+  (some(earlier), some(later)) = (was, now) else return true
+  if earlier.is_closed { return later == earlier }
+  if not later.is_closed { return true }
+  count = after.rounds.count_under(id)
+  count == 0 or after.rounds.get((id, count))?.stage() is some(:no_deal | :declined | :called_off)
 }
 
 pub fn may_open(before: State, key: RoundKey, now: Round?, user_id: Str) -> Bool {

@@ -104,6 +104,31 @@ pub State is saved_state.Stored {
     )
     proved require kept_seats
 
+    kept_matter = tx.keeps_rule(
+      "only the mediator changes a matter, apart from the answers to its invitations",
+      matters.all_changes(before.matters, (_, was, now) => {
+        was?.mediator_id == tx.user_id or rules.changes_only_holders(was, now)
+      }),
+    )
+    proved require kept_matter
+
+    kept_heading = tx.keeps_rule(
+      "a matter's heading is fixed from its first round",
+      matters.all_changes(before.matters, (id, was, now) => {
+        was is none or was?.heading == now?.heading or not rounds.has((id, 1))
+      }),
+    )
+    proved require kept_heading
+
+    kept_closing = tx.keeps_rule(
+      "a matter closes only with no round under way or agreed, and then never changes",
+      matters.all_changes(
+        before.matters,
+        (id, was, now) => rules.closing_is_kept(after, id, was, now),
+      ),
+    )
+    proved require kept_closing
+
     kept_opening = tx.keeps_rule(
       "the mediator opens a blank round, once both lawyers are seated and the last one has failed",
       rounds.all_changes(before.rounds, (key, was, now) => {

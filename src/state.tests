@@ -247,3 +247,59 @@ test "a round that has ended stays as it is, and only a failed one is followed b
     expect (rule is none) == (ended != answered(true))
   }
 }
+
+// ## Editing and closing a matter
+
+// Returns the rule that stops `user_id` from editing the matter, or "" if they may.
+fn matter_rule_against(before: State, user_id: Str, make_edit: fn(edit Matter)) -> Text {
+  var edited = before.matters.get("m") else panic("each sample state has this matter")
+  make_edit(edit edited)
+  broken_rule(before, user_id, db => db.matters.put("m", edited)) else ""
+}
+
+type MatterPart = title | background | agenda | address | party | closed
+
+const matter_parts: List<MatterPart> = MatterPart.all
+
+fn alter(edit edited: Matter, what: MatterPart) {
+  match what {
+    :title => edited.heading.title = "Lease"
+    :background => edited.heading.background = "It began in May."
+    :agenda => edited.agenda = sample_clauses()
+    :address => edited.seats.second.email = "cy@example.com"
+    :party => edited.seats.second.party = "Crook"
+    :closed => edited.is_closed = not edited.is_closed
+  }
+}
+
+test "only the mediator changes a matter" {
+  (waiting, what) = (state_with(sample_matter(second: :invited)), each(matter_parts))
+  expect matter_rule_against(waiting, "mia", it => alter(edit it, what)) == ""
+  expect matter_rule_against(waiting, each("ann", "bo", ""), it => alter(edit it, what))
+    .starts_with("only the mediator changes a matter")
+}
+
+test "a matter's heading is fixed from its first round" {
+  (between, what) = (scored_state(answered(false)), each(MatterPart.title, MatterPart.background))
+  expect matter_rule_against(between, "mia", it => alter(edit it, what))
+    == "a matter's heading is fixed from its first round"
+  expect matter_rule_against(between, "mia", it => alter(edit it, :agenda)) == ""
+}
+
+test "a matter closes only with no round under way or agreed" {
+  for latest in failed_rounds() {
+    expect matter_rule_against(scored_state(latest), "mia", it => alter(edit it, :closed)) == ""
+  }
+
+  for latest in [blank_round(), proposed(), answered(true)] {
+    expect matter_rule_against(scored_state(latest), "mia", it => alter(edit it, :closed))
+      .starts_with("a matter closes only")
+  }
+}
+
+test "a closed matter never changes" {
+  closed = state_with(Matter { ..sample_matter(second: :invited), is_closed: true })
+  what = each(matter_parts)
+  expect matter_rule_against(closed, "mia", it => alter(edit it, what))
+    .ends_with("and then never changes")
+}

@@ -58,6 +58,8 @@ pub fn Matter.side_offered_to(self, email: Str) -> Side? {
 }
 
 pub fn Matter.is_seated(self) -> Bool {
+  claim result == every side: Side { @seats.of(side).holder is :lawyer(_) }
+
   @seats.first.holder is :lawyer(_) and @seats.second.holder is :lawyer(_)
 }
 

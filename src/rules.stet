@@ -20,6 +20,22 @@ fn seat_is_kept(was: Seat?, now: Seat, user_id: Str) -> Bool {
   now.holder is not :lawyer(_) or now.is_held_by(user_id)
 }
 
+// Only the mediator sends an invitation again, and only its addressee accepts or declines it.
+pub fn invitation_is_kept(
+  before: State,
+  was: Matter?,
+  now: Matter?,
+  side: Side,
+  user_id: Str,
+) -> Bool {
+  holder = now?.seats.of(side).holder else return true
+  earlier = was else return holder is :invited
+  seat = earlier.seats.of(side)
+  if holder == seat.holder { return true }
+  if holder is :invited { return earlier.mediator_id == user_id }
+  seat.holder is :invited and before.profiles.get(user_id)?.email == seat.email
+}
+
 // A field that's added to a matter or a seat is the mediator's too, unless it's let off here.
 pub fn changes_only_holders(was: Matter?, now: Matter?) -> Bool {
   (some(earlier), some(later)) = (was, now) else return true

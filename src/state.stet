@@ -88,6 +88,13 @@ pub State is saved_state.Stored {
       only_own_profile or tx.role >= Role.staff.rank(),
     )
 
+    // Otherwise, someone could take a seat by putting the invited address in their own profile.
+    has_own_address = profiles.all_changes(before.profiles, (id, _, now) => {
+      now is none or now?.email == tx.members.get(id)?.name.lower_ascii()
+    })
+
+    tx.guard_rule("a profile has the address that its account signs in with", has_own_address)
+
     is_opener = matters.all_changes(before.matters, (_, was, now) => {
       now?.mediator_id == (was?.mediator_id else tx.user_id)
     })
@@ -103,6 +110,15 @@ pub State is saved_state.Stored {
       ),
     )
     proved require kept_seats
+
+    kept_invitations = tx.keeps_rule(
+      "only the invited address takes or declines a seat",
+      matters.all_changes(before.matters, (_, was, now) => {
+        rules.invitation_is_kept(before, was, now, :first, tx.user_id)
+          and rules.invitation_is_kept(before, was, now, :second, tx.user_id)
+      }),
+    )
+    proved require kept_invitations
 
     kept_matter = tx.keeps_rule(
       "only the mediator changes a matter, apart from the answers to its invitations",

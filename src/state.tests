@@ -31,15 +31,38 @@ fn sample_matter(second: Holder = :lawyer("bo"), mediator_id: Str = "mia") -> Ma
 fn state_with(saved: Matter) -> State {
   var db = State {}
   db.matters.insert("m", saved)
+  for name in ["mia", "ann", "bo", "cy"] {
+    db.profiles.put(name, Profile { name, email: "{name}@example.com" })
+  }
+
   db
 }
 
+// Returns the rule that stops `user` from saving Ann's profile with this address, or none if they
+// may.
+fn rule_against_profile(user: Str, role: Role, email: Str = "ann@example.com") -> Text? {
+  var joining = saved_state.fake_tx("", Moment.epoch())
+  ann = members.add_account(edit joining, "Ann@example.com", members.no_password(), database)
+  var tx =
+    saved_state.fake_tx(if user == "ann" { ann.id } else { user }, Moment.epoch(), role.rank())
+  tx.members = joining.members
+
+  before = State {}
+  var after = copy before
+  after.profiles.put(ann.id, Profile { name: "Ann", email })
+  saved_state.run_rules(before, after, edit tx)
+  tx.broken_rule.map(rule => Text("{rule.text()}"))
+}
+
 test "only staff can set someone else's name or address" {
-  profile = Profile { name: "Ann", email: "ann@example.com" }
-  expect broken_rule(State {}, "ann", db => db.profiles.put("ann", profile)) is none
-  expect broken_rule(State {}, "bo", db => db.profiles.put("ann", profile)) is not none
-  expect broken_rule(State {}, "bo", Role.staff.rank(), db => db.profiles.put("ann", profile))
-    is none
+  expect rule_against_profile("ann", :member) is none
+  expect rule_against_profile("bo", :member) == "only staff can set someone else's name or address"
+  expect rule_against_profile("bo", :staff) is none
+}
+
+test "a profile has the address that its account signs in with" {
+  expect rule_against_profile(each("ann", "bo"), :admin, email: "cy@example.com")
+    == "a profile has the address that its account signs in with"
 }
 
 test "nobody makes someone else the mediator" {
@@ -302,4 +325,31 @@ test "a closed matter never changes" {
   what = each(matter_parts)
   expect matter_rule_against(closed, "mia", it => alter(edit it, what))
     .ends_with("and then never changes")
+}
+
+test "only the invited address takes or declines a seat" {
+  rule = "only the invited address takes or declines a seat"
+  (side, invitee) = each((Side.first, "ann"), (Side.second, "bo"))
+  waiting = state_with_seat(side, :invited)
+  for user_id in [invitee, "cy"] {
+    holders: List<Holder> = [:lawyer(user_id), :declined]
+    for holder in holders {
+      expect matter_rule_against(waiting, user_id, it => { it.seats.of(side).holder = holder })
+        == if user_id == invitee { "" } else { rule }
+    }
+  }
+
+  declined = state_with_seat(side, :declined)
+  expect matter_rule_against(declined, "mia", it => { it.seats.of(side).holder = :invited }) == ""
+  regrets: List<Holder> = [:lawyer(invitee), :invited]
+  for holder in regrets {
+    expect matter_rule_against(declined, invitee, it => { it.seats.of(side).holder = holder })
+      == rule
+  }
+}
+
+fn state_with_seat(side: Side, holder: Holder) -> State {
+  var saved = sample_matter()
+  saved.seats.of(side).holder = holder
+  state_with(saved)
 }

@@ -100,6 +100,10 @@ pub fn Cast.change(self, lawyer: TestClient, sheet: Sheet, number: Int = 1) -> E
   Edit.of(lawyer.send(Server.sheets.mine(@id, number)).sheet, sheet)
 }
 
+pub fn Cast.save(self, lawyer: TestClient, sheet: Sheet, number: Int = 1) {
+  _ = lawyer.send(Server.sheets.save(@id, number, @change(lawyer, sheet, number)))
+}
+
 pub fn Cast.sealing(self, lawyer: TestClient, sheet: Sheet, number: Int = 1) -> ExportCall<Sheet> {
   Server.sheets.seal(@id, number, @change(lawyer, sheet, number))
 }

@@ -46,6 +46,8 @@ export mutation save(
   change: Edit<Sheet>,
 ) -> Sheet {
   claim identical(db, State { ..old db, sheets: db.sheets })
+  claim if succeeds { sent_sheet(old db, user, id, number, change) == result }
+  claim if succeeds { envelopes.saved_sheet(db, id, number, user.id) == result }
 
   write_sheet(edit db, user, access.turn(db, user, id, number), change)
 }
@@ -60,6 +62,16 @@ export mutation seal(
   number: Int,
   change: Edit<Sheet>,
 ) -> Sheet {
+  // What's sealed is exactly what the lawyer sent.
+  claim if succeeds { sent_sheet(old db, user, id, number, change) == result }
+  claim if succeeds { envelopes.saved_sheet(db, id, number, user.id) == result }
+  claim if succeeds {
+    db.matters.row(id)?.capacity_of(user.id) is some(:lawyer(side))
+      and db.rounds.row((id, number))?.is_sealed_by(side) == true
+  }
+
+  claim succeeds == may_seal(old db, user, now, id, number, change)
+
   turn = access.turn(db, user, id, number)
   sheet = write_sheet(edit db, user, turn, change)
   if turn.round.is_overdue(now) {
@@ -103,4 +115,29 @@ fn write_sheet(edit db: State, user: User, turn: Turn, change: Edit<Sheet>) -> S
 
   db.sheets.put((turn.id, turn.number, user.id), Private(user.id, Envelope { sheet }))
   sheet
+}
+
+// ## For claims
+
+// The sheet that a lawyer sent. It's none if their window didn't show what `mine` now gives them.
+spec fn sent_sheet(db: State, user: User, id: Text, number: Int, change: Edit<Sheet>) -> Sheet? {
+  change.over(mine(user, db, id, number).sheet) catch _ { return none }
+}
+
+spec fn may_seal(
+  db: State,
+  user: User,
+  now: Moment,
+  id: Text,
+  number: Int,
+  change: Edit<Sheet>,
+) -> Bool {
+  some(:lawyer(side)) = db.matters.row(id)?.capacity_of(user.id) else return false
+  current = db.rounds.row((id, number)) else return false
+  sheet = sent_sheet(db, user, id, number, change) else return false
+  current.stage() is :scoring
+    and not current.is_sealed_by(side)
+    and not (current.deadline is some(deadline) and deadline <= now)
+    and sheet.fits(current.clauses)
+    and sheet.minimum <= sheet.best_total()
 }

@@ -86,6 +86,48 @@ test "sealed points change only after an unseal, and never once there's a result
   })
 }
 
+test "a window that shows an older draft can neither seal nor save" {
+  play(() => {
+    cast = in_round()
+    cast.save(cast.ann, anns_sheet())
+    cast.seal(cast.bo, bos_sheet())
+
+    // The old window may send the draft as it stands, or with an edit.
+    stale = cast.change(cast.ann, anns_sheet(minimum: each(45, 10)))
+    cast.save(cast.ann, anns_sheet(minimum: 86))
+    expect cast.ann.send(Server.sheets.seal(cast.id, 1, stale)) fails e
+      and e.code == "changed_elsewhere"
+    expect cast.ann.send(Server.sheets.save(cast.id, 1, stale)) fails e
+      and e.code == "changed_elsewhere"
+    expect cast.ann.send(Server.sheets.mine(cast.id, 1)).sheet == anns_sheet(minimum: 86)
+    expect cast.round(1).sides.first.sealed_at is none and cast.round(1).outcome is none
+  })
+}
+
+test "the result comes from the sheet that's sealed, and not from the draft before it" {
+  play(() => {
+    cast = in_round()
+    cast.seal(cast.bo, bos_sheet())
+    cast.save(cast.ann, anns_sheet())
+    cast.seal(cast.ann, anns_sheet(minimum: 86))
+    expect cast.round(1).outcome == some(:no_deal)
+  })
+}
+
+test "if two windows seal at once, just one of them counts" {
+  play(() => {
+    cast = in_round()
+    cast.seal(cast.bo, bos_sheet())
+    sent = [anns_sheet(), anns_sheet(minimum: 86)]
+    seals = sent.map(sheet => cast.sealing(cast.ann, sheet))
+    refusals = simulate(only: [], () => tasks.map_index(2, i => refusal(cast.ann, seals[i])))
+    expect refusals.count(it => it is none) == 1
+    winner = if refusals[0] is none { 0 } else { 1 }
+    expect cast.ann.send(Server.sheets.mine(cast.id, 1)).sheet == sent[winner]
+    expect cast.round(1).stage == if winner == 0 { :proposed } else { :no_deal }
+  })
+}
+
 test "a sheet has to fit the round, and its minimum has to be within reach" {
   play(() => {
     cast = in_round()
@@ -94,6 +136,10 @@ test "a sheet has to fit the round, and its minimum has to be within reach" {
       == "Those points don't match this round's options."
     expect refusal(cast.ann, cast.sealing(cast.ann, anns_sheet(minimum: 101)))
       == "Your best package is worth 100, so none can meet this minimum."
+    expect cast.ann.send(Server.sheets.mine(cast.id, 1)).sheet.minimum == 0
+
+    cast.save(cast.ann, anns_sheet(minimum: 101))
+    expect cast.ann.send(Server.sheets.mine(cast.id, 1)).sheet.minimum == 101
   })
 }
 

@@ -2,6 +2,7 @@ import test_tabs { BrowserTab, css }
 import server/scenarios { becomes_true, wait }
 import ../cast { anns_sheet, bos_sheet, clause, in_round, with_proposal }
 import ../main { play }
+import ../sheets
 
 with scenarios, test_tabs
 
@@ -78,6 +79,23 @@ test "a draft is kept on the server, and not on the device" {
     tab.reload()
     expect tab.value("Liability: Capped") == "60" and tab.value("Slider for your minimum") == "45"
     expect cast.round(1).sides.first.sealed_at is none
+  })
+}
+
+test "nothing is sealed if another window saves a draft while this one is asking" {
+  play(() => {
+    cast = in_round()
+    cast.save(cast.ann, anns_sheet())
+    tab = cast.open_tab(cast.ann)
+    if each(false, true) { tab.type("Minimum total", "10") }
+    tab.click("Seal my points")
+    cast.save(cast.ann, anns_sheet(minimum: 86))
+    wait(5s)
+    tab.click("Seal")
+    wait(5s)
+    expect cast.round(1).sides.first.sealed_at is none
+    expect cast.ann.send(Server.sheets.mine(cast.id, 1)).sheet == anns_sheet(minimum: 86)
+    expect tab.has_text(css("#scoring"), "this has changed since you saw it")
   })
 }
 

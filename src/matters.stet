@@ -21,16 +21,25 @@ export mutation open(
   first: Invitee,
   second: Invitee,
 ) -> Text {
+  // The id owes nothing to the saved rows, so it can't give one away.
+  claim if succeeds { result == next_id(old tx) }
+
   check_daily_limit(db, user, tx.now)
   seats = Both { first: seat_for(first), second: seat_for(second) }
   opened = Matter { heading, mediator_id: user.id, seats, opened_at: tx.now }
 
   // The second side comes first, so that a repeated address is marked where it was repeated.
-  for side in reverse Side.all { check_address(db, opened, side, field: "{side.name}.email") }
+  check_address(db, opened, :second, field: "second.email")
+  check_address(db, opened, :first, field: "first.email")
   id = tx.new_id()
   db.matters.insert(id, opened)
   for side in Side.all { news.invite(db, edit tx, opened.seats.of(side).email) }
   id
+}
+
+spec fn next_id(tx: Tx) -> Text {
+  var unused = copy tx
+  unused.new_id()
 }
 
 // Each matter mails two addresses that anyone may have typed, so this keeps it from being used for

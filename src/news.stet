@@ -5,6 +5,7 @@ import json { Json }
 import smtp
 import server/backend { Tx }
 import server/jobs
+import server/private_rows
 import ./account
 import ./account_mail
 import ./matter { Matter }
@@ -32,6 +33,8 @@ Outbox is jobs.Queue {
 }
 
 pub fn invite(db: State, edit tx: Tx, to: Str) {
+  claim never uses private_rows.read_as
+
   mediator = account.profile(db, tx.user_id)
   text: Text = "{mediator.name} ({mediator.email}) invites you to act for one side in a mediation. To read the invitation, sign in or join with this address."
   Outbox {}.add(edit tx, mediator.email, Letter {
@@ -44,6 +47,8 @@ pub fn invite(db: State, edit tx: Tx, to: Str) {
 
 // Writes to those whom it concerns, apart from whoever caused it.
 pub fn announce(db: State, edit tx: Tx, id: Str, event: Event) {
+  claim never uses private_rows.read_as
+
   saved = db.matters.get(id) else panic("only a saved matter has news")
   text: Text = "{event.headline}, in “{saved.heading.title}”."
   for reader_id in readers(saved, event) {

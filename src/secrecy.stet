@@ -6,16 +6,14 @@ import server/private_rows { Private }
 import ../share/scoring { Sheet }
 import ./docket
 import ./invitations
+import ./matter { Heading }
+import ./matters { Invitee }
 import ./overview
+import ./requests { Mutation, reply }
 import ./sheets
 import ./state { Envelope, SheetKey, State }
 
-// A refusal could give a secret away too, so those are compared as well.
-type Reply<T, E> = answered(T) | refused(E)
-
-fn reply<T, E>(call: fn() -> T fails E) -> Reply<T, E> {
-  :answered(call() catch failure { return :refused(failure) })
-}
+// ## Queries
 
 // Saving any sheet at all makes no difference to what anyone is shown of a matter.
 pub fn overview_hides_sheets(
@@ -68,6 +66,97 @@ pub fn worksheet_hides_other_sheets(
   proof_only(identical(before, after))
 }
 
+// ## Mutations
+
+// A mutation's reply or refusal doesn't depend on anyone else's sheet, and nor does what it saves.
+// The three that are left out here have the proofs that follow.
+pub fn mutations_hide_other_sheets(
+  edit db: State,
+  edit tx: Tx,
+  user: User,
+  now: Now,
+  call: Mutation,
+  key: SheetKey,
+  other: Private<Envelope>,
+) -> ProofOnly<Bool> fails nothing {
+  claim result
+
+  if key.2 == user.id or call is :save_draft(..) | :seal(..) { return proof_only(true) }
+  var twin = with_sheet(db, key, other), twin_tx = copy tx
+  here = reply(() => call.run(user, edit db, edit tx, now))
+
+  // allow(lost-edit): The twin is only there to be compared.
+  there = reply(() => call.run(user, edit twin, edit twin_tx, now))
+  proof_only(identical(here, there) and differ_only_at(db, twin, key))
+}
+
+pub fn opening_hides_other_sheets(
+  edit db: State,
+  edit tx: Tx,
+  user: User,
+  heading: Heading,
+  first: Invitee,
+  second: Invitee,
+  key: SheetKey,
+  other: Private<Envelope>,
+) -> ProofOnly<Bool> fails nothing {
+  claim result
+
+  if key.2 == user.id { return proof_only(true) }
+  var twin = with_sheet(db, key, other), twin_tx = copy tx
+  here = reply(() => matters.open(user, edit db, edit tx, heading, first, second))
+
+  // allow(lost-edit): The twin is only there to be compared.
+  there = reply(() => matters.open(user, edit twin, edit twin_tx, heading, first, second))
+  proof_only(identical(here, there) and differ_only_at(db, twin, key))
+}
+
+pub fn saving_hides_other_sheets(
+  edit db: State,
+  user: User,
+  id: Text,
+  number: Int,
+  change: Edit<Sheet>,
+  key: SheetKey,
+  other: Private<Envelope>,
+) -> ProofOnly<Bool> fails nothing {
+  claim result
+
+  if key.2 == user.id { return proof_only(true) }
+  var twin = with_sheet(db, key, other)
+  here = reply(() => sheets.save(user, edit db, id, number, change))
+
+  // allow(lost-edit): The twin is only there to be compared.
+  there = reply(() => sheets.save(user, edit twin, id, number, change))
+  proof_only(identical(here, there) and differ_only_at(db, twin, key))
+}
+
+// A seal does save something that depends on the other sheet. The next proof says how little.
+pub fn sealing_hides_other_sheets(
+  edit db: State,
+  edit tx: Tx,
+  user: User,
+  now: Now,
+  id: Text,
+  number: Int,
+  change: Edit<Sheet>,
+  key: SheetKey,
+  other: Private<Envelope>,
+) -> ProofOnly<Bool> fails nothing {
+  claim result
+
+  if key.2 == user.id { return proof_only(true) }
+  var twin = with_sheet(db, key, other), twin_tx = copy tx
+  shown_here = reply(() => sheets.mine(user, db, id, number))
+  shown_there = reply(() => sheets.mine(user, twin, id, number))
+  prove identical(shown_here, shown_there)
+  here = reply(() => sheets.seal(user, edit db, edit tx, now, id, number, change))
+
+  // allow(lost-edit): The twin is only there to be compared.
+  there = reply(() => sheets.seal(user, edit twin, edit twin_tx, now, id, number, change))
+  proof_only(identical(here, there) and db.sheets.differs_only_at(twin.sheets, key))
+}
+
 // A near miss and a hopeless round leave the same record. Whatever either side has sealed, two
 // rounds that have the same result differ only in their sheets.
 pub fn sealing_records_only_the_result(
@@ -104,4 +193,19 @@ pub fn sealing_records_only_the_result(
       and identical(db.matters, twin.matters)
       and identical(db.profiles, twin.profiles),
   )
+}
+
+fn with_sheet(db: State, key: SheetKey, other: Private<Envelope>) -> State {
+  var twin = copy db
+  twin.sheets.put(key, other)
+  twin
+}
+
+spec fn differ_only_at(db: State, twin: State, key: SheetKey) -> Bool {
+  // A new table won't compile until it's listed here.
+  State { profiles, matters: all_matters, rounds, sheets: all_sheets } = db
+  profiles.contents() == twin.profiles.contents()
+    and all_matters.contents() == twin.matters.contents()
+    and rounds.contents() == twin.rounds.contents()
+    and all_sheets.differs_only_at(twin.sheets, key)
 }

@@ -32,6 +32,9 @@ pub data Entry {
 
 // Those that are waiting for the user come first, and then the newest.
 export query list(user: User, db: State, now: Now) -> List<Entry> {
+  claim succeeds
+    and every listed in result { db.matters.row(listed.id)?.capacity_of(user.id) is not none }
+
   entries = access.visits(db, user).map(visit => entry(db, visit, now))
   entries.sorted_by(it => it.your_move is none)
 }
@@ -55,6 +58,8 @@ fn entry(db: State, visit: Visit, now: Moment) -> Entry {
 }
 
 pub fn status_of(saved: Matter, latest: Round?, now: Moment) -> Status {
+  claim if result is :settled { latest?.stage() is some(:agreed) }
+
   if saved.is_closed { return :closed }
   if not saved.is_seated() { return :inviting }
   current = latest else return :preparing

@@ -36,6 +36,14 @@ fn shown(db: State, invited: Invited) -> Invitation {
 }
 
 export query list(user: User, db: State) -> List<Invitation> {
+  claim succeeds and every listed in result {
+    any side: Side {
+      db.matters.row(listed.id)?.seats.of(side) is some(seat)
+        and seat.holder is :invited
+        and db.profiles.row(user.id)?.email == seat.email
+    }
+  }
+
   access.invitations(db, user).map(invited => shown(db, invited))
 }
 

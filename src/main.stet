@@ -16,6 +16,7 @@ import ./people
 import ./routes
 import ./secrecy  // so that a release proves it
 import ./state { database }
+import ./strangers  // so that a release proves it
 
 // A saved sheet is opened only for its own lawyer, or to work out a round's result.
 claim never uses private_rows.read_as except [envelopes.own_sheet, envelopes.outcome]

@@ -39,6 +39,20 @@ pub data Overview {
 }
 
 export query get(user: User, db: State, now: Now, id: Text) -> Overview {
+  claim if succeeds and db.matters.row(id)?.mediator_id != user.id { result.agenda.is_empty() }
+
+  // What's proved of a saved round is true of the one that's shown.
+  claim if succeeds {
+    every shown in result.rounds {
+      db.rounds.row((id, shown.number)) is some(saved_round)
+        and identical(
+          (shown.clauses, shown.sides, shown.outcome),
+          (saved_round.clauses, saved_round.sides, saved_round.outcome),
+        )
+        and shown.stage == saved_round.stage()
+    }
+  }
+
   visit = access.visit(db, user, id)
   saved = visit.matter
   mediator = account.profile(db, saved.mediator_id)

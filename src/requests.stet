@@ -29,6 +29,15 @@ pub type Mutation =
   | unseal(id: Text, number: Int)
   | answer_proposal(id: Text, number: Int, accepts: Bool)
 
+pub fn Mutation.matter_id(self) -> Text {
+  match self {
+    :answer_invitation(seen, _) => seen.value.id
+    :describe(id, ..) | :close(id) | :invite_again(id, ..) | :save_agenda(id, ..) => id
+    :open_round(id, ..) | :set_deadline(id, ..) | :call_off(id, ..) => id
+    :save_draft(id, ..) | :seal(id, ..) | :unseal(id, ..) | :answer_proposal(id, ..) => id
+  }
+}
+
 // A refusal could give a secret away too, so those are compared as well.
 pub type Reply<T, E> = answered(T) | refused(E)
 

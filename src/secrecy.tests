@@ -1,5 +1,6 @@
-// Each of these plays a scene twice, changing only Ann's points. The outsiders then make every call
-// that the server has, and the test fails if any of their replies differ.
+// Each of these plays a scene twice, changing only one lawyer's points. The outsiders then make
+// every call that the server has, and the test fails if any of their replies differ.
+import calls { Seen }
 import server/scenarios { anonymous }
 import server/two_worlds
 import ./account { signed_in }
@@ -8,18 +9,19 @@ import ./cast { Cast, anns_sheet, bos_sheet, in_round, refusal, sample_clauses }
 import ./main { play }
 import ./reset
 import ./round { Outcome }
+import ./rounds
 
 with scenarios
 
 // The test only compares calls that it can get to work, and these are refused at some stages. So
 // each outsider sends them here, where the refusals are compared too.
-fn try_other_calls(cast: Cast, outsiders: [scenarios.TestClient]) {
+fn try_other_calls(cast: Cast, outsiders: [scenarios.TestClient], number: Int = 1) {
   for outsider in outsiders {
-    _ = refusal(outsider, Server.sheets.save(cast.id, 1, Edit.of(anns_sheet(), bos_sheet())))
-    _ = refusal(outsider, Server.sheets.unseal(cast.id, 1))
+    _ = refusal(outsider, Server.sheets.save(cast.id, number, Edit.of(anns_sheet(), bos_sheet())))
+    _ = refusal(outsider, Server.sheets.unseal(cast.id, number))
     _ = refusal(outsider, Server.agenda.save(cast.id, Edit.of(sample_clauses(), sample_clauses())))
     _ = refusal(outsider, cast.opening_round())
-    _ = refusal(outsider, cast.answering(true))
+    _ = refusal(outsider, cast.answering(true, number))
     _ = refusal(outsider, Server.reset.set_password("a-code", "a-password"))
   }
 }
@@ -65,5 +67,81 @@ fn expect_alike(one: Sheet, another: Sheet, outcome: Outcome) {
     cast.seal(cast.bo, bos_sheet())
     expect cast.round(1).outcome == outcome
     try_other_calls(cast, outsiders)
+  })
+}
+
+// ## The second side, and later rounds
+
+// Round 1 has ended in no deal, and round 2 is open.
+fn in_second_round() -> Cast {
+  cast = in_round()
+  cast.seal(cast.ann, anns_sheet(minimum: 86))
+  cast.seal(cast.bo, bos_sheet())
+  cast.mia.send(cast.opening_round())
+  cast
+}
+
+test "nobody else can tell that the second side has saved a draft in a later round" {
+  set_time_limit(5m)
+  two_worlds.run(play, worlds => {
+    cast = in_second_round()
+    outsiders = [copy cast.ann, copy cast.mia]
+    saving = Server.sheets.save(cast.id, 2, cast.change(cast.bo, bos_sheet(minimum: 5), 2))
+    _ = worlds.secretly(owner: cast.bo, outsiders: outsiders, () => cast.bo.post_call(saving))
+    cast.save(cast.ann, anns_sheet(), 2)
+    cast.seal(cast.ann, anns_sheet(), 2)
+    try_other_calls(cast, outsiders, 2)
+  })
+}
+
+test "a later round's result tells nothing more about the second side, which seals last" {
+  set_time_limit(5m)
+
+  // Of the packages that Ann accepts, Bo's best is worth 85 to him.
+  (one, another, outcome) = each(
+    (
+      bos_sheet(minimum: 86),
+      Sheet { points: [[0, 0, 100], [0, 100]], minimum: 200 },
+      Outcome.no_deal,
+    ),
+    (
+      bos_sheet(),
+      Sheet { points: [[0, 100, 0], [100, 0]], minimum: 200 },
+      Outcome.proposal([1, 0]),
+    ),
+  )
+
+  two_worlds.run(play, worlds => {
+    cast = in_second_round()
+    outsiders = [copy cast.ann, copy cast.mia]
+    cast.seal(cast.ann, anns_sheet(), 2)
+    _ = worlds.secretly_either(
+      owner: cast.bo,
+      outsiders: outsiders,
+      () => cast.bo.post_call(cast.sealing(cast.bo, one, 2)),
+      () => cast.bo.post_call(cast.sealing(cast.bo, another, 2)),
+    )
+    expect cast.round(2).outcome == outcome
+    try_other_calls(cast, outsiders, 2)
+  })
+}
+
+test "the second side's points stay secret when they're carried into the next round" {
+  set_time_limit(5m)
+  two_worlds.run(play, worlds => {
+    cast = in_round()
+    outsiders = [copy cast.ann, copy cast.mia]
+    another = Sheet { points: [[9, 8, 7], [6, 5]], minimum: 4 }
+    _ = worlds.secretly_either(
+      owner: cast.bo,
+      outsiders: outsiders,
+      () => cast.bo.post_call(cast.sealing(cast.bo, bos_sheet())),
+      () => cast.bo.post_call(cast.sealing(cast.bo, another)),
+    )
+
+    // Ann has saved nothing, so Bo's is the only sheet that there is to carry.
+    cast.mia.send(Server.rounds.call_off(cast.id, 1, Seen.of(:scoring)))
+    cast.mia.send(cast.opening_round())
+    try_other_calls(cast, outsiders, 2)
   })
 }

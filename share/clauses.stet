@@ -42,6 +42,10 @@ pub data Term { title: Text, wording: Text }
 pub fn terms_of(clauses: [Clause], package: [Int]) -> List<Term> {
   require is_package(clauses, package)
 
+  // The lawyers accept these words, so they have to be the ones that were scored.
+  claim result.map(term => term.title) == clauses.map(clause => Text(clause.title))
+  claim every i in 0..clauses.size { result[i].wording == clauses[i].options[package[i]].wording }
+
   List.filled_by(clauses.size, i => Term {
     title: clauses[i].title,
     wording: clauses[i].options[package[i]].wording,

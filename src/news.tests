@@ -1,8 +1,14 @@
+import calls { Seen }
 import server/scenarios { Checkpoint, checkpoint, last_as_reply, wait }
 import ./account { joined, signed_in }
-import ./cast { accept_invitation, anns_sheet, bos_sheet, opening, sample_clauses, seated }
+import ./cast {
+  accept_invitation, anns_sheet, bos_sheet, in_round, opening, sample_clauses, seated,
+  with_proposal,
+}
 import ./main { play }
 import ./people { invited }
+import ./rounds
+import ./sheets
 
 with scenarios
 
@@ -62,5 +68,50 @@ test "the mediator hears that a lawyer has answered, unless their account is dis
     since = checkpoint()
     accept_invitation(joined("ann"))
     expect mail_to("mia", since).is_empty() == is_disabled
+  })
+}
+
+// The lines of a letter that has only this headline.
+fn bare_news(headline: Str, id: Str) -> List<Text> {
+  ["{headline}, in “Supply deal”.", "", "https://app.example/matters/{id}"]
+}
+
+test "the mail about an answer doesn't say what it was" {
+  play(() => {
+    cast = with_proposal()
+    wait(10s)
+    since = checkpoint()
+    cast.bo.send(cast.answering(each(true, false)))
+    for name in ["mia", "ann"] {
+      expect mail_to(name, since) == bare_news("A lawyer has answered", cast.id)
+    }
+  })
+}
+
+test "the lawyers hear only that a deadline has changed, or that a round is off" {
+  play(() => {
+    cast = in_round()
+    steps = [
+      (Server.rounds.set_deadline(cast.id, 1, Clock.now() + 1h), "The deadline has changed"),
+      (Server.rounds.call_off(cast.id, 1, Seen.of(:scoring)), "The round has been called off"),
+    ]
+    wait(10s)
+    for (call, headline) in steps {
+      since = checkpoint()
+      cast.mia.send(call)
+      for name in ["ann", "bo"] { expect mail_to(name, since) == bare_news(headline, cast.id) }
+    }
+  })
+}
+
+test "nobody is mailed about a draft, a first seal or an unseal" {
+  play(() => {
+    cast = in_round()
+    wait(10s)
+    since = checkpoint()
+    cast.save(cast.bo, bos_sheet(minimum: 7))
+    cast.seal(cast.bo, bos_sheet())
+    cast.bo.send(Server.sheets.unseal(cast.id, 1))
+    for name in ["mia", "ann", "bo"] { expect mail_to(name, since).is_empty() }
   })
 }

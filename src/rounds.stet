@@ -17,6 +17,11 @@ export mutation open(
   note: Note,
   deadline: Moment?,
 ) {
+  // The round has the clauses that the mediator was looking at.
+  claim if succeeds {
+    db.rounds.row((id, db.rounds.count_in(:under(id))))?.clauses == seen.value
+  }
+
   matter = access.as_mediator(db, user, id)
   matters.check_between_rounds(db, id, matter)
   if not matter.is_seated() { fail calls.invalid("Both lawyers have to accept first.") }

@@ -2,7 +2,9 @@ import calls { Edit }
 import server/scenarios { wait }
 import ./account { joined }
 import ./agenda
-import ./cast { accept_invitation, clause, in_round, opening, refusal, sample_clauses, seated }
+import ./cast {
+  Cast, accept_invitation, clause, in_round, opening, refusal, sample_clauses, seated,
+}
 import ./main { play }
 import ./overview
 
@@ -41,6 +43,28 @@ test "a clause or an option can't be listed twice" {
     echo: Clauses = [clause(1, "Term", ["a", "b", "A"])]
     expect refusal(cast.mia, Server.agenda.save(cast.id, Edit.of([], echo)))
       == "“Term” lists “A” twice."
+  })
+}
+
+// The page can't send most of these, so this writes the call by hand.
+fn status_of_saving(cast: Cast, clause_count: Int, option_count: Int) -> Int {
+  options =
+    List.filled_by(option_count, i => Text("\{\"id\":{i},\"wording\":\"Option {i}\"}")).join(",")
+  listed = List
+    .filled_by(
+      clause_count,
+      i => Text("\{\"id\":{i},\"title\":\"Clause {i}\",\"options\":[{options}]}"),
+    )
+    .join(",")
+  body = "\{\"id\":\"{cast.id}\",\"change\":\{\"was\":[],\"now\":[{listed}]}}"
+  cast.mia.post("/_calls/agenda/save", body).status()
+}
+
+test "the server takes at most five clauses, with two to five options each" {
+  (clause_count, option_count, status) =
+    each((5, 5, 200), (1, 2, 200), (6, 2, 400), (1, 1, 400), (1, 6, 400))
+  play(() => {
+    expect status_of_saving(seated(), clause_count, option_count) == status
   })
 }
 

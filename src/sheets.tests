@@ -195,3 +195,22 @@ test "a new round starts from a lawyer's own last points, for the options that r
       == Worksheet { sheet: Sheet { points: [[0, 0], [0, 0], [0, 0]], minimum: 0 } }
   })
 }
+
+test "the points that are carried are the latest, even if they were only a draft" {
+  play(() => {
+    cast = in_round()
+    for number in 1..=2 {
+      if number == 1 {
+        cast.seal(cast.bo, bos_sheet())
+      } else {
+        cast.save(cast.bo, bos_sheet(minimum: 7), 2)
+      }
+
+      cast.mia.send(Server.rounds.call_off(cast.id, number, Seen.of(:scoring)))
+      cast.mia.send(cast.opening_round())
+    }
+
+    expect cast.bo.send(Server.sheets.mine(cast.id, 3))
+      == Worksheet { sheet: bos_sheet(minimum: 7), carried_from: 2 }
+  })
+}

@@ -58,9 +58,6 @@ pub fn Round.stage(self) -> Stage {
 
 pub fn Stage.is_under_way(self) -> Bool { self is :scoring | :proposed }
 
-// Whether it ended without a settlement, so that another round may follow.
-pub fn Stage.has_failed(self) -> Bool { self is :no_deal | :declined | :called_off }
-
 pub fn Round.is_overdue(self, now: Moment) -> Bool {
   @stage() is :scoring and @deadline is some(deadline) and now >= deadline
 }

@@ -52,15 +52,18 @@ pub fn closing_is_kept(after: State, id: Str, was: Matter?, now: Matter?) -> Boo
   if earlier.is_closed { return later == earlier }
   if not later.is_closed { return true }
   count = after.rounds.count_under(id)
-  count == 0 or after.rounds.get((id, count))?.stage() is some(:no_deal | :declined | :called_off)
+  count == 0 or has_failed(after.rounds.get((id, count)))
 }
+
+// The rules name the stages themselves, so a slip in the mutations' helpers can't loosen them.
+fn has_failed(saved: Round?) -> Bool { saved?.stage() is some(:no_deal | :declined | :called_off) }
 
 pub fn may_open(before: State, key: RoundKey, now: Round?, user_id: Str) -> Bool {
   (id, number) = key
   opened = now else return true
   saved = before.matters.get(id) else return false
   is_next = number == 1
-    or (number > 1 and before.rounds.get((id, number - 1))?.stage().has_failed() == true)
+    or (number > 1 and has_failed(before.rounds.get((id, number - 1))))
   is_blank = opened.stage() is :scoring
     and opened.sides.first == Progress {}
     and opened.sides.second == Progress {}
@@ -74,7 +77,7 @@ pub fn may_open(before: State, key: RoundKey, now: Round?, user_id: Str) -> Bool
 pub fn record_is_kept(was: Round?, now: Round?) -> Bool {
   earlier = was else return true
   later = now else return false
-  if not earlier.stage().is_under_way() { return later == earlier }
+  if earlier.stage() is not :scoring | :proposed { return later == earlier }
   later.clauses == earlier.clauses and (earlier.outcome is none or later.outcome == earlier.outcome)
 }
 

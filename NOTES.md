@@ -22,7 +22,8 @@ Secrecy:
 Proposals:
 - A round has one to five clauses, and they don't change once it has opened.
 - Only I can score, seal or answer for my side, and what I've sealed doesn't change while it's sealed.
-- A round has a result only once both sides have sealed, and that result never changes.
+- What I seal is exactly what I sent, and a window that shows an older draft can't seal or save.
+- A round has a result as soon as both sides have sealed, and never before. That result never changes.
 - A proposal picks one option for each clause, and meets both minimums.
 - No other package that meets both minimums has a greater product of the gains above them.
 - No other package is better for one side and as good for the other.

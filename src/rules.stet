@@ -62,8 +62,7 @@ pub fn may_open(before: State, key: RoundKey, now: Round?, user_id: Str) -> Bool
   (id, number) = key
   opened = now else return true
   saved = before.matters.get(id) else return false
-  is_next = number == 1
-    or (number > 1 and has_failed(before.rounds.get((id, number - 1))))
+  is_next = number == 1 or (number > 1 and has_failed(before.rounds.get((id, number - 1))))
   is_blank = opened.stage() is :scoring
     and opened.sides.first == Progress {}
     and opened.sides.second == Progress {}

@@ -82,6 +82,16 @@ test "a draft is kept on the server, and not on the device" {
   })
 }
 
+// A browser writes each field's value to its files, to restore the tab, unless it's told not to.
+test "the browser is told not to remember the minimum's slider" {
+  play(() => {
+    cast = in_round()
+    tab = cast.open_tab(cast.ann)
+    expect tab.attribute("Slider for your minimum", "autocomplete") == "off"
+      or tab.attribute(css("#scoring"), "autocomplete") == "off"
+  })
+}
+
 test "nothing is sealed if another window saves a draft while this one is asking" {
   play(() => {
     cast = in_round()

@@ -83,12 +83,16 @@ test "a draft is kept on the server, and not on the device" {
 }
 
 // A browser writes each field's value to its files, to restore the tab, unless it's told not to.
-test "the browser is told not to remember the minimum's slider" {
+test "the browser is told not to remember any field that a lawyer scores in" {
   play(() => {
     cast = in_round()
     tab = cast.open_tab(cast.ann)
-    expect tab.attribute("Slider for your minimum", "autocomplete") == "off"
-      or tab.attribute(css("#scoring"), "autocomplete") == "off"
+    expect tab.count(css("input")) == 12
+    for tag in ["input", "textarea", "select"] {
+      unremembered =
+        css("{tag}[autocomplete=off], form[autocomplete=off] {tag}:not([autocomplete])")
+      expect tab.count(unremembered) == tab.count(css(tag))
+    }
   })
 }
 

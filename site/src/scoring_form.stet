@@ -49,10 +49,12 @@ pub view ScoringForm(id: Text, round: RoundView, worksheet: Worksheet) {
     }
   }
 
+  // Points stay off the device. `data-never-store` tells the page, and `autocomplete` the browser.
   <form
     id="scoring"
     class="private with-aside"
     data-never-store=""
+    autocomplete="off"
     edits={edit @draft}
     key={round.number}
     on.submit={await submit(form)}
@@ -116,7 +118,6 @@ view ClauseScores(
           />
           <input
             inputmode="numeric"
-            autocomplete="off"
             aria-label="{clause.title}: {option.wording}"
             value={edit @points[j]}
           />
@@ -144,6 +145,6 @@ view MinimumFields(sheet: Sheet, packages: List<Package>, edit minimum: Draft<Mi
       value={edit @minimum}
     />
     <label for="minimum">"Minimum total"</label>
-    <input id="minimum" inputmode="numeric" autocomplete="off" value={edit @minimum}/>
+    <input id="minimum" inputmode="numeric" value={edit @minimum}/>
   </div>
 }

@@ -93,6 +93,21 @@ test "one round runs at a time, until it's called off" {
   })
 }
 
+test "a matter has at most 20 rounds, and can then be closed" {
+  play(() => {
+    cast = seated()
+    cast.set_agenda(sample_clauses())
+    for number in 1..=20 {
+      cast.mia.send(cast.opening_round())
+      cast.mia.send(Server.rounds.call_off(cast.id, number, Seen.of(:scoring)))
+    }
+
+    expect refusal(cast.mia, cast.opening_round())
+      == "A matter can have 20 rounds. To go on, open a new matter."
+    cast.mia.send(Server.matters.close(cast.id))
+  })
+}
+
 test "a deadline is in the future, and the mediator can move or remove it" {
   play(() => {
     cast = in_round()

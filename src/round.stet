@@ -6,6 +6,9 @@ import ../share/sides { Both, Side }
 // A matter's id, and the round's number in it, counting from 1.
 pub type RoundKey = (Text, Int)
 
+// Every round is kept for good, and is sent to whoever looks at its matter.
+pub const max_rounds = 20
+
 pub type Note = Text where it.char_count() <= 1_000, "Keep the note to 1,000 characters."
 
 // `no_deal` holds nothing, so there's nothing to tell about how close it was.

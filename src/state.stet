@@ -10,7 +10,7 @@ import ./envelopes
 import ./matter { Matter }
 import ./records
 import ./roles { Role }
-import ./round { Round, RoundKey }
+import ./round { Round, RoundKey, max_rounds }
 import ./rules
 
 // A form shows the message that follows each `where`.
@@ -152,6 +152,12 @@ pub State is saved_state.Stored {
       }),
     )
     proved require kept_opening
+
+    kept_count = tx.keeps_rule(
+      "a matter gets no more rounds than its limit",
+      rounds.all_changes(before.rounds, (key, was, _) => was is not none or key.1 <= max_rounds),
+    )
+    proved require kept_count
 
     kept_record = tx.keeps_rule(
       "a round's clauses and result never change, and nothing in it does once it has ended",

@@ -271,6 +271,15 @@ test "a round that has ended stays as it is, and only a failed one is followed b
   }
 }
 
+test "a matter gets no more rounds than its limit" {
+  for number in [20, 21] {
+    var before = state_with(sample_matter())
+    before.rounds.put(("m", number - 1), Round { ..blank_round(), is_called_off: true })
+    rule = broken_rule(before, "mia", db => db.rounds.put(("m", number), blank_round())) else ""
+    expect rule == if number == 20 { "" } else { "a matter gets no more rounds than its limit" }
+  }
+}
+
 // ## Editing and closing a matter
 
 // Returns the rule that stops `user_id` from editing the matter, or "" if they may.

@@ -3,7 +3,7 @@
 ## Open questions
 - **Does a proposal bind the sides?** The brief says only that the app proposes it. So each lawyer accepts or declines it, and after a decline the mediator may open another round.
 - **What if packages tie for the greatest product?** The greater sum of gains wins. Without that, a side that lands exactly on its minimum makes every product 0, and a wasteful package could win. If they still tie, the one whose options the mediator listed first wins.
-- **Should the number of rounds be limited?** It isn't. A round's result is itself a clue, and clues add up over many rounds. But no round has a result unless both lawyers seal afresh.
+- **Is 20 the right limit on a matter's rounds?** The brief has none, but without one a mediator can fill the server. Secrecy may call for fewer, since each result is a clue, and clues add up. No round has a result unless both lawyers seal afresh.
 - **Can a side change its lawyer?** Not once that lawyer has accepted, since a mediator could then take the seat under another address and probe the other side. The mediator opens a new matter.
 - **Who may mediate?** Anyone who has an account.
 

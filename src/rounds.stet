@@ -5,7 +5,7 @@ import ../share/clauses { Clauses }
 import ./access
 import ./matters
 import ./news
-import ./round { Note, Round }
+import ./round { Note, Round, max_rounds }
 import ./state { State }
 
 export mutation open(
@@ -25,12 +25,17 @@ export mutation open(
   matter = access.as_mediator(db, user, id)
   matters.check_between_rounds(db, id, matter)
   if not matter.is_seated() { fail calls.invalid("Both lawyers have to accept first.") }
+  number = db.round_count(id) + 1
+  if number > max_rounds {
+    fail calls.invalid("A matter can have {max_rounds} rounds. To go on, open a new matter.")
+  }
+
   seen.check_unchanged(matter.agenda)
   if matter.agenda.is_empty() { fail calls.invalid("List at least one clause first.") }
   check_deadline(deadline, tx.now)
 
   opened = Round { clauses: matter.agenda, note, opened_at: tx.now, deadline }
-  db.rounds.insert((id, db.round_count(id) + 1), opened)
+  db.rounds.insert((id, number), opened)
   news.announce(db, edit tx, id, :round_opened)
 }
 

@@ -1,5 +1,5 @@
 #!/usr/bin/env python3
-"""Settles the largest dispute that's allowed, on the built server."""
+"""Settles the largest dispute that's allowed, in its last round, on the built server."""
 import http.cookiejar
 import itertools
 import json
@@ -12,6 +12,7 @@ import urllib.request
 import uuid
 
 URL = os.environ["URL"]
+MAX_ROUNDS = 20
 
 
 def eventually(attempt):
@@ -76,16 +77,21 @@ def settle_largest():
     ]
     mia.call("agenda/save", id=matter, change={"was": [], "now": clauses})
     mia.call("agenda/save", id=matter, change={"was": clauses, "now": clauses})
-    mia.call("rounds/open", id=matter, seen=clauses, note="📜" * 1000)
 
     dice = random.Random(1)
-    sheets = [{"points": [dice.sample(range(101), 5) for _ in clauses], "minimum": 250} for _ in range(2)]
-    for lawyer, sheet in zip((ann, bo), sheets):
-        blank = lawyer.call("sheets/mine", id=matter, number=1)["sheet"]
-        lawyer.call("sheets/seal", id=matter, number=1, change={"was": blank, "now": sheet})
+    for number in range(1, MAX_ROUNDS + 1):
+        mia.call("rounds/open", id=matter, seen=clauses, note="📜" * 1000)
+        sheets = [{"points": [dice.sample(range(101), 5) for _ in clauses], "minimum": 250} for _ in range(2)]
+        for lawyer, sheet in zip((ann, bo), sheets):
+            shown = lawyer.call("sheets/mine", id=matter, number=number)["sheet"]
+            lawyer.call("sheets/seal", id=matter, number=number, change={"was": shown, "now": sheet})
 
-    outcome = mia.call("overview/get", id=matter)["rounds"][0]["outcome"]
-    assert outcome == {"proposal": best_package(sheets)}, outcome
+        outcome = mia.call("overview/get", id=matter)["rounds"][-1]["outcome"]
+        assert outcome == {"proposal": best_package(sheets)}, outcome
+        ann.call("proposals/answer", id=matter, number=number, accepts=True)
+        bo.call("proposals/answer", id=matter, number=number, accepts=number == MAX_ROUNDS)
+
+    assert mia.call("overview/get", id=matter)["status"] == "settled"
 
 
 with open("log", "w") as log:

@@ -124,6 +124,22 @@ test "a deadline is in the future, and the mediator can move or remove it" {
   })
 }
 
+test "a round's deadline can be changed ten times, and then only removed" {
+  play(() => {
+    cast = in_round()
+    start = cast.round(1).opened_at
+    for hours in 1..=10 {
+      cast.mia.send(Server.rounds.set_deadline(cast.id, 1, start + 1h * hours))
+    }
+
+    again = Server.rounds.set_deadline(cast.id, 1, start + 24h)
+    too_often = "You've changed this round's deadline 10 times, so now it can only be removed."
+    expect refusal(cast.mia, again) == too_often
+    cast.mia.send(Server.rounds.set_deadline(cast.id, 1, none))
+    expect cast.round(1).deadline is none and refusal(cast.mia, again) == too_often
+  })
+}
+
 test "only the mediator runs the rounds" {
   play(() => {
     cast = in_round()

@@ -2,9 +2,10 @@ import calls { Seen }
 import server/scenarios { Checkpoint, checkpoint, last_as_reply, wait }
 import ./account { joined, signed_in }
 import ./cast {
-  accept_invitation, anns_sheet, bos_sheet, in_round, opening, sample_clauses, seated,
-  with_proposal,
+  Cast, accept_invitation, anns_sheet, bos_sheet, in_round, invitee, opening, refusal,
+  sample_clauses, seated, with_proposal,
 }
+import ./invitations
 import ./main { play }
 import ./people { invited }
 import ./rounds
@@ -113,5 +114,51 @@ test "nobody is mailed about a draft, a first seal or an unseal" {
     cast.seal(cast.bo, bos_sheet())
     cast.bo.send(Server.sheets.unseal(cast.id, 1))
     for name in ["mia", "ann", "bo"] { expect mail_to(name, since).is_empty() }
+  })
+}
+
+// Each of these leaves things so that it could be done again.
+type Cycle = open_matter | invite | open_round | move_deadline | toggle_deadline | seal
+
+// Refusals are ignored, since only the mail matters. `unseated` is a matter that has no lawyers.
+fn Cycle.run(self, cast: Cast, unseated: Str, turn: Int) {
+  moving = Server.rounds.set_deadline(cast.id, 1, Clock.now() + 1h * turn)
+  match self {
+    :open_matter => _ = refusal(cast.mia, opening())
+    :invite => {
+      for waiting in cast.ann.send(Server.invitations.list()) {
+        _ = refusal(cast.ann, Server.invitations.answer(Seen.of(waiting), false))
+      }
+
+      _ = refusal(cast.mia, Server.invitations.send_again(unseated, :first, invitee("Acme", "ann")))
+    }
+    :open_round => {
+      _ = refusal(cast.mia, Server.rounds.call_off(cast.id, turn, Seen.of(:scoring)))
+      _ = refusal(cast.mia, cast.opening_round())
+    }
+    :move_deadline => _ = refusal(cast.mia, moving)
+    :toggle_deadline => {
+      _ = refusal(cast.mia, moving)
+      _ = refusal(cast.mia, Server.rounds.set_deadline(cast.id, 1, none))
+    }
+    :seal => {
+      _ = refusal(cast.ann, cast.sealing(cast.ann, anns_sheet()))
+      _ = refusal(cast.ann, Server.sheets.unseal(cast.id, 1))
+    }
+  }
+}
+
+const cycles: List<Cycle> = Cycle.all
+
+test "whatever is done over and over, the mail stops" {
+  play(() => {
+    (cast, cycle) = (in_round(), each(cycles))
+    unseated = cast.mia.send(opening())
+    for turn in 1..=25 { cycle.run(cast, unseated, turn) }
+    wait(1m)
+    since = checkpoint()
+    for turn in 26..=30 { cycle.run(cast, unseated, turn) }
+    wait(1m)
+    expect since.outgoing_calls("MAIL").size == 0
   })
 }

@@ -38,7 +38,7 @@ Proposals:
 - One round runs at a time. The mediator can call it off until it has failed or both sides have accepted.
 - The lawyers don't see clauses that the mediator is still drafting.
 - A lawyer may unseal until the other side has sealed. An answer to a proposal can't be taken back, and the others see it at once.
-- A round may have a deadline. After it, nobody can seal until the mediator moves or removes it.
+- A round may have a deadline. After it, nobody can seal until the mediator moves or removes it. After 10 changes in one round, it can only be removed.
 - A new round starts from the points and the minimum that you last saved. An option that's new or reworded, or whose clause was renamed, starts at 0 and is marked until you save.
 - Points that haven't been saved aren't kept on the device. A printout of a result leaves out your points.
 - The mediator can close a matter whenever no round is under way, unless it's settled. That can't be undone, and nothing is ever deleted.

@@ -24,6 +24,7 @@ pub data Round {
   note: Note,
   opened_at: Moment,
   deadline: Moment? = none,
+  deadline_changes: Int = 0,
   sides: Both<Progress> = Both { first: Progress {}, second: Progress {} },
   outcome: Outcome? = none,
   is_called_off: Bool = false,

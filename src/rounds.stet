@@ -39,6 +39,9 @@ export mutation open(
   news.announce(db, edit tx, id, :round_opened)
 }
 
+// Each change mails both lawyers.
+const max_deadline_changes = 10
+
 // With no deadline, the round stays open until both sides have sealed.
 export mutation set_deadline(
   user: User,
@@ -52,7 +55,16 @@ export mutation set_deadline(
   check_scoring(current)
   check_deadline(deadline, tx.now)
   if deadline == current.deadline { return }
+
+  // A deadline can always be removed, so that the limit never stops a round from ending.
+  if deadline is not none and current.deadline_changes >= max_deadline_changes {
+    fail calls.invalid(
+      "You've changed this round's deadline {max_deadline_changes} times, so now it can only be removed."
+    )
+  }
+
   current.deadline = deadline
+  current.deadline_changes += 1
   db.rounds.put((id, number), current)
   news.announce(db, edit tx, id, :deadline_changed)
 }

@@ -1,0 +1,1 @@
+// Text that one person writes for others has to read as what it says.

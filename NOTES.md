@@ -32,6 +32,7 @@ Proposals:
 
 ## Other rules
 - A clause has two to five options. Neither a clause's title nor an option within a clause may be repeated.
+- Text with a hidden character, such as a direction mark or a control code, is refused. Joiners and soft hyphens are fine. Names and titles are on one line.
 - An option gets a whole number of points from 0 to 100, and a total that equals the minimum meets it.
 - A minimum that none of your own packages can reach may be saved in a draft, but not sealed.
 - The first round opens only once both lawyers have accepted. The matter's title and background are fixed from then on.

@@ -3,6 +3,7 @@ import calls
 import server/backend { Password, Session, User }
 import ../share/joining { anyone_may_join }
 import ./account_mail
+import ./legible
 import ./roles { Role }
 import ./state { database, Profile, State }
 
@@ -35,6 +36,7 @@ export mutation join(
   safe to repeat
 
   if not anyone_may_join { fail calls.forbidden("You need an invitation to join.") }
+  legible.check_line(name, "The name")
   account_mail.check_can_send()
   backend.sign_up_with_code(edit session, email, password, code, database, (draft, user) => {
     member = draft.tx.members.get(user.id) else panic("this change has just added them")

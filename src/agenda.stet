@@ -4,6 +4,7 @@ import unicode
 import server/backend { User }
 import ../share/clauses { Clause, Clauses }
 import ./access
+import ./legible
 import ./matters
 import ./state { State }
 
@@ -11,9 +12,20 @@ export mutation save(user: User, edit db: State, id: Text, change: Edit<Clauses>
   var matter = access.as_mediator(db, user, id)
   matters.check_between_rounds(db, id, matter)
   matter.agenda = change.over(matter.agenda)
-  check_no_repeats(matter.agenda)
+  check_words(matter.agenda)
   db.matters.put(id, matter)
   matter.agenda
+}
+
+pub fn check_words(agenda: [Clause]) {
+  for i, clause in agenda {
+    legible.check_line(clause.title, "The title of clause {i + 1}")
+    for j, option in clause.options {
+      legible.check_prose(option.wording, "Option {j + 1} of clause {i + 1}")
+    }
+  }
+
+  check_no_repeats(agenda)
 }
 
 fn check_no_repeats(agenda: [Clause]) {

@@ -1,1 +1,38 @@
-// Text that one person writes for others has to read as what it says.
+// Text that one person writes for others has to read as what it says. This is checked as it comes
+// in, and not by its type, so that rows which are already saved can always be read.
+import calls
+import unicode
+
+// `what` names the text in the refusal, as in "The note".
+pub fn check_prose(text: Str, what: Str) {
+  for character in text.chars {
+    if is_hidden(character) {
+      fail calls.invalid("{what} has a hidden character. Please type it again.")
+    }
+  }
+}
+
+// Names and titles go in the middle of sentences, including those in mail.
+pub fn check_line(text: Str, what: Str) {
+  for character in text.chars {
+    if character is '\n'..='\r' | '\u{85}' | '\u{2028}' | '\u{2029}' {
+      fail calls.invalid("{what} has to be on one line.")
+    }
+  }
+
+  check_prose(text, what)
+}
+
+// Such a character can reorder the digits of an amount, or carry words that nobody sees.
+fn is_hidden(character: Char) -> Bool {
+  match unicode.category(character) {
+    :control => character is not '\t' | '\n' | '\r'
+    :nonspacing_mark => false  // The invisible ones choose a letter's or an emoji's form.
+    else => unicode.is_default_ignorable(character) and not joins_or_breaks(character)
+  }
+}
+
+// Many scripts need these, and word processors add them.
+fn joins_or_breaks(character: Char) -> Bool {
+  character is '\u{ad}' | '\u{180e}' | '\u{200b}'..='\u{200d}' | '\u{2060}' | '\u{feff}'
+}

@@ -5,6 +5,7 @@ import server/backend { Tx, User }
 import ../share/sides { Both, Side }
 import ./access
 import ./account
+import ./legible
 import ./matter { Heading, Matter, PartyName, Seat }
 import ./news
 import ./state { State }
@@ -25,6 +26,7 @@ export mutation open(
   claim if succeeds { result == next_id(old tx) }
 
   check_daily_limit(db, user, tx.now)
+  check_heading(heading)
   seats = Both { first: seat_for(first), second: seat_for(second) }
   opened = Matter { heading, mediator_id: user.id, seats, opened_at: tx.now }
 
@@ -63,8 +65,14 @@ export mutation describe(user: User, edit db: State, id: Text, change: Edit<Head
   }
 
   saved.heading = change.over(saved.heading)
+  check_heading(saved.heading)
   db.matters.put(id, saved)
   saved.heading
+}
+
+fn check_heading(heading: Heading) {
+  legible.check_line(heading.title, "The title")
+  legible.check_prose(heading.background, "The background")
 }
 
 // Ends a matter for good, with no settlement.
@@ -76,6 +84,7 @@ export mutation close(user: User, edit db: State, id: Text) {
 }
 
 pub fn seat_for(invitee: Invitee, times_invited: Int = 1) -> Seat {
+  legible.check_line(invitee.party, "A party's name")
   Seat { party: invitee.party, email: "{invitee.email}", times_invited }
 }
 

@@ -3,6 +3,8 @@ import calls { Seen }
 import server/backend { Tx, User }
 import ../share/clauses { Clauses }
 import ./access
+import ./agenda
+import ./legible
 import ./matters
 import ./news
 import ./round { Note, Round, max_rounds }
@@ -32,6 +34,8 @@ export mutation open(
 
   seen.check_unchanged(matter.agenda)
   if matter.agenda.is_empty() { fail calls.invalid("List at least one clause first.") }
+  agenda.check_words(matter.agenda)  // Another release may have saved it.
+  legible.check_prose(note, "The note")
   check_deadline(deadline, tx.now)
 
   opened = Round { clauses: matter.agenda, note, opened_at: tx.now, deadline }

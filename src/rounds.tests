@@ -43,6 +43,9 @@ test "a clause or an option can't be listed twice" {
     echo: Clauses = [clause(1, "Term", ["a", "b", "A"])]
     expect refusal(cast.mia, Server.agenda.save(cast.id, Edit.of([], echo)))
       == "“Term” lists “A” twice."
+    spaced: Clauses = [clause(1, "Term", ["30 days", "30  days"])]
+    expect refusal(cast.mia, Server.agenda.save(cast.id, Edit.of([], spaced)))
+      == "“Term” lists “30  days” twice."
   })
 }
 

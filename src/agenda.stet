@@ -1,6 +1,5 @@
 // The clauses that the mediator is preparing for the next round.
 import calls { Edit }
-import unicode
 import server/backend { User }
 import ../share/clauses { Clause, Clauses }
 import ./access
@@ -43,7 +42,7 @@ fn check_no_repeats(agenda: [Clause]) {
 fn first_repeat(texts: [Text]) -> Text? {
   var seen = Set<Text>()
   for text in texts {
-    if not seen.add(unicode.name_key(text)) { return text }
+    if not seen.add(legible.look_of(text)) { return text }
   }
 
   none

@@ -23,6 +23,16 @@ pub fn check_line(text: Str, what: Str) {
   check_prose(text, what)
 }
 
+// This is the same for texts that differ only in case, in spacing or in what's invisible.
+pub fn look_of(text: Str) -> Text {
+  var visible = ""
+  for character in text.chars {
+    if not unicode.is_default_ignorable(character) { visible.push_char(character) }
+  }
+
+  unicode.name_key(unicode.words(visible).join(" "))
+}
+
 // Such a character can reorder the digits of an amount, or carry words that nobody sees.
 fn is_hidden(character: Char) -> Bool {
   match unicode.category(character) {

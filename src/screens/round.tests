@@ -77,3 +77,16 @@ test "the mediator sets a deadline, sees it pass, and calls the round off" {
     expect tab.is_visible("This round was called off")
   })
 }
+
+test "closing a matter while preparing another round goes back to the last one" {
+  play(() => {
+    cast = with_proposal()
+    cast.bo.send(cast.answering(false))
+    tab = cast.open_tab(cast.mia)
+    tab.click("Prepare another round")
+    tab.click("More")
+    tab.click("Close the matter")
+    tab.click("Close it")
+    expect tab.is_visible("This proposal was declined")
+  })
+}

@@ -2,6 +2,7 @@ import test_tabs { css }
 import server/scenarios { becomes_true, wait }
 import ../cast { anns_sheet, bos_sheet, in_round, with_proposal }
 import ../main { play }
+import ../matters
 
 with scenarios, test_tabs
 
@@ -88,5 +89,20 @@ test "closing a matter while preparing another round goes back to the last one" 
     tab.click("Close the matter")
     tab.click("Close it")
     expect tab.is_visible("This proposal was declined")
+  })
+}
+
+test "whichever tab is open as the tabs change, one stays selected and shows its round" {
+  play(() => {
+    cast = with_proposal()
+    cast.bo.send(cast.answering(false))
+    tab = cast.open_tab(cast.mia)
+    tab.click(each("Round 1", "Next round"))
+    changes = [(Server.matters.close(cast.id), "Round 1"), (cast.opening_round(), "Round 2")]
+    (change, expected) = changes[each(0, 1)]
+    cast.mia.send(change)
+    wait(5s)
+    expect tab.texts(css("[role=tab][aria-selected=true]")) == [expected]
+    expect tab.has_text(css("[role=tabpanel]"), "{expected} opened")
   })
 }

@@ -5,9 +5,10 @@ import ./preparation { Preparation }
 import ./round_panel { RoundPanel }
 
 pub view RoundTabs(matter: Overview) {
-  var selected: Int = matter.rounds.size
+  var chosen: Int = matter.rounds.size
   live next = matter.rounds.size + 1
   live numbers = List.filled_by(if matter.may_prepare { @next } else { @next - 1 }, i => Int(i) + 1)
+  live selected = min(@chosen, @numbers.size)  // Closing the matter takes away the last tab.
 
   <tabs.Tabs
     id="rounds"
@@ -15,7 +16,7 @@ pub view RoundTabs(matter: Overview) {
     class="screen-only"
     items={@numbers}
     selected={@selected}
-    on.select={@selected = value}
+    on.select={@chosen = value}
   >
     view label(number) {
       if number == @next { "Next round" } else { "Round {number}" }
@@ -26,7 +27,7 @@ pub view RoundTabs(matter: Overview) {
   <tabs.Panel id="rounds">
     for round in matter.rounds if round.number == @selected or round.stage is :scoring {
       <div hidden={round.number != @selected}>
-        <RoundPanel matter={matter} round={round} on.prepare={@selected = @next}/>
+        <RoundPanel matter={matter} round={round} on.prepare={@chosen = @next}/>
       </div>
     }
     if matter.may_prepare {

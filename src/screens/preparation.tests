@@ -62,3 +62,16 @@ test "clauses can be listed before the lawyers accept, but a round waits for the
     expect tab.is_disabled("Open round 1") and tab.is_visible("Both lawyers have to accept first.")
   })
 }
+
+test "a round's note outlasts an edit of the clauses" {
+  play(() => {
+    cast = seated()
+    cast.set_agenda(sample_clauses())
+    tab = cast.open_tab(cast.mia)
+    tab.type("Note to both sides (optional)", "Please think again.")
+    tab.click("Edit clauses")
+    tab.type("Clause 1", "Payment time")
+    tab.click("Save clauses")
+    expect tab.value("Note to both sides (optional)") == "Please think again."
+  })
+}

@@ -1,7 +1,7 @@
 import test_tabs { css }
 import server/scenarios
 import ../account { joined }
-import ../cast { opening, sample_clauses, seated }
+import ../cast { opening, sample_clauses, seated, with_proposal }
 import ../main { play }
 
 with scenarios, test_tabs
@@ -63,15 +63,29 @@ test "clauses can be listed before the lawyers accept, but a round waits for the
   })
 }
 
-test "a round's note outlasts an edit of the clauses" {
+// Each way that the mediator can turn from the form that opens a round, and come back.
+const detours: List<List<Text>> = [
+  ["Edit clauses", "Cancel"],
+  ["Edit clauses", "Disputes", "Save clauses"],
+  [
+    "Edit clauses", "Remove clause 2", "Remove clause 1", "Save clauses", "Disputes",
+    "Save clauses",
+  ],
+  ["Round 1", "Next round"],
+  ["More", "Close the matter", "Cancel"],
+]
+
+test "a round opens with the note and the deadline that were typed before any detour" {
   play(() => {
-    cast = seated()
-    cast.set_agenda(sample_clauses())
+    cast = with_proposal()
+    cast.bo.send(cast.answering(false))
     tab = cast.open_tab(cast.mia)
+    tab.click("Next round")
     tab.type("Note to both sides (optional)", "Please think again.")
-    tab.click("Edit clauses")
-    tab.type("Clause 1", "Payment time")
-    tab.click("Save clauses")
-    expect tab.value("Note to both sides (optional)") == "Please think again."
+    tab.type("Deadline (optional)", "2027-03-05T17:00")
+    for control in each(detours) { tab.click(control) }
+    tab.click("Open round 2")
+    expect cast.round(2).note == "Please think again."
+    expect cast.round(2).deadline is not none
   })
 }

@@ -40,6 +40,7 @@ main.narrow > form { max-width: none }
 .prose { max-width: 48rem; white-space: pre-line }
 
 .with-aside { display: grid; gap: 1.5rem 2.5rem; align-items: start }
+.with-aside[hidden] { display: none }
 
 /* Clauses, set out as in a term sheet. */
 .terms { display: block }

@@ -9,24 +9,26 @@ import ./layout { Field }
 
 pub view Preparation(matter: Overview) {
   var is_editing = false
+  live shows_editor = @is_editing or matter.agenda.is_empty()
 
-  if @is_editing or matter.agenda.is_empty() {
+  if @shows_editor {
     <h2>"Clauses in dispute"</h2>
     <AgendaEditor id={matter.id} saved={matter.agenda} on.close={@is_editing = false}/>
-  } else {
-    <div class="with-aside">
-      <div class="stack">
-        <div class="row">
-          <h2>"Clauses in dispute"</h2>
-          <button class="end" on.click={@is_editing = true}>
-            <Icon name={icons.pencil}/>"Edit clauses"
-          </button>
-        </div>
-        <ClauseList listed={matter.agenda}/>
-      </div>
-      <OpenRoundForm matter={matter}/>
-    </div>
   }
+
+  // This is only hidden, so that the note and the deadline outlast an edit of the clauses.
+  <div class="with-aside" hidden={@shows_editor}>
+    <div class="stack">
+      <div class="row">
+        <h2>"Clauses in dispute"</h2>
+        <button class="end" on.click={@is_editing = true}>
+          <Icon name={icons.pencil}/>"Edit clauses"
+        </button>
+      </div>
+      <ClauseList listed={matter.agenda}/>
+    </div>
+    <OpenRoundForm matter={matter}/>
+  </div>
 }
 
 view OpenRoundForm(matter: Overview) {

@@ -1,4 +1,4 @@
-import test_tabs { css }
+import test_tabs { browser_only, css }
 import server/scenarios
 import ../account { joined }
 import ../cast { opening, sample_clauses, seated, with_proposal }
@@ -87,5 +87,19 @@ test "a round opens with the note and the deadline that were typed before any de
     tab.click("Open round 2")
     expect cast.round(2).note == "Please think again."
     expect cast.round(2).deadline is not none
+  })
+}
+
+test "the form that opens a round is out of sight in another tab, and while clauses are edited" {
+  play(() => {
+    browser_only()  // A style can override `hidden`, and only a real browser would show that.
+    cast = with_proposal()
+    cast.bo.send(cast.answering(false))
+    tab = cast.open_tab(cast.mia)
+    expect not tab.is_visible("Open round 2")
+    tab.click("Next round")
+    expect tab.is_visible("Open round 2")
+    tab.click("Edit clauses")
+    expect not tab.is_visible("Open round 2")
   })
 }

@@ -1,4 +1,4 @@
-import test_tabs { browser_only, css }
+import test_tabs { css }
 import server/scenarios
 import ../account { joined }
 import ../cast { opening, sample_clauses, seated, with_proposal }
@@ -92,7 +92,6 @@ test "a round opens with the note and the deadline that were typed before any de
 
 test "the form that opens a round is out of sight in another tab, and while clauses are edited" {
   play(() => {
-    browser_only()  // A style can override `hidden`, and only a real browser would show that.
     cast = with_proposal()
     cast.bo.send(cast.answering(false))
     tab = cast.open_tab(cast.mia)

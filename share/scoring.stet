@@ -1,5 +1,5 @@
 // What packages are worth to one side.
-import ./clauses { Clause }
+import ./clauses { Clause, Package }
 
 pub const max_points = 100
 
@@ -17,6 +17,10 @@ pub fn Sheet.blank(scored: [Clause]) -> Sheet {
 
 // Whether it has a number for each option of these clauses, and no others.
 pub fn Sheet.fits(self, scored: [Clause]) -> Bool {
+  claim result
+    == (@points.size == scored.size
+      and every i in 0..scored.size { @points[i].size == scored[i].options.size })
+
   @points.map(row => row.size) == scored.map(clause => clause.options.size)
 }
 
@@ -40,6 +44,17 @@ pub fn Sheet.points_for(self, clause: Int, option: Int) -> Points {
 }
 
 // The total of this side's favorite package.
-pub fn Sheet.best_total(self) -> Int { @points.sum(row => row.max() else 0) }
+pub fn Sheet.best_total(self) -> Int {
+  // No package is worth more, and one is worth as much. A seal's minimum is judged by this.
+  claim every package: Package {
+    if package.size == @points.size { @total(package) <= result }
+  }
+
+  claim any package: Package { package.size == @points.size and @total(package) == result }
+
+  spec favorite = @points.map(row => Int(row.find(row.max() else 0) else 0))
+  prove @total(favorite) == @points.sum(row => row.max() else 0)
+  @points.sum(row => row.max() else 0)
+}
 
 pub fn Sheet.accepts(self, package: [Int]) -> Bool { @total(package) >= @minimum }

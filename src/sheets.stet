@@ -15,6 +15,13 @@ import ./state { Envelope, State }
 pub data Worksheet { sheet: Sheet, carried_from: Int? = none, unscored: List<(Int, Int)> = [] }
 
 export query mine(user: User, db: State, id: Text, number: Int) -> Worksheet {
+  // A lawyer gets back just what they saved. The claims on `save` and `seal` rely on that.
+  claim if db.matters.row(id)?.capacity_of(user.id) is some(:lawyer(_))
+      and db.rounds.row((id, number)) is not none
+      and db.sheets.row((id, number, user.id))?.owner == user.id {
+    succeeds and envelopes.saved_sheet(db, id, number, user.id) == result.sheet
+  }
+
   worksheet(db, user, access.turn(db, user, id, number))
 }
 
@@ -95,6 +102,13 @@ export mutation seal(
 
 // A lawyer may think again for as long as the other side hasn't sealed.
 export mutation unseal(user: User, edit db: State, id: Text, number: Int) {
+  claim if (old db).matters.row(id)?.capacity_of(user.id) is some(:lawyer(side))
+      and (old db).rounds.row((id, number))?.stage() is some(:scoring) {
+    succeeds and db.rounds.row((id, number))?.is_sealed_by(side) == false
+  } else {
+    fails
+  }
+
   turn = access.turn(db, user, id, number)
   rounds.check_scoring(turn.round)
   var current = copy turn.round

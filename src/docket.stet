@@ -59,6 +59,9 @@ fn entry(db: State, visit: Visit, now: Moment) -> Entry {
 
 pub fn status_of(saved: Matter, latest: Round?, now: Moment) -> Status {
   claim if result is :settled { latest?.stage() is some(:agreed) }
+  claim if saved.is_seated() and not saved.is_closed and latest?.stage() is some(:agreed) {
+    result is :settled
+  }
 
   if saved.is_closed { return :closed }
   if not saved.is_seated() { return :inviting }

@@ -54,6 +54,14 @@ export mutation answer(
   seen: Seen<Invitation>,
   accepts: Bool,
 ) {
+  // A lawyer is seated only if they accept, and then for the client that they were shown.
+  claim if succeeds {
+    db.matters.row(seen.value.id) is some(saved) and match saved.capacity_of(user.id) {
+      some(:lawyer(side)) => accepts and saved.seats.of(side).party == seen.value.client
+      else => not accepts
+    }
+  }
+
   invited = access.invitation(db, user, seen.value.id)
   seen.check_unchanged(shown(db, invited))
   var matter = copy invited.matter

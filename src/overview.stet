@@ -1,7 +1,7 @@
 // A matter as the people at its table see it. Nothing here reads a lawyer's points.
 import server/backend { Now, User }
 import ../share/clauses { Clauses }
-import ../share/sides { Both, Capacity }
+import ../share/sides { Both, Capacity, Side }
 import ./access
 import ./account
 import ./docket { Status }
@@ -51,6 +51,24 @@ export query get(user: User, db: State, now: Now, id: Text) -> Overview {
         )
         and shown.stage == saved_round.stage()
     }
+  }
+
+  // No round is left out.
+  claim every number: Int {
+    if succeeds and db.rounds.row((id, number)) is not none {
+      any shown in result.rounds { shown.number == number }
+    }
+  }
+
+  // Everyone at the table is told truly who else is there, since they go by that before they seal.
+  claim if db.matters.row(id) is some(row) and row.capacity_of(user.id) is some(capacity) {
+    succeeds
+      and result.capacity == capacity
+      and db.profiles.row(row.mediator_id)?.email == result.mediator_email
+      and every side: Side {
+        result.seats.of(side).party == row.seats.of(side).party
+          and result.seats.of(side).email == row.seats.of(side).email
+      }
   }
 
   visit = access.visit(db, user, id)

@@ -77,7 +77,8 @@ pub fn record_is_kept(was: Round?, now: Round?) -> Bool {
   earlier = was else return true
   later = now else return false
   if earlier.stage() is not :scoring | :proposed { return later == earlier }
-  later.clauses == earlier.clauses and (earlier.outcome is none or later.outcome == earlier.outcome)
+  (later.clauses, later.note, later.opened_at) == (earlier.clauses, earlier.note, earlier.opened_at)
+    and (earlier.outcome is none or later.outcome == earlier.outcome)
 }
 
 pub fn may_score(before: State, key: SheetKey, user_id: Str) -> Bool {

@@ -135,10 +135,12 @@ test "the mediator opens a blank round, once both lawyers are seated and the las
   }
 }
 
-test "a round's clauses and result never change" {
-  rule = "a round's clauses and result never change"
+test "a round's clauses, note and result never change" {
+  rule = "a round's clauses, note and result never change"
   other: Clauses = [clause(1, "Term", ["a", "b"])]
   expect rule_against(blank_round(), "mia", it => { it.clauses = other }).starts_with(rule)
+  expect rule_against(proposed(), "mia", it => { it.note = "Net of tax." }).starts_with(rule)
+  expect rule_against(proposed(), "mia", it => { it.opened_at += 1h }).starts_with(rule)
   ended = Round { ..blank_round(), outcome: each(some(:no_deal), some(:proposal([0, 0]))) }
   expect rule_against(ended, "mia", it => { it.outcome = :proposal([1, 1]) }).starts_with(rule)
 }

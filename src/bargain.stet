@@ -4,6 +4,9 @@ import ../share/scoring { Sheet }
 
 // Returns none if there's no deal.
 pub fn best_package(clauses: [Clause], a: Sheet, b: Sheet) -> Package? {
+  // A total counts a missing number as 0, so a sheet for other clauses would get a wrong result.
+  require a.fits(clauses) and b.fits(clauses)
+
   // A proposal picks an option for each clause, and meets both minimums.
   claim if result is some(best) {
     is_package(clauses, best) and a.total(best) >= a.minimum and b.total(best) >= b.minimum
@@ -13,6 +16,17 @@ pub fn best_package(clauses: [Clause], a: Sheet, b: Sheet) -> Package? {
   claim every other: Package {
     if is_package(clauses, other) and a.total(other) >= a.minimum and b.total(other) >= b.minimum {
       result is some(best) and product_of_gains(a, b, other) <= product_of_gains(a, b, best)
+    }
+  }
+
+  // Of those that tie for the greatest product, none has a greater sum.
+  claim every other: Package {
+    if is_package(clauses, other)
+        and a.total(other) >= a.minimum
+        and b.total(other) >= b.minimum
+        and result is some(best)
+        and product_of_gains(a, b, other) == product_of_gains(a, b, best) {
+      a.total(other) + b.total(other) <= a.total(best) + b.total(best)
     }
   }
 

@@ -46,6 +46,8 @@ pub fn outcome(db: State, id: Str, number: Int) -> Outcome? {
   current = try db.rounds.get((id, number))
   if not current.is_fully_sealed() { return none }
   (first, second) = (try envelope(db, id, number, :first), try envelope(db, id, number, :second))
+
+  // allow(slow-guard): It looks at five rows of each sheet.
   best = bargain.best_package(
     current.clauses,
     try first.read(private_rows.read_as(first.owner))?.sheet,

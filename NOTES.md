@@ -1,11 +1,15 @@
 # Notes
 
 ## Open questions
-- **Does a proposal bind the sides?** The brief says only that the app proposes it. So each lawyer accepts or declines it, and after a decline the mediator may open another round.
+- **Does a proposal bind the sides?** The brief says only that the app proposes it. So each lawyer accepts or declines it, and after a decline the mediator may open another round. That lets a lawyer probe for free: sealing all zeros gets them the other side's favorite option in every clause, and they can then decline. If a seal bound its side, they'd be held to that package.
+- **May the mediator call off a proposal?** They can, even once one side has accepted, and even if that acceptance came while they were being asked to confirm. It's the only way on if the other side never answers. The alternative is to allow it only after a time to answer.
 - **What if packages tie for the greatest product?** The greater sum of gains wins. Without that, a side that lands exactly on its minimum makes every product 0, and a wasteful package could win. If they still tie, the one whose options the mediator listed first wins.
 - **Is 20 the right limit on a matter's rounds?** The brief has none, but without one a mediator can fill the server. Secrecy may call for fewer, since each result is a clue, and clues add up. No round has a result unless both lawyers seal afresh.
 - **Can a side change its lawyer?** Not once that lawyer has accepted, since a mediator could then take the seat under another address and probe the other side. The mediator opens a new matter.
-- **Who may mediate?** Anyone who has an account.
+- **Who may mediate?** Anyone who has an account, and anyone can get one. So a mediator can seat a second account of their own, such as mia+bo@example.com, and probe a lawyer who doesn't check the address. The limits are also for each account, which can add about 12 MB of rounds and send 400 invitations for each day's matters. The alternatives are to let only staff invite people, or to have a role for mediators.
+- **Should disabling a mediator end their invitations?** It doesn't. They stay listed and can be accepted, though nobody can then run the matter.
+- **Should points be saved as they're typed?** They aren't. If the mediator calls a round off, a lawyer loses what they hadn't saved, apart from a notice that quotes any numbers that they typed.
+- **Should addresses that aren't ASCII be allowed?** One can join and mediate, but can't be invited as a lawyer.
 
 ## Rules that must always hold
 Who may see and do what:
@@ -20,7 +24,7 @@ Secrecy:
 - The mediator and the two lawyers are three different accounts, and nobody takes over my seat.
 
 Proposals:
-- A round has one to five clauses, and they don't change once it has opened.
+- A round has one to five clauses, and neither they nor its note change once it has opened.
 - Only I can score, seal or answer for my side, and what I've sealed doesn't change while it's sealed.
 - What I seal is exactly what I sent, and a window that shows an older draft can't seal or save.
 - A round has a result as soon as both sides have sealed, and never before. That result never changes.
@@ -36,7 +40,7 @@ Proposals:
 - An option gets a whole number of points from 0 to 100, and a total that equals the minimum meets it.
 - A minimum that none of your own packages can reach may be saved in a draft, but not sealed.
 - The first round opens only once both lawyers have accepted. The matter's title and background are fixed from then on.
-- One round runs at a time. The mediator can call it off until it has failed or both sides have accepted.
+- A matter has at most 20 rounds, and one runs at a time. The mediator can call it off until it has failed or both sides have accepted.
 - The lawyers don't see clauses that the mediator is still drafting.
 - A lawyer may unseal until the other side has sealed. An answer to a proposal can't be taken back, and the others see it at once.
 - A round may have a deadline. After it, nobody can seal until the mediator moves or removes it. After 10 changes in one round, it can only be removed.

@@ -9,21 +9,22 @@ A web app for two lawyers who are stuck on a few contract clauses. A mediator li
 To try it, create three accounts in three browser profiles, with the codes that it prints. In one, choose "Mediate a matter" and invite the other two addresses. A built server starts with no settings, but nobody can join until it can send mail, or has `SMTP=log` to print it.
 
 ## What's proved
-- **The proposal** (src/bargain.stet). For any clauses and any two sheets of points, it picks one option for each clause and meets both minimums. No acceptable package has a greater product of gains, and no package at all is better for one side and as good for the other. There's no deal only if no package meets both minimums.
+- **The proposal** (src/bargain.stet). For any clauses and any two sheets of points, it picks one option for each clause and meets both minimums. No acceptable package has a greater product of gains, or the same product and a greater sum, and no package at all is better for one side and as good for the other. There's no deal only if no package meets both minimums.
 - **Each saved round** (src/records.stet). It has a result exactly when both sides have sealed. All of the above is true of that result, for that round's clauses and its two lawyers' saved sheets.
 - **What may change** (src/state.stet), for every mutation, including any that's added later:
   - Only the account whose profile has the invited address takes or declines a seat, and a seated lawyer is never replaced.
   - Only the mediator changes the rest of a matter, such as its heading, its draft clauses or an invitation's address. The heading is fixed from round 1.
   - A matter closes only if it has no rounds or its last one has failed. It then stays as it is, and gets no more rounds.
-  - Only the mediator opens a round, calls it off or moves its deadline. A round opens only once both lawyers are seated and the one before it has failed.
+  - Only the mediator opens a round, calls it off or moves its deadline. A round opens only once both lawyers are seated and the one before it has failed, and none opens after the 20th.
   - Only a side's lawyer changes its points, seals or answers for it. Points don't change while they're sealed, and a seal stays on once there's a result.
   - An answer comes only after a proposal, and never changes.
-  - A round's clauses and result never change, and it counts as agreed only when both sides have accepted.
-- **What you send is what counts** (src/sheets.stet, src/proposals.stet and src/rounds.stet).
-  - A draft or a seal saves exactly the sheet that was sent, and is refused if that window showed other points than the server now has for you.
-  - A seal goes through exactly when it's from such an up-to-date window, its lawyer hasn't sealed, the round is being scored, the deadline hasn't passed, the sheet fits the clauses and its minimum is no more than its best total. Working out that fit and that total is only tested.
+  - A round's clauses, note and result never change, and it counts as agreed only when both sides have accepted.
+- **What you send is what counts** (src/sheets.stet, src/proposals.stet, src/rounds.stet and src/invitations.stet).
+  - A draft or a seal saves exactly the sheet that was sent, and is refused if that window showed other points than the server now has for you. Once you've saved a sheet for a round, that's the one that the server gives you for it.
+  - A seal goes through exactly when it's from such an up-to-date window, its lawyer hasn't sealed, the round is being scored, the deadline hasn't passed, the sheet fits the clauses and its minimum is no more than its best total. A lawyer's unseal takes their seal off, and goes through exactly while the round is being scored.
   - A lawyer's first answer to an open proposal goes through, as they gave it. A round opens on the clauses that the mediator saw.
-- **What's shown** (src/overview.stet and share/clauses.stet). Each round that the server sends has its saved clauses, seals, answers and result. A package is put into the words of the options that it picks. Only the mediator's overview has the draft clauses.
+  - Answering an invitation seats you only if you accepted, and then for the client that you were shown.
+- **What's shown** (src/overview.stet and share/clauses.stet). Everyone at the table is sent their own place at it, the mediator's address, each side's party and invited address, and every round with its saved clauses, seals, answers and result. A package is put into the words of the options that it picks. Only the mediator's overview has the draft clauses.
 - **Secrecy** (src/secrecy.stet). No reply or refusal about matters depends on anyone else's sheet, or on whether they have one, except through a round's saved result. That covers the four queries and the thirteen mutations about matters, for either side and any round. Nor does anything that those mutations save in the app's tables, so a near miss and a hopeless round leave the same record. The compiler also checks that only two functions, in src/envelopes.stet, can open a sheet, and that neither is called by the code that writes an invitation or news.
 - **Strangers** (src/strangers.stet). If you aren't at a matter's table, each call that names it is refused just as if it didn't exist, unless you're answering your own open invitation. Your lists have only matters that you sit at or are invited to.
 
@@ -31,22 +32,23 @@ The proofs start at the exported functions. They trust Stet's libraries to say w
 
 ## What's checked as the server runs
 - That the three people have different accounts, and the limits on clauses, options and points.
+- That both sheets fit a round's clauses, whenever its result is worked out.
 - That a profile has the address that its account signs in with, and that only staff can save someone else's.
 - That the rounds which another release saved agree with their sheets. If one doesn't, the server doesn't start, and its log says what to do. That check repeats each round's search, so a change to how ties are broken has to allow for old results.
 
 ## What's only tested
-- That the other allowed calls go through at all, and that your lists and overviews leave nothing out.
+- That the other allowed calls go through at all, and that your lists leave nothing out. The rest of an overview, such as its names, notes and status.
 - That the calls about accounts tell nothing of points or matters, and that nothing else in a stranger's lists or their own new matter hints at someone else's.
 - That no other reply tells the lawyers of draft clauses.
 - Who is mailed, when and in what words.
-- Exact ties, setting deadlines, repeated clauses, the limits on matters and invitations, carrying points to the next round, races, lost replies and restarts.
-- Everything that the page shows, including its totals, its chart and its printout.
+- Ties in both product and sum, setting deadlines, repeated clauses, refusing hidden characters, the limits on matters, invitations and deadline changes, carrying points to the next round, races, lost replies and restarts.
+- Everything that the page shows, including its totals, its chart and its printout, and that it asks the browser not to remember points.
 
 ## What it can't hide
-- A result is itself a clue. "No deal" tells you that the other side rejects every package that you'd accept, and a lawyer who accepts only one package learns whether the other side does too.
-- It can't tell that two addresses are one person's. Every matter shows all three confirmed addresses, so check them before you seal.
+- A result is itself a clue. "No deal" tells you that the other side rejects every package that you'd accept, and a lawyer who accepts only one package learns whether the other side does too. A lawyer who seals all zeros is proposed the other side's favorite package, and can then decline it.
+- It can't tell that two addresses are one person's. Nor does it check names, or notice letters that only look alike. Every matter shows all three confirmed addresses, so check them with the people themselves before you seal.
 - Whoever can read the server's files or its mail can get at the points, which aren't encrypted. So the server shouldn't be run by a party or by the mediator.
-- Nothing checks how long a reply takes, or when an open page is refreshed.
+- No test or proof covers how long a reply takes, or when an open page is refreshed.
 
 ## The code
 - share/ has what the server and the page both use: clauses, packages and sheets.

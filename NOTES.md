@@ -1,15 +1,7 @@
 # Notes
 
 ## Open questions
-- **Does a proposal bind the sides?** The brief says only that the app proposes it. So each lawyer accepts or declines it, and after a decline the mediator may open another round. That lets a lawyer probe for free: sealing all zeros gets them the other side's favorite option in every clause, and they can then decline. If a seal bound its side, they'd be held to that package.
-- **May the mediator call off a proposal?** They can, even once one side has accepted, and even if that acceptance came while they were being asked to confirm. It's the only way on if the other side never answers. The alternative is to allow it only after a time to answer.
-- **What if packages tie for the greatest product?** The greater sum of gains wins. Without that, a side that lands exactly on its minimum makes every product 0, and a wasteful package could win. If they still tie, the one whose options the mediator listed first wins.
-- **Is 20 the right limit on a matter's rounds?** The brief has none, but without one a mediator can fill the server. Secrecy may call for fewer, since each result is a clue, and clues add up. No round has a result unless both lawyers seal afresh.
-- **Can a side change its lawyer?** Not once that lawyer has accepted, since a mediator could then take the seat under another address and probe the other side. The mediator opens a new matter.
-- **Who may mediate?** Anyone who has an account, and anyone can get one. So a mediator can seat a second account of their own, such as mia+bo@example.com, and probe a lawyer who doesn't check the address. The limits are also for each account, which can add about 12 MB of rounds and send 400 invitations for each day's matters. The alternatives are to let only staff invite people, or to have a role for mediators.
-- **Should disabling a mediator end their invitations?** It doesn't. They stay listed and can be accepted, though nobody can then run the matter.
-- **Should points be saved as they're typed?** They aren't. If the mediator calls a round off, a lawyer loses what they hadn't saved, apart from a notice that quotes any numbers that they typed.
-- **Should addresses that aren't ASCII be allowed?** One can join and mediate, but can't be invited as a lawyer.
+There are none.
 
 ## Rules that must always hold
 Who may see and do what:
@@ -21,7 +13,7 @@ Who may see and do what:
 Secrecy:
 - Nobody but me sees my points or my minimum, during a round or after it.
 - A failed round says "no deal", and nothing about how close we came or whose minimum was in the way.
-- The mediator and the two lawyers are three different accounts, and nobody takes over my seat.
+- The mediator and the two lawyers are three different accounts, and a seated lawyer is never replaced.
 
 Proposals:
 - A round has one to five clauses, and neither they nor its note change once it has opened.
@@ -32,20 +24,22 @@ Proposals:
 - No other package that meets both minimums has a greater product of the gains above them.
 - No other package is better for one side and as good for the other.
 - We're told "no deal" only if no package meets both minimums.
-- A matter is settled only when both lawyers have accepted the same proposal.
+- A seal doesn't bind, since a lawyer needs the client's word on the actual package. A matter is settled only when both lawyers have accepted the same proposal.
 
 ## Other rules
+- Anyone may join and mediate. Only an ASCII address can be invited.
 - A clause has two to five options. Neither a clause's title nor an option within a clause may be repeated.
 - Text with a hidden character, such as a direction mark or a control code, is refused. Joiners and soft hyphens are fine. Names and titles are on one line.
 - An option gets a whole number of points from 0 to 100, and a total that equals the minimum meets it.
+- If packages tie for the greatest product, the greater sum of gains wins, and then the one whose options the mediator listed first.
 - A minimum that none of your own packages can reach may be saved in a draft, but not sealed.
 - The first round opens only once both lawyers have accepted. The matter's title and background are fixed from then on.
-- A matter has at most 20 rounds, and one runs at a time. The mediator can call it off until it has failed or both sides have accepted.
+- A matter has at most 20 rounds, and one runs at a time. The mediator can call it off, even with a proposal, until it has failed or both sides have accepted.
 - The lawyers don't see clauses that the mediator is still drafting.
 - A lawyer may unseal until the other side has sealed. An answer to a proposal can't be taken back, and the others see it at once.
 - A round may have a deadline. After it, nobody can seal until the mediator moves or removes it. After 10 changes in one round, it can only be removed.
 - A new round starts from the points and the minimum that you last saved. An option that's new or reworded, or whose clause was renamed, starts at 0 and is marked until you save.
-- Points that haven't been saved aren't kept on the device. A printout of a result leaves out your points.
+- Points are saved only when their lawyer asks, and those that haven't been saved aren't stored on the device. A printout of a result leaves out your points.
 - The mediator can close a matter whenever no round is under way, unless it's settled. That can't be undone, and nothing is ever deleted.
 - Mail says only that there's news. It never has a clause, a result or points, and an invitation doesn't name the matter.
 - A mediator can open 20 matters a day, and send 10 invitations for each seat.

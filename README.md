@@ -6,7 +6,7 @@ A web app for two lawyers who are stuck on a few contract clauses. A mediator li
     stet prove --thorough
     stet test --thorough --scripts    # needs Node 22.15 or later, Chromium and Python 3
 
-To try it, create three accounts in three browser profiles, with the codes that it prints. In one, choose "Mediate a matter" and invite the other two addresses. A built server starts with no settings, but nobody can join until it can send mail, or has `SMTP=log` to print it.
+To try it, create three accounts in three browser profiles, with the codes that it prints. In one, choose "Mediate a matter" and invite the other two addresses. Only an ASCII address can be invited as a lawyer. A built server starts with no settings, but nobody can join until it can send mail, or has `SMTP=log` to print it.
 
 ## What's proved
 - **The proposal** (src/bargain.stet). For any clauses and any two sheets of points, it picks one option for each clause and meets both minimums. No acceptable package has a greater product of gains, or the same product and a greater sum, and no package at all is better for one side and as good for the other. There's no deal only if no package meets both minimums.

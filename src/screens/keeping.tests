@@ -51,3 +51,56 @@ test "a lawyer keeps or discards their unsaved points, and nobody else can tell"
     expect others.map(tab => tab.screen()) == screens and since.outgoing_calls("MAIL").is_empty()
   })
 }
+
+// Where a lawyer may be as their round is called off.
+type Attention = on_the_form | in_an_earlier_round | confirming_a_seal | in_another_window | offline
+
+const attentions: List<Attention> = Attention.all
+
+fn Attention.during(self, tab: BrowserTab, news: fn()) {
+  match self {
+    :on_the_form => {}
+    :in_an_earlier_round => tab.click("Round 1")
+    :confirming_a_seal => tab.click("Seal my points")
+    :in_another_window => tab.hide()
+    :offline => tab.set_network(:offline)
+  }
+
+  news()
+  wait(5s)
+  match self {
+    :on_the_form => {}
+    :in_an_earlier_round => tab.click("Round 2")
+    :confirming_a_seal => tab.click("Seal")
+    :in_another_window => tab.show()
+    :offline => tab.set_network(:ok)
+  }
+
+  wait(10s)
+}
+
+test "unsaved points can be kept wherever their lawyer was, and however far the matter has gone" {
+  set_time_limit(2m)
+  (attention, later_rounds) = (each(attentions), each(0, 1, 2))
+  play(() => {
+    cast = in_round()
+    cast.save(cast.ann, bos_sheet())
+    call_off(cast)
+    cast.mia.send(cast.opening_round())
+    tab = cast.open_tab(cast.ann)
+    tab.type("Payment: 30 days", "7")
+    tab.type("Slider for your minimum", "12")
+    attention.during(tab, () => {
+      call_off(cast, 2)
+      if later_rounds >= 1 { cast.mia.send(cast.opening_round()) }
+      if later_rounds == 2 {
+        call_off(cast, 3)
+        cast.mia.send(cast.opening_round())
+      }
+    })
+
+    tab.click("Keep for the next round")
+    if later_rounds == 0 { cast.mia.send(cast.opening_round()) }
+    expect figures(cast.open_tab(cast.ann)) == "7 50 80 5 30 12"
+  })
+}

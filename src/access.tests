@@ -91,4 +91,7 @@ fn negotiate(cast: Cast, name: Str) {
   cast.ann.send(cast.answering(true))
   cast.mia.send(Server.rounds.call_off(cast.id, 1, Seen.of(:proposed)))
   cast.mia.send(cast.opening_round())
+  cast.call_off(2)
+  _ = cast.ann.send(cast.keeping(cast.ann, anns_sheet(), 2))
+  cast.mia.send(cast.opening_round())
 }

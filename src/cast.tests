@@ -112,6 +112,14 @@ pub fn Cast.seal(self, lawyer: TestClient, sheet: Sheet, number: Int = 1) {
   _ = lawyer.send(@sealing(lawyer, sheet, number))
 }
 
+pub fn Cast.keeping(self, lawyer: TestClient, sheet: Sheet, number: Int = 1) -> ExportCall<Sheet> {
+  Server.sheets.keep(@id, number, @change(lawyer, sheet, number))
+}
+
+pub fn Cast.call_off(self, number: Int = 1) {
+  @mia.send(Server.rounds.call_off(@id, number, Seen.of(@round(number).stage)))
+}
+
 // Round 1 has proposed 45 days and capped.
 pub fn with_proposal() -> Cast {
   cast = in_round()

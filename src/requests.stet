@@ -27,6 +27,7 @@ pub type Mutation =
   | save_draft(id: Text, number: Int, change: Edit<Sheet>)
   | seal(id: Text, number: Int, change: Edit<Sheet>)
   | unseal(id: Text, number: Int)
+  | keep(id: Text, number: Int, change: Edit<Sheet>)
   | answer_proposal(id: Text, number: Int, accepts: Bool)
 
 pub fn Mutation.matter_id(self) -> Text {
@@ -34,7 +35,8 @@ pub fn Mutation.matter_id(self) -> Text {
     :answer_invitation(seen, _) => seen.value.id
     :describe(id, ..) | :close(id) | :invite_again(id, ..) | :save_agenda(id, ..) => id
     :open_round(id, ..) | :set_deadline(id, ..) | :call_off(id, ..) => id
-    :save_draft(id, ..) | :seal(id, ..) | :unseal(id, ..) | :answer_proposal(id, ..) => id
+    :save_draft(id, ..) | :seal(id, ..) | :unseal(id, ..) | :keep(id, ..) => id
+    :answer_proposal(id, ..) => id
   }
 }
 
@@ -65,6 +67,7 @@ pub fn Mutation.run(self, user: User, edit db: State, edit tx: Tx, now: Now) -> 
     :seal(id, number, change) =>
       :sheet(sheets.seal(user, edit db, edit tx, now, id, number, change))
     :unseal(id, number) => done(sheets.unseal(user, edit db, id, number))
+    :keep(id, number, change) => :sheet(sheets.keep(user, edit db, id, number, change))
     :answer_proposal(id, number, accepts) =>
       done(proposals.answer(user, edit db, edit tx, now, id, number, accepts))
   }

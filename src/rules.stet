@@ -85,7 +85,9 @@ pub fn may_score(before: State, key: SheetKey, user_id: Str) -> Bool {
   (id, number, lawyer_id) = key
   current = before.rounds.get((id, number)) else return false
   some(:lawyer(side)) = before.matters.get(id)?.capacity_of(user_id) else return false
-  lawyer_id == user_id and current.stage() is :scoring and not current.is_sealed_by(side)
+  lawyer_id == user_id
+    and current.stage() is :scoring | :called_off
+    and not current.is_sealed_by(side)
 }
 
 pub fn acts_for_own_side(saved: Matter?, was: Round?, now: Round?, user_id: Str) -> Bool {

@@ -69,7 +69,7 @@ pub fn worksheet_hides_other_sheets(
 // ## Mutations
 
 // A mutation's reply or refusal doesn't depend on anyone else's sheet, and nor does what it saves.
-// The three that are left out here have the proofs that follow.
+// The four that are left out here have the proofs that follow.
 pub fn mutations_hide_other_sheets(
   edit db: State,
   edit tx: Tx,
@@ -81,7 +81,7 @@ pub fn mutations_hide_other_sheets(
 ) -> ProofOnly<Bool> fails nothing {
   claim result
 
-  if key.2 == user.id or call is :save_draft(..) | :seal(..) { return proof_only(true) }
+  if key.2 == user.id or call is :save_draft(..) | :keep(..) | :seal(..) { return proof_only(true) }
   var twin = with_sheet(db, key, other), twin_tx = copy tx
   here = reply(() => call.run(user, edit db, edit tx, now))
 
@@ -128,6 +128,26 @@ pub fn saving_hides_other_sheets(
 
   // allow(lost-edit): The twin is only there to be compared.
   there = reply(() => sheets.save(user, edit twin, id, number, change))
+  proof_only(identical(here, there) and differ_only_at(db, twin, key))
+}
+
+pub fn keeping_hides_other_sheets(
+  edit db: State,
+  user: User,
+  id: Text,
+  number: Int,
+  change: Edit<Sheet>,
+  key: SheetKey,
+  other: Private<Envelope>,
+) -> ProofOnly<Bool> fails nothing {
+  claim result
+
+  if key.2 == user.id { return proof_only(true) }
+  var twin = with_sheet(db, key, other)
+  here = reply(() => sheets.keep(user, edit db, id, number, change))
+
+  // allow(lost-edit): The twin is only there to be compared.
+  there = reply(() => sheets.keep(user, edit twin, id, number, change))
   proof_only(identical(here, there) and differ_only_at(db, twin, key))
 }
 

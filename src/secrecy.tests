@@ -18,6 +18,7 @@ with scenarios
 fn try_other_calls(cast: Cast, outsiders: [scenarios.TestClient], number: Int = 1) {
   for outsider in outsiders {
     _ = refusal(outsider, Server.sheets.save(cast.id, number, Edit.of(anns_sheet(), bos_sheet())))
+    _ = refusal(outsider, Server.sheets.keep(cast.id, number, Edit.of(anns_sheet(), bos_sheet())))
     _ = refusal(outsider, Server.sheets.unseal(cast.id, number))
     _ = refusal(outsider, Server.agenda.save(cast.id, Edit.of(sample_clauses(), sample_clauses())))
     _ = refusal(outsider, cast.opening_round())
@@ -34,6 +35,19 @@ test "nobody else can tell that a lawyer has saved a draft" {
     saving = Server.sheets.save(cast.id, 1, cast.change(cast.ann, anns_sheet()))
     _ = worlds.secretly(owner: cast.ann, outsiders: outsiders, () => cast.ann.post_call(saving))
     cast.seal(cast.bo, bos_sheet())
+    try_other_calls(cast, outsiders)
+  })
+}
+
+test "nobody else can tell that a lawyer has kept their points" {
+  set_time_limit(5m)
+  two_worlds.run(play, worlds => {
+    cast = in_round()
+    cast.call_off()
+    outsiders = [copy cast.bo, copy cast.mia]
+    keeping = cast.keeping(cast.ann, anns_sheet())
+    _ = worlds.secretly(owner: cast.ann, outsiders: outsiders, () => cast.ann.post_call(keeping))
+    _ = cast.bo.send(cast.keeping(cast.bo, bos_sheet()))
     try_other_calls(cast, outsiders)
   })
 }

@@ -1,4 +1,4 @@
-// A lawyer's own points: drafting them, sealing them and taking the seal back.
+// A lawyer's own points: drafting, sealing and unsealing them, and keeping them after a call-off.
 import calls { Edit }
 import server/backend { Now, Tx, User }
 import server/private_rows { Private }
@@ -15,7 +15,7 @@ import ./state { Envelope, State }
 pub data Worksheet { sheet: Sheet, carried_from: Int? = none, unscored: List<(Int, Int)> = [] }
 
 export query mine(user: User, db: State, id: Text, number: Int) -> Worksheet {
-  // A lawyer gets back just what they saved. The claims on `save` and `seal` rely on that.
+  // A lawyer gets back just what they saved. The claims on the mutations rely on that.
   claim if db.matters.row(id)?.capacity_of(user.id) is some(:lawyer(_))
       and db.rounds.row((id, number)) is not none
       and db.sheets.row((id, number, user.id))?.owner == user.id {
@@ -116,12 +116,56 @@ export mutation unseal(user: User, edit db: State, id: Text, number: Int) {
   db.rounds.put((id, number), current)
 }
 
+// Saves what a lawyer was working on when its round was called off, for a later one to start from.
+// Nobody else can tell.
+export mutation keep(
+  user: User,
+  edit db: State,
+  id: Text,
+  number: Int,
+  change: Edit<Sheet>,
+) -> Sheet {
+  claim identical(db, State { ..old db, sheets: db.sheets })
+  claim if succeeds { sent_sheet(old db, user, id, number, change) == result }
+  claim if succeeds { envelopes.saved_sheet(db, id, number, user.id) == result }
+  claim succeeds == may_keep(old db, user, id, number, change)
+
+  turn = access.turn(db, user, id, number)
+  if not turn.round.is_called_off { fail calls.invalid("This round hasn't been called off.") }
+  if turn.round.is_sealed_by(turn.side) {
+    fail calls.invalid("You sealed your points in this round, so they can't change.")
+  }
+
+  if has_saved_later(db, user, turn) {
+    fail calls.invalid("You've already saved points in a later round.")
+  }
+
+  put_sheet(edit db, user, turn, change)
+}
+
+fn has_saved_later(db: State, user: User, turn: Turn) -> Bool {
+  claim result == any later: Int {
+    turn.number < later <= db.rounds.count_in(:under(turn.id))
+      and db.sheets.row((turn.id, later, user.id)) is not none
+  }
+
+  for later in turn.number + 1..=db.round_count(turn.id) {
+    if db.sheets.has((turn.id, later, user.id)) { return true }
+  }
+
+  false
+}
+
 fn write_sheet(edit db: State, user: User, turn: Turn, change: Edit<Sheet>) -> Sheet {
   rounds.check_scoring(turn.round)
   if turn.round.is_sealed_by(turn.side) {
     fail calls.invalid("Your points are sealed. Unseal them to make a change.")
   }
 
+  put_sheet(edit db, user, turn, change)
+}
+
+fn put_sheet(edit db: State, user: User, turn: Turn, change: Edit<Sheet>) -> Sheet {
   sheet = change.over(worksheet(db, user, turn).sheet)
   if not sheet.fits(turn.round.clauses) {
     fail calls.invalid("Those points don't match this round's options.")
@@ -154,4 +198,18 @@ spec fn may_seal(
     and not (current.deadline is some(deadline) and deadline <= now)
     and sheet.fits(current.clauses)
     and sheet.minimum <= sheet.best_total()
+}
+
+spec fn may_keep(db: State, user: User, id: Text, number: Int, change: Edit<Sheet>) -> Bool {
+  some(:lawyer(side)) = db.matters.row(id)?.capacity_of(user.id) else return false
+  ended = db.rounds.row((id, number)) else return false
+  sheet = sent_sheet(db, user, id, number, change) else return false
+  ended.stage() is :called_off
+    and not ended.is_sealed_by(side)
+    and sheet.fits(ended.clauses)
+    and every later: Int {
+      if number < later <= db.rounds.count_in(:under(id)) {
+        db.sheets.row((id, later, user.id)) is none
+      }
+    }
 }

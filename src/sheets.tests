@@ -214,3 +214,80 @@ test "the points that are carried are the latest, even if they were only a draft
       == Worksheet { sheet: bos_sheet(minimum: 7), carried_from: 2 }
   })
 }
+
+// ## Keeping points after a call-off
+
+test "kept points count as the last saved, whether or not the next round has opened" {
+  is_open = each(false, true)
+  play(() => {
+    cast = in_round()
+    cast.seal(cast.bo, bos_sheet())
+    cast.save(cast.ann, anns_sheet(minimum: 7))
+    cast.call_off()
+    if is_open { cast.mia.send(cast.opening_round()) }
+    ended = cast.round(1)
+    _ = cast.ann.send(cast.keeping(cast.ann, anns_sheet()))
+    kill()
+    start([])
+    if not is_open { cast.mia.send(cast.opening_round()) }
+    expect cast.ann.send(Server.sheets.mine(cast.id, 2))
+      == Worksheet { sheet: anns_sheet(), carried_from: 1 }
+    expect cast.round(1) == ended
+  })
+}
+
+test "only a lawyer keeps points, for a round that was called off before they sealed" {
+  play(() => {
+    cast = in_round()
+    cast.seal(cast.bo, bos_sheet())
+    keeping = cast.keeping(cast.ann, anns_sheet())
+    expect refusal(cast.ann, keeping) == "This round hasn't been called off."
+    cast.call_off()
+    expect refusal(cast.mia, keeping) == "Only a side's lawyer can do that."
+    expect refusal(cast.ann, cast.keeping(cast.ann, Sheet { points: [[1, 2]], minimum: 0 }))
+      == "Those points don't match this round's options."
+    expect refusal(cast.bo, cast.keeping(cast.bo, bos_sheet(minimum: 7)))
+      == "You sealed your points in this round, so they can't change."
+    expect cast.bo.send(Server.sheets.mine(cast.id, 1)).sheet == bos_sheet()
+  })
+}
+
+test "a window that shows an older draft can't keep its points" {
+  play(() => {
+    cast = in_round()
+    stale = cast.keeping(cast.ann, anns_sheet())
+    cast.save(cast.ann, anns_sheet(minimum: 86))
+    cast.call_off()
+    expect cast.ann.send(stale) fails e and e.code == "changed_elsewhere"
+  })
+}
+
+test "a lawyer can't keep points once they've saved in any later round, though the other can" {
+  later = each(2, 3)
+  play(() => {
+    cast = in_round()
+    for number in 2..=3 {
+      cast.call_off(number - 1)
+      cast.mia.send(cast.opening_round())
+      if number == later { cast.save(cast.ann, anns_sheet(minimum: 86), number) }
+    }
+
+    expect refusal(cast.ann, cast.keeping(cast.ann, anns_sheet()))
+      == "You've already saved points in a later round."
+    expect refusal(cast.bo, cast.keeping(cast.bo, bos_sheet())) is none
+  })
+}
+
+test "if one window keeps points as another seals the next round, just one of them counts" {
+  play(() => {
+    cast = in_round()
+    cast.call_off()
+    cast.mia.send(cast.opening_round())
+    sent = [anns_sheet(), anns_sheet(minimum: 86)]
+    both = [cast.keeping(cast.ann, sent[0]), cast.sealing(cast.ann, sent[1], 2)]
+    refusals = simulate(only: [], () => tasks.map_index(2, i => refusal(cast.ann, both[i])))
+    expect refusals.count(it => it is none) == 1
+    winner = if refusals[0] is none { 0 } else { 1 }
+    expect cast.ann.send(Server.sheets.mine(cast.id, 2)).sheet == sent[winner]
+  })
+}

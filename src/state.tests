@@ -164,7 +164,7 @@ fn may_write(current: Round, user_id: Str, owner: Str) -> Bool {
 }
 
 test "only its lawyer changes a sheet, and only while it isn't sealed" {
-  var current = blank_round()
+  var current = Round { ..blank_round(), is_called_off: each(false, true) }
   expect may_write(current, "ann", "ann")
   expect not may_write(current, "ann", "bo")
   expect not may_write(current, each("bo", "mia"), each("ann", "bo", "mia"))

@@ -1,10 +1,8 @@
 // What becomes of a lawyer's unsaved points when their round is called off.
-import calls { Seen }
 import test_tabs { BrowserTab, css }
 import server/scenarios { checkpoint, wait }
-import ../cast { Cast, bos_sheet, in_round }
+import ../cast { bos_sheet, in_round }
 import ../main { play }
-import ../rounds
 
 with scenarios, test_tabs
 
@@ -25,10 +23,6 @@ fn figures(tab: BrowserTab) -> Text {
   labels.map(label => tab.value(label)).join(" ")
 }
 
-fn call_off(cast: Cast, number: Int = 1) {
-  cast.mia.send(Server.rounds.call_off(cast.id, number, Seen.of(:scoring)))
-}
-
 test "a lawyer keeps or discards their unsaved points, and nobody else can tell" {
   (choice, expected) =
     each(("Keep for the next round", "40 25 0 60 0 45"), ("Discard", "0 0 0 0 0 0"))
@@ -37,7 +31,7 @@ test "a lawyer keeps or discards their unsaved points, and nobody else can tell"
     cast.seal(cast.bo, bos_sheet())
     ann = cast.open_tab(cast.ann)
     slide_for_acme(ann)
-    call_off(cast)
+    cast.call_off()
     cast.mia.send(cast.opening_round())
     others = [cast.open_tab(cast.mia), cast.open_tab(cast.bo)]
     wait(10s)
@@ -85,16 +79,16 @@ test "unsaved points can be kept wherever their lawyer was, and however far the 
   play(() => {
     cast = in_round()
     cast.save(cast.ann, bos_sheet())
-    call_off(cast)
+    cast.call_off()
     cast.mia.send(cast.opening_round())
     tab = cast.open_tab(cast.ann)
     tab.type("Payment: 30 days", "7")
     tab.type("Slider for your minimum", "12")
     attention.during(tab, () => {
-      call_off(cast, 2)
+      cast.call_off(2)
       if later_rounds >= 1 { cast.mia.send(cast.opening_round()) }
       if later_rounds == 2 {
-        call_off(cast, 3)
+        cast.call_off(3)
         cast.mia.send(cast.opening_round())
       }
     })

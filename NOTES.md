@@ -11,14 +11,14 @@ Who may see and do what:
 - **Anyone else** can't tell that the matter exists. That includes staff and admins, who only manage accounts.
 
 Secrecy:
-- Nobody but me sees my points or my minimum, during a round or after it.
+- Nobody but me sees my points or my minimum, during a round or after it, or can tell that I've saved or kept any.
 - A failed round says "no deal", and nothing about how close we came or whose minimum was in the way.
 - The mediator and the two lawyers are three different accounts, and a seated lawyer is never replaced.
 
 Proposals:
 - A round has one to five clauses, and neither they nor its note change once it has opened.
 - Only I can score, seal or answer for my side, and what I've sealed doesn't change while it's sealed.
-- What I seal is exactly what I sent, and a window that shows an older draft can't seal or save.
+- What I seal is exactly what I sent, and a window that shows an older draft can't seal, save or keep.
 - A round has a result as soon as both sides have sealed, and never before. That result never changes.
 - A proposal picks one option for each clause, and meets both minimums.
 - No other package that meets both minimums has a greater product of the gains above them.
@@ -39,6 +39,7 @@ Proposals:
 - A lawyer may unseal until the other side has sealed. An answer to a proposal can't be taken back, and the others see it at once.
 - A round may have a deadline. After it, nobody can seal until the mediator moves or removes it. After 10 changes in one round, it can only be removed.
 - A new round starts from the points and the minimum that you last saved. An option that's new or reworded, or whose clause was renamed, starts at 0 and is marked until you save.
+- If a round is called off while you have unsaved points, its tab stays open until you choose "Keep for the next round" or "Discard". Kept points and their minimum count as last saved, even if the next round has opened. Keeping is refused for a sealed sheet, or once you've saved in a later round.
 - Points are saved only when their lawyer asks, and those that haven't been saved aren't stored on the device. A printout of a result leaves out your points.
 - The mediator can close a matter whenever no round is under way, unless it's settled. That can't be undone, and nothing is ever deleted.
 - Mail says only that there's news. It never has a clause, a result or points, and an invitation doesn't name the matter.

@@ -34,8 +34,7 @@ view MatterScreen(id: Text) at "/matters/{id}" in Shell {
       <p class="alert">"The mediator has closed this matter without a settlement."</p>
     }
     if not @matter.rounds.is_empty() {
-      // The key moves everyone on to a round when it opens.
-      <RoundTabs matter={@matter} key={@matter.rounds.size}/>
+      <RoundTabs matter={@matter}/>
     } else if @matter.may_prepare {
       <section class="stack"><Preparation matter={@matter}/></section>
     } else if @matter.status is not :closed {

@@ -6,13 +6,13 @@ import ../../src/round { Stage }
 import ../../src/sheets
 import ./clause_list { ClauseList }
 import ./progress_card { Deadline, ProgressCard }
-import ./scoring_form { ScoringForm }
+import ./scoring_form { ScoringForm, has_points_to_keep }
 import ./sealed_sheet { SealedSheet }
 import ./term_sheet { TermSheet }
 
 pub view RoundPanel(matter: Overview, round: RoundView, on.prepare) {
   if matter.capacity is :lawyer(side)
-      and round.stage is :scoring
+      and (round.stage is :scoring or has_points_to_keep(round))
       and round.sides.of(side).sealed_at is none {
     <Scoring matter={matter} round={round} opponent={side.other()}/>
   } else {
@@ -22,33 +22,45 @@ pub view RoundPanel(matter: Overview, round: RoundView, on.prepare) {
 
 view Scoring(matter: Overview, round: RoundView, opponent: Side) {
   live worksheet = Server.sheets.mine(matter.id, round.number)
-  live party = matter.seats.of(opponent).party
 
   <div class="stack">
-    <div class="with-aside">
+    if round.stage is :called_off {
       <hgroup>
-        <h2>"Score the options"</h2>
-        <p>
-          "Give each one 0 to 100 points for what it's worth to your client. Spread them widest in the clauses that matter most."
-        </p>
+        <h2>"This round was called off"</h2>
+        <p>"Keep your unsaved points for the next round, or discard them. Nobody else can tell."</p>
       </hgroup>
-      <div>
-        if not round.is_overdue {
-          <p class="muted">
-            if round.sides.of(opponent).sealed_at is none {
-              "{@party} hasn't sealed yet."
-            } else {
-              "{@party} has sealed, so the result comes as soon as you do."
-            }
-          </p>
-        }
-        <Deadline round={round}/>
-      </div>
-    </div>
+    } else {
+      <Instructions matter={matter} round={round} opponent={opponent}/>
+    }
     <MediatorsNote matter={matter} round={round}/>
     if @worksheet is some(worksheet) {
       <ScoringForm id={matter.id} round={round} worksheet={worksheet}/>
     }
+  </div>
+}
+
+view Instructions(matter: Overview, round: RoundView, opponent: Side) {
+  live party = matter.seats.of(opponent).party
+
+  <div class="with-aside">
+    <hgroup>
+      <h2>"Score the options"</h2>
+      <p>
+        "Give each one 0 to 100 points for what it's worth to your client. Spread them widest in the clauses that matter most."
+      </p>
+    </hgroup>
+    <div>
+      if not round.is_overdue {
+        <p class="muted">
+          if round.sides.of(opponent).sealed_at is none {
+            "{@party} hasn't sealed yet."
+          } else {
+            "{@party} has sealed, so the result comes as soon as you do."
+          }
+        </p>
+      }
+      <Deadline round={round}/>
+    </div>
   </div>
 }
 

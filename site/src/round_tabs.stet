@@ -3,12 +3,23 @@ import widgets/tabs
 import ../../src/overview { Overview }
 import ./preparation { Preparation }
 import ./round_panel { RoundPanel }
+import ./scoring_form { has_points_to_keep }
 
 pub view RoundTabs(matter: Overview) {
-  var chosen: Int = matter.rounds.size
+  var chosen: Int? = none
   live next = matter.rounds.size + 1
   live numbers = List.filled_by(if matter.may_prepare { @next } else { @next - 1 }, i => Int(i) + 1)
-  live selected = min(@chosen, @numbers.size)  // Closing the matter takes away the last tab.
+  live to_keep = matter.rounds.first_where(round => has_points_to_keep(round))?.number
+
+  // Closing the matter takes away the last tab.
+  live selected = min(@chosen else @to_keep else matter.rounds.size, @numbers.size)
+
+  // Everyone moves on to a round when it opens, once they've kept or discarded any unsaved points.
+  task move_on {
+    restart on @next, @to_keep
+
+    @chosen = none
+  }
 
   <tabs.Tabs
     id="rounds"
@@ -25,13 +36,16 @@ pub view RoundTabs(matter: Overview) {
 
   // The other tabs are only hidden, so that a look at an earlier round loses nothing that's typed.
   <tabs.Panel id="rounds">
-    for round in matter.rounds if round.number == @selected or round.stage is :scoring {
+    for round in matter.rounds
+        if round.number == @selected or round.stage is :scoring or has_points_to_keep(round) {
       <div hidden={round.number != @selected}>
         <RoundPanel matter={matter} round={round} on.prepare={@chosen = @next}/>
       </div>
     }
     if matter.may_prepare {
-      <div class="stack" hidden={@selected != @next}><Preparation matter={matter}/></div>
+      <div class="stack" hidden={@selected != @next}>
+        <Preparation matter={matter} key={@next}/>
+      </div>
     }
   </tabs.Panel>
 }

@@ -3,6 +3,7 @@ import calls { Edit }
 import editing { Draft }
 import form_state
 import icons { Icon }
+import page
 import router
 import widgets/dialog
 import widgets/toasts
@@ -13,7 +14,14 @@ import ../../src/sheets { Worksheet }
 import ./layout { PrivateLabel }
 import ./outlook { Spread, WorstAcceptable }
 
-type Intent = save | seal
+type Intent = save | seal | keep
+
+fn form_id(round: RoundView) -> HtmlName { "scoring-{round.number}" }
+
+// A form that has unsaved points outlasts a call-off, until its lawyer keeps or discards them.
+pub fn has_points_to_keep(round: RoundView) -> Bool {
+  round.stage is :called_off and form_state.is_dirty(form_id(round))
+}
 
 pub view ScoringForm(id: Text, round: RoundView, worksheet: Worksheet) {
   var draft = Draft.of(worksheet.sheet)
@@ -29,7 +37,7 @@ pub view ScoringForm(id: Text, round: RoundView, worksheet: Worksheet) {
     "{@packages.count(it => @typed.accepts(it)).with_commas()} of {@packages.size.with_commas()}"
 
   task warn_of_unsaved_points {
-    run while form_state.is_dirty("scoring")
+    run while form_state.is_dirty(form_id(round))
 
     await router.ask_before_leaving("Leave without saving your points?")
   }
@@ -44,6 +52,9 @@ pub view ScoringForm(id: Text, round: RoundView, worksheet: Worksheet) {
     if intent is :save {
       await Server.sheets.save(id, round.number, change)
       toasts.show("Your draft is saved.", kind: :success)
+    } else if intent is :keep {
+      await Server.sheets.keep(id, round.number, change)
+      toasts.show("Your points are kept for the next round.", kind: :success)
     } else if await is_sure() {
       await Server.sheets.seal(id, round.number, change)
     }
@@ -51,7 +62,7 @@ pub view ScoringForm(id: Text, round: RoundView, worksheet: Worksheet) {
 
   // Points stay off the device. `data-never-store` tells the page, and `autocomplete` the browser.
   <form
-    id="scoring"
+    id={form_id(round)}
     class="private with-aside"
     data-never-store=""
     autocomplete="off"
@@ -83,12 +94,22 @@ pub view ScoringForm(id: Text, round: RoundView, worksheet: Worksheet) {
       if @typed.best_total() > 0 {
         <WorstAcceptable listed={round.clauses} sheet={@typed} packages={@packages}/>
       }
-      <div class="row">
-        <button name="intent" value="save">"Save draft"</button>
-        <button class="primary end" name="intent" value="seal">
-          <Icon name={icons.lock}/>"Seal my points"
-        </button>
-      </div>
+      if round.stage is :called_off {
+        <p class="alert warning" role="alert">
+          "Round {round.number} was called off before you saved these points."
+        </p>
+        <div class="row">
+          <button type="button" on.click={form.reset()}>"Discard"</button>
+          <button class="primary end" name="intent" value="keep">"Keep for the next round"</button>
+        </div>
+      } else {
+        <div class="row">
+          <button name="intent" value="save">"Save draft"</button>
+          <button class="primary end" name="intent" value="seal">
+            <Icon name={icons.lock}/>"Seal my points"
+          </button>
+        </div>
+      }
     </div>
   </form>
 }
@@ -128,6 +149,8 @@ view ClauseScores(
 }
 
 view MinimumFields(sheet: Sheet, packages: List<Package>, edit minimum: Draft<Minimum>) {
+  var id = page.uuid()
+
   <hgroup>
     <h3>"Your minimum"</h3>
     <p>
@@ -144,7 +167,7 @@ view MinimumFields(sheet: Sheet, packages: List<Package>, edit minimum: Draft<Mi
       max={max(sheet.best_total(), sheet.minimum)}
       value={edit @minimum}
     />
-    <label for="minimum">"Minimum total"</label>
-    <input id="minimum" inputmode="numeric" value={edit @minimum}/>
+    <label for="minimum-{@id}">"Minimum total"</label>
+    <input id="minimum-{@id}" inputmode="numeric" value={edit @minimum}/>
   </div>
 }

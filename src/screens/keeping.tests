@@ -1,8 +1,9 @@
 // What becomes of a lawyer's unsaved points when their round is called off.
 import test_tabs { BrowserTab, css }
 import server/scenarios { checkpoint, wait }
-import ../cast { bos_sheet, in_round }
+import ../cast { anns_sheet, bos_sheet, in_round }
 import ../main { play }
+import ../sheets
 
 with scenarios, test_tabs
 
@@ -63,8 +64,7 @@ fn Attention.during(self, tab: BrowserTab, news: fn()) {
   news()
   wait(5s)
   match self {
-    :on_the_form => {}
-    :in_an_earlier_round => tab.click("Round 2")
+    :on_the_form | :in_an_earlier_round => {}
     :confirming_a_seal => tab.click("Seal")
     :in_another_window => tab.show()
     :offline => tab.set_network(:ok)
@@ -96,5 +96,72 @@ test "unsaved points can be kept wherever their lawyer was, and however far the 
     tab.click("Keep for the next round")
     if later_rounds == 0 { cast.mia.send(cast.opening_round()) }
     expect figures(cast.open_tab(cast.ann)) == "7 50 80 5 30 12"
+  })
+}
+
+test "there's nothing to keep once the points are saved, kept or discarded" {
+  ending = each("Save draft", "Keep for the next round", "Discard")
+  play(() => {
+    cast = in_round()
+    tab = cast.open_tab(cast.ann)
+    tab.type("Payment: 30 days", "73")
+    if ending == "Save draft" { tab.click(ending) }
+    cast.call_off()
+    wait(5s)
+    if ending != "Save draft" { tab.click(ending) }
+    expect tab.is_visible("The mediator ended it before anything was agreed.")
+    expect tab.count(css("form")) == 0 and not tab.screen().contains("73")
+  })
+}
+
+test "a mistyped number can be corrected before it's kept" {
+  play(() => {
+    cast = in_round()
+    tab = cast.open_tab(cast.ann)
+    slide_for_acme(tab)
+    tab.type("Payment: 30 days", "400")
+    cast.call_off()
+    wait(5s)
+    tab.click("Keep for the next round")
+    expect tab.is_visible("Give from 0 to 100 points.")
+    tab.type("Payment: 30 days", "40")
+    tab.click("Keep for the next round")
+    expect cast.ann.send(Server.sheets.mine(cast.id, 1)).sheet == anns_sheet()
+  })
+}
+
+test "points aren't kept over what another window has saved, in their round or a later one" {
+  number = each(1, 2)
+  play(() => {
+    cast = in_round()
+    tab = cast.open_tab(cast.ann)
+    slide_for_acme(tab)
+    if number == 1 { cast.save(cast.ann, bos_sheet(), 1) }
+    cast.call_off()
+    cast.mia.send(cast.opening_round())
+    if number == 2 { cast.save(cast.ann, bos_sheet(), 2) }
+    wait(5s)
+    tab.click("Keep for the next round")
+    expect tab.has_text(css("#scoring-1"), if number == 1 { "changed" } else { "in a later round" })
+    wait(1s)
+    tab.click("Discard")
+    expect figures(tab) == "0 50 80 5 30 30"
+  })
+}
+
+test "kept points can be sealed in the next round at the first try" {
+  play(() => {
+    cast = in_round()
+    tab = cast.open_tab(cast.ann)
+    slide_for_acme(tab)
+    cast.call_off()
+    cast.mia.send(cast.opening_round())
+    cast.seal(cast.bo, bos_sheet(), 2)
+    wait(5s)
+    for control in ["Round 2", "Round 1", "Keep for the next round", "Seal my points", "Seal"] {
+      tab.click(control)
+    }
+
+    expect cast.round(2).outcome == some(:proposal([1, 0]))
   })
 }

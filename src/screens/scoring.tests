@@ -109,7 +109,7 @@ test "nothing is sealed if another window saves a draft while this one is asking
     wait(5s)
     expect cast.round(1).sides.first.sealed_at is none
     expect cast.ann.send(Server.sheets.mine(cast.id, 1)).sheet == anns_sheet(minimum: 86)
-    expect tab.has_text(css("#scoring"), "this has changed since you saw it")
+    expect tab.has_text(css("#scoring-1"), "this has changed since you saw it")
   })
 }
 

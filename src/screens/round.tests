@@ -106,3 +106,15 @@ test "whichever tab is open as the tabs change, one stays selected and shows its
     expect tab.has_text(css("[role=tabpanel]"), "{expected} opened")
   })
 }
+
+test "a call-off is refused if an acceptance comes while the mediator is confirming it" {
+  play(() => {
+    cast = with_proposal()
+    tab = cast.open_tab(cast.mia)
+    tab.click("Call off")
+    cast.ann.send(cast.answering(true))
+    wait(5s)
+    tab.click("Call it off")
+    expect cast.round(1).stage is :proposed
+  })
+}

@@ -107,14 +107,29 @@ test "whichever tab is open as the tabs change, one stays selected and shows its
   })
 }
 
-test "a call-off is refused if an acceptance comes while the mediator is confirming it" {
+test "a call-off undoes an acceptance only once the mediator has been asked about that one" {
+  (party, is_before_asking, is_heard) = (each("Acme", "Bolt"), each(false, true), each(true, false))
   play(() => {
     cast = with_proposal()
+    lawyer = if party == "Acme" { cast.ann } else { cast.bo }
     tab = cast.open_tab(cast.mia)
-    tab.click("Call off")
-    cast.ann.send(cast.answering(true))
-    wait(5s)
+    if not is_heard { tab.set_network(:hold_streams) }
+    if not is_before_asking { tab.click("Call off") }
+    lawyer.send(cast.answering(true))
+    wait(2s)
+    if is_before_asking { tab.click("Call off") }
+
+    if not (is_before_asking and is_heard) {
+      expect not tab.has_text(css("dialog"), "has accepted")
+      tab.click("Call it off")
+      expect cast.round(1).stage is :proposed
+      expect tab.screen().contains("changed since you saw it")
+      wait(1s)
+      tab.click("Call off")
+    }
+
+    expect tab.has_text(css("dialog"), "{party} has accepted the proposal.")
     tab.click("Call it off")
-    expect cast.round(1).stage is :proposed
+    expect cast.round(1).stage is :called_off
   })
 }

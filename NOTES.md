@@ -24,6 +24,7 @@ Proposals:
 - No other package that meets both minimums has a greater product of the gains above them.
 - No other package is better for one side and as good for the other.
 - We're told "no deal" only if no package meets both minimums.
+- A call-off never undoes a proposal or an acceptance that the mediator hadn't been shown.
 - A seal doesn't bind, since a lawyer needs the client's word on the actual package. A matter is settled only when both lawyers have accepted the same proposal.
 
 ## Other rules
@@ -34,7 +35,7 @@ Proposals:
 - If packages tie for the greatest product, the greater sum of gains wins, and then the one whose options the mediator listed first.
 - A minimum that none of your own packages can reach may be saved in a draft, but not sealed.
 - The first round opens only once both lawyers have accepted. The matter's title and background are fixed from then on.
-- A matter has at most 20 rounds, and one runs at a time. The mediator can call it off, even with a proposal, until it has failed or both sides have accepted.
+- A matter has at most 20 rounds, and one runs at a time. The mediator can call it off, even with a proposal, until it has failed or both sides have accepted. If one side has accepted, the confirmation names that party.
 - The lawyers don't see clauses that the mediator is still drafting.
 - A lawyer may unseal until the other side has sealed. An answer to a proposal can't be taken back, and the others see it at once.
 - A round may have a deadline. After it, nobody can seal until the mediator moves or removes it. After 10 changes in one round, it can only be removed.

@@ -89,7 +89,7 @@ fn negotiate(cast: Cast, name: Str) {
   cast.seal(cast.ann, anns_sheet())
   cast.seal(cast.bo, bos_sheet())
   cast.ann.send(cast.answering(true))
-  cast.mia.send(Server.rounds.call_off(cast.id, 1, Seen.of(:proposed)))
+  cast.call_off()
   cast.mia.send(cast.opening_round())
   cast.call_off(2)
   _ = cast.ann.send(cast.keeping(cast.ann, anns_sheet(), 2))

@@ -12,6 +12,7 @@ import ./matter { Heading }
 import ./matters { Invitee }
 import ./overview { RoundView }
 import ./proposals
+import ./round { Stage, Standing }
 import ./rounds
 import ./sheets
 
@@ -116,8 +117,13 @@ pub fn Cast.keeping(self, lawyer: TestClient, sheet: Sheet, number: Int = 1) -> 
   Server.sheets.keep(@id, number, @change(lawyer, sheet, number))
 }
 
+// From a page that shows the round at this stage, with no answers.
+pub fn Cast.calling_off(self, number: Int = 1, stage: Stage = :scoring) -> ExportCall<()> {
+  Server.rounds.call_off(@id, number, Seen.of(Standing { stage }))
+}
+
 pub fn Cast.call_off(self, number: Int = 1) {
-  @mia.send(Server.rounds.call_off(@id, number, Seen.of(@round(number).stage)))
+  @mia.send(Server.rounds.call_off(@id, number, Seen.of(@round(number).standing)))
 }
 
 // Round 1 has proposed 45 days and capped.

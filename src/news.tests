@@ -94,7 +94,7 @@ test "the lawyers hear only that a deadline has changed, or that a round is off"
     cast = in_round()
     steps = [
       (Server.rounds.set_deadline(cast.id, 1, Clock.now() + 1h), "The deadline has changed"),
-      (Server.rounds.call_off(cast.id, 1, Seen.of(:scoring)), "The round has been called off"),
+      (cast.calling_off(), "The round has been called off"),
     ]
     wait(10s)
     for (call, headline) in steps {
@@ -133,7 +133,7 @@ fn Cycle.run(self, cast: Cast, unseated: Str, turn: Int) {
       _ = refusal(cast.mia, Server.invitations.send_again(unseated, :first, invitee("Acme", "ann")))
     }
     :open_round => {
-      _ = refusal(cast.mia, Server.rounds.call_off(cast.id, turn, Seen.of(:scoring)))
+      _ = refusal(cast.mia, cast.calling_off(turn))
       _ = refusal(cast.mia, cast.opening_round())
     }
     :move_deadline => _ = refusal(cast.mia, moving)

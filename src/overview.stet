@@ -6,7 +6,7 @@ import ./access
 import ./account
 import ./docket { Status }
 import ./matter { Heading, Seat }
-import ./round { Outcome, Progress, Round, Stage }
+import ./round { Outcome, Progress, Round, Stage, Standing }
 import ./state { State }
 
 pub type Attendance = invited | declined | present(name: Text)
@@ -21,6 +21,7 @@ pub data RoundView {
   deadline: Moment?,
   is_overdue: Bool,
   stage: Stage,
+  standing: Standing,
   sides: Both<Progress>,
   outcome: Outcome?,
 }
@@ -113,6 +114,7 @@ fn round_view(number: Int, saved: Round, now: Moment) -> RoundView {
     deadline,
     is_overdue,
     stage: saved.stage(),
+    standing: saved.standing(),
     sides,
     outcome,
   }

@@ -1,10 +1,8 @@
-import calls { Seen }
 import tasks
 import server/scenarios
 import ./cast { in_round, refusal, with_proposal }
 import ./main { play }
 import ./matters
-import ./rounds
 
 with scenarios
 
@@ -22,8 +20,7 @@ test "it takes both lawyers to settle, and nothing undoes that" {
     expect refusal(cast.bo, cast.answering(false)) == "This matter is settled."
     expect refusal(cast.mia, cast.opening_round()) == "This matter is settled."
     expect refusal(cast.mia, Server.matters.close(cast.id)) == "This matter is settled."
-    expect refusal(cast.mia, Server.rounds.call_off(cast.id, 1, Seen.of(:agreed)))
-      == "That round has already ended."
+    expect refusal(cast.mia, cast.calling_off(stage: :agreed)) == "That round has already ended."
   })
 }
 
@@ -51,9 +48,20 @@ test "there's nothing to answer before both have sealed" {
 test "the mediator can call off a proposal, but not without having seen that there is one" {
   play(() => {
     cast = with_proposal()
-    expect cast.mia.send(Server.rounds.call_off(cast.id, 1, Seen.of(:scoring))) fails e
-      and e.code == "changed_elsewhere"
-    cast.mia.send(Server.rounds.call_off(cast.id, 1, Seen.of(:proposed)))
+    expect cast.mia.send(cast.calling_off()) fails e and e.code == "changed_elsewhere"
+    cast.mia.send(cast.calling_off(stage: :proposed))
     expect refusal(cast.ann, cast.answering(true)) == "The mediator has called this round off."
+  })
+}
+
+test "if a call-off races an acceptance, just one of them counts" {
+  play(() => {
+    cast = with_proposal()
+    (people, sent) =
+      ([copy cast.mia, copy cast.bo], [cast.calling_off(stage: :proposed), cast.answering(true)])
+    refusals = simulate(only: [], () => tasks.map_index(2, i => refusal(people[i], sent[i])))
+    expect refusals.count(it => it is none) == 1
+    expect (cast.round(1).stage is :called_off) == (refusals[0] is none)
+    expect (cast.round(1).sides.second.answer is not none) == (refusals[1] is none)
   })
 }

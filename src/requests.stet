@@ -10,7 +10,7 @@ import ./invitations { Invitation }
 import ./matter { Heading }
 import ./matters { Invitee }
 import ./proposals
-import ./round { Note, Stage }
+import ./round { Note, Standing }
 import ./rounds
 import ./sheets
 import ./state { State }
@@ -23,7 +23,7 @@ pub type Mutation =
   | save_agenda(id: Text, change: Edit<Clauses>)
   | open_round(id: Text, seen: Seen<Clauses>, note: Note, deadline: Moment?)
   | set_deadline(id: Text, number: Int, deadline: Moment?)
-  | call_off(id: Text, number: Int, seen: Seen<Stage>)
+  | call_off(id: Text, number: Int, seen: Seen<Standing>)
   | save_draft(id: Text, number: Int, change: Edit<Sheet>)
   | seal(id: Text, number: Int, change: Edit<Sheet>)
   | unseal(id: Text, number: Int)

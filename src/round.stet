@@ -62,6 +62,14 @@ pub fn Round.stage(self) -> Stage {
 
 pub fn Stage.is_under_way(self) -> Bool { self is :scoring | :proposed }
 
+// All that a call-off would undo. At most one side has accepted a round that's still under way.
+pub data Standing { stage: Stage, accepted_by: Side? = none }
+
+pub fn Round.standing(self) -> Standing {
+  accepted_by = Side.all.first_where(side => @sides.of(side).answer?.accepts == true)
+  Standing { stage: @stage(), accepted_by }
+}
+
 pub fn Round.is_overdue(self, now: Moment) -> Bool {
   @stage() is :scoring and @deadline is some(deadline) and now >= deadline
 }

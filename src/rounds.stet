@@ -2,12 +2,13 @@
 import calls { Seen }
 import server/backend { Tx, User }
 import ../share/clauses { Clauses }
+import ../share/sides { Side }
 import ./access
 import ./agenda
 import ./legible
 import ./matters
 import ./news
-import ./round { Note, Round, max_rounds }
+import ./round { Note, Round, Standing, max_rounds }
 import ./state { State }
 
 export mutation open(
@@ -73,19 +74,29 @@ export mutation set_deadline(
   news.announce(db, edit tx, id, :deadline_changed)
 }
 
-// Ends a round that's stuck or was opened by mistake. `seen` keeps a mediator who is still looking
-// at an unfinished round from throwing away the proposal that it has just led to.
+// Ends a round that's stuck or was opened by mistake. `seen` keeps the mediator from throwing away
+// a proposal or an acceptance that they haven't been shown.
 export mutation call_off(
   user: User,
   edit db: State,
   edit tx: Tx,
   id: Text,
   number: Int,
-  seen: Seen<round.Stage>,
+  seen: Seen<Standing>,
 ) {
+  claim if succeeds {
+    (old db).rounds.row((id, number))?.stage() == seen.value.stage
+  }
+
+  claim every side: Side {
+    if succeeds and (old db).rounds.row((id, number)) is some(open) and open.stage() is :proposed {
+      (open.sides.of(side).answer?.accepts == true) == (seen.value.accepted_by == side)
+    }
+  }
+
   var current = access.round_to_run(db, user, id, number)
   if not current.stage().is_under_way() { fail calls.invalid("That round has already ended.") }
-  seen.check_unchanged(current.stage())
+  seen.check_unchanged(current.standing())
   current.is_called_off = true
   db.rounds.put((id, number), current)
   news.announce(db, edit tx, id, :called_off)

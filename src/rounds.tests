@@ -88,7 +88,7 @@ test "one round runs at a time, until it's called off" {
     expect refusal(cast.mia, cast.opening_round()) == busy
     expect refusal(cast.mia, Server.agenda.save(cast.id, Edit.of(sample_clauses(), []))) == busy
 
-    calling_off = Server.rounds.call_off(cast.id, 1, Seen.of(:scoring))
+    calling_off = cast.calling_off()
     cast.mia.send(calling_off)
     cast.mia.send(cast.opening_round())
     expect refusal(cast.mia, calling_off) == "That round has already ended."
@@ -102,7 +102,7 @@ test "a matter has at most 20 rounds, and can then be closed" {
     cast.set_agenda(sample_clauses())
     for number in 1..=20 {
       cast.mia.send(cast.opening_round())
-      cast.mia.send(Server.rounds.call_off(cast.id, number, Seen.of(:scoring)))
+      cast.call_off(number)
     }
 
     expect refusal(cast.mia, cast.opening_round())
@@ -154,7 +154,7 @@ test "only the mediator runs the rounds" {
       expect refusal(caller, cast.opening_round()) == words
       expect refusal(caller, Server.agenda.save(cast.id, Edit.of(sample_clauses(), []))) == words
       expect refusal(caller, Server.rounds.set_deadline(cast.id, 1, none)) == words
-      expect refusal(caller, Server.rounds.call_off(cast.id, 1, Seen.of(:scoring))) == words
+      expect refusal(caller, cast.calling_off()) == words
     }
   })
 }

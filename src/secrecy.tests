@@ -1,6 +1,5 @@
 // Each of these plays a scene twice, changing only one lawyer's points. The outsiders then make
 // every call that the server has, and the test fails if any of their replies differ.
-import calls { Seen }
 import server/scenarios { anonymous }
 import server/two_worlds
 import ./account { signed_in }
@@ -9,7 +8,6 @@ import ./cast { Cast, anns_sheet, bos_sheet, in_round, refusal, sample_clauses }
 import ./main { play }
 import ./reset
 import ./round { Outcome }
-import ./rounds
 
 with scenarios
 
@@ -154,7 +152,7 @@ test "the second side's points stay secret when they're carried into the next ro
     )
 
     // Ann has saved nothing, so Bo's is the only sheet that there is to carry.
-    cast.mia.send(Server.rounds.call_off(cast.id, 1, Seen.of(:scoring)))
+    cast.call_off()
     cast.mia.send(cast.opening_round())
     try_other_calls(cast, outsiders, 2)
   })

@@ -1,4 +1,3 @@
-import calls { Seen }
 import tasks
 import server/scenarios { kill, start, wait }
 import ./account { joined }
@@ -176,7 +175,7 @@ test "a new round starts from a lawyer's own last points, for the options that r
     cast = in_round()
     cast.seal(cast.ann, anns_sheet())
     for number in 1..=2 {
-      cast.mia.send(Server.rounds.call_off(cast.id, number, Seen.of(:scoring)))
+      cast.call_off(number)
       cast.set_agenda([
         clause(2, "Liability", ["Uncapped", "Capped"]),
         clause(1, "Payment", ["90 days", "45 days"]),
@@ -206,7 +205,7 @@ test "the points that are carried are the latest, even if they were only a draft
         cast.save(cast.bo, bos_sheet(minimum: 7), 2)
       }
 
-      cast.mia.send(Server.rounds.call_off(cast.id, number, Seen.of(:scoring)))
+      cast.call_off(number)
       cast.mia.send(cast.opening_round())
     }
 

@@ -1,9 +1,10 @@
 // What each side has done in a round, with the mediator's controls for it.
-import calls
+import calls { Seen }
 import locale
 import widgets/dialog
 import ../../share/sides { Side }
 import ../../src/overview { Overview, RoundView }
+import ../../src/round { Standing }
 import ../../src/rounds
 import ./layout { Field }
 
@@ -20,7 +21,7 @@ pub view ProgressCard(matter: Overview, round: RoundView) {
     </ul>
     <Deadline round={round}/>
     if matter.capacity is :mediator and round.stage is :scoring | :proposed {
-      <Controls id={matter.id} round={round}/>
+      <Controls matter={matter} round={round}/>
     }
   </div>
 }
@@ -59,21 +60,29 @@ pub view Deadline(round: RoundView) {
   }
 }
 
-view Controls(id: Text, round: RoundView) {
-  live decision = calls.deciding_on(round.stage)
+fn at_stake(matter: Overview, standing: Standing) -> Text {
+  match standing.accepted_by {
+    some(side) => "{matter.seats.of(side).party} has accepted the proposal."
+    none if standing.stage is :proposed => "There's a proposal, which nobody has answered."
+    none => "There's no result yet."
+  }
+}
+
+view Controls(matter: Overview, round: RoundView) {
   var is_setting_deadline = false
 
-  action call_off() {
+  action call_off(standing: Standing) {
     skip if running
 
-    detail = "It ends with nothing agreed, and you can then open another."
+    detail = "{at_stake(matter, standing)} The round ends with nothing agreed, and you can then open another."
     if await dialog.confirm(
       "Call off this round?",
       detail: detail,
       accept: "Call it off",
       is_destructive: true,
     ) {
-      await Server.rounds.call_off(id, round.number, @decision.seen)
+      // allow(unchecked-edit): This is what the question said, whatever has come in since.
+      await Server.rounds.call_off(matter.id, round.number, Seen.of(standing))
     }
   }
 
@@ -81,10 +90,10 @@ view Controls(id: Text, round: RoundView) {
     if round.stage is :scoring {
       <button on.click={@is_setting_deadline = true}>"Change deadline"</button>
     }
-    <button on.click={call_off()}>"Call off"</button>
+    <button on.click={call_off(round.standing)}>"Call off"</button>
   </div>
   if @is_setting_deadline {
-    <DeadlineDialog id={id} number={round.number} on.close={@is_setting_deadline = false}/>
+    <DeadlineDialog id={matter.id} number={round.number} on.close={@is_setting_deadline = false}/>
   }
 }
 

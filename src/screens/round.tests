@@ -113,7 +113,7 @@ test "a call-off undoes an acceptance only once the mediator has been asked abou
     cast = with_proposal()
     lawyer = if party == "Acme" { cast.ann } else { cast.bo }
     tab = cast.open_tab(cast.mia)
-    if not is_heard { tab.set_network(:hold_streams) }
+    if not is_heard { tab.set_network(:offline) }
     if not is_before_asking { tab.click("Call off") }
     lawyer.send(cast.answering(true))
     wait(2s)
@@ -121,6 +121,7 @@ test "a call-off undoes an acceptance only once the mediator has been asked abou
 
     if not (is_before_asking and is_heard) {
       expect not tab.has_text(css("dialog"), "has accepted")
+      tab.set_network(:ok)
       tab.click("Call it off")
       expect cast.round(1).stage is :proposed
       expect tab.screen().contains("changed since you saw it")

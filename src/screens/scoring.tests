@@ -35,6 +35,18 @@ test "a lawyer scores and seals, whatever the network does, and sees their own g
   })
 }
 
+test "a seal's confirmation has the other two addresses, and says what a seal risks" {
+  play(() => {
+    cast = in_round()
+    tab = cast.open_tab(cast.ann)
+    score_for_acme(tab)
+    tab.click("Seal my points")
+    for words in ["3 of 6 packages", "bo@example.com", "mia@example.com", "may still decline it"] {
+      expect tab.has_text(css("dialog"), words)
+    }
+  })
+}
+
 // The totals are 0, 25, 40, 60, 85 and 100, and 24 bars cover 0 to 100.
 test "the chart and the worst acceptable package follow the minimum" {
   play(() => {

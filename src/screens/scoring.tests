@@ -35,15 +35,23 @@ test "a lawyer scores and seals, whatever the network does, and sees their own g
   })
 }
 
-test "a seal's confirmation has the other two addresses, and says what a seal risks" {
+test "every seal's confirmation has the other two addresses, and says what a seal risks" {
+  (other, is_resealing) = (each("bo", "ann"), each(false, true))
   play(() => {
     cast = in_round()
-    tab = cast.open_tab(cast.ann)
+    tab = cast.open_tab(if other == "bo" { cast.ann } else { cast.bo })
     score_for_acme(tab)
-    tab.click("Seal my points")
-    for words in ["3 of 6 packages", "bo@example.com", "mia@example.com", "may still decline it"] {
-      expect tab.has_text(css("dialog"), words)
+    if is_resealing {
+      for control in ["Seal my points", "Seal", "Unseal and revise"] { tab.click(control) }
     }
+
+    tab.click("Seal my points")
+    paragraphs: List<Text> = [
+      "With a minimum of 45, you'd accept 3 of 6 packages. You can unseal only until the other side has sealed.",
+      "Check that the other side's lawyer is {other}@example.com, and that the mediator is mia@example.com.",
+      "A proposal can reveal which options you prefer, and the other side may still decline it.",
+    ]
+    expect tab.texts(css("dialog p")) == [paragraphs.join(" ")]
   })
 }
 

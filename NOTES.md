@@ -37,6 +37,7 @@ Proposals:
 - The first round opens only once both lawyers have accepted. The matter's title and background are fixed from then on.
 - A matter has at most 20 rounds, and one runs at a time. The mediator can call it off, even with a proposal, until it has failed or both sides have accepted. If one side has accepted, the confirmation names that party.
 - The lawyers don't see clauses that the mediator is still drafting.
+- A seal's confirmation shows the other lawyer's and the mediator's addresses, to be checked. It warns that a proposal can reveal which options you prefer, and that the other side may still decline it.
 - A lawyer may unseal until the other side has sealed. An answer to a proposal can't be taken back, and the others see it at once.
 - A round may have a deadline. After it, nobody can seal until the mediator moves or removes it. After 10 changes in one round, it can only be removed.
 - A new round starts from the points and the minimum that you last saved. An option that's new or reworded, or whose clause was renamed, starts at 0 and is marked until you save.

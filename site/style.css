@@ -39,6 +39,9 @@ main.narrow > form { max-width: none }
 /* Text that someone typed, with their line breaks. */
 .prose { max-width: 48rem; white-space: pre-line }
 
+/* A confirmation's detail is plain text, which may have paragraphs. */
+dialog p { white-space: pre-line; overflow-wrap: anywhere }
+
 .with-aside { display: grid; gap: 1.5rem 2.5rem; align-items: start }
 .with-aside[hidden] { display: none }
 

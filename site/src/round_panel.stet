@@ -34,7 +34,7 @@ view Scoring(matter: Overview, round: RoundView, opponent: Side) {
     }
     <MediatorsNote matter={matter} round={round}/>
     if @worksheet is some(worksheet) {
-      <ScoringForm id={matter.id} round={round} worksheet={worksheet}/>
+      <ScoringForm matter={matter} round={round} opponent={opponent} worksheet={worksheet}/>
     }
   </div>
 }

@@ -9,7 +9,8 @@ import widgets/dialog
 import widgets/toasts
 import ../../share/clauses { Clause, Package, all_packages }
 import ../../share/scoring { Minimum, Points, Sheet, max_points }
-import ../../src/overview { RoundView }
+import ../../share/sides { Side }
+import ../../src/overview { Overview, RoundView }
 import ../../src/sheets { Worksheet }
 import ./layout { PrivateLabel }
 import ./outlook { Spread, WorstAcceptable }
@@ -23,7 +24,7 @@ pub fn has_points_to_keep(round: RoundView) -> Bool {
   round.stage is :called_off and form_state.is_dirty(form_id(round))
 }
 
-pub view ScoringForm(id: Text, round: RoundView, worksheet: Worksheet) {
+pub view ScoringForm(matter: Overview, round: RoundView, opponent: Side, worksheet: Worksheet) {
   var draft = Draft.of(worksheet.sheet)
 
   // The figures beside the form count a half-typed number as 0. It still stops a save.
@@ -43,20 +44,26 @@ pub view ScoringForm(id: Text, round: RoundView, worksheet: Worksheet) {
   }
 
   fn is_sure() -> Bool {
-    detail = "With a minimum of {@typed.minimum}, you'd accept {@reach} packages. You can unseal only until the other side has sealed."
+    detail = """
+      With a minimum of {@typed.minimum}, you'd accept {@reach} packages. You can unseal only until the other side has sealed.
+
+      Check that the other side's lawyer is {matter.seats.of(opponent).email}, and that the mediator is {matter.mediator_email}.
+
+      A proposal can reveal which options you prefer, and the other side may still decline it.
+      """
     await dialog.confirm("Seal your points?", detail: detail, accept: "Seal")
   }
 
   // `intent` comes from the button that was pressed.
   fn submit(change: Edit<Sheet>, intent: Intent) {
     if intent is :save {
-      await Server.sheets.save(id, round.number, change)
+      await Server.sheets.save(matter.id, round.number, change)
       toasts.show("Your draft is saved.", kind: :success)
     } else if intent is :keep {
-      await Server.sheets.keep(id, round.number, change)
+      await Server.sheets.keep(matter.id, round.number, change)
       toasts.show("Your points are kept for the next round.", kind: :success)
     } else if await is_sure() {
-      await Server.sheets.seal(id, round.number, change)
+      await Server.sheets.seal(matter.id, round.number, change)
     }
   }
 

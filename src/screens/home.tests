@@ -1,9 +1,10 @@
 import test_tabs { css }
 import server/scenarios { TestClient, wait }
 import ../account { joined }
-import ../cast { anns_sheet, bos_sheet, opening, sample_clauses, seated }
+import ../cast { accept_invitation, anns_sheet, bos_sheet, opening, sample_clauses, seated }
 import ../main { play }
 import ../matters
+import ../people { set_disabled_by_name }
 
 with scenarios, test_tabs
 
@@ -61,5 +62,24 @@ test "one lawyer accepts an invitation, and the other declines" {
     bo.click(css("dialog button", text: "Decline"))
     expect not bo.is_visible("Supply deal") and bo.is_visible("How it works")
     expect standing(mia) == ["Waiting for lawyers", "Invite another lawyer"]
+  })
+}
+
+test "a disabled mediator's invitation goes, and comes back when they're enabled" {
+  play(() => {
+    id = joined("mia").send(opening())
+    (ann, bo) = (joined("ann"), joined("bo").open_tab("/"))
+    accept_invitation(ann)
+    bo.set_network(:offline)
+    set_disabled_by_name("mia", true)
+    bo.set_network(:ok)
+    bo.click("Accept Supply deal")
+    expect bo.is_visible("That invitation is no longer open.") and not bo.is_visible("Supply deal")
+    expect ann.open_tab("/matters/{id}").texts(css("h1")) == ["Supply deal"]
+
+    set_disabled_by_name("mia", false)
+    wait(10s)
+    bo.click("Accept Supply deal")
+    expect bo.address() == "/matters/{id}"
   })
 }

@@ -128,6 +128,13 @@ pub State is saved_state.Stored {
     )
     proved require kept_matter
 
+    is_attended = matters.all_old_rows(before.matters, was => {
+      was.mediator_id == tx.user_id or tx.members.get(was.mediator_id)?.disabled != true
+    })
+
+    kept_waiting = tx.keeps_rule("nobody else changes a disabled mediator's matter", is_attended)
+    proved require kept_waiting
+
     kept_heading = tx.keeps_rule(
       "a matter's heading is fixed from its first round",
       matters.all_changes(before.matters, (id, was, now) => {

@@ -364,3 +364,21 @@ fn state_with_seat(side: Side, holder: Holder) -> State {
   saved.seats.of(side).holder = holder
   state_with(saved)
 }
+
+test "nobody else changes a disabled mediator's matter" {
+  is_disabled = each(false, true)
+  var earlier = saved_state.fake_tx("", Moment.epoch())
+  var tx = saved_state.fake_tx("bo", Moment.epoch())
+  mia = members.add_account(edit earlier, "mia@example.com", members.no_password(), database)
+  if is_disabled {
+    members.disable(edit earlier, mia.id, members.allowed_by_app(), database)
+  }
+
+  tx.members = earlier.members
+
+  before = state_with(sample_matter(:invited, mia.id))
+  var after = copy before
+  after.matters.put("m", sample_matter(each(Holder.lawyer("bo"), Holder.declined), mia.id))
+  saved_state.run_rules(before, after, edit tx)
+  expect (tx.broken_rule is not none) == is_disabled
+}

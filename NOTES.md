@@ -6,8 +6,8 @@ There are none.
 ## Rules that must always hold
 Who may see and do what:
 - A **mediator** opens a matter, invites a lawyer for each side, lists the clauses, opens and calls off rounds, and closes the matter. They see who has sealed, each round's result and the answers to it.
-- An **invited lawyer** sees the matter's title, its parties and its mediator, and accepts or declines.
-- A **lawyer** who has accepted sees the matter and its rounds, scores and seals for their own side, and answers for it.
+- An **invited lawyer** sees the matter's title, its parties and its mediator, and accepts or declines. While the mediator is disabled, the invitation is unlisted, and an answer is refused as for a matter that doesn't exist.
+- A **lawyer** who has accepted sees the matter and its rounds, scores and seals for their own side, and answers for it, even if the mediator is disabled.
 - **Anyone else** can't tell that the matter exists. That includes staff and admins, who only manage accounts.
 
 Secrecy:

@@ -2,6 +2,7 @@
 // test the user themselves. Sheets are private rows, which only envelopes.stet can open.
 import calls
 import server/backend { User }
+import server/members { Members }
 import ../share/clauses { Clauses }
 import ../share/sides { Capacity, Side }
 import ./account
@@ -49,20 +50,22 @@ pub fn Visit.agenda(self) -> Clauses {
 // A matter in which a seat is waiting for the user.
 pub check Invited { pub readonly id: Text, pub readonly matter: Matter, pub readonly side: Side }
 
-fn find_invitation(db: State, user: User, id: Str) -> Invited? {
+fn find_invitation(db: State, accounts: Members, user: User, id: Str) -> Invited? {
   saved = try db.matters.get(id)
+  if accounts.get(saved.mediator_id)?.disabled == true { return none }
   if saved.capacity_of(user.id) is not none { return none }
   side = try saved.side_offered_to(account.profile(db, user.id).email)
   Invited { id, matter: saved, side }
 }
 
-pub fn invitation(db: State, user: User, id: Str) -> Invited {
-  find_invitation(db, user, id) else fail calls.not_found("That invitation is no longer open.")
+pub fn invitation(db: State, accounts: Members, user: User, id: Str) -> Invited {
+  find_invitation(db, accounts, user, id)
+    else fail calls.not_found("That invitation is no longer open.")
 }
 
-pub fn invitations(db: State, user: User) -> List<Invited> {
+pub fn invitations(db: State, accounts: Members, user: User) -> List<Invited> {
   ids = db.matters.all_with_key(it => it.invited, account.profile(db, user.id).email).keys()
-  ids.filter_map(id => find_invitation(db, user, id))
+  ids.filter_map(id => find_invitation(db, accounts, user, id))
 }
 
 // ## Rounds

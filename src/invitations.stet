@@ -1,13 +1,14 @@
 // How a lawyer comes to sit at the table. An invitation is addressed to an email address, so it
 // also waits for someone who has no account yet.
 import calls { Seen }
-import server/backend { Tx, User }
+import server/backend { Request, Tx, User }
+import server/members { Members }
 import ../share/sides { Side }
 import ./access { Invited }
 import ./account
 import ./matters { Invitee }
 import ./news
-import ./state { State }
+import ./state { database, State }
 
 // All that someone is told of a matter before they accept.
 pub data Invitation {
@@ -35,8 +36,14 @@ fn shown(db: State, invited: Invited) -> Invitation {
   }
 }
 
-export query list(user: User, db: State) -> List<Invitation> {
-  claim succeeds and every listed in result {
+// A query that takes `db` can't see which accounts are disabled.
+export query list(user: User, request: Request) -> List<Invitation> {
+  accounts = database.members()
+  database.read(request, db => waiting_for(user, db, accounts))
+}
+
+pub fn waiting_for(user: User, db: State, accounts: Members) -> List<Invitation> {
+  claim every listed in result {
     any side: Side {
       db.matters.row(listed.id)?.seats.of(side) is some(seat)
         and seat.holder is :invited
@@ -44,7 +51,11 @@ export query list(user: User, db: State) -> List<Invitation> {
     }
   }
 
-  access.invitations(db, user).map(invited => shown(db, invited))
+  claim every listed in result {
+    db.matters.row(listed.id) is some(saved) and accounts.get(saved.mediator_id)?.disabled != true
+  }
+
+  access.invitations(db, accounts, user).map(invited => shown(db, invited))
 }
 
 export mutation answer(
@@ -62,7 +73,7 @@ export mutation answer(
     }
   }
 
-  invited = access.invitation(db, user, seen.value.id)
+  invited = access.invitation(db, tx.members, user, seen.value.id)
   seen.check_unchanged(shown(db, invited))
   var matter = copy invited.matter
   matter.seats.of(invited.side).holder = if accepts { :lawyer(user.id) } else { :declined }

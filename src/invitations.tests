@@ -3,6 +3,7 @@ import ./account { joined }
 import ./cast { invitee, opening, refusal, seated }
 import ./docket
 import ./main { play }
+import ./people { set_disabled_by_name }
 
 with scenarios
 
@@ -72,5 +73,23 @@ test "nobody replaces a lawyer who has accepted" {
     replacing = Server.invitations.send_again(cast.id, :second, invitee("Bolt", "cy"))
     expect refusal(cast.mia, replacing) == "That side's lawyer has accepted, and can't be replaced."
     expect refusal(cast.ann, replacing) == "Only the mediator can do that."
+  })
+}
+
+test "only a disabled mediator's invitations are unlisted, and refused as if there were none" {
+  accepts = each(true, false)
+  play(() => {
+    ids = ["mia", "max"].map(name => joined(name).send(opening()))
+    bo = joined("bo")
+    listed = bo.send(Server.invitations.list())
+    set_disabled_by_name("mia", true)
+    expect bo.send(Server.invitations.list()).map(it => it.id) == [ids[1]]
+    replies = [listed[0], Invitation { ..listed[0], id: "none" }].map(
+      it => bo.post_call(Server.invitations.answer(Seen.of(it), accepts))
+    )
+    expect replies.map(it => it.status()) == [404, 404] and replies[0].body == replies[1].body
+
+    set_disabled_by_name("mia", false)
+    expect bo.send(Server.invitations.list()) == listed
   })
 }

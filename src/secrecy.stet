@@ -2,6 +2,7 @@
 // call in two worlds that differ in a sheet, and `stet prove` shows that the worlds look alike.
 import calls { Edit }
 import server/backend { Now, Tx, User }
+import server/members { Members }
 import server/private_rows { Private }
 import ../share/scoring { Sheet }
 import ./docket
@@ -35,6 +36,7 @@ pub fn overview_hides_sheets(
 // Nor does it to their lists of matters and invitations.
 pub fn lists_hide_sheets(
   edit db: State,
+  accounts: Members,
   user: User,
   now: Now,
   key: SheetKey,
@@ -42,9 +44,9 @@ pub fn lists_hide_sheets(
 ) -> ProofOnly<Bool> fails nothing {
   claim result
 
-  before = (reply(() => docket.list(user, db, now)), reply(() => invitations.list(user, db)))
+  before = (reply(() => docket.list(user, db, now)), invitations.waiting_for(user, db, accounts))
   db.sheets.put(key, other)
-  after = (reply(() => docket.list(user, db, now)), reply(() => invitations.list(user, db)))
+  after = (reply(() => docket.list(user, db, now)), invitations.waiting_for(user, db, accounts))
   proof_only(identical(before, after))
 }
 

@@ -1,6 +1,6 @@
 // Proofs that a stranger can't tell that a matter exists by asking for it. Nothing calls these
 // functions. Each makes the same call in `db`, and in any world at all that has no such matter.
-// The claims on `docket.list` and `invitations.list` cover what a stranger gets without an id.
+// The claims on `docket.list` and `invitations.waiting_for` cover what they get without an id.
 import server/backend { Now, Tx, User }
 import ../share/sides { Side }
 import ./overview
@@ -42,6 +42,7 @@ pub fn mutations_hide_the_matter(
   id = call.matter_id()
   if is_at_table(db, user, id) or elsewhere.matters.has(id) { return proof_only(true) }
   if call is :answer_invitation(..)
+      and not has_disabled_mediator(db, tx, id)
       and (is_invited(db, user, id, :first) or is_invited(db, user, id, :second)) {
     return proof_only(true)
   }
@@ -51,7 +52,7 @@ pub fn mutations_hide_the_matter(
   proof_only(here is :refused(_) and identical(here, there))
 }
 
-// These two don't use access.stet, or a mistake there would change the rule along with the code.
+// These don't use access.stet, or a mistake there would change the rule along with the code.
 fn is_at_table(db: State, user: User, id: Str) -> Bool {
   saved = db.matters.get(id) else return false
   saved.mediator_id == user.id
@@ -63,4 +64,8 @@ fn is_invited(db: State, user: User, id: Str, side: Side) -> Bool {
   saved = db.matters.get(id) else return false
   seat = saved.seats.of(side)
   not saved.is_closed and seat.holder is :invited and db.profiles.get(user.id)?.email == seat.email
+}
+
+fn has_disabled_mediator(db: State, tx: Tx, id: Str) -> Bool {
+  db.matters.get(id) is some(saved) and tx.members.get(saved.mediator_id)?.disabled == true
 }

@@ -70,10 +70,13 @@ test "a disabled mediator's invitation goes, and comes back when they're enabled
     id = joined("mia").send(opening())
     (ann, bo) = (joined("ann"), joined("bo").open_tab("/"))
     accept_invitation(ann)
+
+    // Being offline keeps Bo's page from hearing before he presses.
     bo.set_network(:offline)
     set_disabled_by_name("mia", true)
-    bo.set_network(:ok)
     bo.click("Accept Supply deal")
+    bo.set_network(:ok)
+    wait(10s)
     expect bo.is_visible("That invitation is no longer open.") and not bo.is_visible("Supply deal")
     expect ann.open_tab("/matters/{id}").texts(css("h1")) == ["Supply deal"]
 

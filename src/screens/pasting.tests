@@ -1,6 +1,7 @@
 import test_tabs
 import server/scenarios
 import ../cast { sample_clauses, seated }
+import ../legible { hidden, welcome }
 import ../main { play }
 import ../overview
 
@@ -18,5 +19,34 @@ test "an option that's pasted with a direction mark saves at the first try" {
     tab.click("Save clauses")
     expect cast.mia.send(Server.overview.get(cast.id)).agenda[1].options[0].wording
       == "Capped at 12 months' fees"
+  })
+}
+
+// The way to each field that takes wording, and its label.
+const fields: List<(List<Text>, Text)> = [
+  (["Edit clauses"], "Clause 1"),
+  (["Edit clauses"], "Clause 1, option 2"),
+  ([], "Note to both sides (optional)"),
+  (["More", "Edit title and background"], "Background"),
+  (["Matters", "Mediate a matter"], "Background (optional)"),
+]
+
+test "a paste loses each character that the server refuses, and nothing else" {
+  (way, field) = each(fields)
+  play(() => {
+    cast = seated()
+    cast.set_agenda(sample_clauses())
+    tab = cast.open_tab(cast.mia)
+    for control in way { tab.click(control) }
+    pastes: List<(Text, Text)> = [
+      ("{hidden}{welcome}{hidden}", welcome),
+      (welcome, welcome),
+      (hidden, ""),
+    ]
+    for (pasted, kept) in pastes {
+      tab.type(field, "§ ")
+      tab.paste(field, pasted)
+      expect tab.value(field) == "§ {kept}"
+    }
   })
 }

@@ -30,7 +30,7 @@ Proposals:
 ## Other rules
 - Anyone may join and mediate. Only an ASCII address can be invited.
 - A clause has two to five options. Neither a clause's title nor an option within a clause may be repeated.
-- Text with a hidden character, such as a direction mark or a control code, is refused. Joiners and soft hyphens are fine. Names and titles are on one line.
+- Text with a hidden character, such as a direction mark or a control code, is refused. The page drops those from what's pasted into a clause's title, an option, a note or the background. Joiners and soft hyphens are fine. Names and titles are on one line.
 - An option gets a whole number of points from 0 to 100, and a total that equals the minimum meets it.
 - If packages tie for the greatest product, the greater sum of gains wins, and then the one whose options the mediator listed first.
 - A minimum that none of your own packages can reach may be saved in a draft, but not sealed.

@@ -2,6 +2,7 @@
 // in, and not by its type, so that rows which are already saved can always be read.
 import calls
 import unicode
+import ../share/characters { is_hidden }
 
 // `what` names the text in the refusal, as in "The note".
 pub fn check_prose(text: Str, what: Str) {
@@ -31,18 +32,4 @@ pub fn look_of(text: Str) -> Text {
   }
 
   unicode.name_key(unicode.words(visible).join(" "))
-}
-
-// Such a character can reorder the digits of an amount, or carry words that nobody sees.
-fn is_hidden(character: Char) -> Bool {
-  match unicode.category(character) {
-    :control => character is not '\t' | '\n' | '\r'
-    :nonspacing_mark => false  // The invisible ones choose a letter's or an emoji's form.
-    else => unicode.is_default_ignorable(character) and not joins_or_breaks(character)
-  }
-}
-
-// Many scripts need these, and word processors add them.
-fn joins_or_breaks(character: Char) -> Bool {
-  character is '\u{ad}' | '\u{180e}' | '\u{200b}'..='\u{200d}' | '\u{2060}' | '\u{feff}'
 }

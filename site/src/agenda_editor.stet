@@ -4,6 +4,7 @@ import icons { Icon }
 import extra/sortable { Sortable }
 import ../../share/clauses { Clause, Clauses, max_clauses, max_options, min_options }
 import ../../src/agenda
+import ./pasting { drop_hidden }
 import ./precedents { new_row_id, precedents }
 
 pub view AgendaEditor(id: Text, saved: Clauses, on.close) {
@@ -73,7 +74,12 @@ pub view AgendaEditor(id: Text, saved: Clauses, on.close) {
 view ClauseFields(number: Int, edit clause: Draft<Clause>, on.remove) {
   <div class="clause-fields">
     <div class="stack">
-      <div><label>"Clause {number}" <input value={edit @clause.title}/></label></div>
+      <div>
+        <label>
+          "Clause {number}"
+          <input value={edit @clause.title} on.paste={drop_hidden(event, is_one_line: true)}/>
+        </label>
+      </div>
       <button
         type="button"
         class="ghost small"
@@ -92,6 +98,7 @@ view ClauseFields(number: Int, edit clause: Draft<Clause>, on.remove) {
               aria-label="Clause {number}, option {j + 1}"
               placeholder="Option {j + 1}"
               value={edit @clause.options[j].wording}
+              on.paste={drop_hidden(event)}
             ></textarea>
           </div>
           <button

@@ -7,6 +7,7 @@ import ../../src/matters
 import ../../src/overview { Overview }
 import ./attendance { Attendance }
 import ./layout { Field, Shell }
+import ./pasting { drop_hidden }
 import ./preparation { Preparation }
 import ./round_tabs { RoundTabs }
 import ./status_badge { StatusBadge }
@@ -92,7 +93,10 @@ view HeadingDialog(matter: Overview, on.close) {
     >
       <h2>"Title and background"</h2>
       <Field label="Title" value={edit @draft.title} required/>
-      <label>"Background" <textarea value={edit @draft.background}></textarea></label>
+      <label>
+        "Background"
+        <textarea value={edit @draft.background} on.paste={drop_hidden(event)}></textarea>
+      </label>
       <footer>
         <button type="button" on.click={on.close()}>"Cancel"</button>
         <button class="primary">"Save"</button>

@@ -2,6 +2,7 @@
 import router
 import ../../src/matters
 import ./layout { Field, Shell }
+import ./pasting { drop_hidden }
 
 view NewMatterScreen() at "/new-matter" in Shell {
   <title>"Mediate a matter"</title>
@@ -23,7 +24,10 @@ view NewMatterScreen() at "/new-matter" in Shell {
         autofocus
         placeholder="Master supply agreement"
       />
-      <label>"Background (optional)" <textarea name="heading.background"></textarea></label>
+      <label>
+        "Background (optional)"
+        <textarea name="heading.background" on.paste={drop_hidden(event)}></textarea>
+      </label>
       <div class="columns" style.--column-width="14rem">
         <div class="stack">
           <Field label="First party" name="first.party" required/>

@@ -6,6 +6,7 @@ import ../../src/rounds
 import ./agenda_editor { AgendaEditor }
 import ./clause_list { ClauseList }
 import ./layout { Field }
+import ./pasting { drop_hidden }
 
 pub view Preparation(matter: Overview) {
   var is_editing = false
@@ -39,7 +40,10 @@ view OpenRoundForm(matter: Overview) {
       <h3>"Send them to the lawyers"</h3>
       <p>"A round's clauses can't change once it's open."</p>
     </hgroup>
-    <label>"Note to both sides (optional)" <textarea name="note"></textarea></label>
+    <label>
+      "Note to both sides (optional)"
+      <textarea name="note" on.paste={drop_hidden(event)}></textarea>
+    </label>
     <Field label="Deadline (optional)" name="deadline" type="datetime-local"/>
     if matter.status is :inviting {
       <p class="alert warning">"Both lawyers have to accept first."</p>

@@ -50,3 +50,20 @@ test "a paste loses each character that the server refuses, and nothing else" {
     }
   })
 }
+
+test "a cleaned paste goes in at the caret, with its lines, just as a clean one does" {
+  field = each("Clause 1", "Clause 1, option 2")
+  play(() => {
+    cast = seated()
+    cast.set_agenda(sample_clauses())
+    tab = cast.open_tab(cast.mia)
+    tab.click("Edit clauses")
+    for mark in ["", "\u{200e}"] {
+      tab.type(field, "()")
+      tab.press("arrowleft")
+      tab.paste(field, "a{mark}\r\nb")
+      tab.paste(field, "c")
+      expect tab.value(field) == if field == "Clause 1" { "(a bc)" } else { "(a\nbc)" }
+    }
+  })
+}

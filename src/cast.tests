@@ -126,6 +126,17 @@ pub fn Cast.call_off(self, number: Int = 1) {
   @mia.send(Server.rounds.call_off(@id, number, Seen.of(@round(number).standing)))
 }
 
+// Each round before this one has been called off.
+pub fn in_later_round(number: Int) -> Cast {
+  cast = in_round()
+  for earlier in 1..number {
+    cast.mia.send(cast.calling_off(earlier))
+    cast.mia.send(cast.opening_round())
+  }
+
+  cast
+}
+
 // Round 1 has proposed 45 days and capped.
 pub fn with_proposal() -> Cast {
   cast = in_round()

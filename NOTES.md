@@ -36,12 +36,13 @@ Proposals:
 - A minimum that none of your own packages can reach may be saved in a draft, but not sealed.
 - The first round opens only once both lawyers have accepted. The matter's title and background are fixed from then on.
 - A matter has at most 20 rounds, and one runs at a time. The mediator can call it off, even with a proposal, until it has failed or both sides have accepted. If one side has accepted, the confirmation names that party.
+- Once round 20 has failed, everyone at the table is told that the limit is reached, and the mediator is offered only closing.
 - The lawyers don't see clauses that the mediator is still drafting.
 - A seal's confirmation shows the other lawyer's and the mediator's addresses, to be checked. It warns that a proposal can reveal which options you prefer, and that the other side may still decline it.
 - A lawyer may unseal until the other side has sealed. An answer to a proposal can't be taken back, and the others see it at once.
 - A round may have a deadline. After it, nobody can seal until the mediator moves or removes it. After 10 changes in one round, it can only be removed.
 - A new round starts from the points and the minimum that you last saved. An option that's new or reworded, or whose clause was renamed, starts at 0 and is marked until you save.
-- If a round is called off while you have unsaved points, its tab stays open until you choose "Keep for the next round" or "Discard". Kept points and their minimum count as last saved, even if the next round has opened. Keeping is refused for a sealed sheet, or once you've saved in a later round.
+- If a round is called off while you have unsaved points, its tab stays open until you choose "Keep for the next round" or "Discard". Kept points and their minimum count as last saved, even if the next round has opened. Keeping is refused for a sealed sheet, or once you've saved in a later round. It isn't offered if the matter has ended or run out of rounds.
 - Points are saved only when their lawyer asks, and those that haven't been saved aren't stored on the device. A printout of a result leaves out your points.
 - The mediator can close a matter whenever no round is under way, unless it's settled. That can't be undone, and nothing is ever deleted.
 - Mail says only that there's news. It never has a clause, a result or points, and an invitation doesn't name the matter.

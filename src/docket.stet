@@ -2,7 +2,7 @@
 import server/backend { Now, User }
 import ./access { Visit }
 import ./matter { Matter }
-import ./round { Progress, Round }
+import ./round { Progress, Round, max_rounds }
 import ./state { State }
 
 pub type Status =
@@ -12,11 +12,12 @@ pub type Status =
   | overdue
   | proposed
   | between_rounds
+  | out_of_rounds
   | settled
   | closed
 
 // Something that only this user can do to move a matter on.
-pub type Move = invite_again | list_clauses | open_round | extend_deadline | score | answer
+pub type Move = invite_again | list_clauses | open_round | extend_deadline | close | score | answer
 
 // `client` is none for the mediator.
 pub data Entry {
@@ -41,13 +42,14 @@ export query list(user: User, db: State, now: Now) -> List<Entry> {
 
 fn entry(db: State, visit: Visit, now: Moment) -> Entry {
   (saved, latest) = (visit.matter, db.latest_round(visit.id))
-  status = status_of(saved, latest, now)
+  round_count = db.round_count(visit.id)
+  status = status_of(saved, latest, round_count, now)
   Entry {
     id: visit.id,
     title: saved.heading.title,
     parties: "{saved.seats.first.party} and {saved.seats.second.party}",
     client: if visit.capacity is :lawyer(side) { saved.seats.of(side).party } else { none },
-    round_count: db.round_count(visit.id),
+    round_count,
     status,
     your_move: match visit.capacity {
       :mediator => mediators_move(saved, status)
@@ -57,7 +59,7 @@ fn entry(db: State, visit: Visit, now: Moment) -> Entry {
   }
 }
 
-pub fn status_of(saved: Matter, latest: Round?, now: Moment) -> Status {
+pub fn status_of(saved: Matter, latest: Round?, round_count: Int, now: Moment) -> Status {
   claim if result is :settled { latest?.stage() is some(:agreed) }
   claim if saved.is_seated() and not saved.is_closed and latest?.stage() is some(:agreed) {
     result is :settled
@@ -70,7 +72,11 @@ pub fn status_of(saved: Matter, latest: Round?, now: Moment) -> Status {
     :scoring => if current.is_overdue(now) { :overdue } else { :scoring }
     :proposed => :proposed
     :agreed => :settled
-    :no_deal | :declined | :called_off => :between_rounds
+    :no_deal | :declined | :called_off => if round_count < max_rounds {
+      :between_rounds
+    } else {
+      :out_of_rounds
+    }
   }
 }
 
@@ -81,6 +87,7 @@ fn mediators_move(saved: Matter, status: Status) -> Move? {
     :inviting | :preparing | :between_rounds if saved.agenda.is_empty() => :list_clauses
     :preparing | :between_rounds => :open_round
     :overdue => :extend_deadline
+    :out_of_rounds => :close
     else => none
   }
 }

@@ -6,7 +6,7 @@ import ./access
 import ./account
 import ./docket { Status }
 import ./matter { Heading, Seat }
-import ./round { Outcome, Progress, Round, Stage, Standing }
+import ./round { Outcome, Progress, Round, Stage, Standing, max_rounds }
 import ./state { State }
 
 pub type Attendance = invited | declined | present(name: Text)
@@ -20,6 +20,7 @@ pub data RoundView {
   opened_at: Moment,
   deadline: Moment?,
   is_overdue: Bool,
+  is_last_allowed: Bool,
   stage: Stage,
   standing: Standing,
   sides: Both<Progress>,
@@ -34,7 +35,8 @@ pub data Overview {
   mediator_email: Text,
   seats: Both<SeatView>,
   status: Status,
-  may_prepare: Bool,  // Whether the user may get another round ready, or close the matter.
+  may_prepare: Bool,  // Whether the user may get another round ready.
+  may_close: Bool,
   agenda: Clauses,
   rounds: List<RoundView>,
 }
@@ -75,7 +77,9 @@ export query get(user: User, db: State, now: Now, id: Text) -> Overview {
   visit = access.visit(db, user, id)
   saved = visit.matter
   mediator = account.profile(db, saved.mediator_id)
-  status = docket.status_of(saved, db.latest_round(id), now)
+  status = docket.status_of(saved, db.latest_round(id), db.round_count(id), now)
+  may_close = visit.capacity is :mediator
+    and status is :inviting | :preparing | :between_rounds | :out_of_rounds
   Overview {
     id,
     heading: saved.heading,
@@ -87,7 +91,8 @@ export query get(user: User, db: State, now: Now, id: Text) -> Overview {
       second: seat_view(db, saved.seats.second),
     },
     status,
-    may_prepare: visit.capacity is :mediator and status is :inviting | :preparing | :between_rounds,
+    may_prepare: may_close and status is not :out_of_rounds,
+    may_close,
     agenda: visit.agenda(),
     rounds: access.rounds(db, visit).map(((key, row)) => round_view(key.1, row, now)),
   }
@@ -113,6 +118,7 @@ fn round_view(number: Int, saved: Round, now: Moment) -> RoundView {
     opened_at,
     deadline,
     is_overdue,
+    is_last_allowed: number >= max_rounds,
     stage: saved.stage(),
     standing: saved.standing(),
     sides,

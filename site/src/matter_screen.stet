@@ -16,6 +16,20 @@ import ./welcome { HowItWorks }
 view MatterScreen(id: Text) at "/matters/{id}" in Shell {
   live matter = await Server.overview.get(id)
 
+  action close() {
+    skip if running
+
+    detail = "It ends with no settlement, and can't be opened again."
+    if await dialog.confirm(
+      "Close this matter?",
+      detail: detail,
+      accept: "Close it",
+      is_destructive: true,
+    ) {
+      await Server.matters.close(id)
+    }
+  }
+
   <title>{@matter.heading.title}</title>
   <main class="flow">
     <header>
@@ -27,12 +41,19 @@ view MatterScreen(id: Text) at "/matters/{id}" in Shell {
       </hgroup>
       <div class="row">
         <StatusBadge status={@matter.status}/>
-        if @matter.may_prepare { <MatterMenu matter={@matter}/> }
+        if @matter.may_close { <MatterMenu matter={@matter} on.close={close()}/> }
       </div>
     </header>
     <Attendance matter={@matter}/>
     if @matter.status is :closed {
       <p class="alert">"The mediator has closed this matter without a settlement."</p>
+    } else if @matter.status is :out_of_rounds {
+      <div class="alert warning row">
+        <span>"This matter has had its {@matter.rounds.size} rounds, and can't have another."</span>
+        if @matter.may_close {
+          <button class="primary end screen-only" on.click={close()}>"Close the matter"</button>
+        }
+      </div>
     }
     if not @matter.rounds.is_empty() {
       <RoundTabs matter={@matter}/>
@@ -50,29 +71,15 @@ view MatterScreen(id: Text) at "/matters/{id}" in Shell {
   </main>
 }
 
-view MatterMenu(matter: Overview) {
+view MatterMenu(matter: Overview, on.close) {
   var is_editing = false
-
-  action close() {
-    skip if running
-
-    detail = "It ends with no settlement, and can't be opened again."
-    if await dialog.confirm(
-      "Close this matter?",
-      detail: detail,
-      accept: "Close it",
-      is_destructive: true,
-    ) {
-      await Server.matters.close(matter.id)
-    }
-  }
 
   <menus.Menu aria-label="More" class="ghost icon">
     view label() { <Icon name={icons.ellipsis}/> }
     if matter.rounds.is_empty() {
       <menus.MenuItem on.click={@is_editing = true}>"Edit title and background"</menus.MenuItem>
     }
-    <menus.MenuItem on.click={close()}>"Close the matter"</menus.MenuItem>
+    <menus.MenuItem on.click={on.close()}>"Close the matter"</menus.MenuItem>
   </menus.Menu>
   if @is_editing {
     <HeadingDialog matter={matter} on.close={@is_editing = false}/>

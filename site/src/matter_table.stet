@@ -39,6 +39,7 @@ table move_label(move: Move) -> Str {
   :list_clauses    => "List the clauses"
   :open_round      => "Open a round"
   :extend_deadline => "Extend the deadline"
+  :close           => "Close the matter"
   :score           => "Score and seal"
   :answer          => "Answer the proposal"
 }

@@ -74,7 +74,13 @@ view Controls(matter: Overview, round: RoundView) {
   action call_off(standing: Standing) {
     skip if running
 
-    detail = "{at_stake(matter, standing)} The round ends with nothing agreed, and you can then open another."
+    sequel = if round.is_last_allowed {
+      "it's the last that this matter can have"
+    } else {
+      "you can then open another"
+    }
+
+    detail = "{at_stake(matter, standing)} The round ends with nothing agreed, and {sequel}."
     if await dialog.confirm(
       "Call off this round?",
       detail: detail,

@@ -12,7 +12,7 @@ import ./term_sheet { TermSheet }
 
 pub view RoundPanel(matter: Overview, round: RoundView, on.prepare) {
   if matter.capacity is :lawyer(side)
-      and (round.stage is :scoring or has_points_to_keep(round))
+      and (round.stage is :scoring or has_points_to_keep(matter, round))
       and round.sides.of(side).sealed_at is none {
     <Scoring matter={matter} round={round} opponent={side.other()}/>
   } else {

@@ -9,7 +9,7 @@ pub view RoundTabs(matter: Overview) {
   var chosen: Int? = none
   live next = matter.rounds.size + 1
   live numbers = List.filled_by(if matter.may_prepare { @next } else { @next - 1 }, i => Int(i) + 1)
-  live to_keep = matter.rounds.first_where(round => has_points_to_keep(round))?.number
+  live to_keep = matter.rounds.first_where(round => has_points_to_keep(matter, round))?.number
 
   // Closing the matter takes away the last tab.
   live selected = min(@chosen else @to_keep else matter.rounds.size, @numbers.size)
@@ -37,7 +37,9 @@ pub view RoundTabs(matter: Overview) {
   // The other tabs are only hidden, so that a look at an earlier round loses nothing that's typed.
   <tabs.Panel id="rounds">
     for round in matter.rounds
-        if round.number == @selected or round.stage is :scoring or has_points_to_keep(round) {
+        if round.number == @selected
+          or round.stage is :scoring
+          or has_points_to_keep(matter, round) {
       <div hidden={round.number != @selected}>
         <RoundPanel matter={matter} round={round} on.prepare={@chosen = @next}/>
       </div>

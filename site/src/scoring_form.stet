@@ -20,8 +20,9 @@ type Intent = save | seal | keep
 fn form_id(round: RoundView) -> HtmlName { "scoring-{round.number}" }
 
 // A form that has unsaved points outlasts a call-off, until its lawyer keeps or discards them.
-pub fn has_points_to_keep(round: RoundView) -> Bool {
-  round.stage is :called_off and form_state.is_dirty(form_id(round))
+pub fn has_points_to_keep(matter: Overview, round: RoundView) -> Bool {
+  may_go_on = matter.status is not :out_of_rounds | :settled | :closed
+  may_go_on and round.stage is :called_off and form_state.is_dirty(form_id(round))
 }
 
 pub view ScoringForm(matter: Overview, round: RoundView, opponent: Side, worksheet: Worksheet) {

@@ -7,6 +7,7 @@ pub table status_label(status: Status) -> Str {
   :overdue        => "Deadline passed"
   :proposed       => "Proposal made"
   :between_rounds => "Between rounds"
+  :out_of_rounds  => "Round limit reached"
   :settled        => "Settled"
   :closed         => "Closed"
 }
@@ -15,7 +16,7 @@ pub view StatusBadge(status: Status) {
   <span
     class="badge"
     class.primary={status is :scoring | :proposed}
-    class.warning={status is :overdue}
+    class.warning={status is :overdue | :out_of_rounds}
     class.success={status is :settled}
   >
     {status_label(status)}

@@ -31,7 +31,7 @@ pub view TermSheet(matter: Overview, round: RoundView, package: Package) {
   if round.stage is :proposed | :agreed {
     <div class="row screen-only">
       if matter.capacity is :lawyer(side) and round.sides.of(side).answer is none {
-        <AnswerButtons id={matter.id} number={round.number} client={matter.seats.of(side).party}/>
+        <AnswerButtons id={matter.id} round={round} client={matter.seats.of(side).party}/>
       }
       <button class="ghost end" on.click={copy_terms()}>
         <Icon name={icons.copy_icon}/>"Copy"
@@ -41,13 +41,15 @@ pub view TermSheet(matter: Overview, round: RoundView, package: Package) {
   }
 }
 
-view AnswerButtons(id: Text, number: Int, client: Text) {
+view AnswerButtons(id: Text, round: RoundView, client: Text) {
   action answer(accepts: Bool) {
     skip if running
 
     verb = if accepts { "Accept" } else { "Decline" }
     detail = if accepts {
       "You can't take this back. The matter is settled once both sides have accepted."
+    } else if round.is_last_allowed {
+      "That ends this round for both sides, and it's the last that this matter can have."
     } else {
       "That ends this round for both sides. The mediator may open another."
     }
@@ -58,7 +60,7 @@ view AnswerButtons(id: Text, number: Int, client: Text) {
       accept: verb,
       is_destructive: not accepts,
     ) {
-      await Server.proposals.answer(id, number, accepts)
+      await Server.proposals.answer(id, round.number, accepts)
     }
   }
 

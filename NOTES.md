@@ -19,6 +19,7 @@ Proposals:
 - A round has one to five clauses, and neither they nor its note change once it has opened.
 - Only I can score, seal or answer for my side, and what I've sealed doesn't change while it's sealed.
 - What I seal is exactly what I sent, and a window that shows an older draft can't seal, save or keep.
+- No seal goes on once the deadline has passed, by any route.
 - A round has a result as soon as both sides have sealed, and never before. That result never changes.
 - A proposal picks one option for each clause, and meets both minimums.
 - No other package that meets both minimums has a greater product of the gains above them.
@@ -40,7 +41,7 @@ Proposals:
 - The lawyers don't see clauses that the mediator is still drafting.
 - A seal's confirmation shows the other lawyer's and the mediator's addresses, to be checked. It warns that a proposal can reveal which options you prefer, and that the other side may still decline it.
 - A lawyer may unseal until the other side has sealed. An answer to a proposal can't be taken back, and the others see it at once.
-- A round may have a deadline. After it, nobody can seal until the mediator moves or removes it. After 10 changes in one round, it can only be removed.
+- A round may have a deadline, which the mediator can move or remove, even once it has passed. After 10 changes in one round, it can only be removed.
 - A new round starts from the points and the minimum that you last saved. An option that's new or reworded, or whose clause was renamed, starts at 0 and is marked until you save.
 - If a round is called off while you have unsaved points, its tab stays open until you choose "Keep for the next round" or "Discard". Kept points and their minimum count as last saved, even if the next round has opened. Keeping is refused for a sealed sheet, or once you've saved in a later round. It isn't offered if the matter has ended or run out of rounds.
 - Points are saved only when their lawyer asks, and those that haven't been saved aren't stored on the device. A printout of a result leaves out your points.

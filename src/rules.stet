@@ -104,6 +104,14 @@ pub fn seals_are_kept(was: Round?, now: Round?) -> Bool {
       and later.sides.second.sealed_at == earlier.sides.second.sealed_at)
 }
 
+// This doesn't use `is_overdue`, so a slip there can't loosen it.
+pub fn seal_is_in_time(was: Round?, now: Round?, side: Side, time: Moment) -> Bool {
+  (some(earlier), some(later)) = (was, now) else return true
+  deadline = earlier.deadline else return true
+  seal = later.sides.of(side).sealed_at
+  seal is none or seal == earlier.sides.of(side).sealed_at or time < deadline
+}
+
 pub fn answer_is_kept(was: Round?, now: Round?, side: Side) -> Bool {
   (some(earlier), some(later)) = (was, now) else return true
   given = earlier.sides.of(side).answer

@@ -1,5 +1,5 @@
 import tasks
-import server/scenarios { kill, start, wait }
+import server/scenarios { kill, served_routes, start, wait }
 import ./account { joined }
 import ./cast { anns_sheet, bos_sheet, clause, in_round, refusal }
 import ./main { play }
@@ -152,6 +152,34 @@ test "nobody seals after the deadline, until it's extended" {
     expect refusal(cast.ann, sealing) == "The deadline has passed. Ask the mediator to extend it."
     cast.mia.send(Server.rounds.set_deadline(cast.id, 1, opened_at + 2h))
     expect refusal(cast.ann, sealing) is none
+  })
+}
+
+test "no call seals a draft after the deadline, until that's removed" {
+  play(() => {
+    cast = in_round()
+    cast.mia.send(Server.rounds.set_deadline(cast.id, 1, cast.round(1).opened_at + 1h))
+    cast.seal(cast.ann, anns_sheet())
+    cast.save(cast.bo, bos_sheet())
+    wait(1h)
+
+    // This also finds calls that are added later, if they take a round, with or without a sheet.
+    bodies = [
+      cast.bo.new_call(Server.sheets.unseal(cast.id, 1)).body,
+      cast.bo.new_call(cast.sealing(cast.bo, bos_sheet())).body,
+    ]
+    paths = served_routes().map(it => it.1).filter(path => path.starts_with("/_calls/sheets/"))
+    expect paths.has("/_calls/sheets/seal")
+    for path in paths {
+      for body in bodies {
+        expect cast.bo.post(path, body).status() < 500
+        expect cast.round(1).sides.second.sealed_at is none and cast.round(1).outcome is none
+      }
+    }
+
+    cast.mia.send(Server.rounds.set_deadline(cast.id, 1, none))
+    cast.seal(cast.bo, bos_sheet())
+    expect cast.round(1).outcome == some(:proposal([1, 0]))
   })
 }
 

@@ -203,6 +203,15 @@ pub State is saved_state.Stored {
     )
     proved require kept_seals
 
+    kept_deadline = tx.keeps_rule(
+      "no seal goes on once the deadline has passed",
+      rounds.all_changes(before.rounds, (_, was, now) => {
+        rules.seal_is_in_time(was, now, :first, tx.now)
+          and rules.seal_is_in_time(was, now, :second, tx.now)
+      }),
+    )
+    proved require kept_deadline
+
     kept_answers = tx.keeps_rule(
       "an answer follows a proposal, and never changes",
       rounds.all_changes(before.rounds, (_, was, now) => {

@@ -184,6 +184,19 @@ test "only a side's lawyer seals or answers for it" {
   expect rule_against(blank_round(), "ann", it => { it.sides.second.answer = yes }) == rule
 }
 
+// These edits are made at the epoch, whatever time their seals say.
+test "no seal goes on once the deadline has passed" {
+  (side, lawyer) = each((Side.first, "ann"), (Side.second, "bo"))
+  ms_left = each(-1, 0, 1)
+  open = Round { ..blank_round(), deadline: Moment.epoch() + Duration.from_ms(ms_left) }
+  var sealed = copy open
+  sealed.sides.of(side).sealed_at = Moment.epoch() - 1h
+  expect rule_against(open, lawyer, it => { it = copy sealed })
+    == if ms_left > 0 { "" } else { "no seal goes on once the deadline has passed" }
+  expect rule_against(sealed, lawyer, it => { it = copy open }) == ""
+  expect rule_against(sealed, "mia", it => { it.deadline = none }) == ""
+}
+
 test "a round's result comes from its two sealed sheets" {
   rule = "a round's result comes from its two sealed sheets"
   expect rule_against(blank_round(), "mia", it => { it.outcome = :no_deal }) == rule

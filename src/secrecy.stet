@@ -11,6 +11,7 @@ import ./matter { Heading }
 import ./matters { Invitee }
 import ./overview
 import ./requests { Mutation, reply }
+import ./round { RoundKey }
 import ./sheets
 import ./state { Envelope, SheetKey, State }
 
@@ -48,6 +49,37 @@ pub fn lists_hide_sheets(
   db.sheets.put(key, other)
   after = (reply(() => docket.list(user, db, now)), invitations.waiting_for(user, db, accounts))
   proof_only(identical(before, after))
+}
+
+// After any save, an open page's queries are run again, and it's sent the replies that differ. So
+// one that followed the clock would tell when someone had saved.
+pub fn overview_hides_the_time(
+  db: State,
+  user: User,
+  now: Now,
+  later: Now,
+  id: Text,
+) -> ProofOnly<Bool> fails nothing {
+  claim result
+
+  before = reply(() => overview.get(user, db, now, id))
+  after = reply(() => overview.get(user, db, later, id))
+  proof_only(has_deadline_between(db, now, later) or identical(before, after))
+}
+
+pub fn docket_hides_the_time(db: State, user: User, now: Now, later: Now) -> ProofOnly<Bool>
+    fails nothing {
+  claim result
+
+  before = reply(() => docket.list(user, db, now))
+  after = reply(() => docket.list(user, db, later))
+  proof_only(has_deadline_between(db, now, later) or identical(before, after))
+}
+
+spec fn has_deadline_between(db: State, now: Moment, later: Moment) -> Bool {
+  any key: RoundKey {
+    db.rounds.row(key)?.deadline is some(deadline) and (now < deadline) != (later < deadline)
+  }
 }
 
 // The sheet that someone is given to work on doesn't depend on anyone else's.

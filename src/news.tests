@@ -1,13 +1,13 @@
 import calls { Seen }
 import server/scenarios { Checkpoint, checkpoint, last_as_reply, wait }
-import ./account { joined, signed_in }
+import ./account { joined }
 import ./cast {
   Cast, accept_invitation, anns_sheet, bos_sheet, in_round, invitee, opening, refusal,
   sample_clauses, seated, with_proposal,
 }
 import ./invitations
 import ./main { play }
-import ./people { invited }
+import ./people { set_disabled_by_name }
 import ./rounds
 import ./sheets
 
@@ -58,16 +58,22 @@ test "the lawyers hear of a round, and the mail about its result is the same, de
   })
 }
 
-test "the mediator hears that a lawyer has answered, unless their account is disabled" {
+test "the mediator hears that a lawyer has answered an invitation" {
   play(() => {
-    ((mia, mia_id), is_disabled) = (invited("mia"), each(false, true))
-    _ = mia.send(opening())
-    if is_disabled {
-      signed_in("admin").send(Server.people.set_disabled(mia_id, true))
-    }
-
+    _ = joined("mia").send(opening())
     since = checkpoint()
     accept_invitation(joined("ann"))
+    expect not mail_to("mia", since).is_empty()
+  })
+}
+
+test "the mediator hears that a lawyer has answered, unless their account is disabled" {
+  play(() => {
+    (cast, is_disabled) = (with_proposal(), each(false, true))
+    if is_disabled { set_disabled_by_name("mia", true) }
+    wait(10s)
+    since = checkpoint()
+    cast.ann.send(cast.answering(true))
     expect mail_to("mia", since).is_empty() == is_disabled
   })
 }

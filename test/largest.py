@@ -1,5 +1,5 @@
 #!/usr/bin/env python3
-"""Settles the largest dispute that's allowed, in its last round, on the built server."""
+"""Takes the largest dispute that's allowed to its last round, on the built server."""
 import http.cookiejar
 import itertools
 import json
@@ -56,8 +56,7 @@ def best_package(sheets):
     return list(max(itertools.product(range(5), repeat=5), key=merit))
 
 
-def settle_largest():
-    mia, ann, bo = Person("mia"), Person("ann"), Person("bo")
+def open_largest(mia, ann, bo):
     matter = mia.call(
         "matters/open",
         heading={"title": "📜" * 120, "background": "📜" * 1000},
@@ -77,7 +76,11 @@ def settle_largest():
     ]
     mia.call("agenda/save", id=matter, change={"was": [], "now": clauses})
     mia.call("agenda/save", id=matter, change={"was": clauses, "now": clauses})
+    return matter, clauses
 
+
+def settle_largest(mia, ann, bo):
+    matter, clauses = open_largest(mia, ann, bo)
     dice = random.Random(1)
     for number in range(1, MAX_ROUNDS + 1):
         mia.call("rounds/open", id=matter, seen=clauses, note="📜" * 1000)
@@ -94,12 +97,28 @@ def settle_largest():
     assert mia.call("overview/get", id=matter)["status"] == "settled"
 
 
+def call_off_largest(mia, ann, bo):
+    matter, clauses = open_largest(mia, ann, bo)
+    kept = {"points": [[0] * 5] * 5, "minimum": 0}
+    for number in range(1, MAX_ROUNDS + 1):
+        mia.call("rounds/open", id=matter, seen=clauses, note="📜" * 1000)
+        assert ann.call("sheets/mine", id=matter, number=number)["sheet"] == kept
+        mia.call("rounds/call_off", id=matter, number=number, seen={"stage": "scoring"})
+        sheet = {"points": [[80 + number] * 5] * 5, "minimum": 500}
+        ann.call("sheets/keep", id=matter, number=number, change={"was": kept, "now": sheet})
+        kept = sheet
+
+    assert mia.call("overview/get", id=matter)["status"] == "out_of_rounds"
+
+
 with open("log", "w") as log:
     settings = os.environ | {"SMTP": "log"}
     server = subprocess.Popen([os.environ["PROGRAM"]], env=settings, stdout=log, stderr=log)
     try:
         eventually(lambda: urllib.request.urlopen(f"{URL}/healthz", timeout=5))
-        settle_largest()
+        people = Person("mia"), Person("ann"), Person("bo")
+        settle_largest(*people)
+        call_off_largest(*people)
     finally:
         server.terminate()
         server.wait()

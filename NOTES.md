@@ -43,7 +43,7 @@ Proposals:
 - A lawyer may unseal until the other side has sealed. An answer to a proposal can't be taken back, and the others see it at once.
 - A round may have a deadline, which the mediator can move or remove, even once it has passed. After 10 changes in one round, it can only be removed.
 - A new round starts from the points and the minimum that you last saved. An option that's new or reworded, or whose clause was renamed, starts at 0 and is marked until you save.
-- If a round is called off while you have unsaved points, its tab stays open until you choose "Keep for the next round" or "Discard". Kept points and their minimum count as last saved, even if the next round has opened. Keeping is refused for a sealed sheet, or once you've saved in a later round. It isn't offered if the matter has ended or run out of rounds.
+- If a round is called off while you have unsaved points, they stay in its tab until you choose "Keep for the next round" or "Discard". Kept points and their minimum count as last saved, even if the next round has opened. Keeping is refused for a sealed sheet, or once you've saved in a later round. It isn't offered if the matter has ended or run out of rounds.
 - Points are saved only when their lawyer asks, and those that haven't been saved aren't stored on the device. A printout of a result leaves out your points.
 - The mediator can close a matter whenever no round is under way, unless it's settled. That can't be undone, and nothing is ever deleted.
 - Mail says only that there's news. It never has a clause, a result or points, and an invitation doesn't name the matter.

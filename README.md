@@ -12,23 +12,26 @@ To try it, create three accounts in three browser profiles, with the codes that 
 - **The proposal** (src/bargain.stet). For any clauses and any two sheets of points, it picks one option for each clause and meets both minimums. No acceptable package has a greater product of gains, or the same product and a greater sum, and no package at all is better for one side and as good for the other. There's no deal only if no package meets both minimums.
 - **Each saved round** (src/records.stet). It has a result exactly when both sides have sealed. All of the above is true of that result, for that round's clauses and its two lawyers' saved sheets.
 - **What may change** (src/state.stet), for every mutation, including any that's added later:
-  - Only the account whose profile has the invited address takes or declines a seat, and a seated lawyer is never replaced.
+  - Only the account whose profile has the invited address takes or declines a seat, and a seated lawyer is never replaced. No invitation is answered while its mediator is disabled.
   - Only the mediator changes the rest of a matter, such as its heading, its draft clauses or an invitation's address. The heading is fixed from round 1.
   - A matter closes only if it has no rounds or its last one has failed. It then stays as it is, and gets no more rounds.
   - Only the mediator opens a round, calls it off or moves its deadline. A round opens only once both lawyers are seated and the one before it has failed, and none opens after the 20th.
   - Only a side's lawyer changes its points, seals or answers for it. Points don't change while they're sealed, and a seal stays on once there's a result.
+  - No seal goes on once the round's deadline has passed.
   - An answer comes only after a proposal, and never changes.
   - A round's clauses, note and result never change, and it counts as agreed only when both sides have accepted.
 - **What you send is what counts** (src/sheets.stet, src/proposals.stet, src/rounds.stet and src/invitations.stet).
-  - A draft or a seal saves exactly the sheet that was sent, and is refused if that window showed other points than the server now has for you. Once you've saved a sheet for a round, that's the one that the server gives you for it.
+  - Saving, sealing or keeping points saves exactly the sheet that was sent, and is refused if that window showed other points than the server now has for you. Once you've saved a sheet for a round, that's the one that the server gives you for it.
   - A seal goes through exactly when it's from such an up-to-date window, its lawyer hasn't sealed, the round is being scored, the deadline hasn't passed, the sheet fits the clauses and its minimum is no more than its best total. A lawyer's unseal takes their seal off, and goes through exactly while the round is being scored.
+  - Keeping points goes through exactly when it's from an up-to-date window, the round was called off, the sheet fits its clauses, and its lawyer hasn't sealed it or saved in a later one. Like a draft, it changes nothing but sheets.
+  - A call-off goes through only if the mediator's page sent the round's true stage, and which side had accepted its proposal.
   - A lawyer's first answer to an open proposal goes through, as they gave it. A round opens on the clauses that the mediator saw.
   - Answering an invitation seats you only if you accepted, and then for the client that you were shown.
 - **What's shown** (src/overview.stet and share/clauses.stet). Everyone at the table is sent their own place at it, the mediator's address, each side's party and invited address, and every round with its saved clauses, seals, answers and result. A package is put into the words of the options that it picks. Only the mediator's overview has the draft clauses.
-- **Secrecy** (src/secrecy.stet). No reply or refusal about matters depends on anyone else's sheet, or on whether they have one, except through a round's saved result. That covers the four queries and the thirteen mutations about matters, for either side and any round. Nor does anything that those mutations save in the app's tables, so a near miss and a hopeless round leave the same record. The compiler also checks that only two functions, in src/envelopes.stet, can open a sheet, and that neither is called by the code that writes an invitation or news.
-- **Strangers** (src/strangers.stet). If you aren't at a matter's table, each call that names it is refused just as if it didn't exist, unless you're answering your own open invitation. Your lists have only matters that you sit at or are invited to.
+- **Secrecy** (src/secrecy.stet). No reply or refusal about matters depends on anyone else's sheet, or on whether they have one, except through a round's saved result. That covers the four queries and the fourteen mutations about matters, for either side and any round. Nor does anything that those mutations save in the app's tables, so a near miss and a hopeless round leave the same record. The two queries that are given the time, a matter's overview and the list of matters, change with it only as a deadline passes. So a saved draft gives someone else's open page nothing new to be sent. The compiler also checks that only two functions, in src/envelopes.stet, can open a sheet, and that neither is called by the code that writes an invitation or news.
+- **Strangers** (src/strangers.stet). If you aren't at a matter's table, each call that names it is refused just as if it didn't exist, unless you're answering your own open invitation. Your lists have only matters that you sit at or are invited to. A disabled mediator's invitation counts for neither.
 
-The proofs start at the exported functions. They trust Stet's libraries to say who is calling, to store the rows and to carry the replies, and they say nothing of a call that panics. Those about secrecy and strangers cover the calls that they list, so a new export has to be added to them.
+The proofs start at the exported functions, apart from the list of invitations, where fetching the rows and the accounts is only tested. They trust Stet's libraries to say who is calling, to store the rows and to carry the replies, and they say nothing of a call that panics. Those about secrecy and strangers cover the calls that they list, so a new export has to be added to them.
 
 ## What's checked as the server runs
 - That the three people have different accounts, and the limits on clauses, options and points.
@@ -40,18 +43,19 @@ The proofs start at the exported functions. They trust Stet's libraries to say w
 - That the other allowed calls go through at all, and that your lists leave nothing out. The rest of an overview, such as its names, notes and status.
 - That the calls about accounts tell nothing of points or matters, and that nothing else in a stranger's lists or their own new matter hints at someone else's.
 - That no other reply tells the lawyers of draft clauses.
+- That other people's open pages are sent nothing when a lawyer saves or keeps points.
 - Who is mailed, when and in what words.
-- Ties in both product and sum, setting deadlines, repeated clauses, refusing hidden characters, the limits on matters, invitations and deadline changes, carrying points to the next round, races, lost replies and restarts.
-- Everything that the page shows, including its totals, its chart and its printout, and that it asks the browser not to remember points.
+- Ties in both product and sum, setting deadlines, repeated clauses, refusing and dropping hidden characters, the limits on matters, invitations and deadline changes, carrying points to the next round, races, lost replies and restarts.
+- Everything that the page shows, including its totals, its chart, its confirmations, its offer to keep points and its printout, and that it asks the browser not to remember points.
 
 ## What it can't hide
 - A result is itself a clue. "No deal" tells you that the other side rejects every package that you'd accept, and a lawyer who accepts only one package learns whether the other side does too. A lawyer who seals all zeros is proposed the other side's favorite package, and can then decline it.
-- It can't tell that two addresses are one person's. Nor does it check names, or notice letters that only look alike. Every matter shows all three confirmed addresses, so check them with the people themselves before you seal.
+- It can't tell that two addresses are one person's. Nor does it check names, or notice letters that only look alike. Every matter shows all three confirmed addresses, and a seal's confirmation repeats the other two, so check them with the people themselves before you seal.
 - Whoever can read the server's files or its mail can get at the points, which aren't encrypted. So the server shouldn't be run by a party or by the mediator.
-- No test or proof covers how long a reply takes, or when an open page is refreshed.
+- No test or proof covers how long a reply takes.
 
 ## The code
-- share/ has what the server and the page both use: clauses, packages and sheets.
+- share/ has what the server and the page both use: clauses, packages, sheets and which characters are hidden.
 - src/ is the server. Start at bargain.stet, then state.stet and rules.stet for the data, and access.stet for who may do what. The page's tests are in src/screens/.
 - site/ is the page, which starts in site/src/app.stet.
 

@@ -36,6 +36,15 @@ pub fn is_package(clauses: [Clause], package: [Int]) -> Bool {
   true
 }
 
+// Where an option is listed, counting from 0.
+pub data Position { clause: Int, option: Int }
+
+pub fn Position.is_in(self, clauses: [Clause]) -> Bool {
+  claim result == (0 <= @clause < clauses.size and 0 <= @option < clauses[@clause].options.size)
+
+  clauses.get(@clause)?.options.get(@option) is not none
+}
+
 pub data Term { title: Text, wording: Text }
 
 // Puts a package into words.

@@ -1,5 +1,5 @@
 // What packages are worth to one side.
-import ./clauses { Clause, Package }
+import ./clauses { Clause, Package, Position }
 
 pub const max_points = 100
 
@@ -9,17 +9,26 @@ pub type Minimum = Int
   where 0 <= it <= clauses.max_clauses * max_points, "Enter a total from 0 to 500."
 
 // A lawyer's secret. It has a row of points for each clause, with a number for each option.
-pub data Sheet { points: List<List<Points>>, minimum: Minimum }
+// `red_lines` are the options that they've marked "Never".
+pub data Sheet { points: List<List<Points>>, minimum: Minimum, red_lines: List<Position> = [] }
 
 pub fn Sheet.blank(scored: [Clause]) -> Sheet {
   Sheet { points: scored.map(clause => List.filled(clause.options.size, Points(0))), minimum: 0 }
 }
 
-// Whether it has a number for each option of these clauses, and no others.
+// Whether it has a number for each option of these clauses and no others, and each red line is on a
+// different one of those options.
 pub fn Sheet.fits(self, scored: [Clause]) -> Bool {
   claim result
     == (@points.size == scored.size
-      and every i in 0..scored.size { @points[i].size == scored[i].options.size })
+      and (every i in 0..scored.size { @points[i].size == scored[i].options.size })
+      and every i in 0..@red_lines.size {
+        @red_lines[i].is_in(scored) and not @red_lines[..i].has(@red_lines[i])
+      })
+
+  for i, line in @red_lines {
+    if not line.is_in(scored) or @red_lines[..i].has(line) { return false }
+  }
 
   @points.map(row => row.size) == scored.map(clause => clause.options.size)
 }
@@ -43,18 +52,34 @@ pub fn Sheet.points_for(self, clause: Int, option: Int) -> Points {
   row.get(option) else 0
 }
 
-// The total of this side's favorite package.
-pub fn Sheet.best_total(self) -> Int {
-  // No package is worth more, and one is worth as much. A seal's minimum is judged by this.
-  claim every package: Package {
-    if package.size == @points.size { @total(package) <= result }
+// Whether a package crosses none of this side's red lines.
+pub fn Sheet.allows(self, package: [Int]) -> Bool {
+  claim result == every i in 0..package.size {
+    not @red_lines.has(Position { clause: i, option: package[i] })
   }
 
-  claim any package: Package { package.size == @points.size and @total(package) == result }
-
-  spec favorite = @points.map(row => Int(row.find(row.max() else 0) else 0))
-  prove @total(favorite) == @points.sum(row => row.max() else 0)
-  @points.sum(row => row.max() else 0)
+  @red_lines.all(line => package.get(line.clause) != line.option)
 }
 
-pub fn Sheet.accepts(self, package: [Int]) -> Bool { @total(package) >= @minimum }
+// The total of this side's favorite among these packages. It's none if its red lines leave none.
+pub fn Sheet.best_total(self, packages: [Package]) -> Int? {
+  // No package that's left is worth more, and one is worth as much.
+  claim every package in packages {
+    if @allows(package) { result is some(best) and @total(package) <= best }
+  }
+
+  claim if result is some(best) {
+    any package in packages { @allows(package) and @total(package) == best }
+  }
+
+  var best: Int? = none
+  for package in packages {
+    if @allows(package) { best = max(@total(package), best else 0) }
+  }
+
+  best
+}
+
+pub fn Sheet.accepts(self, package: [Int]) -> Bool {
+  @allows(package) and @total(package) >= @minimum
+}

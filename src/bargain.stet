@@ -7,21 +7,29 @@ pub fn best_package(clauses: [Clause], a: Sheet, b: Sheet) -> Package? {
   // A total counts a missing number as 0, so a sheet for other clauses would get a wrong result.
   require a.fits(clauses) and b.fits(clauses)
 
-  // A proposal picks an option for each clause, and meets both minimums.
+  // A proposal picks an option for each clause, crosses no red line, and meets both minimums.
   claim if result is some(best) {
-    is_package(clauses, best) and a.total(best) >= a.minimum and b.total(best) >= b.minimum
+    is_considered(best, clauses, a, b) and a.total(best) >= a.minimum and b.total(best) >= b.minimum
   }
 
-  // If any package meets both minimums there's a proposal, and none has a greater product of gains.
+  // Nobody is offered an option that they marked "Never".
+  claim every line in a.red_lines + b.red_lines {
+    if result is some(best) { best.get(line.clause) != line.option }
+  }
+
+  // If any of those meets both minimums there's a proposal, and none has a greater product of
+  // gains.
   claim every other: Package {
-    if is_package(clauses, other) and a.total(other) >= a.minimum and b.total(other) >= b.minimum {
+    if is_considered(other, clauses, a, b)
+        and a.total(other) >= a.minimum
+        and b.total(other) >= b.minimum {
       result is some(best) and product_of_gains(a, b, other) <= product_of_gains(a, b, best)
     }
   }
 
   // Of those that tie for the greatest product, none has a greater sum.
   claim every other: Package {
-    if is_package(clauses, other)
+    if is_considered(other, clauses, a, b)
         and a.total(other) >= a.minimum
         and b.total(other) >= b.minimum
         and result is some(best)
@@ -30,16 +38,21 @@ pub fn best_package(clauses: [Clause], a: Sheet, b: Sheet) -> Package? {
     }
   }
 
-  // Nothing is wasted: no package at all is better for one side and as good for the other.
+  // Nothing is wasted: none that's considered is better for one side and as good for the other.
   claim every other: Package {
-    if is_package(clauses, other) and result is some(best) {
+    if is_considered(other, clauses, a, b) and result is some(best) {
       not (a.total(other) > a.total(best) and b.total(other) >= b.total(best))
         and not (b.total(other) > b.total(best) and a.total(other) >= a.total(best))
     }
   }
 
-  packages = all_packages(clauses)
+  var packages = all_packages(clauses)
+  packages.retain(package => a.allows(package) and b.allows(package))
   packages[try position_of_best(packages.map(package => gains(a, b, package)))]
+}
+
+pub spec fn is_considered(package: [Int], clauses: [Clause], a: Sheet, b: Sheet) -> Bool {
+  is_package(clauses, package) and a.allows(package) and b.allows(package)
 }
 
 pub spec fn product_of_gains(a: Sheet, b: Sheet, package: [Int]) -> Int {

@@ -1,4 +1,4 @@
-import ../share/clauses { clauses_of }
+import ../share/clauses { Position, clauses_of }
 import ../share/scoring { Minimum, Points }
 
 // Settles a dispute that has one clause.
@@ -36,12 +36,18 @@ test "an exact tie goes to the option that's listed first, whichever side that s
 // Small numbers make ties common.
 type Few = Int where 0 <= it <= 4
 
-data SmallSheet { payment: [Few; 3], liability: [Few; 2], minimum: Few }
+// `ruled_out` counts through the five options, so a higher number rules out nothing.
+type Mark = Int where 0 <= it <= 11
+
+data SmallSheet { payment: [Few; 3], liability: [Few; 2], minimum: Few, ruled_out: [Mark; 3] }
 
 fn SmallSheet.sheet(self) -> Sheet {
   Sheet {
     points: [@payment.map(n => Points(n)), @liability.map(n => Points(n))],
     minimum: @minimum,
+    red_lines: [0, 1, 2, 3, 4]
+      .filter(n => @ruled_out.has(n))
+      .map(n => Position { clause: n / 3, option: n % 3 }),
   }
 }
 
@@ -49,6 +55,7 @@ test "it matches a plain search, whichever side is named first" (a: SmallSheet, 
   var expected: Package? = none, best = (-1, -1)
   for i in 0..3 {
     for j in 0..2 {
+      if (a.ruled_out[..] + b.ruled_out).any(n => n == i or n == 3 + j) { continue }
       x = a.payment[i] + a.liability[j] - a.minimum
       y = b.payment[i] + b.liability[j] - b.minimum
       if x >= 0 and y >= 0 and (x * y, x + y) > best {

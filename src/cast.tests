@@ -3,7 +3,7 @@ import calls { Edit, ExportCall, Seen }
 import email { Email }
 import test_tabs { BrowserTab }
 import server/scenarios { TestClient }
-import ../share/clauses { Clause, Clauses, Option }
+import ../share/clauses { Clause, Clauses, Option, Position }
 import ../share/scoring { Sheet }
 import ./account { joined }
 import ./agenda
@@ -150,3 +150,38 @@ pub fn Cast.answering(self, accepts: Bool, number: Int = 1) -> ExportCall<()> {
 }
 
 pub fn Cast.open_tab(self, person: TestClient) -> BrowserTab { person.open_tab("/matters/{@id}") }
+
+// ## A dispute with three clauses
+
+pub fn insured_clauses() -> Clauses {
+  [
+    clause(1, "Payment", ["30 days", "45 days", "60 days"]),
+    clause(2, "Liability", ["Capped at the insured sum", "Uncapped"]),
+    clause(3, "Insurance", ["Required", "None"]),
+  ]
+}
+
+pub const days_30 = Position { clause: 0, option: 0 }
+pub const days_45 = Position { clause: 0, option: 1 }
+pub const days_60 = Position { clause: 0, option: 2 }
+pub const capped = Position { clause: 1, option: 0 }
+pub const uncapped = Position { clause: 1, option: 1 }
+pub const insured = Position { clause: 2, option: 0 }
+pub const uninsured = Position { clause: 2, option: 1 }
+
+// With no red lines or conflicts, these two sheets lead to 60 days, capped and no insurance.
+pub fn acmes_sheet(red_lines: List<Position> = [], minimum: Int = 45) -> Sheet {
+  Sheet { points: [[40, 25, 0], [60, 0], [0, 30]], minimum, red_lines }
+}
+
+pub fn bolts_sheet(red_lines: List<Position> = [], minimum: Int = 30) -> Sheet {
+  Sheet { points: [[0, 50, 80], [5, 30], [20, 0]], minimum, red_lines }
+}
+
+// Round 1 has been opened, on `insured_clauses`.
+pub fn in_insured_round() -> Cast {
+  cast = seated()
+  cast.set_agenda(insured_clauses())
+  cast.mia.send(cast.opening_round())
+  cast
+}

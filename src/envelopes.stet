@@ -2,7 +2,7 @@
 // that.
 import server/backend { User }
 import server/private_rows { Private }
-import ../share/clauses { Clause, Package, is_package }
+import ../share/clauses { Clause, Package }
 import ../share/scoring { Sheet }
 import ../share/sides { Side }
 import ./bargain
@@ -21,13 +21,14 @@ pub fn own_sheet(db: State, user: User, id: Str, number: Int) -> Sheet? {
 pub fn outcome(db: State, id: Str, number: Int) -> Outcome? {
   claim if result is not none { db.rounds.row((id, number))?.is_fully_sealed() == true }
 
-  // Nobody is offered less than the minimum on their own sheet.
+  // Nobody is offered less than the minimum on their own sheet, or an option that it rules out.
   claim every side: Side {
     if result is some(:proposal(offered)) {
       db.matters.row(id)?.seats.of(side).holder is some(:lawyer(lawyer_id))
         and db.sheets.row((id, number, lawyer_id)) is some(stored)
         and stored.read(private_rows.read_as(stored.owner)) is some(opened)
         and opened.sheet.total(offered) >= opened.sheet.minimum
+        and every line in opened.sheet.red_lines { offered.get(line.clause) != line.option }
     }
   }
 
@@ -47,7 +48,7 @@ pub fn outcome(db: State, id: Str, number: Int) -> Outcome? {
   if not current.is_fully_sealed() { return none }
   (first, second) = (try envelope(db, id, number, :first), try envelope(db, id, number, :second))
 
-  // allow(slow-guard): It looks at five rows of each sheet.
+  // allow(slow-guard): It looks at five rows and 25 red lines of each sheet.
   best = bargain.best_package(
     current.clauses,
     try first.read(private_rows.read_as(first.owner))?.sheet,
@@ -80,7 +81,7 @@ pub spec fn sheet_of_side(db: State, id: Str, number: Int, side: Side) -> Sheet?
   saved_sheet(db, id, number, lawyer_id)
 }
 
-// All that SPEC.md promises of a result. It doesn't mention the search, which it judges.
+// All that NOTES.md promises of a result. It doesn't mention the search, which it judges.
 pub spec fn is_fair(found: Outcome, clauses: [Clause], a: Sheet, b: Sheet) -> Bool {
   match found {
     :no_deal => every other: Package { not suits_both(other, clauses, a, b) }
@@ -91,7 +92,7 @@ pub spec fn is_fair(found: Outcome, clauses: [Clause], a: Sheet, b: Sheet) -> Bo
 }
 
 spec fn suits_both(package: [Int], clauses: [Clause], a: Sheet, b: Sheet) -> Bool {
-  is_package(clauses, package) and a.total(package) >= a.minimum and b.total(package) >= b.minimum
+  bargain.is_considered(package, clauses, a, b) and a.total(package) >= a.minimum and b.total(package) >= b.minimum
 }
 
 spec fn has_greatest_product(offered: [Int], clauses: [Clause], a: Sheet, b: Sheet) -> Bool {
@@ -102,10 +103,10 @@ spec fn has_greatest_product(offered: [Int], clauses: [Clause], a: Sheet, b: She
   }
 }
 
-// Any package that's better for one side is worse for the other.
+// Any package that's considered, and is better for one side is worse for the other.
 spec fn wastes_nothing(offered: [Int], clauses: [Clause], a: Sheet, b: Sheet) -> Bool {
   every other: Package {
-    if is_package(clauses, other) {
+    if bargain.is_considered(other, clauses, a, b) {
       (a.total(other) <= a.total(offered) or b.total(other) < b.total(offered))
         and (b.total(other) <= b.total(offered) or a.total(other) < a.total(offered))
     }

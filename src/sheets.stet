@@ -2,6 +2,7 @@
 import calls { Edit }
 import server/backend { Now, Tx, User }
 import server/private_rows { Private }
+import ../share/clauses { Package, all_packages, is_package }
 import ../share/scoring { Sheet }
 import ./access { Turn }
 import ./carry_over { Carried, Scored }
@@ -85,10 +86,10 @@ export mutation seal(
     fail calls.invalid("The deadline has passed. Ask the mediator to extend it.")
   }
 
-  if sheet.minimum > sheet.best_total() {
-    fail calls.invalid(
-      "Your best package is worth {sheet.best_total()}, so none can meet this minimum."
-    )
+  best = sheet.best_total(all_packages(turn.round.clauses))
+    else fail calls.invalid("Your red lines leave no possible package.")
+  if sheet.minimum > best {
+    fail calls.invalid("Your best package is worth {best}, so none can meet this minimum.")
   }
 
   var current = copy turn.round
@@ -197,7 +198,11 @@ spec fn may_seal(
     and not current.is_sealed_by(side)
     and not (current.deadline is some(deadline) and deadline <= now)
     and sheet.fits(current.clauses)
-    and sheet.minimum <= sheet.best_total()
+    and any package: Package {
+      is_package(current.clauses, package)
+        and sheet.allows(package)
+        and sheet.total(package) >= sheet.minimum
+    }
 }
 
 spec fn may_keep(db: State, user: User, id: Text, number: Int, change: Edit<Sheet>) -> Bool {

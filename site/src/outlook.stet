@@ -7,10 +7,11 @@ const max_bars = 24
 // How many packages in one range of totals fall short of the minimum, and how many meet it.
 data Bar { short: Int = 0, enough: Int = 0 }
 
-fn bars_for(sheet: Sheet, packages: [Package]) -> List<Bar> {
-  total_count = sheet.best_total() + 1
+fn bars_for(sheet: Sheet, packages: [Package], best: Int) -> List<Bar> {
+  total_count = best + 1
   var bars = List.filled(min(total_count, max_bars), Bar {})
   for package in packages {
+    if not sheet.allows(package) { continue }
     edit bar = bars[sheet.total(package) * bars.size / total_count]
     if sheet.accepts(package) { bar.enough += 1 } else { bar.short += 1 }
   }
@@ -18,9 +19,9 @@ fn bars_for(sheet: Sheet, packages: [Package]) -> List<Bar> {
   bars
 }
 
-// Every package, by what it's worth, from 0 up to the best.
-pub view Spread(sheet: Sheet, packages: List<Package>) {
-  live bars = bars_for(sheet, packages)
+// Every package that the red lines leave, by what it's worth, from 0 up to the best.
+pub view Spread(sheet: Sheet, packages: List<Package>, best: Int) {
+  live bars = bars_for(sheet, packages, best)
   live height = @bars.map(bar => bar.short + bar.enough).max() else 1
 
   <figure>
@@ -47,7 +48,7 @@ pub view Spread(sheet: Sheet, packages: List<Package>) {
       }
     </svg>
     <figcaption>
-      <span>"0"</span><span>"Packages, by their total"</span><span>"{sheet.best_total()}"</span>
+      <span>"0"</span><span>"Packages, by their total"</span><span>"{best}"</span>
     </figcaption>
   </figure>
 }

@@ -32,9 +32,11 @@ pub view ScoringForm(matter: Overview, round: RoundView, opponent: Side, workshe
   live typed = Sheet {
     points: @draft.points.map(row => row.map(points => points.value() else 0)),
     minimum: @draft.minimum.value() else 0,
+    red_lines: @draft.red_lines.filter_map(line => line.value()),
   }
 
   live packages = all_packages(round.clauses)
+  live best = @typed.best_total(@packages)
   live reach =
     "{@packages.count(it => @typed.accepts(it)).with_commas()} of {@packages.size.with_commas()}"
 
@@ -93,13 +95,16 @@ pub view ScoringForm(matter: Overview, round: RoundView, opponent: Side, workshe
       }
     </div>
     <div class="card stack minimum">
-      <MinimumFields sheet={@typed} packages={@packages} minimum={edit @draft.minimum}/>
+      <MinimumFields sheet={@typed} packages={@packages} best={@best else 0} minimum={edit @draft.minimum}/>
       <p class="reach">
         "You'd accept "
         <strong>{@reach}</strong>
-        " packages. Your best is worth {@typed.best_total()}."
+        " packages."
+        if @best is some(best) { " Your best is worth {best}." }
       </p>
-      if @typed.best_total() > 0 {
+      if @best is none {
+        <p class="alert warning">"Your red lines leave no possible package."</p>
+      } else if @best != 0 {
         <WorstAcceptable listed={round.clauses} sheet={@typed} packages={@packages}/>
       }
       if round.stage is :called_off {
@@ -156,7 +161,7 @@ view ClauseScores(
   </div>
 }
 
-view MinimumFields(sheet: Sheet, packages: List<Package>, edit minimum: Draft<Minimum>) {
+view MinimumFields(sheet: Sheet, packages: List<Package>, best: Int, edit minimum: Draft<Minimum>) {
   var id = page.uuid()
 
   <hgroup>
@@ -165,14 +170,14 @@ view MinimumFields(sheet: Sheet, packages: List<Package>, edit minimum: Draft<Mi
       "A package is one option from each clause. What's the lowest total that your client would accept?"
     </p>
   </hgroup>
-  if sheet.best_total() > 0 { <Spread sheet={sheet} packages={packages}/> }
+  if best > 0 { <Spread sheet={sheet} packages={packages} best={best}/> }
   <div class="dial">
     <input
       type="range"
       aria-label="Slider for your minimum"
       tabindex="-1"
       min="0"
-      max={max(sheet.best_total(), sheet.minimum)}
+      max={max(best, sheet.minimum)}
       value={edit @minimum}
     />
     <label for="minimum-{@id}">"Minimum total"</label>

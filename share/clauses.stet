@@ -47,6 +47,12 @@ pub fn Position.is_in(self, clauses: [Clause]) -> Bool {
 
 pub data Term { title: Text, wording: Text }
 
+pub fn Term.label(self) -> Text { "{@title}: {@wording}" }
+
+pub fn Position.term(self, clauses: [Clause]) -> Term {
+  Term { title: clauses[@clause].title, wording: clauses[@clause].options[@option].wording }
+}
+
 // Puts a package into words.
 pub fn terms_of(clauses: [Clause], package: [Int]) -> List<Term> {
   require is_package(clauses, package)

@@ -87,4 +87,7 @@ dialog p { white-space: pre-line; overflow-wrap: anywhere }
 
 @media print {
   .screen-only { display: none }
+
+  /* A seal's confirmation lists red lines, and its refusal may speak of them. */
+  dialog.confirm p, .private .form-error { display: none }
 }

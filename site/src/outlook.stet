@@ -24,7 +24,7 @@ pub view Spread(sheet: Sheet, packages: List<Package>, best: Int) {
   live bars = bars_for(sheet, packages, best)
   live height = @bars.map(bar => bar.short + bar.enough).max() else 1
 
-  <figure>
+  <figure class="screen-only">
     <svg
       class="spread"
       viewBox="0 0 {@bars.size} {@height}"
@@ -58,7 +58,7 @@ pub view WorstAcceptable(listed: List<Clause>, sheet: Sheet, packages: List<Pack
   live acceptable = packages.filter(package => sheet.accepts(package))
 
   if @acceptable.min_by(package => sheet.total(package)) is some(worst) {
-    <div class="worst">
+    <div class="worst screen-only">
       <strong>"The worst you'd accept is worth {sheet.total(worst)}"</strong>
       <dl class="figures">
         for i, term in terms_of(listed, worst) key i {
@@ -67,6 +67,6 @@ pub view WorstAcceptable(listed: List<Clause>, sheet: Sheet, packages: List<Pack
       </dl>
     </div>
   } else {
-    <p class="alert warning">"No package can meet this minimum."</p>
+    <p class="alert warning screen-only">"No package can meet this minimum."</p>
   }
 }

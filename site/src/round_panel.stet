@@ -46,7 +46,7 @@ view Instructions(matter: Overview, round: RoundView, opponent: Side) {
     <hgroup>
       <h2>"Score the options"</h2>
       <p>
-        "Give each one 0 to 100 points for what it's worth to your client. Spread them widest in the clauses that matter most."
+        "Give each one 0 to 100 points for what it's worth to your client. Spread them widest in the clauses that matter most. Mark an option “Never” if no deal may include it."
       </p>
     </hgroup>
     <div>
@@ -116,13 +116,13 @@ view Headline(matter: Overview, round: RoundView) {
       :no_deal => {
         <h2>"No deal in this round"</h2>
         <p>
-          "No package meets both minimums. Nobody is told how close the sides came, and that includes the mediator."
+          "No possible package meets both minimums and respects any red lines. Nobody is told what was in the way or how close the sides came, and that includes the mediator."
         </p>
       }
       :proposed => {
         <h2>"There's a package that suits both sides"</h2>
         <p>
-          "It meets both minimums, and no other package is better for one side and as good for the other."
+          "It meets both minimums and respects any red lines. No other possible package that does so is better for one side and as good for the other."
         </p>
       }
       :agreed => {

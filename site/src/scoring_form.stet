@@ -1,4 +1,4 @@
-// Where a lawyer gives the options points, chooses a minimum and seals them.
+// Where a lawyer gives the options points, marks any red lines, chooses a minimum and seals them.
 import calls { Edit }
 import editing { Draft }
 import form_state
@@ -7,7 +7,7 @@ import page
 import router
 import widgets/dialog
 import widgets/toasts
-import ../../share/clauses { Clause, Package, all_packages }
+import ../../share/clauses { Clause, Package, Position, Term, all_packages }
 import ../../share/scoring { Minimum, Points, Sheet, max_points }
 import ../../share/sides { Side }
 import ../../src/overview { Overview, RoundView }
@@ -23,6 +23,10 @@ fn form_id(round: RoundView) -> HtmlName { "scoring-{round.number}" }
 pub fn has_points_to_keep(matter: Overview, round: RoundView) -> Bool {
   may_go_on = matter.status is not :out_of_rounds | :settled | :closed
   may_go_on and round.stage is :called_off and form_state.is_dirty(form_id(round))
+}
+
+fn bulleted(heading: Str, terms: [Term]) -> Text {
+  "{heading}\n" + terms.map(term => Text("• {term.label()}")).join("\n")
 }
 
 pub view ScoringForm(matter: Overview, round: RoundView, opponent: Side, worksheet: Worksheet) {
@@ -47,14 +51,29 @@ pub view ScoringForm(matter: Overview, round: RoundView, opponent: Side, workshe
   }
 
   fn is_sure() -> Bool {
+    red_lines = if @typed.red_lines.is_empty() {
+      "You have no red lines."
+    } else {
+      bulleted("Your red lines are:", @typed.red_lines.map(line => line.term(round.clauses)))
+    }
+
     detail = """
       With a minimum of {@typed.minimum}, you'd accept {@reach} packages. You can unseal only until the other side has sealed.
+
+      {red_lines}
 
       Check that the other side's lawyer is {matter.seats.of(opponent).email}, and that the mediator is {matter.mediator_email}.
 
       A proposal can reveal which options you prefer, and the other side may still decline it.
       """
     await dialog.confirm("Seal your points?", detail: detail, accept: "Seal")
+  }
+
+  // They're kept in order, so a box that's ticked and cleared again leaves nothing to save.
+  fn toggle_red_line(toggled: Position) {
+    var lines = @typed.red_lines.filter(line => line != toggled)
+    if not @typed.red_lines.has(toggled) { lines.push(toggled) }
+    @draft.red_lines.set(lines.sorted_by(line => (line.clause, line.option)))
   }
 
   // `intent` comes from the button that was pressed.
@@ -71,6 +90,7 @@ pub view ScoringForm(matter: Overview, round: RoundView, opponent: Side, workshe
   }
 
   // Points stay off the device. `data-never-store` tells the page, and `autocomplete` the browser.
+  // Red lines also stay off a printout, along with every figure that follows from them.
   <form
     id={form_id(round)}
     class="private with-aside"
@@ -90,20 +110,22 @@ pub view ScoringForm(matter: Overview, round: RoundView, opponent: Side, workshe
           position={i}
           clause={clause}
           unscored={worksheet.unscored}
+          red_lines={@typed.red_lines}
           points={edit @draft.points[i]}
+          on.toggle={toggle_red_line(value)}
         />
       }
     </div>
     <div class="card stack minimum">
       <MinimumFields sheet={@typed} packages={@packages} best={@best else 0} minimum={edit @draft.minimum}/>
-      <p class="reach">
+      <p class="reach screen-only">
         "You'd accept "
         <strong>{@reach}</strong>
         " packages."
         if @best is some(best) { " Your best is worth {best}." }
       </p>
       if @best is none {
-        <p class="alert warning">"Your red lines leave no possible package."</p>
+        <p class="alert warning screen-only">"Your red lines leave no possible package."</p>
       } else if @best != 0 {
         <WorstAcceptable listed={round.clauses} sheet={@typed} packages={@packages}/>
       }
@@ -131,11 +153,14 @@ view ClauseScores(
   position: Int,
   clause: Clause,
   unscored: List<(Int, Int)>,
+  red_lines: List<Position>,
   edit points: Draft<List<Points>>,
+  on.toggle: Position,
 ) {
   <div role="group" aria-label={clause.title}>
     <h3>"{position + 1}. {clause.title}"</h3>
     for j, option in clause.options key j {
+      here = Position { clause: position, option: j }
       <div class="score">
         <span>
           "{option.wording} "
@@ -156,6 +181,15 @@ view ClauseScores(
             value={edit @points[j]}
           />
         </div>
+        <label class="red-line screen-only">
+          <input
+            type="checkbox"
+            aria-label="Never {clause.title}: {option.wording}"
+            checked={red_lines.has(here)}
+            on.change={on.toggle(here)}
+          />
+          "Never"
+        </label>
       </div>
     }
   </div>
@@ -174,6 +208,7 @@ view MinimumFields(sheet: Sheet, packages: List<Package>, best: Int, edit minimu
   <div class="dial">
     <input
       type="range"
+      class="screen-only"
       aria-label="Slider for your minimum"
       tabindex="-1"
       min="0"

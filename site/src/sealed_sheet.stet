@@ -13,6 +13,7 @@ pub view SealedSheet(id: Text, round: RoundView) {
     <div class="private stack screen-only">
       <PrivateLabel/>
       <Figures round={round} sheet={worksheet.sheet}/>
+      <RedLines round={round} sheet={worksheet.sheet}/>
       <details>
         <summary>"Your points"</summary>
         for i, clause in round.clauses key i {
@@ -42,4 +43,17 @@ view Figures(round: RoundView, sheet: Sheet) {
       <div><dt>"Your best package"</dt><dd>"{best}"</dd></div>
     }
   </dl>
+}
+
+view RedLines(round: RoundView, sheet: Sheet) {
+  <div class="red-lines">
+    if sheet.red_lines.is_empty() {
+      <p>"You have no red lines."</p>
+    } else {
+      <h4>"Your red lines"</h4>
+      <ul>
+        for i, line in sheet.red_lines key i { <li>{line.term(round.clauses).label()}</li> }
+      </ul>
+    }
+  </div>
 }

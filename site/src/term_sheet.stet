@@ -12,7 +12,7 @@ pub view TermSheet(matter: Overview, round: RoundView, package: Package) {
   action copy_terms() {
     skip if running
 
-    if await Clipboard.write(@terms.map(term => "{term.title}: {term.wording}").join("\n")) {
+    if await Clipboard.write(@terms.map(term => term.label()).join("\n")) {
       toasts.show("The terms are copied.", kind: :success)
     } else {
       toasts.show("Your browser didn't allow copying.", kind: :error)

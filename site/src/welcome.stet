@@ -28,7 +28,7 @@ pub view HowItWorks() {
     <li>
       <h3>"You get a package, or just “no deal”"</h3>
       <p>
-        "A proposal meets both minimums and leaves nothing on the table. A failed round never says how close you came."
+        "A proposal meets both minimums, crosses no red line and leaves nothing on the table. A failed round never says how close you came."
       </p>
     </li>
   </ol>

@@ -48,6 +48,7 @@ test "every seal's confirmation has the other two addresses, and says what a sea
     tab.click("Seal my points")
     paragraphs: List<Text> = [
       "With a minimum of 45, you'd accept 3 of 6 packages. You can unseal only until the other side has sealed.",
+      "You have no red lines.",
       "Check that the other side's lawyer is {other}@example.com, and that the mediator is mia@example.com.",
       "A proposal can reveal which options you prefer, and the other side may still decline it.",
     ]
@@ -107,7 +108,7 @@ test "the browser is told not to remember any field that a lawyer scores in" {
   play(() => {
     cast = in_round()
     tab = cast.open_tab(cast.ann)
-    expect tab.count(css("input")) == 12
+    expect tab.count(css("input")) == 17
     for tag in ["input", "textarea", "select"] {
       unremembered =
         css("{tag}[autocomplete=off], form[autocomplete=off] {tag}:not([autocomplete])")

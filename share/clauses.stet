@@ -10,7 +10,7 @@ pub type ClauseTitle = Text
 pub type Wording = Text
   where not it.is_blank() and it.char_count() <= 240, "Word the option, in up to 240 characters."
 
-// The ids only let a form tell its rows apart.
+// The ids let a form tell its rows apart, and a conflict name its options.
 pub data Option { key id: Int, wording: Wording }
 
 pub type Options = List<Option>

@@ -3,7 +3,7 @@
 import calls
 import server/backend { User }
 import server/members { Members }
-import ../share/clauses { Clauses }
+import ../share/conflicts { Agenda }
 import ../share/sides { Capacity, Side }
 import ./account
 import ./matter { Matter }
@@ -40,9 +40,9 @@ pub fn visits(db: State, user: User) -> List<Visit> {
   ids.filter_map(id => find_visit(db, user, id))
 }
 
-// The lawyers see clauses only in a round, and not while the mediator is drafting them.
-pub fn Visit.agenda(self) -> Clauses {
-  if @capacity is :mediator { @matter.agenda } else { [] }
+// The lawyers see clauses and conflicts only in a round, and not while the mediator is drafting them.
+pub fn Visit.agenda(self) -> Agenda {
+  if @capacity is :mediator { @matter.draft() } else { Agenda {} }
 }
 
 // ## Invitations

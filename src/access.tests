@@ -2,6 +2,7 @@ import calls { Edit, Seen }
 import server/access_test { Customer }
 import server/scenarios { anonymous }
 import server/two_worlds
+import ../share/conflicts { Agenda }
 import ./account { joined, signed_in }
 import ./agenda
 import ./cast {
@@ -38,8 +39,8 @@ test "only staff can tell what a member's email address is" with scenarios {
     )
 
     // The test can't make up a list of clauses for these.
-    _ = refusal(bo, Server.agenda.save("none", Edit.of([], [])))
-    _ = refusal(bo, Server.rounds.open("none", Seen.of([]), "", none))
+    _ = refusal(bo, Server.agenda.save("none", Edit.of(Agenda {}, Agenda {})))
+    _ = refusal(bo, Server.rounds.open("none", Seen.of(Agenda {}), "", none))
   })
 }
 

@@ -1,19 +1,40 @@
-// The clauses that the mediator is preparing for the next round.
+// The clauses and conflicts that the mediator is preparing for the next round.
 import calls { Edit }
 import server/backend { User }
-import ../share/clauses { Clause, Clauses }
+import ../share/clauses { Clause }
+import ../share/conflicts { Agenda, position_of }
 import ./access
 import ./legible
 import ./matters
 import ./state { State }
 
-export mutation save(user: User, edit db: State, id: Text, change: Edit<Clauses>) -> Clauses {
+export mutation save(user: User, edit db: State, id: Text, change: Edit<Agenda>) -> Agenda {
   var matter = access.as_mediator(db, user, id)
   matters.check_between_rounds(db, id, matter)
-  matter.agenda = change.over(matter.agenda)
-  check_words(matter.agenda)
+  draft = change.over(matter.draft())
+  check_words(draft.clauses)
+  check_conflicts(draft)
+  matter.agenda = draft.clauses
+  matter.conflicts = draft.conflicts
   db.matters.put(id, matter)
-  matter.agenda
+  draft
+}
+
+fn check_conflicts(draft: Agenda) {
+  for i, conflict in draft.conflicts {
+    (some(first), some(second)) = (position_of(draft.clauses, conflict.first), position_of(draft.clauses, conflict.second)) else {
+      fail calls.invalid("Conflict {i + 1} has to be between two of these clauses' options.")
+    }
+
+    if first.clause == second.clause {
+      fail calls.invalid("Conflict {i + 1} needs options from two different clauses.")
+    }
+
+    pair = [conflict.first, conflict.second]
+    if draft.conflicts[..i].find_where(it => pair.has(it.first) and pair.has(it.second)) is some(earlier) {
+      fail calls.invalid("Conflict {i + 1} repeats conflict {earlier + 1}.")
+    }
+  }
 }
 
 pub fn check_words(agenda: [Clause]) {

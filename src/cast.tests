@@ -4,6 +4,7 @@ import email { Email }
 import test_tabs { BrowserTab }
 import server/scenarios { TestClient }
 import ../share/clauses { Clause, Clauses, Option, Position }
+import ../share/conflicts { Agenda, Conflict, Conflicts }
 import ../share/scoring { Sheet }
 import ./account { joined }
 import ./agenda
@@ -70,9 +71,15 @@ pub fn sample_clauses() -> Clauses {
   ]
 }
 
-pub fn Cast.set_agenda(self, listed: Clauses) {
+pub fn sample_agenda() -> Agenda { Agenda { clauses: sample_clauses() } }
+
+pub fn Cast.drafting(self, listed: Clauses, conflicts: Conflicts = []) -> ExportCall<Agenda> {
   saved = @mia.send(Server.overview.get(@id)).agenda
-  _ = @mia.send(Server.agenda.save(@id, Edit.of(saved, listed)))
+  Server.agenda.save(@id, Edit.of(saved, Agenda { clauses: listed, conflicts }))
+}
+
+pub fn Cast.set_agenda(self, listed: Clauses, conflicts: Conflicts = []) {
+  _ = @mia.send(@drafting(listed, conflicts: conflicts))
 }
 
 pub fn Cast.opening_round(self, note: Str = "", deadline: Moment? = none) -> ExportCall<()> {
@@ -169,6 +176,12 @@ pub const uncapped = Position { clause: 1, option: 1 }
 pub const insured = Position { clause: 2, option: 0 }
 pub const uninsured = Position { clause: 2, option: 1 }
 
+// These are the ids that `clause` gives the options of clauses 1, 2 and so on.
+pub fn conflict(first: Position, second: Position) -> Conflict {
+  (a, b) = (10 * (first.clause + 1) + first.option, 10 * (second.clause + 1) + second.option)
+  Conflict { id: 100 * a + b, first: a, second: b }
+}
+
 // With no red lines or conflicts, these two sheets lead to 60 days, capped and no insurance.
 pub fn acmes_sheet(red_lines: List<Position> = [], minimum: Int = 45) -> Sheet {
   Sheet { points: [[40, 25, 0], [60, 0], [0, 30]], minimum, red_lines }
@@ -179,9 +192,9 @@ pub fn bolts_sheet(red_lines: List<Position> = [], minimum: Int = 30) -> Sheet {
 }
 
 // Round 1 has been opened, on `insured_clauses`.
-pub fn in_insured_round() -> Cast {
+pub fn in_insured_round(conflicts: Conflicts = []) -> Cast {
   cast = seated()
-  cast.set_agenda(insured_clauses())
+  cast.set_agenda(insured_clauses(), conflicts: conflicts)
   cast.mia.send(cast.opening_round())
   cast
 }

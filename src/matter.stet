@@ -1,5 +1,6 @@
 // A matter is one dispute, with a mediator and a seat for each side's lawyer.
 import ../share/clauses { Clauses }
+import ../share/conflicts { Agenda, Conflicts }
 import ../share/sides { Both, Capacity, Side }
 
 // A form shows the message that follows each `where`.
@@ -28,6 +29,7 @@ pub data Matter {
   seats: Both<Seat>,
   opened_at: Moment,
   agenda: Clauses = [],  // The clauses for the next round, which takes a copy of them.
+  conflicts: Conflicts = [],  // And its conflicts.
   is_closed: Bool = false,
 } where are_different_people(mediator_id, seats.first, seats.second)
 
@@ -35,6 +37,8 @@ fn are_different_people(mediator_id: Str, first: Seat, second: Seat) -> Bool {
   if first.is_held_by(mediator_id) or second.is_held_by(mediator_id) { return false }
   not (first.holder is :lawyer(id) and second.is_held_by(id))
 }
+
+pub fn Matter.draft(self) -> Agenda { Agenda { clauses: @agenda, conflicts: @conflicts } }
 
 // Returns none for anyone who isn't at the table, including a lawyer who has only been invited.
 pub fn Matter.capacity_of(self, user_id: Str) -> Capacity? {

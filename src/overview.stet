@@ -1,6 +1,7 @@
 // A matter as the people at its table see it. Nothing here reads a lawyer's points.
 import server/backend { Now, User }
 import ../share/clauses { Clauses }
+import ../share/conflicts { Agenda, Conflicts }
 import ../share/sides { Both, Capacity, Side }
 import ./access
 import ./account
@@ -16,6 +17,7 @@ pub data SeatView { party: Text, email: Text, lawyer: Attendance }
 pub data RoundView {
   key number: Int,
   clauses: Clauses,
+  conflicts: Conflicts,
   note: Text,
   opened_at: Moment,
   deadline: Moment?,
@@ -37,20 +39,22 @@ pub data Overview {
   status: Status,
   may_prepare: Bool,  // Whether the user may get another round ready.
   may_close: Bool,
-  agenda: Clauses,
+  agenda: Agenda,
   rounds: List<RoundView>,
 }
 
 export query get(user: User, db: State, now: Now, id: Text) -> Overview {
-  claim if succeeds and db.matters.row(id)?.mediator_id != user.id { result.agenda.is_empty() }
+  claim if succeeds and db.matters.row(id)?.mediator_id != user.id {
+    result.agenda.clauses.is_empty() and result.agenda.conflicts.is_empty()
+  }
 
   // What's proved of a saved round is true of the one that's shown.
   claim if succeeds {
     every shown in result.rounds {
       db.rounds.row((id, shown.number)) is some(saved_round)
         and identical(
-          (shown.clauses, shown.sides, shown.outcome),
-          (saved_round.clauses, saved_round.sides, saved_round.outcome),
+          (shown.clauses, shown.conflicts, shown.sides, shown.outcome),
+          (saved_round.clauses, saved_round.conflicts, saved_round.sides, saved_round.outcome),
         )
         and shown.stage == saved_round.stage()
     }
@@ -109,11 +113,12 @@ fn seat_view(db: State, seat: Seat) -> SeatView {
 }
 
 fn round_view(number: Int, saved: Round, now: Moment) -> RoundView {
-  Round { clauses, note, opened_at, deadline, sides, outcome, .. } = saved
+  Round { clauses, conflicts, note, opened_at, deadline, sides, outcome, .. } = saved
   is_overdue = saved.is_overdue(now)
   RoundView {
     number,
     clauses,
+    conflicts,
     note,
     opened_at,
     deadline,

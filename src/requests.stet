@@ -2,7 +2,7 @@
 // use this. Add a case for each new export of that kind.
 import calls { Edit, Seen }
 import server/backend { Now, Tx, User }
-import ../share/clauses { Clauses }
+import ../share/conflicts { Agenda }
 import ../share/scoring { Sheet }
 import ../share/sides { Side }
 import ./agenda
@@ -20,8 +20,8 @@ pub type Mutation =
   | close(id: Text)
   | answer_invitation(seen: Seen<Invitation>, accepts: Bool)
   | invite_again(id: Text, side: Side, invitee: Invitee)
-  | save_agenda(id: Text, change: Edit<Clauses>)
-  | open_round(id: Text, seen: Seen<Clauses>, note: Note, deadline: Moment?)
+  | save_agenda(id: Text, change: Edit<Agenda>)
+  | open_round(id: Text, seen: Seen<Agenda>, note: Note, deadline: Moment?)
   | set_deadline(id: Text, number: Int, deadline: Moment?)
   | call_off(id: Text, number: Int, seen: Seen<Standing>)
   | save_draft(id: Text, number: Int, change: Edit<Sheet>)
@@ -47,7 +47,7 @@ pub fn reply<T, E>(call: fn() -> T fails E) -> Reply<T, E> {
   :answered(call() catch failure { return :refused(failure) })
 }
 
-pub type Returned = done | heading(Heading) | agenda(Clauses) | sheet(Sheet)
+pub type Returned = done | heading(Heading) | agenda(Agenda) | sheet(Sheet)
 
 pub fn Mutation.run(self, user: User, edit db: State, edit tx: Tx, now: Now) -> Returned {
   match self {

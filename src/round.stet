@@ -1,6 +1,7 @@
 // A round is one try at a settlement. Everyone at the table may see all of it, since the lawyers'
 // points are kept elsewhere.
 import ../share/clauses { Clauses, Package }
+import ../share/conflicts { Conflicts }
 import ../share/sides { Both, Side }
 
 // A matter's id, and the round's number in it, counting from 1.
@@ -21,6 +22,7 @@ pub data Progress { sealed_at: Moment? = none, answer: Answer? = none }
 
 pub data Round {
   clauses: Clauses,
+  conflicts: Conflicts = [],
   note: Note,
   opened_at: Moment,
   deadline: Moment? = none,

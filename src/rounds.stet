@@ -1,7 +1,7 @@
 // What the mediator does with rounds.
 import calls { Seen }
 import server/backend { Tx, User }
-import ../share/clauses { Clauses }
+import ../share/conflicts { Agenda }
 import ../share/sides { Side }
 import ./access
 import ./agenda
@@ -16,13 +16,15 @@ export mutation open(
   edit db: State,
   edit tx: Tx,
   id: Text,
-  seen: Seen<Clauses>,
+  seen: Seen<Agenda>,
   note: Note,
   deadline: Moment?,
 ) {
-  // The round has the clauses that the mediator was looking at.
+  // The round has the clauses and the conflicts that the mediator was looking at.
   claim if succeeds {
-    db.rounds.row((id, db.rounds.count_in(:under(id))))?.clauses == seen.value
+    db.rounds.row((id, db.rounds.count_in(:under(id)))) is some(latest)
+      and latest.clauses == seen.value.clauses
+      and latest.conflicts == seen.value.conflicts
   }
 
   matter = access.as_mediator(db, user, id)
@@ -33,13 +35,20 @@ export mutation open(
     fail calls.invalid("A matter can have {max_rounds} rounds. To go on, open a new matter.")
   }
 
-  seen.check_unchanged(matter.agenda)
+  seen.check_unchanged(matter.draft())
   if matter.agenda.is_empty() { fail calls.invalid("List at least one clause first.") }
   agenda.check_words(matter.agenda)  // Another release may have saved it.
   legible.check_prose(note, "The note")
   check_deadline(deadline, tx.now)
 
-  opened = Round { clauses: matter.agenda, note, opened_at: tx.now, deadline }
+  opened = Round {
+    clauses: matter.agenda,
+    conflicts: matter.conflicts,
+    note,
+    opened_at: tx.now,
+    deadline,
+  }
+
   db.rounds.insert((id, number), opened)
   news.announce(db, edit tx, id, :round_opened)
 }

@@ -1,9 +1,11 @@
 import calls { Edit }
 import server/scenarios { wait }
+import ../share/clauses { Clauses }
 import ./account { joined }
 import ./agenda
 import ./cast {
-  Cast, accept_invitation, clause, in_round, opening, refusal, sample_clauses, seated,
+  Cast, accept_invitation, clause, in_round, opening, refusal, sample_agenda, sample_clauses,
+  seated,
 }
 import ./main { play }
 import ./overview
@@ -13,13 +15,13 @@ with scenarios
 test "a round needs both lawyers and a clause" {
   play(() => {
     cast = seated()
-    expect refusal(cast.mia, Server.rounds.open(cast.id, Seen.of([]), "", none))
+    expect refusal(cast.mia, Server.rounds.open(cast.id, Seen.of(Agenda {}), "", none))
       == "List at least one clause first."
 
     other_id = cast.mia.send(opening())
     accept_invitation(cast.ann)
-    _ = cast.mia.send(Server.agenda.save(other_id, Edit.of([], sample_clauses())))
-    expect refusal(cast.mia, Server.rounds.open(other_id, Seen.of(sample_clauses()), "", none))
+    _ = cast.mia.send(Server.agenda.save(other_id, Edit.of(Agenda {}, sample_agenda())))
+    expect refusal(cast.mia, Server.rounds.open(other_id, Seen.of(sample_agenda()), "", none))
       == "Both lawyers have to accept first."
   })
 }
@@ -28,7 +30,7 @@ test "the lawyers see the clauses only once a round has opened" {
   play(() => {
     cast = seated()
     cast.set_agenda(sample_clauses())
-    expect cast.ann.send(Server.overview.get(cast.id)).agenda.is_empty()
+    expect cast.ann.send(Server.overview.get(cast.id)).agenda == Agenda {}
     cast.mia.send(cast.opening_round())
     expect cast.ann.send(Server.overview.get(cast.id)).rounds[0].clauses == sample_clauses()
   })
@@ -38,14 +40,11 @@ test "a clause or an option can't be listed twice" {
   play(() => {
     cast = seated()
     twins: Clauses = [clause(1, "Term", ["a", "b"]), clause(2, "term", ["a", "b"])]
-    expect refusal(cast.mia, Server.agenda.save(cast.id, Edit.of([], twins)))
-      == "Two clauses are called “term”."
+    expect refusal(cast.mia, cast.drafting(twins)) == "Two clauses are called “term”."
     echo: Clauses = [clause(1, "Term", ["a", "b", "A"])]
-    expect refusal(cast.mia, Server.agenda.save(cast.id, Edit.of([], echo)))
-      == "“Term” lists “A” twice."
+    expect refusal(cast.mia, cast.drafting(echo)) == "“Term” lists “A” twice."
     spaced: Clauses = [clause(1, "Term", ["30 days", "30  days"])]
-    expect refusal(cast.mia, Server.agenda.save(cast.id, Edit.of([], spaced)))
-      == "“Term” lists “30  days” twice."
+    expect refusal(cast.mia, cast.drafting(spaced)) == "“Term” lists “30  days” twice."
   })
 }
 
@@ -59,7 +58,7 @@ fn status_of_saving(cast: Cast, clause_count: Int, option_count: Int) -> Int {
       i => Text("\{\"id\":{i},\"title\":\"Clause {i}\",\"options\":[{options}]}"),
     )
     .join(",")
-  body = "\{\"id\":\"{cast.id}\",\"change\":\{\"was\":[],\"now\":[{listed}]}}"
+  body = "\{\"id\":\"{cast.id}\",\"change\":\{\"was\":\{},\"now\":\{\"clauses\":[{listed}]}}}"
   cast.mia.post("/_calls/agenda/save", body).status()
 }
 
@@ -86,7 +85,8 @@ test "one round runs at a time, until it's called off" {
     cast = in_round()
     busy = "A round is under way. Wait for it to end, or call it off."
     expect refusal(cast.mia, cast.opening_round()) == busy
-    expect refusal(cast.mia, Server.agenda.save(cast.id, Edit.of(sample_clauses(), []))) == busy
+    expect refusal(cast.mia, Server.agenda.save(cast.id, Edit.of(sample_agenda(), Agenda {})))
+      == busy
 
     calling_off = cast.calling_off()
     cast.mia.send(calling_off)
@@ -152,7 +152,8 @@ test "only the mediator runs the rounds" {
     ]
     for (caller, words) in callers {
       expect refusal(caller, cast.opening_round()) == words
-      expect refusal(caller, Server.agenda.save(cast.id, Edit.of(sample_clauses(), []))) == words
+      expect refusal(caller, Server.agenda.save(cast.id, Edit.of(sample_agenda(), Agenda {})))
+        == words
       expect refusal(caller, Server.rounds.set_deadline(cast.id, 1, none)) == words
       expect refusal(caller, cast.calling_off()) == words
     }

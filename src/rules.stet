@@ -78,6 +78,7 @@ pub fn record_is_kept(was: Round?, now: Round?) -> Bool {
   later = now else return false
   if earlier.stage() is not :scoring | :proposed { return later == earlier }
   (later.clauses, later.note, later.opened_at) == (earlier.clauses, earlier.note, earlier.opened_at)
+    and later.conflicts == earlier.conflicts
     and (earlier.outcome is none or later.outcome == earlier.outcome)
 }
 

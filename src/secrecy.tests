@@ -4,7 +4,7 @@ import server/scenarios { anonymous }
 import server/two_worlds
 import ./account { signed_in }
 import ./agenda
-import ./cast { Cast, anns_sheet, bos_sheet, in_round, refusal, sample_clauses }
+import ./cast { Cast, anns_sheet, bos_sheet, in_round, refusal, sample_agenda }
 import ./main { play }
 import ./reset
 import ./round { Outcome }
@@ -18,7 +18,7 @@ fn try_other_calls(cast: Cast, outsiders: [scenarios.TestClient], number: Int = 
     _ = refusal(outsider, Server.sheets.save(cast.id, number, Edit.of(anns_sheet(), bos_sheet())))
     _ = refusal(outsider, Server.sheets.keep(cast.id, number, Edit.of(anns_sheet(), bos_sheet())))
     _ = refusal(outsider, Server.sheets.unseal(cast.id, number))
-    _ = refusal(outsider, Server.agenda.save(cast.id, Edit.of(sample_clauses(), sample_clauses())))
+    _ = refusal(outsider, Server.agenda.save(cast.id, Edit.of(sample_agenda(), sample_agenda())))
     _ = refusal(outsider, cast.opening_round())
     _ = refusal(outsider, cast.answering(true, number))
     _ = refusal(outsider, Server.reset.set_password("a-code", "a-password"))

@@ -167,7 +167,7 @@ pub State is saved_state.Stored {
     proved require kept_count
 
     kept_record = tx.keeps_rule(
-      "a round's clauses, note and result never change, and nothing in it does once it has ended",
+      "a round's clauses, conflicts, note and result never change, and nothing does once it has ended",
       rounds.all_changes(before.rounds, (_, was, now) => rules.record_is_kept(was, now)),
     )
     proved require kept_record

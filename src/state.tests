@@ -2,7 +2,7 @@
 // would notice if a rule were weakened or removed.
 import ../share/clauses { Clauses }
 import ../share/sides { Both }
-import ./cast { anns_sheet, bos_sheet, clause, sample_clauses }
+import ./cast { anns_sheet, bos_sheet, capped, clause, conflict, days_30, sample_clauses }
 import ./matter { Heading, Holder, Seat }
 
 // Returns the rule that stops `user_id` from making this edit, or none if they may.
@@ -135,10 +135,12 @@ test "the mediator opens a blank round, once both lawyers are seated and the las
   }
 }
 
-test "a round's clauses, note and result never change" {
-  rule = "a round's clauses, note and result never change"
+test "a round's clauses, conflicts, note and result never change" {
+  rule = "a round's clauses, conflicts, note and result never change"
   other: Clauses = [clause(1, "Term", ["a", "b"])]
   expect rule_against(blank_round(), "mia", it => { it.clauses = other }).starts_with(rule)
+  expect rule_against(blank_round(), "mia", it => { it.conflicts = [conflict(days_30, capped)] })
+    .starts_with(rule)
   expect rule_against(proposed(), "mia", it => { it.note = "Net of tax." }).starts_with(rule)
   expect rule_against(proposed(), "mia", it => { it.opened_at += 1h }).starts_with(rule)
   ended = Round { ..blank_round(), outcome: each(some(:no_deal), some(:proposal([0, 0]))) }
@@ -280,7 +282,7 @@ fn failed_rounds() -> List<Round> {
 test "a round that has ended stays as it is, and only a failed one is followed by another" {
   for ended in failed_rounds() + [answered(true)] {
     expect rule_against(ended, "mia", it => { it.is_called_off = not it.is_called_off })
-      .ends_with("nothing in it does once it has ended")
+      .ends_with("nothing does once it has ended")
     rule = broken_rule(scored_state(ended), "mia", db => db.rounds.put(("m", 2), blank_round()))
     expect (rule is none) == (ended != answered(true))
   }
@@ -304,7 +306,7 @@ fn matter_rule_against(before: State, user_id: Str, make_edit: fn(edit Matter)) 
   broken_rule(before, user_id, db => db.matters.put("m", edited)) else ""
 }
 
-type MatterPart = title | background | agenda | address | party | closed
+type MatterPart = title | background | agenda | conflicts | address | party | closed
 
 const matter_parts: List<MatterPart> = MatterPart.all
 
@@ -313,6 +315,7 @@ fn alter(edit edited: Matter, what: MatterPart) {
     :title => edited.heading.title = "Lease"
     :background => edited.heading.background = "It began in May."
     :agenda => edited.agenda = sample_clauses()
+    :conflicts => edited.conflicts = [conflict(days_30, capped)]
     :address => edited.seats.second.email = "cy@example.com"
     :party => edited.seats.second.party = "Crook"
     :closed => edited.is_closed = not edited.is_closed

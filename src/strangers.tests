@@ -2,9 +2,10 @@
 import calls { Edit, Seen }
 import server/scenarios { anonymous }
 import server/two_worlds
+import ../share/conflicts { Agenda }
 import ./account { joined, signed_in }
 import ./agenda
-import ./cast { opening, refusal, sample_clauses, seated }
+import ./cast { capped, conflict, days_30, opening, refusal, sample_agenda, sample_clauses, seated }
 import ./invitations { Invitation }
 import ./main { play }
 import ./rounds
@@ -31,8 +32,8 @@ test "neither a stranger nor an admin can tell that a matter exists" {
 
     for outsider in outsiders {
       expect refusal(outsider, Server.invitations.answer(Seen.of(guess), true)) is not none
-      expect refusal(outsider, Server.agenda.save(id, Edit.of([], sample_clauses()))) is not none
-      expect refusal(outsider, Server.rounds.open(id, Seen.of([]), "", none)) is not none
+      expect refusal(outsider, Server.agenda.save(id, Edit.of(Agenda {}, sample_agenda()))) is not none
+      expect refusal(outsider, Server.rounds.open(id, Seen.of(Agenda {}), "", none)) is not none
     }
 
     // Cy invites the same two lawyers.
@@ -40,16 +41,16 @@ test "neither a stranger nor an admin can tell that a matter exists" {
   })
 }
 
-test "the lawyers can't tell that the mediator is drafting clauses" {
+test "the lawyers can't tell that the mediator is drafting clauses and conflicts" {
   set_time_limit(5m)
   two_worlds.run(play, worlds => {
     cast = seated()
     lawyers = [copy cast.ann, copy cast.bo]
-    drafting = Server.agenda.save(cast.id, Edit.of([], sample_clauses()))
+    drafting = cast.drafting(sample_clauses(), conflicts: [conflict(days_30, capped)])
     _ = worlds.secretly(owner: cast.mia, outsiders: lawyers, () => cast.mia.post_call(drafting))
     for lawyer in lawyers {
       expect refusal(lawyer, drafting) is not none
-      expect refusal(lawyer, Server.rounds.open(cast.id, Seen.of(sample_clauses()), "", none))
+      expect refusal(lawyer, Server.rounds.open(cast.id, Seen.of(sample_agenda()), "", none))
         is not none
     }
   })

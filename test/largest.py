@@ -74,17 +74,18 @@ def open_largest(mia, ann, bo):
         }
         for i in range(5)
     ]
-    mia.call("agenda/save", id=matter, change={"was": [], "now": clauses})
-    mia.call("agenda/save", id=matter, change={"was": clauses, "now": clauses})
-    return matter, clauses
+    agenda = {"clauses": clauses, "conflicts": []}
+    mia.call("agenda/save", id=matter, change={"was": {}, "now": agenda})
+    mia.call("agenda/save", id=matter, change={"was": agenda, "now": agenda})
+    return matter, agenda
 
 
 def settle_largest(mia, ann, bo):
-    matter, clauses = open_largest(mia, ann, bo)
+    matter, agenda = open_largest(mia, ann, bo)
     dice = random.Random(1)
     for number in range(1, MAX_ROUNDS + 1):
-        mia.call("rounds/open", id=matter, seen=clauses, note="📜" * 1000)
-        sheets = [{"points": [dice.sample(range(101), 5) for _ in clauses], "minimum": 250} for _ in range(2)]
+        mia.call("rounds/open", id=matter, seen=agenda, note="📜" * 1000)
+        sheets = [{"points": [dice.sample(range(101), 5) for _ in range(5)], "minimum": 250} for _ in range(2)]
         for lawyer, sheet in zip((ann, bo), sheets):
             shown = lawyer.call("sheets/mine", id=matter, number=number)["sheet"]
             lawyer.call("sheets/seal", id=matter, number=number, change={"was": shown, "now": sheet})
@@ -98,13 +99,13 @@ def settle_largest(mia, ann, bo):
 
 
 def call_off_largest(mia, ann, bo):
-    matter, clauses = open_largest(mia, ann, bo)
-    kept = {"points": [[0] * 5] * 5, "minimum": 0}
+    matter, agenda = open_largest(mia, ann, bo)
+    kept = {"points": [[0] * 5] * 5, "minimum": 0, "red_lines": []}
     for number in range(1, MAX_ROUNDS + 1):
-        mia.call("rounds/open", id=matter, seen=clauses, note="📜" * 1000)
+        mia.call("rounds/open", id=matter, seen=agenda, note="📜" * 1000)
         assert ann.call("sheets/mine", id=matter, number=number)["sheet"] == kept
         mia.call("rounds/call_off", id=matter, number=number, seen={"stage": "scoring"})
-        sheet = {"points": [[80 + number] * 5] * 5, "minimum": 500}
+        sheet = {"points": [[80 + number] * 5] * 5, "minimum": 500, "red_lines": []}
         ann.call("sheets/keep", id=matter, number=number, change={"was": kept, "now": sheet})
         kept = sheet
 

@@ -2,21 +2,22 @@
 import editing { Draft }
 import icons { Icon }
 import extra/sortable { Sortable }
-import ../../share/clauses { Clause, Clauses, max_clauses, max_options, min_options }
+import ../../share/clauses { Clause, max_clauses, max_options, min_options }
+import ../../share/conflicts { Agenda }
 import ../../src/agenda
 import ./pasting { drop_hidden }
 import ./precedents { new_row_id, precedents }
 
-pub view AgendaEditor(id: Text, saved: Clauses, on.close) {
+pub view AgendaEditor(id: Text, saved: Agenda, on.close) {
   var draft = Draft.of(saved)
-  live clause_ids = @draft.map(clause => clause.id.value() else 0)
+  live clause_ids = @draft.clauses.map(clause => clause.id.value() else 0)
 
   fn title_of(clause_id: Int) -> Text {
-    @draft.first_where(clause => clause.id.value() == clause_id)?.title.text() else ""
+    @draft.clauses.first_where(clause => clause.id.value() == clause_id)?.title.text() else ""
   }
 
   fn add_blank_clause() {
-    edit clause = @draft.add()
+    edit clause = @draft.clauses.add()
     clause.id.set(new_row_id())
     for _ in 0..min_options { clause.options.add().id.set(new_row_id()) }
   }
@@ -29,7 +30,7 @@ pub view AgendaEditor(id: Text, saved: Clauses, on.close) {
       on.close()
     }
   >
-    if @draft.is_empty() {
+    if @draft.clauses.is_empty() {
       <p class="empty">
         "List up to five clauses that the sides are stuck on, with two to five options each."
       </p>
@@ -40,30 +41,30 @@ pub view AgendaEditor(id: Text, saved: Clauses, on.close) {
         name={clause_id => title_of(clause_id)}
         label="Clauses"
         by_handle_only={true}
-        on.move={@draft.insert(value.to.index, @draft.remove(value.from.index))}
+        on.move={@draft.clauses.insert(value.to.index, @draft.clauses.remove(value.from.index))}
       >
         view row(clause_id) {
           if @clause_ids.find(clause_id) is some(i) {
-            <ClauseFields number={i + 1} clause={edit @draft[i]} on.remove={_ = @draft.remove(i)}/>
+            <ClauseFields number={i + 1} clause={edit @draft.clauses[i]} on.remove={_ = @draft.clauses.remove(i)}/>
           }
         }
       </Sortable>
     }
-    if @draft.size < max_clauses {
+    if @draft.clauses.size < max_clauses {
       <div class="row" style.--gap="0.5rem">
         <button type="button" on.click={add_blank_clause()}>
           <Icon name={icons.plus}/>"Add a clause"
         </button>
         <span class="muted">"or start from"</span>
-        for precedent in precedents if not @draft.any(it => it.title.text() == precedent.title) {
-          <button type="button" class="small" on.click={@draft.push(Draft.of(precedent.clause()))}>
+        for precedent in precedents if not @draft.clauses.any(it => it.title.text() == precedent.title) {
+          <button type="button" class="small" on.click={@draft.clauses.push(Draft.of(precedent.clause()))}>
             {precedent.title}
           </button>
         }
       </div>
     }
     <footer>
-      if not saved.is_empty() {
+      if not saved.clauses.is_empty() {
         <button type="button" on.click={on.close()}>"Cancel"</button>
       }
       <button class="primary">"Save clauses"</button>

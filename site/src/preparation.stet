@@ -10,7 +10,7 @@ import ./pasting { drop_hidden }
 
 pub view Preparation(matter: Overview) {
   var is_editing = false
-  live shows_editor = @is_editing or matter.agenda.is_empty()
+  live shows_editor = @is_editing or matter.agenda.clauses.is_empty()
 
   if @shows_editor {
     <h2>"Clauses in dispute"</h2>
@@ -26,7 +26,7 @@ pub view Preparation(matter: Overview) {
           <Icon name={icons.pencil}/>"Edit clauses"
         </button>
       </div>
-      <ClauseList listed={matter.agenda}/>
+      <ClauseList listed={matter.agenda.clauses}/>
     </div>
     <OpenRoundForm matter={matter}/>
   </div>

@@ -17,7 +17,7 @@ test "an option that's pasted with a direction mark saves at the first try" {
     tab.paste("Clause 2, option 1", "Capped at 12\u{200e} months' fees")
     expect tab.value("Clause 2, option 1") == "Capped at 12 months' fees"
     tab.click("Save clauses")
-    expect cast.mia.send(Server.overview.get(cast.id)).agenda[1].options[0].wording
+    expect cast.mia.send(Server.overview.get(cast.id)).agenda.clauses[1].options[0].wording
       == "Capped at 12 months' fees"
   })
 }

@@ -1,5 +1,5 @@
-// Options that can't go together.
-import ./clauses { Clause, Clauses, Position }
+// Options that can't go together, and the packages that those leave.
+import ./clauses { Clause, Clauses, Package, Position, all_packages, is_package }
 
 pub const max_conflicts = 20
 
@@ -23,4 +23,37 @@ pub fn position_of(clauses: [Clause], option_id: Int) -> Position? {
 
   [only] = found else return none
   only
+}
+
+// Whether it picks an option for each clause, and doesn't have both options of any conflict.
+pub spec fn is_possible(clauses: [Clause], conflicts: [Conflict], package: [Int]) -> Bool {
+  is_package(clauses, package) and every conflict in conflicts {
+    not (has_option(clauses, package, conflict.first) and has_option(clauses, package, conflict.second))
+  }
+}
+
+spec fn has_option(clauses: [Clause], package: [Int], option_id: Int) -> Bool {
+  any i in 0..clauses.size { clauses[i].options.get(package.get(i) else -1)?.id == option_id }
+}
+
+// They come in the mediator's order.
+pub fn possible_packages(clauses: [Clause], conflicts: [Conflict]) -> List<Package> {
+  claim every package in result { is_possible(clauses, conflicts, package) }
+  claim every package: Package {
+    if is_possible(clauses, conflicts, package) { result.has(package) }
+  }
+
+  var packages = all_packages(clauses)
+  packages.retain(package => not conflicts.any(it => picks(clauses, package, it.first) and picks(clauses, package, it.second)))
+  packages
+}
+
+fn picks(clauses: [Clause], package: [Int], option_id: Int) -> Bool {
+  claim if is_package(clauses, package) { result == has_option(clauses, package, option_id) }
+
+  for i, clause in clauses {
+    if clause.options[package[i]].id == option_id { return true }
+  }
+
+  false
 }

@@ -1,15 +1,18 @@
 // Chooses the package to propose. This is Nash's bargaining solution.
-import ../share/clauses { Clause, Package, all_packages, is_package }
+import ../share/clauses { Clause, Package }
+import ../share/conflicts { Conflict, is_possible, possible_packages }
 import ../share/scoring { Sheet }
 
 // Returns none if there's no deal.
-pub fn best_package(clauses: [Clause], a: Sheet, b: Sheet) -> Package? {
+pub fn best_package(clauses: [Clause], conflicts: [Conflict], a: Sheet, b: Sheet) -> Package? {
   // A total counts a missing number as 0, so a sheet for other clauses would get a wrong result.
   require a.fits(clauses) and b.fits(clauses)
 
-  // A proposal picks an option for each clause, crosses no red line, and meets both minimums.
+  // A proposal is a possible package, crosses no red line, and meets both minimums.
   claim if result is some(best) {
-    is_considered(best, clauses, a, b) and a.total(best) >= a.minimum and b.total(best) >= b.minimum
+    is_considered(best, clauses, conflicts, a, b)
+      and a.total(best) >= a.minimum
+      and b.total(best) >= b.minimum
   }
 
   // Nobody is offered an option that they marked "Never".
@@ -20,7 +23,7 @@ pub fn best_package(clauses: [Clause], a: Sheet, b: Sheet) -> Package? {
   // If any of those meets both minimums there's a proposal, and none has a greater product of
   // gains.
   claim every other: Package {
-    if is_considered(other, clauses, a, b)
+    if is_considered(other, clauses, conflicts, a, b)
         and a.total(other) >= a.minimum
         and b.total(other) >= b.minimum {
       result is some(best) and product_of_gains(a, b, other) <= product_of_gains(a, b, best)
@@ -29,7 +32,7 @@ pub fn best_package(clauses: [Clause], a: Sheet, b: Sheet) -> Package? {
 
   // Of those that tie for the greatest product, none has a greater sum.
   claim every other: Package {
-    if is_considered(other, clauses, a, b)
+    if is_considered(other, clauses, conflicts, a, b)
         and a.total(other) >= a.minimum
         and b.total(other) >= b.minimum
         and result is some(best)
@@ -40,19 +43,25 @@ pub fn best_package(clauses: [Clause], a: Sheet, b: Sheet) -> Package? {
 
   // Nothing is wasted: none that's considered is better for one side and as good for the other.
   claim every other: Package {
-    if is_considered(other, clauses, a, b) and result is some(best) {
+    if is_considered(other, clauses, conflicts, a, b) and result is some(best) {
       not (a.total(other) > a.total(best) and b.total(other) >= b.total(best))
         and not (b.total(other) > b.total(best) and a.total(other) >= a.total(best))
     }
   }
 
-  var packages = all_packages(clauses)
+  var packages = possible_packages(clauses, conflicts)
   packages.retain(package => a.allows(package) and b.allows(package))
   packages[try position_of_best(packages.map(package => gains(a, b, package)))]
 }
 
-pub spec fn is_considered(package: [Int], clauses: [Clause], a: Sheet, b: Sheet) -> Bool {
-  is_package(clauses, package) and a.allows(package) and b.allows(package)
+pub spec fn is_considered(
+  package: [Int],
+  clauses: [Clause],
+  conflicts: [Conflict],
+  a: Sheet,
+  b: Sheet,
+) -> Bool {
+  is_possible(clauses, conflicts, package) and a.allows(package) and b.allows(package)
 }
 
 pub spec fn product_of_gains(a: Sheet, b: Sheet, package: [Int]) -> Int {

@@ -5,6 +5,7 @@ import ../share/scoring { Minimum, Points }
 fn best_option(a: List<Points>, a_minimum: Minimum, b: List<Points>, b_minimum: Minimum) -> Int? {
   best = try best_package(
     clauses_of([a.size]),
+    [],
     Sheet { points: [a], minimum: a_minimum },
     Sheet { points: [b], minimum: b_minimum },
   )
@@ -36,7 +37,7 @@ test "an exact tie goes to the option that's listed first, whichever side that s
 // Small numbers make ties common.
 type Few = Int where 0 <= it <= 4
 
-// `ruled_out` counts through the five options, so a higher number rules out nothing.
+// It counts through the five options, or the six packages, so a higher number rules out nothing.
 type Mark = Int where 0 <= it <= 11
 
 data SmallSheet { payment: [Few; 3], liability: [Few; 2], minimum: Few, ruled_out: [Mark; 3] }
@@ -51,10 +52,21 @@ fn SmallSheet.sheet(self) -> Sheet {
   }
 }
 
-test "it matches a plain search, whichever side is named first" (a: SmallSheet, b: SmallSheet) {
+test "it matches a plain search, whichever side is named first" (
+  a: SmallSheet,
+  b: SmallSheet,
+  clashes: [Mark; 3],
+) {
+  var conflicts = List<Conflict>()
   var expected: Package? = none, best = (-1, -1)
   for i in 0..3 {
     for j in 0..2 {
+      if clashes.has(2 * i + j) {
+        (first, second) = if i == 1 { (10 + j, i) } else { (i, 10 + j) }
+        conflicts.push(Conflict { id: conflicts.size, first, second })
+        continue
+      }
+
       if (a.ruled_out[..] + b.ruled_out).any(n => n == i or n == 3 + j) { continue }
       x = a.payment[i] + a.liability[j] - a.minimum
       y = b.payment[i] + b.liability[j] - b.minimum
@@ -65,6 +77,6 @@ test "it matches a plain search, whichever side is named first" (a: SmallSheet, 
     }
   }
 
-  expect best_package(clauses_of([3, 2]), a.sheet(), b.sheet()) == expected
-  expect best_package(clauses_of([3, 2]), b.sheet(), a.sheet()) == expected
+  expect best_package(clauses_of([3, 2]), conflicts, a.sheet(), b.sheet()) == expected
+  expect best_package(clauses_of([3, 2]), conflicts, b.sheet(), a.sheet()) == expected
 }

@@ -2,8 +2,8 @@ import server/scenarios
 import ../share/clauses { Position }
 import ../share/conflicts { Agenda, Conflict, Conflicts }
 import ./cast {
-  capped, clause, conflict, days_30, days_45, insured, insured_clauses, refusal, seated, uncapped,
-  uninsured,
+  acmes_sheet, bolts_sheet, in_insured_round, capped, clause, conflict, days_30, days_45, insured,
+  insured_clauses, refusal, seated, uncapped, uninsured,
 }
 import ./main { play }
 import ./overview
@@ -85,5 +85,38 @@ test "a window that shows older conflicts can neither open a round nor save" {
     cast.set_agenda(insured_clauses(), conflicts: [conflict(capped, uninsured)])
     expect cast.mia.send(opening) fails e and e.code == "changed_elsewhere"
     expect cast.mia.send(saving) fails e and e.code == "changed_elsewhere"
+  })
+}
+
+test "a proposal never has both options of a conflict" {
+  play(() => {
+    cases: List<(List<Position>, List<Int>)> = [([], [1, 0, 0]), ([days_45], [2, 0, 0])]
+    (red_lines, package) = cases[each(0, 1)]
+    cast = in_insured_round(conflicts: [conflict(capped, uninsured)])
+    cast.seal(cast.ann, acmes_sheet(red_lines: red_lines))
+    cast.seal(cast.bo, bolts_sheet())
+    expect cast.round(1).outcome == some(:proposal(package))
+  })
+}
+
+test "a seal is judged by the possible packages" {
+  play(() => {
+    cast = in_insured_round(conflicts: [conflict(capped, uninsured)])
+    expect refusal(cast.ann, cast.sealing(cast.ann, acmes_sheet(minimum: 101)))
+      == "Your best package is worth 100, so none can meet this minimum."
+    hopeless = acmes_sheet(red_lines: [uncapped, insured], minimum: 0)
+    expect refusal(cast.ann, cast.sealing(cast.ann, hopeless))
+      == "Your red lines leave no possible package."
+  })
+}
+
+test "a draft with no possible package can be saved, but no round opens on it" {
+  play(() => {
+    cast = seated()
+    pairs = [capped, uncapped].flat_map(it => [conflict(it, insured), conflict(it, uninsured)])
+    cast.set_agenda(insured_clauses(), conflicts: pairs)
+    expect refusal(cast.mia, cast.opening_round()) == "These conflicts leave no possible package."
+    cast.set_agenda(insured_clauses(), conflicts: pairs[..3])
+    expect refusal(cast.mia, cast.opening_round()) is none
   })
 }

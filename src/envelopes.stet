@@ -3,6 +3,7 @@
 import server/backend { User }
 import server/private_rows { Private }
 import ../share/clauses { Clause, Package }
+import ../share/conflicts { Conflict }
 import ../share/scoring { Sheet }
 import ../share/sides { Side }
 import ./bargain
@@ -32,12 +33,12 @@ pub fn outcome(db: State, id: Str, number: Int) -> Outcome? {
     }
   }
 
-  // Two sealed sheets always have a result, and it's the right one for that round's clauses.
+  // Two sealed sheets always have a result, and it's the right one for that round's options.
   claim if db.rounds.row((id, number)) is some(sealed)
       and sealed.is_fully_sealed()
       and sheet_of_side(db, id, number, :first) is some(a)
       and sheet_of_side(db, id, number, :second) is some(b) {
-    result is some(found) and is_fair(found, sealed.clauses, a, b)
+    result is some(found) and is_fair(found, sealed.clauses, sealed.conflicts, a, b)
   }
 
   claim every side: Side {
@@ -51,6 +52,7 @@ pub fn outcome(db: State, id: Str, number: Int) -> Outcome? {
   // allow(slow-guard): It looks at five rows and 25 red lines of each sheet.
   best = bargain.best_package(
     current.clauses,
+    current.conflicts,
     try first.read(private_rows.read_as(first.owner))?.sheet,
     try second.read(private_rows.read_as(second.owner))?.sheet,
   )
@@ -82,31 +84,31 @@ pub spec fn sheet_of_side(db: State, id: Str, number: Int, side: Side) -> Sheet?
 }
 
 // All that NOTES.md promises of a result. It doesn't mention the search, which it judges.
-pub spec fn is_fair(found: Outcome, clauses: [Clause], a: Sheet, b: Sheet) -> Bool {
+pub spec fn is_fair(found: Outcome, clauses: [Clause], conflicts: [Conflict], a: Sheet, b: Sheet) -> Bool {
   match found {
-    :no_deal => every other: Package { not suits_both(other, clauses, a, b) }
-    :proposal(offered) => suits_both(offered, clauses, a, b)
-      and has_greatest_product(offered, clauses, a, b)
-      and wastes_nothing(offered, clauses, a, b)
+    :no_deal => every other: Package { not suits_both(other, clauses, conflicts, a, b) }
+    :proposal(offered) => suits_both(offered, clauses, conflicts, a, b)
+      and has_greatest_product(offered, clauses, conflicts, a, b)
+      and wastes_nothing(offered, clauses, conflicts, a, b)
   }
 }
 
-spec fn suits_both(package: [Int], clauses: [Clause], a: Sheet, b: Sheet) -> Bool {
-  bargain.is_considered(package, clauses, a, b) and a.total(package) >= a.minimum and b.total(package) >= b.minimum
+spec fn suits_both(package: [Int], clauses: [Clause], conflicts: [Conflict], a: Sheet, b: Sheet) -> Bool {
+  bargain.is_considered(package, clauses, conflicts, a, b) and a.total(package) >= a.minimum and b.total(package) >= b.minimum
 }
 
-spec fn has_greatest_product(offered: [Int], clauses: [Clause], a: Sheet, b: Sheet) -> Bool {
+spec fn has_greatest_product(offered: [Int], clauses: [Clause], conflicts: [Conflict], a: Sheet, b: Sheet) -> Bool {
   every other: Package {
-    if suits_both(other, clauses, a, b) {
+    if suits_both(other, clauses, conflicts, a, b) {
       bargain.product_of_gains(a, b, other) <= bargain.product_of_gains(a, b, offered)
     }
   }
 }
 
 // Any package that's considered, and is better for one side is worse for the other.
-spec fn wastes_nothing(offered: [Int], clauses: [Clause], a: Sheet, b: Sheet) -> Bool {
+spec fn wastes_nothing(offered: [Int], clauses: [Clause], conflicts: [Conflict], a: Sheet, b: Sheet) -> Bool {
   every other: Package {
-    if bargain.is_considered(other, clauses, a, b) {
+    if bargain.is_considered(other, clauses, conflicts, a, b) {
       (a.total(other) <= a.total(offered) or b.total(other) < b.total(offered))
         and (b.total(other) <= b.total(offered) or a.total(other) < a.total(offered))
     }

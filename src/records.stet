@@ -21,7 +21,7 @@ spec fn is_sound(db: State, key: RoundKey, saved: Round) -> Bool {
   if saved.is_sealed_by(:second) and second is none { return false }
   if not saved.is_fully_sealed() { return saved.outcome is none }
   (saved.outcome, first, second) is (some(found), some(a), some(b))
-    and is_fair(found, saved.clauses, a, b)
+    and is_fair(found, saved.clauses, saved.conflicts, a, b)
 }
 
 pub fn all_pass_audit(db: State) -> Bool {

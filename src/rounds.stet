@@ -1,7 +1,8 @@
 // What the mediator does with rounds.
 import calls { Seen }
 import server/backend { Tx, User }
-import ../share/conflicts { Agenda }
+import ../share/clauses { Package }
+import ../share/conflicts { Agenda, is_possible, possible_packages }
 import ../share/sides { Side }
 import ./access
 import ./agenda
@@ -27,6 +28,11 @@ export mutation open(
       and latest.conflicts == seen.value.conflicts
   }
 
+  // The lawyers are never asked to score a round that can't have a proposal.
+  claim if succeeds {
+    any package: Package { is_possible(seen.value.clauses, seen.value.conflicts, package) }
+  }
+
   matter = access.as_mediator(db, user, id)
   matters.check_between_rounds(db, id, matter)
   if not matter.is_seated() { fail calls.invalid("Both lawyers have to accept first.") }
@@ -37,6 +43,10 @@ export mutation open(
 
   seen.check_unchanged(matter.draft())
   if matter.agenda.is_empty() { fail calls.invalid("List at least one clause first.") }
+  if possible_packages(matter.agenda, matter.conflicts).is_empty() {
+    fail calls.invalid("These conflicts leave no possible package.")
+  }
+
   agenda.check_words(matter.agenda)  // Another release may have saved it.
   legible.check_prose(note, "The note")
   check_deadline(deadline, tx.now)

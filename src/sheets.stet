@@ -2,7 +2,8 @@
 import calls { Edit }
 import server/backend { Now, Tx, User }
 import server/private_rows { Private }
-import ../share/clauses { Package, all_packages, is_package }
+import ../share/clauses { Package }
+import ../share/conflicts { is_possible, possible_packages }
 import ../share/scoring { Sheet }
 import ./access { Turn }
 import ./carry_over { Carried, Scored }
@@ -86,7 +87,7 @@ export mutation seal(
     fail calls.invalid("The deadline has passed. Ask the mediator to extend it.")
   }
 
-  best = sheet.best_total(all_packages(turn.round.clauses))
+  best = sheet.best_total(possible_packages(turn.round.clauses, turn.round.conflicts))
     else fail calls.invalid("Your red lines leave no possible package.")
   if sheet.minimum > best {
     fail calls.invalid("Your best package is worth {best}, so none can meet this minimum.")
@@ -199,7 +200,7 @@ spec fn may_seal(
     and not (current.deadline is some(deadline) and deadline <= now)
     and sheet.fits(current.clauses)
     and any package: Package {
-      is_package(current.clauses, package)
+      is_possible(current.clauses, current.conflicts, package)
         and sheet.allows(package)
         and sheet.total(package) >= sheet.minimum
     }

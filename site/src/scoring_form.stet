@@ -7,7 +7,8 @@ import page
 import router
 import widgets/dialog
 import widgets/toasts
-import ../../share/clauses { Clause, Package, Position, Term, all_packages }
+import ../../share/clauses { Clause, Package, Position, Term }
+import ../../share/conflicts { possible_packages }
 import ../../share/scoring { Minimum, Points, Sheet, max_points }
 import ../../share/sides { Side }
 import ../../src/overview { Overview, RoundView }
@@ -39,7 +40,7 @@ pub view ScoringForm(matter: Overview, round: RoundView, opponent: Side, workshe
     red_lines: @draft.red_lines.filter_map(line => line.value()),
   }
 
-  live packages = all_packages(round.clauses)
+  live packages = possible_packages(round.clauses, round.conflicts)
   live best = @typed.best_total(@packages)
   live reach =
     "{@packages.count(it => @typed.accepts(it)).with_commas()} of {@packages.size.with_commas()}"

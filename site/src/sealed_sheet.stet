@@ -1,5 +1,5 @@
 // A lawyer's own points, once they've sealed them.
-import ../../share/clauses { all_packages }
+import ../../share/conflicts { possible_packages }
 import ../../share/scoring { Sheet }
 import ../../src/overview { RoundView }
 import ../../src/sheets
@@ -39,7 +39,7 @@ view Figures(round: RoundView, sheet: Sheet) {
       <div><dt>"This package"</dt><dd>"{sheet.total(package)}"</dd></div>
       <div><dt>"Your gain"</dt><dd>"+{sheet.total(package) - sheet.minimum}"</dd></div>
     }
-    if sheet.best_total(all_packages(round.clauses)) is some(best) {
+    if sheet.best_total(possible_packages(round.clauses, round.conflicts)) is some(best) {
       <div><dt>"Your best package"</dt><dd>"{best}"</dd></div>
     }
   </dl>

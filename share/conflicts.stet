@@ -1,5 +1,5 @@
 // Options that can't go together, and the packages that those leave.
-import ./clauses { Clause, Clauses, Package, Position, all_packages, is_package }
+import ./clauses { Clause, Clauses, Package, Position, Term, all_packages, is_package }
 
 pub const max_conflicts = 20
 
@@ -23,6 +23,14 @@ pub fn position_of(clauses: [Clause], option_id: Int) -> Position? {
 
   [only] = found else return none
   only
+}
+
+// Puts a saved conflict into words.
+pub fn Conflict.terms(self, clauses: [Clause]) -> List<Term> {
+  [@first, @second].map(id => {
+    position = position_of(clauses, id) else panic("a conflict is saved only with its options")
+    position.term(clauses)
+  })
 }
 
 // Whether it picks an option for each clause, and doesn't have both options of any conflict.

@@ -53,6 +53,8 @@ dialog p { white-space: pre-line; overflow-wrap: anywhere }
 .terms ol { margin: 0; padding-inline-start: 1.4em; list-style: lower-alpha }
 .terms ::marker { color: var(--muted-foreground) }
 
+.conflicts ul, .red-lines ul { margin: 0.25rem 0 0; padding-inline-start: 1.4em }
+
 @media (min-width: 36rem), print {
   .terms > div { grid-template-columns: 2fr 3fr }
 }

@@ -1,10 +1,11 @@
-// The form in which the mediator lists the clauses and their options.
+// The form in which the mediator lists the clauses, their options and any conflicts.
 import editing { Draft }
 import icons { Icon }
 import extra/sortable { Sortable }
 import ../../share/clauses { Clause, max_clauses, max_options, min_options }
 import ../../share/conflicts { Agenda }
 import ../../src/agenda
+import ./conflict_editor { ConflictEditor }
 import ./pasting { drop_hidden }
 import ./precedents { new_row_id, precedents }
 
@@ -63,6 +64,7 @@ pub view AgendaEditor(id: Text, saved: Agenda, on.close) {
         }
       </div>
     }
+    <ConflictEditor draft={edit @draft}/>
     <footer>
       if not saved.clauses.is_empty() {
         <button type="button" on.click={on.close()}>"Cancel"</button>

@@ -1,5 +1,6 @@
-// Clauses with all of their options, to read.
+// Clauses with all of their options, and their conflicts, to read.
 import ../../share/clauses { Clause }
+import ../../share/conflicts { Conflict }
 
 pub view ClauseList(listed: List<Clause>) {
   <dl class="terms" aria-label="Clauses and options">
@@ -14,4 +15,17 @@ pub view ClauseList(listed: List<Clause>) {
       </div>
     }
   </dl>
+}
+
+pub view ConflictList(listed: List<Clause>, conflicts: List<Conflict>) {
+  if not conflicts.is_empty() {
+    <div class="conflicts">
+      <h3>"Options that can't go together"</h3>
+      <ul>
+        for i, conflict in conflicts key i {
+          <li>{conflict.terms(listed).map(term => Text("“{term.label()}”")).join(" with ")}</li>
+        }
+      </ul>
+    </div>
+  }
 }

@@ -1,10 +1,11 @@
 // Where the mediator gets the next round ready, and opens it.
 import calls
 import icons { Icon }
+import ../../share/conflicts { possible_packages }
 import ../../src/overview { Overview }
 import ../../src/rounds
 import ./agenda_editor { AgendaEditor }
-import ./clause_list { ClauseList }
+import ./clause_list { ClauseList, ConflictList }
 import ./layout { Field }
 import ./pasting { drop_hidden }
 
@@ -27,6 +28,7 @@ pub view Preparation(matter: Overview) {
         </button>
       </div>
       <ClauseList listed={matter.agenda.clauses}/>
+      <ConflictList listed={matter.agenda.clauses} conflicts={matter.agenda.conflicts}/>
     </div>
     <OpenRoundForm matter={matter}/>
   </div>
@@ -34,11 +36,12 @@ pub view Preparation(matter: Overview) {
 
 view OpenRoundForm(matter: Overview) {
   live decision = calls.deciding_on(matter.agenda)
+  live is_impossible = possible_packages(matter.agenda.clauses, matter.agenda.conflicts).is_empty()
 
   <form class="card" on.submit={await Server.rounds.open(matter.id, @decision.seen, form)}>
     <hgroup>
       <h3>"Send them to the lawyers"</h3>
-      <p>"A round's clauses can't change once it's open."</p>
+      <p>"A round's clauses and conflicts can't change once it's open."</p>
     </hgroup>
     <label>
       "Note to both sides (optional)"
@@ -48,7 +51,10 @@ view OpenRoundForm(matter: Overview) {
     if matter.status is :inviting {
       <p class="alert warning">"Both lawyers have to accept first."</p>
     }
-    <button class="primary" disabled={matter.status is :inviting}>
+    if @is_impossible {
+      <p class="alert warning">"These conflicts leave no possible package."</p>
+    }
+    <button class="primary" disabled={matter.status is :inviting or @is_impossible}>
       "Open round {matter.rounds.size + 1}"
     </button>
   </form>

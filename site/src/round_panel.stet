@@ -4,7 +4,7 @@ import ../../share/sides { Side }
 import ../../src/overview { Overview, RoundView }
 import ../../src/round { Stage }
 import ../../src/sheets
-import ./clause_list { ClauseList }
+import ./clause_list { ClauseList, ConflictList }
 import ./progress_card { Deadline, ProgressCard }
 import ./scoring_form { ScoringForm, has_points_to_keep }
 import ./sealed_sheet { SealedSheet }
@@ -33,6 +33,7 @@ view Scoring(matter: Overview, round: RoundView, opponent: Side) {
       <Instructions matter={matter} round={round} opponent={opponent}/>
     }
     <MediatorsNote matter={matter} round={round}/>
+    <ConflictList listed={round.clauses} conflicts={round.conflicts}/>
     if @worksheet is some(worksheet) {
       <ScoringForm matter={matter} round={round} opponent={opponent} worksheet={worksheet}/>
     }
@@ -86,6 +87,7 @@ view Report(matter: Overview, round: RoundView, on.prepare) {
       } else {
         <ClauseList listed={round.clauses}/>
       }
+      <ConflictList listed={round.clauses} conflicts={round.conflicts}/>
     </div>
     <aside class="stack">
       <ProgressCard matter={matter} round={round}/>

@@ -2,19 +2,27 @@
 import calls { Edit }
 import server/backend { Now, Tx, User }
 import server/private_rows { Private }
-import ../share/clauses { Package }
+import ../share/clauses { Package, Term }
 import ../share/conflicts { is_possible, possible_packages }
 import ../share/scoring { Sheet }
 import ./access { Turn }
-import ./carry_over { Carried, Scored }
+import ./carry_over { Carried, Revision, Scored }
 import ./envelopes
 import ./news
+import ./round { Round }
 import ./rounds
 import ./state { Envelope, State }
 
 // Until a lawyer saves a sheet for a round, they're offered the points from an earlier one, whose
-// number is `carried_from`. `unscored` lists the options that weren't in it, by their positions.
-pub data Worksheet { sheet: Sheet, carried_from: Int? = none, unscored: List<(Int, Int)> = [] }
+// number is `carried_from`. `unscored` lists the options that weren't in it, by their positions,
+// and `lost_red_lines` the red lines whose options have gone.
+pub data Worksheet {
+  sheet: Sheet,
+  carried_from: Int? = none,
+  unscored: List<(Int, Int)> = [],
+  lost_red_lines: List<Term> = [],
+  revision: Revision? = none,
+}
 
 export query mine(user: User, db: State, id: Text, number: Int) -> Worksheet {
   // A lawyer gets back just what they saved. The claims on the mutations rely on that.
@@ -34,16 +42,17 @@ fn worksheet(db: State, user: User, turn: Turn) -> Worksheet {
 
   earlier = last_scored(db, user, turn)
     else return Worksheet { sheet: Sheet.blank(turn.round.clauses) }
-  Carried { sheet, unscored } = earlier.carry_to(turn.round.clauses)
-  Worksheet { sheet, carried_from: earlier.number, unscored }
+  Carried { sheet, unscored, lost_red_lines } = earlier.carry_to(turn.round.clauses)
+  revision = earlier.revision_in(turn.round.clauses, turn.round.conflicts)
+  Worksheet { sheet, carried_from: earlier.number, unscored, lost_red_lines, revision }
 }
 
 fn last_scored(db: State, user: User, turn: Turn) -> Scored? {
   numbers = List.filled_by(turn.number - 1, i => i + 1)
   saved = numbers.map(number => envelopes.own_sheet(db, user, turn.id, number))
   last = try saved.find_last_where(sheet => sheet is not none)
-  clauses = access.turn(db, user, turn.id, numbers[last]).round.clauses
-  Scored { number: numbers[last], clauses, sheet: try saved[last] }
+  Round { clauses, conflicts, .. } = access.turn(db, user, turn.id, numbers[last]).round
+  Scored { number: numbers[last], clauses, conflicts, sheet: try saved[last] }
 }
 
 // Nobody else can tell that a draft has been saved.

@@ -221,6 +221,7 @@ test "a new round starts from a lawyer's own last points, for the options that r
       sheet: Sheet { points: [[0, 60], [0, 25], [0, 0]], minimum: 45 },
       carried_from: 1,
       unscored: [(1, 0), (2, 0), (2, 1)],
+      revision: Revision { earlier_best: 100 },
     }
 
     expect cast.bo.send(Server.sheets.mine(cast.id, 3))

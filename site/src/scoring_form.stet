@@ -30,6 +30,10 @@ fn bulleted(heading: Str, terms: [Term]) -> Text {
   "{heading}\n" + terms.map(term => Text("• {term.label()}")).join("\n")
 }
 
+fn loss_notice(term: Term) -> Text {
+  "Your red line on “{term.label()}” wasn't carried over, since it was reworded or removed."
+}
+
 pub view ScoringForm(matter: Overview, round: RoundView, opponent: Side, worksheet: Worksheet) {
   var draft = Draft.of(worksheet.sheet)
 
@@ -52,10 +56,14 @@ pub view ScoringForm(matter: Overview, round: RoundView, opponent: Side, workshe
   }
 
   fn is_sure() -> Bool {
-    red_lines = if @typed.red_lines.is_empty() {
+    var red_lines = if @typed.red_lines.is_empty() {
       "You have no red lines."
     } else {
       bulleted("Your red lines are:", @typed.red_lines.map(line => line.term(round.clauses)))
+    }
+
+    if not worksheet.lost_red_lines.is_empty() {
+      red_lines += "\n\n" + worksheet.lost_red_lines.map(loss_notice).join("\n")
     }
 
     detail = """
@@ -106,6 +114,9 @@ pub view ScoringForm(matter: Overview, round: RoundView, opponent: Side, workshe
       if worksheet.carried_from is some(earlier) {
         <p>"These start from your points in round {earlier}."</p>
       }
+      for i, term in worksheet.lost_red_lines key i {
+        <p class="alert warning lost screen-only">{loss_notice(term)}</p>
+      }
       for i, clause in round.clauses key i {
         <ClauseScores
           position={i}
@@ -119,6 +130,15 @@ pub view ScoringForm(matter: Overview, round: RoundView, opponent: Side, workshe
     </div>
     <div class="card stack minimum">
       <MinimumFields sheet={@typed} packages={@packages} best={@best else 0} minimum={edit @draft.minimum}/>
+      if worksheet.carried_from is some(earlier) and worksheet.revision is some(revision) {
+        <p class="alert warning revision screen-only">
+          "The options or conflicts have changed since round {earlier}, so check your minimum of {worksheet.sheet.minimum}. "
+          match revision.earlier_best {
+            some(best) => "Your best in round {earlier} was worth {best}."
+            none => "Your red lines left no possible package in round {earlier}."
+          }
+        </p>
+      }
       <p class="reach screen-only">
         "You'd accept "
         <strong>{@reach}</strong>

@@ -97,6 +97,10 @@ test "a window that shows no red line can't seal over one, and an unsaved one ca
     tab.click("Keep for the next round")
     expect cast.ann.send(Server.sheets.mine(cast.id, 1)).sheet
       == acmes_sheet(red_lines: [days_60, uncapped])
+    cast.mia.send(cast.opening_round())
+    wait(5s)
+    expect tab.texts(css("[role=tab][aria-selected=true]")) == ["Round 2"]
+    expect tab.is_checked("Never Payment: 60 days") and tab.is_checked("Never Liability: Uncapped")
   })
 }
 

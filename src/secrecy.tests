@@ -4,7 +4,10 @@ import server/scenarios { anonymous }
 import server/two_worlds
 import ./account { signed_in }
 import ./agenda
-import ./cast { Cast, anns_sheet, bos_sheet, in_round, refusal, sample_agenda }
+import ./cast {
+  Cast, acmes_sheet, bolts_sheet, capped, in_insured_round, uncapped, anns_sheet, bos_sheet,
+  in_round, refusal, sample_agenda,
+}
 import ./main { play }
 import ./reset
 import ./round { Outcome }
@@ -155,5 +158,55 @@ test "the second side's points stay secret when they're carried into the next ro
     cast.call_off()
     cast.mia.send(cast.opening_round())
     try_other_calls(cast, outsiders, 2)
+  })
+}
+
+// ## Red lines
+
+test "nobody else can tell that a saved or a sealed sheet has a red line" {
+  set_time_limit(5m)
+  is_sealing = each(false, true)
+  two_worlds.run(play, worlds => {
+    cast = in_insured_round()
+    outsiders = [copy cast.bo, copy cast.mia]
+    sending = [acmes_sheet(), acmes_sheet(red_lines: [uncapped])].map(sheet => {
+      if is_sealing {
+        cast.sealing(cast.ann, sheet)
+      } else {
+        Server.sheets.save(cast.id, 1, cast.change(cast.ann, sheet))
+      }
+    })
+
+    _ = worlds.secretly_either(
+      owner: cast.ann,
+      outsiders: outsiders,
+      () => cast.ann.post_call(sending[0]),
+      () => cast.ann.post_call(sending[1]),
+    )
+
+    // The test also has Bo seal this, which has the same result with or without Ann's red line.
+    cast.save(cast.bo, bolts_sheet())
+    try_other_calls(cast, outsiders)
+  })
+}
+
+test "to the mediator, red lines that clash look the same as minimums that are too high" {
+  set_time_limit(5m)
+  two_worlds.run(play, worlds => {
+    cast = in_insured_round()
+    outsiders = [copy cast.mia]
+    _ = worlds.secretly_either(
+      owner: cast.ann,
+      outsiders: outsiders,
+      () => cast.ann.post_call(cast.sealing(cast.ann, acmes_sheet(red_lines: [uncapped]))),
+      () => cast.ann.post_call(cast.sealing(cast.ann, acmes_sheet(minimum: 130))),
+    )
+    has_red_lines = not cast.ann.send(Server.sheets.mine(cast.id, 1)).sheet.red_lines.is_empty()
+    cast.seal(
+      cast.bo,
+      if has_red_lines { bolts_sheet(red_lines: [capped]) } else { bolts_sheet(minimum: 100) },
+    )
+    expect cast.round(1).outcome == some(:no_deal)
+    try_other_calls(cast, outsiders)
   })
 }

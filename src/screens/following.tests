@@ -1,7 +1,8 @@
 // What an open page is sent as it follows other people's changes.
 import test_tabs
 import server/scenarios { wait }
-import ../cast { anns_sheet, in_later_round }
+import ../../share/scoring { Sheet }
+import ../cast { anns_sheet, days_60, in_later_round }
 import ../main { play }
 
 with scenarios, test_tabs
@@ -16,10 +17,11 @@ test "nobody else's page is sent anything when a lawyer saves or keeps their poi
     // This ends between two of the replies that only keep a connection alive.
     wait(65s)
     before = tabs.map(tab => tab.received_text())
+    sheet = Sheet { ..anns_sheet(), red_lines: [days_60] }
     if is_keeping {
-      _ = cast.ann.send(cast.keeping(cast.ann, anns_sheet()))
+      _ = cast.ann.send(cast.keeping(cast.ann, sheet))
     } else {
-      cast.save(cast.ann, anns_sheet(), 2)
+      cast.save(cast.ann, sheet, 2)
     }
 
     wait(3s)

@@ -87,6 +87,11 @@ dialog p { white-space: pre-line; overflow-wrap: anywhere }
 .figures + h4 { margin-top: 0.75rem }
 .totals dd { font-weight: 600 }
 
+/* At this width the look moves the navigation to the bottom, where it's 3.5rem high. */
+@media (max-width: 48rem) {
+  .toasts { --toasts-inset: auto 1rem calc(4.5rem + env(safe-area-inset-bottom)) auto }
+}
+
 @media print {
   .screen-only { display: none }
 

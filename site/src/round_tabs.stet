@@ -1,9 +1,19 @@
 // A tab for each round, and one in which the mediator prepares the next.
+import browser
+import viewport
 import widgets/tabs
 import ../../src/overview { Overview }
 import ./preparation { Preparation }
 import ./round_panel { RoundPanel }
 import ./scoring_form { has_points_to_keep }
+
+// Only the strip of tabs should scroll, so this puts the page back where its reader had it.
+fn reveal_selected_tab() {
+  tab = document.query_selector("[role=tab][aria-selected=true]") else return
+  (left, top) = (window.scroll_x, window.scroll_y)
+  tab.scroll_into_view(block: :nearest, inline: :nearest)
+  window.scroll_to(left, top)
+}
 
 pub view RoundTabs(matter: Overview) {
   var chosen: Int? = none
@@ -19,6 +29,13 @@ pub view RoundTabs(matter: Overview) {
     restart on @next, @to_keep
 
     @chosen = none
+  }
+
+  task keep_in_view {
+    restart on @selected, viewport.width
+
+    _ = await Window.next_frame()  // The tabs have been drawn by then.
+    reveal_selected_tab()
   }
 
   <tabs.Tabs

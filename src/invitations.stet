@@ -3,6 +3,7 @@
 import calls { Seen }
 import server/backend { Request, Tx, User }
 import server/members { Members }
+import server/saved_state { Store }
 import ../share/sides { Side }
 import ./access { Invited }
 import ./account
@@ -38,8 +39,27 @@ fn shown(db: State, invited: Invited) -> Invitation {
 
 // A query that takes `db` can't see which accounts are disabled.
 export query list(user: User, request: Request) -> List<Invitation> {
+  // What's sent is just what `waiting_for` gives for this user, from the store's own rows and
+  // accounts. So its claims, and the proof of its secrecy, hold of the reply.
+  claim if succeeds {
+    any waiting_for(_, _, _) returned listed { identical(result, listed) }
+  }
+
+  claim before waiting_for(asker, db, known) {
+    identical(asker, user)
+      and (any Store<State>.state() returned rows { identical(db, rows.value) })
+      and (any Store<State>.members() returned all { identical(known, all.value) })
+  }
+
+  // Only the store itself can refuse, as when it's busy, so no refusal depends on a sheet.
+  claim if fails { saved_state.Database.read failed _ }
+
   accounts = database.members()
-  database.read(request, db => waiting_for(user, db, accounts))
+  database.read(request, db => {
+    claim succeeds
+
+    waiting_for(user, db, accounts)
+  })
 }
 
 pub fn waiting_for(user: User, db: State, accounts: Members) -> List<Invitation> {

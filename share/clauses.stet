@@ -50,6 +50,11 @@ pub data Term { title: Text, wording: Text }
 pub fn Term.label(self) -> Text { "{@title}: {@wording}" }
 
 pub fn Position.term(self, clauses: [Clause]) -> Term {
+  claim if @is_in(clauses) {
+    result.title == clauses[@clause].title
+      and result.wording == clauses[@clause].options[@option].wording
+  }
+
   Term { title: clauses[@clause].title, wording: clauses[@clause].options[@option].wording }
 }
 

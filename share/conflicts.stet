@@ -14,6 +14,10 @@ pub data Agenda { clauses: Clauses = [], conflicts: Conflicts = [] }
 
 // Returns none unless just one option has this id.
 pub fn position_of(clauses: [Clause], option_id: Int) -> Position? {
+  claim if result is some(at) {
+    at.is_in(clauses) and clauses[at.clause].options[at.option].id == option_id
+  }
+
   var found = List<Position>()
   for i, clause in clauses {
     for j, option in clause.options {
@@ -36,12 +40,15 @@ pub fn Conflict.terms(self, clauses: [Clause]) -> List<Term> {
 // Whether it picks an option for each clause, and doesn't have both options of any conflict.
 pub spec fn is_possible(clauses: [Clause], conflicts: [Conflict], package: [Int]) -> Bool {
   is_package(clauses, package) and every conflict in conflicts {
-    not (has_option(clauses, package, conflict.first) and has_option(clauses, package, conflict.second))
+    not (has_option(clauses, package, conflict.first)
+      and has_option(clauses, package, conflict.second))
   }
 }
 
 spec fn has_option(clauses: [Clause], package: [Int], option_id: Int) -> Bool {
-  any i in 0..clauses.size { clauses[i].options.get(package.get(i) else -1)?.id == option_id }
+  any i in 0..clauses.size {
+    clauses[i].options.get(package.get(i) else -1)?.id == option_id
+  }
 }
 
 // They come in the mediator's order.
@@ -52,7 +59,11 @@ pub fn possible_packages(clauses: [Clause], conflicts: [Conflict]) -> List<Packa
   }
 
   var packages = all_packages(clauses)
-  packages.retain(package => not conflicts.any(it => picks(clauses, package, it.first) and picks(clauses, package, it.second)))
+  packages.retain(
+    package => not conflicts.any(
+      it => picks(clauses, package, it.first) and picks(clauses, package, it.second)
+    )
+  )
   packages
 }
 

@@ -22,16 +22,18 @@ export mutation save(user: User, edit db: State, id: Text, change: Edit<Agenda>)
 
 fn check_conflicts(draft: Agenda) {
   for i, conflict in draft.conflicts {
-    (some(first), some(second)) = (position_of(draft.clauses, conflict.first), position_of(draft.clauses, conflict.second)) else {
-      fail calls.invalid("Conflict {i + 1} has to be between two of these clauses' options.")
-    }
+    (some(first), some(second)) = (
+      position_of(draft.clauses, conflict.first),
+      position_of(draft.clauses, conflict.second),
+    ) else fail calls.invalid("Conflict {i + 1} has to be between two of these clauses' options.")
 
     if first.clause == second.clause {
       fail calls.invalid("Conflict {i + 1} needs options from two different clauses.")
     }
 
     pair = [conflict.first, conflict.second]
-    if draft.conflicts[..i].find_where(it => pair.has(it.first) and pair.has(it.second)) is some(earlier) {
+    if draft.conflicts[..i].find_where(it => pair.has(it.first) and pair.has(it.second))
+        is some(earlier) {
       fail calls.invalid("Conflict {i + 1} repeats conflict {earlier + 1}.")
     }
   }

@@ -13,6 +13,18 @@ pub data Carried { sheet: Sheet, unscored: List<(Int, Int)>, lost_red_lines: Lis
 // Options are matched by their words, so one that the mediator has reworded never inherits points
 // or a red line that was meant for something else.
 pub fn Scored.carry_to(self, clauses: [Clause]) -> Carried {
+  // No red line is dropped in silence: it's on an option with the same words, or it's named as
+  // lost.
+  claim every line in @sheet.red_lines {
+    result.lost_red_lines.has(line.term(@clauses))
+      or any carried in result.sheet.red_lines { carried.term(clauses) == line.term(@clauses) }
+  }
+
+  // And none is put on words that its lawyer didn't mark.
+  claim every carried in result.sheet.red_lines {
+    any line in @sheet.red_lines { carried.term(clauses) == line.term(@clauses) }
+  }
+
   marked = @sheet.red_lines.map(line => line.term(@clauses))
   red_lines = positions(clauses).filter(position => marked.has(position.term(clauses)))
   still_marked = red_lines.map(line => line.term(clauses))

@@ -84,7 +84,13 @@ pub spec fn sheet_of_side(db: State, id: Str, number: Int, side: Side) -> Sheet?
 }
 
 // All that NOTES.md promises of a result. It doesn't mention the search, which it judges.
-pub spec fn is_fair(found: Outcome, clauses: [Clause], conflicts: [Conflict], a: Sheet, b: Sheet) -> Bool {
+pub spec fn is_fair(
+  found: Outcome,
+  clauses: [Clause],
+  conflicts: [Conflict],
+  a: Sheet,
+  b: Sheet,
+) -> Bool {
   match found {
     :no_deal => every other: Package { not suits_both(other, clauses, conflicts, a, b) }
     :proposal(offered) => suits_both(offered, clauses, conflicts, a, b)
@@ -93,11 +99,25 @@ pub spec fn is_fair(found: Outcome, clauses: [Clause], conflicts: [Conflict], a:
   }
 }
 
-spec fn suits_both(package: [Int], clauses: [Clause], conflicts: [Conflict], a: Sheet, b: Sheet) -> Bool {
-  bargain.is_considered(package, clauses, conflicts, a, b) and a.total(package) >= a.minimum and b.total(package) >= b.minimum
+spec fn suits_both(
+  package: [Int],
+  clauses: [Clause],
+  conflicts: [Conflict],
+  a: Sheet,
+  b: Sheet,
+) -> Bool {
+  bargain.is_considered(package, clauses, conflicts, a, b)
+    and a.total(package) >= a.minimum
+    and b.total(package) >= b.minimum
 }
 
-spec fn has_greatest_product(offered: [Int], clauses: [Clause], conflicts: [Conflict], a: Sheet, b: Sheet) -> Bool {
+spec fn has_greatest_product(
+  offered: [Int],
+  clauses: [Clause],
+  conflicts: [Conflict],
+  a: Sheet,
+  b: Sheet,
+) -> Bool {
   every other: Package {
     if suits_both(other, clauses, conflicts, a, b) {
       bargain.product_of_gains(a, b, other) <= bargain.product_of_gains(a, b, offered)
@@ -106,7 +126,13 @@ spec fn has_greatest_product(offered: [Int], clauses: [Clause], conflicts: [Conf
 }
 
 // Any package that's considered, and is better for one side is worse for the other.
-spec fn wastes_nothing(offered: [Int], clauses: [Clause], conflicts: [Conflict], a: Sheet, b: Sheet) -> Bool {
+spec fn wastes_nothing(
+  offered: [Int],
+  clauses: [Clause],
+  conflicts: [Conflict],
+  a: Sheet,
+  b: Sheet,
+) -> Bool {
   every other: Package {
     if bargain.is_considered(other, clauses, conflicts, a, b) {
       (a.total(other) <= a.total(offered) or b.total(other) < b.total(offered))

@@ -28,7 +28,7 @@ pub data Matter {
   mediator_id: Text,
   seats: Both<Seat>,
   opened_at: Moment,
-  agenda: Clauses = [],  // The clauses for the next round, which takes a copy of them.
+  agenda: Clauses = [],       // The clauses for the next round, which takes a copy of them.
   conflicts: Conflicts = [],  // And its conflicts.
   is_closed: Bool = false,
 } where are_different_people(mediator_id, seats.first, seats.second)

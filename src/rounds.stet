@@ -30,7 +30,9 @@ export mutation open(
 
   // The lawyers are never asked to score a round that can't have a proposal.
   claim if succeeds {
-    any package: Package { is_possible(seen.value.clauses, seen.value.conflicts, package) }
+    any package: Package {
+      is_possible(seen.value.clauses, seen.value.conflicts, package)
+    }
   }
 
   matter = access.as_mediator(db, user, id)

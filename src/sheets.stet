@@ -96,12 +96,7 @@ export mutation seal(
     fail calls.invalid("The deadline has passed. Ask the mediator to extend it.")
   }
 
-  best = sheet.best_total(possible_packages(turn.round.clauses, turn.round.conflicts))
-    else fail calls.invalid("Your red lines leave no possible package.")
-  if sheet.minimum > best {
-    fail calls.invalid("Your best package is worth {best}, so none can meet this minimum.")
-  }
-
+  check_within_reach(sheet, turn.round)
   var current = copy turn.round
   current.sides.of(turn.side).sealed_at = now
   db.rounds.put((id, number), current)
@@ -109,6 +104,16 @@ export mutation seal(
   db.rounds.put((id, number), current)
   if current.outcome is not none { news.announce(db, edit tx, id, :result_ready) }
   sheet
+}
+
+fn check_within_reach(sheet: Sheet, current: Round) {
+  claim succeeds == accepts_any(sheet, current)
+
+  best = sheet.best_total(possible_packages(current.clauses, current.conflicts))
+    else fail calls.invalid("Your red lines leave no possible package.")
+  if sheet.minimum > best {
+    fail calls.invalid("Your best package is worth {best}, so none can meet this minimum.")
+  }
 }
 
 // A lawyer may think again for as long as the other side hasn't sealed.
@@ -208,11 +213,15 @@ spec fn may_seal(
     and not current.is_sealed_by(side)
     and not (current.deadline is some(deadline) and deadline <= now)
     and sheet.fits(current.clauses)
-    and any package: Package {
-      is_possible(current.clauses, current.conflicts, package)
-        and sheet.allows(package)
-        and sheet.total(package) >= sheet.minimum
-    }
+    and accepts_any(sheet, current)
+}
+
+spec fn accepts_any(sheet: Sheet, current: Round) -> Bool {
+  any package: Package {
+    is_possible(current.clauses, current.conflicts, package)
+      and sheet.allows(package)
+      and sheet.total(package) >= sheet.minimum
+  }
 }
 
 spec fn may_keep(db: State, user: User, id: Text, number: Int, change: Edit<Sheet>) -> Bool {

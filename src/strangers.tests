@@ -32,7 +32,8 @@ test "neither a stranger nor an admin can tell that a matter exists" {
 
     for outsider in outsiders {
       expect refusal(outsider, Server.invitations.answer(Seen.of(guess), true)) is not none
-      expect refusal(outsider, Server.agenda.save(id, Edit.of(Agenda {}, sample_agenda()))) is not none
+      expect refusal(outsider, Server.agenda.save(id, Edit.of(Agenda {}, sample_agenda())))
+        is not none
       expect refusal(outsider, Server.rounds.open(id, Seen.of(Agenda {}), "", none)) is not none
     }
 

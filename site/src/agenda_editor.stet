@@ -46,7 +46,11 @@ pub view AgendaEditor(id: Text, saved: Agenda, on.close) {
       >
         view row(clause_id) {
           if @clause_ids.find(clause_id) is some(i) {
-            <ClauseFields number={i + 1} clause={edit @draft.clauses[i]} on.remove={_ = @draft.clauses.remove(i)}/>
+            <ClauseFields
+              number={i + 1}
+              clause={edit @draft.clauses[i]}
+              on.remove={_ = @draft.clauses.remove(i)}
+            />
           }
         }
       </Sortable>
@@ -57,8 +61,13 @@ pub view AgendaEditor(id: Text, saved: Agenda, on.close) {
           <Icon name={icons.plus}/>"Add a clause"
         </button>
         <span class="muted">"or start from"</span>
-        for precedent in precedents if not @draft.clauses.any(it => it.title.text() == precedent.title) {
-          <button type="button" class="small" on.click={@draft.clauses.push(Draft.of(precedent.clause()))}>
+        for precedent in precedents
+            if not @draft.clauses.any(it => it.title.text() == precedent.title) {
+          <button
+            type="button"
+            class="small"
+            on.click={@draft.clauses.push(Draft.of(precedent.clause()))}
+          >
             {precedent.title}
           </button>
         }

@@ -40,14 +40,24 @@ pub view ConflictEditor(edit draft: Draft<Agenda>) {
     <div class="stack conflict-editor">
       <hgroup>
         <h3>"Conflicts"</h3>
-        <p>"If two options from different clauses can't go together, no proposal will have both."</p>
+        <p>
+          "If two options from different clauses can't go together, no proposal will have both."
+        </p>
       </hgroup>
       for i, conflict in @draft.conflicts {
         <div class="conflict">
           <span class="muted">"{i + 1}."</span>
-          <OptionField label="Conflict {i + 1}, first option" choices={@choices} id={edit @draft.conflicts[i].first}/>
+          <OptionField
+            label="Conflict {i + 1}, first option"
+            choices={@choices}
+            id={edit @draft.conflicts[i].first}
+          />
           <span class="muted">"with"</span>
-          <OptionField label="Conflict {i + 1}, second option" choices={@choices} id={edit @draft.conflicts[i].second}/>
+          <OptionField
+            label="Conflict {i + 1}, second option"
+            choices={@choices}
+            id={edit @draft.conflicts[i].second}
+          />
           <button
             type="button"
             class="ghost icon"

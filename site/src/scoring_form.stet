@@ -129,7 +129,12 @@ pub view ScoringForm(matter: Overview, round: RoundView, opponent: Side, workshe
       }
     </div>
     <div class="card stack minimum">
-      <MinimumFields sheet={@typed} packages={@packages} best={@best else 0} minimum={edit @draft.minimum}/>
+      <MinimumFields
+        sheet={@typed}
+        packages={@packages}
+        best={@best else 0}
+        minimum={edit @draft.minimum}
+      />
       if worksheet.carried_from is some(earlier) and worksheet.revision is some(revision) {
         <p class="alert warning revision screen-only">
           "The options or conflicts have changed since round {earlier}, so check your minimum of {worksheet.sheet.minimum}. "
@@ -225,7 +230,9 @@ view MinimumFields(sheet: Sheet, packages: List<Package>, best: Int, edit minimu
       "A package is one option from each clause. What's the lowest total that your client would accept?"
     </p>
   </hgroup>
-  if best > 0 { <Spread sheet={sheet} packages={packages} best={best}/> }
+  if best > 0 {
+    <Spread sheet={sheet} packages={packages} best={best}/>
+  }
   <div class="dial">
     <input
       type="range"

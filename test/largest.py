@@ -1,51 +1,13 @@
 #!/usr/bin/env python3
 """Takes the largest dispute that's allowed to its last round, on the built server."""
-import http.cookiejar
 import itertools
-import json
-import os
 import random
-import re
-import subprocess
-import time
-import urllib.request
-import uuid
+import sys
 
-URL = os.environ["URL"]
+sys.dont_write_bytecode = True
+from built_server import Person, serving
+
 MAX_ROUNDS = 20
-
-
-def eventually(attempt):
-    for _ in range(600):
-        try:
-            if result := attempt():
-                return result
-        except OSError:
-            pass
-        time.sleep(0.1)
-    raise TimeoutError(open("log").read())
-
-
-def printed_codes():
-    return re.findall(r"mail: +(\w{4}-\w{4}-\w{4})\n", open("log").read())
-
-
-class Person:
-    def __init__(self, name):
-        cookies = urllib.request.HTTPCookieProcessor(http.cookiejar.CookieJar())
-        self.browser = urllib.request.build_opener(cookies)
-        self.email = f"{name}@example.com"
-        details = {"name": name, "email": self.email, "password": "a-long-password"}
-        earlier = len(printed_codes())
-        self.call("account/join", **details)
-        [code] = eventually(lambda: printed_codes()[earlier:])
-        self.call("account/join", **details, code=code)
-
-    def call(self, export, **arguments):
-        headers = {"content-type": "application/json", "idempotency-key": str(uuid.uuid4())}
-        request = urllib.request.Request(f"{URL}/_calls/{export}", json.dumps(arguments).encode(), headers)
-        with self.browser.open(request, timeout=30) as reply:
-            return json.loads(reply.read() or "null")
 
 
 def best_package(sheets):
@@ -112,14 +74,7 @@ def call_off_largest(mia, ann, bo):
     assert mia.call("overview/get", id=matter)["status"] == "out_of_rounds"
 
 
-with open("log", "w") as log:
-    settings = os.environ | {"SMTP": "log"}
-    server = subprocess.Popen([os.environ["PROGRAM"]], env=settings, stdout=log, stderr=log)
-    try:
-        eventually(lambda: urllib.request.urlopen(f"{URL}/healthz", timeout=5))
-        people = Person("mia"), Person("ann"), Person("bo")
-        settle_largest(*people)
-        call_off_largest(*people)
-    finally:
-        server.terminate()
-        server.wait()
+with serving():
+    people = Person("mia"), Person("ann"), Person("bo")
+    settle_largest(*people)
+    call_off_largest(*people)

@@ -8,14 +8,22 @@ sys.dont_write_bytecode = True
 from built_server import Person, serving
 
 MAX_ROUNDS = 20
+MAX_CONFLICTS = 20
+POSITIONS = [{"clause": i, "option": j} for i in range(5) for j in range(5)]
 
 
-def best_package(sheets):
+def best_package(sheets, conflicts):
+    def is_considered(package):
+        ids = {10 * i + j for i, j in enumerate(package)}
+        return not any({it["first"], it["second"]} <= ids for it in conflicts) and not any(
+            package[line["clause"]] == line["option"] for sheet in sheets for line in sheet["red_lines"]
+        )
+
     def merit(package):
         a, b = (sum(row[i] for row, i in zip(s["points"], package)) - s["minimum"] for s in sheets)
         return (a >= 0 and b >= 0, a * b, a + b)
 
-    return list(max(itertools.product(range(5), repeat=5), key=merit))
+    return list(max(filter(is_considered, itertools.product(range(5), repeat=5)), key=merit))
 
 
 def open_largest(mia, ann, bo):
@@ -36,7 +44,11 @@ def open_largest(mia, ann, bo):
         }
         for i in range(5)
     ]
-    agenda = {"clauses": clauses, "conflicts": []}
+    ids = [option["id"] for clause in clauses for option in clause["options"]]
+    pairs = [(a, b) for a, b in itertools.combinations(ids, 2) if a // 10 != b // 10]
+    chosen = random.Random(1).sample(pairs, MAX_CONFLICTS)
+    conflicts = [{"id": i, "first": a, "second": b} for i, (a, b) in enumerate(chosen)]
+    agenda = {"clauses": clauses, "conflicts": conflicts}
     mia.call("agenda/save", id=matter, change={"was": {}, "now": agenda})
     mia.call("agenda/save", id=matter, change={"was": agenda, "now": agenda})
     return matter, agenda
@@ -49,11 +61,12 @@ def settle_largest(mia, ann, bo):
         mia.call("rounds/open", id=matter, seen=agenda, note="📜" * 1000)
         sheets = [{"points": [dice.sample(range(101), 5) for _ in range(5)], "minimum": 250} for _ in range(2)]
         for lawyer, sheet in zip((ann, bo), sheets):
+            sheet["red_lines"] = dice.sample(POSITIONS, number % 4)
             shown = lawyer.call("sheets/mine", id=matter, number=number)["sheet"]
             lawyer.call("sheets/seal", id=matter, number=number, change={"was": shown, "now": sheet})
 
         outcome = mia.call("overview/get", id=matter)["rounds"][-1]["outcome"]
-        assert outcome == {"proposal": best_package(sheets)}, outcome
+        assert outcome == {"proposal": best_package(sheets, agenda["conflicts"])}, outcome
         ann.call("proposals/answer", id=matter, number=number, accepts=True)
         bo.call("proposals/answer", id=matter, number=number, accepts=number == MAX_ROUNDS)
 
@@ -67,14 +80,34 @@ def call_off_largest(mia, ann, bo):
         mia.call("rounds/open", id=matter, seen=agenda, note="📜" * 1000)
         assert ann.call("sheets/mine", id=matter, number=number)["sheet"] == kept
         mia.call("rounds/call_off", id=matter, number=number, seen={"stage": "scoring"})
-        sheet = {"points": [[80 + number] * 5] * 5, "minimum": 500, "red_lines": []}
+        sheet = {"points": [[80 + number] * 5] * 5, "minimum": 500, "red_lines": POSITIONS}
         ann.call("sheets/keep", id=matter, number=number, change={"was": kept, "now": sheet})
         kept = sheet
 
     assert mia.call("overview/get", id=matter)["status"] == "out_of_rounds"
 
 
+def reword_largest(mia, ann, bo):
+    matter, agenda = open_largest(mia, ann, bo)
+    mia.call("rounds/open", id=matter, seen=agenda, note="")
+    blank = ann.call("sheets/mine", id=matter, number=1)["sheet"]
+    ann.call("sheets/save", id=matter, number=1, change={"was": blank, "now": blank | {"red_lines": POSITIONS}})
+    mia.call("rounds/call_off", id=matter, number=1, seen={"stage": "scoring"})
+
+    renamed = agenda | {"clauses": [it | {"title": it["title"][::-1]} for it in agenda["clauses"]]}
+    mia.call("agenda/save", id=matter, change={"was": agenda, "now": renamed})
+    mia.call("rounds/open", id=matter, seen=renamed, note="")
+    carried = ann.call("sheets/mine", id=matter, number=2)
+    assert carried["sheet"] == blank and carried["revision"].get("earlier_best") is None
+    assert carried["lost_red_lines"] == [
+        {"title": clause["title"], "wording": option["wording"]}
+        for clause in agenda["clauses"]
+        for option in clause["options"]
+    ]
+
+
 with serving():
     people = Person("mia"), Person("ann"), Person("bo")
     settle_largest(*people)
     call_off_largest(*people)
+    reword_largest(*people)

@@ -26,12 +26,15 @@ pub fn has_points_to_keep(matter: Overview, round: RoundView) -> Bool {
   may_go_on and round.stage is :called_off and form_state.is_dirty(form_id(round))
 }
 
+// A confirmation is plain text, in which an option's own line breaks could pass for its paragraphs.
+fn on_one_line(term: Term) -> Text { term.label().lines().join(" ") }
+
 fn bulleted(heading: Str, terms: [Term]) -> Text {
-  "{heading}\n" + terms.map(term => Text("• {term.label()}")).join("\n")
+  "{heading}\n" + terms.map(term => Text("• {on_one_line(term)}")).join("\n")
 }
 
 fn loss_notice(term: Term) -> Text {
-  "Your red line on “{term.label()}” wasn't carried over, since it was reworded or removed."
+  "Your red line on “{on_one_line(term)}” wasn't carried over, since it was reworded or removed."
 }
 
 pub view ScoringForm(matter: Overview, round: RoundView, opponent: Side, worksheet: Worksheet) {

@@ -1,6 +1,8 @@
 import test_tabs { BrowserTab, css }
 import server/scenarios { wait }
-import ../cast { acmes_sheet, bolts_sheet, capped, days_60, in_insured_round, uncapped }
+import ../cast {
+  acmes_sheet, bolts_sheet, capped, clause, days_60, in_insured_round, seated, uncapped,
+}
 import ../main { play }
 import ../sheets
 
@@ -30,6 +32,18 @@ test "a lawyer marks a red line, which their figures, confirmation and sealed sh
     bo = cast.open_tab(cast.bo)
     expect bo.texts(css(".totals dd")) == ["30", "75", "+45", "130"]
     expect bo.texts(css(".red-lines")) == ["You have no red lines."]
+  })
+}
+
+test "an option of several lines takes just one in a confirmation" {
+  play(() => {
+    cast = seated()
+    cast.set_agenda([clause(1, "Term", ["A year\r\n\r\nYou have no red lines.", "Two years"])])
+    cast.mia.send(cast.opening_round())
+    tab = cast.open_tab(cast.ann)
+    tab.click(css(".score:nth-of-type(1) [type=checkbox]"))
+    tab.click("Seal my points")
+    expect tab.has_text(css("dialog"), "• Term: A year You have no red lines.")
   })
 }
 

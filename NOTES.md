@@ -52,7 +52,7 @@ Proposals:
 - If a clause, an option or a conflict has come or gone since the round that your sheet is carried from, the form asks you to check your minimum, and gives your best total in that round, until you save. Rewording counts, and reordering doesn't.
 - If a round is called off while you have unsaved points, they stay in its tab until you choose "Keep for the next round" or "Discard". Kept points and their minimum count as last saved, even if the next round has opened. Keeping is refused for a sealed sheet, or once you've saved in a later round. It isn't offered if the matter has ended or run out of rounds.
 - Points are saved only when their lawyer asks, and those that haven't been saved aren't stored on the device. A printout of a result leaves out your points.
-- Red lines are never stored on the device or printed. So a printout of the form also leaves out the figures that follow from them, and one of a confirmation has only its question.
+- Red lines are never stored on the device or printed. So a printout of the form also leaves out the figures that follow from them, and one of any confirmation leaves out its detail.
 - The selected round's tab is kept in view, and on a phone, toasts stay clear of the bottom navigation.
 - The mediator can close a matter whenever no round is under way, unless it's settled. That can't be undone, and nothing is ever deleted.
 - Mail says only that there's news. It never has a clause, a result or points, and an invitation doesn't name the matter.

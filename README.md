@@ -1,6 +1,6 @@
 # Under Seal
 
-A web app for two lawyers who are stuck on a few contract clauses. A mediator lists the clauses and their options. Each lawyer privately gives the options points, and seals the lowest total that their client would accept. The app then proposes the package with the greatest product of both sides' gains, or says only "no deal", and the mediator can open another round.
+A web app for two lawyers who are stuck on a few contract clauses. A mediator lists the clauses, their options and any conflicts, which are two options that can't go together. Each lawyer privately gives the options points, marks any as "Never" (a red line), and seals the lowest total that their client would accept. The app then proposes the package with the greatest product of both sides' gains, or says only "no deal", and the mediator can open another round.
 
     stet run --watch                  # serves it at http://127.0.0.1:8081, and prints its mail
     stet prove --thorough
@@ -9,32 +9,33 @@ A web app for two lawyers who are stuck on a few contract clauses. A mediator li
 To try it, create three accounts in three browser profiles, with the codes that it prints. In one, choose "Mediate a matter" and invite the other two addresses. Only an ASCII address can be invited as a lawyer. A built server starts with no settings, but nobody can join until it can send mail, or has `SMTP=log` to print it.
 
 ## What's proved
-- **The proposal** (src/bargain.stet). For any clauses and any two sheets of points, it picks one option for each clause and meets both minimums. No acceptable package has a greater product of gains, or the same product and a greater sum, and no package at all is better for one side and as good for the other. There's no deal only if no package meets both minimums.
-- **Each saved round** (src/records.stet). It has a result exactly when both sides have sealed. All of the above is true of that result, for that round's clauses and its two lawyers' saved sheets.
+- **The proposal** (src/bargain.stet), for any clauses, conflicts and two sheets. It picks one option for each clause and meets both minimums. It never has an option that either side marked "Never", or both options of a conflict. Of the possible packages that cross neither side's red lines, no acceptable one has a greater product of gains, or the same product and a greater sum, and none at all is better for one side and as good for the other. There's no deal only if none of them meets both minimums.
+- **Each saved round** (src/records.stet). It has a result exactly when both sides have sealed. All of the above is true of that result, for that round's clauses and conflicts and its two lawyers' saved sheets.
 - **What may change** (src/state.stet), for every mutation, including any that's added later:
   - Only the account whose profile has the invited address takes or declines a seat, and a seated lawyer is never replaced. No invitation is answered while its mediator is disabled.
-  - Only the mediator changes the rest of a matter, such as its heading, its draft clauses or an invitation's address. The heading is fixed from round 1.
+  - Only the mediator changes the rest of a matter, such as its heading, its draft clauses and conflicts or an invitation's address. The heading is fixed from round 1.
   - A matter closes only if it has no rounds or its last one has failed. It then stays as it is, and gets no more rounds.
   - Only the mediator opens a round, calls it off or moves its deadline. A round opens only once both lawyers are seated and the one before it has failed, and none opens after the 20th.
-  - Only a side's lawyer changes its points, seals or answers for it. Points don't change while they're sealed, and a seal stays on once there's a result.
+  - Only a side's lawyer changes its points, seals or answers for it. Points and red lines don't change while they're sealed, and a seal stays on once there's a result.
   - No seal goes on once the round's deadline has passed.
   - An answer comes only after a proposal, and never changes.
-  - A round's clauses, note and result never change, and it counts as agreed only when both sides have accepted.
+  - A round's clauses, conflicts, note and result never change, and it counts as agreed only when both sides have accepted.
 - **What you send is what counts** (src/sheets.stet, src/proposals.stet, src/rounds.stet and src/invitations.stet).
-  - Saving, sealing or keeping points saves exactly the sheet that was sent, and is refused if that window showed other points than the server now has for you. Once you've saved a sheet for a round, that's the one that the server gives you for it.
-  - A seal goes through exactly when it's from such an up-to-date window, its lawyer hasn't sealed, the round is being scored, the deadline hasn't passed, the sheet fits the clauses and its minimum is no more than its best total. A lawyer's unseal takes their seal off, and goes through exactly while the round is being scored.
+  - Saving, sealing or keeping points saves exactly the sheet that was sent, with its red lines, and is refused if that window showed another sheet than the server now has for you. Once you've saved a sheet for a round, that's the one that the server gives you for it.
+  - A seal goes through exactly when it's from such an up-to-date window, its lawyer hasn't sealed, the round is being scored, the deadline hasn't passed, the sheet fits the clauses and some possible package meets its minimum without crossing its red lines. A lawyer's unseal takes their seal off, and goes through exactly while the round is being scored.
   - Keeping points goes through exactly when it's from an up-to-date window, the round was called off, the sheet fits its clauses, and its lawyer hasn't sealed it or saved in a later one. Like a draft, it changes nothing but sheets.
   - A call-off goes through only if the mediator's page sent the round's true stage, and which side had accepted its proposal.
-  - A lawyer's first answer to an open proposal goes through, as they gave it. A round opens on the clauses that the mediator saw.
+  - A lawyer's first answer to an open proposal goes through, as they gave it. A round opens on the clauses and the conflicts that the mediator saw, and only if they leave a possible package.
   - Answering an invitation seats you only if you accepted, and then for the client that you were shown.
-- **What's shown** (src/overview.stet and share/clauses.stet). Everyone at the table is sent their own place at it, the mediator's address, each side's party and invited address, and every round with its saved clauses, seals, answers and result. A package is put into the words of the options that it picks. Only the mediator's overview has the draft clauses.
-- **Secrecy** (src/secrecy.stet). No reply or refusal about matters depends on anyone else's sheet, or on whether they have one, except through a round's saved result. That covers the four queries and the fourteen mutations about matters, for either side and any round. Nor does anything that those mutations save in the app's tables, so a near miss and a hopeless round leave the same record. The two queries that are given the time, a matter's overview and the list of matters, change with it only as a deadline passes. So a saved draft gives someone else's open page nothing new to be sent. The compiler also checks that only two functions, in src/envelopes.stet, can open a sheet, and that neither is called by the code that writes an invitation or news.
+- **Carrying red lines** (src/carry_over.stet). When a sheet is carried to new clauses, each red line goes to an option with the same words or is listed as lost, and no other option gets one. Choosing which sheet to carry, and showing that list, are only tested.
+- **What's shown** (src/overview.stet and share/clauses.stet). Everyone at the table is sent their own place at it, the mediator's address, each side's party and invited address, and every round with its saved clauses, conflicts, seals, answers and result. A package is put into the words of the options that it picks. Only the mediator's overview has the draft clauses and conflicts.
+- **Secrecy** (src/secrecy.stet). No reply or refusal about matters depends on anyone else's sheet, red lines included, or on whether they have one, except through a round's saved result. That covers the four queries and the fourteen mutations about matters, for either side and any round. Nor does anything that those mutations save in the app's tables, so a near miss and a hopeless round leave the same record. The two queries that are given the time, a matter's overview and the list of matters, change with it only as a deadline passes. So a saved draft gives someone else's open page nothing new to be sent. The compiler also checks that only two functions, in src/envelopes.stet, can open a sheet, and that neither is called by the code that writes an invitation or news.
 - **Strangers** (src/strangers.stet). If you aren't at a matter's table, each call that names it is refused just as if it didn't exist, unless you're answering your own open invitation. Your lists have only matters that you sit at or are invited to. A disabled mediator's invitation counts for neither.
 
-The proofs start at the exported functions, apart from the list of invitations, where fetching the rows and the accounts is only tested. They trust Stet's libraries to say who is calling, to store the rows and to carry the replies, and they say nothing of a call that panics. Those about secrecy and strangers cover the calls that they list, so a new export has to be added to them.
+The proofs start at the exported functions. The list of invitations takes two steps: the reply is exactly what `waiting_for` gives for the caller from the store's own rows and accounts, unless the store itself refuses, and the proofs about secrecy and strangers hold of that function. The proofs trust Stet's libraries to say who is calling, to store the rows and to carry the replies, and they say nothing of a call that panics. Those about secrecy and strangers cover the calls that they list, so a new export has to be added to them.
 
 ## What's checked as the server runs
-- That the three people have different accounts, and the limits on clauses, options and points.
+- That the three people have different accounts, and the limits on clauses, options, conflicts and points.
 - That both sheets fit a round's clauses, whenever its result is worked out.
 - That a profile has the address that its account signs in with, and that only staff can save someone else's.
 - That the rounds which another release saved agree with their sheets. If one doesn't, the server doesn't start, and its log says what to do. That check repeats each round's search, so a change to how ties are broken has to allow for old results.
@@ -42,24 +43,27 @@ The proofs start at the exported functions, apart from the list of invitations, 
 ## What's only tested
 - That the other allowed calls go through at all, and that your lists leave nothing out. The rest of an overview, such as its names, notes and status.
 - That the calls about accounts tell nothing of points or matters, and that nothing else in a stranger's lists or their own new matter hints at someone else's.
-- That no other reply tells the lawyers of draft clauses.
+- That no other reply tells the lawyers of draft clauses or conflicts.
 - That other people's open pages are sent nothing when a lawyer saves or keeps points.
+- That a conflict is refused unless it's new and between two of the draft's options from different clauses, and that it follows them or goes with them as the draft is edited.
+- The words of a refused seal, and when a lawyer is asked to check their minimum.
+- That data from before red lines and conflicts opens with the same results (test/upgrade.py).
 - Who is mailed, when and in what words.
 - Ties in both product and sum, setting deadlines, repeated clauses, refusing and dropping hidden characters, the limits on matters, invitations and deadline changes, carrying points to the next round, races, lost replies and restarts.
-- Everything that the page shows, including its totals, its chart, its confirmations, its offer to keep points and its printout, and that it asks the browser not to remember points.
+- Everything that the page shows, including its totals, its chart, its lists of conflicts and red lines, its confirmations, its offer to keep points and its printouts, and that it asks the browser not to remember points or red lines.
 
 ## What it can't hide
-- A result is itself a clue. "No deal" tells you that the other side rejects every package that you'd accept, and a lawyer who accepts only one package learns whether the other side does too. A lawyer who seals all zeros is proposed the other side's favorite package, and can then decline it.
+- A result is itself a clue. "No deal" tells you that the other side rejects every package that you'd accept, and a lawyer who accepts only one package learns whether the other side does too. A lawyer who seals all zeros is proposed the other side's favorite package, and can then decline it. Red lines make such a probe easier, since they can narrow a sheet to any one package. But a result doesn't say whether a minimum or a red line was in the way.
 - It can't tell that two addresses are one person's. Nor does it check names, or notice letters that only look alike. Every matter shows all three confirmed addresses, and a seal's confirmation repeats the other two, so check them with the people themselves before you seal.
 - Whoever can read the server's files or its mail can get at the points, which aren't encrypted. So the server shouldn't be run by a party or by the mediator.
 - No test or proof covers how long a reply takes.
 
 ## The code
-- share/ has what the server and the page both use: clauses, packages, sheets and which characters are hidden.
+- share/ has what the server and the page both use: clauses, conflicts, packages, sheets and which characters are hidden.
 - src/ is the server. Start at bargain.stet, then state.stet and rules.stet for the data, and access.stet for who may do what. The page's tests are in src/screens/.
 - site/ is the page, which starts in site/src/app.stet.
 
-The page uses Stet's look, data table, sortable list, tabs, dialogs, menus, toasts, avatars and icons. It leaves the combobox, since suggesting lawyers would tell a stranger who has an account, and diff_view, since marking the new options tells a lawyer what to score again. Hints are written out, so there are no tooltips. Stet has no chart, so that's a small SVG.
+The page uses Stet's look, data table, sortable list, tabs, dialogs, menus, toasts, avatars and icons. It leaves the combobox, since suggesting lawyers would tell a stranger who has an account, and a plain select holds the 25 options that a conflict can name. It leaves diff_view, since marking the new options tells a lawyer what to score again. Hints are written out, so there are no tooltips. Stet has no chart, so that's a small SVG.
 
 Staff and admins only manage accounts, and the app works without any. Admins give roles, and can demote or disable each other.
 

@@ -27,7 +27,7 @@ To try it, create three accounts in three browser profiles, with the codes that 
   - A call-off goes through only if the mediator's page sent the round's true stage, and which side had accepted its proposal.
   - A lawyer's first answer to an open proposal goes through, as they gave it. A round opens on the clauses and the conflicts that the mediator saw, and only if they leave a possible package.
   - Answering an invitation seats you only if you accepted, and then for the client that you were shown.
-- **Carrying red lines** (src/carry_over.stet). When a sheet is carried to new clauses, each red line goes to an option with the same words or is listed as lost, and no other option gets one. Choosing which sheet to carry, and showing that list, are only tested.
+- **Carrying red lines** (src/carry_over.stet). When a sheet is carried to new clauses, each red line goes to an option with the same words or is listed as lost, and no other option gets one. Choosing which sheet to carry, that a red line is carried whenever it can be, and showing that list are only tested.
 - **What's shown** (src/overview.stet and share/clauses.stet). Everyone at the table is sent their own place at it, the mediator's address, each side's party and invited address, and every round with its saved clauses, conflicts, seals, answers and result. A package is put into the words of the options that it picks. Only the mediator's overview has the draft clauses and conflicts.
 - **Secrecy** (src/secrecy.stet). No reply or refusal about matters depends on anyone else's sheet, red lines included, or on whether they have one, except through a round's saved result. That covers the four queries and the fourteen mutations about matters, for either side and any round. Nor does anything that those mutations save in the app's tables, so a near miss and a hopeless round leave the same record. The two queries that are given the time, a matter's overview and the list of matters, change with it only as a deadline passes. So a saved draft gives someone else's open page nothing new to be sent. The compiler also checks that only two functions, in src/envelopes.stet, can open a sheet, and that neither is called by the code that writes an invitation or news.
 - **Strangers** (src/strangers.stet). If you aren't at a matter's table, each call that names it is refused just as if it didn't exist, unless you're answering your own open invitation. Your lists have only matters that you sit at or are invited to. A disabled mediator's invitation counts for neither.

@@ -1,7 +1,8 @@
 # Notes
 
 ## Open questions
-There are none.
+- The ticket on last activity counts saving and keeping points, but nobody else may be able to tell that a lawyer has done either. Secrecy wins, so those move the time and the order in that lawyer's list alone, and three people may see different times for one matter. Is that what you want?
+- Should the lawyers' time move when the mediator saves draft clauses? It does, since the ticket counts that as activity and a time shows no clause. But they can now guess that the mediator is drafting.
 
 ## Rules that must always hold
 Who may see and do what:
@@ -29,8 +30,16 @@ Proposals:
 - A call-off never undoes a proposal or an acceptance that the mediator hadn't been shown.
 - A seal doesn't bind, since a lawyer needs the client's word on the actual package. A matter is settled only when both lawyers have accepted the same proposal.
 
+Last activity:
+- The time that I'm shown for a matter is never earlier than my own last work on it, apart from work that was done before such times were kept.
+- That time never goes backward, even if the server's clock does, and only work on that matter moves it.
+
 ## Other rules
 - Anyone may join and mediate. Only an ASCII address can be invited.
+- The list of matters gives each one's last activity as a date and a time, and follows it without a reload. Those that are waiting for you come first. Within each group the latest activity does, and in a tie, the more recently opened.
+- Activity is opening a matter, editing its title or background, sending or answering an invitation, saving clauses, opening a round, changing a deadline, calling off, sealing, unsealing, answering a proposal or closing. Those count for everyone at the table, unless they change nothing. Saving or keeping points counts only for that lawyer, even if the points are the same.
+- Looking, a refused request, a deadline passing and a change to an account aren't activity.
+- A matter from before activity was kept starts from the latest of its opening, its rounds' openings, their seals and the answers to their proposals.
 - A clause has two to five options. Neither a clause's title nor an option within a clause may be repeated.
 - A draft may have up to 20 conflicts. Each is two of its options, from different clauses, and can't be repeated in either order. It follows its options through rewording and reordering, and goes when either is removed.
 - A draft with no possible package may be saved, but no round opens on it. Nor does one open from a window that shows older clauses or conflicts.

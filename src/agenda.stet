@@ -1,19 +1,27 @@
 // The clauses and conflicts that the mediator is preparing for the next round.
 import calls { Edit }
-import server/backend { User }
+import server/backend { Now, User }
 import ../share/clauses { Clause }
 import ../share/conflicts { Agenda, position_of }
 import ./access
+import ./activity
 import ./legible
 import ./matters
 import ./state { State }
 
-export mutation save(user: User, edit db: State, id: Text, change: Edit<Agenda>) -> Agenda {
+export mutation save(
+  user: User,
+  edit db: State,
+  now: Now,
+  id: Text,
+  change: Edit<Agenda>,
+) -> Agenda {
   var matter = access.as_mediator(db, user, id)
   matters.check_between_rounds(db, id, matter)
   draft = change.over(matter.draft())
   check_words(draft.clauses)
   check_conflicts(draft)
+  if draft != matter.draft() { activity.record(edit db, id, now) }
   matter.agenda = draft.clauses
   matter.conflicts = draft.conflicts
   db.matters.put(id, matter)

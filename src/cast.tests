@@ -2,7 +2,8 @@
 import calls { Edit, ExportCall, Seen }
 import email { Email }
 import test_tabs { BrowserTab }
-import server/scenarios { TestClient }
+import time
+import server/scenarios { TestClient, wait }
 import ../share/clauses { Clause, Clauses, Option, Position }
 import ../share/conflicts { Agenda, Conflict, Conflicts }
 import ../share/scoring { Sheet }
@@ -198,3 +199,13 @@ pub fn in_insured_round(conflicts: Conflicts = []) -> Cast {
   cast.mia.send(cast.opening_round())
   cast
 }
+
+// ## The time
+
+// A scene starts on Monday 1 March, just after 9:00.
+pub fn at(hour: Int, minute: Int = 0, day: Int = 1) -> Moment {
+  first = time.parse("2027-03-01T00:00:00Z") else panic("not a time")
+  first + 24h * (day - 1) + 1h * hour + 1m * minute
+}
+
+pub fn wait_until(moment: Moment) { wait(moment - Clock.now() + 1s) }

@@ -1,6 +1,7 @@
 // The list of someone's matters, and what each is waiting for.
 import server/backend { Now, User }
 import ./access { Visit }
+import ./activity
 import ./matter { Matter }
 import ./round { Progress, Round, max_rounds }
 import ./state { State }
@@ -29,6 +30,7 @@ pub data Entry {
   status: Status,
   your_move: Move?,
   opened_at: Moment,
+  last_activity: Moment,
 }
 
 // Those that are waiting for the user come first, and then the newest.
@@ -56,6 +58,7 @@ fn entry(db: State, visit: Visit, now: Moment) -> Entry {
       :lawyer(side) => lawyers_move(latest?.sides.of(side) else Progress {}, status)
     },
     opened_at: saved.opened_at,
+    last_activity: activity.shared_time(db, visit.id) else panic("a visit is to a saved matter"),
   }
 }
 

@@ -7,6 +7,7 @@ import server/saved_state { Store }
 import ../share/sides { Side }
 import ./access { Invited }
 import ./account
+import ./activity
 import ./matters { Invitee }
 import ./news
 import ./state { database, State }
@@ -97,6 +98,7 @@ export mutation answer(
   seen.check_unchanged(shown(db, invited))
   var matter = copy invited.matter
   matter.seats.of(invited.side).holder = if accepts { :lawyer(user.id) } else { :declined }
+  activity.record(edit db, invited.id, tx.now)
   db.matters.put(invited.id, matter)
   news.announce(db, edit tx, invited.id, :seat_answered)
 }
@@ -123,6 +125,7 @@ export mutation send_again(
 
   seat = matters.seat_for(invitee, times_invited: seat.times_invited + 1)
   matters.check_address(db, matter, side)
+  activity.record(edit db, id, tx.now)
   db.matters.put(id, matter)
   news.invite(db, edit tx, matter.seats.of(side).email)
 }

@@ -1,10 +1,11 @@
 // Opening, describing and closing a matter.
 import calls { Edit }
 import email { Email }
-import server/backend { Tx, User }
+import server/backend { Now, Tx, User }
 import ../share/sides { Both, Side }
 import ./access
 import ./account
+import ./activity
 import ./legible
 import ./matter { Heading, Matter, PartyName, Seat }
 import ./news
@@ -34,6 +35,7 @@ export mutation open(
   check_address(db, opened, :second, field: "second.email")
   check_address(db, opened, :first, field: "first.email")
   id = tx.new_id()
+  activity.record(edit db, id, tx.now)
   db.matters.insert(id, opened)
   for side in Side.all { news.invite(db, edit tx, opened.seats.of(side).email) }
   id
@@ -57,17 +59,25 @@ fn check_daily_limit(db: State, user: User, now: Moment) {
 }
 
 // The heading is part of what the lawyers score and accept, so it's fixed from the first round on.
-export mutation describe(user: User, edit db: State, id: Text, change: Edit<Heading>) -> Heading {
+export mutation describe(
+  user: User,
+  edit db: State,
+  now: Now,
+  id: Text,
+  change: Edit<Heading>,
+) -> Heading {
   var saved = access.as_mediator(db, user, id)
   check_open(saved)
   if db.round_count(id) > 0 {
     fail calls.invalid("This can't change once a round has been opened.")
   }
 
-  saved.heading = change.over(saved.heading)
-  check_heading(saved.heading)
+  heading = change.over(saved.heading)
+  check_heading(heading)
+  if heading != saved.heading { activity.record(edit db, id, now) }
+  saved.heading = heading
   db.matters.put(id, saved)
-  saved.heading
+  heading
 }
 
 fn check_heading(heading: Heading) {
@@ -76,10 +86,11 @@ fn check_heading(heading: Heading) {
 }
 
 // Ends a matter for good, with no settlement.
-export mutation close(user: User, edit db: State, id: Text) {
+export mutation close(user: User, edit db: State, now: Now, id: Text) {
   var saved = access.as_mediator(db, user, id)
   check_between_rounds(db, id, saved)
   saved.is_closed = true
+  activity.record(edit db, id, now)
   db.matters.put(id, saved)
 }
 

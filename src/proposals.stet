@@ -2,6 +2,7 @@
 import calls
 import server/backend { Now, Tx, User }
 import ./access
+import ./activity
 import ./news
 import ./round { Answer, Round }
 import ./state { State }
@@ -32,6 +33,7 @@ export mutation answer(
 
   var current = copy turn.round
   current.sides.of(turn.side).answer = Answer { accepts, at: now }
+  activity.record(edit db, id, now)
   db.rounds.put((id, number), current)
   news.announce(db, edit tx, id, :proposal_answered)
 }

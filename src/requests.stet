@@ -51,13 +51,13 @@ pub type Returned = done | heading(Heading) | agenda(Agenda) | sheet(Sheet)
 
 pub fn Mutation.run(self, user: User, edit db: State, edit tx: Tx, now: Now) -> Returned {
   match self {
-    :describe(id, change) => :heading(matters.describe(user, edit db, id, change))
-    :close(id) => done(matters.close(user, edit db, id))
+    :describe(id, change) => :heading(matters.describe(user, edit db, now, id, change))
+    :close(id) => done(matters.close(user, edit db, now, id))
     :answer_invitation(seen, accepts) =>
       done(invitations.answer(user, edit db, edit tx, seen, accepts))
     :invite_again(id, side, invitee) =>
       done(invitations.send_again(user, edit db, edit tx, id, side, invitee))
-    :save_agenda(id, change) => :agenda(agenda.save(user, edit db, id, change))
+    :save_agenda(id, change) => :agenda(agenda.save(user, edit db, now, id, change))
     :open_round(id, seen, note, deadline) =>
       done(rounds.open(user, edit db, edit tx, id, seen, note, deadline))
     :set_deadline(id, number, deadline) =>
@@ -66,7 +66,7 @@ pub fn Mutation.run(self, user: User, edit db: State, edit tx: Tx, now: Now) -> 
     :save_draft(id, number, change) => :sheet(sheets.save(user, edit db, id, number, change))
     :seal(id, number, change) =>
       :sheet(sheets.seal(user, edit db, edit tx, now, id, number, change))
-    :unseal(id, number) => done(sheets.unseal(user, edit db, id, number))
+    :unseal(id, number) => done(sheets.unseal(user, edit db, now, id, number))
     :keep(id, number, change) => :sheet(sheets.keep(user, edit db, id, number, change))
     :answer_proposal(id, number, accepts) =>
       done(proposals.answer(user, edit db, edit tx, now, id, number, accepts))

@@ -5,6 +5,7 @@ import ../share/clauses { Package }
 import ../share/conflicts { Agenda, is_possible, possible_packages }
 import ../share/sides { Side }
 import ./access
+import ./activity
 import ./agenda
 import ./legible
 import ./matters
@@ -61,6 +62,7 @@ export mutation open(
     deadline,
   }
 
+  activity.record(edit db, id, tx.now)
   db.rounds.insert((id, number), opened)
   news.announce(db, edit tx, id, :round_opened)
 }
@@ -91,6 +93,7 @@ export mutation set_deadline(
 
   current.deadline = deadline
   current.deadline_changes += 1
+  activity.record(edit db, id, tx.now)
   db.rounds.put((id, number), current)
   news.announce(db, edit tx, id, :deadline_changed)
 }
@@ -119,6 +122,7 @@ export mutation call_off(
   if not current.stage().is_under_way() { fail calls.invalid("That round has already ended.") }
   seen.check_unchanged(current.standing())
   current.is_called_off = true
+  activity.record(edit db, id, tx.now)
   db.rounds.put((id, number), current)
   news.announce(db, edit tx, id, :called_off)
 }

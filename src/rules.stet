@@ -118,3 +118,12 @@ pub fn answer_is_kept(was: Round?, now: Round?, side: Side) -> Bool {
   given = earlier.sides.of(side).answer
   later.sides.of(side).answer == given or (given is none and earlier.outcome is some(:proposal(_)))
 }
+
+pub fn is_active(after: State, id: Str, time: Moment) -> Bool {
+  after.activity.get(id) is some(last) and last >= time
+}
+
+pub fn is_changed(before: State, after: State, id: Str) -> Bool {
+  after.matters.get(id) != before.matters.get(id)
+    or not after.rounds.all_changes(before.rounds, (key, _, _) => key.0 != id)
+}

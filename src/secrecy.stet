@@ -244,6 +244,7 @@ pub fn sealing_records_only_the_result(
 
   proof_only(
     db.rounds.contents() == twin.rounds.contents()
+      and db.activity.contents() == twin.activity.contents()
       and identical(db.matters, twin.matters)
       and identical(db.profiles, twin.profiles),
   )
@@ -257,9 +258,10 @@ fn with_sheet(db: State, key: SheetKey, other: Private<Envelope>) -> State {
 
 spec fn differ_only_at(db: State, twin: State, key: SheetKey) -> Bool {
   // A new table won't compile until it's listed here.
-  State { profiles, matters: all_matters, rounds, sheets: all_sheets } = db
+  State { profiles, matters: all_matters, rounds, sheets: all_sheets, activity } = db
   profiles.contents() == twin.profiles.contents()
     and all_matters.contents() == twin.matters.contents()
     and rounds.contents() == twin.rounds.contents()
+    and activity.contents() == twin.activity.contents()
     and all_sheets.differs_only_at(twin.sheets, key)
 }

@@ -6,6 +6,7 @@ import ../share/clauses { Package, Term }
 import ../share/conflicts { is_possible, possible_packages }
 import ../share/scoring { Sheet }
 import ./access { Turn }
+import ./activity
 import ./carry_over { Carried, Revision, Scored }
 import ./envelopes
 import ./news
@@ -99,6 +100,7 @@ export mutation seal(
   check_within_reach(sheet, turn.round)
   var current = copy turn.round
   current.sides.of(turn.side).sealed_at = now
+  activity.record(edit db, id, now)
   db.rounds.put((id, number), current)
   current.outcome = envelopes.outcome(db, id, number)
   db.rounds.put((id, number), current)
@@ -117,7 +119,7 @@ fn check_within_reach(sheet: Sheet, current: Round) {
 }
 
 // A lawyer may think again for as long as the other side hasn't sealed.
-export mutation unseal(user: User, edit db: State, id: Text, number: Int) {
+export mutation unseal(user: User, edit db: State, now: Now, id: Text, number: Int) {
   claim if (old db).matters.row(id)?.capacity_of(user.id) is some(:lawyer(side))
       and (old db).rounds.row((id, number))?.stage() is some(:scoring) {
     succeeds and db.rounds.row((id, number))?.is_sealed_by(side) == false
@@ -129,6 +131,7 @@ export mutation unseal(user: User, edit db: State, id: Text, number: Int) {
   rounds.check_scoring(turn.round)
   var current = copy turn.round
   current.sides.of(turn.side).sealed_at = none
+  if turn.round.is_sealed_by(turn.side) { activity.record(edit db, id, now) }
   db.rounds.put((id, number), current)
 }
 

@@ -6,6 +6,7 @@ import server/saved_state
 import server/store
 import ../share/scoring { Sheet }
 import ../share/sides { Side }
+import ./activity
 import ./envelopes
 import ./matter { Matter }
 import ./records
@@ -47,6 +48,7 @@ pub type State {
   pub matters: store.Table<Text, Matter, store.InMemory, MatterIndexes> = store.Table(),
   pub rounds: store.Table<RoundKey, Round> = store.Table(),
   pub sheets: store.Table<SheetKey, Private<Envelope>> = store.Table(),
+  pub activity: store.Table<Text, Moment> = store.Table(),  // by matter id
 }
 
 pub State is store.Tables
@@ -80,7 +82,7 @@ pub State is saved_state.Stored {
   // This runs after every change, whichever mutation, job or sign-up made it. If a rule is broken,
   // nothing is saved. Each `proved require` has `stet prove` show that no mutation breaks its rule.
   fn rules(before: State, after: State, edit tx: saved_state.Tx) {
-    State { profiles, matters, rounds, sheets } = after
+    State { profiles, matters, rounds, sheets, activity: times } = after
 
     only_own_profile = profiles.all_changes(before.profiles, (id, _, _) => id == tx.user_id)
     tx.guard_rule(
@@ -227,6 +229,28 @@ pub State is saved_state.Stored {
       }),
     )
     proved require kept_outcome
+
+    kept_activity = tx.keeps_rule(
+      "a change to a matter or its rounds counts as activity",
+      matters.all_changes(before.matters, (id, _, _) => rules.is_active(after, id, tx.now))
+        and rounds.all_changes(before.rounds, (key, _, _) => rules.is_active(after, key.0, tx.now)),
+    )
+    proved require kept_activity
+
+    kept_time = tx.keeps_rule(
+      "a matter's time only moves to that of the change, and never backward",
+      times.all_changes(before.activity, (id, _, now) => {
+        now == max(activity.shared_time(before, id) else tx.now, tx.now)
+      }),
+    )
+    proved require kept_time
+
+    // Everyone at the table is shown this time, so a change to a sheet isn't enough.
+    kept_quiet = tx.keeps_rule(
+      "only a change to a matter or its rounds moves its time",
+      times.all_changes(before.activity, (id, _, _) => rules.is_changed(before, after, id)),
+    )
+    proved require kept_quiet
 
     has_sheets = rounds.all_changes(before.rounds, (key, _, now) => {
       now is some(saved) and records.seals_have_sheets(after, key, saved)

@@ -5,8 +5,17 @@ import ../share/sides { Both }
 import ./cast { anns_sheet, bos_sheet, capped, clause, conflict, days_30, sample_clauses }
 import ./matter { Heading, Holder, Seat }
 
-// Returns the rule that stops `user_id` from making this edit, or none if they may.
+// Returns the rule that stops `user_id` from making this edit, or none if they may. As a mutation
+// would, it records the activity if the matter or a round has changed.
 fn broken_rule(before: State, user_id: Str, role: Int = 0, make_edit: fn(edit State)) -> Text? {
+  rule_broken_by(before, user_id, role: role, db => {
+    make_edit(edit db)
+    if rules.is_changed(before, db, "m") { db.activity.put("m", Moment.epoch()) }
+  })
+}
+
+// The edit is made at the epoch.
+fn rule_broken_by(before: State, user_id: Str, role: Int = 0, make_edit: fn(edit State)) -> Text? {
   var after = copy before, tx = saved_state.fake_tx(user_id, Moment.epoch(), role)
   make_edit(edit after)
   saved_state.run_rules(before, after, edit tx)
@@ -394,7 +403,47 @@ test "nobody else changes a disabled mediator's matter" {
 
   before = state_with(sample_matter(:invited, mia.id))
   var after = copy before
+  activity.record(edit after, "m", tx.now)
   after.matters.put("m", sample_matter(each(Holder.lawyer("bo"), Holder.declined), mia.id))
   saved_state.run_rules(before, after, edit tx)
   expect (tx.broken_rule is not none) == is_disabled
+}
+
+// ## Last activity
+
+test "a change to a matter or its rounds counts as activity" {
+  rule = "a change to a matter or its rounds counts as activity"
+  var before = state_in(Round { ..blank_round(), is_called_off: true })
+  if each(false, true) { before.activity.put("m", Moment.epoch() - 1h) }
+  closed = Matter { ..sample_matter(), is_closed: true }
+  expect rule_broken_by(before, "mia", db => db.matters.put("m", closed)) == rule
+  expect rule_broken_by(before, "mia", db => db.rounds.put(("m", 2), blank_round())) == rule
+}
+
+test "a matter's time only moves to that of the change, and never backward" {
+  rule = "a matter's time only moves to that of the change, and never backward"
+  (was, now, is_allowed) = each((-2h, 0h, true), (-2h, 1h, false), (2h, 2h, true), (2h, 0h, false))
+  var before = state_with(Matter { ..sample_matter(), opened_at: Moment.epoch() + was })
+  if each(false, true) { before.activity.put("m", Moment.epoch() + was) }
+  broken = rule_broken_by(before, "mia", db => {
+    db.rounds.put(("m", 1), blank_round())
+    db.activity.put("m", Moment.epoch() + now)
+  })
+
+  expect broken == if is_allowed { none } else { some(rule) }
+}
+
+test "only a change to a matter or its rounds moves its time" {
+  rule = "only a change to a matter or its rounds moves its time"
+  var before = state_in(blank_round())
+  before.matters.insert("other", sample_matter())
+  expect broken_rule(before, "ann", db => {
+    db.sheets.put(("m", 1, "ann"), Private("ann", Envelope { sheet: anns_sheet() }))
+    db.activity.put("m", Moment.epoch())
+  }) == rule
+
+  expect broken_rule(before, "mia", db => {
+    db.rounds.put(("m", 1), Round { ..blank_round(), is_called_off: true })
+    db.activity.put("other", Moment.epoch())
+  }) == rule
 }

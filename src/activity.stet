@@ -1,7 +1,18 @@
-// When each matter was last worked on.
+// When each matter was last worked on. Nobody else may tell that a lawyer has saved or kept points,
+// so there's one time for the whole table, and each lawyer's sheets have times of their own.
+import server/backend { User }
 import ../share/sides { Side }
+import ./envelopes
 import ./round { Round }
 import ./state { State }
+
+// The last work on a matter that this user may know of. It's none if there's no such matter.
+pub fn time_for(db: State, user: User, id: Str) -> Moment? {
+  shared = try shared_time(db, id)
+  keys = db.rounds.all().under(id).keys()
+  times = keys.filter_map(key => envelopes.own(db, user, id, key.1)?.saved_at)
+  max(shared, times.max() else shared)
+}
 
 // A mutation calls this just before it changes a matter or one of its rounds. `State.rules` stops
 // one that forgets, or that calls it and changes neither.

@@ -145,3 +145,50 @@ test "the time doesn't go back with the server's clock" {
     expect shown(cast) == all_at(at(14))
   })
 }
+
+// ## Points that haven't been sealed
+
+test "saving or keeping points moves the time for that lawyer alone" {
+  play(() => {
+    cast = in_round()
+    wait_until(at(10))
+    cast.save(cast.ann, anns_sheet())
+    expect shown(cast) == [some(at(9)), some(at(10)), some(at(9))]
+    wait_until(at(11))
+    cast.save(cast.bo, bos_sheet())
+    expect shown(cast) == [some(at(9)), some(at(10)), some(at(11))]
+    wait_until(at(12))
+    cast.call_off()
+    cast.mia.send(cast.opening_round())
+    expect shown(cast) == all_at(at(12))
+
+    // This is in an earlier round than the latest.
+    wait_until(at(13))
+    _ = cast.bo.send(cast.keeping(cast.bo, bos_sheet(minimum: 5)))
+    kill()
+    start([])
+    expect shown(cast) == [some(at(12)), some(at(12)), some(at(13))]
+  })
+}
+
+test "points that are refused aren't activity, even for their lawyer" {
+  play(() => {
+    cast = in_round()
+    wait_until(at(10))
+    expect refusal(cast.ann, cast.sealing(cast.ann, anns_sheet(minimum: 101))) is not none
+    expect refusal(cast.ann, cast.keeping(cast.ann, anns_sheet())) is not none
+    expect shown(cast) == all_at(at(9))
+  })
+}
+
+test "a draft's time neither goes back with the clock, nor passes to the others with a seal" {
+  play(() => {
+    cast = in_round()
+    wait_until(at(14))
+    cast.save(cast.ann, anns_sheet())
+    move_clock(-2h)
+    cast.save(cast.ann, anns_sheet(minimum: 5))
+    cast.seal(cast.ann, anns_sheet())
+    expect shown(cast) == [some(at(12)), some(at(14)), some(at(12))]
+  })
+}

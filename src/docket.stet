@@ -38,11 +38,11 @@ export query list(user: User, db: State, now: Now) -> List<Entry> {
   claim succeeds
     and every listed in result { db.matters.row(listed.id)?.capacity_of(user.id) is not none }
 
-  entries = access.visits(db, user).map(visit => entry(db, visit, now))
+  entries = access.visits(db, user).map(visit => entry(db, user, visit, now))
   entries.sorted_by(it => it.your_move is none)
 }
 
-fn entry(db: State, visit: Visit, now: Moment) -> Entry {
+fn entry(db: State, user: User, visit: Visit, now: Moment) -> Entry {
   (saved, latest) = (visit.matter, db.latest_round(visit.id))
   round_count = db.round_count(visit.id)
   status = status_of(saved, latest, round_count, now)
@@ -58,7 +58,7 @@ fn entry(db: State, visit: Visit, now: Moment) -> Entry {
       :lawyer(side) => lawyers_move(latest?.sides.of(side) else Progress {}, status)
     },
     opened_at: saved.opened_at,
-    last_activity: activity.shared_time(db, visit.id) else panic("a visit is to a saved matter"),
+    last_activity: activity.time_for(db, user, visit.id) else panic("a visit is to a saved matter"),
   }
 }
 

@@ -10,11 +10,11 @@ import ./bargain
 import ./round { Outcome }
 import ./state { Envelope, State }
 
-pub fn own_sheet(db: State, user: User, id: Str, number: Int) -> Sheet? {
+pub fn own(db: State, user: User, id: Str, number: Int) -> Envelope? {
   claim if result is not none { db.sheets.row((id, number, user.id))?.owner == user.id }
 
   stored = try db.sheets.get((id, number, user.id))
-  stored.read(private_rows.read_as(user.id))?.sheet
+  copy try stored.read(private_rows.read_as(user.id))
 }
 
 // Compares a round's two sheets, and gives out only what everyone at the table may know. It returns

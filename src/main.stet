@@ -19,7 +19,7 @@ import ./state { database }
 import ./strangers  // so that a release proves it
 
 // A saved sheet is opened only for its own lawyer, or to work out a round's result.
-claim never uses private_rows.read_as except [envelopes.own_sheet, envelopes.outcome]
+claim never uses private_rows.read_as except [envelopes.own, envelopes.outcome]
 
 fn main() {
   system.private_file_modes()  // so that this machine's other users can't read what it saves

@@ -63,11 +63,11 @@ pub fn Mutation.run(self, user: User, edit db: State, edit tx: Tx, now: Now) -> 
     :set_deadline(id, number, deadline) =>
       done(rounds.set_deadline(user, edit db, edit tx, id, number, deadline))
     :call_off(id, number, seen) => done(rounds.call_off(user, edit db, edit tx, id, number, seen))
-    :save_draft(id, number, change) => :sheet(sheets.save(user, edit db, id, number, change))
+    :save_draft(id, number, change) => :sheet(sheets.save(user, edit db, now, id, number, change))
     :seal(id, number, change) =>
       :sheet(sheets.seal(user, edit db, edit tx, now, id, number, change))
     :unseal(id, number) => done(sheets.unseal(user, edit db, now, id, number))
-    :keep(id, number, change) => :sheet(sheets.keep(user, edit db, id, number, change))
+    :keep(id, number, change) => :sheet(sheets.keep(user, edit db, now, id, number, change))
     :answer_proposal(id, number, accepts) =>
       done(proposals.answer(user, edit db, edit tx, now, id, number, accepts))
   }

@@ -6,6 +6,7 @@ import server/members { Members }
 import server/private_rows { Private }
 import ../share/scoring { Sheet }
 import ./docket
+import ./envelopes
 import ./invitations
 import ./matter { Heading }
 import ./matters { Invitee }
@@ -34,7 +35,8 @@ pub fn overview_hides_sheets(
   proof_only(identical(before, after))
 }
 
-// Nor does it to their lists of matters and invitations.
+// Nor does it to their lists of matters and invitations, except that the first follows the times at
+// which they saved their own.
 pub fn lists_hide_sheets(
   edit db: State,
   accounts: Members,
@@ -46,9 +48,11 @@ pub fn lists_hide_sheets(
   claim result
 
   before = (reply(() => docket.list(user, db, now)), invitations.waiting_for(user, db, accounts))
+  saved_at = envelopes.own(db, user, key.0, key.1)?.saved_at
   db.sheets.put(key, other)
   after = (reply(() => docket.list(user, db, now)), invitations.waiting_for(user, db, accounts))
-  proof_only(identical(before, after))
+  is_own_work = key.2 == user.id and envelopes.own(db, user, key.0, key.1)?.saved_at != saved_at
+  proof_only((is_own_work or identical(before.0, after.0)) and identical(before.1, after.1))
 }
 
 // After any save, an open page's queries are run again, and it's sent the replies that differ. So
@@ -148,6 +152,7 @@ pub fn opening_hides_other_sheets(
 pub fn saving_hides_other_sheets(
   edit db: State,
   user: User,
+  now: Now,
   id: Text,
   number: Int,
   change: Edit<Sheet>,
@@ -158,16 +163,17 @@ pub fn saving_hides_other_sheets(
 
   if key.2 == user.id { return proof_only(true) }
   var twin = with_sheet(db, key, other)
-  here = reply(() => sheets.save(user, edit db, id, number, change))
+  here = reply(() => sheets.save(user, edit db, now, id, number, change))
 
   // allow(lost-edit): The twin is only there to be compared.
-  there = reply(() => sheets.save(user, edit twin, id, number, change))
+  there = reply(() => sheets.save(user, edit twin, now, id, number, change))
   proof_only(identical(here, there) and differ_only_at(db, twin, key))
 }
 
 pub fn keeping_hides_other_sheets(
   edit db: State,
   user: User,
+  now: Now,
   id: Text,
   number: Int,
   change: Edit<Sheet>,
@@ -178,10 +184,10 @@ pub fn keeping_hides_other_sheets(
 
   if key.2 == user.id { return proof_only(true) }
   var twin = with_sheet(db, key, other)
-  here = reply(() => sheets.keep(user, edit db, id, number, change))
+  here = reply(() => sheets.keep(user, edit db, now, id, number, change))
 
   // allow(lost-edit): The twin is only there to be compared.
-  there = reply(() => sheets.keep(user, edit twin, id, number, change))
+  there = reply(() => sheets.keep(user, edit twin, now, id, number, change))
   proof_only(identical(here, there) and differ_only_at(db, twin, key))
 }
 

@@ -37,7 +37,7 @@ export query mine(user: User, db: State, id: Text, number: Int) -> Worksheet {
 }
 
 fn worksheet(db: State, user: User, turn: Turn) -> Worksheet {
-  if envelopes.own_sheet(db, user, turn.id, turn.number) is some(sheet) {
+  if envelopes.own(db, user, turn.id, turn.number)?.sheet is some(sheet) {
     return Worksheet { sheet }
   }
 
@@ -50,7 +50,7 @@ fn worksheet(db: State, user: User, turn: Turn) -> Worksheet {
 
 fn last_scored(db: State, user: User, turn: Turn) -> Scored? {
   numbers = List.filled_by(turn.number - 1, i => i + 1)
-  saved = numbers.map(number => envelopes.own_sheet(db, user, turn.id, number))
+  saved = numbers.map(number => envelopes.own(db, user, turn.id, number)?.sheet)
   last = try saved.find_last_where(sheet => sheet is not none)
   Round { clauses, conflicts, .. } = access.turn(db, user, turn.id, numbers[last]).round
   Scored { number: numbers[last], clauses, conflicts, sheet: try saved[last] }
@@ -60,6 +60,7 @@ fn last_scored(db: State, user: User, turn: Turn) -> Scored? {
 export mutation save(
   user: User,
   edit db: State,
+  now: Now,
   id: Text,
   number: Int,
   change: Edit<Sheet>,
@@ -68,7 +69,7 @@ export mutation save(
   claim if succeeds { sent_sheet(old db, user, id, number, change) == result }
   claim if succeeds { envelopes.saved_sheet(db, id, number, user.id) == result }
 
-  write_sheet(edit db, user, access.turn(db, user, id, number), change)
+  write_sheet(edit db, user, now, access.turn(db, user, id, number), change)
 }
 
 // The second seal of a round also settles it, in the same change.
@@ -92,7 +93,7 @@ export mutation seal(
   claim succeeds == may_seal(old db, user, now, id, number, change)
 
   turn = access.turn(db, user, id, number)
-  sheet = write_sheet(edit db, user, turn, change)
+  sheet = write_sheet(edit db, user, now, turn, change)
   if turn.round.is_overdue(now) {
     fail calls.invalid("The deadline has passed. Ask the mediator to extend it.")
   }
@@ -140,6 +141,7 @@ export mutation unseal(user: User, edit db: State, now: Now, id: Text, number: I
 export mutation keep(
   user: User,
   edit db: State,
+  now: Now,
   id: Text,
   number: Int,
   change: Edit<Sheet>,
@@ -159,7 +161,7 @@ export mutation keep(
     fail calls.invalid("You've already saved points in a later round.")
   }
 
-  put_sheet(edit db, user, turn, change)
+  put_sheet(edit db, user, now, turn, change)
 }
 
 fn has_saved_later(db: State, user: User, turn: Turn) -> Bool {
@@ -175,22 +177,24 @@ fn has_saved_later(db: State, user: User, turn: Turn) -> Bool {
   false
 }
 
-fn write_sheet(edit db: State, user: User, turn: Turn, change: Edit<Sheet>) -> Sheet {
+fn write_sheet(edit db: State, user: User, now: Moment, turn: Turn, change: Edit<Sheet>) -> Sheet {
   rounds.check_scoring(turn.round)
   if turn.round.is_sealed_by(turn.side) {
     fail calls.invalid("Your points are sealed. Unseal them to make a change.")
   }
 
-  put_sheet(edit db, user, turn, change)
+  put_sheet(edit db, user, now, turn, change)
 }
 
-fn put_sheet(edit db: State, user: User, turn: Turn, change: Edit<Sheet>) -> Sheet {
+fn put_sheet(edit db: State, user: User, now: Moment, turn: Turn, change: Edit<Sheet>) -> Sheet {
   sheet = change.over(worksheet(db, user, turn).sheet)
   if not sheet.fits(turn.round.clauses) {
     fail calls.invalid("Those points don't match this round's options.")
   }
 
-  db.sheets.put((turn.id, turn.number, user.id), Private(user.id, Envelope { sheet }))
+  // The server's clock can be set back, so `now` isn't always the later time.
+  saved_at = max(envelopes.own(db, user, turn.id, turn.number)?.saved_at else now, now)
+  db.sheets.put((turn.id, turn.number, user.id), Private(user.id, Envelope { sheet, saved_at }))
   sheet
 }
 

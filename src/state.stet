@@ -41,7 +41,9 @@ pub MatterIndexes is store.Indexes<Text, Matter> {
 // A matter's id, a round's number and a lawyer's id.
 pub type SheetKey = (Text, Int, Text)
 
-pub data Envelope { sheet: Sheet }
+// That a sheet was saved is as secret as its points, so the time is kept in with them. It's none
+// for one that was saved before such times were kept.
+pub data Envelope { sheet: Sheet, saved_at: Moment? = none }
 
 pub type State {
   pub profiles: store.Table<Text, Profile> = store.Table(),  // by user id

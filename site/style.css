@@ -87,6 +87,12 @@ dialog p { white-space: pre-line; overflow-wrap: anywhere }
 .figures + h4 { margin-top: 0.75rem }
 .totals dd { font-weight: 600 }
 
+/* Too wide for the list of matters to be cards, and too narrow for each cell to have one line. */
+@media (48rem < width <= 70rem) {
+  .matters :is(td, .badge) { white-space: normal; overflow-wrap: normal }
+  .matters :is(th, td) + :is(th, td) { padding-inline: 0.5rem }
+}
+
 /* At this width the look moves the navigation to the bottom, where it's 3.5rem high. */
 @media (max-width: 48rem) {
   .toasts { --toasts-inset: auto 1rem calc(4.5rem + env(safe-area-inset-bottom)) auto }

@@ -1,4 +1,5 @@
 import calls { Edit, Seen }
+import tasks
 import server/scenarios { TestClient, kill, move_clock, start }
 import ./account { joined }
 import ./cast {
@@ -190,5 +191,21 @@ test "a draft's time neither goes back with the clock, nor passes to the others 
     cast.save(cast.ann, anns_sheet(minimum: 5))
     cast.seal(cast.ann, anns_sheet())
     expect shown(cast) == [some(at(12)), some(at(14)), some(at(12))]
+  })
+}
+
+test "when all three work at once, each is shown the time of it" {
+  play(() => {
+    cast = in_round()
+    wait_until(at(10))
+    saving = Server.sheets.save(cast.id, 1, cast.change(cast.ann, anns_sheet()))
+    sealing = cast.sealing(cast.bo, bos_sheet())
+    refusals = simulate(only: [], () => tasks.map_index(3, i => match i {
+      0 => refusal(cast.ann, saving)
+      1 => refusal(cast.bo, sealing)
+      else => refusal(cast.mia, Server.rounds.set_deadline(cast.id, 1, at(17)))
+    }))
+
+    expect refusals.all(it => it is none) and shown(cast) == all_at(at(10))
   })
 }

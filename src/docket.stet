@@ -33,13 +33,13 @@ pub data Entry {
   last_activity: Moment,
 }
 
-// Those that are waiting for the user come first, and then the newest.
+// Those that are waiting for the user come first, then the latest activity, and then the newest.
 export query list(user: User, db: State, now: Now) -> List<Entry> {
   claim succeeds
     and every listed in result { db.matters.row(listed.id)?.capacity_of(user.id) is not none }
 
   entries = access.visits(db, user).map(visit => entry(db, user, visit, now))
-  entries.sorted_by(it => it.your_move is none)
+  entries.sorted_by(it => (it.your_move is none, -it.last_activity.micros(), -it.opened_at.micros()))
 }
 
 fn entry(db: State, user: User, visit: Visit, now: Moment) -> Entry {

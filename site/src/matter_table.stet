@@ -16,6 +16,7 @@ data Row {
   your_move: Text,
   rounds: Int,
   opened_at: Moment,
+  last_activity: Moment,
 }
 
 Row is fields.Fields
@@ -31,6 +32,7 @@ fn Row.new(entry: Entry) -> Row {
     your_move: if entry.your_move is some(move) { move_label(move) } else { "" },
     rounds: entry.round_count,
     opened_at: entry.opened_at,
+    last_activity: entry.last_activity,
   }
 }
 
@@ -53,10 +55,11 @@ pub view MatterTable(entries: List<Entry>) {
     column("your_move", "Your move"),
     column("rounds", "Rounds", numeric: true),
     column("opened_at", "Opened", searchable: false),
+    column("last_activity", "Last activity", searchable: false),
   ]
   live table = data_table.table(@rows, row => row.id, @columns)
 
-  <DataTable table={@table} label="Matters">
+  <DataTable table={@table} label="Matters" class="matters">
     view cell(row, field) {
       match field {
         "title" => {
@@ -68,6 +71,7 @@ pub view MatterTable(entries: List<Entry>) {
         "standing" => <StatusBadge status={row.status}/>
         "your_move" => <strong class="primary">{row.your_move}</strong>
         "opened_at" => "{locale.moment_date(row.opened_at)}"
+        "last_activity" => "{locale.date_time(row.last_activity)}"
         else => "{@table.cell_text(row, field)}"
       }
     }

@@ -31,8 +31,15 @@ test "each person is told when it's their move" {
     expect standing(cast.ann) == ["Proposal made", "Answer the proposal"]
     expect standing(cast.bo) == ["Proposal made", ""]
     cast.ann.send(cast.answering(true))
-    expect cast.bo.open_tab("/").texts(css("tbody td"))
-      == ["Supply deal Acme and Bolt", "Lawyer for Bolt", "Settled", "", "1", "Mar 1, 2027"]
+    expect cast.bo.open_tab("/").texts(css("tbody td")) == [
+      "Supply deal Acme and Bolt",
+      "Lawyer for Bolt",
+      "Settled",
+      "",
+      "1",
+      "Mar 1, 2027",
+      "Mar 1, 2027, 9:00 AM",
+    ]
   })
 }
 

@@ -1,6 +1,8 @@
 import calls { Edit, Seen }
 import tasks
+import server/backend { fake_user }
 import server/scenarios { TestClient, kill, move_clock, start }
+import ../share/sides { Both }
 import ./account { joined }
 import ./cast {
   Cast, accept_invitation, anns_sheet, at, bos_sheet, in_round, invitee, opening, refusal,
@@ -9,9 +11,10 @@ import ./cast {
 import ./docket
 import ./invitations
 import ./main { play }
-import ./matter { Heading }
+import ./matter { Heading, Matter, Seat }
 import ./matters
 import ./overview
+import ./round { Answer, Progress }
 import ./rounds
 import ./sheets
 
@@ -208,4 +211,57 @@ test "when all three work at once, each is shown the time of it" {
 
     expect refusals.all(it => it is none) and shown(cast) == all_at(at(10))
   })
+}
+
+// ## Matters from before activity was kept
+
+// Any of these times may be the latest, since a clock can be set back.
+test "such a matter starts from the latest time that it has on record" {
+  latest = each(0..11)
+  times = List.filled_by(11, i => if i == latest { at(16) } else { at(9, minute: i) })
+  seats = Both {
+    first: Seat { party: "Acme", email: "ann@example.com" },
+    second: Seat { party: "Bolt", email: "bo@example.com" },
+  }
+
+  var db = State {}
+  heading = Heading { title: "Supply deal" }
+  db.matters.insert("m", Matter { heading, mediator_id: "mia", seats, opened_at: times[0] })
+  expect shared_time(db, "m") == times[0]
+  for i, own in times[1..].chunks(5) {
+    sides = Both {
+      first: Progress { sealed_at: own[1], answer: Answer { accepts: true, at: own[2] } },
+      second: Progress { sealed_at: own[3], answer: Answer { accepts: false, at: own[4] } },
+    }
+
+    saved = Round {
+      clauses: sample_clauses(),
+      note: "",
+      opened_at: own[0],
+      deadline: at(20),
+      sides,
+    }
+
+    db.rounds.insert(("m", i + 1), saved)
+  }
+
+  db.rounds.insert(("m2", 1), Round { clauses: sample_clauses(), note: "", opened_at: at(18) })
+  expect shared_time(db, "m") == at(16)
+}
+
+// Their ids go against the order in which they were opened, as they may if the clock was set back.
+test "of two matters that tie, the more recently opened comes first" {
+  seats = Both {
+    first: Seat { party: "Acme", email: "ann@example.com" },
+    second: Seat { party: "Bolt", email: "bo@example.com" },
+  }
+
+  var db = State {}
+  for (id, opened, active) in [("a", 10, 12), ("b", 9, 12), ("c", 11, 11), ("d", 8, 13)] {
+    heading = Heading { title: "Supply deal" }
+    db.matters.insert(id, Matter { heading, mediator_id: "mia", seats, opened_at: at(opened) })
+    db.activity.insert(id, at(active))
+  }
+
+  expect docket.list(fake_user("mia"), db, at(14)).map(it => copy it.id) == ["d", "a", "b", "c"]
 }

@@ -28,6 +28,13 @@ def printed_codes():
     return re.findall(r"mail: +(\w{4}-\w{4}-\w{4})\n", open("log").read())
 
 
+def call(browser, export, **arguments):
+    headers = {"content-type": "application/json", "idempotency-key": str(uuid.uuid4())}
+    request = urllib.request.Request(f"{URL}/_calls/{export}", json.dumps(arguments).encode(), headers)
+    with browser.open(request, timeout=30) as reply:
+        return json.loads(reply.read() or "null")
+
+
 class Person:
     def __init__(self, name, has_account=False):
         cookies = urllib.request.HTTPCookieProcessor(http.cookiejar.CookieJar())
@@ -44,10 +51,17 @@ class Person:
         self.call("account/join", **details, code=code)
 
     def call(self, export, **arguments):
-        headers = {"content-type": "application/json", "idempotency-key": str(uuid.uuid4())}
-        request = urllib.request.Request(f"{URL}/_calls/{export}", json.dumps(arguments).encode(), headers)
-        with self.browser.open(request, timeout=30) as reply:
-            return json.loads(reply.read() or "null")
+        return call(self.browser, export, **arguments)
+
+
+def reset_password(name):
+    def printed_links():
+        return re.findall(r'/reset#(\w+)"', open("log").read())
+
+    browser, earlier = urllib.request.build_opener(), len(printed_links())
+    call(browser, "reset/send_link", email=f"{name}@example.com")
+    [code] = eventually(lambda: printed_links()[earlier:])
+    call(browser, "reset/set_password", code=code, password=PASSWORD)
 
 
 @contextlib.contextmanager

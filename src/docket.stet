@@ -37,9 +37,22 @@ pub data Entry {
 export query list(user: User, db: State, now: Now) -> List<Entry> {
   claim succeeds
     and every listed in result { db.matters.row(listed.id)?.capacity_of(user.id) is not none }
+  claim succeeds and every listed in result {
+    activity.known_time(db, user.id, listed.id) == listed.last_activity
+  }
+
+  claim succeeds and every i in 1..result.size { may_precede(result[i - 1], result[i]) }
 
   entries = access.visits(db, user).map(visit => entry(db, user, visit, now))
-  entries.sorted_by(it => (it.your_move is none, -it.last_activity.micros(), -it.opened_at.micros()))
+  entries.sorted_by(
+    it => (it.your_move is none, -it.last_activity.micros(), -it.opened_at.micros())
+  )
+}
+
+spec fn may_precede(upper: Entry, lower: Entry) -> Bool {
+  if (upper.your_move is none) != (lower.your_move is none) { return lower.your_move is none }
+  if upper.last_activity != lower.last_activity { return upper.last_activity > lower.last_activity }
+  upper.opened_at >= lower.opened_at
 }
 
 fn entry(db: State, user: User, visit: Visit, now: Moment) -> Entry {

@@ -16,7 +16,8 @@ import ./people
 import ./routes
 import ./secrecy  // so that a release proves it
 import ./state { database }
-import ./strangers  // so that a release proves it
+import ./strangers    // so that a release proves it
+import ./timekeeping  // so that a release proves it
 
 // A saved sheet is opened only for its own lawyer, or to work out a round's result.
 claim never uses private_rows.read_as except [envelopes.own, envelopes.outcome]

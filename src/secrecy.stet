@@ -163,6 +163,10 @@ pub fn saving_hides_other_sheets(
 
   if key.2 == user.id { return proof_only(true) }
   var twin = with_sheet(db, key, other)
+  shown_here = reply(() => sheets.mine(user, db, id, number))
+  shown_there = reply(() => sheets.mine(user, twin, id, number))
+  prove identical(shown_here, shown_there)
+  prove identical(envelopes.own(db, user, id, number), envelopes.own(twin, user, id, number))
   here = reply(() => sheets.save(user, edit db, now, id, number, change))
 
   // allow(lost-edit): The twin is only there to be compared.
@@ -184,6 +188,10 @@ pub fn keeping_hides_other_sheets(
 
   if key.2 == user.id { return proof_only(true) }
   var twin = with_sheet(db, key, other)
+  shown_here = reply(() => sheets.mine(user, db, id, number))
+  shown_there = reply(() => sheets.mine(user, twin, id, number))
+  prove identical(shown_here, shown_there)
+  prove identical(envelopes.own(db, user, id, number), envelopes.own(twin, user, id, number))
   here = reply(() => sheets.keep(user, edit db, now, id, number, change))
 
   // allow(lost-edit): The twin is only there to be compared.
@@ -210,6 +218,7 @@ pub fn sealing_hides_other_sheets(
   shown_here = reply(() => sheets.mine(user, db, id, number))
   shown_there = reply(() => sheets.mine(user, twin, id, number))
   prove identical(shown_here, shown_there)
+  prove identical(envelopes.own(db, user, id, number), envelopes.own(twin, user, id, number))
   here = reply(() => sheets.seal(user, edit db, edit tx, now, id, number, change))
 
   // allow(lost-edit): The twin is only there to be compared.

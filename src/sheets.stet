@@ -187,6 +187,14 @@ fn write_sheet(edit db: State, user: User, now: Moment, turn: Turn, change: Edit
 }
 
 fn put_sheet(edit db: State, user: User, now: Moment, turn: Turn, change: Edit<Sheet>) -> Sheet {
+  claim every lawyer_id: Text {
+    every number: Int {
+      if activity.draft_time(old db, lawyer_id, turn.id, number) is some(was) {
+        activity.draft_time(db, lawyer_id, turn.id, number) is some(time) and time >= was
+      }
+    }
+  }
+
   sheet = change.over(worksheet(db, user, turn).sheet)
   if not sheet.fits(turn.round.clauses) {
     fail calls.invalid("Those points don't match this round's options.")

@@ -2,7 +2,7 @@
 
 ## Open questions
 - The ticket on last activity counts saving and keeping points, but nobody else may be able to tell that a lawyer has done either. Secrecy wins, so those move the time and the order in that lawyer's list alone, and three people may see different times for one matter. Is that what you want?
-- Should the lawyers' time move when the mediator saves draft clauses? It does, since the ticket counts that as activity and a time shows no clause. But they can now guess that the mediator is drafting.
+- Should the lawyers' time move when the mediator saves draft clauses? It doesn't, since they can't tell today that the mediator is drafting, and the ticket's first case names only Mia's list there. So a matter that's only being redrafted looks quiet to them.
 
 ## Rules that must always hold
 Who may see and do what:
@@ -37,7 +37,7 @@ Last activity:
 ## Other rules
 - Anyone may join and mediate. Only an ASCII address can be invited.
 - The list of matters gives each one's last activity as a date and a time, and follows it without a reload. Those that are waiting for you come first. Within each group the latest activity does, and in a tie, the more recently opened.
-- Activity is opening a matter, editing its title or background, sending or answering an invitation, saving clauses, opening a round, changing a deadline, calling off, sealing, unsealing, answering a proposal or closing. Those count for everyone at the table, unless they change nothing. Saving or keeping points counts only for that lawyer, even if the points are the same.
+- Activity is opening a matter, editing its title or background, sending or answering an invitation, opening a round, changing a deadline, calling off, sealing, unsealing, answering a proposal or closing. Those count for everyone at the table, unless they change nothing. Saving changed clauses or conflicts counts only for the mediator. Saving or keeping points counts only for that lawyer, even if the points are the same.
 - Looking, a refused request, a deadline passing and a change to an account aren't activity.
 - A matter from before activity was kept starts from the latest of its opening, its rounds' openings, their seals and the answers to their proposals.
 - A clause has two to five options. Neither a clause's title nor an option within a clause may be repeated.
@@ -52,7 +52,7 @@ Last activity:
 - The first round opens only once both lawyers have accepted. The matter's title and background are fixed from then on.
 - A matter has at most 20 rounds, and one runs at a time. The mediator can call it off, even with a proposal, until it has failed or both sides have accepted. If one side has accepted, the confirmation names that party.
 - Once round 20 has failed, everyone at the table is told that the limit is reached, and the mediator is offered only closing.
-- The lawyers don't see clauses or conflicts that the mediator is still drafting. Everyone at the table sees a round's conflicts in words, and they stay in the draft for the next.
+- The lawyers don't see clauses or conflicts that the mediator is still drafting, and can't tell that there are any. Everyone at the table sees a round's conflicts in words, and they stay in the draft for the next.
 - A seal's confirmation shows the other lawyer's and the mediator's addresses, to be checked. It warns that a proposal can reveal which options you prefer, and that the other side may still decline it.
 - A lawyer may unseal until the other side has sealed. An answer to a proposal can't be taken back, and the others see it at once.
 - A round may have a deadline, which the mediator can move or remove, even once it has passed. After 10 changes in one round, it can only be removed.

@@ -1,5 +1,6 @@
 // When each matter was last worked on. Nobody else may tell that a lawyer has saved or kept points,
-// so there's one time for the whole table, and each lawyer's sheets have times of their own.
+// or that the mediator is drafting clauses. So there's one time for the whole table, and the sheets
+// and the draft have times of their own.
 import server/backend { User }
 import server/private_rows
 import ../share/sides { Side }
@@ -12,13 +13,14 @@ pub fn time_for(db: State, user: User, id: Str) -> Moment? {
   claim result == known_time(db, user.id, id)
 
   shared = try shared_time(db, id)
+  drafted_at = db.matters.read(id, saved => saved.drafted_by(user.id) else shared) else shared
   keys = db.rounds.keys_in(:under(id))
   times = keys.map(key => envelopes.own(db, user, id, key.1)?.saved_at else shared)
-  max(shared, times.max() else shared)
+  max(max(shared, drafted_at), times.max() else shared)
 }
 
-// A mutation calls this just before it changes a matter or one of its rounds. `State.rules` stops
-// one that forgets, or that calls it and changes neither.
+// A mutation calls this just before it changes a round, or any of a matter but its draft.
+// `State.rules` stops one that forgets, or that calls it and changes neither.
 pub fn record(edit db: State, id: Str, now: Moment) {
   // The server's clock can be set back, so `now` isn't always the later time.
   db.activity.put(id, max(shared_time(db, id) else now, now))
@@ -75,20 +77,28 @@ pub spec fn known_time(db: State, user_id: Str, id: Str) -> Moment? {
   claim if table_time(db, id) is some(shared) {
     result is some(time)
       and time >= shared
+      and time >= (agenda_time(db, user_id, id) else shared)
       and (every number: Int {
-        if draft_time(db, user_id, id, number) is some(own) { time >= own }
+        if sheet_time(db, user_id, id, number) is some(own) { time >= own }
       })
-      and (time == shared or any number: Int { draft_time(db, user_id, id, number) == time })
+      and (time == shared
+        or agenda_time(db, user_id, id) == time
+        or any number: Int { sheet_time(db, user_id, id, number) == time })
   } else {
     result is none
   }
 
   shared = try table_time(db, id)
-  times = db.rounds.entries().map(it => draft_time(db, user_id, id, it.0.1) else shared)
-  latest_of(shared, times)
+  times = db.rounds.entries().map(it => sheet_time(db, user_id, id, it.0.1) else shared)
+  latest_of(max(shared, agenda_time(db, user_id, id) else shared), times)
 }
 
-pub spec fn draft_time(db: State, user_id: Str, id: Str, number: Int) -> Moment? {
+pub spec fn agenda_time(db: State, user_id: Str, id: Str) -> Moment? {
+  saved = try db.matters.row(id)
+  if saved.mediator_id == user_id { saved.drafted_at } else { none }
+}
+
+pub spec fn sheet_time(db: State, user_id: Str, id: Str, number: Int) -> Moment? {
   if db.rounds.row((id, number)) is none { return none }
   db.sheets.row((id, number, user_id))?.read(private_rows.read_as(user_id))?.saved_at
 }

@@ -45,7 +45,7 @@ test "opening a matter, accepting, saving clauses and opening a round are activi
     expect shown(cast) == all_at(at(11))
     wait_until(at(12))
     cast.set_agenda(sample_clauses())
-    expect shown(cast) == all_at(at(12))
+    expect shown(cast) == [some(at(12)), some(at(11)), some(at(11))]
     wait_until(at(13))
     mia.send(cast.opening_round())
     expect shown(cast) == all_at(at(13))
@@ -150,7 +150,7 @@ test "the time doesn't go back with the server's clock" {
   })
 }
 
-// ## Points that haven't been sealed
+// ## Work that nobody else may know of
 
 test "saving or keeping points moves the time for that lawyer alone" {
   play(() => {
@@ -194,6 +194,19 @@ test "a draft's time neither goes back with the clock, nor passes to the others 
     cast.save(cast.ann, anns_sheet(minimum: 5))
     cast.seal(cast.ann, anns_sheet())
     expect shown(cast) == [some(at(12)), some(at(14)), some(at(12))]
+  })
+}
+
+test "the time of the mediator's draft neither goes back, nor passes to the lawyers with a round" {
+  play(() => {
+    cast = seated()
+    wait_until(at(14))
+    cast.set_agenda(sample_clauses()[..1])
+    move_clock(-2h)
+    cast.set_agenda(sample_clauses())
+    expect shown(cast) == [some(at(14)), some(at(9)), some(at(9))]
+    cast.mia.send(cast.opening_round())
+    expect shown(cast) == [some(at(14)), some(at(12)), some(at(12))]
   })
 }
 

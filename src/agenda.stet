@@ -4,7 +4,6 @@ import server/backend { Now, User }
 import ../share/clauses { Clause }
 import ../share/conflicts { Agenda, position_of }
 import ./access
-import ./activity
 import ./legible
 import ./matters
 import ./state { State }
@@ -21,7 +20,9 @@ export mutation save(
   draft = change.over(matter.draft())
   check_words(draft.clauses)
   check_conflicts(draft)
-  if draft != matter.draft() { activity.record(edit db, id, now) }
+
+  // The server's clock can be set back, so `now` isn't always the later time.
+  if draft != matter.draft() { matter.drafted_at = max(matter.drafted_at else now, now) }
   matter.agenda = draft.clauses
   matter.conflicts = draft.conflicts
   db.matters.put(id, matter)

@@ -28,8 +28,9 @@ pub data Matter {
   mediator_id: Text,
   seats: Both<Seat>,
   opened_at: Moment,
-  agenda: Clauses = [],       // The clauses for the next round, which takes a copy of them.
-  conflicts: Conflicts = [],  // And its conflicts.
+  agenda: Clauses = [],        // The clauses for the next round, which takes a copy of them.
+  conflicts: Conflicts = [],   // And its conflicts.
+  drafted_at: Moment? = none,  // When those last changed, which only the mediator may know.
   is_closed: Bool = false,
 } where are_different_people(mediator_id, seats.first, seats.second)
 
@@ -39,6 +40,11 @@ fn are_different_people(mediator_id: Str, first: Seat, second: Seat) -> Bool {
 }
 
 pub fn Matter.draft(self) -> Agenda { Agenda { clauses: @agenda, conflicts: @conflicts } }
+
+// Returns none for anyone but the mediator.
+pub fn Matter.drafted_by(self, user_id: Str) -> Moment? {
+  if user_id == @mediator_id { @drafted_at } else { none }
+}
 
 // Returns none for anyone who isn't at the table, including a lawyer who has only been invited.
 pub fn Matter.capacity_of(self, user_id: Str) -> Capacity? {

@@ -189,8 +189,8 @@ fn write_sheet(edit db: State, user: User, now: Moment, turn: Turn, change: Edit
 fn put_sheet(edit db: State, user: User, now: Moment, turn: Turn, change: Edit<Sheet>) -> Sheet {
   claim every lawyer_id: Text {
     every number: Int {
-      if activity.draft_time(old db, lawyer_id, turn.id, number) is some(was) {
-        activity.draft_time(db, lawyer_id, turn.id, number) is some(time) and time >= was
+      if activity.sheet_time(old db, lawyer_id, turn.id, number) is some(was) {
+        activity.sheet_time(db, lawyer_id, turn.id, number) is some(time) and time >= was
       }
     }
   }

@@ -446,4 +446,9 @@ test "only a change to a matter or its rounds moves its time" {
     db.rounds.put(("m", 1), Round { ..blank_round(), is_called_off: true })
     db.activity.put("other", Moment.epoch())
   }) == rule
+
+  expect broken_rule(before, "mia", db => {
+    db.matters.put("m", Matter { ..sample_matter(), agenda: sample_clauses() })
+    db.activity.put("m", Moment.epoch())
+  }) == rule
 }

@@ -1,7 +1,10 @@
 // Proofs about the time that a list gives for a matter, which `docket.list` claims is the one from
 // `activity.known_time`. Nothing calls these functions. A call that's refused saves nothing.
+import calls { Edit }
 import server/backend { Now, Tx, User }
-import ./activity { draft_time, known_time, table_time }
+import ../share/conflicts { Agenda }
+import ./activity { agenda_time, sheet_time, known_time, table_time }
+import ./agenda
 import ./matter { Heading }
 import ./matters { Invitee }
 import ./requests { Mutation }
@@ -16,8 +19,15 @@ pub fn own_work_is_shown(edit db: State, edit tx: Tx, user: User, call: Mutation
   _ = call.run(user, edit db, edit tx, now) catch _ { return proof_only(true) }
   if call is :save_draft(_, number, _) | :keep(_, number, _) {
     prove table_time(db, id) is not none
-    prove draft_time(db, user.id, id, number) is some(own) and own >= now
+    prove sheet_time(db, user.id, id, number) is some(own) and own >= now
     return proof_only(known_time(db, user.id, id) is some(time) and time >= now)
+  }
+
+  if call is :save_agenda(..) {
+    prove saves_the_same(before, db) or (agenda_time(db, user.id, id) is some(own) and own >= now)
+    return proof_only(
+      saves_the_same(before, db) or (known_time(db, user.id, id) is some(time) and time >= now)
+    )
   }
 
   prove saves_the_same(before, db) or (db.activity.row(id) is some(last) and last >= now)
@@ -48,9 +58,13 @@ pub fn time_never_goes_back(
   }
 
   prove every number: Int {
-    if draft_time(before, viewer_id, id, number) is some(was) {
-      draft_time(db, viewer_id, id, number) is some(own) and own >= was
+    if sheet_time(before, viewer_id, id, number) is some(was) {
+      sheet_time(db, viewer_id, id, number) is some(own) and own >= was
     }
+  }
+
+  prove if agenda_time(before, viewer_id, id) is some(was) {
+    agenda_time(db, viewer_id, id) is some(own) and own >= was
   }
 
   proof same_records_give_the_same_time(before, db, id)
@@ -72,10 +86,30 @@ pub fn other_matters_keep_their_times(
   (before, now) = (copy db, tx.now)
   _ = call.run(user, edit db, edit tx, now) catch _ { return proof_only(true) }
   prove has_same_records(before, db, id)
+  prove agenda_time(before, viewer_id, id) == agenda_time(db, viewer_id, id)
   prove every number: Int {
-    draft_time(before, viewer_id, id, number) == draft_time(db, viewer_id, id, number)
+    sheet_time(before, viewer_id, id, number) == sheet_time(db, viewer_id, id, number)
   }
 
+  proof same_records_give_the_same_time(before, db, id)
+  proof time_follows_its_parts(before, db, viewer_id, id)
+  proof time_follows_its_parts(db, before, viewer_id, id)
+  proof_only(known_time(db, viewer_id, id) == known_time(before, viewer_id, id))
+}
+
+pub fn drafting_moves_nobody_elses_time(
+  edit db: State,
+  user: User,
+  now: Now,
+  id: Text,
+  change: Edit<Agenda>,
+  viewer_id: Text,
+) -> ProofOnly<Bool> fails nothing {
+  claim result
+
+  if viewer_id == user.id { return proof_only(true) }
+  before = copy db
+  _ = agenda.save(user, edit db, now, id, change) catch _ { return proof_only(true) }
   proof same_records_give_the_same_time(before, db, id)
   proof time_follows_its_parts(before, db, viewer_id, id)
   proof time_follows_its_parts(db, before, viewer_id, id)
@@ -130,8 +164,9 @@ proof fn same_records_give_the_same_time(before: State, after: State, id: Str) {
 
 proof fn time_follows_its_parts(before: State, after: State, viewer_id: Str, id: Str) {
   require is_no_later(table_time(before, id), table_time(after, id))
+  require is_no_later(agenda_time(before, viewer_id, id), agenda_time(after, viewer_id, id))
   require every number: Int {
-    is_no_later(draft_time(before, viewer_id, id, number), draft_time(after, viewer_id, id, number))
+    is_no_later(sheet_time(before, viewer_id, id, number), sheet_time(after, viewer_id, id, number))
   }
 
   claim is_no_later(known_time(before, viewer_id, id), known_time(after, viewer_id, id))

@@ -26,6 +26,11 @@ def best_package(sheets, conflicts):
     return list(max(filter(is_considered, itertools.product(range(5), repeat=5)), key=merit))
 
 
+def last_activity(person, matter):
+    [time] = (entry["last_activity"] for entry in person.call("docket/list") if entry["id"] == matter)
+    return time
+
+
 def open_largest(mia, ann, bo):
     matter = mia.call(
         "matters/open",
@@ -70,7 +75,10 @@ def settle_largest(mia, ann, bo):
         ann.call("proposals/answer", id=matter, number=number, accepts=True)
         bo.call("proposals/answer", id=matter, number=number, accepts=number == MAX_ROUNDS)
 
-    assert mia.call("overview/get", id=matter)["status"] == "settled"
+    settled = mia.call("overview/get", id=matter)
+    assert settled["status"] == "settled"
+    last_answer = settled["rounds"][-1]["sides"]["second"]["answer"]["at"]
+    assert [last_activity(person, matter) for person in (mia, ann, bo)] == [last_answer] * 3
 
 
 def call_off_largest(mia, ann, bo):
@@ -81,7 +89,9 @@ def call_off_largest(mia, ann, bo):
         assert ann.call("sheets/mine", id=matter, number=number)["sheet"] == kept
         mia.call("rounds/call_off", id=matter, number=number, seen={"stage": "scoring"})
         sheet = {"points": [[80 + number] * 5] * 5, "minimum": 500, "red_lines": POSITIONS}
+        called_off = last_activity(mia, matter)
         ann.call("sheets/keep", id=matter, number=number, change={"was": kept, "now": sheet})
+        assert last_activity(mia, matter) == last_activity(bo, matter) == called_off <= last_activity(ann, matter)
         kept = sheet
 
     assert mia.call("overview/get", id=matter)["status"] == "out_of_rounds"

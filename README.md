@@ -20,6 +20,7 @@ To try it, create three accounts in three browser profiles, with the codes that 
   - No seal goes on once the round's deadline has passed.
   - An answer comes only after a proposal, and never changes.
   - A round's clauses, conflicts, note and result never change, and it counts as agreed only when both sides have accepted.
+  - The time of last activity that a matter's table shares moves only with a change to that matter or its rounds, which leaves out sheets and the mediator's draft. Each such change brings it up to the time of the change, and it never goes backward.
 - **What you send is what counts** (src/sheets.stet, src/proposals.stet, src/rounds.stet and src/invitations.stet).
   - Saving, sealing or keeping points saves exactly the sheet that was sent, with its red lines, and is refused if that window showed another sheet than the server now has for you. Once you've saved a sheet for a round, that's the one that the server gives you for it.
   - A seal goes through exactly when it's from such an up-to-date window, its lawyer hasn't sealed, the round is being scored, the deadline hasn't passed, the sheet fits the clauses and some possible package meets its minimum without crossing its red lines. A lawyer's unseal takes their seal off, and goes through exactly while the round is being scored.
@@ -29,10 +30,11 @@ To try it, create three accounts in three browser profiles, with the codes that 
   - Answering an invitation seats you only if you accepted, and then for the client that you were shown.
 - **Carrying red lines** (src/carry_over.stet). When a sheet is carried to new clauses, each red line goes to an option with the same words or is listed as lost, and no other option gets one. Choosing which sheet to carry, that a red line is carried whenever it can be, and showing that list are only tested.
 - **What's shown** (src/overview.stet and share/clauses.stet). Everyone at the table is sent their own place at it, the mediator's address, each side's party and invited address, and every round with its saved clauses, conflicts, seals, answers and result. A package is put into the words of the options that it picks. Only the mediator's overview has the draft clauses and conflicts.
-- **Secrecy** (src/secrecy.stet). No reply or refusal about matters depends on anyone else's sheet, red lines included, or on whether they have one, except through a round's saved result. That covers the four queries and the fourteen mutations about matters, for either side and any round. Nor does anything that those mutations save in the app's tables, so a near miss and a hopeless round leave the same record. The two queries that are given the time, a matter's overview and the list of matters, change with it only as a deadline passes. So a saved draft gives someone else's open page nothing new to be sent. The compiler also checks that only two functions, in src/envelopes.stet, can open a sheet, and that neither is called by the code that writes an invitation or news.
+- **Last activity** (src/activity.stet, src/docket.stet and src/timekeeping.stet). Your list gives the later of a matter's shared time and the last time that you saved a sheet or draft clauses in it. Once one of the fourteen mutations has changed a matter, a round or a sheet, whoever called it is shown that time or a later one. None of them moves anyone's time backward, whatever the clock says, or moves another matter's. Saving draft clauses moves nobody's but the mediator's. The list is sent with the matters that it marks as your move first, then by latest activity, and then by latest opening.
+- **Secrecy** (src/secrecy.stet). No reply or refusal about matters depends on anyone else's sheet, red lines included, or on whether or when they saved one, except through a round's saved result. That covers the four queries and the fourteen mutations about matters, for either side and any round. Nor does anything that those mutations save in the app's tables, so a near miss and a hopeless round leave the same record. The two queries that are given the time, a matter's overview and the list of matters, change with it only as a deadline passes. So a saved draft gives someone else's open page nothing new to be sent. The compiler also checks that only two functions, in src/envelopes.stet, can open a sheet, and that neither is called by the code that writes an invitation or news.
 - **Strangers** (src/strangers.stet). If you aren't at a matter's table, each call that names it is refused just as if it didn't exist, unless you're answering your own open invitation. Your lists have only matters that you sit at or are invited to. A disabled mediator's invitation counts for neither.
 
-The proofs start at the exported functions. The list of invitations takes two steps: the reply is exactly what `waiting_for` gives for the caller from the store's own rows and accounts, unless the store itself refuses, and the proofs about secrecy and strangers hold of that function. The proofs trust Stet's libraries to say who is calling, to store the rows and to carry the replies, and they say nothing of a call that panics. Those about secrecy and strangers cover the calls that they list, so a new export has to be added to them.
+The proofs start at the exported functions. The list of invitations takes two steps: the reply is exactly what `waiting_for` gives for the caller from the store's own rows and accounts, unless the store itself refuses, and the proofs about secrecy and strangers hold of that function. The proofs trust Stet's libraries to say who is calling, to store the rows and to carry the replies, and they say nothing of a call that panics. Those about secrecy, strangers and last activity cover the calls that they list, so a new export has to be added to them.
 
 ## What's checked as the server runs
 - That the three people have different accounts, and the limits on clauses, options, conflicts and points.
@@ -44,13 +46,15 @@ The proofs start at the exported functions. The list of invitations takes two st
 - That the other allowed calls go through at all, and that your lists leave nothing out. The rest of an overview, such as its names, notes and status.
 - That the calls about accounts tell nothing of points or matters, and that nothing else in a stranger's lists or their own new matter hints at someone else's.
 - That no other reply tells the lawyers of draft clauses or conflicts.
+- That a sheet or the mediator's draft is given no later time than that of its save, and that refused requests and changes to accounts leave the times alone.
+- The time that a matter from before last activity starts from (src/activity.tests and test/upgrade_activity.py).
 - That other people's open pages are sent nothing when a lawyer saves or keeps points.
 - That a conflict is refused unless it's new and between two of the draft's options from different clauses, and that it follows them or goes with them as the draft is edited.
 - The words of a refused seal, and when a lawyer is asked to check their minimum.
 - That data from before red lines and conflicts opens with the same results (test/upgrade.py).
 - Who is mailed, when and in what words.
 - Ties in both product and sum, setting deadlines, repeated clauses, refusing and dropping hidden characters, the limits on matters, invitations and deadline changes, carrying points to the next round, races, lost replies and restarts.
-- Everything that the page shows, including its totals, its chart, its lists of conflicts and red lines, its confirmations, its offer to keep points and its printouts, and that it asks the browser not to remember points or red lines.
+- Everything that the page shows, including its times of last activity and sorting by them, its totals, its chart, its lists of conflicts and red lines, its confirmations, its offer to keep points and its printouts, and that it asks the browser not to remember points or red lines.
 
 ## What it can't hide
 - A result is itself a clue. "No deal" tells you that the other side rejects every package that you'd accept, and a lawyer who accepts only one package learns whether the other side does too. A lawyer who seals all zeros is proposed the other side's favorite package, and can then decline it. Red lines make such a probe easier, since they can narrow a sheet to any one package. But a result doesn't say whether a minimum or a red line was in the way.

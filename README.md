@@ -9,32 +9,48 @@ A web app for two lawyers who are stuck on a few contract clauses. A mediator li
 To try it, create three accounts in three browser profiles, with the codes that it prints. In one, choose "Mediate a matter" and invite the other two addresses. Only an ASCII address can be invited as a lawyer. A built server starts with no settings, but nobody can join until it can send mail, or has `SMTP=log` to print it.
 
 ## What's proved
-- **The proposal** (src/bargain.stet), for any clauses, conflicts and two sheets. It picks one option for each clause and meets both minimums. It never has an option that either side marked "Never", or both options of a conflict. Of the possible packages that cross neither side's red lines, no acceptable one has a greater product of gains, or the same product and a greater sum, and none at all is better for one side and as good for the other. There's no deal only if none of them meets both minimums.
-- **Each saved round** (src/records.stet). It has a result exactly when both sides have sealed. All of the above is true of that result, for that round's clauses and conflicts and its two lawyers' saved sheets.
-- **What may change** (src/state.stet), for every mutation, including any that's added later:
-  - Only the account whose profile has the invited address takes or declines a seat, and a seated lawyer is never replaced. No invitation is answered while its mediator is disabled.
-  - Only the mediator changes the rest of a matter, such as its heading, its draft clauses and conflicts or an invitation's address. The heading is fixed from round 1.
+These rules are about the server. That the page sends what you entered, and shows what it's sent, is only tested. A *sheet* is one lawyer's points, red lines and minimum for a round. A *package* is one option for each clause, and it's *possible* unless it has both options of a conflict. A *mutation* is a request that saves something, and a matter's *table* is its mediator and the lawyers who have accepted.
+
+- **The proposal** (src/bargain.stet), for any clauses, conflicts and two sheets.
+  - It's a possible package, meets both minimums, and has no option that either side marked "Never".
+  - Of the packages that do all that, it has the greatest product of gains above the minimums. None of them is better for one side and as good for the other.
+  - There's no deal only if no package does all that.
+  - If products tie, the greater sum of gains wins.
+- **Each saved round** (src/records.stet) has a result exactly when both sides have sealed. That result follows the first three rules above, for the round's own clauses, conflicts and sealed sheets. The rule for ties is proved only of the search, and not of the saved result.
+- **What may change** (src/state.stet), for every mutation, including any that's added later.
+  - Only the account with the invited address takes or declines a seat, and a seated lawyer is never replaced. No invitation is answered while its mediator is disabled.
+  - Only the mediator changes the rest of a matter, such as its draft clauses or an invitation's address. The title and the background are fixed from round 1.
   - A matter closes only if it has no rounds or its last one has failed. It then stays as it is, and gets no more rounds.
   - Only the mediator opens a round, calls it off or moves its deadline. A round opens only once both lawyers are seated and the one before it has failed, and none opens after the 20th.
-  - Only a side's lawyer changes its points, seals or answers for it. Points and red lines don't change while they're sealed, and a seal stays on once there's a result.
+  - Only a side's lawyer changes its sheet, seals or answers for it. A sheet doesn't change while it's sealed, and a seal stays on once there's a result.
   - No seal goes on once the round's deadline has passed.
   - An answer comes only after a proposal, and never changes.
   - A round's clauses, conflicts, note and result never change, and it counts as agreed only when both sides have accepted.
-  - The time of last activity that a matter's table shares moves only with a change to that matter or its rounds, which leaves out sheets and the mediator's draft. Each such change brings it up to the time of the change, and it never goes backward.
 - **What you send is what counts** (src/sheets.stet, src/proposals.stet, src/rounds.stet and src/invitations.stet).
-  - Saving, sealing or keeping points saves exactly the sheet that was sent, with its red lines, and is refused if that window showed another sheet than the server now has for you. Once you've saved a sheet for a round, that's the one that the server gives you for it.
-  - A seal goes through exactly when it's from such an up-to-date window, its lawyer hasn't sealed, the round is being scored, the deadline hasn't passed, the sheet fits the clauses and some possible package meets its minimum without crossing its red lines. A lawyer's unseal takes their seal off, and goes through exactly while the round is being scored.
-  - Keeping points goes through exactly when it's from an up-to-date window, the round was called off, the sheet fits its clauses, and its lawyer hasn't sealed it or saved in a later one. Like a draft, it changes nothing but sheets.
-  - A call-off goes through only if the mediator's page sent the round's true stage, and which side had accepted its proposal.
-  - A lawyer's first answer to an open proposal goes through, as they gave it. A round opens on the clauses and the conflicts that the mediator saw, and only if they leave a possible package.
+  - Saving, sealing or keeping points saves exactly the sheet that was sent, and that's the one you get back for that round. Each is refused from a window that shows an out-of-date sheet. Saving and keeping change nothing but sheets.
+  - From an up-to-date window, you can seal exactly when the round is being scored, its deadline hasn't passed, you haven't sealed, and your sheet fits the clauses and accepts some possible package.
+  - You can unseal exactly while the round is being scored.
+  - From an up-to-date window, you can keep points exactly when the round was called off, your sheet fits its clauses, and you haven't sealed it or saved in a later round.
+  - A call-off is refused unless the mediator's window shows the round's true stage, and who has accepted its proposal.
+  - Your first answer to an open proposal goes through, as you gave it.
+  - A round opens on the clauses and the conflicts that the mediator saw, and only if they leave a possible package.
   - Answering an invitation seats you only if you accepted, and then for the client that you were shown.
-- **Carrying red lines** (src/carry_over.stet). When a sheet is carried to new clauses, each red line goes to an option with the same words or is listed as lost, and no other option gets one. Choosing which sheet to carry, that a red line is carried whenever it can be, and showing that list are only tested.
-- **What's shown** (src/overview.stet and share/clauses.stet). Everyone at the table is sent their own place at it, the mediator's address, each side's party and invited address, and every round with its saved clauses, conflicts, seals, answers and result. A package is put into the words of the options that it picks. Only the mediator's overview has the draft clauses and conflicts.
-- **Last activity** (src/activity.stet, src/docket.stet and src/timekeeping.stet). Your list gives the later of a matter's shared time and the last time that you saved a sheet or draft clauses in it. Once one of the fourteen mutations has changed a matter, a round or a sheet, whoever called it is shown that time or a later one. None of them moves anyone's time backward, whatever the clock says, or moves another matter's. Saving draft clauses moves nobody's but the mediator's. The list is sent with the matters that it marks as your move first, then by latest activity, and then by latest opening.
-- **Secrecy** (src/secrecy.stet). No reply or refusal about matters depends on anyone else's sheet, red lines included, or on whether or when they saved one, except through a round's saved result. That covers the four queries and the fourteen mutations about matters, for either side and any round. Nor does anything that those mutations save in the app's tables, so a near miss and a hopeless round leave the same record. The two queries that are given the time, a matter's overview and the list of matters, change with it only as a deadline passes. So a saved draft gives someone else's open page nothing new to be sent. The compiler also checks that only two functions, in src/envelopes.stet, can open a sheet, and that neither is called by the code that writes an invitation or news.
-- **Strangers** (src/strangers.stet). If you aren't at a matter's table, each call that names it is refused just as if it didn't exist, unless you're answering your own open invitation. Your lists have only matters that you sit at or are invited to. A disabled mediator's invitation counts for neither.
+- **Carrying red lines** (src/carry_over.stet). When a sheet is carried to new clauses, each red line goes to an option with the same words or is listed as lost, and no other option gets one. It's only tested that the right sheet is carried, that a red line is carried whenever it can be, and that the carried sheet and that list reach the lawyer.
+- **What you're sent of a matter** (src/overview.stet and share/clauses.stet). Everyone at the table gets their own role, the mediator's address, each side's party and invited address, and every round with its saved clauses, conflicts, seals, answers and result. Only the mediator gets the draft clauses and conflicts with those. A package is put into the words of the options that it picks.
+- **Last activity** (src/state.stet, src/activity.stet, src/docket.stet and src/timekeeping.stet).
+  - Everyone at the table shares one time, which moves up to each change to the matter or its rounds, and for nothing else. Sheets and draft clauses don't count toward it.
+  - Your list gives the later of that time and the one recorded for your own sheets or draft clauses. Saving draft clauses moves nobody's time but the mediator's.
+  - Once you've changed a matter, a round or a sheet, your time for that matter is no earlier than the change.
+  - No work on a matter moves anyone's time backward, whatever the clock says, or moves another matter's.
+  - The list has the matters that are marked as your move first, and then goes by latest activity and latest opening.
+- **Secrecy** (src/secrecy.stet). Everyone at the table can see who has sealed, and each round's result. Apart from that:
+  - No reply or refusal about matters depends on anyone else's sheet, or on whether or when they saved one. Nor does anything else that's saved about a matter, so a near miss and a hopeless round leave the same record.
+  - **For now, that's proved only of looking, opening a matter, and saving, keeping or sealing points.** The proof for the other ten mutations, such as unsealing, answering and calling off, no longer passes (see REVIEWS.md), so those are only tested.
+  - A matter and your list of matters change with the clock only as a deadline passes.
+  - Only two functions, in src/envelopes.stet, can open a sheet, and the code that writes an invitation or news calls neither.
+- **Strangers** (src/strangers.stet). If you aren't at a matter's table, each call that names it is refused just as if it didn't exist, unless you're answering your own open invitation. Your lists have only matters that you sit at or are invited to. A disabled mediator's invitation is neither listed nor open.
 
-The proofs start at the exported functions. The list of invitations takes two steps: the reply is exactly what `waiting_for` gives for the caller from the store's own rows and accounts, unless the store itself refuses, and the proofs about secrecy and strangers hold of that function. The proofs trust Stet's libraries to say who is calling, to store the rows and to carry the replies, and they say nothing of a call that panics. Those about secrecy, strangers and last activity cover the calls that they list, so a new export has to be added to them.
+The proofs trust Stet's libraries to say who is calling, to store the rows and to carry the replies, and they say nothing of a call that panics. Those about secrecy, strangers and each person's last activity go through today's four queries and fourteen mutations about matters, so a new one has to be added to them.
 
 ## What's checked as the server runs
 - That the three people have different accounts, and the limits on clauses, options, conflicts and points.
@@ -43,7 +59,7 @@ The proofs start at the exported functions. The list of invitations takes two st
 - That the rounds which another release saved agree with their sheets. If one doesn't, the server doesn't start, and its log says what to do. That check repeats each round's search, so a change to how ties are broken has to allow for old results.
 
 ## What's only tested
-- That the other allowed calls go through at all, and that your lists leave nothing out. The rest of an overview, such as its names, notes and status.
+- That the other allowed calls go through at all, that your lists leave nothing out, and which matters they mark as your move. The rest of an overview, such as its names, notes and status.
 - That the calls about accounts tell nothing of points or matters, and that nothing else in a stranger's lists or their own new matter hints at someone else's.
 - That no other reply tells the lawyers of draft clauses or conflicts.
 - That a sheet or the mediator's draft is given no later time than that of its save, and that refused requests and changes to accounts leave the times alone.
@@ -54,7 +70,7 @@ The proofs start at the exported functions. The list of invitations takes two st
 - That data from before red lines and conflicts opens with the same results (test/upgrade.py).
 - Who is mailed, when and in what words.
 - Ties in both product and sum, setting deadlines, repeated clauses, refusing and dropping hidden characters, the limits on matters, invitations and deadline changes, carrying points to the next round, races, lost replies and restarts.
-- Everything that the page shows, including its times of last activity and sorting by them, its totals, its chart, its lists of conflicts and red lines, its confirmations, its offer to keep points and its printouts, and that it asks the browser not to remember points or red lines.
+- Everything that the page sends and shows, including its times of last activity and sorting by them, its totals, its chart, its lists of conflicts and red lines, its confirmations, its offer to keep points and its printouts, and that it asks the browser not to remember points or red lines.
 
 ## What it can't hide
 - A result is itself a clue. "No deal" tells you that the other side rejects every package that you'd accept, and a lawyer who accepts only one package learns whether the other side does too. A lawyer who seals all zeros is proposed the other side's favorite package, and can then decline it. Red lines make such a probe easier, since they can narrow a sheet to any one package. But a result doesn't say whether a minimum or a red line was in the way.

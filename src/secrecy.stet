@@ -125,6 +125,20 @@ pub fn mutations_hide_other_sheets(
 
   // allow(lost-edit): The twin is only there to be compared.
   there = reply(() => call.run(user, edit twin, edit twin_tx, now))
+
+  // The search reaches its limit on all ten at once, so each mutation has a step of its own.
+  prove call is not :describe(..) or (identical(here, there) and differ_only_at(db, twin, key))
+  prove call is not :close(..) or (identical(here, there) and differ_only_at(db, twin, key))
+  prove call is not :answer_invitation(..)
+    or (identical(here, there) and differ_only_at(db, twin, key))
+  prove call is not :invite_again(..) or (identical(here, there) and differ_only_at(db, twin, key))
+  prove call is not :save_agenda(..) or (identical(here, there) and differ_only_at(db, twin, key))
+  prove call is not :open_round(..) or (identical(here, there) and differ_only_at(db, twin, key))
+  prove call is not :set_deadline(..) or (identical(here, there) and differ_only_at(db, twin, key))
+  prove call is not :call_off(..) or (identical(here, there) and differ_only_at(db, twin, key))
+  prove call is not :unseal(..) or (identical(here, there) and differ_only_at(db, twin, key))
+  prove call is not :answer_proposal(..)
+    or (identical(here, there) and differ_only_at(db, twin, key))
   proof_only(identical(here, there) and differ_only_at(db, twin, key))
 }
 

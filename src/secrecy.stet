@@ -121,24 +121,42 @@ pub fn mutations_hide_other_sheets(
 
   if key.2 == user.id or call is :save_draft(..) | :keep(..) | :seal(..) { return proof_only(true) }
   var twin = with_sheet(db, key, other), twin_tx = copy tx
+  if call is :open_round(id, ..) {
+    prove db.round_count(id) == twin.round_count(id)
+    prove identical(db.latest_round(id), twin.latest_round(id))
+    prove identical(db.matters.get(id), twin.matters.get(id))
+  }
+
   here = reply(() => call.run(user, edit db, edit tx, now))
 
   // allow(lost-edit): The twin is only there to be compared.
   there = reply(() => call.run(user, edit twin, edit twin_tx, now))
 
-  // The search reaches its limit on all ten at once, so each mutation has a step of its own.
-  prove call is not :describe(..) or (identical(here, there) and differ_only_at(db, twin, key))
-  prove call is not :close(..) or (identical(here, there) and differ_only_at(db, twin, key))
-  prove call is not :answer_invitation(..)
-    or (identical(here, there) and differ_only_at(db, twin, key))
-  prove call is not :invite_again(..) or (identical(here, there) and differ_only_at(db, twin, key))
-  prove call is not :save_agenda(..) or (identical(here, there) and differ_only_at(db, twin, key))
-  prove call is not :open_round(..) or (identical(here, there) and differ_only_at(db, twin, key))
-  prove call is not :set_deadline(..) or (identical(here, there) and differ_only_at(db, twin, key))
-  prove call is not :call_off(..) or (identical(here, there) and differ_only_at(db, twin, key))
-  prove call is not :unseal(..) or (identical(here, there) and differ_only_at(db, twin, key))
-  prove call is not :answer_proposal(..)
-    or (identical(here, there) and differ_only_at(db, twin, key))
+  // The search reaches its limit on all ten at once, so each mutation has steps of its own.
+  prove call is not :describe(..) or identical(here, there)
+  prove call is not :describe(..) or differ_only_at(db, twin, key)
+  prove call is not :close(..) or identical(here, there)
+  prove call is not :close(..) or differ_only_at(db, twin, key)
+  prove call is not :answer_invitation(..) or (here is :answered(_)) == (there is :answered(_))
+  prove call is not :answer_invitation(..) or here is :answered(_) or identical(here, there)
+  prove call is not :answer_invitation(..) or identical(here, there)
+  prove call is not :answer_invitation(..) or differ_only_at(db, twin, key)
+  prove call is not :invite_again(..) or (here is :answered(_)) == (there is :answered(_))
+  prove call is not :invite_again(..) or here is :answered(_) or identical(here, there)
+  prove call is not :invite_again(..) or identical(here, there)
+  prove call is not :invite_again(..) or differ_only_at(db, twin, key)
+  prove call is not :save_agenda(..) or identical(here, there)
+  prove call is not :save_agenda(..) or differ_only_at(db, twin, key)
+  prove call is not :open_round(..) or identical(here, there)
+  prove call is not :open_round(..) or differ_only_at(db, twin, key)
+  prove call is not :set_deadline(..) or identical(here, there)
+  prove call is not :set_deadline(..) or differ_only_at(db, twin, key)
+  prove call is not :call_off(..) or identical(here, there)
+  prove call is not :call_off(..) or differ_only_at(db, twin, key)
+  prove call is not :unseal(..) or identical(here, there)
+  prove call is not :unseal(..) or differ_only_at(db, twin, key)
+  prove call is not :answer_proposal(..) or identical(here, there)
+  prove call is not :answer_proposal(..) or differ_only_at(db, twin, key)
   proof_only(identical(here, there) and differ_only_at(db, twin, key))
 }
 
@@ -160,6 +178,8 @@ pub fn opening_hides_other_sheets(
 
   // allow(lost-edit): The twin is only there to be compared.
   there = reply(() => matters.open(user, edit twin, edit twin_tx, heading, first, second))
+  prove (here is :answered(_)) == (there is :answered(_))
+  prove identical(here, there)
   proof_only(identical(here, there) and differ_only_at(db, twin, key))
 }
 
@@ -210,6 +230,8 @@ pub fn keeping_hides_other_sheets(
 
   // allow(lost-edit): The twin is only there to be compared.
   there = reply(() => sheets.keep(user, edit twin, now, id, number, change))
+  prove (here is :answered(_)) == (there is :answered(_))
+  prove identical(here, there)
   proof_only(identical(here, there) and differ_only_at(db, twin, key))
 }
 

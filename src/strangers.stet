@@ -49,6 +49,21 @@ pub fn mutations_hide_the_matter(
 
   here = reply(() => call.run(user, edit db, edit tx, now))
   there = reply(() => call.run(user, edit elsewhere, edit tx, now))
+
+  // A step for each mutation keeps the search short.
+  prove call is not :describe(..) or (here is :refused(_) and identical(here, there))
+  prove call is not :close(..) or (here is :refused(_) and identical(here, there))
+  prove call is not :answer_invitation(..) or (here is :refused(_) and identical(here, there))
+  prove call is not :invite_again(..) or (here is :refused(_) and identical(here, there))
+  prove call is not :save_agenda(..) or (here is :refused(_) and identical(here, there))
+  prove call is not :open_round(..) or (here is :refused(_) and identical(here, there))
+  prove call is not :set_deadline(..) or (here is :refused(_) and identical(here, there))
+  prove call is not :call_off(..) or (here is :refused(_) and identical(here, there))
+  prove call is not :save_draft(..) or (here is :refused(_) and identical(here, there))
+  prove call is not :seal(..) or (here is :refused(_) and identical(here, there))
+  prove call is not :unseal(..) or (here is :refused(_) and identical(here, there))
+  prove call is not :keep(..) or (here is :refused(_) and identical(here, there))
+  prove call is not :answer_proposal(..) or (here is :refused(_) and identical(here, there))
   proof_only(here is :refused(_) and identical(here, there))
 }
 

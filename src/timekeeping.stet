@@ -30,7 +30,20 @@ pub fn own_work_is_shown(edit db: State, edit tx: Tx, user: User, call: Mutation
     )
   }
 
-  prove saves_the_same(before, db) or (db.activity.row(id) is some(last) and last >= now)
+  // A step for each of the other mutations keeps the search short.
+  spec is_recorded =
+    saves_the_same(before, db) or (db.activity.row(id) is some(last) and last >= now)
+  prove call is not :describe(..) or is_recorded
+  prove call is not :close(..) or is_recorded
+  prove call is not :answer_invitation(..) or is_recorded
+  prove call is not :invite_again(..) or is_recorded
+  prove call is not :open_round(..) or is_recorded
+  prove call is not :set_deadline(..) or is_recorded
+  prove call is not :call_off(..) or is_recorded
+  prove call is not :seal(..) or is_recorded
+  prove call is not :unseal(..) or is_recorded
+  prove call is not :answer_proposal(..) or is_recorded
+  prove is_recorded
   proof_only(
     saves_the_same(before, db) or (known_time(db, user.id, id) is some(time) and time >= now)
   )

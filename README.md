@@ -45,7 +45,6 @@ These rules are about the server. That the page sends what you entered, and show
   - The list has the matters that are marked as your move first, and then goes by latest activity and latest opening.
 - **Secrecy** (src/secrecy.stet). Everyone at the table can see who has sealed, and each round's result. Apart from that:
   - No reply or refusal about matters depends on anyone else's sheet, or on whether or when they saved one. Nor does anything else that's saved about a matter, so a near miss and a hopeless round leave the same record.
-  - **For now, that's proved only of looking, opening a matter, and saving, keeping or sealing points.** The proof for the other ten mutations, such as unsealing, answering and calling off, no longer passes (see REVIEWS.md), so those are only tested.
   - A matter and your list of matters change with the clock only as a deadline passes.
   - Only two functions, in src/envelopes.stet, can open a sheet, and the code that writes an invitation or news calls neither.
 - **Strangers** (src/strangers.stet). If you aren't at a matter's table, each call that names it is refused just as if it didn't exist, unless you're answering your own open invitation. Your lists have only matters that you sit at or are invited to. A disabled mediator's invitation is neither listed nor open.

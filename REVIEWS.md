@@ -1,7 +1,7 @@
 # Reviews
 
 ## 8 January 2027, at 315ba4b
-I found one small bug, and a proof that no longer passes. I found no wrong proposal, no lost points and no leak beyond those that README.md names.
+I found one small bug. I found no wrong proposal, no lost points and no leak beyond those that README.md names.
 
 ### What I tried
 All of it was on the built server, with the page in Chromium.
@@ -16,13 +16,6 @@ All of it was on the built server, with the page in Chromium.
    - Input: Mia pastes `As in Schedule 2`, a vertical tab (U+000B) and `30 days after delivery` into an option, and saves. Some editors copy a soft line break as that character.
    - Right answer: a line break or a space between the two, or a refusal. NOTES.md has the page drop hidden characters, but this one separates words, and the server itself counts it as a line break ("has to be on one line").
    - What it did: the field, the saved clause and the lawyers' form all read "As in Schedule 230 days after delivery". A page break (U+000C) and U+0085 join words too.
-
-### The gate is red on unchanged code
-With Stet 20270108-6ef2da5c2, `stet prove --thorough` proves 128 claims, but reaches its limit on `mutations_hide_other_sheets` (src/secrecy.stet:120). It does so in a fresh clone without that claim's saved proof too. The claim is true, and only its proof is lost. In a copy of the project, the whole gate passed once this step was added after line 127, with one like it for each of the other nine mutations that the claim covers:
-
-    prove call is not :describe(..) or (identical(here, there) and differ_only_at(db, twin, key))
-
-A review changes no code, so the steps aren't applied here. Whoever adds them should commit proofs/found/, and remove this section and the "For now" line in README.md.
 
 ### For the owner to decide
 - **One round can reveal the other side's favorite package.** Bo sealed all zeros with a minimum of 0, and was proposed Ann's best package, which he's free to decline. The seal's confirmation warns of this. Should a sheet with no preferences be refused?

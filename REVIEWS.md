@@ -27,3 +27,29 @@ All of it was on the built server, with the page in Chromium.
 - **A long web address in an option runs out of "The worst you'd accept",** and makes the page scroll sideways, even at 1,280 pixels.
 
 README.md also says that nothing covers how long a reply takes. In 120 failed rounds of the largest size, the second seal took about 5.5 ms whether red lines or a minimum were in the way.
+
+## 8 January 2027, second review, at ddff8ce
+I looked where the review above didn't, and found one small bug in how options are shown. I found no leak, and no saved data that was lost. The paste bug above is still there: U+001E, which Word uses for a non-breaking hyphen, turns `10-20 days` into "1020 days".
+
+### What I tried
+All of it was on the built server, with the page in Chromium.
+- A shared computer, with unsaved points on the screen: the session ending, the other lawyer signing in over it or in another tab, a sign-out in another tab, and a call-off while signed out. I also searched the browser's files for points and red lines, and found none.
+- Canceling a seal, sealing in another window, closing the matter under an open form, and leaving unsaved clauses by a link, a reload or closing the tab.
+- Mail through a relay of my own: an outage with a kill, 40 deferred addresses among good ones, and addresses with capitals, quotes or look-alike letters. Staff inviting, withdrawing and disabling.
+- Four locales and time zones, a half-typed deadline, Hebrew and Arabic text, repeated and huge option ids, the longest options on a phone, and a two-page printout from dark mode.
+- A second server on the same data, and a data folder that's missing, linked or cut short. The linked one worked, and the rest were refused with a reason.
+
+I didn't try `stet release`, a restore from a backup, or another browser.
+
+### Bugs
+1. **An option's figures are shown out of order if its clause's title ends in Hebrew or Arabic.**
+   - Input: Mia lists `Fee to אלביט` with the option `5 000 000 ILS`, and `Delivery to أرامكو` with `10-20 days` and `2027-03-01`. She puts those options in conflicts, and Ann marks the fee and the date "Never".
+   - Right answer: each option reads as it does in the list of clauses. The lawyers rely on these figures when they seal, and NOTES.md refuses direction marks, so Mia can't correct the order herself.
+   - What it did: "Options that can't go together" shows them, from left to right, as "000 000 5", "20-10" and "01-03-2027". Ann's sealed red lines show the fee and the date in the same way, and a seal's confirmation reverses the fee too. The saved text is right.
+
+### For the owner to decide
+- **A stray space counts as rewording.** Between rounds, Mia added a space after the title "Liability". Ann's points for that clause went to 0, and her red line was dropped. Ann is warned, but is told that "Liability: Uncapped" was "reworded or removed" while she can see those same words in the form. Mia isn't told. Should spacing be ignored here, as it is for repeated options?
+- **The mediator can leave unsaved clauses with no question,** though a lawyer is asked about unsaved points. After a link, a reload or a closed tab, the new clauses are gone from the editor. A notice quotes what she typed, and she has to enter it again.
+- **Nobody at the table is told that a lawyer has been disabled.** Bo sealed and was then disabled. His sheet still led to a proposal, which Ann accepted, and Mia's page showed Bolt as "Deciding". He can't answer or be replaced.
+- **The mediator's note is left off the printed terms.** With the note "All amounts exclude VAT.", the printout of "Agreed terms" had no sign of it. Is a note ever part of the deal?
+- **The other party can be renamed after a lawyer has accepted.** Ann agreed to act opposite Bolt. Mia then changed Bolt's open invitation to name another party, and Ann stayed seated without being asked again. Even "Acme", the name of Ann's own client, was allowed.

@@ -1,6 +1,6 @@
-import test_tabs
+import test_tabs { BrowserTab, css }
 import server/scenarios
-import ../cast { sample_clauses, seated }
+import ../cast { Cast, clause, refusal, sample_clauses, seated }
 import ../legible { hidden, welcome }
 import ../main { play }
 import ../overview
@@ -64,6 +64,62 @@ test "a cleaned paste goes in at the caret, with its lines, just as a clean one 
       tab.paste(field, "a{mark}\r\nb")
       tab.paste(field, "c")
       expect tab.value(field) == if field == "Clause 1" { "(a bc)" } else { "(a\nbc)" }
+    }
+  })
+}
+
+fn after_clicking(cast: Cast, controls: [Text]) -> BrowserTab {
+  cast.set_agenda(sample_clauses())
+  tab = cast.open_tab(cast.mia)
+  for control in controls { tab.click(control) }
+  tab
+}
+
+// Pastes into an empty field, and returns what it then holds.
+fn pasted_into(tab: BrowserTab, field: Str, text: Str) -> Text {
+  tab.type(field, "")
+  tab.paste(field, text)
+  tab.value(field)
+}
+
+test "a soft line break or a page break starts a new line, or is a space in a title" {
+  pasted = "As in Schedule 2" + each("\u{b}", "\u{c}", "\u{85}") + "30 days after delivery"
+  one_line = "As in Schedule 2 30 days after delivery"
+  two_lines = "As in Schedule 2\n30 days after delivery"
+  play(() => {
+    cast = seated()
+    tab = after_clicking(cast, ["More", "Edit title and background"])
+    expect pasted_into(tab, "Background", pasted) == two_lines
+    for control in ["Save", "Edit clauses"] { tab.click(control) }
+    expect pasted_into(tab, "Clause 1, option 1", pasted) == two_lines
+    expect pasted_into(tab, "Clause 2", pasted) == one_line
+    tab.click("Save clauses")
+    expect pasted_into(tab, "Note to both sides (optional)", pasted) == two_lines
+    tab.click("Open round 1")
+    expect cast.round(1).clauses[0].options[0].wording == two_lines
+    ann = cast.open_tab(cast.ann)
+    expect ann.texts(css(".score > span"))[0] == one_line and ann.is_visible("2. {one_line}")
+  })
+}
+
+test "a pasted hyphen or control code keeps figures apart, and the server still refuses it" {
+  pastes: List<(Text, Text)> = [
+    ("10\u{1e}20 days", "10-20 days"),
+    ("in\u{1f}demnity", "indemnity"),
+    ("5\u{7}6", "5 6"),
+    ("12\u{200e} months", "12 months"),
+  ]
+  play(() => {
+    cast = seated()
+    tab = after_clicking(cast, [])
+    for (pasted, kept) in pastes {
+      tab.click("Edit clauses")
+      expect pasted_into(tab, "Clause 1, option 1", pasted) == kept
+      tab.click("Save clauses")
+      expect cast.mia.send(Server.overview.get(cast.id)).agenda.clauses[0].options[0].wording
+        == kept
+      expect refusal(cast.mia, cast.drafting([clause(1, "Payment", [pasted, "Never"])]))
+        == "Option 1 of clause 1 has a hidden character. Please type it again."
     }
   })
 }

@@ -1,5 +1,6 @@
 import test_tabs { BrowserTab, css }
 import server/scenarios
+import ../../share/characters { is_hidden }
 import ../cast { Cast, clause, refusal, sample_clauses, seated }
 import ../legible { hidden, welcome }
 import ../main { play }
@@ -120,6 +121,39 @@ test "a pasted hyphen or control code keeps figures apart, and the server still 
         == kept
       expect refusal(cast.mia, cast.drafting([clause(1, "Payment", [pasted, "Never"])]))
         == "Option 1 of clause 1 has a hidden character. Please type it again."
+    }
+  })
+}
+
+// Everything that can stand for a break or a hyphen: each control code but the optional hyphen,
+// and Unicode's own separators.
+fn separators() -> List<Text> {
+  codes = List.filled_by(0x1f, i => i) + List.filled_by(0x21, i => 0x7f + i) + [0x2028, 0x2029]
+  codes.map(code => Text("{Char(code)}"))
+}
+
+test "no paste joins figures that were kept apart, or parts those that weren't" {
+  (way, field) = each(fields)
+  mark = each("", "\u{1f}", "\u{200e}")
+  play(() => {
+    tab = after_clicking(seated(), way)
+    for separator in separators() {
+      kept = pasted_into(tab, field, "1{mark}0{separator}{mark}20")
+      expect kept.starts_with("10") and kept.ends_with("20") and kept.char_count() == 5
+      expect not kept.chars.any(is_hidden)
+    }
+  })
+}
+
+test "a hidden break or hyphen at either end of a paste still parts it from what's there" {
+  (way, field) = each(fields)
+  play(() => {
+    tab = after_clicking(seated(), way)
+    for separator in separators().filter(it => it.chars.any(is_hidden)) {
+      tab.type(field, "13")
+      tab.press("arrowleft")
+      tab.paste(field, "{separator}2{separator}")
+      expect tab.value(field).char_count() == 5
     }
   })
 }

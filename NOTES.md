@@ -30,6 +30,9 @@ Proposals:
 - A call-off never undoes a proposal or an acceptance that the mediator hadn't been shown.
 - A seal doesn't bind, since a lawyer needs the client's word on the actual package. A matter is settled only when both lawyers have accepted the same proposal.
 
+Words:
+- A paste never joins two words or figures that a break or a hyphen kept apart.
+
 Last activity:
 - The time that I'm shown for a matter is never earlier than my own last work on it, apart from work that was done before such times were kept.
 - That time never goes backward, even if the server's clock does, and only work on that matter moves it.
@@ -43,7 +46,8 @@ Last activity:
 - A clause has two to five options. Neither a clause's title nor an option within a clause may be repeated.
 - A draft may have up to 20 conflicts. Each is two of its options, from different clauses, and can't be repeated in either order. It follows its options through rewording and reordering, and goes when either is removed.
 - A draft with no possible package may be saved, but no round opens on it. Nor does one open from a window that shows older clauses or conflicts.
-- Text with a hidden character, such as a direction mark or a control code, is refused. The page drops those from what's pasted into a clause's title, an option, a note or the background. Joiners and soft hyphens are fine. Names and titles are on one line.
+- Text with a hidden character, such as a direction mark or a control code, is refused. Joiners and soft hyphens are fine. Names and titles are on one line.
+- The page cleans what's pasted into a clause's title, an option, a note or the background. U+000B, U+000C and U+0085 become a line break, or a space in a title. U+001E becomes "-", and U+001F is dropped. Any other control code that would be refused becomes a space, and the other hidden characters are dropped.
 - An option gets a whole number of points from 0 to 100, and a total that equals the minimum meets it.
 - A lawyer may mark any options "Never". Those are their red lines, which keep their points, and are saved, sealed and kept with them. The seal's confirmation and the lawyer's own sealed sheet list them, or say that there are none.
 - In "You'd accept 3 of 9 packages", 9 counts the possible ones. The 3, the best total, the worst acceptable package and the chart also leave out those that cross your own red lines. If nothing is left, the form says so.

@@ -68,7 +68,7 @@ The proofs trust Stet's libraries to say who is calling, to store the rows and t
 - The words of a refused seal, and when a lawyer is asked to check their minimum.
 - That data from before red lines and conflicts opens with the same results (test/upgrade.py).
 - Who is mailed, when and in what words.
-- Ties in both product and sum, setting deadlines, repeated clauses, refusing and dropping hidden characters, the limits on matters, invitations and deadline changes, carrying points to the next round, races, lost replies and restarts.
+- Ties in both product and sum, setting deadlines, repeated clauses, refusing hidden characters and cleaning them out of a paste, the limits on matters, invitations and deadline changes, carrying points to the next round, races, lost replies and restarts.
 - Everything that the page sends and shows, including its times of last activity and sorting by them, its totals, its chart, its lists of conflicts and red lines, its confirmations, its offer to keep points and its printouts, and that it asks the browser not to remember points or red lines.
 
 ## What it can't hide
@@ -76,6 +76,9 @@ The proofs trust Stet's libraries to say who is calling, to store the rows and t
 - It can't tell that two addresses are one person's. Nor does it check names, or notice letters that only look alike. Every matter shows all three confirmed addresses, and a seal's confirmation repeats the other two, so check them with the people themselves before you seal.
 - Whoever can read the server's files or its mail can get at the points, which aren't encrypted. So the server shouldn't be run by a party or by the mediator.
 - No test or proof covers how long a reply takes.
+
+## Limits on keeping words the same
+- A pasted control code becomes a space, unless it's one that word processors use for a break or a hyphen. The app can't know what it meant, so read what you've pasted before you save it.
 
 ## The code
 - share/ has what the server and the page both use: clauses, conflicts, packages, sheets and which characters are hidden.

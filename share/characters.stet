@@ -1,4 +1,4 @@
-// Which characters are hidden. The server refuses them, and the page drops them from a paste.
+// Which characters are hidden. The server refuses them, and the page cleans them out of a paste.
 import unicode
 
 // Such a character can reorder the digits of an amount, or carry words that nobody sees.

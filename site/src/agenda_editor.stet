@@ -6,7 +6,7 @@ import ../../share/clauses { Clause, max_clauses, max_options, min_options }
 import ../../share/conflicts { Agenda }
 import ../../src/agenda
 import ./conflict_editor { ConflictEditor }
-import ./pasting { drop_hidden }
+import ./pasting { clean_paste }
 import ./precedents { new_row_id, precedents }
 
 pub view AgendaEditor(id: Text, saved: Agenda, on.close) {
@@ -89,7 +89,7 @@ view ClauseFields(number: Int, edit clause: Draft<Clause>, on.remove) {
       <div>
         <label>
           "Clause {number}"
-          <input value={edit @clause.title} on.paste={drop_hidden(event, is_one_line: true)}/>
+          <input value={edit @clause.title} on.paste={clean_paste(event, is_one_line: true)}/>
         </label>
       </div>
       <button
@@ -110,7 +110,7 @@ view ClauseFields(number: Int, edit clause: Draft<Clause>, on.remove) {
               aria-label="Clause {number}, option {j + 1}"
               placeholder="Option {j + 1}"
               value={edit @clause.options[j].wording}
-              on.paste={drop_hidden(event)}
+              on.paste={clean_paste(event)}
             ></textarea>
           </div>
           <button

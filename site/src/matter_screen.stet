@@ -7,7 +7,7 @@ import ../../src/matters
 import ../../src/overview { Overview }
 import ./attendance { Attendance }
 import ./layout { Field, Shell }
-import ./pasting { drop_hidden }
+import ./pasting { clean_paste }
 import ./preparation { Preparation }
 import ./round_tabs { RoundTabs }
 import ./status_badge { StatusBadge }
@@ -102,7 +102,7 @@ view HeadingDialog(matter: Overview, on.close) {
       <Field label="Title" value={edit @draft.title} required/>
       <label>
         "Background"
-        <textarea value={edit @draft.background} on.paste={drop_hidden(event)}></textarea>
+        <textarea value={edit @draft.background} on.paste={clean_paste(event)}></textarea>
       </label>
       <footer>
         <button type="button" on.click={on.close()}>"Cancel"</button>

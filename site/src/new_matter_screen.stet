@@ -2,7 +2,7 @@
 import router
 import ../../src/matters
 import ./layout { Field, Shell }
-import ./pasting { drop_hidden }
+import ./pasting { clean_paste }
 
 view NewMatterScreen() at "/new-matter" in Shell {
   <title>"Mediate a matter"</title>
@@ -26,7 +26,7 @@ view NewMatterScreen() at "/new-matter" in Shell {
       />
       <label>
         "Background (optional)"
-        <textarea name="heading.background" on.paste={drop_hidden(event)}></textarea>
+        <textarea name="heading.background" on.paste={clean_paste(event)}></textarea>
       </label>
       <div class="columns" style.--column-width="14rem">
         <div class="stack">

@@ -7,7 +7,7 @@ import ../../src/rounds
 import ./agenda_editor { AgendaEditor }
 import ./clause_list { ClauseList, ConflictList }
 import ./layout { Field }
-import ./pasting { drop_hidden }
+import ./pasting { clean_paste }
 
 pub view Preparation(matter: Overview) {
   var is_editing = false
@@ -45,7 +45,7 @@ view OpenRoundForm(matter: Overview) {
     </hgroup>
     <label>
       "Note to both sides (optional)"
-      <textarea name="note" on.paste={drop_hidden(event)}></textarea>
+      <textarea name="note" on.paste={clean_paste(event)}></textarea>
     </label>
     <Field label="Deadline (optional)" name="deadline" type="datetime-local"/>
     if matter.status is :inviting {

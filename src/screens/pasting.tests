@@ -39,10 +39,11 @@ test "a paste loses each character that the server refuses, and nothing else" {
     cast.set_agenda(sample_clauses())
     tab = cast.open_tab(cast.mia)
     for control in way { tab.click(control) }
+    spaces = " ".repeat(4)  // One for each control code.
     pastes: List<(Text, Text)> = [
-      ("{hidden}{welcome}{hidden}", welcome),
+      ("{hidden}{welcome}{hidden}", "{spaces}{welcome}{spaces}"),
       (welcome, welcome),
-      (hidden, ""),
+      (hidden, spaces),
     ]
     for (pasted, kept) in pastes {
       tab.type(field, "§ ")

@@ -1,6 +1,8 @@
-import test_tabs { css }
+import test_tabs { BrowserTab, css }
 import server/scenarios { becomes_true, wait }
-import ../cast { anns_sheet, bos_sheet, in_round, with_proposal }
+import ../../share/clauses { Clauses }
+import ../../share/scoring { Sheet }
+import ../cast { anns_sheet, bos_sheet, clause, in_round, seated, with_proposal }
 import ../main { play }
 import ../matters
 
@@ -45,6 +47,27 @@ test "everyone sees the same package, and the lawyers accept it" {
     expect becomes_true(5s, () => mia.is_visible("Agreed terms"))
     bo.click("Copy")
     expect bo.copied() == "Payment: 45 days\nLiability: Capped"
+  })
+}
+
+// Returns Ann's tab, on a proposal of each clause's first option.
+fn proposing(listed: Clauses) -> BrowserTab {
+  cast = seated()
+  cast.set_agenda(listed)
+  cast.mia.send(cast.opening_round())
+  for lawyer in [cast.ann, cast.bo] { cast.seal(lawyer, Sheet.blank(listed)) }
+  cast.open_tab(cast.ann)
+}
+
+test "an option's second line can't pass for a clause in the copied terms" {
+  fee = "£5,000 a month" + each("\n", "\n\n", "\u{2028}") + "Liability: Uncapped"
+  play(() => {
+    tab = proposing([
+      clause(1, "Fees", [fee, "£4,000 a month"]),
+      clause(2, "Liability", ["Capped", "Uncapped"]),
+    ])
+    tab.click("Copy")
+    expect tab.copied() == "Fees: £5,000 a month Liability: Uncapped\nLiability: Capped"
   })
 }
 

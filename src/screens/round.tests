@@ -157,3 +157,50 @@ test "a call-off undoes an acceptance only once the mediator has been asked abou
     expect cast.round(1).stage is :called_off
   })
 }
+
+// Titles and options are made of these. A title can't have a break, so it takes a tab for one.
+table Spacing | text: Str  | is_break: Bool {
+  space       | " "        | false
+  tab         | "\t"       | false
+  no_break    | "\u{a0}"   | false
+  wide        | "\u{3000}" | false
+  line_feed   | "\n"       | true
+  return_only | "\r"       | true
+  line        | "\u{2028}" | true
+  paragraph   | "\u{2029}" | true
+}
+
+type Run = List<Spacing> where it.size <= 3
+
+// What comes before, between and after two words. The one between has at least its first part.
+data Layout { before: Run, first: Spacing, between: Run, after: Run }
+
+fn Layout.of(self, words: [Str; 2], is_title: Bool = false) -> Text {
+  runs: List<List<Spacing>> = [@before, [@first] + @between, @after]
+  drawn =
+    runs.map(run => run.map(it => if is_title and it.is_break { "\t" } else { it.text }).join(""))
+  "{drawn[0]}{words[0]}{drawn[1]}{words[1]}{drawn[2]}"
+}
+
+type Layouts = List<(Layout, Layout)> where 1 <= it.size <= 5
+
+test "the copied terms have one line for each clause, in its words, however they're spaced" (
+  layouts: Layouts,
+) {
+  // These aren't drawn, so they mustn't turn into a space.
+  word = "in\u{ad}dem\u{feff}ni\u{200b}ty"
+  play(() => {
+    tab = proposing(
+      List.filled_by(
+        layouts.size,
+        i => clause(i + 1, layouts[i].0.of(["Clause", "{i}"], is_title: true), [
+          layouts[i].1.of(["Full", word]),
+          "None",
+        ]),
+      )
+    )
+    tab.click("Copy")
+    expect tab.copied()
+      == List.filled_by(layouts.size, i => Text("Clause {i}: Full {word}")).join("\n")
+  })
+}

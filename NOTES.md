@@ -32,6 +32,7 @@ Proposals:
 
 Words:
 - A paste never joins two words or figures that a break or a hyphen kept apart.
+- The copied terms have one line for each clause, in the words that the proposal shows.
 
 Last activity:
 - The time that I'm shown for a matter is never earlier than my own last work on it, apart from work that was done before such times were kept.
@@ -59,6 +60,7 @@ Last activity:
 - The lawyers don't see clauses or conflicts that the mediator is still drafting, and can't tell that there are any. Everyone at the table sees a round's conflicts in words, and they stay in the draft for the next.
 - A seal's confirmation shows the other lawyer's and the mediator's addresses, to be checked. It warns that a proposal can reveal which options you prefer, and that the other side may still decline it.
 - A lawyer may unseal until the other side has sealed. An answer to a proposal can't be taken back, and the others see it at once.
+- "Copy" gives each clause as "Title: option". Each run of spacing in either, including line breaks and no-break spaces, becomes one plain space, and spacing at their ends is left out.
 - A round may have a deadline, which the mediator can move or remove, even once it has passed. After 10 changes in one round, it can only be removed.
 - A new round starts from the points, the red lines and the minimum that you last saved. An option that's new or reworded, or whose clause was renamed, starts at 0 with no red line, and is marked until you save.
 - Until you save, the form and the seal's confirmation name each red line that couldn't be carried over, in its old words.

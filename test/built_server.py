@@ -37,8 +37,8 @@ def call(browser, export, **arguments):
 
 class Person:
     def __init__(self, name, has_account=False):
-        cookies = urllib.request.HTTPCookieProcessor(http.cookiejar.CookieJar())
-        self.browser = urllib.request.build_opener(cookies)
+        self.cookies = http.cookiejar.CookieJar()
+        self.browser = urllib.request.build_opener(urllib.request.HTTPCookieProcessor(self.cookies))
         self.email = f"{name}@example.com"
         if has_account:
             self.call("account/sign_in", email=self.email, password=PASSWORD)

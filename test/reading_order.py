@@ -1,0 +1,97 @@
+#!/usr/bin/env python3
+"""Checks in Chromium that an option reads the same wherever the built page draws it."""
+import sys
+
+sys.dont_write_bytecode = True
+from built_server import Person, serving
+from chromium import browsing
+
+
+def agenda_of(clauses, conflicts):
+    return {
+        "clauses": [
+            {"id": i, "title": title, "options": [{"id": 10 * i + j, "wording": it} for j, it in enumerate(options)]}
+            for i, (title, options) in enumerate(clauses.items())
+        ],
+        "conflicts": [{"id": i, "first": a, "second": b} for i, (a, b) in enumerate(conflicts)],
+    }
+
+
+class Matter:
+    def __init__(self, agenda):
+        self.id = mia.call(
+            "matters/open",
+            heading={"title": "Supply deal"},
+            first={"party": "Acme", "email": ann.email},
+            second={"party": "Bolt", "email": bo.email},
+        )
+        for lawyer in (ann, bo):
+            lawyer.call("invitations/answer", seen=lawyer.call("invitations/list")[0], accepts=True)
+        self.agenda, self.round = {}, 0
+        self.draft(agenda)
+
+    def draft(self, agenda):
+        mia.call("agenda/save", id=self.id, change={"was": self.agenda, "now": agenda})
+        self.agenda = agenda
+
+    def open_round(self):
+        mia.call("rounds/open", id=self.id, seen=self.agenda, note="")
+        self.round += 1
+
+    def call_off(self):
+        mia.call("rounds/call_off", id=self.id, number=self.round, seen={"stage": "scoring"})
+
+    # `verb` is "save" or "seal".
+    def score(self, lawyer, verb, red_lines):
+        shown = lawyer.call("sheets/mine", id=self.id, number=self.round)["sheet"]
+        sheet = {
+            "points": [[1] * len(row) for row in shown["points"]],
+            "minimum": 0,
+            "red_lines": [{"clause": i, "option": j} for i, j in red_lines],
+        }
+        lawyer.call(f"sheets/{verb}", id=self.id, number=self.round, change={"was": shown, "now": sheet})
+
+    def show_to(self, person):
+        tab.visit(person, f"/matters/{self.id}")
+
+
+# `readings` has each option's words, and how they should read from left to right.
+def check(readings, once_showing):
+    lines = tab.lines(once_showing)
+    wrong = [
+        f"{wording!r} is drawn in {drawn!r}"
+        for text, drawn in lines
+        for wording, reading in readings.items()
+        if drawn.count(reading) < text.count(wording)
+    ]
+    assert not wrong, "\n".join([f"Beside “{once_showing}”:", *wrong])
+    assert any(wording in text for text, _ in lines for wording in readings), lines
+
+
+def figures_after_hebrew_and_arabic():
+    fees = {"Fee to אלביט": ["5 000 000 ILS", "4 000 000 ILS"]}
+    readings = {it: it for it in ["5 000 000 ILS", "10-20 days", "2027-03-01"]}
+    matter = Matter(agenda_of(fees | {"Delivery to أرامكو": ["10-20 days", "2027-03-01"]}, [(0, 10)]))
+    matter.show_to(mia)
+    check(readings, "Options that can't go together")
+    tab.click("Edit clauses")
+    check(readings, "Add a conflict")
+
+    matter.open_round()
+    matter.score(ann, "save", [(0, 0), (1, 1)])
+    matter.show_to(ann)
+    tab.click("Seal my points")
+    check(readings, "Your red lines are:")
+    tab.click("Seal")
+    check(readings, "Unseal and revise")
+
+    matter.call_off()
+    matter.draft(agenda_of(fees | {"Delivery to أرامكو": ["10-20 days", "1 March 2027"]}, [(0, 10)]))
+    matter.open_round()
+    matter.show_to(ann)
+    check(readings, "wasn't carried over")
+
+
+with serving(), browsing() as tab:
+    mia, ann, bo = Person("mia"), Person("ann"), Person("bo")
+    figures_after_hebrew_and_arabic()

@@ -1,5 +1,6 @@
 #!/usr/bin/env python3
 """Checks in Chromium that an option reads the same wherever the built page draws it."""
+import random
 import sys
 
 sys.dont_write_bytecode = True
@@ -38,8 +39,8 @@ class Matter:
         mia.call("rounds/open", id=self.id, seen=self.agenda, note="")
         self.round += 1
 
-    def call_off(self):
-        mia.call("rounds/call_off", id=self.id, number=self.round, seen={"stage": "scoring"})
+    def call_off(self, stage="scoring"):
+        mia.call("rounds/call_off", id=self.id, number=self.round, seen={"stage": stage})
 
     # `verb` is "save" or "seal".
     def score(self, lawyer, verb, red_lines):
@@ -92,6 +93,57 @@ def figures_after_hebrew_and_arabic():
     check(readings, "wasn't carried over")
 
 
+# Words of either direction, figures, and marks that take their direction from what's beside them.
+PIECES = ["days", "אלביט", "أرامكو", "ދިވެހި", "ﷲ", "𞤀𞤣", "10-20", "5 000", "7\u00a0500", "١٢ ٣٤", "3/4", "%", "£", "(", ")", "!"]
+
+
+def phrase(dice, number):
+    pieces = dice.choices(PIECES, k=dice.randint(1, 3)) + [str(number)]
+    dice.shuffle(pieces)
+    return pieces
+
+
+def any_words_on_every_screen(dice):
+    numbers = iter(range(8001, 9000))  # These tell the phrases apart.
+    clauses = {
+        " ".join(phrase(dice, next(numbers))): [
+            dice.choice([" ", " ", "\n", "\r\n", "\t"]).join(phrase(dice, next(numbers))) for _ in range(5)
+        ]
+        for _ in range(5)
+    }
+    conflicts = [(10 * i + j, 10 * i + j + 10) for i in range(4) for j in range(5)]
+    matter = Matter(agenda_of(clauses, conflicts))
+
+    # The list of clauses gives each option a line to itself.
+    matter.show_to(mia)
+    listed = dict(tab.lines("Options that can't go together"))
+    wordings = [" ".join(it.split()) for options in clauses.values() for it in options]
+    readings = {it: listed[it] for it in wordings}
+    check(readings, "Options that can't go together")
+    tab.click("Edit clauses")
+    check(readings, "Add a conflict")
+
+    matter.open_round()
+    red_lines = [(i, j) for i in range(5) for j in range(5) if j != i]
+    matter.score(ann, "save", red_lines)
+    matter.show_to(ann)
+    tab.click("Seal my points")
+    check(readings, "Your red lines are:")
+    matter.score(bo, "seal", [])
+    tab.click("Seal")
+    tab.click("Your points")
+    check(readings, "Accept this package")
+
+    matter.call_off(stage="proposed")
+    matter.draft(agenda_of({f"{title}.": options for title, options in clauses.items()}, conflicts))
+    matter.open_round()
+    matter.show_to(ann)
+    tab.click("Seal my points")
+    check(readings, "You have no red lines.")
+
+
 with serving(), browsing() as tab:
     mia, ann, bo = Person("mia"), Person("ann"), Person("bo")
+    for seed in range(8):
+        any_words_on_every_screen(random.Random(seed))
     figures_after_hebrew_and_arabic()

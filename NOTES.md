@@ -50,6 +50,7 @@ Last activity:
 - Text with a hidden character, such as a direction mark or a control code, is refused. Joiners and soft hyphens are fine. Names and titles are on one line.
 - The page cleans what's pasted into a clause's title, an option, a note or the background. U+000B, U+000C and U+0085 become a line break, or a space in a title. U+001E becomes "-", and U+001F is dropped. Any other control code that would be refused becomes a space, and the other hidden characters are dropped.
 - An option gets a whole number of points from 0 to 100, and a total that equals the minimum meets it.
+- An option reads from left to right just as it does in the list of clauses, whatever title or option is beside it. Saved and copied words gain no hidden characters for that.
 - A lawyer may mark any options "Never". Those are their red lines, which keep their points, and are saved, sealed and kept with them. The seal's confirmation and the lawyer's own sealed sheet list them, or say that there are none.
 - In "You'd accept 3 of 9 packages", 9 counts the possible ones. The 3, the best total, the worst acceptable package and the chart also leave out those that cross your own red lines. If nothing is left, the form says so.
 - If packages tie for the greatest product, the greater sum of gains wins, and then the one whose options the mediator listed first.

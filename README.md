@@ -69,7 +69,7 @@ The proofs trust Stet's libraries to say who is calling, to store the rows and t
 - That data from before red lines and conflicts opens with the same results (test/upgrade.py).
 - Who is mailed, when and in what words.
 - Ties in both product and sum, setting deadlines, repeated clauses, refusing hidden characters and cleaning them out of a paste, the limits on matters, invitations and deadline changes, carrying points to the next round, races, lost replies and restarts.
-- Everything that the page sends and shows, including its times of last activity and sorting by them, its totals, its chart, its lists of conflicts and red lines, its confirmations, its offer to keep points and its printouts, and that it asks the browser not to remember points or red lines.
+- Everything that the page sends and shows, including its times of last activity and sorting by them, its totals, its chart, its lists of conflicts and red lines, the order in which an option's words are drawn (test/reading_order.py), the copied terms, its confirmations, its offer to keep points and its printouts, and that it asks the browser not to remember points or red lines.
 
 ## What it can't hide
 - A result is itself a clue. "No deal" tells you that the other side rejects every package that you'd accept, and a lawyer who accepts only one package learns whether the other side does too. A lawyer who seals all zeros is proposed the other side's favorite package, and can then decline it. Red lines make such a probe easier, since they can narrow a sheet to any one package. But a result doesn't say whether a minimum or a red line was in the way.
@@ -79,6 +79,7 @@ The proofs trust Stet's libraries to say who is calling, to store the rows and t
 
 ## Limits on keeping words the same
 - A pasted control code becomes a space, unless it's one that word processors use for a break or a hyphen. The app can't know what it meant, so read what you've pasted before you save it.
+- How copied terms look is up to the program that they're pasted into. They have no direction marks, so after a Hebrew or Arabic title it may draw an option's figures in another order than the page does.
 
 ## The code
 - share/ has what the server and the page both use: clauses, conflicts, packages, sheets and which characters are hidden.

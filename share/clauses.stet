@@ -47,8 +47,6 @@ pub fn Position.is_in(self, clauses: [Clause]) -> Bool {
 
 pub data Term { title: Text, wording: Text }
 
-pub fn Term.label(self) -> Text { "{@title}: {@wording}" }
-
 pub fn Position.term(self, clauses: [Clause]) -> Term {
   claim if @is_in(clauses) {
     result.title == clauses[@clause].title

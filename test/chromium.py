@@ -13,10 +13,12 @@ READ_LINES = r"""() => {
   const unwrapped = new CSSStyleSheet();
   unwrapped.replaceSync("* { text-wrap-mode: nowrap !important }");
   document.adoptedStyleSheets = [unwrapped];
+  for (const details of document.querySelectorAll("details")) details.open = true;
 
   // A select's choices can't be measured, but they're drawn as plain text is.
-  const choices = [...document.querySelectorAll("option")].map(option =>
-    Object.assign(document.body.appendChild(document.createElement("div")), { textContent: option.label }));
+  const labels = new Set([...document.querySelectorAll("option")].map(option => option.label));
+  const choices = [...labels].map(label =>
+    Object.assign(document.body.appendChild(document.createElement("div")), { textContent: label }));
 
   const lines = new Map(), range = new Range();
   const walker = document.createTreeWalker(document.body, NodeFilter.SHOW_TEXT);
@@ -40,18 +42,13 @@ READ_LINES = r"""() => {
   return [...lines.values()].flat().map(line => [spell(line), spell(line.toSorted((a, b) => a.x - b.x))]);
 }"""
 
-CLICK = """label => {
-  const button = [...document.querySelectorAll("button, summary")].find(it => it.textContent == label);
-  button?.click();
-  return button != undefined;
-}"""
+SHOWS = "words => document.body?.innerText.includes(words)"
+CLICK = "label => [...document.querySelectorAll('button')].find(it => it.textContent == label)?.click()"
 
 
 class Tab:
     def __init__(self, chromium):
-        self.chromium, self.session, self.last_id = chromium, {}, 0
-        target = self.send("Target.createTarget", url="about:blank")
-        self.session = self.send("Target.attachToTarget", **target, flatten=True)
+        self.chromium, self.profile, self.session, self.last_id = chromium, {}, {}, 0
 
     def send(self, method, **params):
         self.last_id += 1
@@ -70,22 +67,37 @@ class Tab:
 
     def run(self, function, *arguments):
         expression = f"({function})(...{json.dumps(arguments)})"
-        reply = self.send("Runtime.evaluate", expression=expression, returnByValue=True, awaitPromise=True)
+        reply = self.send("Runtime.evaluate", expression=expression, returnByValue=True)
         assert "exceptionDetails" not in reply, reply
         return reply["result"].get("value")
 
+    # Each visit has a new profile, so that nothing is left of the last person's.
     def visit(self, person, path):
-        self.send("Page.navigate", url="about:blank")
+        self.session = {}
+        if self.profile:
+            self.send("Target.disposeBrowserContext", **self.profile)
+        self.profile = self.send("Target.createBrowserContext")
+        target = self.send("Target.createTarget", **self.profile, url="about:blank")
+        self.session = self.send("Target.attachToTarget", **target, flatten=True)
         for cookie in person.cookies:
             self.send("Network.setCookie", url=URL, name=cookie.name, value=cookie.value, secure=cookie.secure)
         self.send("Page.navigate", url=URL + path)
 
-    def click(self, label):
-        eventually(lambda: self.run(CLICK, label))
+    # Waits until the page shows these words. It drops a press on a button that has only just come,
+    # so that may have to be repeated.
+    def reach(self, words, pressing=None):
+        eventually(lambda: self.run(SHOWS, words) or (pressing and self.run(CLICK, pressing)))
 
-    def lines(self, once_showing):
-        eventually(lambda: self.run("words => document.body?.innerText.includes(words)", once_showing))
+    def lines(self):
         return self.run(READ_LINES)
+
+    # Selects an element's text, copies it and pastes it into a field, as a person would.
+    def copy(self, selector):
+        self.run("selector => getSelection().selectAllChildren(document.querySelector(selector))", selector)
+        self.send("Input.dispatchKeyEvent", type="keyDown", commands=["copy"])
+        self.run("it => document.querySelector(it).appendChild(document.createElement('textarea')).focus()", selector)
+        self.send("Input.dispatchKeyEvent", type="keyDown", commands=["paste"])
+        return self.run("() => document.activeElement.value")
 
 
 @contextlib.contextmanager

@@ -57,8 +57,9 @@ class Matter:
 
 
 # `readings` has each option's words, and how they should read from left to right.
-def check(readings, once_showing):
-    lines = tab.lines(once_showing)
+def check(readings, once_showing, pressing=None):
+    tab.reach(once_showing, pressing)
+    lines = tab.lines()
     wrong = [
         f"{wording!r} is drawn in {drawn!r}"
         for text, drawn in lines
@@ -75,16 +76,15 @@ def figures_after_hebrew_and_arabic():
     matter = Matter(agenda_of(fees | {"Delivery to أرامكو": ["10-20 days", "2027-03-01"]}, [(0, 10)]))
     matter.show_to(mia)
     check(readings, "Options that can't go together")
-    tab.click("Edit clauses")
-    check(readings, "Add a conflict")
+    check(readings, "Save clauses", pressing="Edit clauses")
 
     matter.open_round()
     matter.score(ann, "save", [(0, 0), (1, 1)])
     matter.show_to(ann)
-    tab.click("Seal my points")
-    check(readings, "Your red lines are:")
-    tab.click("Seal")
-    check(readings, "Unseal and revise")
+    check(readings, "Your red lines are:", pressing="Seal my points")
+    assert "• Fee to אלביט: 5 000 000 ILS\n" in tab.copy("dialog p")
+    check(readings, "Unseal and revise", pressing="Seal")
+    assert "Fee to אלביט: 5 000 000 ILS\n" in tab.copy(".red-lines")
 
     matter.call_off()
     matter.draft(agenda_of(fees | {"Delivery to أرامكو": ["10-20 days", "1 March 2027"]}, [(0, 10)]))
@@ -107,7 +107,7 @@ def any_words_on_every_screen(dice):
     numbers = iter(range(8001, 9000))  # These tell the phrases apart.
     clauses = {
         " ".join(phrase(dice, next(numbers))): [
-            dice.choice([" ", " ", "\n", "\r\n", "\t"]).join(phrase(dice, next(numbers))) for _ in range(5)
+            dice.choice([" ", " ", "\n", "\r\n", "\t", "\r", "\u2028", "\u2029"]).join(phrase(dice, next(numbers))) for _ in range(5)
         ]
         for _ in range(5)
     }
@@ -116,30 +116,26 @@ def any_words_on_every_screen(dice):
 
     # The list of clauses gives each option a line to itself.
     matter.show_to(mia)
-    listed = dict(tab.lines("Options that can't go together"))
+    tab.reach("Options that can't go together")
+    listed = dict(tab.lines())
     wordings = [" ".join(it.split()) for options in clauses.values() for it in options]
     readings = {it: listed[it] for it in wordings}
     check(readings, "Options that can't go together")
-    tab.click("Edit clauses")
-    check(readings, "Add a conflict")
+    check(readings, "Save clauses", pressing="Edit clauses")
 
     matter.open_round()
     red_lines = [(i, j) for i in range(5) for j in range(5) if j != i]
     matter.score(ann, "save", red_lines)
     matter.show_to(ann)
-    tab.click("Seal my points")
-    check(readings, "Your red lines are:")
+    check(readings, "Your red lines are:", pressing="Seal my points")
     matter.score(bo, "seal", [])
-    tab.click("Seal")
-    tab.click("Your points")
-    check(readings, "Accept this package")
+    check(readings, "Accept this package", pressing="Seal")
 
     matter.call_off(stage="proposed")
     matter.draft(agenda_of({f"{title}.": options for title, options in clauses.items()}, conflicts))
     matter.open_round()
     matter.show_to(ann)
-    tab.click("Seal my points")
-    check(readings, "You have no red lines.")
+    check(readings, "You have no red lines.", pressing="Seal my points")
 
 
 with serving(), browsing() as tab:

@@ -1,6 +1,7 @@
 // Clauses with all of their options, and their conflicts, to read.
 import ../../share/clauses { Clause }
 import ../../share/conflicts { Conflict }
+import ./term_label { TermLabel }
 
 pub view ClauseList(listed: List<Clause>) {
   <dl class="terms" aria-label="Clauses and options">
@@ -23,7 +24,8 @@ pub view ConflictList(listed: List<Clause>, conflicts: List<Conflict>) {
       <h3>"Options that can't go together"</h3>
       <ul>
         for i, conflict in conflicts key i {
-          <li>{conflict.terms(listed).map(term => Text("“{term.label()}”")).join(" with ")}</li>
+          terms = conflict.terms(listed)
+          <li>"“" <TermLabel term={terms[0]}/> "” with “" <TermLabel term={terms[1]}/> "”"</li>
         }
       </ul>
     </div>

@@ -4,6 +4,7 @@ import icons { Icon }
 import ../../share/clauses { Term }
 import ../../share/conflicts { Agenda, Conflict, max_conflicts }
 import ./precedents { new_row_id }
+import ./term_label { plain_label }
 
 // An option, as it's typed now.
 data Choice { key id: Int, term: Term }
@@ -83,7 +84,9 @@ view OptionField(label: Str, choices: List<Choice>, edit id: Draft<Int>) {
   <div>
     <select aria-label={label} value={edit @id} required>
       <option value="">"Choose an option"</option>
-      for choice in choices { <option value="{choice.id}">{choice.term.label()}</option> }
+      for choice in choices {
+        <option value="{choice.id}">{plain_label(choice.term)}</option>
+      }
     </select>
   </div>
 }

@@ -29,7 +29,7 @@ fn stand_in_for(hidden: Char, is_one_line: Bool) -> Str {
   match hidden {
     '\u{b}' | '\u{c}' | '\u{85}' => if is_one_line { " " } else { "\n" }
     '\u{1e}' => "-"  // Word's non-breaking hyphen
-    '\u{1f}' => ""  // and its optional one
+    '\u{1f}' => ""   // and its optional one
     else => if unicode.category(hidden) is :control { " " } else { "" }
   }
 }

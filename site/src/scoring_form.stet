@@ -15,6 +15,7 @@ import ../../src/overview { Overview, RoundView }
 import ../../src/sheets { Worksheet }
 import ./layout { PrivateLabel }
 import ./outlook { Spread, WorstAcceptable }
+import ./term_label { TermLabel, keep_marks_out_of_copies, plain_label }
 
 type Intent = save | seal | keep
 
@@ -26,16 +27,15 @@ pub fn has_points_to_keep(matter: Overview, round: RoundView) -> Bool {
   may_go_on and round.stage is :called_off and form_state.is_dirty(form_id(round))
 }
 
-// A confirmation is plain text, in which an option's own line breaks could pass for its paragraphs.
-fn on_one_line(term: Term) -> Text { term.label().lines().join(" ") }
-
 fn bulleted(heading: Str, terms: [Term]) -> Text {
-  "{heading}\n" + terms.map(term => Text("• {on_one_line(term)}")).join("\n")
+  "{heading}\n" + terms.map(term => Text("• {plain_label(term)}")).join("\n")
 }
 
-fn loss_notice(term: Term) -> Text {
-  "Your red line on “{on_one_line(term)}” wasn't carried over, since it was reworded or removed."
-}
+// The form and the confirmation both put these around a red line that's lost.
+const before_loss = "Your red line on “"
+const after_loss = "” wasn't carried over, since it was reworded or removed."
+
+fn loss_notice(term: Term) -> Text { "{before_loss}{plain_label(term)}{after_loss}" }
 
 pub view ScoringForm(matter: Overview, round: RoundView, opponent: Side, worksheet: Worksheet) {
   var draft = Draft.of(worksheet.sheet)
@@ -110,6 +110,7 @@ pub view ScoringForm(matter: Overview, round: RoundView, opponent: Side, workshe
     autocomplete="off"
     edits={edit @draft}
     key={round.number}
+    on.mount={keep_marks_out_of_copies()}
     on.submit={await submit(form)}
   >
     <div class="stack">
@@ -118,7 +119,9 @@ pub view ScoringForm(matter: Overview, round: RoundView, opponent: Side, workshe
         <p>"These start from your points in round {earlier}."</p>
       }
       for i, term in worksheet.lost_red_lines key i {
-        <p class="alert warning lost screen-only">{loss_notice(term)}</p>
+        <p class="alert warning lost screen-only">
+          <span>{before_loss} <TermLabel term={term}/> {after_loss}</span>
+        </p>
       }
       for i, clause in round.clauses key i {
         <ClauseScores

@@ -4,6 +4,7 @@ import ../../share/scoring { Sheet }
 import ../../src/overview { RoundView }
 import ../../src/sheets
 import ./layout { PrivateLabel }
+import ./term_label { TermLabel }
 
 // This is left off a printout, which may be handed to the other side.
 pub view SealedSheet(id: Text, round: RoundView) {
@@ -52,7 +53,9 @@ view RedLines(round: RoundView, sheet: Sheet) {
     } else {
       <h4>"Your red lines"</h4>
       <ul>
-        for i, line in sheet.red_lines key i { <li>{line.term(round.clauses).label()}</li> }
+        for i, line in sheet.red_lines key i {
+          <li><TermLabel term={line.term(round.clauses)}/></li>
+        }
       </ul>
     }
   </div>

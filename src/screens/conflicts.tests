@@ -5,8 +5,9 @@ import ../cast {
   insured_clauses, seated, uncapped, uninsured,
 }
 import ../main { play }
-import ../../share/clauses { Position }
+import ../../share/clauses { Clauses, Position }
 import ../../share/conflicts { Conflicts }
+import ../../share/scoring { Sheet }
 import ./red_lines { reach }
 
 with scenarios, test_tabs
@@ -154,5 +155,34 @@ test "the mediator is told if no package is possible, and can't open the round" 
     tab.click("Save clauses")
     expect listed(tab).size == 4 and tab.is_disabled("Open round 1")
     expect tab.is_visible("These conflicts leave no possible package.")
+  })
+}
+
+// test/reading_order.py measures how these are drawn.
+test "the marks that keep a choice's figures in order aren't saved, listed or copied" {
+  (fee, delivery) = ("Fee to אלביט", "Delivery to أرامكو")
+  drafted: Clauses = [
+    clause(1, fee, ["5 000 000 ILS", "4 000 000 ILS"]),
+    clause(2, delivery, ["10-20 days", "2027-03-01"]),
+  ]
+  play(() => {
+    cast = seated()
+    cast.set_agenda(drafted)
+    tab = cast.open_tab(cast.mia)
+    tab.click("Edit clauses")
+    add_conflict(
+      tab,
+      1,
+      "{fee}: \u{2066}5 000 000 ILS\u{2069}",
+      "{delivery}: \u{2066}10-20 days\u{2069}",
+    )
+    for control in ["Save clauses", "Open round 1"] { tab.click(control) }
+    expect cast.round(1).clauses == drafted
+    expect listed(tab) == ["“{fee}: 5 000 000 ILS” with “{delivery}: 10-20 days”"]
+
+    for lawyer in [cast.ann, cast.bo] { cast.seal(lawyer, Sheet.blank(drafted)) }
+    wait(5s)
+    tab.click("Copy")
+    expect tab.copied() == "{fee}: 5 000 000 ILS\n{delivery}: 2027-03-01"
   })
 }

@@ -2,9 +2,11 @@
 import test_tabs { BrowserTab, css }
 import server/scenarios
 import ../../share/clauses { Clauses }
+import ../../share/conflicts { Conflicts }
+import ../../share/scoring { Sheet }
 import ../cast {
   Cast, acmes_sheet, bolts_sheet, capped, clause, conflict, days_60, in_insured_round, insured,
-  insured_clauses, uncapped, uninsured,
+  insured_clauses, uncapped, uninsured, days_30, sample_clauses, seated,
 }
 import ../main { play }
 import ./red_lines { confirmation, printout, reach }
@@ -82,5 +84,46 @@ test "a conflict that has gone calls for a check too, even of a draft that accep
     expect notices(cast.open_tab(cast.ann)) == [
       "The options or conflicts have changed since round 1, so check your minimum of 45. Your red lines left no possible package in round 1.",
     ]
+  })
+}
+
+// Ann saved her points with a red line on "Uncapped", and Mia called the round off.
+fn after_editing(title: Str, payments: [Str], liability: Str) -> BrowserTab {
+  cast = seated()
+  conflicts: Conflicts = [conflict(days_30, uncapped)]
+  cast.set_agenda(sample_clauses(), conflicts: conflicts)
+  cast.mia.send(cast.opening_round())
+  cast.save(cast.ann, Sheet { points: [[40, 25, 0], [60, 10]], minimum: 45, red_lines: [uncapped] })
+  cast.call_off()
+  edited: Clauses = [clause(1, "Payment", payments), clause(2, title, ["Capped", liability])]
+  cast.set_agenda(edited, conflicts: conflicts)
+  cast.mia.send(cast.opening_round())
+  cast.open_tab(cast.ann)
+}
+
+fn points(tab: BrowserTab) -> List<Text> {
+  rows = [(1, 1), (1, 2), (1, 3), (2, 1), (2, 2)]
+  rows.map(
+    ((i, j)) => tab.value(css("[role=group]:nth-of-type({i}) .score:nth-of-type({j}) [inputmode]"))
+  )
+}
+
+test "a stray space, a line break or a soft hyphen changes nothing for a lawyer" {
+  play(() => {
+    tab = after_editing("Liability ", ["30 days\n", "45\u{a0}days", "60 days"], "Un\u{ad}capped")
+    expect points(tab) == ["40", "25", "0", "60", "10"] and tab.value("Minimum total") == "45"
+    expect tab.count(css(":checked")) == 1
+    expect tab.has_text(css(".score:has(:checked)"), "Un\u{ad}capped")
+    expect reach(tab) == "You'd accept 3 of 5 packages. Your best is worth 100."
+    expect tab.count(css(".score .badge")) == 0 and notices(tab).is_empty()
+  })
+}
+
+test "a change of case, or a space that joins words, is rewording" {
+  play(() => {
+    tab = after_editing("Liability", ["30 days", "45days", "60 days"], "uncapped")
+    expect points(tab) == ["40", "0", "0", "60", "0"] and tab.count(css(":checked")) == 0
+    expect tab.texts(css(".score > span:has(.badge)")) == ["45days New", "uncapped New"]
+    expect notices(tab) == [loss, request.replace("130", "100")]
   })
 }

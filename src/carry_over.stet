@@ -2,6 +2,7 @@
 import ../share/clauses { Clause, Position, Term }
 import ../share/conflicts { Conflict, possible_packages }
 import ../share/scoring { Points, Sheet }
+import ./legible
 
 // A sheet, with the round that it was for.
 pub data Scored { number: Int, clauses: List<Clause>, conflicts: List<Conflict>, sheet: Sheet }
@@ -16,13 +17,39 @@ pub fn Scored.carry_to(self, clauses: [Clause]) -> Carried {
   // No red line is dropped in silence: it's on an option with the same words, or it's named as
   // lost.
   claim every line in @sheet.red_lines {
-    result.lost_red_lines.has(line.term(@clauses))
-      or any carried in result.sheet.red_lines { carried.term(clauses) == line.term(@clauses) }
+    result.lost_red_lines.has(line.term(@clauses)) or any carried in result.sheet.red_lines {
+      words_at(clauses, carried) == words_at(@clauses, line)
+    }
   }
 
   // And none is put on words that its lawyer didn't mark.
   claim every carried in result.sheet.red_lines {
-    any line in @sheet.red_lines { carried.term(clauses) == line.term(@clauses) }
+    any line in @sheet.red_lines { words_at(clauses, carried) == words_at(@clauses, line) }
+  }
+
+  // One whose words are still listed is always carried.
+  claim every line in @sheet.red_lines {
+    every here: Position {
+      if here.is_in(clauses) and words_at(clauses, here) == words_at(@clauses, line) {
+        result.sheet.red_lines.has(here) and not result.lost_red_lines.has(line.term(@clauses))
+      }
+    }
+  }
+
+  // An option has the points that were given to its words. If those are new, it's marked, at 0.
+  claim every here: Position {
+    if here.is_in(clauses) and result.unscored.has((here.clause, here.option)) {
+      result.sheet.points_for(here.clause, here.option) == 0 and every there: Position {
+        not (there.is_in(@clauses) and words_at(@clauses, there) == words_at(clauses, here))
+      }
+    } else if here.is_in(clauses) {
+      any there: Position {
+        there.is_in(@clauses)
+          and words_at(@clauses, there) == words_at(clauses, here)
+          and result.sheet.points_for(here.clause, here.option)
+            == @sheet.points_for(there.clause, there.option)
+      }
+    }
   }
 
   marked = @sheet.red_lines.map(line => line.term(@clauses))
@@ -44,6 +71,12 @@ pub fn Scored.carry_to(self, clauses: [Clause]) -> Carried {
   }
 
   carried
+}
+
+// Two options are the same if this is.
+fn words_at(clauses: [Clause], position: Position) -> (Text, Text) {
+  term = position.term(clauses)
+  (legible.words_of(term.title), legible.words_of(term.wording))
 }
 
 fn Scored.points_for(self, title: Str, wording: Str) -> Points? {

@@ -74,3 +74,95 @@ test "the earlier best leaves out that round's red lines, and is none if they le
   expect scored(red_lines: [uncapped, insured]).revision_in(insured_clauses(), [])
     == Revision { earlier_best: none }
 }
+
+// Ways to change a text that leave its words as they were.
+type Slip = before(Gap) | after(Gap) | between(Gap) | inside(Filler) | at_end(Filler)
+
+table Gap         | text: Str {
+  space           | " "
+  spaces          | "   "
+  tab             | "\t"
+  line_break      | "\r\n"
+  paragraph       | "\u{2029}"
+  no_break        | "\u{a0}"
+  narrow          | "\u{202f}"
+  split_by_joiner | " \u{200d} "
+}
+
+table Filler   | text: Str {
+  soft_hyphen  | "\u{ad}"
+  zero_width   | "\u{200b}"
+  word_joiner  | "\u{2060}"
+  order_mark   | "\u{feff}"
+  variant_form | "\u{fe0f}"
+}
+
+// The text has to begin with an ASCII character.
+fn Slip.applied_to(self, text: Str) -> Text {
+  match self {
+    :before(gap) => gap.text + text
+    :after(gap) => text + gap.text
+    :between(gap) => text.replace(" ", gap.text)
+    :inside(filler) => text[..1] + filler.text + text[1..]
+    :at_end(filler) => text + filler.text
+  }
+}
+
+// Each title and option gets the next of the slips.
+fn with_slips(take clauses: List<Clause>, slips: [Slip; 5]) -> List<Clause> {
+  var count = 0
+  for edit it in clauses {
+    it.title = slips[count % 5].applied_to(it.title)
+    count += 1
+    for edit option in it.options {
+      option.wording = slips[count % 5].applied_to(option.wording)
+      count += 1
+    }
+  }
+
+  clauses
+}
+
+test "no slip in either round's spacing or invisible characters changes what's carried" (
+  earlier_slips: [Slip; 5],
+  later_slips: [Slip; 5],
+) {
+  earlier = Scored { ..scored(), clauses: with_slips(insured_clauses(), earlier_slips) }
+  later = with_slips(insured_clauses(), later_slips)
+  expect earlier.carry_to(later)
+    == Carried { sheet: earlier.sheet, unscored: [], lost_red_lines: [] }
+  expect earlier.revision_in(later, earlier.conflicts) is none
+}
+
+// The last two are a ligature, and an accent that's typed as a character of its own.
+const rewordings: List<Text> = [
+  "10 Days fixé",
+  "10days fixé",
+  "10\u{200b}days fixé",
+  "10\u{feff}days fixé",
+  "1 0 days fixé",
+  "10 da\nys fixé",
+  "10-days fixé",
+  "10 days fixé.",
+  "10 days fixe",
+  "10 days \u{fb01}xé",
+  "10 days fixe\u{301}",
+]
+
+test "any other change to a title or an option is rewording, whatever slips come with it" (
+  slips: [Slip; 5],
+) {
+  words = "10 days fixé"
+  listed = with_slips([clause(1, words, [words, "None"])], slips)
+  sheet = Sheet { points: [[70, 20]], minimum: 0, red_lines: [days_30] }
+  earlier = Scored { number: 1, clauses: listed, conflicts: [], sheet }
+  for reworded in rewordings {
+    for (title, wording, points) in [(words, reworded[..], 20), (reworded[..], words, 0)] {
+      later = with_slips([clause(1, title, [wording, "None"])], slips)
+      carried = earlier.carry_to(later)
+      expect carried.sheet == Sheet { points: [[0, points]], minimum: 0 }
+      expect carried.unscored.has((0, 0)) and carried.lost_red_lines == [days_30.term(listed)]
+      expect earlier.revision_in(later, []) == Revision { earlier_best: 20 }
+    }
+  }
+}

@@ -25,11 +25,14 @@ pub fn check_line(text: Str, what: Str) {
 }
 
 // This is the same for texts that differ only in case, in spacing or in what's invisible.
-pub fn look_of(text: Str) -> Text {
+pub fn look_of(text: Str) -> Text { unicode.name_key(words_of(text)) }
+
+// The words without what's invisible, and with one space between each two.
+pub fn words_of(text: Str) -> Text {
   var visible = ""
   for character in text.chars {
     if not unicode.is_default_ignorable(character) { visible.push_char(character) }
   }
 
-  unicode.name_key(unicode.words(visible).join(" "))
+  unicode.words(visible).join(" ")
 }

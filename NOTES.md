@@ -33,6 +33,7 @@ Proposals:
 Words:
 - A paste never joins two words or figures that a break or a hyphen kept apart.
 - The copied terms have one line for each clause, in the words that the proposal shows.
+- My points and red lines follow an option whose words haven't changed, and never land on different words.
 
 Last activity:
 - The time that I'm shown for a matter is never earlier than my own last work on it, apart from work that was done before such times were kept.
@@ -64,6 +65,7 @@ Last activity:
 - "Copy" gives each clause as "Title: option". Each run of spacing in either, including line breaks and no-break spaces, becomes one plain space, and spacing at their ends is left out.
 - A round may have a deadline, which the mediator can move or remove, even once it has passed. After 10 changes in one round, it can only be removed.
 - A new round starts from the points, the red lines and the minimum that you last saved. An option that's new or reworded, or whose clause was renamed, starts at 0 with no red line, and is marked until you save.
+- Two titles, or two options, are the same words if they differ only in spacing at either end, in the kind or amount of spacing between words, or in invisible characters such as a soft hyphen. Any other change is rewording, including one of case, or a space that splits or joins words.
 - Until you save, the form and the seal's confirmation name each red line that couldn't be carried over, in its old words.
 - If a clause, an option or a conflict has come or gone since the round that your sheet is carried from, the form asks you to check your minimum, and gives your best total in that round, until you save. Rewording counts, and reordering doesn't.
 - If a round is called off while you have unsaved points, they stay in its tab until you choose "Keep for the next round" or "Discard". Kept points and their minimum count as last saved, even if the next round has opened. Keeping is refused for a sealed sheet, or once you've saved in a later round. It isn't offered if the matter has ended or run out of rounds.

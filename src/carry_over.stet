@@ -52,18 +52,19 @@ pub fn Scored.carry_to(self, clauses: [Clause]) -> Carried {
     }
   }
 
-  marked = @sheet.red_lines.map(line => line.term(@clauses))
-  red_lines = positions(clauses).filter(position => marked.has(position.term(clauses)))
-  still_marked = red_lines.map(line => line.term(clauses))
+  (earlier_words, listed) = (options_in_words(@clauses), options_in_words(clauses))
+  marked = @sheet.red_lines.map(line => words_at(@clauses, line))
+  red_lines = positions(clauses).filter(position => marked.has(words_at(clauses, position)))
+  lost = @sheet.red_lines.filter(line => not listed.has(words_at(@clauses, line)))
   var carried = Carried {
     sheet: Sheet { ..Sheet.blank(clauses), minimum: @sheet.minimum, red_lines },
     unscored: [],
-    lost_red_lines: marked.filter(term => not still_marked.has(term)),
+    lost_red_lines: lost.map(line => line.term(@clauses)),
   }
 
   for i, clause in clauses {
-    for j, option in clause.options {
-      match @points_for(clause.title, option.wording) {
+    for j in 0..clause.options.size {
+      match @points_for(Position { clause: i, option: j }.term(clauses), earlier_words) {
         some(points) => carried.sheet.points[i][j] = points
         none => carried.unscored.push((i, j))
       }
@@ -73,17 +74,24 @@ pub fn Scored.carry_to(self, clauses: [Clause]) -> Carried {
   carried
 }
 
-// Two options are the same if this is.
-fn words_at(clauses: [Clause], position: Position) -> (Text, Text) {
-  term = position.term(clauses)
-  (legible.words_of(term.title), legible.words_of(term.wording))
+// `earlier_words` has the words of each of this round's options.
+fn Scored.points_for(self, term: Term, earlier_words: [Words]) -> Points? {
+  all = positions(@clauses)
+
+  // An early release let two options have the same words, so one that's unchanged comes first.
+  there =
+    all.first_where(it => it.term(@clauses) == term) else all[try earlier_words.find(Words(term))]
+  @sheet.points_for(there.clause, there.option)
 }
 
-fn Scored.points_for(self, title: Str, wording: Str) -> Points? {
-  i = try @clauses.find_where(clause => clause.title == title)
-  j = try @clauses[i].options.find_where(option => option.wording == wording)
-  @sheet.points_for(i, j)
+// Two options are the same if these are.
+data Words { title: Text, wording: Text }
+
+fn Words.new(term: Term) -> Words {
+  Words { title: legible.words_of(term.title), wording: legible.words_of(term.wording) }
 }
+
+fn words_at(clauses: [Clause], position: Position) -> Words { Words(position.term(clauses)) }
 
 fn positions(clauses: [Clause]) -> List<Position> {
   var all = List<Position>()
@@ -109,12 +117,12 @@ pub fn Scored.revision_in(self, clauses: [Clause], conflicts: [Conflict]) -> Rev
   Revision { earlier_best: @sheet.best_total(possible_packages(@clauses, @conflicts)) }
 }
 
-fn options_in_words(clauses: [Clause]) -> List<Term> {
-  positions(clauses).map(position => position.term(clauses))
+fn options_in_words(clauses: [Clause]) -> List<Words> {
+  positions(clauses).map(position => words_at(clauses, position))
 }
 
 // Each is listed both ways round, since it means the same either way.
-fn conflicts_in_words(clauses: [Clause], conflicts: [Conflict]) -> List<List<Term>> {
-  pairs = conflicts.map(conflict => conflict.terms(clauses))
+fn conflicts_in_words(clauses: [Clause], conflicts: [Conflict]) -> List<List<Words>> {
+  pairs = conflicts.map(conflict => conflict.terms(clauses).map(term => Words(term)))
   pairs + pairs.map(pair => pair.reversed())
 }

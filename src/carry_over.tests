@@ -166,3 +166,15 @@ test "any other change to a title or an option is rewording, whatever slips come
     }
   }
 }
+
+test "of two options with the same words in an early release's round, each keeps its own points" {
+  twins = [clause(1, "Payment", ["30 days", "30  days"])]
+  earlier = Scored {
+    number: 1,
+    clauses: twins,
+    conflicts: [],
+    sheet: Sheet { points: [[70, 20]], minimum: 0 },
+  }
+
+  expect earlier.carry_to([clause(1, "Payment", ["30  days", "None"])]).sheet.points == [[20, 0]]
+}

@@ -1,7 +1,13 @@
 import test_tabs { css }
 import server/scenarios { TestClient, wait }
 import ../account { joined }
-import ../cast { accept_invitation, anns_sheet, bos_sheet, opening, sample_clauses, seated }
+import ../../share/clauses { Clauses }
+import ../../share/conflicts { Conflicts }
+import ../cast {
+  accept_invitation, anns_sheet, bos_sheet, capped, clause, conflict, days_30, days_45, in_round,
+  opening, sample_clauses, seated, uncapped,
+}
+import ../docket
 import ../main { play }
 import ../matters
 import ../people { set_disabled_by_name }
@@ -53,6 +59,37 @@ test "a matter whose deadline has passed goes to the top of the mediator's list"
     wait(2h)
     expect standing(cast.mia) == ["Deadline passed", "Extend the deadline"]
     expect standing(cast.ann) == ["Deadline passed", ""]
+  })
+}
+
+test "the mediator is asked to revise conflicts that leave no package, and the lawyers can't tell" {
+  has_failed_round = each(false, true)
+  listed: Clauses = [clause(1, "Payment", ["30 days", "45 days"]), sample_clauses()[1]]
+  pairs: Conflicts = [
+    conflict(days_30, capped),
+    conflict(days_30, uncapped),
+    conflict(days_45, capped),
+    conflict(days_45, uncapped),
+  ]
+  play(() => {
+    cast = if has_failed_round { in_round() } else { seated() }
+    if has_failed_round {
+      cast.seal(cast.ann, anns_sheet(minimum: 86))
+      cast.seal(cast.bo, bos_sheet())
+    }
+
+    status = if has_failed_round { "Between rounds" } else { "Preparing" }
+    lawyers_lists = [cast.ann, cast.bo].map(lawyer => lawyer.send(Server.docket.list()))
+    cast.set_agenda(listed, conflicts: pairs)
+
+    // This is more recent, but isn't waiting for her.
+    wait(1m)
+    cast.mia.send(Server.matters.close(cast.mia.send(opening(title: "Lease"))))
+    expect standing(cast.mia) == [status, "Revise the conflicts"]
+    expect [cast.ann, cast.bo].map(lawyer => lawyer.send(Server.docket.list())) == lawyers_lists
+
+    cast.set_agenda(listed, conflicts: pairs[1..])
+    expect standing(cast.mia) == [status, "Open a round"]
   })
 }
 

@@ -1,5 +1,7 @@
 // The list of someone's matters, and what each is waiting for.
 import server/backend { Now, User }
+import ../share/clauses { Package }
+import ../share/conflicts { is_possible }
 import ./access { Visit }
 import ./activity
 import ./matter { Matter }
@@ -18,7 +20,15 @@ pub type Status =
   | closed
 
 // Something that only this user can do to move a matter on.
-pub type Move = invite_again | list_clauses | open_round | extend_deadline | close | score | answer
+pub type Move =
+  | invite_again
+  | list_clauses
+  | revise_conflicts
+  | open_round
+  | extend_deadline
+  | close
+  | score
+  | answer
 
 // `client` is none for the mediator.
 pub data Entry {
@@ -42,6 +52,17 @@ export query list(user: User, db: State, now: Now) -> List<Entry> {
   }
 
   claim succeeds and every i in 1..result.size { may_precede(result[i - 1], result[i]) }
+
+  // The mediator is asked for a round only if it has a possible package, and to revise the
+  // conflicts only if it has none.
+  claim succeeds and every listed in result {
+    if listed.your_move is some(:open_round | :revise_conflicts) {
+      db.matters.row(listed.id) is some(saved)
+        and saved.mediator_id == user.id
+        and (listed.your_move is some(:open_round))
+          == any package: Package { is_possible(saved.agenda, saved.conflicts, package) }
+    }
+  }
 
   entries = access.visits(db, user).map(visit => entry(db, user, visit, now))
   entries.sorted_by(

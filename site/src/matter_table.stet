@@ -37,13 +37,14 @@ fn Row.new(entry: Entry) -> Row {
 }
 
 table move_label(move: Move) -> Str {
-  :invite_again    => "Invite another lawyer"
-  :list_clauses    => "List the clauses"
-  :open_round      => "Open a round"
-  :extend_deadline => "Extend the deadline"
-  :close           => "Close the matter"
-  :score           => "Score and seal"
-  :answer          => "Answer the proposal"
+  :invite_again     => "Invite another lawyer"
+  :list_clauses     => "List the clauses"
+  :revise_conflicts => "Revise the conflicts"
+  :open_round       => "Open a round"
+  :extend_deadline  => "Extend the deadline"
+  :close            => "Close the matter"
+  :score            => "Score and seal"
+  :answer           => "Answer the proposal"
 }
 
 pub view MatterTable(entries: List<Entry>) {

@@ -48,6 +48,7 @@ Last activity:
 - A clause has two to five options. Neither a clause's title nor an option within a clause may be repeated.
 - A draft may have up to 20 conflicts. Each is two of its options, from different clauses, and can't be repeated in either order. It follows its options through rewording and reordering, and goes when either is removed.
 - A draft with no possible package may be saved, but no round opens on it. Nor does one open from a window that shows older clauses or conflicts.
+- Where the mediator's list would say "Open a round" but the saved conflicts leave no possible package, it says "Revise the conflicts". The matter still counts as waiting for them.
 - Text with a hidden character, such as a direction mark or a control code, is refused. Joiners and soft hyphens are fine. Names and titles are on one line.
 - The page cleans what's pasted into a clause's title, an option, a note or the background. U+000B, U+000C and U+0085 become a line break, or a space in a title. U+001E becomes "-", and U+001F is dropped. Any other control code that would be refused becomes a space, and the other hidden characters are dropped.
 - An option gets a whole number of points from 0 to 100, and a total that equals the minimum meets it.

@@ -59,12 +59,19 @@ pub fn possible_packages(clauses: [Clause], conflicts: [Conflict]) -> List<Packa
   }
 
   var packages = all_packages(clauses)
-  packages.retain(
-    package => not conflicts.any(
-      it => picks(clauses, package, it.first) and picks(clauses, package, it.second)
-    )
-  )
+  packages.retain(package => not has_conflict(clauses, conflicts, package))
   packages
+}
+
+// This stops at the first one, since a mediator's list asks it of each matter.
+pub fn has_possible_package(clauses: [Clause], conflicts: [Conflict]) -> Bool {
+  claim result == any package: Package { is_possible(clauses, conflicts, package) }
+
+  all_packages(clauses).any(package => not has_conflict(clauses, conflicts, package))
+}
+
+fn has_conflict(clauses: [Clause], conflicts: [Conflict], package: [Int]) -> Bool {
+  conflicts.any(it => picks(clauses, package, it.first) and picks(clauses, package, it.second))
 }
 
 fn picks(clauses: [Clause], package: [Int], option_id: Int) -> Bool {

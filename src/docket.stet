@@ -1,7 +1,7 @@
 // The list of someone's matters, and what each is waiting for.
 import server/backend { Now, User }
 import ../share/clauses { Package }
-import ../share/conflicts { is_possible }
+import ../share/conflicts { has_possible_package, is_possible }
 import ./access { Visit }
 import ./activity
 import ./matter { Matter }
@@ -122,7 +122,7 @@ fn mediators_move(saved: Matter, status: Status) -> Move? {
   match status {
     :inviting if is_declined => :invite_again
     :inviting | :preparing | :between_rounds if saved.agenda.is_empty() => :list_clauses
-    :preparing | :between_rounds => :open_round
+    :preparing | :between_rounds => if has_possible_package(saved.agenda, saved.conflicts) { :open_round } else { :revise_conflicts }
     :overdue => :extend_deadline
     :out_of_rounds => :close
     else => none

@@ -116,8 +116,49 @@ def reword_largest(mia, ann, bo):
     ]
 
 
+def respace_largest(mia, ann, bo):
+    matter, agenda = open_largest(mia, ann, bo)
+
+    def spaced(gap):
+        def respace(text):
+            return gap.join(text[: len(text) // 2])
+
+        clauses = [
+            it | {"title": respace(it["title"]), "options": [o | {"wording": respace(o["wording"])} for o in it["options"]]}
+            for it in agenda["clauses"]
+        ]
+        return agenda | {"clauses": clauses}
+
+    first, second = spaced(" "), spaced("\u00a0")
+    mia.call("agenda/save", id=matter, change={"was": agenda, "now": first})
+    mia.call("rounds/open", id=matter, seen=first, note="")
+    blank = ann.call("sheets/mine", id=matter, number=1)["sheet"]
+    sheet = {"points": [[5 * i + j for j in range(5)] for i in range(5)], "minimum": 50, "red_lines": POSITIONS[::2]}
+    ann.call("sheets/save", id=matter, number=1, change={"was": blank, "now": sheet})
+    mia.call("rounds/call_off", id=matter, number=1, seen={"stage": "scoring"})
+    mia.call("agenda/save", id=matter, change={"was": first, "now": second})
+    mia.call("rounds/open", id=matter, seen=second, note="")
+    carried = ann.call("sheets/mine", id=matter, number=2)
+    assert carried["sheet"] == sheet and not any(map(carried.get, ["unscored", "lost_red_lines", "revision"]))
+
+
+# The most packages that can all be ruled out: 20 conflicts between clauses of four and five options.
+def rule_out_largest(mia, ann, bo):
+    matter, agenda = open_largest(mia, ann, bo)
+    *others, last = agenda["clauses"]
+    clauses = others + [last | {"options": last["options"][:4]}]
+    conflicts = [{"id": i, "first": 30 + i // 4, "second": 40 + i % 4} for i in range(MAX_CONFLICTS)]
+    for listed, move in [(conflicts, "revise_conflicts"), (conflicts[:-1], "open_round")]:
+        draft = {"clauses": clauses, "conflicts": listed}
+        mia.call("agenda/save", id=matter, change={"was": agenda, "now": draft})
+        assert mia.call("docket/list")[0]["your_move"] == move
+        agenda = draft
+
+
 with serving():
     people = Person("mia"), Person("ann"), Person("bo")
     settle_largest(*people)
     call_off_largest(*people)
     reword_largest(*people)
+    respace_largest(*people)
+    rule_out_largest(*people)

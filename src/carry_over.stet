@@ -52,36 +52,43 @@ pub fn Scored.carry_to(self, clauses: [Clause]) -> Carried {
     }
   }
 
-  (earlier_words, listed) = (options_in_words(@clauses), options_in_words(clauses))
+  listed = options_in_words(clauses)
   marked = @sheet.red_lines.map(line => words_at(@clauses, line))
   red_lines = positions(clauses).filter(position => marked.has(words_at(clauses, position)))
   lost = @sheet.red_lines.filter(line => not listed.has(words_at(@clauses, line)))
-  var carried = Carried {
-    sheet: Sheet { ..Sheet.blank(clauses), minimum: @sheet.minimum, red_lines },
-    unscored: [],
+
+  earlier = positions(@clauses).map(at => Source { at, words: words_at(@clauses, at) })
+  origins = List.filled_by(clauses.size, i => List.filled_by(clauses[i].options.size, j => {
+    here = Position { clause: i, option: j }
+    @origin_of(here.term(clauses), words_at(clauses, here), earlier)
+  }))
+
+  unscored = positions(clauses).filter(it => origins[it.clause][it.option] is none)
+  points = origins.map(row => row.map(origin => if origin is some(at) {
+    @sheet.points_for(at.clause, at.option)
+  } else {
+    Points(0)
+  }))
+
+  Carried {
+    sheet: Sheet { points, minimum: @sheet.minimum, red_lines },
+    unscored: unscored.map(it => (it.clause, it.option)),
     lost_red_lines: lost.map(line => line.term(@clauses)),
   }
-
-  for i, clause in clauses {
-    for j in 0..clause.options.size {
-      match @points_for(Position { clause: i, option: j }.term(clauses), earlier_words) {
-        some(points) => carried.sheet.points[i][j] = points
-        none => carried.unscored.push((i, j))
-      }
-    }
-  }
-
-  carried
 }
 
-// `earlier_words` has the words of each of this round's options.
-fn Scored.points_for(self, term: Term, earlier_words: [Words]) -> Points? {
-  all = positions(@clauses)
+// An option of the earlier round.
+data Source { at: Position, words: Words }
+
+fn Scored.origin_of(self, term: Term, words: Words, earlier: [Source]) -> Position? {
+  claim match result {
+    some(at) => any source in earlier { source.at == at and source.words == words }
+    none => every source in earlier { source.words != words }
+  }
 
   // An early release let two options have the same words, so one that's unchanged comes first.
-  there =
-    all.first_where(it => it.term(@clauses) == term) else all[try earlier_words.find(Words(term))]
-  @sheet.points_for(there.clause, there.option)
+  same = earlier.filter(source => source.words == words)
+  (same.first_where(source => source.at.term(@clauses) == term) else try same.first()).at
 }
 
 // Two options are the same if these are.
@@ -94,6 +101,8 @@ fn Words.new(term: Term) -> Words {
 fn words_at(clauses: [Clause], position: Position) -> Words { Words(position.term(clauses)) }
 
 fn positions(clauses: [Clause]) -> List<Position> {
+  claim every position: Position { result.has(position) == position.is_in(clauses) }
+
   var all = List<Position>()
   for i, clause in clauses {
     for j in 0..clause.options.size { all.push(Position { clause: i, option: j }) }

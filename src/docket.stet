@@ -122,7 +122,11 @@ fn mediators_move(saved: Matter, status: Status) -> Move? {
   match status {
     :inviting if is_declined => :invite_again
     :inviting | :preparing | :between_rounds if saved.agenda.is_empty() => :list_clauses
-    :preparing | :between_rounds => if has_possible_package(saved.agenda, saved.conflicts) { :open_round } else { :revise_conflicts }
+    :preparing | :between_rounds => if has_possible_package(saved.agenda, saved.conflicts) {
+      :open_round
+    } else {
+      :revise_conflicts
+    }
     :overdue => :extend_deadline
     :out_of_rounds => :close
     else => none

@@ -1,8 +1,7 @@
 # Notes
 
 ## Open questions
-- The ticket on last activity counts saving and keeping points, but nobody else may be able to tell that a lawyer has done either. Secrecy wins, so those move the time and the order in that lawyer's list alone, and three people may see different times for one matter. Is that what you want?
-- Should the lawyers' time move when the mediator saves draft clauses? It doesn't, since they can't tell today that the mediator is drafting, and the ticket's first case names only Mia's list there. So a matter that's only being redrafted looks quiet to them.
+- "Copy" makes each run of "spaces, tabs and line breaks of any kind" one space. That's taken to include no-break spaces, so "5 000 000" that was typed with those is copied with plain ones, and may then wrap. Should they be kept?
 
 ## Rules that must always hold
 Who may see and do what:
@@ -42,7 +41,7 @@ Last activity:
 ## Other rules
 - Anyone may join and mediate. Only an ASCII address can be invited.
 - The list of matters gives each one's last activity as a date and a time, and follows it without a reload. Those that are waiting for you come first. Within each group the latest activity does, and in a tie, the more recently opened.
-- Activity is opening a matter, editing its title or background, sending or answering an invitation, opening a round, changing a deadline, calling off, sealing, unsealing, answering a proposal or closing. Those count for everyone at the table, unless they change nothing. Saving changed clauses or conflicts counts only for the mediator. Saving or keeping points counts only for that lawyer, even if the points are the same.
+- Activity is opening a matter, editing its title or background, sending or answering an invitation, opening a round, changing a deadline, calling off, sealing, unsealing, answering a proposal or closing. Those count for everyone at the table, unless they change nothing. Saving changed clauses or conflicts counts only for the mediator. Saving or keeping points counts only for that lawyer, even if the points are the same. So three people may see different times for one matter.
 - Looking, a refused request, a deadline passing and a change to an account aren't activity.
 - A matter from before activity was kept starts from the latest of its opening, its rounds' openings, their seals and the answers to their proposals.
 - A clause has two to five options. Neither a clause's title nor an option within a clause may be repeated.
@@ -70,7 +69,7 @@ Last activity:
 - Until you save, the form and the seal's confirmation name each red line that couldn't be carried over, in its old words.
 - If a clause, an option or a conflict has come or gone since the round that your sheet is carried from, the form asks you to check your minimum, and gives your best total in that round, until you save. Rewording counts, and reordering doesn't.
 - If a round is called off while you have unsaved points, they stay in its tab until you choose "Keep for the next round" or "Discard". Kept points and their minimum count as last saved, even if the next round has opened. Keeping is refused for a sealed sheet, or once you've saved in a later round. It isn't offered if the matter has ended or run out of rounds.
-- Points are saved only when their lawyer asks, and those that haven't been saved aren't stored on the device. A printout of a result leaves out your points.
+- Points are saved only when their lawyer asks, and those that haven't been saved aren't stored on the device. A printout of a result leaves out your points, and the mediator's note, which isn't part of the terms.
 - Red lines are never stored on the device or printed. So a printout of the form also leaves out the figures that follow from them, and one of any confirmation leaves out its detail.
 - The selected round's tab is kept in view, and on a phone, toasts stay clear of the bottom navigation.
 - The mediator can close a matter whenever no round is under way, unless it's settled. That can't be undone, and nothing is ever deleted.

@@ -35,7 +35,11 @@ These rules are about the server. That the page sends what you entered, and show
   - Your first answer to an open proposal goes through, as you gave it.
   - A round opens on the clauses and the conflicts that the mediator saw, and only if they leave a possible package.
   - Answering an invitation seats you only if you accepted, and then for the client that you were shown.
-- **Carrying red lines** (src/carry_over.stet). When a sheet is carried to new clauses, each red line goes to an option with the same words or is listed as lost, and no other option gets one. It's only tested that the right sheet is carried, that a red line is carried whenever it can be, and that the carried sheet and that list reach the lawyer.
+- **Carrying points and red lines** (src/carry_over.stet), when a sheet is carried to new clauses.
+  - An option has the points that were given to the same words under the same title. If there were none, it's marked and starts at 0.
+  - A red line goes to the option with the same words if there is one, and is otherwise listed as lost. No other option gets one.
+  - Which texts count as the same words is only tested. So is that the right sheet is carried, with its minimum, and that it and those lists reach the lawyer.
+- **The mediator's move** (src/docket.stet). A list asks for a round only if the saved conflicts leave a possible package, and asks to revise them only if they leave none. Nobody but the mediator is asked either. That it does ask is only tested.
 - **What you're sent of a matter** (src/overview.stet and share/clauses.stet). Everyone at the table gets their own role, the mediator's address, each side's party and invited address, and every round with its saved clauses, conflicts, seals, answers and result. Only the mediator gets the draft clauses and conflicts with those. A package is put into the words of the options that it picks.
 - **Last activity** (src/state.stet, src/activity.stet, src/docket.stet and src/timekeeping.stet).
   - Everyone at the table shares one time, which moves up to each change to the matter or its rounds, and for nothing else. Sheets and draft clauses don't count toward it.
@@ -68,7 +72,7 @@ The proofs trust Stet's libraries to say who is calling, to store the rows and t
 - The words of a refused seal, and when a lawyer is asked to check their minimum.
 - That data from before red lines and conflicts opens with the same results (test/upgrade.py).
 - Who is mailed, when and in what words.
-- Ties in both product and sum, setting deadlines, repeated clauses, refusing hidden characters and cleaning them out of a paste, the limits on matters, invitations and deadline changes, carrying points to the next round, races, lost replies and restarts.
+- Ties in both product and sum, setting deadlines, repeated clauses, refusing hidden characters and cleaning them out of a paste, the limits on matters, invitations and deadline changes, races, lost replies and restarts.
 - Everything that the page sends and shows, including its times of last activity and sorting by them, its totals, its chart, its lists of conflicts and red lines, the order in which an option's words are drawn (test/reading_order.py), the copied terms, its confirmations, its offer to keep points and its printouts, and that it asks the browser not to remember points or red lines.
 
 ## What it can't hide

@@ -2,9 +2,10 @@ import test_tabs { BrowserTab, css }
 import server/scenarios { becomes_true, wait }
 import ../../share/clauses { Clauses }
 import ../../share/scoring { Sheet }
-import ../cast { anns_sheet, bos_sheet, clause, in_round, seated, with_proposal }
+import ../cast { anns_sheet, bos_sheet, clause, in_round, sample_clauses, seated, with_proposal }
 import ../main { play }
 import ../matters
+import ./red_lines { printout }
 
 with scenarios, test_tabs
 
@@ -51,12 +52,23 @@ test "everyone sees the same package, and the lawyers accept it" {
 }
 
 // Returns Ann's tab, on a proposal of each clause's first option.
-fn proposing(listed: Clauses) -> BrowserTab {
+fn proposing(listed: Clauses, note: Str = "") -> BrowserTab {
   cast = seated()
   cast.set_agenda(listed)
-  cast.mia.send(cast.opening_round())
+  cast.mia.send(cast.opening_round(note))
   for lawyer in [cast.ann, cast.bo] { cast.seal(lawyer, Sheet.blank(listed)) }
   cast.open_tab(cast.ann)
+}
+
+test "the mediator's note isn't printed or copied with the terms" {
+  play(() => {
+    tab = proposing(sample_clauses(), note: "All amounts exclude VAT.")
+    expect tab.screen().contains("VAT")
+    printed = printout(tab)
+    expect printed.contains("30 days") and not printed.contains("VAT")
+    tab.click("Copy")
+    expect tab.copied() == "Payment: 30 days\nLiability: Capped"
+  })
 }
 
 test "an option's second line can't pass for a clause in the copied terms" {

@@ -5,10 +5,11 @@ import ../../share/clauses { Clauses }
 import ../../share/conflicts { Conflicts }
 import ../cast {
   accept_invitation, anns_sheet, bos_sheet, capped, clause, conflict, days_30, days_45, in_round,
-  opening, sample_clauses, seated, uncapped,
+  invitee, opening, sample_clauses, seated, uncapped, with_proposal,
 }
 import ../docket
 import ../main { play }
+import ../matter { Heading }
 import ../matters
 import ../people { set_disabled_by_name }
 
@@ -90,6 +91,26 @@ test "the mediator is asked to revise conflicts that leave no package, and the l
 
     cast.set_agenda(listed, conflicts: pairs[1..])
     expect standing(cast.mia) == [status, "Open a round"]
+  })
+}
+
+test "the list is searched by title, party or status" {
+  searches: List<(Text, List<Text>)> = [
+    ("lease", ["Office lease"]),
+    ("Bolt", ["Supply deal"]),
+    ("Proposal made", ["Supply deal"]),
+    ("zzz", []),
+  ]
+  play(() => {
+    cast = with_proposal()
+    lease = Heading { title: "Office lease" }
+    _ = cast.mia.send(Server.matters.open(lease, invitee("Crane", "cy"), invitee("Delta", "di")))
+    tab = cast.mia.open_tab("/")
+    for (typed, titles) in searches {
+      tab.type(css("[type=search]"), typed)
+      wait(1s)
+      expect tab.texts(css("tbody a")) == titles
+    }
   })
 }
 

@@ -53,6 +53,20 @@ test "clauses can be reordered and removed, and a sixth isn't offered" {
   })
 }
 
+test "an edit of the clauses that's canceled is gone from the list and from the editor" {
+  play(() => {
+    cast = seated()
+    cast.set_agenda(sample_clauses())
+    tab = cast.open_tab(cast.mia)
+    tab.click("Edit clauses")
+    tab.type("Clause 1", "Late fees")
+    tab.click("Cancel")
+    expect tab.texts(css(".terms dt")) == ["1. Payment", "2. Liability"]
+    tab.click("Edit clauses")
+    expect tab.value("Clause 1") == "Payment"
+  })
+}
+
 test "clauses can be listed before the lawyers accept, but a round waits for them" {
   play(() => {
     mia = joined("mia")

@@ -5,7 +5,7 @@ import ../../share/scoring { Sheet }
 import ../cast { anns_sheet, bos_sheet, clause, in_round, sample_clauses, seated, with_proposal }
 import ../main { play }
 import ../matters
-import ./red_lines { printout }
+import ./red_lines { confirmation, printout }
 
 with scenarios, test_tabs
 
@@ -83,6 +83,24 @@ test "an option's second line can't pass for a clause in the copied terms" {
   })
 }
 
+test "a lawyer is asked before declining, and the package then stays, but not to copy or print" {
+  play(() => {
+    cast = with_proposal()
+    tab = cast.open_tab(cast.ann)
+    tab.click("Copy")
+    expect tab.is_visible("The terms are copied.") and tab.is_visible("Print")
+    tab.click("Decline it")
+    expect tab.is_visible("Decline this package for Acme?")
+    tab.click("Cancel")
+    expect cast.round(1).stage is :proposed
+
+    for control in ["Decline it", "Decline"] { tab.click(control) }
+    expect tab.is_visible("This proposal was declined") and tab.is_visible("Nobody is held to it.")
+    expect tab.texts(css(".package dd")) == ["45 days", "Capped"]
+    expect not tab.is_visible("Copy") and not tab.is_visible("Print")
+  })
+}
+
 test "a lawyer who accepts just after the other has declined is told so" {
   play(() => {
     cast = with_proposal()
@@ -139,6 +157,22 @@ test "whichever tab is open as the tabs change, one stays selected and shows its
     wait(5s)
     expect tab.texts(css("[role=tab][aria-selected=true]")) == [expected]
     expect tab.has_text(css("[role=tabpanel]"), "{expected} opened")
+  })
+}
+
+test "a call-off's confirmation says whether there's a proposal" {
+  sequel = "The round ends with nothing agreed, and you can then open another."
+  play(() => {
+    cast = in_round()
+    tab = cast.open_tab(cast.mia)
+    tab.click("Call off")
+    expect confirmation(tab) == "There's no result yet. {sequel}"
+    tab.click("Cancel")
+    cast.seal(cast.ann, anns_sheet())
+    cast.seal(cast.bo, bos_sheet())
+    wait(5s)
+    tab.click("Call off")
+    expect confirmation(tab) == "There's a proposal, which nobody has answered. {sequel}"
   })
 }
 

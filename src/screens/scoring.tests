@@ -1,6 +1,8 @@
 import test_tabs { BrowserTab, css }
 import server/scenarios { becomes_true, wait }
-import ../cast { anns_sheet, bos_sheet, clause, in_round, with_proposal }
+import ../cast {
+  anns_sheet, at, bos_sheet, clause, in_round, sample_clauses, seated, wait_until, with_proposal,
+}
 import ../main { play }
 import ../sheets
 
@@ -193,5 +195,59 @@ test "a printout has the package, and not the lawyer's points" {
     expect tab.is_visible("Your minimum")
     tab.set_printing(true)
     expect tab.is_visible(css(".package")) and not tab.is_visible("Your minimum")
+  })
+}
+
+test "a lawyer waits for the first round, and is given the form when it opens" {
+  play(() => {
+    cast = seated()
+    tab = cast.open_tab(cast.ann)
+    expect tab.is_visible("Waiting for the first round")
+    cast.set_agenda(sample_clauses())
+    wait(5s)
+    expect tab.is_visible("Waiting for the first round") and not tab.screen().contains("Payment")
+    cast.mia.send(cast.opening_round())
+    wait(5s)
+    expect tab.value("Payment: 30 days") == "0" and tab.is_visible("Bolt hasn't sealed yet.")
+  })
+}
+
+test "a lawyer is asked before leaving unsaved points, and not once they're saved" {
+  play(() => {
+    cast = in_round()
+    tab = cast.open_tab(cast.ann)
+    tab.type("Payment: 30 days", "40")
+    tab.set_allowed(:dialogs, false)
+    tab.click("Matters")
+    expect tab.browser_messages() == ["Leave without saving your points?"]
+    expect tab.address() == "/matters/{cast.id}" and tab.value("Payment: 30 days") == "40"
+
+    tab.set_allowed(:dialogs, true)
+    for control in ["Matters", "Supply deal"] { tab.click(control) }
+    expect tab.value("Payment: 30 days") == "0"
+
+    asked = tab.browser_messages()
+    tab.type("Payment: 30 days", "40")
+    for control in ["Save draft", "Matters"] { tab.click(control) }
+    expect tab.address() == "/" and tab.browser_messages() == asked
+  })
+}
+
+test "once the deadline has passed, what was typed can still be saved, but not sealed" {
+  play(() => {
+    cast = seated()
+    cast.set_agenda(sample_clauses())
+    cast.mia.send(cast.opening_round(deadline: at(10)))
+    tab = cast.open_tab(cast.ann)
+    tab.type("Payment: 30 days", "40")
+    wait_until(at(10, minute: 1))
+    expect tab.is_visible(
+      "The deadline was Mar 1, 2027, 10:00 AM. Nobody can seal until the mediator extends it."
+    )
+    tab.click("Save draft")
+    expect cast.ann.send(Server.sheets.mine(cast.id, 1)).sheet.points == [[40, 0, 0], [0, 0]]
+    for control in ["Seal my points", "Seal"] { tab.click(control) }
+    expect tab.is_visible("The deadline has passed. Ask the mediator to extend it.")
+    expect cast.round(1).sides.first.sealed_at is none
   })
 }

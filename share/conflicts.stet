@@ -9,7 +9,7 @@ pub data Conflict { key id: Int, first: Int, second: Int }
 
 pub type Conflicts = List<Conflict> where it.size <= max_conflicts, "List at most 20 conflicts."
 
-// What the mediator drafts, and opens a round on.
+// What the mediator prepares, and opens a round on. Until then, nobody else can see it.
 pub data Agenda { clauses: Clauses = [], conflicts: Conflicts = [] }
 
 // Returns none unless just one option has this id.

@@ -40,10 +40,9 @@ pub fn visits(db: State, user: User) -> List<Visit> {
   ids.filter_map(id => find_visit(db, user, id))
 }
 
-// The lawyers see clauses and conflicts only in a round, and not while the mediator is drafting
-// them.
+// The lawyers see clauses and conflicts only in a round, and not while they're being prepared.
 pub fn Visit.agenda(self) -> Agenda {
-  if @capacity is :mediator { @matter.draft() } else { Agenda {} }
+  if @capacity is :mediator { @matter.whole_agenda() } else { Agenda {} }
 }
 
 // ## Invitations

@@ -1,6 +1,6 @@
 // When each matter was last worked on. Nobody else may tell that a lawyer has saved or kept points,
-// or that the mediator is drafting clauses. So there's one time for the whole table, and the sheets
-// and the draft have times of their own.
+// or that the mediator is preparing an agenda. So there's one time for the whole table, and the
+// sheets and the agenda have times of their own.
 import server/backend { User }
 import server/private_rows
 import ../share/sides { Side }
@@ -13,13 +13,13 @@ pub fn time_for(db: State, user: User, id: Str) -> Moment? {
   claim result == known_time(db, user.id, id)
 
   shared = try shared_time(db, id)
-  drafted_at = db.matters.read(id, saved => saved.drafted_by(user.id) else shared) else shared
+  prepared_at = db.matters.read(id, saved => saved.agenda_time_for(user.id) else shared) else shared
   keys = db.rounds.keys_in(:under(id))
   times = keys.map(key => envelopes.own(db, user, id, key.1)?.saved_at else shared)
-  max(max(shared, drafted_at), times.max() else shared)
+  max(max(shared, prepared_at), times.max() else shared)
 }
 
-// A mutation calls this just before it changes a round, or any of a matter but its draft.
+// A mutation calls this just before it changes a round, or any of a matter but its agenda.
 // `State.rules` stops one that forgets, or that calls it and changes neither.
 pub fn record(edit db: State, id: Str, now: Moment) {
   // The server's clock can be set back, so `now` isn't always the later time.

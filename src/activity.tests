@@ -197,7 +197,7 @@ test "a draft's time neither goes back with the clock, nor passes to the others 
   })
 }
 
-test "the time of the mediator's draft neither goes back, nor passes to the lawyers with a round" {
+test "the time of the mediator's agenda neither goes back, nor passes to the lawyers with a round" {
   play(() => {
     cast = seated()
     wait_until(at(14))

@@ -1,4 +1,4 @@
-// The clauses and conflicts that the mediator is preparing for the next round.
+// The agenda: the clauses and conflicts that the mediator is preparing for the next round.
 import calls { Edit }
 import server/backend { Now, User }
 import ../share/clauses { Clause }
@@ -17,23 +17,23 @@ export mutation save(
 ) -> Agenda {
   var matter = access.as_mediator(db, user, id)
   matters.check_between_rounds(db, id, matter)
-  draft = change.over(matter.draft())
-  check_words(draft.clauses)
-  check_conflicts(draft)
+  agenda = change.over(matter.whole_agenda())
+  check_words(agenda.clauses)
+  check_conflicts(agenda)
 
   // The server's clock can be set back, so `now` isn't always the later time.
-  if draft != matter.draft() { matter.drafted_at = max(matter.drafted_at else now, now) }
-  matter.agenda = draft.clauses
-  matter.conflicts = draft.conflicts
+  if agenda != matter.whole_agenda() { matter.drafted_at = max(matter.drafted_at else now, now) }
+  matter.agenda = agenda.clauses
+  matter.conflicts = agenda.conflicts
   db.matters.put(id, matter)
-  draft
+  agenda
 }
 
-fn check_conflicts(draft: Agenda) {
-  for i, conflict in draft.conflicts {
+fn check_conflicts(agenda: Agenda) {
+  for i, conflict in agenda.conflicts {
     (some(first), some(second)) = (
-      position_of(draft.clauses, conflict.first),
-      position_of(draft.clauses, conflict.second),
+      position_of(agenda.clauses, conflict.first),
+      position_of(agenda.clauses, conflict.second),
     ) else fail calls.invalid("Conflict {i + 1} has to be between two of these clauses' options.")
 
     if first.clause == second.clause {
@@ -41,30 +41,30 @@ fn check_conflicts(draft: Agenda) {
     }
 
     pair = [conflict.first, conflict.second]
-    if draft.conflicts[..i].find_where(it => pair.has(it.first) and pair.has(it.second))
+    if agenda.conflicts[..i].find_where(it => pair.has(it.first) and pair.has(it.second))
         is some(earlier) {
       fail calls.invalid("Conflict {i + 1} repeats conflict {earlier + 1}.")
     }
   }
 }
 
-pub fn check_words(agenda: [Clause]) {
-  for i, clause in agenda {
+pub fn check_words(clauses: [Clause]) {
+  for i, clause in clauses {
     legible.check_line(clause.title, "The title of clause {i + 1}")
     for j, option in clause.options {
       legible.check_prose(option.wording, "Option {j + 1} of clause {i + 1}")
     }
   }
 
-  check_no_repeats(agenda)
+  check_no_repeats(clauses)
 }
 
-fn check_no_repeats(agenda: [Clause]) {
-  if first_repeat(agenda.map(clause => Text(clause.title))) is some(title) {
+fn check_no_repeats(clauses: [Clause]) {
+  if first_repeat(clauses.map(clause => Text(clause.title))) is some(title) {
     fail calls.invalid("Two clauses are called “{title}”.")
   }
 
-  for clause in agenda {
+  for clause in clauses {
     if first_repeat(clause.options.map(option => Text(option.wording))) is some(wording) {
       fail calls.invalid("“{clause.title}” lists “{wording}” twice.")
     }

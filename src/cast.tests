@@ -74,13 +74,13 @@ pub fn sample_clauses() -> Clauses {
 
 pub fn sample_agenda() -> Agenda { Agenda { clauses: sample_clauses() } }
 
-pub fn Cast.drafting(self, listed: Clauses, conflicts: Conflicts = []) -> ExportCall<Agenda> {
+pub fn Cast.saving_agenda(self, listed: Clauses, conflicts: Conflicts = []) -> ExportCall<Agenda> {
   saved = @mia.send(Server.overview.get(@id)).agenda
   Server.agenda.save(@id, Edit.of(saved, Agenda { clauses: listed, conflicts }))
 }
 
 pub fn Cast.set_agenda(self, listed: Clauses, conflicts: Conflicts = []) {
-  _ = @mia.send(@drafting(listed, conflicts: conflicts))
+  _ = @mia.send(@saving_agenda(listed, conflicts: conflicts))
 }
 
 pub fn Cast.opening_round(self, note: Str = "", deadline: Moment? = none) -> ExportCall<()> {

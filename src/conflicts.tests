@@ -10,7 +10,7 @@ import ./overview
 
 with scenarios
 
-test "a conflict is two of the draft's options, from different clauses, and isn't repeated" {
+test "a conflict is two of the agenda's options, from different clauses, and isn't repeated" {
   play(() => {
     cast = seated()
     attempts: List<(Conflict, Text)> = [
@@ -24,8 +24,9 @@ test "a conflict is two of the draft's options, from different clauses, and isn'
       ),
     ]
     for (added, words) in attempts {
-      drafting = cast.drafting(insured_clauses(), conflicts: [conflict(capped, uninsured), added])
-      expect refusal(cast.mia, drafting) == words
+      saving =
+        cast.saving_agenda(insured_clauses(), conflicts: [conflict(capped, uninsured), added])
+      expect refusal(cast.mia, saving) == words
     }
 
     expect cast.mia.send(Server.overview.get(cast.id)).agenda == Agenda {}
@@ -37,7 +38,7 @@ test "a conflict can't name an id that two options share" {
     cast = seated()
     var listed = insured_clauses()
     listed[0].options[0].id = listed[1].options[0].id
-    expect refusal(cast.mia, cast.drafting(listed, conflicts: [conflict(capped, uninsured)]))
+    expect refusal(cast.mia, cast.saving_agenda(listed, conflicts: [conflict(capped, uninsured)]))
       == "Conflict 1 has to be between two of these clauses' options."
   })
 }
@@ -52,7 +53,7 @@ test "the server takes at most 20 conflicts" {
       count,
       i => Text("\{\"id\":{i},\"first\":{10 + i / 5},\"second\":{20 + i % 5}}"),
     )
-    body = cast.mia.new_call(cast.drafting(larger)).body
+    body = cast.mia.new_call(cast.saving_agenda(larger)).body
     (start, some(end)) = body.cut_text(`"now":{`) else panic("an edit has a `now`")
     with_pairs = end.replace(`"conflicts":[]`, "\"conflicts\":[{pairs.join(",")}]")
     expect cast.mia.post("/_calls/agenda/save", "{start}\"now\":\{{with_pairs}").status() == status
@@ -61,7 +62,7 @@ test "the server takes at most 20 conflicts" {
   })
 }
 
-test "conflicts are hidden while drafted, fixed for their round, and still there for the next" {
+test "conflicts are hidden while prepared, fixed for their round, and still there for the next" {
   play(() => {
     cast = seated()
     listed: Conflicts = [conflict(capped, uninsured)]
@@ -81,7 +82,7 @@ test "a window that shows older conflicts can neither open a round nor save" {
   play(() => {
     cast = seated()
     cast.set_agenda(insured_clauses())
-    (opening, saving) = (cast.opening_round(), cast.drafting(insured_clauses()[..2]))
+    (opening, saving) = (cast.opening_round(), cast.saving_agenda(insured_clauses()[..2]))
     cast.set_agenda(insured_clauses(), conflicts: [conflict(capped, uninsured)])
     expect cast.mia.send(opening) fails e and e.code == "changed_elsewhere"
     expect cast.mia.send(saving) fails e and e.code == "changed_elsewhere"
@@ -110,7 +111,7 @@ test "a seal is judged by the possible packages" {
   })
 }
 
-test "a draft with no possible package can be saved, but no round opens on it" {
+test "an agenda with no possible package can be saved, but no round opens on it" {
   play(() => {
     cast = seated()
     pairs = [capped, uncapped].flat_map(it => [conflict(it, insured), conflict(it, uninsured)])

@@ -16,7 +16,7 @@ test "an option can't show 90 days and say 09" {
   play(() => {
     cast = seated()
     listed: Clauses = [clause(1, "Payment", ["30 days", "\u{202e}09\u{202c} days"])]
-    expect refusal(cast.mia, cast.drafting(listed))
+    expect refusal(cast.mia, cast.saving_agenda(listed))
       == "Option 2 of clause 1 has a hidden character. Please type it again."
   })
 }
@@ -70,7 +70,7 @@ fn Place.refusal_of(self, text: Str, cast: Cast, unseated: Str) -> Text {
     :new_title | :new_background =>
       refusal(mia, Server.matters.describe(cast.id, Edit.of(saved.heading, heading)))
     :new_party => refusal(mia, Server.invitations.send_again(unseated, :first, first))
-    :clause_title | :wording => refusal(mia, cast.drafting(listed))
+    :clause_title | :wording => refusal(mia, cast.saving_agenda(listed))
     :note => refusal(mia, cast.opening_round(text))
   }
 

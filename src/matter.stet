@@ -23,14 +23,17 @@ pub fn Seat.is_held_by(self, user_id: Str) -> Bool { @holder is :lawyer(id) and 
 
 fn Seat.is_offered_to(self, address: Str) -> Bool { @holder is :invited and @email == address }
 
+// Three saved fields hold the agenda for the next round, which only the mediator may know of. Two
+// of their names mislead: `agenda` is only its clauses, and `drafted_at` is when it last changed,
+// which has nothing to do with a lawyer's draft.
 pub data Matter {
   heading: Heading,
   mediator_id: Text,
   seats: Both<Seat>,
   opened_at: Moment,
-  agenda: Clauses = [],        // The clauses for the next round, which takes a copy of them.
-  conflicts: Conflicts = [],   // And its conflicts.
-  drafted_at: Moment? = none,  // When those last changed, which only the mediator may know.
+  agenda: Clauses = [],
+  conflicts: Conflicts = [],
+  drafted_at: Moment? = none,
   is_closed: Bool = false,
 } where are_different_people(mediator_id, seats.first, seats.second)
 
@@ -39,10 +42,10 @@ fn are_different_people(mediator_id: Str, first: Seat, second: Seat) -> Bool {
   not (first.holder is :lawyer(id) and second.is_held_by(id))
 }
 
-pub fn Matter.draft(self) -> Agenda { Agenda { clauses: @agenda, conflicts: @conflicts } }
+pub fn Matter.whole_agenda(self) -> Agenda { Agenda { clauses: @agenda, conflicts: @conflicts } }
 
-// Returns none for anyone but the mediator.
-pub fn Matter.drafted_by(self, user_id: Str) -> Moment? {
+// When the agenda last changed. It's none for anyone but the mediator.
+pub fn Matter.agenda_time_for(self, user_id: Str) -> Moment? {
   if user_id == @mediator_id { @drafted_at } else { none }
 }
 

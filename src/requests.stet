@@ -24,7 +24,7 @@ pub type Mutation =
   | open_round(id: Text, seen: Seen<Agenda>, note: Note, deadline: Moment?)
   | set_deadline(id: Text, number: Int, deadline: Moment?)
   | call_off(id: Text, number: Int, seen: Seen<Standing>)
-  | save_draft(id: Text, number: Int, change: Edit<Sheet>)
+  | save_sheet(id: Text, number: Int, change: Edit<Sheet>)
   | seal(id: Text, number: Int, change: Edit<Sheet>)
   | unseal(id: Text, number: Int)
   | keep(id: Text, number: Int, change: Edit<Sheet>)
@@ -35,7 +35,7 @@ pub fn Mutation.matter_id(self) -> Text {
     :answer_invitation(seen, _) => seen.value.id
     :describe(id, ..) | :close(id) | :invite_again(id, ..) | :save_agenda(id, ..) => id
     :open_round(id, ..) | :set_deadline(id, ..) | :call_off(id, ..) => id
-    :save_draft(id, ..) | :seal(id, ..) | :unseal(id, ..) | :keep(id, ..) => id
+    :save_sheet(id, ..) | :seal(id, ..) | :unseal(id, ..) | :keep(id, ..) => id
     :answer_proposal(id, ..) => id
   }
 }
@@ -63,7 +63,7 @@ pub fn Mutation.run(self, user: User, edit db: State, edit tx: Tx, now: Now) -> 
     :set_deadline(id, number, deadline) =>
       done(rounds.set_deadline(user, edit db, edit tx, id, number, deadline))
     :call_off(id, number, seen) => done(rounds.call_off(user, edit db, edit tx, id, number, seen))
-    :save_draft(id, number, change) => :sheet(sheets.save(user, edit db, now, id, number, change))
+    :save_sheet(id, number, change) => :sheet(sheets.save(user, edit db, now, id, number, change))
     :seal(id, number, change) =>
       :sheet(sheets.seal(user, edit db, edit tx, now, id, number, change))
     :unseal(id, number) => done(sheets.unseal(user, edit db, now, id, number))

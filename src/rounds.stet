@@ -44,7 +44,7 @@ export mutation open(
     fail calls.invalid("A matter can have {max_rounds} rounds. To go on, open a new matter.")
   }
 
-  seen.check_unchanged(matter.draft())
+  seen.check_unchanged(matter.whole_agenda())
   if matter.agenda.is_empty() { fail calls.invalid("List at least one clause first.") }
   if possible_packages(matter.agenda, matter.conflicts).is_empty() {
     fail calls.invalid("These conflicts leave no possible package.")

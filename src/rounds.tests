@@ -40,11 +40,11 @@ test "a clause or an option can't be listed twice" {
   play(() => {
     cast = seated()
     twins: Clauses = [clause(1, "Term", ["a", "b"]), clause(2, "term", ["a", "b"])]
-    expect refusal(cast.mia, cast.drafting(twins)) == "Two clauses are called “term”."
+    expect refusal(cast.mia, cast.saving_agenda(twins)) == "Two clauses are called “term”."
     echo: Clauses = [clause(1, "Term", ["a", "b", "A"])]
-    expect refusal(cast.mia, cast.drafting(echo)) == "“Term” lists “A” twice."
+    expect refusal(cast.mia, cast.saving_agenda(echo)) == "“Term” lists “A” twice."
     spaced: Clauses = [clause(1, "Term", ["30 days", "30  days"])]
-    expect refusal(cast.mia, cast.drafting(spaced)) == "“Term” lists “30  days” twice."
+    expect refusal(cast.mia, cast.saving_agenda(spaced)) == "“Term” lists “30  days” twice."
   })
 }
 

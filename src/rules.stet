@@ -123,13 +123,13 @@ pub fn is_active(after: State, id: Str, time: Moment) -> Bool {
   after.activity.get(id) is some(last) and last >= time
 }
 
-pub fn same_but_for_draft(was: Matter?, now: Matter?) -> Bool {
+pub fn same_but_for_agenda(was: Matter?, now: Matter?) -> Bool {
   (some(earlier), some(later)) = (was, now) else return was == now
   Matter { agenda, conflicts, drafted_at, .. } = later
   later == Matter { ..earlier, agenda, conflicts, drafted_at }
 }
 
 pub fn is_changed(before: State, after: State, id: Str) -> Bool {
-  not same_but_for_draft(before.matters.get(id), after.matters.get(id))
+  not same_but_for_agenda(before.matters.get(id), after.matters.get(id))
     or not after.rounds.all_changes(before.rounds, (key, _, _) => key.0 != id)
 }

@@ -119,7 +119,7 @@ pub fn mutations_hide_other_sheets(
 ) -> ProofOnly<Bool> fails nothing {
   claim result
 
-  if key.2 == user.id or call is :save_draft(..) | :keep(..) | :seal(..) { return proof_only(true) }
+  if key.2 == user.id or call is :save_sheet(..) | :keep(..) | :seal(..) { return proof_only(true) }
   var twin = with_sheet(db, key, other), twin_tx = copy tx
   if call is :open_round(id, ..) {
     prove db.round_count(id) == twin.round_count(id)

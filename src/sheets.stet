@@ -1,4 +1,5 @@
-// A lawyer's own points: drafting, sealing and unsealing them, and keeping them after a call-off.
+// A lawyer's own points: saving, sealing and unsealing them, and keeping them after a call-off. A
+// sheet that's saved but not sealed is a draft.
 import calls { Edit }
 import server/backend { Now, Tx, User }
 import server/private_rows { Private }
@@ -69,7 +70,9 @@ export mutation save(
   claim if succeeds { sent_sheet(old db, user, id, number, change) == result }
   claim if succeeds { envelopes.saved_sheet(db, id, number, user.id) == result }
 
-  write_sheet(edit db, user, now, access.turn(db, user, id, number), change)
+  turn = access.turn(db, user, id, number)
+  check_still_scoring(turn)
+  put_sheet(edit db, user, now, turn, change)
 }
 
 // The second seal of a round also settles it, in the same change.
@@ -93,7 +96,8 @@ export mutation seal(
   claim succeeds == may_seal(old db, user, now, id, number, change)
 
   turn = access.turn(db, user, id, number)
-  sheet = write_sheet(edit db, user, now, turn, change)
+  check_still_scoring(turn)
+  sheet = put_sheet(edit db, user, now, turn, change)
   if turn.round.is_overdue(now) {
     fail calls.invalid("The deadline has passed. Ask the mediator to extend it.")
   }
@@ -177,15 +181,14 @@ fn has_saved_later(db: State, user: User, turn: Turn) -> Bool {
   false
 }
 
-fn write_sheet(edit db: State, user: User, now: Moment, turn: Turn, change: Edit<Sheet>) -> Sheet {
+fn check_still_scoring(turn: Turn) {
   rounds.check_scoring(turn.round)
   if turn.round.is_sealed_by(turn.side) {
     fail calls.invalid("Your points are sealed. Unseal them to make a change.")
   }
-
-  put_sheet(edit db, user, now, turn, change)
 }
 
+// The caller checks that the round is at a stage at which this lawyer's sheet may change.
 fn put_sheet(edit db: State, user: User, now: Moment, turn: Turn, change: Edit<Sheet>) -> Sheet {
   claim every lawyer_id: Text {
     every number: Int {

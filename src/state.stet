@@ -236,7 +236,7 @@ pub State is saved_state.Stored {
       "a change to a matter or its rounds counts as activity",
       matters.all_changes(
         before.matters,
-        (id, was, now) => rules.same_but_for_draft(was, now) or rules.is_active(after, id, tx.now),
+        (id, was, now) => rules.same_but_for_agenda(was, now) or rules.is_active(after, id, tx.now),
       ) and rounds.all_changes(before.rounds, (key, _, _) => rules.is_active(after, key.0, tx.now)),
     )
     proved require kept_activity
@@ -249,7 +249,7 @@ pub State is saved_state.Stored {
     )
     proved require kept_time
 
-    // Everyone at the table is shown this time, so a change to a sheet or a draft isn't enough.
+    // Everyone at the table is shown this time, so a change to a sheet or an agenda isn't enough.
     kept_quiet = tx.keeps_rule(
       "only a change to a matter or its rounds moves its time",
       times.all_changes(before.activity, (id, _, _) => rules.is_changed(before, after, id)),

@@ -315,7 +315,7 @@ fn matter_rule_against(before: State, user_id: Str, make_edit: fn(edit Matter)) 
   broken_rule(before, user_id, db => db.matters.put("m", edited)) else ""
 }
 
-type MatterPart = title | background | agenda | conflicts | address | party | closed
+type MatterPart = title | background | clauses | conflicts | address | party | closed
 
 const matter_parts: List<MatterPart> = MatterPart.all
 
@@ -323,7 +323,7 @@ fn alter(edit edited: Matter, what: MatterPart) {
   match what {
     :title => edited.heading.title = "Lease"
     :background => edited.heading.background = "It began in May."
-    :agenda => edited.agenda = sample_clauses()
+    :clauses => edited.agenda = sample_clauses()
     :conflicts => edited.conflicts = [conflict(days_30, capped)]
     :address => edited.seats.second.email = "cy@example.com"
     :party => edited.seats.second.party = "Crook"
@@ -342,7 +342,7 @@ test "a matter's heading is fixed from its first round" {
   (between, what) = (scored_state(answered(false)), each(MatterPart.title, MatterPart.background))
   expect matter_rule_against(between, "mia", it => alter(edit it, what))
     == "a matter's heading is fixed from its first round"
-  expect matter_rule_against(between, "mia", it => alter(edit it, :agenda)) == ""
+  expect matter_rule_against(between, "mia", it => alter(edit it, :clauses)) == ""
 }
 
 test "a matter closes only with no round under way or agreed" {

@@ -59,7 +59,7 @@ pub fn mutations_hide_the_matter(
   prove call is not :open_round(..) or (here is :refused(_) and identical(here, there))
   prove call is not :set_deadline(..) or (here is :refused(_) and identical(here, there))
   prove call is not :call_off(..) or (here is :refused(_) and identical(here, there))
-  prove call is not :save_draft(..) or (here is :refused(_) and identical(here, there))
+  prove call is not :save_sheet(..) or (here is :refused(_) and identical(here, there))
   prove call is not :seal(..) or (here is :refused(_) and identical(here, there))
   prove call is not :unseal(..) or (here is :refused(_) and identical(here, there))
   prove call is not :keep(..) or (here is :refused(_) and identical(here, there))

@@ -42,15 +42,15 @@ test "neither a stranger nor an admin can tell that a matter exists" {
   })
 }
 
-test "the lawyers can't tell that the mediator is drafting clauses and conflicts" {
+test "the lawyers can't tell that the mediator is preparing clauses and conflicts" {
   set_time_limit(5m)
   two_worlds.run(play, worlds => {
     cast = seated()
     lawyers = [copy cast.ann, copy cast.bo]
-    drafting = cast.drafting(sample_clauses(), conflicts: [conflict(days_30, capped)])
-    _ = worlds.secretly(owner: cast.mia, outsiders: lawyers, () => cast.mia.post_call(drafting))
+    saving = cast.saving_agenda(sample_clauses(), conflicts: [conflict(days_30, capped)])
+    _ = worlds.secretly(owner: cast.mia, outsiders: lawyers, () => cast.mia.post_call(saving))
     for lawyer in lawyers {
-      expect refusal(lawyer, drafting) is not none
+      expect refusal(lawyer, saving) is not none
       expect refusal(lawyer, Server.rounds.open(cast.id, Seen.of(sample_agenda()), "", none))
         is not none
     }

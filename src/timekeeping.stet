@@ -17,7 +17,7 @@ pub fn own_work_is_shown(edit db: State, edit tx: Tx, user: User, call: Mutation
 
   (before, id, now) = (copy db, call.matter_id(), tx.now)
   _ = call.run(user, edit db, edit tx, now) catch _ { return proof_only(true) }
-  if call is :save_draft(_, number, _) | :keep(_, number, _) {
+  if call is :save_sheet(_, number, _) | :keep(_, number, _) {
     prove table_time(db, id) is not none
     prove sheet_time(db, user.id, id, number) is some(own) and own >= now
     return proof_only(known_time(db, user.id, id) is some(time) and time >= now)
@@ -110,7 +110,7 @@ pub fn other_matters_keep_their_times(
   proof_only(known_time(db, viewer_id, id) == known_time(before, viewer_id, id))
 }
 
-pub fn drafting_moves_nobody_elses_time(
+pub fn agenda_moves_nobody_elses_time(
   edit db: State,
   user: User,
   now: Now,

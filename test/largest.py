@@ -149,10 +149,10 @@ def rule_out_largest(mia, ann, bo):
     clauses = others + [last | {"options": last["options"][:4]}]
     conflicts = [{"id": i, "first": 30 + i // 4, "second": 40 + i % 4} for i in range(MAX_CONFLICTS)]
     for listed, move in [(conflicts, "revise_conflicts"), (conflicts[:-1], "open_round")]:
-        draft = {"clauses": clauses, "conflicts": listed}
-        mia.call("agenda/save", id=matter, change={"was": agenda, "now": draft})
+        revised = {"clauses": clauses, "conflicts": listed}
+        mia.call("agenda/save", id=matter, change={"was": agenda, "now": revised})
         assert mia.call("docket/list")[0]["your_move"] == move
-        agenda = draft
+        agenda = revised
 
 
 with serving():

@@ -29,9 +29,9 @@ class Matter:
         for lawyer in (ann, bo):
             lawyer.call("invitations/answer", seen=lawyer.call("invitations/list")[0], accepts=True)
         self.agenda, self.round = {}, 0
-        self.draft(agenda)
+        self.save_agenda(agenda)
 
-    def draft(self, agenda):
+    def save_agenda(self, agenda):
         mia.call("agenda/save", id=self.id, change={"was": self.agenda, "now": agenda})
         self.agenda = agenda
 
@@ -87,7 +87,7 @@ def figures_after_hebrew_and_arabic():
     assert "Fee to אלביט: 5 000 000 ILS\n" in tab.copy(".red-lines")
 
     matter.call_off()
-    matter.draft(agenda_of(fees | {"Delivery to أرامكو": ["10-20 days", "1 March 2027"]}, [(0, 10)]))
+    matter.save_agenda(agenda_of(fees | {"Delivery to أرامكو": ["10-20 days", "1 March 2027"]}, [(0, 10)]))
     matter.open_round()
     matter.show_to(ann)
     check(readings, "wasn't carried over")
@@ -132,7 +132,7 @@ def any_words_on_every_screen(dice):
     check(readings, "Accept this package", pressing="Seal")
 
     matter.call_off(stage="proposed")
-    matter.draft(agenda_of({f"{title}.": options for title, options in clauses.items()}, conflicts))
+    matter.save_agenda(agenda_of({f"{title}.": options for title, options in clauses.items()}, conflicts))
     matter.open_round()
     matter.show_to(ann)
     check(readings, "You have no red lines.", pressing="Seal my points")

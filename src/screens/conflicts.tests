@@ -161,13 +161,13 @@ test "the mediator is told if no package is possible, and can't open the round" 
 // test/reading_order.py measures how these are drawn.
 test "the marks that keep a choice's figures in order aren't saved, listed or copied" {
   (fee, delivery) = ("Fee to אלביט", "Delivery to أرامكو")
-  drafted: Clauses = [
+  saved_clauses: Clauses = [
     clause(1, fee, ["5 000 000 ILS", "4 000 000 ILS"]),
     clause(2, delivery, ["10-20 days", "2027-03-01"]),
   ]
   play(() => {
     cast = seated()
-    cast.set_agenda(drafted)
+    cast.set_agenda(saved_clauses)
     tab = cast.open_tab(cast.mia)
     tab.click("Edit clauses")
     add_conflict(
@@ -177,10 +177,10 @@ test "the marks that keep a choice's figures in order aren't saved, listed or co
       "{delivery}: \u{2066}10-20 days\u{2069}",
     )
     for control in ["Save clauses", "Open round 1"] { tab.click(control) }
-    expect cast.round(1).clauses == drafted
+    expect cast.round(1).clauses == saved_clauses
     expect listed(tab) == ["“{fee}: 5 000 000 ILS” with “{delivery}: 10-20 days”"]
 
-    for lawyer in [cast.ann, cast.bo] { cast.seal(lawyer, Sheet.blank(drafted)) }
+    for lawyer in [cast.ann, cast.bo] { cast.seal(lawyer, Sheet.blank(saved_clauses)) }
     wait(5s)
     tab.click("Copy")
     expect tab.copied() == "{fee}: 5 000 000 ILS\n{delivery}: 2027-03-01"

@@ -120,7 +120,7 @@ test "a pasted hyphen or control code keeps figures apart, and the server still 
       tab.click("Save clauses")
       expect cast.mia.send(Server.overview.get(cast.id)).agenda.clauses[0].options[0].wording
         == kept
-      expect refusal(cast.mia, cast.drafting([clause(1, "Payment", [pasted, "Never"])]))
+      expect refusal(cast.mia, cast.saving_agenda([clause(1, "Payment", [pasted, "Never"])]))
         == "Option 1 of clause 1 has a hidden character. Please type it again."
     }
   })

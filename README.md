@@ -86,7 +86,7 @@ The proofs trust Stet's libraries to say who is calling, to store the rows and t
 - How copied terms look is up to the program that they're pasted into. They have no direction marks, so after a Hebrew or Arabic title it may draw an option's figures in another order than the page does.
 
 ## The code
-- share/ has what the server and the page both use: clauses, conflicts, packages, sheets and which characters are hidden.
+- share/ has what the server and the page both use: clauses, conflicts, packages, sheets and the handling of words.
 - src/ is the server. Start at bargain.stet, then state.stet and rules.stet for the data, and access.stet for who may do what. The page's tests are in src/screens/.
 - site/ is the page, which starts in site/src/app.stet.
 

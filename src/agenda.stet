@@ -3,6 +3,7 @@ import calls { Edit }
 import server/backend { Now, User }
 import ../share/clauses { Clause }
 import ../share/conflicts { Agenda, position_of }
+import ../share/words { look_of }
 import ./access
 import ./legible
 import ./matters
@@ -74,7 +75,7 @@ fn check_no_repeats(clauses: [Clause]) {
 fn first_repeat(texts: [Text]) -> Text? {
   var seen = Set<Text>()
   for text in texts {
-    if not seen.add(legible.look_of(text)) { return text }
+    if not seen.add(look_of(text)) { return text }
   }
 
   none

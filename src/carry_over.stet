@@ -2,7 +2,7 @@
 import ../share/clauses { Clause, Position, Term }
 import ../share/conflicts { Conflict, possible_packages }
 import ../share/scoring { Points, Sheet }
-import ./legible
+import ../share/words { words_of }
 
 // A sheet, with the round that it was for.
 pub data Scored { number: Int, clauses: List<Clause>, conflicts: List<Conflict>, sheet: Sheet }
@@ -95,7 +95,7 @@ fn Scored.origin_of(self, term: Term, words: Words, earlier: [Source]) -> Positi
 data Words { title: Text, wording: Text }
 
 fn Words.new(term: Term) -> Words {
-  Words { title: legible.words_of(term.title), wording: legible.words_of(term.wording) }
+  Words { title: words_of(term.title), wording: words_of(term.wording) }
 }
 
 fn words_at(clauses: [Clause], position: Position) -> Words { Words(position.term(clauses)) }

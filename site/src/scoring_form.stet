@@ -15,7 +15,7 @@ import ../../src/overview { Overview, RoundView }
 import ../../src/sheets { Worksheet }
 import ./layout { PrivateLabel }
 import ./outlook { Spread, WorstAcceptable }
-import ./term_label { TermLabel, keep_marks_out_of_copies, plain_label }
+import ./term_label { TermLabel, keep_marks_out_of_copies, plain_label, spoken_label }
 
 type Intent = save | seal | keep
 
@@ -193,6 +193,7 @@ view ClauseScores(
     <h3>"{position + 1}. {clause.title}"</h3>
     for j, option in clause.options key j {
       here = Position { clause: position, option: j }
+      label = spoken_label(Term { title: clause.title, wording: option.wording })
       <div class="score">
         <span>
           "{option.wording} "
@@ -201,7 +202,7 @@ view ClauseScores(
         <div class="dial">
           <input
             type="range"
-            aria-label="Slider for {clause.title}: {option.wording}"
+            aria-label="Slider for {label}"
             tabindex="-1"
             min="0"
             max={max_points}
@@ -209,14 +210,14 @@ view ClauseScores(
           />
           <input
             inputmode="numeric"
-            aria-label="{clause.title}: {option.wording}"
+            aria-label={label}
             value={edit @points[j]}
           />
         </div>
         <label class="red-line screen-only">
           <input
             type="checkbox"
-            aria-label="Never {clause.title}: {option.wording}"
+            aria-label="Never {label}"
             checked={red_lines.has(here)}
             on.change={on.toggle(here)}
           />

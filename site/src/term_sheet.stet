@@ -1,22 +1,11 @@
 // A proposed package, to answer, copy or print.
 import icons { Icon }
-import unicode
 import widgets/dialog
 import widgets/toasts
-import ../../share/clauses { Package, Term, terms_of }
+import ../../share/clauses { Package, terms_of }
 import ../../src/overview { Overview, RoundView }
 import ../../src/proposals
-
-// An option's second line would pass for a clause of its own.
-fn copied_line(term: Term) -> Text { "{single_spaced(term.title)}: {single_spaced(term.wording)}" }
-
-// `unicode.words` would also split a word at U+FEFF, which the proposal doesn't draw.
-fn single_spaced(text: Str) -> Text {
-  unicode.split_where(text, it => it.is_space()).filter(word => not word.is_empty()).join(" ")
-}
-
-// A round that an early release saved may have these breaks, which are now refused.
-expect single_spaced("a\u{b}b\u{c}c\u{85}d") == "a b c d"
+import ./term_label { copied_label }
 
 pub view TermSheet(matter: Overview, round: RoundView, package: Package) {
   live terms = terms_of(round.clauses, package)
@@ -24,7 +13,7 @@ pub view TermSheet(matter: Overview, round: RoundView, package: Package) {
   action copy_terms() {
     skip if running
 
-    if await Clipboard.write(@terms.map(copied_line).join("\n")) {
+    if await Clipboard.write(@terms.map(copied_label).join("\n")) {
       toasts.show("The terms are copied.", kind: :success)
     } else {
       toasts.show("Your browser didn't allow copying.", kind: :error)

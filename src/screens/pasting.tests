@@ -1,6 +1,6 @@
 import test_tabs { BrowserTab, css }
 import server/scenarios
-import ../../share/characters { is_hidden }
+import ../../share/words { is_hidden }
 import ../cast { Cast, clause, refusal, sample_clauses, seated }
 import ../legible { hidden, welcome }
 import ../main { play }

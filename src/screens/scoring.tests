@@ -251,3 +251,18 @@ test "once the deadline has passed, what was typed can still be saved, but not s
     expect cast.round(1).sides.first.sealed_at is none
   })
 }
+
+test "an option's three controls are named in its words as they are, with no marks" {
+  (title, wording) = ("Fee  to אלביט", "5\u{a0}000\nILS")
+  play(() => {
+    cast = seated()
+    cast.set_agenda([clause(1, title, [wording, "None"])])
+    cast.mia.send(cast.opening_round())
+    tab = cast.open_tab(cast.ann)
+    controls = [("[type=range]", "Slider for "), ("[inputmode]", ""), ("[type=checkbox]", "Never ")]
+    for (control, start) in controls {
+      expect tab.attribute(css(".score:nth-of-type(1) {control}"), "aria-label")
+        == "{start}{title}: {wording}"
+    }
+  })
+}

@@ -8,7 +8,7 @@ import ../main { play }
 import ../../share/clauses { Clauses, Position }
 import ../../share/conflicts { Conflicts }
 import ../../share/scoring { Sheet }
-import ./red_lines { reach }
+import ./page { reach }
 
 with scenarios, test_tabs
 

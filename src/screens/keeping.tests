@@ -4,25 +4,9 @@ import server/scenarios { checkpoint, wait }
 import ../cast { anns_sheet, bos_sheet, in_round }
 import ../main { play }
 import ../sheets
+import ./page { enter_anns_sheet, figures }
 
 with scenarios, test_tabs
-
-// Sets `anns_sheet`.
-fn slide_for_acme(tab: BrowserTab) {
-  tab.type("Slider for Payment: 30 days", "40")
-  tab.type("Slider for Payment: 45 days", "25")
-  tab.type("Slider for Liability: Capped", "60")
-  tab.type("Slider for your minimum", "45")
-}
-
-// The five options' points, and then the minimum.
-fn figures(tab: BrowserTab) -> Text {
-  labels = [
-    "Payment: 30 days", "Payment: 45 days", "Payment: 60 days", "Liability: Capped",
-    "Liability: Uncapped", "Minimum total",
-  ]
-  labels.map(label => tab.value(label)).join(" ")
-}
 
 test "a lawyer keeps or discards their unsaved points, and nobody else can tell" {
   (choice, expected) =
@@ -31,7 +15,7 @@ test "a lawyer keeps or discards their unsaved points, and nobody else can tell"
     cast = in_round()
     cast.seal(cast.bo, bos_sheet())
     ann = cast.open_tab(cast.ann)
-    slide_for_acme(ann)
+    enter_anns_sheet(ann, only_sliders: true)
     cast.call_off()
     cast.mia.send(cast.opening_round())
     others = [cast.open_tab(cast.mia), cast.open_tab(cast.bo)]
@@ -118,7 +102,7 @@ test "a mistyped number can be corrected before it's kept" {
   play(() => {
     cast = in_round()
     tab = cast.open_tab(cast.ann)
-    slide_for_acme(tab)
+    enter_anns_sheet(tab, only_sliders: true)
     tab.type("Payment: 30 days", "400")
     cast.call_off()
     wait(5s)
@@ -135,7 +119,7 @@ test "points aren't kept over what another window has saved, in their round or a
   play(() => {
     cast = in_round()
     tab = cast.open_tab(cast.ann)
-    slide_for_acme(tab)
+    enter_anns_sheet(tab, only_sliders: true)
     if number == 1 { cast.save(cast.ann, bos_sheet(), 1) }
     cast.call_off()
     cast.mia.send(cast.opening_round())
@@ -153,7 +137,7 @@ test "kept points can be sealed in the next round at the first try" {
   play(() => {
     cast = in_round()
     tab = cast.open_tab(cast.ann)
-    slide_for_acme(tab)
+    enter_anns_sheet(tab, only_sliders: true)
     cast.call_off()
     cast.mia.send(cast.opening_round())
     cast.seal(cast.bo, bos_sheet(), 2)

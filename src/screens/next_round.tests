@@ -9,7 +9,7 @@ import ../cast {
   insured_clauses, uncapped, uninsured, days_30, sample_clauses, seated,
 }
 import ../main { play }
-import ./red_lines { confirmation, printout, reach }
+import ./page { confirmation, figures, printout, reach }
 
 with scenarios, test_tabs
 
@@ -101,17 +101,10 @@ fn after_editing(title: Str, payments: [Str], liability: Str) -> BrowserTab {
   cast.open_tab(cast.ann)
 }
 
-fn points(tab: BrowserTab) -> List<Text> {
-  rows = [(1, 1), (1, 2), (1, 3), (2, 1), (2, 2)]
-  rows.map(
-    ((i, j)) => tab.value(css("[role=group]:nth-of-type({i}) .score:nth-of-type({j}) [inputmode]"))
-  )
-}
-
 test "a stray space, a line break or a soft hyphen changes nothing for a lawyer" {
   play(() => {
     tab = after_editing("Liability ", ["30 days\n", "45\u{a0}days", "60 days"], "Un\u{ad}capped")
-    expect points(tab) == ["40", "25", "0", "60", "10"] and tab.value("Minimum total") == "45"
+    expect figures(tab) == "40 25 0 60 10 45"
     expect tab.count(css(":checked")) == 1
     expect tab.has_text(css(".score:has(:checked)"), "Un\u{ad}capped")
     expect reach(tab) == "You'd accept 3 of 5 packages. Your best is worth 100."
@@ -122,7 +115,7 @@ test "a stray space, a line break or a soft hyphen changes nothing for a lawyer"
 test "a change of case, or a space that joins words, is rewording" {
   play(() => {
     tab = after_editing("Liability", ["30 days", "45days", "60 days"], "uncapped")
-    expect points(tab) == ["40", "0", "0", "60", "0"] and tab.count(css(":checked")) == 0
+    expect figures(tab) == "40 0 0 60 0 45" and tab.count(css(":checked")) == 0
     expect tab.texts(css(".score > span:has(.badge)")) == ["45days New", "uncapped New"]
     expect notices(tab) == [loss, request.replace("130", "100")]
   })

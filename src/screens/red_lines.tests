@@ -1,16 +1,13 @@
-import test_tabs { BrowserTab, css }
+import test_tabs { css }
 import server/scenarios { wait }
 import ../cast {
   acmes_sheet, bolts_sheet, capped, clause, days_60, in_insured_round, seated, uncapped,
 }
 import ../main { play }
 import ../sheets
+import ./page { confirmation, printout, reach }
 
 with scenarios, test_tabs
-
-pub fn reach(tab: BrowserTab) -> Text { tab.texts(css(".reach")).join("") }
-
-pub fn confirmation(tab: BrowserTab) -> Text { tab.texts(css("dialog p")).join("") }
 
 test "a lawyer marks a red line, which their figures, confirmation and sealed sheet all follow" {
   play(() => {
@@ -142,13 +139,6 @@ test "a red line is kept on the server, and not on the device" {
     tab.reload()
     expect tab.is_checked("Never Payment: 60 days")
   })
-}
-
-pub fn printout(tab: BrowserTab) -> Text {
-  tab.set_printing(true)
-  printed = tab.screen()
-  tab.set_printing(false)
-  printed
 }
 
 test "a printout of the form, a confirmation, a refusal or a result shows no red line" {

@@ -5,7 +5,7 @@ import ../../share/scoring { Sheet }
 import ../cast { anns_sheet, bos_sheet, clause, in_round, sample_clauses, seated, with_proposal }
 import ../main { play }
 import ../matters
-import ./red_lines { confirmation, printout }
+import ./page { confirmation, printout }
 
 with scenarios, test_tabs
 

@@ -5,16 +5,9 @@ import ../cast {
 }
 import ../main { play }
 import ../sheets
+import ./page { confirmation, enter_anns_sheet, printout, reach }
 
 with scenarios, test_tabs
-
-// Types in `anns_sheet`.
-fn score_for_acme(tab: BrowserTab) {
-  tab.type("Payment: 30 days", "40")
-  tab.type("Slider for Payment: 45 days", "25")
-  tab.type("Liability: Capped", "60")
-  tab.type("Minimum total", "45")
-}
 
 test "a lawyer scores and seals, whatever the network does, and sees their own gain" {
   play(() => {
@@ -22,8 +15,8 @@ test "a lawyer scores and seals, whatever the network does, and sees their own g
     cast.seal(cast.bo, bos_sheet())
     tab = cast.open_tab(cast.ann)
     expect tab.is_visible("Bolt has sealed, so the result comes as soon as you do.")
-    score_for_acme(tab)
-    expect tab.texts(css(".reach")) == ["You'd accept 3 of 6 packages. Your best is worth 100."]
+    enter_anns_sheet(tab)
+    expect reach(tab) == "You'd accept 3 of 6 packages. Your best is worth 100."
 
     tab.click("Seal my points")
     expect tab.has_text(css("dialog"), "With a minimum of 45, you'd accept 3 of 6 packages.")
@@ -42,7 +35,7 @@ test "every seal's confirmation has the other two addresses, and says what a sea
   play(() => {
     cast = in_round()
     tab = cast.open_tab(if other == "bo" { cast.ann } else { cast.bo })
-    score_for_acme(tab)
+    enter_anns_sheet(tab)
     if is_resealing {
       for control in ["Seal my points", "Seal", "Unseal and revise"] { tab.click(control) }
     }
@@ -54,7 +47,7 @@ test "every seal's confirmation has the other two addresses, and says what a sea
       "Check that the other side's lawyer is {other}@example.com, and that the mediator is mia@example.com.",
       "A proposal can reveal which options you prefer, and the other side may still decline it.",
     ]
-    expect tab.texts(css("dialog p")) == [paragraphs.join(" ")]
+    expect confirmation(tab) == paragraphs.join(" ")
   })
 }
 
@@ -63,7 +56,7 @@ test "the chart and the worst acceptable package follow the minimum" {
   play(() => {
     cast = in_round()
     tab = cast.open_tab(cast.ann)
-    score_for_acme(tab)
+    enter_anns_sheet(tab)
     expect bars(tab, "short") == [0, 5, 9] and bars(tab, "enough") == [14, 20, 23]
     expect tab.is_visible("The worst you'd accept is worth 60")
     expect tab.texts(css(".worst dd")) == ["60 days", "Capped"]
@@ -92,12 +85,12 @@ test "a draft is kept on the server, and not on the device" {
   play(() => {
     cast = in_round()
     tab = cast.open_tab(cast.ann)
-    score_for_acme(tab)
+    enter_anns_sheet(tab)
     tab.set_allowed(:dialogs, true)
     tab.reload()
     expect tab.value("Liability: Capped") == "0"
 
-    score_for_acme(tab)
+    enter_anns_sheet(tab)
     tab.press_in("Minimum total", "enter")
     tab.reload()
     expect tab.value("Liability: Capped") == "60" and tab.value("Slider for your minimum") == "45"
@@ -143,7 +136,7 @@ test "mistakes are explained, and what was typed stays" {
     tab.type("Payment: 30 days", "101")
     tab.click("Seal my points")
     expect tab.is_visible("Give from 0 to 100 points.")
-    score_for_acme(tab)
+    enter_anns_sheet(tab)
     tab.type("Minimum total", "120")
     tab.click("Seal my points")
     tab.click("Seal")
@@ -193,8 +186,9 @@ test "a printout has the package, and not the lawyer's points" {
     cast = with_proposal()
     tab = cast.open_tab(cast.ann)
     expect tab.is_visible("Your minimum")
-    tab.set_printing(true)
-    expect tab.is_visible(css(".package")) and not tab.is_visible("Your minimum")
+    printed = printout(tab)
+    expect ["1. Payment", "45 days", "2. Liability", "Capped"].all(words => printed.contains(words))
+    expect not printed.contains("Your minimum") and not printed.contains("60 days")
   })
 }
 

@@ -1,21 +1,4 @@
-// Each of these is drawn as one space.
-table Gap         | text: Str {
-  space           | " "
-  two_spaces      | "  "
-  tab             | "\t"
-  line_break      | "\r\n"
-  no_break        | "\u{a0}"
-  split_by_joiner | " \u{200d} "
-}
-
-// And these aren't drawn at all.
-table Filler   | text: Str {
-  empty        | ""
-  soft_hyphen  | "\u{ad}"
-  zero_width   | "\u{200b}"
-  word_joiner  | "\u{2060}"
-  variant_form | "\u{fe0f}"
-}
+import ../share/words { Filler, Gap }
 
 test "words are repeated if they look the same, and not otherwise" (
   gap: Gap,

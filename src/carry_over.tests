@@ -1,3 +1,4 @@
+import ../share/words { Filler, Gap }
 import ./cast {
   acmes_sheet, capped, clause, conflict, days_30, days_60, insured, insured_clauses, uncapped,
   uninsured,
@@ -77,25 +78,6 @@ test "the earlier best leaves out that round's red lines, and is none if they le
 
 // Ways to change a text that leave its words as they were.
 type Slip = before(Gap) | after(Gap) | between(Gap) | inside(Filler) | at_end(Filler)
-
-table Gap         | text: Str {
-  space           | " "
-  spaces          | "   "
-  tab             | "\t"
-  line_break      | "\r\n"
-  paragraph       | "\u{2029}"
-  no_break        | "\u{a0}"
-  narrow          | "\u{202f}"
-  split_by_joiner | " \u{200d} "
-}
-
-table Filler   | text: Str {
-  soft_hyphen  | "\u{ad}"
-  zero_width   | "\u{200b}"
-  word_joiner  | "\u{2060}"
-  order_mark   | "\u{feff}"
-  variant_form | "\u{fe0f}"
-}
 
 // The text has to begin with an ASCII character.
 fn Slip.applied_to(self, text: Str) -> Text {

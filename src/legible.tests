@@ -1,6 +1,7 @@
 import calls { Edit }
 import server/scenarios { anonymous }
 import ../share/clauses { Clauses }
+import ../share/words { hidden, welcome }
 import ./account { signed_in }
 import ./cast { Cast, clause, invitee, opening, refusal, sample_clauses, seated }
 import ./invitations
@@ -84,9 +85,6 @@ fn ready() -> (Cast, Text) {
   (cast, unseated)
 }
 
-// All of Unicode's direction controls, an invisible tag letter, a filler, and some control codes.
-pub const hidden = "\u{61c}\u{200e}\u{200f}\u{202a}\u{202b}\u{202c}\u{202d}\u{202e}\u{2066}\u{2067}\u{2068}\u{2069}\u{e0041}\u{3164}\u{0}\u{8}\u{1b}\u{7f}"
-
 test "no text can have a character that hides or reorders words" {
   play(() => {
     ((cast, unseated), place) = (ready(), each(places))
@@ -109,8 +107,6 @@ test "only a background, an option and a note can have several lines" {
     }
   })
 }
-
-pub const welcome = "Ver\u{ad}trag 5\u{a0}€ שלום می\u{200c}شود 葛\u{e0100} 👩\u{200d}⚖\u{fe0f}"
 
 test "any script is welcome, with its joiners, soft hyphens and variant forms" {
   play(() => {

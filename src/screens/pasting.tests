@@ -1,8 +1,7 @@
 import test_tabs { BrowserTab, css }
 import server/scenarios
-import ../../share/words { is_hidden }
+import ../../share/words { hidden, is_hidden, welcome }
 import ../cast { Cast, clause, refusal, sample_clauses, seated }
-import ../legible { hidden, welcome }
 import ../main { play }
 import ../overview
 

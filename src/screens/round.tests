@@ -2,6 +2,7 @@ import test_tabs { BrowserTab, css }
 import server/scenarios { becomes_true, wait }
 import ../../share/clauses { Clauses }
 import ../../share/scoring { Sheet }
+import ../../share/words { Gap }
 import ../cast { anns_sheet, bos_sheet, clause, in_round, sample_clauses, seated, with_proposal }
 import ../main { play }
 import ../matters
@@ -204,25 +205,17 @@ test "a call-off undoes an acceptance only once the mediator has been asked abou
   })
 }
 
-// Titles and options are made of these. A title can't have a break, so it takes a tab for one.
-table Spacing | text: Str  | is_break: Bool {
-  space       | " "        | false
-  tab         | "\t"       | false
-  no_break    | "\u{a0}"   | false
-  wide        | "\u{3000}" | false
-  line_feed   | "\n"       | true
-  return_only | "\r"       | true
-  line        | "\u{2028}" | true
-  paragraph   | "\u{2029}" | true
-}
+// A copy keeps what's invisible, so a gap with a joiner in it doesn't become just one space.
+type PlainGap = Gap where it is not :split_by_joiner
 
-type Run = List<Spacing> where it.size <= 3
+type Run = List<PlainGap> where it.size <= 3
 
 // What comes before, between and after two words. The one between has at least its first part.
-data Layout { before: Run, first: Spacing, between: Run, after: Run }
+data Layout { before: Run, first: PlainGap, between: Run, after: Run }
 
+// A title takes a tab in place of a break.
 fn Layout.of(self, words: [Str; 2], is_title: Bool = false) -> Text {
-  runs: List<List<Spacing>> = [@before, [@first] + @between, @after]
+  runs: List<List<PlainGap>> = [@before, [@first] + @between, @after]
   drawn =
     runs.map(run => run.map(it => if is_title and it.is_break { "\t" } else { it.text }).join(""))
   "{drawn[0]}{words[0]}{drawn[1]}{words[1]}{drawn[2]}"

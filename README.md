@@ -70,7 +70,7 @@ The proofs trust Stet's libraries to say who is calling, to store the rows and t
 - That other people's open pages are sent nothing when a lawyer saves or keeps points.
 - That a conflict is refused unless it's new and between two of the draft's options from different clauses, and that it follows them or goes with them as the draft is edited.
 - The words of a refused seal, and when a lawyer is asked to check their minimum.
-- That data from before red lines and conflicts opens with the same results (test/upgrade.py).
+- That data from before red lines and conflicts opens with the same results (test/upgrade_red_lines.py).
 - Who is mailed, when and in what words.
 - Ties in both product and sum, setting deadlines, repeated clauses, refusing hidden characters and cleaning them out of a paste, the limits on matters, invitations and deadline changes, races, lost replies and restarts.
 - Everything that the page sends and shows, including its times of last activity and sorting by them, its totals, its chart, its lists of conflicts and red lines, the order in which an option's words are drawn (test/reading_order.py), the copied terms, its confirmations, its offer to keep points and its printouts, and that it asks the browser not to remember points or red lines.

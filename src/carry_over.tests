@@ -1,7 +1,7 @@
 import ../share/words { Filler, Gap }
 import ./cast {
-  acmes_sheet, capped, clause, conflict, days_30, days_60, insured, insured_clauses, uncapped,
-  uninsured,
+  anns_insured_sheet, capped, clause, conflict, days_30, days_60, insured, insured_clauses,
+  uncapped, uninsured,
 }
 
 fn scored(red_lines: List<Position> = [days_60, uncapped]) -> Scored {
@@ -9,7 +9,7 @@ fn scored(red_lines: List<Position> = [days_60, uncapped]) -> Scored {
     number: 1,
     clauses: insured_clauses(),
     conflicts: [conflict(capped, uninsured)],
-    sheet: acmes_sheet(red_lines: red_lines),
+    sheet: anns_insured_sheet(red_lines: red_lines),
   }
 }
 

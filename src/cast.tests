@@ -91,8 +91,9 @@ pub fn Cast.round(self, number: Int) -> RoundView {
   copy @mia.send(Server.overview.get(@id)).rounds[number - 1]
 }
 
-// With these two sheets, the packages are worth this much. The minimums are 45 and 30, so the
-// proposal is 45 days and capped, although 60 days and capped has the greater sum.
+// These two sheets are for `sample_clauses`, whose packages are worth this much. The minimums are
+// 45 and 30, so the proposal is 45 days and capped, although 60 days and capped has the greater
+// sum.
 //
 //   Package             Ann   Bo   Product of gains
 //   30 days, capped     100    5
@@ -184,11 +185,11 @@ pub fn conflict(first: Position, second: Position) -> Conflict {
 }
 
 // With no red lines or conflicts, these two sheets lead to 60 days, capped and no insurance.
-pub fn acmes_sheet(red_lines: List<Position> = [], minimum: Int = 45) -> Sheet {
+pub fn anns_insured_sheet(red_lines: List<Position> = [], minimum: Int = 45) -> Sheet {
   Sheet { points: [[40, 25, 0], [60, 0], [0, 30]], minimum, red_lines }
 }
 
-pub fn bolts_sheet(red_lines: List<Position> = [], minimum: Int = 30) -> Sheet {
+pub fn bos_insured_sheet(red_lines: List<Position> = [], minimum: Int = 30) -> Sheet {
   Sheet { points: [[0, 50, 80], [5, 30], [20, 0]], minimum, red_lines }
 }
 

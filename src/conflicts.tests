@@ -2,8 +2,8 @@ import server/scenarios
 import ../share/clauses { Position }
 import ../share/conflicts { Agenda, Conflict, Conflicts }
 import ./cast {
-  acmes_sheet, bolts_sheet, in_insured_round, capped, clause, conflict, days_30, days_45, insured,
-  insured_clauses, refusal, seated, uncapped, uninsured,
+  anns_insured_sheet, bos_insured_sheet, in_insured_round, capped, clause, conflict, days_30,
+  days_45, insured, insured_clauses, refusal, seated, uncapped, uninsured,
 }
 import ./main { play }
 import ./overview
@@ -94,8 +94,8 @@ test "a proposal never has both options of a conflict" {
     cases: List<(List<Position>, List<Int>)> = [([], [1, 0, 0]), ([days_45], [2, 0, 0])]
     (red_lines, package) = cases[each(0, 1)]
     cast = in_insured_round(conflicts: [conflict(capped, uninsured)])
-    cast.seal(cast.ann, acmes_sheet(red_lines: red_lines))
-    cast.seal(cast.bo, bolts_sheet())
+    cast.seal(cast.ann, anns_insured_sheet(red_lines: red_lines))
+    cast.seal(cast.bo, bos_insured_sheet())
     expect cast.round(1).outcome == some(:proposal(package))
   })
 }
@@ -103,9 +103,9 @@ test "a proposal never has both options of a conflict" {
 test "a seal is judged by the possible packages" {
   play(() => {
     cast = in_insured_round(conflicts: [conflict(capped, uninsured)])
-    expect refusal(cast.ann, cast.sealing(cast.ann, acmes_sheet(minimum: 101)))
+    expect refusal(cast.ann, cast.sealing(cast.ann, anns_insured_sheet(minimum: 101)))
       == "Your best package is worth 100, so none can meet this minimum."
-    hopeless = acmes_sheet(red_lines: [uncapped, insured], minimum: 0)
+    hopeless = anns_insured_sheet(red_lines: [uncapped, insured], minimum: 0)
     expect refusal(cast.ann, cast.sealing(cast.ann, hopeless))
       == "Your red lines leave no possible package."
   })

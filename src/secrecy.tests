@@ -5,8 +5,8 @@ import server/two_worlds
 import ./account { signed_in }
 import ./agenda
 import ./cast {
-  Cast, acmes_sheet, bolts_sheet, capped, in_insured_round, uncapped, anns_sheet, bos_sheet,
-  in_round, refusal, sample_agenda,
+  Cast, anns_insured_sheet, bos_insured_sheet, capped, in_insured_round, uncapped, anns_sheet,
+  bos_sheet, in_round, refusal, sample_agenda,
 }
 import ./main { play }
 import ./reset
@@ -88,7 +88,7 @@ fn expect_alike(one: Sheet, another: Sheet, outcome: Outcome) {
 // ## The second side, and later rounds
 
 // Round 1 has ended in no deal, and round 2 is open.
-fn in_second_round() -> Cast {
+fn in_round_after_no_deal() -> Cast {
   cast = in_round()
   cast.seal(cast.ann, anns_sheet(minimum: 86))
   cast.seal(cast.bo, bos_sheet())
@@ -99,7 +99,7 @@ fn in_second_round() -> Cast {
 test "nobody else can tell that the second side has saved a draft in a later round" {
   set_time_limit(5m)
   two_worlds.run(play, worlds => {
-    cast = in_second_round()
+    cast = in_round_after_no_deal()
     outsiders = [copy cast.ann, copy cast.mia]
     saving = Server.sheets.save(cast.id, 2, cast.change(cast.bo, bos_sheet(minimum: 5), 2))
     _ = worlds.secretly(owner: cast.bo, outsiders: outsiders, () => cast.bo.post_call(saving))
@@ -127,7 +127,7 @@ test "a later round's result tells nothing more about the second side, which sea
   )
 
   two_worlds.run(play, worlds => {
-    cast = in_second_round()
+    cast = in_round_after_no_deal()
     outsiders = [copy cast.ann, copy cast.mia]
     cast.seal(cast.ann, anns_sheet(), 2)
     _ = worlds.secretly_either(
@@ -169,7 +169,7 @@ test "nobody else can tell that a saved or a sealed sheet has a red line" {
   two_worlds.run(play, worlds => {
     cast = in_insured_round()
     outsiders = [copy cast.bo, copy cast.mia]
-    sending = [acmes_sheet(), acmes_sheet(red_lines: [uncapped])].map(sheet => {
+    sending = [anns_insured_sheet(), anns_insured_sheet(red_lines: [uncapped])].map(sheet => {
       if is_sealing {
         cast.sealing(cast.ann, sheet)
       } else {
@@ -185,7 +185,7 @@ test "nobody else can tell that a saved or a sealed sheet has a red line" {
     )
 
     // The test also has Bo seal this, which has the same result with or without Ann's red line.
-    cast.save(cast.bo, bolts_sheet())
+    cast.save(cast.bo, bos_insured_sheet())
     try_other_calls(cast, outsiders)
   })
 }
@@ -198,13 +198,17 @@ test "to the mediator, red lines that clash look the same as minimums that are t
     _ = worlds.secretly_either(
       owner: cast.ann,
       outsiders: outsiders,
-      () => cast.ann.post_call(cast.sealing(cast.ann, acmes_sheet(red_lines: [uncapped]))),
-      () => cast.ann.post_call(cast.sealing(cast.ann, acmes_sheet(minimum: 130))),
+      () => cast.ann.post_call(cast.sealing(cast.ann, anns_insured_sheet(red_lines: [uncapped]))),
+      () => cast.ann.post_call(cast.sealing(cast.ann, anns_insured_sheet(minimum: 130))),
     )
     has_red_lines = not cast.ann.send(Server.sheets.mine(cast.id, 1)).sheet.red_lines.is_empty()
     cast.seal(
       cast.bo,
-      if has_red_lines { bolts_sheet(red_lines: [capped]) } else { bolts_sheet(minimum: 100) },
+      if has_red_lines {
+        bos_insured_sheet(red_lines: [capped])
+      } else {
+        bos_insured_sheet(minimum: 100)
+      },
     )
     expect cast.round(1).outcome == some(:no_deal)
     try_other_calls(cast, outsiders)

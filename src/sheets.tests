@@ -3,7 +3,7 @@ import server/scenarios { kill, served_routes, start, wait }
 import ./account { joined }
 import ../share/clauses { Position }
 import ./cast {
-  acmes_sheet, anns_sheet, bolts_sheet, bos_sheet, capped, clause, days_30, days_60,
+  anns_insured_sheet, anns_sheet, bos_insured_sheet, bos_sheet, capped, clause, days_30, days_60,
   in_insured_round, in_round, insured, refusal, uncapped, uninsured,
 }
 import ./main { play }
@@ -330,10 +330,10 @@ test "if one window keeps points as another seals the next round, just one of th
 test "a proposal crosses neither side's red lines" {
   play(() => {
     cases: List<(Sheet, Sheet, Outcome)> = [
-      (acmes_sheet(), bolts_sheet(), :proposal([2, 0, 1])),
-      (acmes_sheet(red_lines: [days_60]), bolts_sheet(), :proposal([1, 0, 0])),
-      (acmes_sheet(), bolts_sheet(red_lines: [capped]), :proposal([1, 1, 1])),
-      (acmes_sheet(red_lines: [uncapped]), bolts_sheet(red_lines: [capped]), :no_deal),
+      (anns_insured_sheet(), bos_insured_sheet(), :proposal([2, 0, 1])),
+      (anns_insured_sheet(red_lines: [days_60]), bos_insured_sheet(), :proposal([1, 0, 0])),
+      (anns_insured_sheet(), bos_insured_sheet(red_lines: [capped]), :proposal([1, 1, 1])),
+      (anns_insured_sheet(red_lines: [uncapped]), bos_insured_sheet(red_lines: [capped]), :no_deal),
     ]
     (anns, bos, outcome) = cases[each(0..4)]
     cast = in_insured_round()
@@ -348,12 +348,12 @@ test "a proposal crosses neither side's red lines" {
 test "a minimum that a red line puts out of reach can be saved, but not sealed" {
   play(() => {
     cast = in_insured_round()
-    too_high = acmes_sheet(red_lines: [days_30], minimum: 116)
+    too_high = anns_insured_sheet(red_lines: [days_30], minimum: 116)
     cast.save(cast.ann, too_high)
     expect refusal(cast.ann, cast.sealing(cast.ann, too_high))
       == "Your best package is worth 115, so none can meet this minimum."
-    cast.seal(cast.ann, acmes_sheet(red_lines: [days_30], minimum: 115))
-    cast.seal(cast.bo, bolts_sheet())
+    cast.seal(cast.ann, anns_insured_sheet(red_lines: [days_30], minimum: 115))
+    cast.seal(cast.bo, bos_insured_sheet())
     expect cast.round(1).outcome == some(:proposal([1, 0, 1]))
   })
 }
@@ -361,7 +361,7 @@ test "a minimum that a red line puts out of reach can be saved, but not sealed" 
 test "red lines that leave nothing can be saved or kept, but not sealed" {
   play(() => {
     cast = in_insured_round()
-    hopeless = acmes_sheet(red_lines: [insured, uninsured], minimum: 0)
+    hopeless = anns_insured_sheet(red_lines: [insured, uninsured], minimum: 0)
     cast.save(cast.ann, hopeless)
     expect refusal(cast.ann, cast.sealing(cast.ann, hopeless))
       == "Your red lines leave no possible package."
@@ -374,7 +374,7 @@ test "each red line has to be on a different one of the round's options" {
   play(() => {
     cast = in_insured_round()
     for (i, j) in [(3, 0), (1, 2), (-1, 0), (0, -1), (0, 2)] {
-      sheet = acmes_sheet(red_lines: [days_60, Position { clause: i, option: j }])
+      sheet = anns_insured_sheet(red_lines: [days_60, Position { clause: i, option: j }])
       expect refusal(cast.ann, Server.sheets.save(cast.id, 1, cast.change(cast.ann, sheet)))
         == "Those points don't match this round's options."
     }
@@ -384,9 +384,9 @@ test "each red line has to be on a different one of the round's options" {
 test "a window that doesn't show a saved red line can't seal, save or keep" {
   play(() => {
     cast = in_insured_round()
-    cast.save(cast.ann, acmes_sheet())
-    stale = cast.change(cast.ann, acmes_sheet())
-    cast.save(cast.ann, acmes_sheet(red_lines: [days_60]))
+    cast.save(cast.ann, anns_insured_sheet())
+    stale = cast.change(cast.ann, anns_insured_sheet())
+    cast.save(cast.ann, anns_insured_sheet(red_lines: [days_60]))
     expect cast.ann.send(Server.sheets.seal(cast.id, 1, stale)) fails e
       and e.code == "changed_elsewhere"
     expect cast.ann.send(Server.sheets.save(cast.id, 1, stale)) fails e

@@ -7,15 +7,25 @@ import ./matter { Heading, Holder, Seat }
 
 // Returns the rule that stops `user_id` from making this edit, or none if they may. As a mutation
 // would, it records the activity if the matter or a round has changed.
-fn broken_rule(before: State, user_id: Str, role: Int = 0, make_edit: fn(edit State)) -> Text? {
-  rule_broken_by(before, user_id, role: role, db => {
+fn rule_against_recorded(
+  before: State,
+  user_id: Str,
+  role: Int = 0,
+  make_edit: fn(edit State),
+) -> Text? {
+  rule_against_unrecorded(before, user_id, role: role, db => {
     make_edit(edit db)
     if rules.is_changed(before, db, "m") { db.activity.put("m", Moment.epoch()) }
   })
 }
 
-// The edit is made at the epoch.
-fn rule_broken_by(before: State, user_id: Str, role: Int = 0, make_edit: fn(edit State)) -> Text? {
+// The same, for an edit that sees to the activity itself, or forgets to. It's made at the epoch.
+fn rule_against_unrecorded(
+  before: State,
+  user_id: Str,
+  role: Int = 0,
+  make_edit: fn(edit State),
+) -> Text? {
   var after = copy before, tx = saved_state.fake_tx(user_id, Moment.epoch(), role)
   make_edit(edit after)
   saved_state.run_rules(before, after, edit tx)
@@ -77,7 +87,7 @@ test "a profile has the address that its account signs in with" {
 test "nobody makes someone else the mediator" {
   rule = "a matter's mediator is whoever opened it"
   handed_over = sample_matter(mediator_id: "cy")
-  expect broken_rule(
+  expect rule_against_recorded(
     state_with(sample_matter()),
     each("mia", "cy"),
     db => db.matters.put("m", handed_over),
@@ -87,12 +97,18 @@ test "nobody makes someone else the mediator" {
 test "a lawyer takes their own seat, and is never replaced" {
   rule = "a lawyer takes their own seat, and is never replaced"
   (waiting, full) = (state_with(sample_matter(second: :invited)), state_with(sample_matter()))
-  expect broken_rule(waiting, "bo", db => db.matters.put("m", sample_matter())) is none
-  expect broken_rule(waiting, "mia", db => db.matters.put("m", sample_matter())) == rule
-  expect broken_rule(full, "cy", db => db.matters.put("m", sample_matter(second: :lawyer("cy"))))
-    == rule
-  expect broken_rule(full, "mia", db => db.matters.put("m", sample_matter(second: :invited)))
-    == rule
+  expect rule_against_recorded(waiting, "bo", db => db.matters.put("m", sample_matter())) is none
+  expect rule_against_recorded(waiting, "mia", db => db.matters.put("m", sample_matter())) == rule
+  expect rule_against_recorded(
+    full,
+    "cy",
+    db => db.matters.put("m", sample_matter(second: :lawyer("cy"))),
+  ) == rule
+  expect rule_against_recorded(
+    full,
+    "mia",
+    db => db.matters.put("m", sample_matter(second: :invited)),
+  ) == rule
 }
 
 // ## Rounds
@@ -122,15 +138,15 @@ fn sealed_by(sides: [Side], outcome: round.Outcome? = none) -> Round {
 }
 
 // Returns the rule that stops `user_id` from editing this round, or "" if they may.
-fn rule_against(saved: Round, user_id: Str, make_edit: fn(edit Round)) -> Text {
+fn rule_against_round(saved: Round, user_id: Str, make_edit: fn(edit Round)) -> Text {
   var edited = copy saved
   make_edit(edit edited)
-  broken_rule(scored_state(saved), user_id, db => db.rounds.put(("m", 1), edited)) else ""
+  rule_against_recorded(scored_state(saved), user_id, db => db.rounds.put(("m", 1), edited)) else ""
 }
 
 test "the mediator opens a blank round, once both lawyers are seated and the last one has failed" {
   ready = state_with(sample_matter())
-  expect broken_rule(ready, "mia", db => db.rounds.put(("m", 1), blank_round())) is none
+  expect rule_against_recorded(ready, "mia", db => db.rounds.put(("m", 1), blank_round())) is none
 
   attempts = [
     (copy ready, "ann", 1),
@@ -139,7 +155,8 @@ test "the mediator opens a blank round, once both lawyers are seated and the las
     (state_in(blank_round()), "mia", 2),
   ]
   for (before, user_id, number) in attempts {
-    rule = broken_rule(before, user_id, db => db.rounds.put(("m", number), blank_round())) else ""
+    rule = rule_against_recorded(before, user_id, db => db.rounds.put(("m", number), blank_round()))
+      else ""
     expect rule.starts_with("the mediator opens a blank round")
   }
 }
@@ -147,27 +164,30 @@ test "the mediator opens a blank round, once both lawyers are seated and the las
 test "a round's clauses, conflicts, note and result never change" {
   rule = "a round's clauses, conflicts, note and result never change"
   other: Clauses = [clause(1, "Term", ["a", "b"])]
-  expect rule_against(blank_round(), "mia", it => { it.clauses = other }).starts_with(rule)
-  expect rule_against(blank_round(), "mia", it => { it.conflicts = [conflict(days_30, capped)] })
-    .starts_with(rule)
-  expect rule_against(proposed(), "mia", it => { it.note = "Net of tax." }).starts_with(rule)
-  expect rule_against(proposed(), "mia", it => { it.opened_at += 1h }).starts_with(rule)
+  expect rule_against_round(blank_round(), "mia", it => { it.clauses = other }).starts_with(rule)
+  expect rule_against_round(blank_round(), "mia", it => {
+    it.conflicts = [conflict(days_30, capped)]
+  }).starts_with(rule)
+
+  expect rule_against_round(proposed(), "mia", it => { it.note = "Net of tax." }).starts_with(rule)
+  expect rule_against_round(proposed(), "mia", it => { it.opened_at += 1h }).starts_with(rule)
   ended = Round { ..blank_round(), outcome: each(some(:no_deal), some(:proposal([0, 0]))) }
-  expect rule_against(ended, "mia", it => { it.outcome = :proposal([1, 1]) }).starts_with(rule)
+  expect rule_against_round(ended, "mia", it => { it.outcome = :proposal([1, 1]) })
+    .starts_with(rule)
 }
 
 test "only the mediator moves a deadline or calls a round off" {
   rule = "only the mediator moves a deadline or calls a round off"
-  expect rule_against(blank_round(), "mia", it => { it.is_called_off = true }) == ""
-  expect rule_against(blank_round(), "ann", it => { it.is_called_off = true }) == rule
-  expect rule_against(blank_round(), "ann", it => { it.deadline = Moment.epoch() }) == rule
+  expect rule_against_round(blank_round(), "mia", it => { it.is_called_off = true }) == ""
+  expect rule_against_round(blank_round(), "ann", it => { it.is_called_off = true }) == rule
+  expect rule_against_round(blank_round(), "ann", it => { it.deadline = Moment.epoch() }) == rule
 }
 
 // ## Sheets and results
 
 // Returns whether `user_id` may save a sheet in Ann's place.
 fn may_write(current: Round, user_id: Str, owner: Str) -> Bool {
-  broken_rule(
+  rule_against_recorded(
     state_in(current),
     user_id,
     db => db.sheets.put(("m", 1, "ann"), Private(owner, Envelope { sheet: anns_sheet() })),
@@ -185,14 +205,16 @@ test "only its lawyer changes a sheet, and only while it isn't sealed" {
 
 test "only a side's lawyer seals or answers for it" {
   rule = "only a side's lawyer seals or answers for it"
-  expect rule_against(blank_round(), "ann", it => { it.sides.first.sealed_at = Moment.epoch() })
-    == ""
-  expect rule_against(blank_round(), each("bo", "mia"), it => {
+  expect rule_against_round(blank_round(), "ann", it => {
+    it.sides.first.sealed_at = Moment.epoch()
+  }) == ""
+
+  expect rule_against_round(blank_round(), each("bo", "mia"), it => {
     it.sides.first.sealed_at = Moment.epoch()
   }) == rule
 
   yes = round.Answer { accepts: true, at: Moment.epoch() }
-  expect rule_against(blank_round(), "ann", it => { it.sides.second.answer = yes }) == rule
+  expect rule_against_round(blank_round(), "ann", it => { it.sides.second.answer = yes }) == rule
 }
 
 // These edits are made at the epoch, whatever time their seals say.
@@ -202,34 +224,34 @@ test "no seal goes on once the deadline has passed" {
   open = Round { ..blank_round(), deadline: Moment.epoch() + Duration.from_ms(ms_left) }
   var sealed = copy open
   sealed.sides.of(side).sealed_at = Moment.epoch() - 1h
-  expect rule_against(open, lawyer, it => { it = copy sealed })
+  expect rule_against_round(open, lawyer, it => { it = copy sealed })
     == if ms_left > 0 { "" } else { "no seal goes on once the deadline has passed" }
-  expect rule_against(sealed, lawyer, it => { it = copy open }) == ""
-  expect rule_against(sealed, "mia", it => { it.deadline = none }) == ""
+  expect rule_against_round(sealed, lawyer, it => { it = copy open }) == ""
+  expect rule_against_round(sealed, "mia", it => { it.deadline = none }) == ""
 }
 
 test "a round's result comes from its two sealed sheets" {
   rule = "a round's result comes from its two sealed sheets"
-  expect rule_against(blank_round(), "mia", it => { it.outcome = :no_deal }) == rule
+  expect rule_against_round(blank_round(), "mia", it => { it.outcome = :no_deal }) == rule
 
   var current = sealed_by(Side.all)
   before = scored_state(current)
   current.outcome = :proposal([1, 0])
-  expect broken_rule(before, "bo", db => db.rounds.put(("m", 1), current)) is none
+  expect rule_against_recorded(before, "bo", db => db.rounds.put(("m", 1), current)) is none
   current.outcome = each(some(:no_deal), some(:proposal([2, 0])))
-  expect broken_rule(before, "bo", db => db.rounds.put(("m", 1), current)) == rule
+  expect rule_against_recorded(before, "bo", db => db.rounds.put(("m", 1), current)) == rule
 }
 
 test "a side that has sealed has a sheet" {
   (side, lawyer) = each((Side.first, "ann"), (Side.second, "bo"))
   var before = scored_state(blank_round())
   before.sheets.remove(("m", 1, lawyer))
-  expect broken_rule(before, lawyer, db => db.rounds.put(("m", 1), sealed_by([side])))
+  expect rule_against_recorded(before, lawyer, db => db.rounds.put(("m", 1), sealed_by([side])))
     == "a side that has sealed has a sheet"
 }
 
 test "the second seal isn't saved without a result" {
-  expect rule_against(sealed_by([:first]), "bo", it => { it = sealed_by(Side.all) })
+  expect rule_against_round(sealed_by([:first]), "bo", it => { it = sealed_by(Side.all) })
     == "a round has a result exactly when both sides have sealed"
 }
 
@@ -255,25 +277,28 @@ fn answer(accepts: Bool) -> round.Answer { round.Answer { accepts, at: Moment.ep
 
 test "a seal stays on once there's a result" {
   (side, lawyer) = each((Side.first, "ann"), (Side.second, "bo"))
-  expect rule_against(sealed_by([side]), lawyer, it => { it.sides.of(side).sealed_at = none }) == ""
-  expect rule_against(proposed(), lawyer, it => { it.sides.of(side).sealed_at = none })
+  expect rule_against_round(sealed_by([side]), lawyer, it => { it.sides.of(side).sealed_at = none })
+    == ""
+  expect rule_against_round(proposed(), lawyer, it => { it.sides.of(side).sealed_at = none })
     == "a seal stays on once there's a result"
 }
 
 test "an answer follows a proposal, and never changes" {
   rule = "an answer follows a proposal, and never changes"
   (side, lawyer) = each((Side.first, "ann"), (Side.second, "bo"))
-  expect rule_against(blank_round(), lawyer, it => { it.sides.of(side).answer = answer(true) })
-    == rule
+  expect rule_against_round(blank_round(), lawyer, it => {
+    it.sides.of(side).answer = answer(true)
+  }) == rule
 
   var accepted = proposed()
   accepted.sides.of(side).answer = answer(true)
-  expect rule_against(proposed(), lawyer, it => { it = copy accepted }) == ""
+  expect rule_against_round(proposed(), lawyer, it => { it = copy accepted }) == ""
 
   // Nobody has seen the proposal in the change that makes it.
-  expect rule_against(sealed_by([side.other()]), lawyer, it => { it = copy accepted }) == rule
-  expect rule_against(accepted, lawyer, it => { it.sides.of(side).answer = answer(false) }) == rule
-  expect rule_against(accepted, lawyer, it => { it.sides.of(side).answer = none }) == rule
+  expect rule_against_round(sealed_by([side.other()]), lawyer, it => { it = copy accepted }) == rule
+  expect rule_against_round(accepted, lawyer, it => { it.sides.of(side).answer = answer(false) })
+    == rule
+  expect rule_against_round(accepted, lawyer, it => { it.sides.of(side).answer = none }) == rule
 }
 
 // Ann has accepted, and Bo has given this answer.
@@ -290,9 +315,13 @@ fn failed_rounds() -> List<Round> {
 
 test "a round that has ended stays as it is, and only a failed one is followed by another" {
   for ended in failed_rounds() + [answered(true)] {
-    expect rule_against(ended, "mia", it => { it.is_called_off = not it.is_called_off })
+    expect rule_against_round(ended, "mia", it => { it.is_called_off = not it.is_called_off })
       .ends_with("nothing does once it has ended")
-    rule = broken_rule(scored_state(ended), "mia", db => db.rounds.put(("m", 2), blank_round()))
+    rule = rule_against_recorded(
+      scored_state(ended),
+      "mia",
+      db => db.rounds.put(("m", 2), blank_round()),
+    )
     expect (rule is none) == (ended != answered(true))
   }
 }
@@ -301,7 +330,8 @@ test "a matter gets no more rounds than its limit" {
   for number in [20, 21] {
     var before = state_with(sample_matter())
     before.rounds.put(("m", number - 1), Round { ..blank_round(), is_called_off: true })
-    rule = broken_rule(before, "mia", db => db.rounds.put(("m", number), blank_round())) else ""
+    rule = rule_against_recorded(before, "mia", db => db.rounds.put(("m", number), blank_round()))
+      else ""
     expect rule == if number == 20 { "" } else { "a matter gets no more rounds than its limit" }
   }
 }
@@ -309,10 +339,10 @@ test "a matter gets no more rounds than its limit" {
 // ## Editing and closing a matter
 
 // Returns the rule that stops `user_id` from editing the matter, or "" if they may.
-fn matter_rule_against(before: State, user_id: Str, make_edit: fn(edit Matter)) -> Text {
+fn rule_against_matter(before: State, user_id: Str, make_edit: fn(edit Matter)) -> Text {
   var edited = before.matters.get("m") else panic("each sample state has this matter")
   make_edit(edit edited)
-  broken_rule(before, user_id, db => db.matters.put("m", edited)) else ""
+  rule_against_recorded(before, user_id, db => db.matters.put("m", edited)) else ""
 }
 
 type MatterPart = title | background | clauses | conflicts | address | party | closed
@@ -333,25 +363,25 @@ fn alter(edit edited: Matter, what: MatterPart) {
 
 test "only the mediator changes a matter" {
   (waiting, what) = (state_with(sample_matter(second: :invited)), each(matter_parts))
-  expect matter_rule_against(waiting, "mia", it => alter(edit it, what)) == ""
-  expect matter_rule_against(waiting, each("ann", "bo", ""), it => alter(edit it, what))
+  expect rule_against_matter(waiting, "mia", it => alter(edit it, what)) == ""
+  expect rule_against_matter(waiting, each("ann", "bo", ""), it => alter(edit it, what))
     .starts_with("only the mediator changes a matter")
 }
 
 test "a matter's heading is fixed from its first round" {
   (between, what) = (scored_state(answered(false)), each(MatterPart.title, MatterPart.background))
-  expect matter_rule_against(between, "mia", it => alter(edit it, what))
+  expect rule_against_matter(between, "mia", it => alter(edit it, what))
     == "a matter's heading is fixed from its first round"
-  expect matter_rule_against(between, "mia", it => alter(edit it, :clauses)) == ""
+  expect rule_against_matter(between, "mia", it => alter(edit it, :clauses)) == ""
 }
 
 test "a matter closes only with no round under way or agreed" {
   for latest in failed_rounds() {
-    expect matter_rule_against(scored_state(latest), "mia", it => alter(edit it, :closed)) == ""
+    expect rule_against_matter(scored_state(latest), "mia", it => alter(edit it, :closed)) == ""
   }
 
   for latest in [blank_round(), proposed(), answered(true)] {
-    expect matter_rule_against(scored_state(latest), "mia", it => alter(edit it, :closed))
+    expect rule_against_matter(scored_state(latest), "mia", it => alter(edit it, :closed))
       .starts_with("a matter closes only")
   }
 }
@@ -359,7 +389,7 @@ test "a matter closes only with no round under way or agreed" {
 test "a closed matter never changes" {
   closed = state_with(Matter { ..sample_matter(second: :invited), is_closed: true })
   what = each(matter_parts)
-  expect matter_rule_against(closed, "mia", it => alter(edit it, what))
+  expect rule_against_matter(closed, "mia", it => alter(edit it, what))
     .ends_with("and then never changes")
 }
 
@@ -370,16 +400,16 @@ test "only the invited address takes or declines a seat" {
   for user_id in [invitee, "cy"] {
     holders: List<Holder> = [:lawyer(user_id), :declined]
     for holder in holders {
-      expect matter_rule_against(waiting, user_id, it => { it.seats.of(side).holder = holder })
+      expect rule_against_matter(waiting, user_id, it => { it.seats.of(side).holder = holder })
         == if user_id == invitee { "" } else { rule }
     }
   }
 
   declined = state_with_seat(side, :declined)
-  expect matter_rule_against(declined, "mia", it => { it.seats.of(side).holder = :invited }) == ""
+  expect rule_against_matter(declined, "mia", it => { it.seats.of(side).holder = :invited }) == ""
   regrets: List<Holder> = [:lawyer(invitee), :invited]
   for holder in regrets {
-    expect matter_rule_against(declined, invitee, it => { it.seats.of(side).holder = holder })
+    expect rule_against_matter(declined, invitee, it => { it.seats.of(side).holder = holder })
       == rule
   }
 }
@@ -416,8 +446,9 @@ test "a change to a matter or its rounds counts as activity" {
   var before = state_in(Round { ..blank_round(), is_called_off: true })
   if each(false, true) { before.activity.put("m", Moment.epoch() - 1h) }
   closed = Matter { ..sample_matter(), is_closed: true }
-  expect rule_broken_by(before, "mia", db => db.matters.put("m", closed)) == rule
-  expect rule_broken_by(before, "mia", db => db.rounds.put(("m", 2), blank_round())) == rule
+  expect rule_against_unrecorded(before, "mia", db => db.matters.put("m", closed)) == rule
+  expect rule_against_unrecorded(before, "mia", db => db.rounds.put(("m", 2), blank_round()))
+    == rule
 }
 
 test "a matter's time only moves to that of the change, and never backward" {
@@ -425,7 +456,7 @@ test "a matter's time only moves to that of the change, and never backward" {
   (was, now, is_allowed) = each((-2h, 0h, true), (-2h, 1h, false), (2h, 2h, true), (2h, 0h, false))
   var before = state_with(Matter { ..sample_matter(), opened_at: Moment.epoch() + was })
   if each(false, true) { before.activity.put("m", Moment.epoch() + was) }
-  broken = rule_broken_by(before, "mia", db => {
+  broken = rule_against_unrecorded(before, "mia", db => {
     db.rounds.put(("m", 1), blank_round())
     db.activity.put("m", Moment.epoch() + now)
   })
@@ -437,17 +468,17 @@ test "only a change to a matter or its rounds moves its time" {
   rule = "only a change to a matter or its rounds moves its time"
   var before = state_in(blank_round())
   before.matters.insert("other", sample_matter())
-  expect broken_rule(before, "ann", db => {
+  expect rule_against_recorded(before, "ann", db => {
     db.sheets.put(("m", 1, "ann"), Private("ann", Envelope { sheet: anns_sheet() }))
     db.activity.put("m", Moment.epoch())
   }) == rule
 
-  expect broken_rule(before, "mia", db => {
+  expect rule_against_recorded(before, "mia", db => {
     db.rounds.put(("m", 1), Round { ..blank_round(), is_called_off: true })
     db.activity.put("other", Moment.epoch())
   }) == rule
 
-  expect broken_rule(before, "mia", db => {
+  expect rule_against_recorded(before, "mia", db => {
     db.matters.put("m", Matter { ..sample_matter(), agenda: sample_clauses() })
     db.activity.put("m", Moment.epoch())
   }) == rule

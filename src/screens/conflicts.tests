@@ -1,8 +1,8 @@
 import test_tabs { BrowserTab, css }
 import server/scenarios { wait }
 import ../cast {
-  Cast, acmes_sheet, bolts_sheet, capped, clause, conflict, days_30, in_insured_round, insured,
-  insured_clauses, seated, uncapped, uninsured,
+  Cast, anns_insured_sheet, bos_insured_sheet, capped, clause, conflict, days_30, in_insured_round,
+  insured, insured_clauses, seated, uncapped, uninsured,
 }
 import ../main { play }
 import ../../share/clauses { Clauses, Position }
@@ -41,8 +41,8 @@ test "the mediator lists a conflict, which everyone reads from the round's openi
     mia.click("Open round 1")
     wait(5s)
     for tab in [mia, ann, bo] { expect listed(tab) == [capped_with_none] }
-    cast.seal(cast.ann, acmes_sheet())
-    cast.seal(cast.bo, bolts_sheet())
+    cast.seal(cast.ann, anns_insured_sheet())
+    cast.seal(cast.bo, bos_insured_sheet())
     wait(5s)
     for tab in [mia, ann, bo] { expect listed(tab) == [capped_with_none] }
     expect ann.texts(css(".totals dd")) == ["45", "85", "+40", "100"]
@@ -52,8 +52,8 @@ test "the mediator lists a conflict, which everyone reads from the round's openi
 test "a lawyer's figures count the possible packages, and only their own red lines" {
   play(() => {
     cast = in_insured_round(conflicts: [conflict(capped, uninsured)])
-    cast.save(cast.ann, acmes_sheet())
-    cast.save(cast.bo, bolts_sheet())
+    cast.save(cast.ann, anns_insured_sheet())
+    cast.save(cast.bo, bos_insured_sheet())
     (ann, bo) = (cast.open_tab(cast.ann), cast.open_tab(cast.bo))
     expect reach(ann) == "You'd accept 5 of 9 packages. Your best is worth 100."
     expect reach(bo) == "You'd accept 8 of 9 packages. Your best is worth 130."

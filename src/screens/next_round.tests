@@ -5,8 +5,8 @@ import ../../share/clauses { Clauses }
 import ../../share/conflicts { Conflicts }
 import ../../share/scoring { Sheet }
 import ../cast {
-  Cast, acmes_sheet, bolts_sheet, capped, clause, conflict, days_60, in_insured_round, insured,
-  insured_clauses, uncapped, uninsured, days_30, sample_clauses, seated,
+  Cast, anns_insured_sheet, bos_insured_sheet, capped, clause, conflict, days_60, in_insured_round,
+  insured, insured_clauses, uncapped, uninsured, days_30, sample_clauses, seated,
 }
 import ../main { play }
 import ./page { confirmation, figures, printout, reach }
@@ -14,10 +14,10 @@ import ./page { confirmation, figures, printout, reach }
 with scenarios, test_tabs
 
 // Ann sealed two red lines in round 1, whose proposal Bo declined.
-fn in_second_round(listed: Clauses) -> Cast {
+fn in_round_after_decline(listed: Clauses) -> Cast {
   cast = in_insured_round()
-  cast.seal(cast.ann, acmes_sheet(red_lines: [days_60, uncapped]))
-  cast.seal(cast.bo, bolts_sheet())
+  cast.seal(cast.ann, anns_insured_sheet(red_lines: [days_60, uncapped]))
+  cast.seal(cast.bo, bos_insured_sheet())
   cast.bo.send(cast.answering(false))
   cast.set_agenda(listed)
   cast.mia.send(cast.opening_round())
@@ -37,7 +37,7 @@ const request = "The options or conflicts have changed since round 1, so check y
 
 test "a lawyer is told of a lost red line and asked to check their minimum, until they save" {
   play(() => {
-    cast = in_second_round(revised_clauses())
+    cast = in_round_after_decline(revised_clauses())
     tab = cast.open_tab(cast.ann)
     expect tab.is_checked("Never Payment: 60 days") and tab.count(css(":checked")) == 1
     expect tab.is_visible("No limit New") and tab.value("Liability: No limit") == "0"
@@ -56,7 +56,7 @@ test "a lawyer is told of a lost red line and asked to check their minimum, unti
 
 test "the notices outlast a round in which the lawyer saved nothing, and stay off a printout" {
   play(() => {
-    cast = in_second_round(revised_clauses())
+    cast = in_round_after_decline(revised_clauses())
     cast.call_off(2)
     cast.mia.send(cast.opening_round())
     tab = cast.open_tab(cast.ann)
@@ -67,7 +67,7 @@ test "the notices outlast a round in which the lawyer saved nothing, and stay of
 
 test "if the clauses are only reordered, both red lines are carried with no notice" {
   play(() => {
-    cast = in_second_round(insured_clauses().reversed())
+    cast = in_round_after_decline(insured_clauses().reversed())
     tab = cast.open_tab(cast.ann)
     expect tab.is_checked("Never Payment: 60 days") and tab.is_checked("Never Liability: Uncapped")
     expect tab.count(css(":checked")) == 2 and notices(tab).is_empty()
@@ -77,7 +77,7 @@ test "if the clauses are only reordered, both red lines are carried with no noti
 test "a conflict that has gone calls for a check too, even of a draft that accepted nothing" {
   play(() => {
     cast = in_insured_round(conflicts: [conflict(capped, uninsured)])
-    cast.save(cast.ann, acmes_sheet(red_lines: [uncapped, insured]))
+    cast.save(cast.ann, anns_insured_sheet(red_lines: [uncapped, insured]))
     cast.call_off()
     cast.set_agenda(insured_clauses())
     cast.mia.send(cast.opening_round())

@@ -1,7 +1,8 @@
 import test_tabs { css }
 import server/scenarios { wait }
 import ../cast {
-  acmes_sheet, bolts_sheet, capped, clause, days_60, in_insured_round, seated, uncapped,
+  anns_insured_sheet, bos_insured_sheet, capped, clause, days_60, in_insured_round, seated,
+  uncapped,
 }
 import ../main { play }
 import ../sheets
@@ -12,8 +13,8 @@ with scenarios, test_tabs
 test "a lawyer marks a red line, which their figures, confirmation and sealed sheet all follow" {
   play(() => {
     cast = in_insured_round()
-    cast.save(cast.ann, acmes_sheet())
-    cast.seal(cast.bo, bolts_sheet())
+    cast.save(cast.ann, anns_insured_sheet())
+    cast.seal(cast.bo, bos_insured_sheet())
     tab = cast.open_tab(cast.ann)
     expect reach(tab) == "You'd accept 8 of 12 packages. Your best is worth 130."
     tab.click("Never Payment: 60 days")
@@ -47,7 +48,7 @@ test "an option of several lines takes just one in a confirmation" {
 test "the best total, the worst package and the chart leave out what red lines rule out" {
   play(() => {
     cast = in_insured_round()
-    cast.save(cast.ann, acmes_sheet(minimum: 0))
+    cast.save(cast.ann, anns_insured_sheet(minimum: 0))
     tab = cast.open_tab(cast.ann)
     for option in ["Payment: 30 days", "Payment: 60 days", "Liability: Uncapped"] {
       tab.click("Never {option}")
@@ -72,11 +73,11 @@ test "everyone reads the same of no deal, whether red lines or minimums were in 
   play(() => {
     cast = in_insured_round()
     if has_red_lines {
-      cast.seal(cast.ann, acmes_sheet(red_lines: [uncapped]))
-      cast.seal(cast.bo, bolts_sheet(red_lines: [capped]))
+      cast.seal(cast.ann, anns_insured_sheet(red_lines: [uncapped]))
+      cast.seal(cast.bo, bos_insured_sheet(red_lines: [capped]))
     } else {
-      cast.seal(cast.ann, acmes_sheet(minimum: 130))
-      cast.seal(cast.bo, bolts_sheet(minimum: 100))
+      cast.seal(cast.ann, anns_insured_sheet(minimum: 130))
+      cast.seal(cast.bo, bos_insured_sheet(minimum: 100))
     }
 
     for person in [cast.mia, cast.ann, cast.bo] {
@@ -90,7 +91,7 @@ test "everyone reads the same of no deal, whether red lines or minimums were in 
 test "a window that shows no red line can't seal over one, and an unsaved one can be kept" {
   play(() => {
     cast = in_insured_round()
-    cast.save(cast.ann, acmes_sheet())
+    cast.save(cast.ann, anns_insured_sheet())
     (tab, other) = (cast.open_tab(cast.ann), cast.open_tab(cast.ann))
     other.click("Seal my points")
     tab.click("Never Payment: 60 days")
@@ -107,7 +108,7 @@ test "a window that shows no red line can't seal over one, and an unsaved one ca
     wait(5s)
     tab.click("Keep for the next round")
     expect cast.ann.send(Server.sheets.mine(cast.id, 1)).sheet
-      == acmes_sheet(red_lines: [days_60, uncapped])
+      == anns_insured_sheet(red_lines: [days_60, uncapped])
     cast.mia.send(cast.opening_round())
     wait(5s)
     expect tab.texts(css("[role=tab][aria-selected=true]")) == ["Round 2"]
@@ -118,7 +119,7 @@ test "a window that shows no red line can't seal over one, and an unsaved one ca
 test "a red line that's cleared and marked again leaves nothing to keep" {
   play(() => {
     cast = in_insured_round()
-    cast.save(cast.ann, acmes_sheet(red_lines: [days_60, uncapped]))
+    cast.save(cast.ann, anns_insured_sheet(red_lines: [days_60, uncapped]))
     tab = cast.open_tab(cast.ann)
     for _ in 0..2 { tab.click("Never Payment: 60 days") }
     cast.call_off()
@@ -144,8 +145,8 @@ test "a red line is kept on the server, and not on the device" {
 test "a printout of the form, a confirmation, a refusal or a result shows no red line" {
   play(() => {
     cast = in_insured_round()
-    cast.save(cast.ann, acmes_sheet(minimum: 116))
-    cast.seal(cast.bo, bolts_sheet())
+    cast.save(cast.ann, anns_insured_sheet(minimum: 116))
+    cast.seal(cast.bo, bos_insured_sheet())
     tab = cast.open_tab(cast.ann)
     unmarked = printout(tab)
     tab.click("Never Payment: 30 days")
@@ -167,7 +168,7 @@ test "nor does a printout show the question of which window's red lines to keep"
     cast = in_insured_round()
     tab = cast.open_tab(cast.ann)
     tab.click("Never Payment: 30 days")
-    cast.save(cast.ann, acmes_sheet(red_lines: [uncapped]))
+    cast.save(cast.ann, anns_insured_sheet(red_lines: [uncapped]))
     wait(5s)
     tab.click("Save draft")
     expect tab.screen().contains("Red lines") and not printout(tab).contains("Red lines")

@@ -2,8 +2,8 @@
 """Starts the built server on data that was saved before there were red lines or conflicts.
 
 The build at "Close the finished ticket" (afaa928) wrote the archive. Each of its three matters has
-one round, on `insured_clauses` with `acmes_sheet` and `bolts_sheet` from src/cast.tests. In "No deal"
-the minimums are 130 and 100, and in "Under way" Bo has saved his sheet but not sealed it.
+one round, on `insured_clauses` with `anns_insured_sheet` and `bos_insured_sheet` from src/cast.tests.
+In "No deal" the minimums are 130 and 100, and in "Under way" Bo has saved his sheet but not sealed it.
 """
 import pathlib
 import sys

@@ -81,8 +81,7 @@ fn negotiate(cast: Cast, name: Str) {
   cast.mia.send(Server.invitations.send_again(cast.id, :first, invitee("Acme", "ann-{name}")))
   accept_invitation(cast.ann)
   accept_invitation(cast.bo)
-  cast.set_agenda(sample_clauses())
-  cast.mia.send(cast.opening_round("A note for {name}"))
+  cast.open_round_on(sample_clauses(), note: "A note for {name}")
   cast.mia.send(Server.rounds.set_deadline(cast.id, 1, none))
   _ = cast.ann.send(Server.sheets.save(cast.id, 1, cast.change(cast.ann, anns_sheet())))
   cast.seal(cast.ann, anns_sheet())

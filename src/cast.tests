@@ -41,8 +41,14 @@ pub data Cast { mia: TestClient, ann: TestClient, bo: TestClient, id: Text }
 
 // Both lawyers have accepted.
 pub fn seated() -> Cast {
-  (mia, ann, bo) = (joined("mia"), joined("ann"), joined("bo"))
-  id = mia.send(opening())
+  seated_in("Supply deal", joined("mia"), joined("ann"), joined("bo"))
+}
+
+// The same three people, in another matter.
+pub fn Cast.seated_again(self, title: Str) -> Cast { seated_in(title, @mia, @ann, @bo) }
+
+fn seated_in(title: Str, mia: TestClient, ann: TestClient, bo: TestClient) -> Cast {
+  id = mia.send(opening(title: title))
   accept_invitation(ann)
   accept_invitation(bo)
   Cast { mia, ann, bo, id }
@@ -53,10 +59,18 @@ pub fn accept_invitation(lawyer: TestClient) {
 }
 
 // Round 1 has been opened, on `sample_clauses`.
-pub fn in_round() -> Cast {
+pub fn in_round(deadline: Moment? = none) -> Cast {
+  in_round_on(sample_clauses(), deadline: deadline)
+}
+
+pub fn in_round_on(
+  listed: Clauses,
+  conflicts: Conflicts = [],
+  note: Str = "",
+  deadline: Moment? = none,
+) -> Cast {
   cast = seated()
-  cast.set_agenda(sample_clauses())
-  cast.mia.send(cast.opening_round())
+  cast.open_round_on(listed, conflicts: conflicts, note: note, deadline: deadline)
   cast
 }
 
@@ -85,6 +99,17 @@ pub fn Cast.set_agenda(self, listed: Clauses, conflicts: Conflicts = []) {
 
 pub fn Cast.opening_round(self, note: Str = "", deadline: Moment? = none) -> ExportCall<()> {
   Server.rounds.open(@id, Seen.of(@mia.send(Server.overview.get(@id)).agenda), note, deadline)
+}
+
+pub fn Cast.open_round_on(
+  self,
+  listed: Clauses,
+  conflicts: Conflicts = [],
+  note: Str = "",
+  deadline: Moment? = none,
+) {
+  @set_agenda(listed, conflicts: conflicts)
+  @mia.send(@opening_round(note: note, deadline: deadline))
 }
 
 pub fn Cast.round(self, number: Int) -> RoundView {
@@ -195,10 +220,7 @@ pub fn bos_insured_sheet(red_lines: List<Position> = [], minimum: Int = 30) -> S
 
 // Round 1 has been opened, on `insured_clauses`.
 pub fn in_insured_round(conflicts: Conflicts = []) -> Cast {
-  cast = seated()
-  cast.set_agenda(insured_clauses(), conflicts: conflicts)
-  cast.mia.send(cast.opening_round())
-  cast
+  in_round_on(insured_clauses(), conflicts: conflicts)
 }
 
 // ## The time

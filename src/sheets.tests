@@ -209,12 +209,11 @@ test "a new round starts from a lawyer's own last points, for the options that r
     cast.seal(cast.ann, anns_sheet())
     for number in 1..=2 {
       cast.call_off(number)
-      cast.set_agenda([
+      cast.open_round_on([
         clause(2, "Liability", ["Uncapped", "Capped"]),
         clause(1, "Payment", ["90 days", "45 days"]),
         clause(3, "Notice", ["30 days", "45 days"]),
       ])
-      cast.mia.send(cast.opening_round())
     }
 
     expect cast.ann.send(Server.sheets.mine(cast.id, 3)) == Worksheet {

@@ -6,6 +6,7 @@ import sys
 
 sys.dont_write_bytecode = True
 from built_server import Person, serving
+from cast import Matter, agenda_of
 
 MAX_ROUNDS = 20
 MAX_CONFLICTS = 20
@@ -27,87 +28,67 @@ def best_package(sheets, conflicts):
 
 
 def last_activity(person, matter):
-    [time] = (entry["last_activity"] for entry in person.call("docket/list") if entry["id"] == matter)
+    [time] = (entry["last_activity"] for entry in person.call("docket/list") if entry["id"] == matter.id)
     return time
 
 
-def open_largest(mia, ann, bo):
-    matter = mia.call(
-        "matters/open",
-        heading={"title": "📜" * 120, "background": "📜" * 1000},
-        first={"party": "Acme", "email": ann.email},
-        second={"party": "Bolt", "email": bo.email},
-    )
-    for lawyer in (ann, bo):
-        lawyer.call("invitations/answer", seen=lawyer.call("invitations/list")[0], accepts=True)
-
-    clauses = [
-        {
-            "id": i,
-            "title": f"{i}" + "📜" * 79,
-            "options": [{"id": 10 * i + j, "wording": f"{j}" + "📜" * 239} for j in range(5)],
-        }
-        for i in range(5)
-    ]
-    ids = [option["id"] for clause in clauses for option in clause["options"]]
+def open_largest():
+    clauses = {f"{i}" + "📜" * 79: [f"{j}" + "📜" * 239 for j in range(5)] for i in range(5)}
+    ids = [10 * i + j for i in range(5) for j in range(5)]
     pairs = [(a, b) for a, b in itertools.combinations(ids, 2) if a // 10 != b // 10]
-    chosen = random.Random(1).sample(pairs, MAX_CONFLICTS)
-    conflicts = [{"id": i, "first": a, "second": b} for i, (a, b) in enumerate(chosen)]
-    agenda = {"clauses": clauses, "conflicts": conflicts}
-    mia.call("agenda/save", id=matter, change={"was": {}, "now": agenda})
-    mia.call("agenda/save", id=matter, change={"was": agenda, "now": agenda})
+    agenda = agenda_of(clauses, random.Random(1).sample(pairs, MAX_CONFLICTS))
+    matter = Matter(people, agenda, title="📜" * 120, background="📜" * 1000)
+    matter.save_agenda(agenda)  # This request has it twice, as it was and as it's to be.
     return matter, agenda
 
 
-def settle_largest(mia, ann, bo):
-    matter, agenda = open_largest(mia, ann, bo)
+def settle_largest():
+    matter, agenda = open_largest()
     dice = random.Random(1)
     for number in range(1, MAX_ROUNDS + 1):
-        mia.call("rounds/open", id=matter, seen=agenda, note="📜" * 1000)
+        matter.open_round(note="📜" * 1000)
         sheets = [{"points": [dice.sample(range(101), 5) for _ in range(5)], "minimum": 250} for _ in range(2)]
         for lawyer, sheet in zip((ann, bo), sheets):
             sheet["red_lines"] = dice.sample(POSITIONS, number % 4)
-            shown = lawyer.call("sheets/mine", id=matter, number=number)["sheet"]
-            lawyer.call("sheets/seal", id=matter, number=number, change={"was": shown, "now": sheet})
+            matter.send_sheet(lawyer, "seal", sheet)
 
-        outcome = mia.call("overview/get", id=matter)["rounds"][-1]["outcome"]
+        outcome = matter.overview()["rounds"][-1]["outcome"]
         assert outcome == {"proposal": best_package(sheets, agenda["conflicts"])}, outcome
-        ann.call("proposals/answer", id=matter, number=number, accepts=True)
-        bo.call("proposals/answer", id=matter, number=number, accepts=number == MAX_ROUNDS)
+        matter.answer(ann, True)
+        matter.answer(bo, number == MAX_ROUNDS)
 
-    settled = mia.call("overview/get", id=matter)
+    settled = matter.overview()
     assert settled["status"] == "settled"
     last_answer = settled["rounds"][-1]["sides"]["second"]["answer"]["at"]
-    assert [last_activity(person, matter) for person in (mia, ann, bo)] == [last_answer] * 3
+    assert [last_activity(person, matter) for person in people] == [last_answer] * 3
 
 
-def call_off_largest(mia, ann, bo):
-    matter, agenda = open_largest(mia, ann, bo)
+def call_off_largest():
+    matter, _ = open_largest()
     kept = {"points": [[0] * 5] * 5, "minimum": 0, "red_lines": []}
     for number in range(1, MAX_ROUNDS + 1):
-        mia.call("rounds/open", id=matter, seen=agenda, note="📜" * 1000)
-        assert ann.call("sheets/mine", id=matter, number=number)["sheet"] == kept
-        mia.call("rounds/call_off", id=matter, number=number, seen={"stage": "scoring"})
-        sheet = {"points": [[80 + number] * 5] * 5, "minimum": 500, "red_lines": POSITIONS}
+        matter.open_round(note="📜" * 1000)
+        assert matter.worksheet(ann)["sheet"] == kept
+        matter.call_off()
+        assert matter.worksheet(ann)["sheet"] == kept
+        kept = {"points": [[80 + number] * 5] * 5, "minimum": 500, "red_lines": POSITIONS}
         called_off = last_activity(mia, matter)
-        ann.call("sheets/keep", id=matter, number=number, change={"was": kept, "now": sheet})
+        matter.send_sheet(ann, "keep", kept)
         assert last_activity(mia, matter) == last_activity(bo, matter) == called_off <= last_activity(ann, matter)
-        kept = sheet
 
-    assert mia.call("overview/get", id=matter)["status"] == "out_of_rounds"
+    assert matter.overview()["status"] == "out_of_rounds"
 
 
-def reword_largest(mia, ann, bo):
-    matter, agenda = open_largest(mia, ann, bo)
-    mia.call("rounds/open", id=matter, seen=agenda, note="")
-    blank = ann.call("sheets/mine", id=matter, number=1)["sheet"]
-    ann.call("sheets/save", id=matter, number=1, change={"was": blank, "now": blank | {"red_lines": POSITIONS}})
-    mia.call("rounds/call_off", id=matter, number=1, seen={"stage": "scoring"})
+def reword_largest():
+    matter, agenda = open_largest()
+    matter.open_round()
+    blank = matter.worksheet(ann)["sheet"]
+    matter.send_sheet(ann, "save", blank | {"red_lines": POSITIONS})
+    matter.call_off()
 
-    renamed = agenda | {"clauses": [it | {"title": it["title"][::-1]} for it in agenda["clauses"]]}
-    mia.call("agenda/save", id=matter, change={"was": agenda, "now": renamed})
-    mia.call("rounds/open", id=matter, seen=renamed, note="")
-    carried = ann.call("sheets/mine", id=matter, number=2)
+    matter.save_agenda(agenda | {"clauses": [it | {"title": it["title"][::-1]} for it in agenda["clauses"]]})
+    matter.open_round()
+    carried = matter.worksheet(ann)
     assert carried["sheet"] == blank and carried["revision"].get("earlier_best") is None
     assert carried["lost_red_lines"] == [
         {"title": clause["title"], "wording": option["wording"]}
@@ -116,8 +97,8 @@ def reword_largest(mia, ann, bo):
     ]
 
 
-def respace_largest(mia, ann, bo):
-    matter, agenda = open_largest(mia, ann, bo)
+def respace_largest():
+    matter, agenda = open_largest()
 
     def spaced(gap):
         def respace(text):
@@ -129,36 +110,32 @@ def respace_largest(mia, ann, bo):
         ]
         return agenda | {"clauses": clauses}
 
-    first, second = spaced(" "), spaced("\u00a0")
-    mia.call("agenda/save", id=matter, change={"was": agenda, "now": first})
-    mia.call("rounds/open", id=matter, seen=first, note="")
-    blank = ann.call("sheets/mine", id=matter, number=1)["sheet"]
+    matter.save_agenda(spaced(" "))
+    matter.open_round()
     sheet = {"points": [[5 * i + j for j in range(5)] for i in range(5)], "minimum": 50, "red_lines": POSITIONS[::2]}
-    ann.call("sheets/save", id=matter, number=1, change={"was": blank, "now": sheet})
-    mia.call("rounds/call_off", id=matter, number=1, seen={"stage": "scoring"})
-    mia.call("agenda/save", id=matter, change={"was": first, "now": second})
-    mia.call("rounds/open", id=matter, seen=second, note="")
-    carried = ann.call("sheets/mine", id=matter, number=2)
+    matter.send_sheet(ann, "save", sheet)
+    matter.call_off()
+    matter.save_agenda(spaced("\u00a0"))
+    matter.open_round()
+    carried = matter.worksheet(ann)
     assert carried["sheet"] == sheet and not any(map(carried.get, ["unscored", "lost_red_lines", "revision"]))
 
 
 # The most packages that can all be ruled out: 20 conflicts between clauses of four and five options.
-def rule_out_largest(mia, ann, bo):
-    matter, agenda = open_largest(mia, ann, bo)
+def rule_out_largest():
+    matter, agenda = open_largest()
     *others, last = agenda["clauses"]
     clauses = others + [last | {"options": last["options"][:4]}]
     conflicts = [{"id": i, "first": 30 + i // 4, "second": 40 + i % 4} for i in range(MAX_CONFLICTS)]
     for listed, move in [(conflicts, "revise_conflicts"), (conflicts[:-1], "open_round")]:
-        revised = {"clauses": clauses, "conflicts": listed}
-        mia.call("agenda/save", id=matter, change={"was": agenda, "now": revised})
+        matter.save_agenda({"clauses": clauses, "conflicts": listed})
         assert mia.call("docket/list")[0]["your_move"] == move
-        agenda = revised
 
 
 with serving():
-    people = Person("mia"), Person("ann"), Person("bo")
-    settle_largest(*people)
-    call_off_largest(*people)
-    reword_largest(*people)
-    respace_largest(*people)
-    rule_out_largest(*people)
+    mia, ann, bo = people = Person("mia"), Person("ann"), Person("bo")
+    settle_largest()
+    call_off_largest()
+    reword_largest()
+    respace_largest()
+    rule_out_largest()

@@ -5,55 +5,21 @@ import sys
 
 sys.dont_write_bytecode = True
 from built_server import Person, serving
+from cast import Matter, agenda_of
 from chromium import browsing
 
 
-def agenda_of(clauses, conflicts):
-    return {
-        "clauses": [
-            {"id": i, "title": title, "options": [{"id": 10 * i + j, "wording": it} for j, it in enumerate(options)]}
-            for i, (title, options) in enumerate(clauses.items())
-        ],
-        "conflicts": [{"id": i, "first": a, "second": b} for i, (a, b) in enumerate(conflicts)],
+def score(matter, lawyer, verb, red_lines):
+    sheet = {
+        "points": [[1] * len(clause["options"]) for clause in matter.agenda["clauses"]],
+        "minimum": 0,
+        "red_lines": [{"clause": i, "option": j} for i, j in red_lines],
     }
+    matter.send_sheet(lawyer, verb, sheet)
 
 
-class Matter:
-    def __init__(self, agenda):
-        self.id = mia.call(
-            "matters/open",
-            heading={"title": "Supply deal"},
-            first={"party": "Acme", "email": ann.email},
-            second={"party": "Bolt", "email": bo.email},
-        )
-        for lawyer in (ann, bo):
-            lawyer.call("invitations/answer", seen=lawyer.call("invitations/list")[0], accepts=True)
-        self.agenda, self.round = {}, 0
-        self.save_agenda(agenda)
-
-    def save_agenda(self, agenda):
-        mia.call("agenda/save", id=self.id, change={"was": self.agenda, "now": agenda})
-        self.agenda = agenda
-
-    def open_round(self):
-        mia.call("rounds/open", id=self.id, seen=self.agenda, note="")
-        self.round += 1
-
-    def call_off(self, stage="scoring"):
-        mia.call("rounds/call_off", id=self.id, number=self.round, seen={"stage": stage})
-
-    # `verb` is "save" or "seal".
-    def score(self, lawyer, verb, red_lines):
-        shown = lawyer.call("sheets/mine", id=self.id, number=self.round)["sheet"]
-        sheet = {
-            "points": [[1] * len(row) for row in shown["points"]],
-            "minimum": 0,
-            "red_lines": [{"clause": i, "option": j} for i, j in red_lines],
-        }
-        lawyer.call(f"sheets/{verb}", id=self.id, number=self.round, change={"was": shown, "now": sheet})
-
-    def show_to(self, person):
-        tab.visit(person, f"/matters/{self.id}")
+def show(matter, person):
+    tab.visit(person, f"/matters/{matter.id}")
 
 
 # `readings` has each option's words, and how they should read from left to right.
@@ -73,14 +39,14 @@ def check(readings, once_showing, pressing=None):
 def figures_after_hebrew_and_arabic():
     fees = {"Fee to אלביט": ["5 000 000 ILS", "4 000 000 ILS"]}
     readings = {it: it for it in ["5 000 000 ILS", "10-20 days", "2027-03-01"]}
-    matter = Matter(agenda_of(fees | {"Delivery to أرامكو": ["10-20 days", "2027-03-01"]}, [(0, 10)]))
-    matter.show_to(mia)
+    matter = Matter(people, agenda_of(fees | {"Delivery to أرامكو": ["10-20 days", "2027-03-01"]}, [(0, 10)]))
+    show(matter, mia)
     check(readings, "Options that can't go together")
     check(readings, "Save clauses", pressing="Edit clauses")
 
     matter.open_round()
-    matter.score(ann, "save", [(0, 0), (1, 1)])
-    matter.show_to(ann)
+    score(matter, ann, "save", [(0, 0), (1, 1)])
+    show(matter, ann)
     check(readings, "Your red lines are:", pressing="Seal my points")
     assert "• Fee to אלביט: 5 000 000 ILS\n" in tab.copy("dialog p")
     check(readings, "Unseal and revise", pressing="Seal")
@@ -89,7 +55,7 @@ def figures_after_hebrew_and_arabic():
     matter.call_off()
     matter.save_agenda(agenda_of(fees | {"Delivery to أرامكو": ["10-20 days", "1 March 2027"]}, [(0, 10)]))
     matter.open_round()
-    matter.show_to(ann)
+    show(matter, ann)
     check(readings, "wasn't carried over")
 
 
@@ -112,10 +78,10 @@ def any_words_on_every_screen(dice):
         for _ in range(5)
     }
     conflicts = [(10 * i + j, 10 * i + j + 10) for i in range(4) for j in range(5)]
-    matter = Matter(agenda_of(clauses, conflicts))
+    matter = Matter(people, agenda_of(clauses, conflicts))
 
     # The list of clauses gives each option a line to itself.
-    matter.show_to(mia)
+    show(matter, mia)
     tab.reach("Options that can't go together")
     listed = dict(tab.lines())
     wordings = [" ".join(it.split()) for options in clauses.values() for it in options]
@@ -125,21 +91,21 @@ def any_words_on_every_screen(dice):
 
     matter.open_round()
     red_lines = [(i, j) for i in range(5) for j in range(5) if j != i]
-    matter.score(ann, "save", red_lines)
-    matter.show_to(ann)
+    score(matter, ann, "save", red_lines)
+    show(matter, ann)
     check(readings, "Your red lines are:", pressing="Seal my points")
-    matter.score(bo, "seal", [])
+    score(matter, bo, "seal", [])
     check(readings, "Accept this package", pressing="Seal")
 
     matter.call_off(stage="proposed")
     matter.save_agenda(agenda_of({f"{title}.": options for title, options in clauses.items()}, conflicts))
     matter.open_round()
-    matter.show_to(ann)
+    show(matter, ann)
     check(readings, "You have no red lines.", pressing="Seal my points")
 
 
 with serving(), browsing() as tab:
-    mia, ann, bo = Person("mia"), Person("ann"), Person("bo")
+    mia, ann, bo = people = Person("mia"), Person("ann"), Person("bo")
     for seed in range(8):
         any_words_on_every_screen(random.Random(seed))
     figures_after_hebrew_and_arabic()

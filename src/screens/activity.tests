@@ -2,9 +2,7 @@
 import test_tabs { BrowserTab, css }
 import server/scenarios { wait }
 import ../account { joined }
-import ../cast {
-  Cast, accept_invitation, anns_sheet, at, in_round, opening, sample_clauses, seated, wait_until,
-}
+import ../cast { anns_sheet, at, in_round, opening, sample_clauses, seated, wait_until }
 import ../main { play }
 import ../matters
 import ../sheets
@@ -18,21 +16,11 @@ fn listed(tab: BrowserTab) -> List<Text> {
   List.filled_by(titles.size, i => "{titles[i]}: {times[i]}")
 }
 
-// The same three people, in a second matter whose first round is open.
-fn in_lease(cast: Cast) -> Cast {
-  lease = Cast { ..cast, id: cast.mia.send(opening(title: "Office lease")) }
-  accept_invitation(lease.ann)
-  accept_invitation(lease.bo)
-  lease.set_agenda(sample_clauses())
-  lease.mia.send(lease.opening_round())
-  lease
-}
-
 test "a draft brings a matter to the top of its lawyer's list, until it's no longer their move" {
   play(() => {
     supply = in_round()
     wait_until(at(9, day: 2))
-    _ = in_lease(supply)
+    supply.seated_again("Office lease").open_round_on(sample_clauses())
     wait_until(at(9, minute: 30, day: 3))
     tabs = [supply.ann, supply.bo, supply.mia].map(person => person.open_tab("/"))
     lease: Text = "Office lease: Mar 2, 2027, 9:00 AM"

@@ -52,9 +52,7 @@ test "each person is told when it's their move" {
 
 test "a matter whose deadline has passed goes to the top of the mediator's list" {
   play(() => {
-    cast = seated()
-    cast.set_agenda(sample_clauses())
-    cast.mia.send(cast.opening_round(deadline: Clock.now() + 1h))
+    cast = in_round(deadline: Clock.now() + 1h)
     cast.mia.send(Server.matters.close(cast.mia.send(opening(title: "Lease"))))
     expect standing(cast.mia) == ["Closed", ""]
     wait(2h)

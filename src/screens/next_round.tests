@@ -5,8 +5,8 @@ import ../../share/clauses { Clauses }
 import ../../share/conflicts { Conflicts }
 import ../../share/scoring { Sheet }
 import ../cast {
-  Cast, anns_insured_sheet, bos_insured_sheet, capped, clause, conflict, days_60, in_insured_round,
-  insured, insured_clauses, uncapped, uninsured, days_30, sample_clauses, seated,
+  Cast, anns_insured_sheet, bos_insured_sheet, capped, clause, conflict, days_30, days_60,
+  in_insured_round, in_round_on, insured, insured_clauses, sample_clauses, uncapped, uninsured,
 }
 import ../main { play }
 import ./page { confirmation, figures, printout, reach }
@@ -19,8 +19,7 @@ fn in_round_after_decline(listed: Clauses) -> Cast {
   cast.seal(cast.ann, anns_insured_sheet(red_lines: [days_60, uncapped]))
   cast.seal(cast.bo, bos_insured_sheet())
   cast.bo.send(cast.answering(false))
-  cast.set_agenda(listed)
-  cast.mia.send(cast.opening_round())
+  cast.open_round_on(listed)
   cast
 }
 
@@ -79,8 +78,7 @@ test "a conflict that has gone calls for a check too, even of a draft that accep
     cast = in_insured_round(conflicts: [conflict(capped, uninsured)])
     cast.save(cast.ann, anns_insured_sheet(red_lines: [uncapped, insured]))
     cast.call_off()
-    cast.set_agenda(insured_clauses())
-    cast.mia.send(cast.opening_round())
+    cast.open_round_on(insured_clauses())
     expect notices(cast.open_tab(cast.ann)) == [
       "The options or conflicts have changed since round 1, so check your minimum of 45. Your red lines left no possible package in round 1.",
     ]
@@ -89,15 +87,12 @@ test "a conflict that has gone calls for a check too, even of a draft that accep
 
 // Ann saved her points with a red line on "Uncapped", and Mia called the round off.
 fn after_editing(title: Str, payments: [Str], liability: Str) -> BrowserTab {
-  cast = seated()
   conflicts: Conflicts = [conflict(days_30, uncapped)]
-  cast.set_agenda(sample_clauses(), conflicts: conflicts)
-  cast.mia.send(cast.opening_round())
+  cast = in_round_on(sample_clauses(), conflicts: conflicts)
   cast.save(cast.ann, Sheet { points: [[40, 25, 0], [60, 10]], minimum: 45, red_lines: [uncapped] })
   cast.call_off()
   edited: Clauses = [clause(1, "Payment", payments), clause(2, title, ["Capped", liability])]
-  cast.set_agenda(edited, conflicts: conflicts)
-  cast.mia.send(cast.opening_round())
+  cast.open_round_on(edited, conflicts: conflicts)
   cast.open_tab(cast.ann)
 }
 

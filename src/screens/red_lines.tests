@@ -1,7 +1,7 @@
 import test_tabs { css }
 import server/scenarios { wait }
 import ../cast {
-  anns_insured_sheet, bos_insured_sheet, capped, clause, days_60, in_insured_round, seated,
+  anns_insured_sheet, bos_insured_sheet, capped, clause, days_60, in_insured_round, in_round_on,
   uncapped,
 }
 import ../main { play }
@@ -35,9 +35,7 @@ test "a lawyer marks a red line, which their figures, confirmation and sealed sh
 
 test "an option of several lines takes just one in a confirmation" {
   play(() => {
-    cast = seated()
-    cast.set_agenda([clause(1, "Term", ["A year\r\n\r\nYou have no red lines.", "Two years"])])
-    cast.mia.send(cast.opening_round())
+    cast = in_round_on([clause(1, "Term", ["A year\r\n\r\nYou have no red lines.", "Two years"])])
     tab = cast.open_tab(cast.ann)
     tab.click(css(".score:nth-of-type(1) [type=checkbox]"))
     tab.click("Seal my points")

@@ -3,7 +3,9 @@ import server/scenarios { becomes_true, wait }
 import ../../share/clauses { Clauses }
 import ../../share/scoring { Sheet }
 import ../../share/words { Gap }
-import ../cast { anns_sheet, bos_sheet, clause, in_round, sample_clauses, seated, with_proposal }
+import ../cast {
+  anns_sheet, bos_sheet, clause, in_round, in_round_on, sample_clauses, with_proposal,
+}
 import ../main { play }
 import ../matters
 import ./page { confirmation, printout }
@@ -54,9 +56,7 @@ test "everyone sees the same package, and the lawyers accept it" {
 
 // Returns Ann's tab, on a proposal of each clause's first option.
 fn proposing(listed: Clauses, note: Str = "") -> BrowserTab {
-  cast = seated()
-  cast.set_agenda(listed)
-  cast.mia.send(cast.opening_round(note))
+  cast = in_round_on(listed, note: note)
   for lawyer in [cast.ann, cast.bo] { cast.seal(lawyer, Sheet.blank(listed)) }
   cast.open_tab(cast.ann)
 }

@@ -1,7 +1,8 @@
 import test_tabs { BrowserTab, css }
 import server/scenarios { becomes_true, wait }
 import ../cast {
-  anns_sheet, at, bos_sheet, clause, in_round, sample_clauses, seated, wait_until, with_proposal,
+  anns_sheet, at, bos_sheet, clause, in_round, in_round_on, sample_clauses, seated, wait_until,
+  with_proposal,
 }
 import ../main { play }
 import ../sheets
@@ -162,11 +163,10 @@ test "a second round marks new options, and typing outlasts a look back and the 
     cast = with_proposal()
     cast.bo.send(cast.answering(false))
     tab = cast.open_tab(cast.ann)
-    cast.set_agenda([
+    cast.open_round_on([
       clause(1, "Payment", ["30 days", "50 days", "45 days"]),
       clause(2, "Liability", ["Capped", "Uncapped"]),
     ])
-    cast.mia.send(cast.opening_round())
     expect becomes_true(5s, () => tab.is_visible("These start from your points in round 1."))
     expect tab.is_visible("50 days New") and tab.count(css(".score .badge")) == 1
     expect tab.value("Payment: 45 days") == "25"
@@ -229,9 +229,7 @@ test "a lawyer is asked before leaving unsaved points, and not once they're save
 
 test "once the deadline has passed, what was typed can still be saved, but not sealed" {
   play(() => {
-    cast = seated()
-    cast.set_agenda(sample_clauses())
-    cast.mia.send(cast.opening_round(deadline: at(10)))
+    cast = in_round(deadline: at(10))
     tab = cast.open_tab(cast.ann)
     tab.type("Payment: 30 days", "40")
     wait_until(at(10, minute: 1))
@@ -249,9 +247,7 @@ test "once the deadline has passed, what was typed can still be saved, but not s
 test "an option's three controls are named in its words as they are, with no marks" {
   (title, wording) = ("Fee  to אלביט", "5\u{a0}000\nILS")
   play(() => {
-    cast = seated()
-    cast.set_agenda([clause(1, title, [wording, "None"])])
-    cast.mia.send(cast.opening_round())
+    cast = in_round_on([clause(1, title, [wording, "None"])])
     tab = cast.open_tab(cast.ann)
     controls = [("[type=range]", "Slider for "), ("[inputmode]", ""), ("[type=checkbox]", "Never ")]
     for (control, start) in controls {

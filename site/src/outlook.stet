@@ -53,8 +53,30 @@ pub view Spread(sheet: Sheet, packages: List<Package>, best: Int) {
   </figure>
 }
 
+// `reach` is how many packages the sheet accepts, as in "3 of 6". `best` is its best total, or none
+// if its red lines leave nothing.
+pub view Outlook(
+  listed: List<Clause>,
+  sheet: Sheet,
+  packages: List<Package>,
+  reach: Str,
+  best: Int?,
+) {
+  <p class="reach screen-only">
+    "You'd accept "
+    <strong>{reach}</strong>
+    " packages."
+    if best is some(total) { " Your best is worth {total}." }
+  </p>
+  if best is none {
+    <p class="alert warning screen-only">"Your red lines leave no possible package."</p>
+  } else if best != 0 {
+    <WorstAcceptable listed={listed} sheet={sheet} packages={packages}/>
+  }
+}
+
 // The least that a lawyer would be agreeing to, which is easier to judge than a number.
-pub view WorstAcceptable(listed: List<Clause>, sheet: Sheet, packages: List<Package>) {
+view WorstAcceptable(listed: List<Clause>, sheet: Sheet, packages: List<Package>) {
   live acceptable = packages.filter(package => sheet.accepts(package))
 
   if @acceptable.min_by(package => sheet.total(package)) is some(worst) {

@@ -5,7 +5,6 @@ import form_state
 import icons { Icon }
 import page
 import router
-import widgets/dialog
 import widgets/toasts
 import ../../share/clauses { Clause, Package, Position, Term }
 import ../../share/conflicts { possible_packages }
@@ -13,9 +12,11 @@ import ../../share/scoring { Minimum, Points, Sheet, max_points }
 import ../../share/sides { Side }
 import ../../src/overview { Overview, RoundView }
 import ../../src/sheets { Worksheet }
+import ./carried_notices { CarriedNotices, RevisionNotice }
 import ./layout { PrivateLabel }
-import ./outlook { Spread, WorstAcceptable }
-import ./term_label { TermLabel, keep_marks_out_of_copies, plain_label, spoken_label }
+import ./outlook { Outlook, Spread }
+import ./seal_confirmation { confirm_seal }
+import ./term_label { keep_marks_out_of_copies, spoken_label }
 
 type Intent = save | seal | keep
 
@@ -26,16 +27,6 @@ pub fn has_points_to_keep(matter: Overview, round: RoundView) -> Bool {
   may_go_on = matter.status is not :out_of_rounds | :settled | :closed
   may_go_on and round.stage is :called_off and form_state.is_dirty(form_id(round))
 }
-
-fn bulleted(heading: Str, terms: [Term]) -> Text {
-  "{heading}\n" + terms.map(term => Text("• {plain_label(term)}")).join("\n")
-}
-
-// The form and the confirmation both put these around a red line that's lost.
-const before_loss = "Your red line on “"
-const after_loss = "” wasn't carried over, since it was reworded or removed."
-
-fn loss_notice(term: Term) -> Text { "{before_loss}{plain_label(term)}{after_loss}" }
 
 pub view ScoringForm(matter: Overview, round: RoundView, opponent: Side, worksheet: Worksheet) {
   var draft = Draft.of(worksheet.sheet)
@@ -58,29 +49,6 @@ pub view ScoringForm(matter: Overview, round: RoundView, opponent: Side, workshe
     await router.ask_before_leaving("Leave without saving your points?")
   }
 
-  fn is_sure() -> Bool {
-    var red_lines = if @typed.red_lines.is_empty() {
-      "You have no red lines."
-    } else {
-      bulleted("Your red lines are:", @typed.red_lines.map(line => line.term(round.clauses)))
-    }
-
-    if not worksheet.lost_red_lines.is_empty() {
-      red_lines += "\n\n" + worksheet.lost_red_lines.map(loss_notice).join("\n")
-    }
-
-    detail = """
-      With a minimum of {@typed.minimum}, you'd accept {@reach} packages. You can unseal only until the other side has sealed.
-
-      {red_lines}
-
-      Check that the other side's lawyer is {matter.seats.of(opponent).email}, and that the mediator is {matter.mediator_email}.
-
-      A proposal can reveal which options you prefer, and the other side may still decline it.
-      """
-    await dialog.confirm("Seal your points?", detail: detail, accept: "Seal")
-  }
-
   // They're kept in order, so a box that's ticked and cleared again leaves nothing to save.
   fn toggle_red_line(toggled: Position) {
     var lines = @typed.red_lines.filter(line => line != toggled)
@@ -96,13 +64,17 @@ pub view ScoringForm(matter: Overview, round: RoundView, opponent: Side, workshe
     } else if intent is :keep {
       await Server.sheets.keep(matter.id, round.number, change)
       toasts.show("Your points are kept for the next round.", kind: :success)
-    } else if await is_sure() {
+    } else if await confirm_seal(
+      matter, round, opponent, @typed, @reach, worksheet.lost_red_lines,
+    ) {
       await Server.sheets.seal(matter.id, round.number, change)
     }
   }
 
   // Points stay off the device. `data-never-store` tells the page, and `autocomplete` the browser.
   // Red lines also stay off a printout, along with every figure that follows from them.
+  // The `on.mount` is for the seal's confirmation, whose dialog belongs to the layout. It keeps the
+  // hidden marks in its list of red lines out of anything that's copied from it.
   <form
     id={form_id(round)}
     class="private with-aside"
@@ -115,14 +87,7 @@ pub view ScoringForm(matter: Overview, round: RoundView, opponent: Side, workshe
   >
     <div class="stack">
       <PrivateLabel/>
-      if worksheet.carried_from is some(earlier) {
-        <p>"These start from your points in round {earlier}."</p>
-      }
-      for i, term in worksheet.lost_red_lines key i {
-        <p class="alert warning lost screen-only">
-          <span>{before_loss} <TermLabel term={term}/> {after_loss}</span>
-        </p>
-      }
+      <CarriedNotices worksheet={worksheet}/>
       for i, clause in round.clauses key i {
         <ClauseScores
           position={i}
@@ -141,44 +106,40 @@ pub view ScoringForm(matter: Overview, round: RoundView, opponent: Side, workshe
         best={@best else 0}
         minimum={edit @draft.minimum}
       />
-      if worksheet.carried_from is some(earlier) and worksheet.revision is some(revision) {
-        <p class="alert warning revision screen-only">
-          "The options or conflicts have changed since round {earlier}, so check your minimum of {worksheet.sheet.minimum}. "
-          match revision.earlier_best {
-            some(best) => "Your best in round {earlier} was worth {best}."
-            none => "Your red lines left no possible package in round {earlier}."
-          }
-        </p>
-      }
-      <p class="reach screen-only">
-        "You'd accept "
-        <strong>{@reach}</strong>
-        " packages."
-        if @best is some(best) { " Your best is worth {best}." }
-      </p>
-      if @best is none {
-        <p class="alert warning screen-only">"Your red lines leave no possible package."</p>
-      } else if @best != 0 {
-        <WorstAcceptable listed={round.clauses} sheet={@typed} packages={@packages}/>
-      }
+      <RevisionNotice worksheet={worksheet}/>
+      <Outlook
+        listed={round.clauses}
+        sheet={@typed}
+        packages={@packages}
+        reach={@reach}
+        best={@best}
+      />
       if round.stage is :called_off {
-        <p class="alert warning" role="alert">
-          "Round {round.number} was called off before you saved these points."
-        </p>
-        <div class="row">
-          <button type="button" on.click={form.reset()}>"Discard"</button>
-          <button class="primary end" name="intent" value="keep">"Keep for the next round"</button>
-        </div>
+        <KeepOrDiscard number={round.number}/>
       } else {
-        <div class="row">
-          <button name="intent" value="save">"Save draft"</button>
-          <button class="primary end" name="intent" value="seal">
-            <Icon name={icons.lock}/>"Seal my points"
-          </button>
-        </div>
+        <SaveOrSeal/>
       }
     </div>
   </form>
+}
+
+view SaveOrSeal() {
+  <div class="row">
+    <button name="intent" value="save">"Save draft"</button>
+    <button class="primary end" name="intent" value="seal">
+      <Icon name={icons.lock}/>"Seal my points"
+    </button>
+  </div>
+}
+
+view KeepOrDiscard(number: Int) {
+  <p class="alert warning" role="alert">
+    "Round {number} was called off before you saved these points."
+  </p>
+  <div class="row">
+    <button type="button" on.click={form.reset()}>"Discard"</button>
+    <button class="primary end" name="intent" value="keep">"Keep for the next round"</button>
+  </div>
 }
 
 view ClauseScores(
@@ -208,11 +169,7 @@ view ClauseScores(
             max={max_points}
             value={edit @points[j]}
           />
-          <input
-            inputmode="numeric"
-            aria-label={label}
-            value={edit @points[j]}
-          />
+          <input inputmode="numeric" aria-label={label} value={edit @points[j]}/>
         </div>
         <label class="red-line screen-only">
           <input

@@ -6,12 +6,10 @@ import server/saved_state
 import server/store
 import ../share/scoring { Sheet }
 import ../share/sides { Side }
-import ./activity
-import ./envelopes
 import ./matter { Matter }
 import ./records
 import ./roles { Role }
-import ./round { Round, RoundKey, max_rounds }
+import ./round { Round, RoundKey }
 import ./rules
 
 // A form shows the message that follows each `where`.
@@ -82,193 +80,47 @@ pub State is saved_state.Stored {
   staff_role = Role.staff.rank()  // The lowest rank for an export that takes `Staff`.
 
   // This runs after every change, whichever mutation, job or sign-up made it. If a rule is broken,
-  // nothing is saved. Each `proved require` has `stet prove` show that no mutation breaks its rule.
+  // nothing is saved. rules.stet spells each one out.
   fn rules(before: State, after: State, edit tx: saved_state.Tx) {
-    State { profiles, matters, rounds, sheets, activity: times } = after
+    // A new table won't compile until it's listed here, so that it gets its rules.
+    State { profiles: _, matters: _, rounds: _, sheets: _, activity: _ } = after
 
-    only_own_profile = profiles.all_changes(before.profiles, (id, _, _) => id == tx.user_id)
-    tx.guard_rule(
-      "only staff can set someone else's name or address",
-      only_own_profile or tx.role >= Role.staff.rank(),
-    )
+    // Profiles
+    rules.profile_is_set_by_owner_or_staff(before, after, edit tx)
+    rules.profile_has_accounts_address(before, after, edit tx)
 
-    // Otherwise, someone could take a seat by putting the invited address in their own profile.
-    has_own_address = profiles.all_changes(before.profiles, (id, _, now) => {
-      now is none or now?.email == tx.members.get(id)?.name.lower_ascii()
-    })
+    // Matters
+    rules.mediator_is_opener(before, after, edit tx)
+    rules.lawyer_is_never_replaced(before, after, edit tx)
+    rules.only_invitee_answers(before, after, edit tx)
+    rules.only_mediator_edits_matter(before, after, edit tx)
+    rules.matter_waits_for_disabled_mediator(before, after, edit tx)
+    rules.heading_is_fixed_by_first_round(before, after, edit tx)
+    rules.matter_closes_between_rounds_for_good(before, after, edit tx)
 
-    tx.guard_rule("a profile has the address that its account signs in with", has_own_address)
+    // Rounds
+    rules.mediator_opens_blank_round(before, after, edit tx)
+    rules.rounds_are_limited(before, after, edit tx)
+    rules.round_keeps_its_record(before, after, edit tx)
+    rules.only_mediator_runs_round(before, after, edit tx)
+    rules.only_lawyer_acts_for_side(before, after, edit tx)
+    rules.seal_stays_after_result(before, after, edit tx)
+    rules.no_seal_after_deadline(before, after, edit tx)
+    rules.answer_follows_proposal_for_good(before, after, edit tx)
+    rules.result_comes_from_sheets(before, after, edit tx)
+    has_sheets = rules.sealed_side_has_sheet(before, after, edit tx)
+    has_result = rules.result_comes_with_second_seal(before, after, edit tx)
 
-    is_opener = matters.all_changes(before.matters, (_, was, now) => {
-      now?.mediator_id == (was?.mediator_id else tx.user_id)
-    })
+    // Sheets
+    rules.only_lawyer_edits_unsealed_sheet(before, after, edit tx)
 
-    kept_mediator = tx.keeps_rule("a matter's mediator is whoever opened it", is_opener)
-    proved require kept_mediator
+    // Last activity
+    rules.change_counts_as_activity(before, after, edit tx)
+    rules.time_only_moves_forward(before, after, edit tx)
+    rules.private_work_leaves_time_alone(before, after, edit tx)
 
-    kept_seats = tx.keeps_rule(
-      "a lawyer takes their own seat, and is never replaced",
-      matters.all_changes(
-        before.matters,
-        (_, was, now) => rules.seats_are_kept(was, now, tx.user_id),
-      ),
-    )
-    proved require kept_seats
-
-    kept_invitations = tx.keeps_rule(
-      "only the invited address takes or declines a seat",
-      matters.all_changes(before.matters, (_, was, now) => {
-        rules.invitation_is_kept(before, was, now, :first, tx.user_id)
-          and rules.invitation_is_kept(before, was, now, :second, tx.user_id)
-      }),
-    )
-    proved require kept_invitations
-
-    kept_matter = tx.keeps_rule(
-      "only the mediator changes a matter, apart from the answers to its invitations",
-      matters.all_changes(before.matters, (_, was, now) => {
-        was?.mediator_id == tx.user_id or rules.changes_only_holders(was, now)
-      }),
-    )
-    proved require kept_matter
-
-    is_attended = matters.all_old_rows(before.matters, was => {
-      was.mediator_id == tx.user_id or tx.members.get(was.mediator_id)?.disabled != true
-    })
-
-    kept_waiting = tx.keeps_rule("nobody else changes a disabled mediator's matter", is_attended)
-    proved require kept_waiting
-
-    kept_heading = tx.keeps_rule(
-      "a matter's heading is fixed from its first round",
-      matters.all_changes(before.matters, (id, was, now) => {
-        was is none or was?.heading == now?.heading or not rounds.has((id, 1))
-      }),
-    )
-    proved require kept_heading
-
-    kept_closing = tx.keeps_rule(
-      "a matter closes only with no round under way or agreed, and then never changes",
-      matters.all_changes(
-        before.matters,
-        (id, was, now) => rules.closing_is_kept(after, id, was, now),
-      ),
-    )
-    proved require kept_closing
-
-    kept_opening = tx.keeps_rule(
-      "the mediator opens a blank round, once both lawyers are seated and the last one has failed",
-      rounds.all_changes(before.rounds, (key, was, now) => {
-        was is not none or rules.may_open(before, key, now, tx.user_id)
-      }),
-    )
-    proved require kept_opening
-
-    kept_count = tx.keeps_rule(
-      "a matter gets no more rounds than its limit",
-      rounds.all_changes(before.rounds, (key, was, _) => was is not none or key.1 <= max_rounds),
-    )
-    proved require kept_count
-
-    kept_record = tx.keeps_rule(
-      "a round's clauses, conflicts, note and result never change, and nothing does once it has ended",
-      rounds.all_changes(before.rounds, (_, was, now) => rules.record_is_kept(was, now)),
-    )
-    proved require kept_record
-
-    kept_running = tx.keeps_rule(
-      "only the mediator moves a deadline or calls a round off",
-      rounds.all_changes(before.rounds, (key, was, now) => {
-        rules.is_mediator(before, key.0, tx.user_id)
-          or (was?.deadline == now?.deadline and was?.is_called_off == now?.is_called_off)
-      }),
-    )
-    proved require kept_running
-
-    kept_sheets = tx.keeps_rule(
-      "only its lawyer changes a sheet, and only while it isn't sealed",
-      sheets.all_changes(before.sheets, (key, _, now) => {
-        now?.owner == tx.user_id and rules.may_score(before, key, tx.user_id)
-      }),
-    )
-    proved require kept_sheets
-
-    kept_sides = tx.keeps_rule(
-      "only a side's lawyer seals or answers for it",
-      rounds.all_changes(before.rounds, (key, was, now) => {
-        rules.acts_for_own_side(before.matters.get(key.0), was, now, tx.user_id)
-      }),
-    )
-    proved require kept_sides
-
-    kept_seals = tx.keeps_rule(
-      "a seal stays on once there's a result",
-      rounds.all_changes(before.rounds, (_, was, now) => rules.seals_are_kept(was, now)),
-    )
-    proved require kept_seals
-
-    kept_deadline = tx.keeps_rule(
-      "no seal goes on once the deadline has passed",
-      rounds.all_changes(before.rounds, (_, was, now) => {
-        rules.seal_is_in_time(was, now, :first, tx.now)
-          and rules.seal_is_in_time(was, now, :second, tx.now)
-      }),
-    )
-    proved require kept_deadline
-
-    kept_answers = tx.keeps_rule(
-      "an answer follows a proposal, and never changes",
-      rounds.all_changes(before.rounds, (_, was, now) => {
-        rules.answer_is_kept(was, now, :first) and rules.answer_is_kept(was, now, :second)
-      }),
-    )
-    proved require kept_answers
-
-    kept_outcome = tx.keeps_rule(
-      "a round's result comes from its two sealed sheets",
-      rounds.all_changes(before.rounds, (key, was, now) => {
-        was?.outcome == now?.outcome or now?.outcome == envelopes.outcome(after, key.0, key.1)
-      }),
-    )
-    proved require kept_outcome
-
-    kept_activity = tx.keeps_rule(
-      "a change to a matter or its rounds counts as activity",
-      matters.all_changes(
-        before.matters,
-        (id, was, now) => rules.same_but_for_agenda(was, now) or rules.is_active(after, id, tx.now),
-      ) and rounds.all_changes(before.rounds, (key, _, _) => rules.is_active(after, key.0, tx.now)),
-    )
-    proved require kept_activity
-
-    kept_time = tx.keeps_rule(
-      "a matter's time only moves to that of the change, and never backward",
-      times.all_changes(before.activity, (id, _, now) => {
-        now == max(activity.shared_time(before, id) else tx.now, tx.now)
-      }),
-    )
-    proved require kept_time
-
-    // Everyone at the table is shown this time, so a change to a sheet or an agenda isn't enough.
-    kept_quiet = tx.keeps_rule(
-      "only a change to a matter or its rounds moves its time",
-      times.all_changes(before.activity, (id, _, _) => rules.is_changed(before, after, id)),
-    )
-    proved require kept_quiet
-
-    has_sheets = rounds.all_changes(before.rounds, (key, _, now) => {
-      now is some(saved) and records.seals_have_sheets(after, key, saved)
-    })
-
-    tx.guard_rule("a side that has sealed has a sheet", has_sheets)
-
-    has_result = rounds.all_changes(before.rounds, (_, _, now) => {
-      now is some(saved) and records.result_follows_seals(saved)
-    })
-
-    tx.guard_rule("a round has a result exactly when both sides have sealed", has_result)
-
-    // The proof of those two rests on the invariant below.
+    // The proof of these two rests on the invariant below. Having a `proved require` here also
+    // passes those in rules.stet on, to be proved of each mutation.
     if not tx.skips_proof {
       proved require if records.are_sound(before) { has_sheets and has_result }
     }

@@ -2,6 +2,7 @@
 // would notice if a rule were weakened or removed.
 import ../share/clauses { Clauses }
 import ../share/sides { Both }
+import ./activity
 import ./cast { anns_sheet, bos_sheet, capped, clause, conflict, days_30, sample_clauses }
 import ./matter { Heading, Holder, Seat }
 

@@ -64,10 +64,7 @@ pub fn terms_of(clauses: [Clause], package: [Int]) -> List<Term> {
   claim result.map(term => term.title) == clauses.map(clause => Text(clause.title))
   claim every i in 0..clauses.size { result[i].wording == clauses[i].options[package[i]].wording }
 
-  List.filled_by(clauses.size, i => Term {
-    title: clauses[i].title,
-    wording: clauses[i].options[package[i]].wording,
-  })
+  List.filled_by(clauses.size, i => Position { clause: i, option: package[i] }.term(clauses))
 }
 
 // There are at most 3,125. They come in the mediator's order, as words do in a dictionary.

@@ -22,9 +22,12 @@ pub fn time_for(db: State, user: User, id: Str) -> Moment? {
 // A mutation calls this just before it changes a round, or any of a matter but its agenda.
 // `State.rules` stops one that forgets, or that calls it and changes neither.
 pub fn record(edit db: State, id: Str, now: Moment) {
-  // The server's clock can be set back, so `now` isn't always the later time.
-  db.activity.put(id, max(shared_time(db, id) else now, now))
+  db.activity.put(id, next_time(shared_time(db, id), now))
 }
+
+// The time to save in place of `last`. The server's clock can be set back, so `now` isn't always
+// the later one.
+pub fn next_time(last: Moment?, now: Moment) -> Moment { max(last else now, now) }
 
 // The last work that everyone at the table may know of. It's none if there's no such matter.
 pub fn shared_time(db: State, id: Str) -> Moment? {

@@ -5,6 +5,7 @@ import ../share/clauses { Clause }
 import ../share/conflicts { Agenda, position_of }
 import ../share/words { look_of }
 import ./access
+import ./activity
 import ./legible
 import ./matters
 import ./state { State }
@@ -21,9 +22,7 @@ export mutation save(
   agenda = change.over(matter.whole_agenda())
   check_words(agenda.clauses)
   check_conflicts(agenda)
-
-  // The server's clock can be set back, so `now` isn't always the later time.
-  if agenda != matter.whole_agenda() { matter.drafted_at = max(matter.drafted_at else now, now) }
+  if agenda != matter.whole_agenda() { matter.drafted_at = activity.next_time(matter.drafted_at, now) }
   matter.agenda = agenda.clauses
   matter.conflicts = agenda.conflicts
   db.matters.put(id, matter)

@@ -2,7 +2,7 @@
 import calls { Seen }
 import server/backend { Tx, User }
 import ../share/clauses { Package }
-import ../share/conflicts { Agenda, is_possible, possible_packages }
+import ../share/conflicts { Agenda, has_possible_package, is_possible }
 import ../share/sides { Side }
 import ./access
 import ./activity
@@ -46,7 +46,7 @@ export mutation open(
 
   seen.check_unchanged(matter.whole_agenda())
   if matter.agenda.is_empty() { fail calls.invalid("List at least one clause first.") }
-  if possible_packages(matter.agenda, matter.conflicts).is_empty() {
+  if not has_possible_package(matter.agenda, matter.conflicts) {
     fail calls.invalid("These conflicts leave no possible package.")
   }
 

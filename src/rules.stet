@@ -338,6 +338,7 @@ fn is_active(after: State, id: Str, now: Moment) -> Bool {
   after.activity.get(id) is some(last) and last >= now
 }
 
+// This doesn't use `activity.next_time`, so a slip there can't loosen it.
 pub fn time_only_moves_forward(before: State, after: State, edit tx: Tx) {
   holds = after.activity.all_changes(before.activity, (id, _, becomes) => {
     becomes == max(activity.shared_time(before, id) else tx.now, tx.now)

@@ -203,8 +203,7 @@ fn put_sheet(edit db: State, user: User, now: Moment, turn: Turn, change: Edit<S
     fail calls.invalid("Those points don't match this round's options.")
   }
 
-  // The server's clock can be set back, so `now` isn't always the later time.
-  saved_at = max(envelopes.own(db, user, turn.id, turn.number)?.saved_at else now, now)
+  saved_at = activity.next_time(envelopes.own(db, user, turn.id, turn.number)?.saved_at, now)
   db.sheets.put((turn.id, turn.number, user.id), Private(user.id, Envelope { sheet, saved_at }))
   sheet
 }

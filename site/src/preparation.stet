@@ -1,7 +1,7 @@
 // Where the mediator gets the next round ready, and opens it.
 import calls
 import icons { Icon }
-import ../../share/conflicts { possible_packages }
+import ../../share/conflicts { has_possible_package }
 import ../../src/overview { Overview }
 import ../../src/rounds
 import ./agenda_editor { AgendaEditor }
@@ -36,7 +36,7 @@ pub view Preparation(matter: Overview) {
 
 view OpenRoundForm(matter: Overview) {
   live decision = calls.deciding_on(matter.agenda)
-  live is_impossible = possible_packages(matter.agenda.clauses, matter.agenda.conflicts).is_empty()
+  live is_impossible = not has_possible_package(matter.agenda.clauses, matter.agenda.conflicts)
 
   <form class="card" on.submit={await Server.rounds.open(matter.id, @decision.seen, form)}>
     <hgroup>

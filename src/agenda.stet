@@ -22,7 +22,10 @@ export mutation save(
   agenda = change.over(matter.whole_agenda())
   check_words(agenda.clauses)
   check_conflicts(agenda)
-  if agenda != matter.whole_agenda() { matter.drafted_at = activity.next_time(matter.drafted_at, now) }
+  if agenda != matter.whole_agenda() {
+    matter.drafted_at = activity.next_time(matter.drafted_at, now)
+  }
+
   matter.agenda = agenda.clauses
   matter.conflicts = agenda.conflicts
   db.matters.put(id, matter)

@@ -344,7 +344,8 @@ pub fn time_only_moves_forward(before: State, after: State, edit tx: Tx) {
     becomes == max(activity.shared_time(before, id) else tx.now, tx.now)
   })
 
-  kept = tx.keeps_rule("a matter's time only moves to that of the change, and never backward", holds)
+  kept =
+    tx.keeps_rule("a matter's time only moves to that of the change, and never backward", holds)
   proved require kept
 }
 

@@ -52,43 +52,92 @@ pub fn Scored.carry_to(self, clauses: [Clause]) -> Carried {
     }
   }
 
-  listed = options_in_words(clauses)
-  marked = @sheet.red_lines.map(line => words_at(@clauses, line))
-  red_lines = positions(clauses).filter(position => marked.has(words_at(clauses, position)))
-  lost = @sheet.red_lines.filter(line => not listed.has(words_at(@clauses, line)))
-
-  earlier = positions(@clauses).map(at => Source { at, words: words_at(@clauses, at) })
-  origins = List.filled_by(clauses.size, i => List.filled_by(clauses[i].options.size, j => {
-    here = Position { clause: i, option: j }
-    @origin_of(here.term(clauses), words_at(clauses, here), earlier)
+  matches = @matches_in(clauses)
+  points = List.filled_by(clauses.size, i => List.filled_by(clauses[i].options.size, j => {
+    @points_carried_to(Position { clause: i, option: j }, clauses, matches)
   }))
 
-  unscored = positions(clauses).filter(it => origins[it.clause][it.option] is none)
-  points = origins.map(row => row.map(origin => if origin is some(at) {
-    @sheet.points_for(at.clause, at.option)
-  } else {
-    Points(0)
-  }))
+  red_lines = positions(clauses)
+    .filter(here => matches.any(it => it.to == here and @sheet.red_lines.has(it.from)))
+  unscored = positions(clauses).filter(here => not matches.any(it => it.to == here))
+  lost = @sheet.red_lines.filter(line => not matches.any(it => it.from == line))
+  lost_red_lines = lost.map(line => line.term(@clauses))
+
+  // A red line that has a match is carried, and one that's lost has words that aren't listed.
+  prove every it in matches {
+    if @sheet.red_lines.has(it.from) { red_lines.has(it.to) }
+  }
+
+  prove every line in @sheet.red_lines {
+    lost.has(line) or any it in matches { it.from == line }
+  }
+
+  prove every line in lost {
+    line.is_in(@clauses) and lost_red_lines.has(line.term(@clauses))
+  }
+
+  prove every term in lost_red_lines {
+    every here: Position {
+      not (here.is_in(clauses) and words_at(clauses, here) == Words(term))
+    }
+  }
 
   Carried {
     sheet: Sheet { points, minimum: @sheet.minimum, red_lines },
     unscored: unscored.map(it => (it.clause, it.option)),
-    lost_red_lines: lost.map(line => line.term(@clauses)),
+    lost_red_lines,
   }
 }
 
-// An option of the earlier round.
-data Source { at: Position, words: Words }
+// An option of the earlier round, and one of the new round that has the same words. Points and red
+// lines both go by these.
+data Match { from: Position, to: Position }
 
-fn Scored.origin_of(self, term: Term, words: Words, earlier: [Source]) -> Position? {
-  claim match result {
-    some(at) => any source in earlier { source.at == at and source.words == words }
-    none => every source in earlier { source.words != words }
+fn Scored.matches_in(self, clauses: [Clause]) -> List<Match> {
+  claim every it in result {
+    it.from.is_in(@clauses)
+      and it.to.is_in(clauses)
+      and words_at(@clauses, it.from) == words_at(clauses, it.to)
+  }
+
+  claim every from: Position {
+    every to: Position {
+      if from.is_in(@clauses)
+          and to.is_in(clauses)
+          and words_at(@clauses, from) == words_at(clauses, to) {
+        any it in result { it.from == from and it.to == to }
+      }
+    }
+  }
+
+  (earlier, later) = (listed_in(@clauses), listed_in(clauses))
+  later.flat_map(to => {
+    same = earlier.filter(from => from.words == to.words)
+    same.map(from => Match { from: from.at, to: to.at })
+  })
+}
+
+// Working out an option's words is the slow part, so it's done once for each.
+data Listed { at: Position, words: Words }
+
+fn listed_in(clauses: [Clause]) -> List<Listed> {
+  positions(clauses).map(at => Listed { at, words: words_at(clauses, at) })
+}
+
+fn Scored.points_carried_to(self, here: Position, clauses: [Clause], matches: [Match]) -> Points {
+  claim if any it in matches { it.to == here } {
+    any it in matches {
+      it.to == here and result == @sheet.points_for(it.from.clause, it.from.option)
+    }
+  } else {
+    result == 0
   }
 
   // An early release let two options have the same words, so one that's unchanged comes first.
-  same = earlier.filter(source => source.words == words)
-  (same.first_where(source => source.at.term(@clauses) == term) else try same.first()).at
+  same = matches.filter(it => it.to == here)
+  unchanged = same.first_where(it => it.from.term(@clauses) == here.term(clauses))
+  found = unchanged else same.first() else return 0
+  @sheet.points_for(found.from.clause, found.from.option)
 }
 
 // Two options are the same if these are.

@@ -1,6 +1,6 @@
 import ../share/words { Filler, Gap }
 import ./cast {
-  anns_insured_sheet, capped, clause, conflict, days_30, days_60, insured, insured_clauses,
+  anns_insured_sheet, capped, clause, conflict, days_30, days_45, days_60, insured, insured_clauses,
   uncapped, uninsured,
 }
 
@@ -159,4 +159,16 @@ test "of two options with the same words in an early release's round, each keeps
   }
 
   expect earlier.carry_to([clause(1, "Payment", ["30  days", "None"])]).sheet.points == [[20, 0]]
+}
+
+test "a red line on either of two such options follows their words" {
+  twins = [clause(1, "Payment", ["30 days", "30  days"])]
+  sheet = Sheet { points: [[70, 20]], minimum: 0, red_lines: [each(days_30, days_45)] }
+  earlier = Scored { number: 1, clauses: twins, conflicts: [], sheet }
+  (wording, points) = each(("30 days", 70), ("30  days", 20), ("30\tdays", 70))
+  expect earlier.carry_to([clause(1, "Payment", ["None", wording])]) == Carried {
+    sheet: Sheet { points: [[0, points]], minimum: 0, red_lines: [days_45] },
+    unscored: [(0, 0)],
+    lost_red_lines: [],
+  }
 }

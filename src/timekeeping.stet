@@ -19,7 +19,9 @@ pub fn own_work_is_shown(edit db: State, edit tx: Tx, user: User, call: Mutation
   _ = call.run(user, edit db, edit tx, now) catch _ { return proof_only(true) }
   if call is :save_sheet(_, number, _) | :keep(_, number, _) {
     prove table_time(db, id) is not none
-    prove sheet_time(db, user.id, id, number) is some(own) and own >= now
+    spec is_timed = sheet_time(db, user.id, id, number) is some(own) and own >= now
+    prove call is not :save_sheet(..) or is_timed
+    prove call is not :keep(..) or is_timed
     return proof_only(known_time(db, user.id, id) is some(time) and time >= now)
   }
 

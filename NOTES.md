@@ -26,7 +26,7 @@ Proposals:
 - A seal doesn't bind, since a lawyer needs the client's word on the actual package. A matter is settled only when both lawyers have accepted the same proposal.
 
 Words:
-- A paste never joins two words or figures that a break or a hyphen kept apart.
+- A paste never joins two words or figures that a break or a hyphen kept apart. The one exception is a newline at the very end of a paste into a title.
 - The copied terms have one line for each clause, in the words that the proposal shows.
 - My points and red lines follow an option whose words haven't changed, and never land on different words.
 
@@ -35,19 +35,16 @@ Last activity:
 
 ## Other rules
 Matters:
-- Anyone may join and mediate. Only an ASCII address can be invited.
 - A mediator can open 20 matters a day, and send 10 invitations for each seat.
-- The first round opens only once both lawyers have accepted. The matter's title and background are fixed from then on.
-- The mediator can close a matter whenever no round is under way, unless it's settled. That can't be undone, and nothing is ever deleted.
+- The mediator can close a matter before its first round or after any that failed. Nothing is ever deleted.
 - Mail says only that there's news. It never has a clause, a result or points, and an invitation doesn't name the matter.
-- The list of matters gives each one's last activity as a date and a time, and follows it without a reload. Those that are waiting for you come first. Within each group the latest activity does, and in a tie, the more recently opened.
+- The list of matters gives each one's last activity as a date and a time, and follows it without a reload.
 - Last activity moves for everyone at the table when someone opens or closes the matter, edits its title or background, sends or answers an invitation, opens or calls off a round, changes a deadline, seals, unseals or answers a proposal, unless that changes nothing. Saving changed clauses or conflicts moves it only for the mediator. Saving or keeping points moves it only for that lawyer, even if the points are the same. Nothing else moves it. A matter from before it was kept starts from the latest of its opening, its rounds' openings, their seals and the answers to their proposals.
 
 Clauses and conflicts:
 - A clause has two to five options. Neither a clause's title nor an option within a clause may be repeated.
 - The mediator may list up to 20 conflicts. Each is two options from different clauses, and can't be repeated in either order. It follows its options through rewording and reordering, and goes when either is removed. Everyone at the table sees a round's conflicts in words, and they stay listed for the next.
 - Conflicts that leave no possible package may be saved. The mediator's move is then "Revise the conflicts" in place of "Open a round".
-- No round opens from a window that shows older clauses or conflicts.
 
 Words:
 - Text with a hidden character, such as a direction mark or a control code, is refused. Joiners and soft hyphens are fine. Names and titles are on one line.
@@ -59,20 +56,20 @@ Scoring:
 - An option gets a whole number of points from 0 to 100, and a total that equals the minimum meets it.
 - A lawyer may mark any options "Never". Those are their red lines, which keep their points, and are saved, sealed and kept with them. The seal's confirmation and the lawyer's own sealed sheet list them, or say that there are none.
 - In "You'd accept 3 of 9 packages", 9 counts the possible ones. The 3, the best total, the worst acceptable package and the chart also leave out those that cross your own red lines. If nothing is left, the form says so.
-- A sheet that would accept no package may be saved or kept, but not sealed. The refusal says that its red lines leave nothing, or else gives its best total.
+- A sheet that would accept no package may be saved or kept. The refusal to seal it says that its red lines leave nothing, or else gives its best total.
 - A seal's confirmation shows the other lawyer's and the mediator's addresses, to be checked. It warns that a proposal can reveal which options you prefer, and that the other side may still decline it.
 - Points and red lines are saved only when their lawyer asks, and are never stored on the device. Leaving a form that has unsaved ones takes a confirmation.
 - No printout has red lines, the form's figures that follow from them, or a confirmation's detail. One of a result also leaves out your points, and the mediator's note, which isn't part of the terms.
 
 Rounds:
-- If packages tie for the greatest product, the greater sum of gains wins, and then the one whose options the mediator listed first.
-- A lawyer may unseal until the other side has sealed. An answer to a proposal can't be taken back, and the others see it at once.
+- If packages tie in both the product and the sum of gains, the one whose options the mediator listed first wins.
+- The others see an answer to a proposal at once.
 - A round may have a deadline, which the mediator can move or remove, even once it has passed. After 10 changes in one round, it can only be removed.
-- One round runs at a time. The mediator can call it off, even with a proposal, until it has failed or both sides have accepted. If one side has accepted, the confirmation names that party.
-- A matter has at most 20 rounds. Once the last has failed, everyone at the table is told so, and the mediator is offered only closing.
+- The mediator can call a round off, even with a proposal, until it has failed or both sides have accepted. If one side has accepted, the confirmation names that party.
+- Once round 20 has failed, everyone at the table is told that the limit is reached, and the mediator is offered only closing.
 - The selected round's tab is kept in view, and on a phone, toasts stay clear of the bottom navigation.
 
 From one round to the next:
-- A new round starts from the points, the red lines and the minimum that you last saved. Titles and options are the same words if they differ only in invisible characters such as a soft hyphen, in spacing at either end, or in the kind or amount of spacing between words. Any other change is rewording, including one of case, or a space that splits or joins words. An option that's new or reworded, or whose clause was renamed, starts at 0 with no red line.
-- Until you save, the form marks each such option, and both it and the seal's confirmation name each red line that was lost, in its old words. If a clause, an option or a conflict has come, gone or been reworded since the round that your sheet is from, the form also asks you to check your minimum, and gives your best total in that round. Reordering doesn't count.
-- If a round is called off while you have unsaved points, they stay in its tab until you choose "Keep for the next round" or "Discard". Kept points and their minimum count as last saved, even if the next round has opened. Keeping is refused for a sealed sheet, or once you've saved in a later round. It isn't offered if the matter has ended or run out of rounds.
+- A new round starts from the points, the red lines and the minimum that you last saved. Titles and options are the same words if they differ only in invisible characters such as a soft hyphen, in spacing at either end, or in the kind or amount of spacing between words. Any other change is rewording, including one of case, or a space that splits or joins words.
+- Until you save, the form marks each option that's new or reworded, or whose clause was renamed, and both it and the seal's confirmation name each red line that was lost, in its old words. If a clause, an option or a conflict has come, gone or been reworded since the round that your sheet is from, the form also asks you to check your minimum, and gives your best total in that round. Reordering doesn't count.
+- If a round is called off while you have unsaved points, they stay in its tab until you choose "Keep for the next round" or "Discard". Kept points and their minimum count as last saved, even if the next round has opened. Keeping isn't offered if the matter has ended or run out of rounds.
